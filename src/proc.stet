@@ -80,6 +80,11 @@ pub fn status(pid: Pid) -> Status? {
   parse_status(line) else fail io.error(path, :invalid)
 }
 
+// Like `status`, but also none if the system hides the process, as it may another user's.
+pub fn visible_status(pid: Pid) -> Status? {
+  status(pid) catch io.Error { reason: :denied, .. } { none }
+}
+
 // Returns the bytes written so far by the process and the children that it has waited for, or none
 // if it's too far gone to say.
 pub fn written(pid: Pid) -> Size? {
