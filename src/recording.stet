@@ -1,0 +1,79 @@
+// Turns a series of samples into the work that was done in each step of time.
+import ./meter { Resource, Sample }
+import ./work { Work, step }
+
+// How many helpers and open files a service has gained.
+pub data Gain { helpers: Size = 0, files: Size = 0 }
+
+pub fn Gain.is_within(self, limit: Gain) -> Bool {
+  @helpers <= limit.helpers and @files <= limit.files
+}
+
+pub fn Gain.beyond(self, usual: Gain) -> Gain {
+  Gain { helpers: max(@helpers - usual.helpers, 0), files: max(@files - usual.files, 0) }
+}
+
+pub type Recording {
+  pub readonly steps: List<Work> = [],
+  first: Sample,
+  latest: Sample,
+  // The step in which each resource was acquired, for those that are new and are still held.
+  acquired: Map<Resource, Size> = Map(),
+}
+
+pub fn Recording.new(first: Sample) -> Recording { Recording { first, latest: first } }
+
+pub fn Recording.now(self) -> Size { @steps.size }
+
+// Adds the steps up to `now`. There are several if the sample came late, and they share its work.
+pub fn Recording.add(edit self, now: Int, take sample: Sample) {
+  require now > @steps.size
+
+  count = now - @steps.size
+  for index in 0..count {
+    @steps.push(Work {
+      cpu: share(sample.cpu - @latest.cpu, index, count),
+      written: share(sample.written - @latest.written, index, count),
+    })
+  }
+
+  // A resource counts as work only once it's released. One that never is, such as a leaked file or
+  // a pool's new worker, is a gain instead, and doesn't make the service look busy forever.
+  for resource, since in @acquired {
+    if not sample.held.has(resource) { mark_held(edit @steps[since..now - count], resource) }
+  }
+
+  @acquired.retain((resource, _) => sample.held.has(resource))
+  for resource in sample.held {
+    if not @latest.held.has(resource) { @acquired[resource] = now - 1 }
+  }
+
+  @latest = sample
+}
+
+// One of `count` nearly equal parts that add up to `amount`.
+fn share(amount: Size, index: Size, count: Size) -> Size {
+  require index < count
+
+  amount / count + if index < amount % count { 1 } else { 0 }
+}
+
+fn mark_held(edit steps: [Work], resource: Resource) {
+  for edit work in steps {
+    match resource {
+      :helper(_, _) => work.helpers = step.micros()
+      :file(_, _) => work.files = step.micros()
+    }
+  }
+}
+
+// This compares counts, so replacing a worker with a new one is no gain.
+pub fn Recording.gain(self) -> Gain { count_kinds(@latest).beyond(count_kinds(@first)) }
+
+fn count_kinds(sample: Sample) -> Gain {
+  helpers = sample.held.count(resource => resource is :helper(_, _))
+  Gain { helpers, files: sample.held.size - helpers }
+}
+
+// What the service holds now, and didn't when the recording began.
+pub fn Recording.still_held(self) -> List<Resource> { @acquired.keys() }

@@ -1,0 +1,45 @@
+const service: Resource = :helper(50, 0)
+const worker: Resource = :helper(51, 0)
+const output: Resource = :file(50, 3)
+
+fn holding(resources: [Resource]) -> Sample { Sample { held: Set.of(resources) } }
+
+fn recording_of(samples: [Sample]) -> Recording {
+  var recording = Recording.new(samples[0])
+  for now in 1..samples.size { recording.add(now, samples[now]) }
+  recording
+}
+
+test "a late sample's work is shared among its steps, and none is lost" (cpu: u32, late: u8) {
+  var recording = Recording.new(Sample { cpu: 5, written: 9 })
+  recording.add(Int(late) + 1, Sample { cpu: Int(cpu) + 5, written: 16 })
+  expect recording.now() == Int(late) + 1
+  expect work.total(recording.steps, :cpu) == cpu and work.total(recording.steps, :written) == 7
+  expect recording.steps.all(each => (each.cpu - recording.steps[0].cpu).abs() <= 1)
+}
+
+test "a helper or a file counts for the steps in which it was held" {
+  recording = recording_of([
+    holding([service]),
+    holding([service, output]),
+    holding([service, output, worker]),
+    holding([service, worker]),
+    holding([service]),
+  ])
+
+  expect recording.steps.map(each => each.files) == [20_000, 20_000, 0, 0]
+  expect recording.steps.map(each => each.helpers) == [0, 20_000, 20_000, 0]
+  expect recording.gain() == Gain {}
+}
+
+test "what's never released is a gain, and isn't work" {
+  recording = recording_of([holding([service]), holding([service, output, worker])])
+  expect recording.steps == [Work {}]
+  expect recording.gain() == Gain { helpers: 1, files: 1 }
+  expect Set.of(recording.still_held()) == Set.of([output, worker])
+}
+
+test "replacing a worker is neither work nor a gain" {
+  recording = recording_of([holding([service, worker]), holding([service, :helper(52, 0)])])
+  expect recording.steps == [Work {}] and recording.gain() == Gain {}
+}
