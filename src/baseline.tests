@@ -1,0 +1,52 @@
+const nothing = Work {}
+const computing = Work { cpu: 20_000 }
+
+fn times(count: Size, each: Work) -> List<Work> { List.filled(count, each) }
+
+fn quiet_idle() -> Idle { Idle.of(times(100, nothing)) }
+
+fn with_cleanup(steps: List<Work>) -> Baseline { Baseline.of(quiet_idle(), [Aftermath { steps }]) }
+
+// Writes 4 KB in one step of every 30.
+fn heartbeat(count: Size, phase: Size) -> List<Work> {
+  List.filled_by(count, at => Work { written: if (at + phase) % 30 == 0 { 4096 } else { 0 } })
+}
+
+test "a periodic chore is idling, at any phase and for however long" {
+  expect Idle.of(heartbeat(100, each(0..30))).explains(heartbeat(3000, each(0, 7, 29)))
+}
+
+test "a burst beyond the usual chores isn't idling" {
+  idle = Idle.of(heartbeat(100, 0))
+  expect not idle.explains(heartbeat(100, 0) + [Work { written: 8192 }] + heartbeat(100, 5))
+}
+
+test "cleanup is taken off the end of what follows a cancel" {
+  baseline = with_cleanup(times(8, computing))
+  after_cancel = times(30, computing) + times(8, computing) + times(50, nothing)
+  expect baseline.abandoned(after_cancel) == Work { cpu: 600_000 }
+  expect baseline.steps_to_stop(after_cancel) == 27  // The margins cost three steps.
+  expect baseline.cleanup_steps == 7
+}
+
+test "cleanup isn't counted even if it comes late" {
+  baseline = with_cleanup(times(8, computing))
+  after_cancel = times(70, nothing) + times(8, computing)
+  expect baseline.abandoned(after_cancel) == nothing and baseline.steps_to_stop(after_cancel) == 0
+}
+
+test "cleanup of one kind doesn't excuse work of another" {
+  baseline = with_cleanup(times(50, Work { written: 4096 }))
+  expect baseline.abandoned(times(10, computing)) == Work { cpu: 200_000 }
+  expect baseline.steps_to_stop(times(10, computing)) == 9
+}
+
+test "the largest cleanup of each kind is allowed, whichever job it followed" {
+  baseline = Baseline.of(quiet_idle(), [
+    Aftermath { steps: times(9, computing), gain: Gain { files: 2 } },
+    Aftermath { steps: times(3, Work { cpu: 20_000, written: 900 }), gain: Gain { helpers: 1 } },
+  ])
+
+  expect baseline.cleanup == Work { cpu: 180_000, written: 2700 }
+  expect baseline.usual_gain == Gain { helpers: 1, files: 2 }
+}
