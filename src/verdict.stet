@@ -1,0 +1,170 @@
+// Decides what one trial shows, and what a stage's trials show together.
+import ./baseline { Baseline }
+import ./stages { CompleteJob, Span, Stage }
+
+// These are in order, from the least evidence of waste to the most.
+pub table Verdict | label: Str                            | is_late: Bool {
+  too_quiet       | "does too little to tell"             | false
+  prompt          | "stops promptly"                      | false
+  within_stage    | "stops late, within the stage"        | true
+  at_boundary     | "stops only at the next boundary"     | true
+  past_boundary   | "stops late, in a later stage"        | true
+  at_end          | "runs to the end regardless"          | true
+  never_stops     | "is still working long after its end" | true
+  kills_service   | "brings the service down"             | true
+}
+
+pub table Exclusion | label: Str {
+  finished_first    | "the job finished before the cancellation"
+  job_failed        | "the job failed before the cancellation"
+  missed_stage      | "the job wasn't in this stage"
+  cancel_failed     | "the cancel command didn't succeed"
+  slow_cancel       | "the work stopped at some point during a slow cancel command"
+  completed_quietly | "the job completed with no more work, so it may have finished first"
+  completed_early   | "the submit command reported success for a job that was cut short"
+}
+
+pub type Outcome = counted(Verdict) | excluded(Exclusion)
+
+pub type Ending = quiet | busy | exited
+
+// What happened in a trial, in steps from its stage's origin. The service got the cancellation at
+// some moment between `sent` and `returned`.
+pub data Timeline {
+  sent: Int,
+  returned: Int,
+  stopped: Int,            // from here on, there was only cleanup and idling
+  completed: Int? = none,  // when the submit command reported success
+  is_accepted: Bool = true,
+  is_in_stage: Bool = true,
+  ending: Ending = :quiet,
+}
+
+pub data Range { earliest: Int, latest: Int }
+
+// When a canceled job would be seen to stop, if it went on to its stage's boundary or to its end.
+pub data Landmarks { boundary: Range, end: Range, is_last_stage: Bool = false }
+
+// Work too light to measure makes a job seem to stop early. So this cuts the complete jobs short,
+// and measures them just as a trial is measured.
+pub fn Landmarks.of(stage: Stage, jobs: [CompleteJob], baseline: Baseline) -> Landmarks {
+  Landmarks {
+    boundary: range_of(stage.spans.map(span => {
+      seen_to_stop(jobs[span.job], span, span.origin + span.end, baseline)
+    })),
+    end: range_of(stage.spans.map(span => {
+      seen_to_stop(jobs[span.job], span, jobs[span.job].finished, baseline)
+    })),
+    is_last_stage: stage.spans.all(span => span.origin + span.end == jobs[span.job].finished),
+  }
+}
+
+fn seen_to_stop(job: CompleteJob, span: Span, cut_at: Size, baseline: Baseline) -> Int {
+  baseline.steps_to_stop(job.steps[span.origin..cut_at] + job.steps[job.finished..])
+}
+
+fn range_of(times: [Int]) -> Range {
+  Range {
+    earliest: times.min() else panic("a stage has a span"),
+    latest: times.max() else panic("a stage has a span"),
+  }
+}
+
+// `prompt` is how many steps a prompt stop may take.
+pub fn judge(trial: Timeline, landmarks: Landmarks, prompt: Size) -> Outcome {
+  // A job that finished before the cancel command returned is excluded.
+  claim if trial.completed is some(at) and at <= trial.returned {
+    result == :excluded(:finished_first)
+  }
+
+  // The submit command may be slow to report, so a job that completed at any time counts only if
+  // the service went on working, and is never said to have stopped short.
+  claim if trial.completed is not none and result is :counted(verdict) {
+    verdict is :kills_service | :never_stops
+      or (verdict is :at_end and trial.stopped > trial.returned + prompt)
+  }
+
+  // A trial that counts is late exactly when the work outlasted the time for a prompt stop.
+  claim if result is :counted(verdict) {
+    verdict.is_late == (trial.ending is not :quiet or trial.stopped > trial.returned + prompt)
+  }
+
+  // A quick, accepted cancel of a job that's in its stage, and never completes, always counts.
+  claim if trial.completed is none and trial.is_accepted and trial.is_in_stage {
+    trial.returned - trial.sent > prompt or result is :counted(_)
+  }
+
+  if trial.completed is some(at) and at <= trial.returned { return :excluded(:finished_first) }
+  if not trial.is_in_stage { return :excluded(:missed_stage) }
+
+  // A service that dies of a cancellation may well not answer it.
+  if trial.ending is :exited { return :counted(:kills_service) }
+  if not trial.is_accepted { return :excluded(:cancel_failed) }
+  if trial.ending is :busy { return :counted(:never_stops) }
+
+  if trial.stopped <= trial.returned + prompt {
+    judge_quick_stop(trial, landmarks, prompt)
+  } else {
+    judge_late_stop(trial, landmarks, prompt)
+  }
+}
+
+fn judge_quick_stop(trial: Timeline, landmarks: Landmarks, prompt: Size) -> Outcome {
+  if trial.completed is not none { return :excluded(:completed_quietly) }
+
+  // The command may have been slow to reach the service, or have waited for the job to stop.
+  is_slow = trial.returned - trial.sent > prompt
+  if is_slow and trial.stopped > trial.sent + prompt { return :excluded(:slow_cancel) }
+
+  boundary_would_look_prompt = landmarks.boundary.earliest <= trial.returned + prompt
+  :counted(if boundary_would_look_prompt { :too_quiet } else { :prompt })
+}
+
+fn judge_late_stop(trial: Timeline, landmarks: Landmarks, prompt: Size) -> Outcome {
+  Landmarks { boundary, end, is_last_stage } = landmarks
+  near_end = end.earliest - leeway(end, prompt)
+  if trial.completed is some(at) {
+    is_whole = max(trial.stopped, at) >= near_end
+    return if is_whole { :counted(:at_end) } else { :excluded(:completed_early) }
+  }
+
+  // Where the two can't be told apart, the job is given the benefit of the doubt.
+  is_nearer_end = end.earliest > boundary.latest
+    and end.earliest - trial.stopped < trial.stopped - boundary.latest
+  is_past_boundary = trial.stopped > boundary.latest + leeway(boundary, prompt)
+  if trial.stopped >= near_end and (is_last_stage or is_nearer_end or is_past_boundary) {
+    :counted(:at_end)
+  } else if is_past_boundary {
+    :counted(:past_boundary)
+  } else if trial.stopped >= boundary.earliest - leeway(boundary, prompt) {
+    :counted(:at_boundary)
+  } else {
+    :counted(:within_stage)
+  }
+}
+
+// A trial may run a little faster or slower than any complete job did.
+fn leeway(landmark: Range, prompt: Size) -> Int { prompt / 2 + landmark.latest / 10 }
+
+// A stage is as bad as the worst of its trials that count.
+pub fn overall(outcomes: [Outcome]) -> Verdict? {
+  claim (result is none) == outcomes.all(outcome => outcome is :excluded(_))
+  claim if result is some(worst) { outcomes.has(:counted(worst)) }
+  claim every outcome in outcomes {
+    if outcome is :counted(verdict) { result is some(worst) and Int(verdict) <= Int(worst) }
+  }
+
+  // A stage is never let off if a trial saw it carry on.
+  claim every outcome in outcomes {
+    if outcome is :counted(verdict) and verdict.is_late { result is some(worst) and worst.is_late }
+  }
+
+  var worst: Verdict? = none
+  for outcome in outcomes {
+    :counted(verdict) = outcome else continue
+    if worst is some(so_far) and Int(so_far) >= Int(verdict) { continue }
+    worst = verdict
+  }
+
+  worst
+}

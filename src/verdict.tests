@@ -1,0 +1,80 @@
+import ./baseline { Aftermath, Idle }
+import ./work { Work }
+
+const middle_stage = Landmarks {
+  boundary: Range { earliest: 48, latest: 52 },
+  end: Range { earliest: 145, latest: 155 },
+}
+
+fn stopping_at(stopped: Int) -> Timeline { Timeline { sent: 10, returned: 11, stopped } }
+
+fn outcome_of(trial: Timeline) -> Outcome { judge(trial, middle_stage, 10) }
+
+fn verdict_of_stop(stopped: Int) -> Verdict? { overall([outcome_of(stopping_at(stopped))]) }
+
+test verdict_of_stop {
+  10  => :prompt
+  21  => :prompt
+  22  => :within_stage
+  37  => :within_stage
+  38  => :at_boundary
+  62  => :at_boundary
+  63  => :past_boundary
+  124 => :past_boundary
+  125 => :at_end
+  400 => :at_end
+}
+
+test "a job that finished first is excluded, even on a tie or if the cancel was then refused" {
+  trial = Timeline { ..stopping_at(150), completed: each(9, 11), is_accepted: each(true, false) }
+  expect outcome_of(trial) == :excluded(:finished_first)
+}
+
+test "a job that completes later counts only if the service went on working to its end" {
+  expect outcome_of(Timeline { ..stopping_at(12), completed: 40 }) == :excluded(:completed_quietly)
+  expect outcome_of(Timeline { ..stopping_at(50), completed: 51 }) == :excluded(:completed_early)
+  expect outcome_of(Timeline { ..stopping_at(100), completed: 150 }) == :counted(:at_end)
+}
+
+test "a cancel that's refused, or misses its stage, shows nothing" {
+  expect outcome_of(Timeline { ..stopping_at(150), is_accepted: false })
+    == :excluded(:cancel_failed)
+  expect outcome_of(Timeline { ..stopping_at(150), is_in_stage: false }) == :excluded(:missed_stage)
+}
+
+test "a cancel command that waits for the boundary doesn't make the stop look prompt" {
+  expect outcome_of(Timeline { sent: 10, returned: 51, stopped: 50 }) == :excluded(:slow_cancel)
+  expect outcome_of(Timeline { sent: 10, returned: 30, stopped: 12 }) == :counted(:prompt)
+}
+
+test "a service that dies or never goes quiet hasn't stopped promptly" {
+  expect outcome_of(Timeline { ..stopping_at(10), ending: :exited }) == :counted(:kills_service)
+  expect outcome_of(Timeline { ..stopping_at(10), ending: :busy }) == :counted(:never_stops)
+}
+
+test "a cancel next to the boundary can't show that the stage stops promptly" {
+  expect outcome_of(Timeline { sent: 40, returned: 41, stopped: 42 }) == :counted(:too_quiet)
+}
+
+test "where the boundary looks like the end, only the last stage is said to run to it" {
+  same = Landmarks { ..middle_stage, end: middle_stage.boundary }
+  expect judge(stopping_at(51), same, 10) == :counted(:at_boundary)
+  expect judge(stopping_at(51), Landmarks { ..same, is_last_stage: true }, 10) == :counted(:at_end)
+}
+
+test "landmarks leave out a wait that can't be seen" {
+  computing = List.filled(20, Work { cpu: 20_000 })
+  waiting = List.filled(20, Work {})
+  job = CompleteJob { steps: computing + waiting + computing + waiting, finished: 60 }
+  baseline = Baseline.of(Idle.of(waiting), [Aftermath { steps: waiting }])
+  stage = Stage { name: "a", spans: [Span { job: 0, origin: 0, start: 0, end: 40 }] }
+  expect Landmarks.of(stage, [job], baseline) == Landmarks {
+    boundary: Range { earliest: 19, latest: 19 },
+    end: Range { earliest: 59, latest: 59 },
+  }
+}
+
+expect overall([]) is none
+expect overall([:excluded(:finished_first)]) is none
+expect overall([:counted(:too_quiet), :counted(:prompt), :excluded(:finished_first)]) == :prompt
+expect overall([:counted(:prompt), :counted(:at_boundary), :counted(:prompt)]) == :at_boundary
