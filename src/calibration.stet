@@ -1,0 +1,95 @@
+// Measures the idle service and some complete jobs, before anything is canceled.
+import tasks
+import ./baseline { Aftermath, Baseline, Idle }
+import ./recording { Gain }
+import ./stages { CompleteJob }
+import ./target { Trouble }
+import ./watch { Rest, Settings, Watch }
+import ./work { step }
+
+const retry_pause = 200ms
+
+pub data Calibration { baseline: Baseline, jobs: List<CompleteJob> }
+
+pub fn Calibration.typical_length(self) -> Int {
+  stages.median(@jobs.map(job => Int(job.finished)))
+}
+
+// `is_starting` says that the service has only just been started.
+pub fn measure(settings: Settings, is_starting: Bool) -> Calibration {
+  Log.line("running a job to warm the service up")
+  var warm = warm_up(if is_starting { settings.patience } else { 0 })
+  if warm.now() < settings.prompt {
+    fail Trouble.other(
+      "a job took only {step * warm.now()}, which is too short to cancel. "
+        + "The submit command has to wait until its job is done"
+    )
+  }
+
+  Log.line("measuring the idle service")
+  idle = measure_idle(edit warm, settings)
+
+  var jobs = List<CompleteJob>(), aftermaths = List<Aftermath>()
+  for number in 1..=settings.jobs {
+    Log.line("measuring complete job {number} of {settings.jobs}")
+    (job, gain) = measure_job(idle, settings)
+    aftermaths.push(Aftermath { steps: job.steps[job.finished..], gain })
+    jobs.push(job)
+  }
+
+  Calibration { baseline: Baseline.of(idle, aftermaths), jobs }
+}
+
+// A service's first job may load code and open connections that it then keeps, so that one isn't
+// measured. It also shows that the service is ready, and is retried for up to `patience` steps.
+pub fn warm_up(patience: Size) -> Watch {
+  deadline = Clock.monotonic() + step * patience
+  loop {
+    var watch = Watch.of_new_job()
+    :failed(reason) = watch.wait_for_submit().how else return watch
+    if Clock.monotonic() >= deadline { fail Trouble.other("the submit command {reason}") }
+    :woke = tasks.sleep(retry_pause) else fail Trouble.interrupted
+  }
+}
+
+// The first job's cleanup mustn't be taken for idling, so this waits for two periods that agree.
+fn measure_idle(edit watch: Watch, settings: Settings) -> Idle {
+  watch.advance_to(watch.now() + settings.idle)
+  deadline = watch.now() + settings.patience
+  loop {
+    watch.advance_to(watch.now() + settings.idle)
+    both = watch.recording.steps.last_items(2 * settings.idle)
+    first = both[..settings.idle]
+    second = both[settings.idle..]
+    if Idle.of(first).explains(second) and Idle.of(second).explains(first) { return Idle.of(both) }
+    if watch.now() >= deadline {
+      fail Trouble.other(
+        "the service's load isn't steady when it has no job. "
+          + "Keep other traffic away from it, or raise --idle or --settle"
+      )
+    }
+  }
+}
+
+fn measure_job(idle: Idle, settings: Settings) -> (CompleteJob, Gain) {
+  var watch = Watch.of_new_job()
+  exited = watch.wait_for_submit()
+  if exited.how is :failed(reason) { fail Trouble.other("the submit command {reason}") }
+
+  // A trial that stops at once is watched for as long as its job would have run. Cleanup may come
+  // after a delay, and whatever a trial could see of it has to be seen here first.
+  lull = exited.at + settings.quiet()
+  rest = Rest { idle, quiet: lull, gain_limit: Gain {} }
+  is_settled = watch.settle(rest, exited.at + lull, settings.patience)
+
+  // Failing that, whatever it still holds is what a complete job leaves behind.
+  if not is_settled and not watch.is_at(Rest { idle, quiet: settings.quiet(), gain_limit: none }) {
+    fail Trouble.other("the service is still busy long after a complete job. Try a longer --settle")
+  }
+
+  finished = watch.cleanup_began else exited.at
+  (
+    CompleteJob { steps: watch.recording.steps, finished, marks: watch.marks },
+    watch.recording.gain(),
+  )
+}

@@ -1,0 +1,50 @@
+import ./fake_service { Design, FakeService, FakeStage, usual_settings }
+import ./target { Jobs, Service }
+import ./work { Work }
+
+const plain = Design { stages: [FakeStage { name: "parse" }, FakeStage { name: "layout" }] }
+
+fn calibrate(design: Design, is_starting: Bool = false) -> Calibration {
+  with Service, Jobs = FakeService.new(design) { measure(usual_settings, is_starting) }
+}
+
+test "complete jobs are measured, with their marks" {
+  result = calibrate(plain)
+  expect result.jobs.size == 2 and result.typical_length() == 100
+  expect result.jobs[0].marks.map(mark => "{mark.name} {mark.at}") == ["parse 1", "layout 50"]
+  expect result.baseline.idle.rate == Work {} and result.baseline.cleanup == Work {}
+}
+
+test "cleanup is measured even after a lull, and isn't taken for idling" {
+  baseline = calibrate(Design { ..plain, cleanup: 300ms, cleanup_delay: each(0s, 1.5s) }).baseline
+  expect baseline.cleanup == Work { cpu: 300_000, written: 300_000 }
+  expect baseline.idle.rate == Work {}
+}
+
+test "a job ends where it announces its cleanup" {
+  result = calibrate(Design { ..plain, cleanup: 300ms, replies_after_cleanup: true })
+  expect result.typical_length() == 100 and result.baseline.cleanup.cpu == 300_000
+}
+
+test "a file that every job leaves open is usual" {
+  expect calibrate(Design { ..plain, always_leaks_file: true }).baseline.usual_gain
+    == Gain { files: 1 }
+}
+
+test "only a service that has just been started is waited for, and not forever" {
+  expect calibrate(Design { ..plain, startup: 2s }, is_starting: true).jobs.size == 2
+  refused = Trouble.other("the submit command exited with 7")
+  expect calibrate(Design { ..plain, startup: 2s }) fails refused
+  expect calibrate(Design { ..plain, startup: 1m }, is_starting: true) fails refused
+}
+
+test "a submit command that doesn't wait for its job is refused" {
+  message = {
+    _ = calibrate(Design { stages: [FakeStage { length: 30ms }] })
+    ""
+  } catch e {
+    e.message()
+  }
+
+  expect message.starts_with("a job took only 40ms")
+}

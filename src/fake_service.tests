@@ -1,0 +1,195 @@
+// A service in simulated time, whose stages react to a cancellation as a test chooses.
+import sim
+import tasks
+import ./meter { Resource, Sample }
+import ./phases { Activity }
+import ./target { Event, Jobs, Service }
+import ./watch { Settings }
+
+pub const usual_settings = Settings { jobs: 2, trials: 2, prompt: 10, idle: 50, patience: 150 }
+
+pub type Reaction =
+  | stop
+  | finish_stage
+  | finish_job
+  | stop_after(Duration)
+  | leak_file
+  | spin
+  | crash
+  | refuse
+
+pub data FakeStage {
+  name: Text = "stage",
+  activity: Activity = :computing,
+  length: Duration = 1s,
+  reaction: Reaction = :stop,
+}
+
+pub data Design {
+  stages: List<FakeStage>,
+  announces: Bool = true,
+  cleanup: Duration = 0s,  // It computes and writes, and follows canceled jobs too.
+  cleanup_delay: Duration = 0s,
+  replies_after_cleanup: Bool = false,
+  reply_delay: Duration = 0s,
+  always_leaks_file: Bool = false,
+  has_heartbeat: Bool = false,
+  startup: Duration = 0s,
+  can_restart: Bool = true,
+  cached_from_job: Int = 1000,  // Jobs from this one on take a tenth of the time.
+}
+
+// Times count from when the fake was made.
+data Task { id: Int, activity: Activity, from: Duration, to: Duration, reaction: Reaction? = none }
+
+pub type FakeService {
+  pub design: Design,
+  pub restarts: Int = 0,
+  pub cancels: Int = 0,
+  pub submits_while_unsettled: Int = 0,
+  epoch: MonotonicTime,
+  booted: Duration = 0s,
+  submits: Int = 0,
+  tasks: List<Task> = [],
+  events: List<(Duration, Event)> = [],
+  leaked_files: Int = 0,
+  is_dirty: Bool = false,
+  has_crashed: Bool = false,
+}
+
+pub fn FakeService.new(design: Design) -> FakeService {
+  sim.set_max_delay(0ms)
+  FakeService { design, epoch: Clock.monotonic() }
+}
+
+fn FakeService.now(self) -> Duration { Clock.monotonic() - @epoch }
+
+fn FakeService.add(
+  edit self,
+  activity: Activity,
+  from: Duration,
+  to: Duration,
+  reaction: Reaction?,
+) {
+  @tasks.push(Task { id: @tasks.size, activity, from, to, reaction })
+}
+
+fn FakeService.end_job(edit self, at: Duration, reply: Event) {
+  start = at + @design.cleanup_delay
+  end = start + @design.cleanup
+  if end > start {
+    @add(:computing, start, end, none)
+    @add(:writing, start, end, none)
+  }
+
+  if @design.replies_after_cleanup { @events.push((at, :stage("cleanup"))) }
+  replied = if @design.replies_after_cleanup { end } else { at }
+  @events.push((replied + @design.reply_delay, reply))
+}
+
+fn FakeService.cut_job(edit self, at: Duration) {
+  @tasks.retain(task => task.from < at)
+  for edit task in @tasks { task.to = min(task.to, at) }
+  @events.retain(event => event.0 < at)
+  @end_job(at, :submit_exited(:failed("exited with 22")))
+}
+
+pub FakeService is Service {
+  fn sample(self) -> Service.sample {
+    if @has_crashed { return :exited }
+    now = @now()
+    var sample = Sample {
+      held: Set.of(List.filled_by(@leaked_files, n => Resource.file(50, 9 + n))),
+    }
+
+    if @design.has_heartbeat {
+      sample.written += 3000 * (now / 330ms)
+      sample.cpu += now.micros() / 20
+    }
+
+    var cpu = 0
+    for task in @tasks {
+      spent = (now.clamp(task.from, task.to) - task.from).micros()
+      if task.activity is :computing | :helper { cpu += spent }
+      if task.activity is :writing { sample.written += spent }
+      if task.activity is :helper and task.from <= now < task.to {
+        sample.held.add(:helper(51, task.id))
+      }
+    }
+
+    sample.cpu = (sample.cpu + cpu) / 10_000 * 10_000
+    :ok(sample)
+  }
+
+  fn describe(self, _resource: Resource) -> Service.describe { :ok("/tmp/draft") }
+
+  fn restart(edit self) -> Service.restart {
+    if not @design.can_restart { return :no_way }
+    @restarts += 1
+    @booted = @now()
+    @tasks.clear()
+    @leaked_files = 0
+    @is_dirty = false
+    @has_crashed = false
+    :restarted
+  }
+}
+
+pub FakeService is Jobs {
+  fn submit(edit self) -> Jobs.submit {
+    var at = @now()
+    if at < @booted + @design.startup {
+      @events.push((at, :submit_exited(:failed("exited with 7"))))
+      return :started
+    }
+
+    if @is_dirty or @tasks.any(task => task.to > at) { @submits_while_unsettled += 1 }
+    @submits += 1
+    for stage in copy @design.stages {
+      end = at + stage.length / if @submits >= @design.cached_from_job { 10 } else { 1 }
+      if @design.announces { @events.push((at, :stage(stage.name))) }
+      @add(stage.activity, at, end, stage.reaction)
+      at = end
+    }
+
+    if @design.always_leaks_file { @leaked_files += 1 }
+    @end_job(at, :submit_exited(:succeeded))
+    :started
+  }
+
+  fn cancel(edit self) -> Jobs.cancel {
+    @cancels += 1
+    now = @now() + 1ms
+    running = @tasks.filter(task => task.reaction is not none and task.to > now)
+    reaction = running.first()?.reaction else :finish_job
+    match reaction {
+      :stop | :leak_file | :spin => @cut_job(now)
+      :finish_stage => @cut_job(running[0].to)
+      :stop_after(delay) => @cut_job(now + delay)
+      :finish_job | :refuse => {}
+      :crash => @has_crashed = true
+    }
+
+    if reaction is :leak_file { @leaked_files += 1 }
+    if reaction is :spin { @add(:computing, now, now + 24h, none) }
+    @is_dirty = @is_dirty or reaction is :leak_file
+    is_refused = reaction is :refuse | :crash
+    @events.push(
+      (now, :cancel_exited(if is_refused { :failed("exited with 22") } else { :succeeded }))
+    )
+    :started
+  }
+
+  fn wait(edit self, time: Duration) -> Jobs.wait {
+    :woke = tasks.sleep(time) else return :canceled
+    now = @now()
+    due = @events.filter(event => event.0 <= now)
+    @events.retain(event => event.0 > now)
+    :ok(due.map(event => event.1))
+  }
+
+  fn stop_commands(edit self) -> Jobs.stop_commands {
+    @events.clear()
+    :stopped
+  }
+}

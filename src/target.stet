@@ -1,0 +1,36 @@
+// All that the experiment can do to the service under test.
+import ./meter { Resource, Sample }
+
+pub port Service {
+  sample() within forever -> ok(Sample) | exited | failed(Text)
+
+  // A helper's name or a file's path, for the report.
+  describe(resource: Resource) within forever -> Text
+  restart() within forever -> restarted | no_way | failed(Text)
+}
+
+// A failure holds the reason, for the user.
+pub type Exit = succeeded | failed(Text)
+
+pub type Event = stage(Text) | submit_exited(Exit) | cancel_exited(Exit)
+
+// Runs the user's commands, for one job at a time. `submit` and `cancel` only start theirs.
+pub port Jobs {
+  submit() within forever -> started
+  cancel() within forever -> started
+
+  // Lets all of the time pass, and returns what the commands did meanwhile.
+  wait(time: Duration) within forever -> List<Event>
+  stop_commands() within forever -> stopped
+}
+
+// The ways in which the experiment can be cut short.
+pub type Trouble = interrupted | service_exited | other(Text)
+
+pub fn Trouble.message(self) -> Text {
+  match self {
+    :interrupted => "interrupted"
+    :service_exited => "the service exited"
+    :other(message) => message
+  }
+}

@@ -1,0 +1,109 @@
+// Follows the service and one job's commands, a step at a time.
+import ./baseline { Idle }
+import ./meter { Sample }
+import ./recording { Gain, Recording }
+import ./stages { Mark }
+import ./target { Exit, Jobs, Service, Trouble }
+import ./work { Work, step }
+
+// The user's settings. The times are in steps.
+pub data Settings {
+  jobs: Int where it > 0,
+  trials: Size,
+  prompt: Size,
+  idle: Size where it > 1,
+  patience: Size,  // how long the service may take to start, or to settle
+}
+
+// How long the service has to be quiet to count as settled.
+pub fn Settings.quiet(self) -> Size { @idle / 2 }
+
+pub data Exited { how: Exit, at: Size }
+
+// A stage with this name begins when the job itself is over.
+const cleanup_stage = "cleanup"
+
+pub type Watch {
+  pub readonly recording: Recording,
+  pub readonly marks: List<Mark> = [],
+  pub readonly cleanup_began: Size? = none,
+  pub readonly submit: Exited? = none,
+  pub readonly cancel: Exited? = none,
+  began: MonotonicTime,
+}
+
+// Submits a job. Step 0 is the one in which it's submitted.
+pub fn Watch.of_new_job() -> Watch {
+  watch = Watch { recording: Recording.new(take_sample()), began: Clock.monotonic() }
+  :started = Jobs.submit() else fail Trouble.interrupted
+  watch
+}
+
+fn take_sample() -> Sample {
+  match Service.sample() {
+    :ok(sample) => sample
+    :exited => fail Trouble.service_exited
+    :failed(reason) => fail Trouble.other(reason)
+    :timed_out | :canceled | :malformed => fail Trouble.interrupted
+  }
+}
+
+pub fn Watch.now(self) -> Size { @recording.now() }
+
+// Waits for the next step, and records it.
+pub fn Watch.advance(edit self) {
+  due = @began + step * (@now() + 1)
+  :ok(events) = Jobs.wait(due - Clock.monotonic()) else fail Trouble.interrupted
+  now = max((Clock.monotonic() - @began) / step, @now() + 1)
+  for event in events {
+    match event {
+      :stage(name) if name == cleanup_stage => @cleanup_began = @cleanup_began else now
+      :stage(name) => if @cleanup_began is none { @marks.push(Mark { name, at: now }) }
+      :submit_exited(how) => @submit = Exited { how, at: now }
+      :cancel_exited(how) => @cancel = Exited { how, at: now }
+    }
+  }
+
+  @recording.add(now, take_sample())
+}
+
+pub fn Watch.advance_to(edit self, time: Int) {
+  while @now() < time { @advance() }
+}
+
+pub fn Watch.wait_for_submit(edit self) -> Exited {
+  loop {
+    if @submit is some(exited) { return exited }
+    @advance()
+  }
+}
+
+// What it takes for the service to have settled.
+pub data Rest {
+  idle: Idle,
+  quiet: Size,  // for how many steps it has done no more than when it's idle
+  gain_limit: Gain?,
+}
+
+pub fn Watch.is_at(self, rest: Rest) -> Bool {
+  if rest.gain_limit is some(limit) and not @recording.gain().is_within(limit) { return false }
+  rest.idle.explains(@recording.steps.last_items(rest.quiet))
+}
+
+// Watches until `earliest`, and then for up to `patience` more. Returns whether it has settled.
+pub fn Watch.settle(edit self, rest: Rest, earliest: Int, patience: Size) -> Bool {
+  @advance_to(earliest)
+  deadline = @now() + patience
+  while not @is_at(rest) {
+    if @now() >= deadline { return false }
+    @advance()
+  }
+
+  true
+}
+
+pub fn Watch.steps_from(self, start: Size) -> [Work] { @recording.steps[start..] }
+
+pub fn stop_commands() {
+  :stopped = Jobs.stop_commands() else fail Trouble.interrupted
+}
