@@ -104,6 +104,8 @@ pub fn Watch.settle(edit self, rest: Rest, earliest: Int, patience: Size) -> Boo
 
 pub fn Watch.steps_from(self, start: Size) -> [Work] { @recording.steps[start..] }
 
-pub fn stop_commands() {
+// Stops whichever of this job's commands are still running.
+pub fn Watch.stop_commands(self) {
+  if @submit is not none and @cancel is not none { return }
   :stopped = Jobs.stop_commands() else fail Trouble.interrupted
 }

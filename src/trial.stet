@@ -1,0 +1,165 @@
+// Submits one job, cancels it, and follows what the service does next.
+import ./calibration { Calibration }
+import ./meter { Resource }
+import ./recording { Gain }
+import ./stages { Stage }
+import ./target { Jobs, Service, Trouble }
+import ./verdict { Ending, Exclusion, Landmarks, Outcome, Timeline }
+import ./watch { Rest, Settings, Watch }
+import ./work { Work }
+
+pub data Trial {
+  outcome: Outcome,
+  timeline: Timeline? = none,  // none if the job ended before it could be canceled
+  abandoned: Work = Work {},
+  left: Gain = Gain {},  // beyond what a complete job leaves
+  left_names: List<Text> = [],
+  complaint: Text? = none,   // why a command failed
+  is_settled: Bool = false,  // whether the service is fit for another trial
+}
+
+// Cancels a job `point` steps after the origin of the stage.
+pub fn run(stage: Stage, point: Int, calibration: Calibration, settings: Settings) -> Trial {
+  baseline = calibration.baseline
+  rest = Rest { idle: baseline.idle, quiet: settings.quiet(), gain_limit: baseline.usual_gain }
+  wind_down = baseline.cleanup_steps + settings.quiet()
+
+  var watch = Watch.of_new_job()
+  origin = wait_for_point(edit watch, stage, point) else {
+    var trial = without_cancel(watch)
+    trial.is_settled = watch.settle(rest, watch.now() + wind_down, settings.patience)
+    watch.stop_commands()
+    return trial
+  }
+
+  // A quiet service may only be between stages, so it's watched until the job would have ended.
+  sent = watch.now()
+  remaining = longest_remainder(stage, calibration)
+  ending = cancel_and_follow(edit watch, rest, remaining + wind_down, settings.patience)
+  var trial = assess(watch, stage, origin, sent, ending, calibration, settings)
+
+  // A service may never answer a canceled request, and then has work to do when its client goes.
+  was_waiting = watch.submit is none or watch.cancel is none
+  watch.stop_commands()
+  trial.is_settled = ending is not :exited
+    and if was_waiting {
+      watch.settle(rest, watch.now() + wind_down, settings.patience) catch Trouble.service_exited {
+        false
+      }
+    } else {
+      watch.is_at(rest)
+    }
+
+  trial
+}
+
+// Returns the stage's origin in this job, or none if the job ends too soon.
+fn wait_for_point(edit watch: Watch, stage: Stage, point: Int) -> Size? {
+  while watch.submit is none and watch.cleanup_began is none {
+    origin: Size? = if stage.marks_seen == 0 {
+      0
+    } else {
+      watch.marks.get(stage.marks_seen - 1)?.at
+    }
+
+    if origin is some(at) and watch.now() >= at + point { return at }
+    watch.advance()
+  }
+
+  none
+}
+
+fn without_cancel(watch: Watch) -> Trial {
+  if watch.submit?.how is some(:failed(reason)) {
+    Trial { outcome: :excluded(:job_failed), complaint: reason }
+  } else {
+    Trial { outcome: :excluded(:finished_first) }
+  }
+}
+
+fn longest_remainder(stage: Stage, calibration: Calibration) -> Int {
+  remainders =
+    stage.spans.map(span => calibration.jobs[span.job].finished - span.origin - span.start)
+  remainders.max() else panic("a stage has a span")
+}
+
+fn cancel_and_follow(edit watch: Watch, rest: Rest, at_least: Int, patience: Size) -> Ending {
+  :started = Jobs.cancel() else fail Trouble.interrupted
+  deadline = watch.now() + at_least + patience
+  {
+    while watch.cancel is none and watch.now() < deadline { watch.advance() }
+    _ = watch.settle(rest, watch.now() + at_least, patience)
+  } catch Trouble.service_exited {
+    return :exited
+  }
+
+  if watch.is_at(Rest { ..rest, gain_limit: none }) { :quiet } else { :busy }
+}
+
+fn assess(
+  watch: Watch,
+  stage: Stage,
+  origin: Size,
+  sent: Size,
+  ending: Ending,
+  calibration: Calibration,
+  settings: Settings,
+) -> Trial {
+  baseline = calibration.baseline
+  returned = watch.cancel?.at else watch.now()
+  timeline = Timeline {
+    sent: sent - origin,
+    returned: returned - origin,
+    stopped: sent + baseline.steps_to_stop(watch.steps_from(sent)) - origin,
+    completed: if watch.submit is some(exited) and exited.how is :succeeded {
+      exited.at - origin
+    } else {
+      none
+    },
+    is_accepted: watch.cancel?.how is some(:succeeded),
+    is_in_stage: is_in_stage(watch, stage, returned),
+    ending,
+  }
+
+  // If the service exited, the last step has events but was never recorded.
+  after_cancel = watch.steps_from(min(returned, watch.now()))
+  left = if ending is :exited {
+    Gain {}
+  } else {
+    watch.recording.gain().beyond(baseline.usual_gain)
+  }
+
+  Trial {
+    outcome: verdict.judge(
+      timeline,
+      Landmarks.of(stage, calibration.jobs, baseline),
+      settings.prompt,
+    ),
+    timeline,
+    abandoned: baseline.abandoned(after_cancel),
+    left,
+    left_names: names_of(watch.recording.still_held(), left),
+    complaint: match watch.cancel?.how {
+      some(:succeeded) => none
+      some(:failed(reason)) => reason
+      none => "never returned"
+    },
+  }
+}
+
+fn is_in_stage(watch: Watch, stage: Stage, time: Size) -> Bool {
+  seen = watch.marks.filter(mark => mark.at <= time)
+  seen.size == stage.marks_seen and (seen.last() is none or seen.last()?.name == stage.name)
+}
+
+// A few examples are enough to find a leak by.
+const most_names = 3
+
+fn names_of(held: [Resource], left: Gain) -> List<Text> {
+  helpers = held.filter(resource => resource is :helper(_, _) and left.helpers > 0)
+  files = held.filter(resource => resource is :file(_, _) and left.files > 0)
+  (helpers.first_items(most_names) + files.first_items(most_names)).map(resource => {
+    :ok(name) = Service.describe(resource) else fail Trouble.interrupted
+    name
+  })
+}

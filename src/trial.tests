@@ -1,0 +1,73 @@
+import ./fake_service { Design, FakeService, FakeStage, Reaction, usual_settings }
+import ./verdict { Verdict }
+
+// Cancels 200 ms into the first of three stages of a second each.
+fn trial_of(reaction: Reaction, extras: Design = Design { stages: [] }) -> Trial {
+  design = Design { ..extras, stages: [FakeStage { reaction }, FakeStage {}, FakeStage {}] }
+  with Service, Jobs = FakeService.new(design) {
+    measured = calibration.measure(usual_settings, false)
+    run(stages.of(measured.jobs, measured.baseline.idle, 10)[0], 10, measured, usual_settings)
+  }
+}
+
+fn verdict_of(reaction: Reaction) -> Verdict? { verdict.overall([trial_of(reaction).outcome]) }
+
+test verdict_of {
+  :stop               => :prompt
+  :stop_after(100ms)  => :prompt
+  :stop_after(400ms)  => :within_stage
+  :finish_stage       => :at_boundary
+  :stop_after(1600ms) => :past_boundary
+  :finish_job         => :at_end
+  :spin               => :never_stops
+  :crash              => :kills_service
+  :refuse             => none
+}
+
+test "the abandoned work is the rest of the stage, without the cleanup" {
+  trial = trial_of(:finish_stage, Design { stages: [], cleanup: each(0s, 300ms) })
+  expect trial.abandoned == Work { cpu: 760_000 } and trial.is_settled
+}
+
+test "cleanup alone is never abandoned work, however long or late it is" {
+  extras = Design {
+    stages: [],
+    cleanup: each(100ms, 500ms),
+    cleanup_delay: each(0s, 2s),
+    replies_after_cleanup: each(false, true),
+  }
+
+  trial = trial_of(:stop, extras)
+  expect trial.outcome == :counted(:prompt) and trial.abandoned == Work {} and trial.is_settled
+}
+
+test "a leaked file is named, and leaves the service unsettled" {
+  trial = trial_of(:leak_file, Design { stages: [], always_leaks_file: each(false, true) })
+  expect trial.outcome == :counted(:prompt) and not trial.is_settled
+  expect trial.left == Gain { files: 1 } and trial.left_names.has("/tmp/draft")
+}
+
+test "a file that a complete job leaves too isn't blamed on the cancel" {
+  trial = trial_of(:stop, Design { stages: [], always_leaks_file: true })
+  expect trial.left == Gain {} and trial.left_names.is_empty() and trial.is_settled
+}
+
+test "a busy or dead service isn't settled" {
+  expect not trial_of(each(Reaction.spin, :crash)).is_settled
+}
+
+test "a job that finishes first is excluded, even if its reply is slow" {
+  fast = Design { stages: [], announces: false, cached_from_job: 4 }
+  with Service, Jobs =
+      FakeService.new(Design { ..fast, stages: [FakeStage {}], reply_delay: each(0s, 150ms) }) {
+    measured = calibration.measure(usual_settings, false)
+    stage = stages.of(measured.jobs, measured.baseline.idle, 10)[0]
+    trial = run(stage, 10, measured, usual_settings)
+    expect trial.outcome is :excluded(:finished_first | :completed_quietly) and trial.is_settled
+  }
+}
+
+test "a cancel that lands in another stage is excluded" {
+  expect trial_of(:stop, Design { stages: [], cached_from_job: 4 }).outcome
+    == :excluded(:missed_stage)
+}
