@@ -1,0 +1,108 @@
+import tasks
+import ./fake_service { Design, FakeService, FakeStage, Reaction, usual_settings }
+import ./phases { Activity }
+import ./target { Jobs }
+
+// Every experiment here also checks that no job was submitted to an unsettled service.
+fn findings_of(design: Design) -> Findings {
+  var service = FakeService.new(design)
+  findings = with Service, Jobs = edit service { run(usual_settings, true) }
+  expect service.submits_while_unsettled == 0 and service.restarts == findings.restarts
+  findings
+}
+
+fn Findings.outline(self) -> Text {
+  @results.map(result => "{result.stage.name}: {result.verdict()?.name else "none"}").join(", ")
+}
+
+const renderer: List<FakeStage> = [
+  FakeStage { name: "parse", activity: :computing, reaction: :stop },
+  FakeStage { name: "images", activity: :helper, reaction: :finish_stage },
+  FakeStage { name: "save", activity: :writing, reaction: :finish_job },
+  FakeStage { name: "index", activity: :computing, reaction: :finish_job },
+]
+
+test "announced stages get their verdicts, whatever the background and the cleanup" {
+  design = Design { stages: renderer, has_heartbeat: each(false, true), cleanup: each(0s, 300ms) }
+  findings = findings_of(design)
+  expect findings.outline() == "parse: prompt, images: at_boundary, save: at_end, index: at_end"
+  expect findings.restarts == 0 and findings.is_settled and findings.trouble is none
+}
+
+test "so do inferred ones" {
+  design = Design {
+    stages: renderer,
+    announces: false,
+    has_heartbeat: each(false, true),
+    cleanup: 200ms,
+  }
+
+  expect findings_of(design).outline()
+    == "computing: prompt, running a helper: at_boundary, writing: at_end, computing: at_end"
+}
+
+test "a stage that does nothing visible, or is very short, isn't praised" {
+  waiting = FakeStage { name: "wait", activity: :waiting, reaction: :finish_stage }
+  findings = findings_of(Design { stages: [waiting, FakeStage { name: "blink", length: 60ms }] })
+  expect findings.outline() == "wait: too_quiet, blink: none"
+  expect findings.results[1].is_too_short and findings.results[1].trials.is_empty()
+}
+
+test "a service that doesn't settle is restarted before the next trial" {
+  bad = FakeStage { name: "bad", reaction: each(Reaction.leak_file, :spin, :crash) }
+  findings = findings_of(Design { stages: [bad, FakeStage {}], startup: 1s, cleanup: 200ms })
+  expect findings.restarts == 2 and findings.results[1].verdict() == :prompt
+}
+
+test "with no way to restart it, the trials end and what was found is kept" {
+  spinning = FakeStage { name: "bad", reaction: :spin }
+  findings =
+    findings_of(Design { stages: [spinning, FakeStage { name: "next" }], can_restart: false })
+  expect findings.outline() == "bad: never_stops, next: none" and not findings.is_settled
+  expect findings.trouble
+    == :other("the service didn't settle. To carry on, use --start or --restart")
+}
+
+test "jobs that all finish first give no verdict" {
+  design = Design { stages: [FakeStage { length: 2s }], announces: false, cached_from_job: 4 }
+  expect findings_of(design).outline() == "computing: none"
+}
+
+test "an interruption ends the trials" {
+  findings = tasks.limit_waits(35s, () => findings_of(Design { stages: renderer }))
+  expect findings.trouble == :interrupted and findings.results[3].trials.is_empty()
+}
+
+table Habit | reaction: Reaction {
+  stops     | :stop
+  boundary  | :finish_stage
+  runs_on   | :finish_job
+}
+
+type Milliseconds = Int where 700 <= it <= 1500
+type Part { activity: Activity, habit: Habit, length: Milliseconds }
+type Parts = List<Part> where 1 <= it.size <= 3
+
+test "each visible stage's verdict is how it was built" (
+  parts: Parts,
+  cleanup: u8,
+  is_noisy: Bool,
+) {
+  built = parts.map(part => FakeStage {
+    activity: if part.activity is :waiting { :computing } else { part.activity },
+    length: part.length * 1ms,
+    reaction: part.habit.reaction,
+  })
+
+  findings =
+    findings_of(Design { stages: built, cleanup: Int(cleanup) * 1ms, has_heartbeat: is_noisy })
+  for index, part in parts {
+    expected: Verdict = match part.habit {
+      :stops => :prompt
+      :boundary if index < parts.size - 1 => :at_boundary
+      :boundary | :runs_on => :at_end
+    }
+
+    expect findings.results[index].verdict() == expected
+  }
+}
