@@ -59,10 +59,7 @@ pub fn Baseline.of(idle: Idle, aftermaths: [Aftermath]) -> Baseline {
 fn Baseline.include(edit self, aftermath: Aftermath) {
   @cleanup = Work.by(measure => max(@cleanup.get(measure), @idle.peak(aftermath.steps, measure)))
   @cleanup_steps = max(@cleanup_steps, @idle.busy_until(aftermath.steps, Work {}))
-  @usual_gain = Gain {
-    helpers: max(@usual_gain.helpers, aftermath.gain.helpers),
-    files: max(@usual_gain.files, aftermath.gain.files),
-  }
+  @usual_gain = @usual_gain.max(aftermath.gain)
 }
 
 // How many steps pass before all that's left could be cleanup and idling. A few complete jobs won't

@@ -9,6 +9,10 @@ pub fn Gain.is_within(self, limit: Gain) -> Bool {
   @helpers <= limit.helpers and @files <= limit.files
 }
 
+pub fn Gain.max(self, other: Gain) -> Gain {
+  Gain { helpers: max(@helpers, other.helpers), files: max(@files, other.files) }
+}
+
 pub fn Gain.beyond(self, usual: Gain) -> Gain {
   Gain { helpers: max(@helpers - usual.helpers, 0), files: max(@files - usual.files, 0) }
 }

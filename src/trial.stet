@@ -158,8 +158,11 @@ const most_names = 3
 fn names_of(held: [Resource], left: Gain) -> List<Text> {
   helpers = held.filter(resource => resource is :helper(_, _) and left.helpers > 0)
   files = held.filter(resource => resource is :file(_, _) and left.files > 0)
-  (helpers.first_items(most_names) + files.first_items(most_names)).map(resource => {
+  var names = List<Text>()
+  for resource in helpers.first_items(most_names) + files.first_items(most_names) {
     :ok(name) = Service.describe(resource) else fail Trouble.interrupted
-    name
-  })
+    names.push_unique(name)
+  }
+
+  names
 }

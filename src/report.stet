@@ -1,0 +1,161 @@
+// Words the findings, and sums them up as an exit code.
+import printf
+import unicode
+import ./calibration { Calibration }
+import ./experiment { Findings, StageResult }
+import ./recording { Gain }
+import ./trial { Trial }
+import ./work { Work, step }
+import ./stages
+
+pub table Conclusion | exit_code: u8 | text: Str {
+  clean              | 0             | "No abandoned work outlasted a prompt stop."
+  wasteful           | 1             | "Cancel didn't always cancel."
+  incomplete         | 3             | "No abandoned work was found, but the test is incomplete."
+}
+
+pub fn conclusion(findings: Findings) -> Conclusion {
+  results = findings.results
+  if results.any(result => result.trials.any(each => shows_waste(each))) { return :wasteful }
+
+  is_complete = findings.trouble is none
+    and results.any(result => not result.is_too_short)
+    and results.all(result => result.is_too_short or result.verdict() is not none)
+  if is_complete { :clean } else { :incomplete }
+}
+
+fn shows_waste(trial: Trial) -> Bool {
+  trial.outcome is :counted(verdict) and (verdict.is_late or trial.left != Gain {})
+}
+
+pub fn text(findings: Findings) -> Text {
+  sections = [
+    baseline_table(findings.calibration),
+    trial_table(findings.results),
+    stage_table(findings.results),
+    closing(findings),
+  ]
+
+  sections.map(section => "{section.trim_end()}\n").join("\n")
+}
+
+fn baseline_table(measured: Calibration) -> Text {
+  baseline = measured.baseline
+  per_second = 1s / step
+  idle = Work.by(measure => baseline.idle.rate.get(measure) * per_second)
+  job = Work.by(measure => {
+    stages.median(measured.jobs.map(job => work.total(job.steps[..job.finished], measure)))
+  })
+
+  table = unicode.format_table(
+    [
+      heading(["Baseline", "Time"]),
+      row(["idle, at most", seconds(1s)], idle),
+      row(["complete job", time(measured.typical_length())], job),
+      row(["its cleanup, at most", time(baseline.cleanup_steps)], baseline.cleanup),
+    ],
+    [:left, :right, :right, :right, :right, :right],
+  )
+
+  if baseline.usual_gain == Gain {} { return table }
+  "{table.trim_end()}\nA complete job leaves up to {gain_text(baseline.usual_gain)} behind."
+}
+
+fn heading(take first: List<Text>) -> List<Text> {
+  first + ["Processor", "Written", "Helpers", "Files"]
+}
+
+fn row(take first: List<Text>, work: Work) -> List<Text> {
+  first + [
+    seconds(work.cpu * 1us),
+    printf.format_size(work.written, :decimal),
+    seconds(work.helpers * 1us),
+    seconds(work.files * 1us),
+  ]
+}
+
+fn trial_table(results: [StageResult]) -> Text {
+  var rows: List<List<Text>> = [heading(["Abandoned in", "Canceled at", "Went on"]) + ["Outcome"]]
+  for index, result in results {
+    for trial in result.trials { rows.push(trial_row(label(index, result), result, trial)) }
+  }
+
+  unicode.format_table(rows, [:left, :right, :right, :right, :right, :right, :right])
+}
+
+fn trial_row(take name: Text, result: StageResult, trial: Trial) -> List<Text> {
+  canceled_at = trial.timeline.map(times => time(result.stage.origin() + times.sent)) else "-"
+  match trial.outcome {
+    :counted(verdict) => {
+      times = trial.timeline else panic("a trial that counts was canceled")
+      went_on = time(max(times.stopped - times.returned, 0))
+      row([name, canceled_at, went_on], trial.abandoned) + [verdict.label + leftovers(trial)]
+    }
+    :excluded(reason) => {
+      why = trial.complaint.map(complaint => " (it {complaint})") else ""
+      [name, canceled_at, "-", "-", "-", "-", "-", "excluded: {reason.label}{why}"]
+    }
+  }
+}
+
+fn leftovers(trial: Trial) -> Text {
+  if trial.left == Gain {} { return "" }
+  ", and leaves {gain_text(trial.left)} (new: {trial.left_names.join(", ")})"
+}
+
+fn stage_table(results: [StageResult]) -> Text {
+  var rows: List<List<Text>> = [["Stage", "From", "To", "Verdict"]]
+  for index, result in results {
+    start = result.stage.origin() + result.stage.start()
+    end = start + result.stage.length()
+    rows.push([label(index, result), time(start), time(end), stage_verdict(result)])
+  }
+
+  unicode.format_table(rows, [:left, :right, :right])
+}
+
+fn stage_verdict(result: StageResult) -> Text {
+  if result.is_too_short { return "too short to test" }
+  if result.trials.is_empty() { return "not tested" }
+  verdict = result.verdict() else return "no verdict, since every trial was excluded"
+
+  counted = result.trials.filter(each => each.outcome is :counted(_))
+  agreeing = counted.count(each => each.outcome == :counted(verdict))
+  excluded = result.trials.size - counted.size
+  var text = "{verdict.label} ({agreeing} of {counted.size.with_noun("trial", "trials")}"
+  text += if excluded > 0 { ", {excluded} more excluded)" } else { ")" }
+
+  var left = Gain {}
+  for each in counted { left = left.max(each.left) }
+  if left != Gain {} { text += ", and leaves {gain_text(left)}" }
+  text
+}
+
+fn closing(findings: Findings) -> Text {
+  var lines = List<Text>()
+  if findings.restarts > 0 {
+    lines.push("The service was restarted {findings.restarts.with_noun("time", "times")}.")
+  }
+
+  if findings.trouble is some(trouble) {
+    lines.push("The trials ended early: {printf.replace_control_chars(trouble.message())}.")
+  } else if not findings.is_settled {
+    lines.push("The service didn't settle after the last trial.")
+  }
+
+  lines.push(conclusion(findings).text)
+  lines.join("\n")
+}
+
+fn label(index: Size, result: StageResult) -> Text { "{index + 1} {result.stage.name}" }
+
+fn gain_text(gain: Gain) -> Text {
+  var parts = List<Text>()
+  if gain.helpers > 0 { parts.push(gain.helpers.with_noun("helper", "helpers")) }
+  if gain.files > 0 { parts.push(gain.files.with_noun("open file", "open files")) }
+  parts.join(" and ")
+}
+
+fn time(steps: Int) -> Text { seconds(step * steps) }
+
+fn seconds(time: Duration) -> Text { "{time.float_seconds().to_fixed(2)}s" }

@@ -1,0 +1,54 @@
+import ./fake_service { Design, FakeService, FakeStage, usual_settings }
+import ./target { Jobs, Service }
+
+const whole_report: [u8] = embed "report.expected.txt"
+
+fn findings_of(design: Design) -> Findings {
+  with Service, Jobs = FakeService.new(design) { experiment.run(usual_settings, true) }
+}
+
+test "the whole report" {
+  findings = findings_of(Design {
+    stages: [
+      FakeStage { name: "parse", reaction: :leak_file },
+      FakeStage { name: "check", length: 100ms },
+      FakeStage { name: "images", activity: :helper, reaction: :finish_stage },
+      FakeStage { name: "fonts", reaction: :refuse },
+      FakeStage { name: "save", activity: :writing, reaction: :finish_job },
+    ],
+    cleanup: 100ms,
+    always_leaks_file: true,
+  })
+
+  expect text(findings) == whole_report.utf8_lossy()
+}
+
+fn conclusion_of(stage: FakeStage) -> Conclusion {
+  conclusion(findings_of(Design { stages: [stage] }))
+}
+
+test conclusion_of {
+  FakeStage { reaction: :stop }       => :clean
+  FakeStage { activity: :waiting }    => :clean
+  FakeStage { reaction: :finish_job } => :wasteful
+  FakeStage { reaction: :leak_file }  => :wasteful
+  FakeStage { reaction: :crash }      => :wasteful
+  FakeStage { reaction: :refuse }     => :incomplete
+}
+
+test "a job whose stages are all too short isn't called clean" {
+  blink = FakeStage { length: 100ms }
+  expect conclusion(findings_of(Design { stages: [blink, blink, blink] })) == :incomplete
+}
+
+test "trials that end early are reported as such" {
+  design = Design { stages: [FakeStage { reaction: :spin }, FakeStage {}], can_restart: false }
+  report = text(findings_of(design))
+  expect report.contains("not tested")
+    and report.contains("The trials ended early: the service didn't")
+}
+
+test "a stage's name can't control the terminal" {
+  expect not text(findings_of(Design { stages: [FakeStage { name: "a\u{1b}[2J" }] }))
+    .contains("\u{1b}")
+}
