@@ -1,0 +1,53 @@
+import exec { FakeExec, FakeStreams, Script, Scripts }
+import sim
+import unix { FakeProcess }
+
+with Exec, Scripts = FakeExec.new(), Net = FakeStreams.new(), Process = FakeProcess.new()
+
+test "announcements are found wherever the output is split" {
+  printed = "stage: parse\r\n\nid 7\nstage:lay out \nmore\nstage: unfinished".bytes
+  split = each(0..printed.size)
+  var output = Output {}
+  expect output.add(printed[..split]) + output.add(printed[split..]) == ["parse", "lay out"]
+  expect output.first_line() == "id 7"
+}
+
+test "an id needs no newline, and a long or binary line is made fit for a variable" {
+  var output = Output {}
+  _ = output.add("41")
+  expect output.first_line() == "41"
+  _ = output.add(List.filled(100_000, u8(0)))
+  expect output.unfinished.size == longest_line and not output.first_line().bytes.has(0)
+}
+
+test exit_of {
+  :exited(0), "a warning\n"         => :succeeded
+  :exited(7), "trying\nno server\n" => :failed("exited with 7: no server")
+  :killed(15), ""                   => :failed("was killed by signal 15")
+}
+
+test "each wait takes its whole time, and returns what happened in it" {
+  sim.set_max_delay(0ms)
+  job = Script { steps: [:stdout("stage: parse\n"), :sleep(150ms), :stderr("gone\n")], code: 22 }
+  Exec.register("sh", job, ["render"])
+  Exec.register("sh", Script { steps: [:stdout("stage: ignored\n")] }, ["abort"])
+  with Jobs = Commands.new("render", "abort") {
+    began = Clock.monotonic()
+    expect Jobs.submit() is :started
+    expect Jobs.wait(100ms) == :ok([:stage("parse")])
+    expect Jobs.cancel() is :started
+    expect Jobs.wait(100ms)
+      == :ok([:cancel_exited(:succeeded), :submit_exited(:failed("exited with 22: gone"))])
+    expect Clock.monotonic() - began >= 200ms
+  }
+}
+
+test "a command that's stopped says nothing during the next job" {
+  Exec.register("sh", Script { steps: [:sleep(1h)] })
+  with Jobs = Commands.new("render", "abort") {
+    expect Jobs.submit() is :started
+    expect Jobs.stop_commands() is :stopped
+    expect Jobs.submit() is :started
+    expect Jobs.wait(1s) == :ok([])
+  }
+}
