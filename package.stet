@@ -2,3 +2,6 @@ stet 55 sha384:26ddffcae810c9e652173bd82c143449b901fbec22662ef3d37be99e9c436ea6b
 
 limits src/main.stet
   may read /proc
+  may run sh -c *, readlink -- *
+  only src/proc may use files
+  only src/commands may use exec.any_program
