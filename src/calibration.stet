@@ -54,10 +54,9 @@ pub fn warm_up(patience: Size) -> Watch {
 
 // The first job's cleanup mustn't be taken for idling, so this waits for two periods that agree.
 fn measure_idle(edit watch: Watch, settings: Settings) -> Idle {
-  watch.advance_to(watch.now() + settings.idle)
+  watch.advance_to(watch.now() + 2 * settings.idle)
   deadline = watch.now() + settings.patience
   loop {
-    watch.advance_to(watch.now() + settings.idle)
     both = watch.recording.steps.last_items(2 * settings.idle)
     first = both[..settings.idle]
     second = both[settings.idle..]
@@ -68,6 +67,8 @@ fn measure_idle(edit watch: Watch, settings: Settings) -> Idle {
           + "Keep other traffic away from it, or raise --idle or --settle"
       )
     }
+
+    watch.advance_to(watch.now() + settings.idle)
   }
 }
 

@@ -48,3 +48,9 @@ test "a submit command that doesn't wait for its job is refused" {
 
   expect message.starts_with("a job took only 40ms")
 }
+
+test "however little patience there is, the first job's cleanup gets a period to pass in" {
+  with Service, Jobs = FakeService.new(Design { ..plain, cleanup: 100ms }) {
+    expect measure(Settings { ..usual_settings, patience: 5 }, false).baseline.idle.rate == Work {}
+  }
+}
