@@ -1,4 +1,5 @@
 // The whole experiment: calibrates, and then runs each stage's trials.
+import ./boundaries
 import ./calibration { Calibration }
 import ./stages { Stage }
 import ./target { Service, Trouble }
@@ -36,14 +37,44 @@ pub fn run(settings: Settings, is_starting: Bool) -> Findings {
 }
 
 fn Findings.try_all_stages(edit self, settings: Settings) {
-  for index in 0..@results.size {
-    if @results[index].is_too_short { continue }
-    stage = @results[index].stage
-    for point in stage.cancel_points(settings.trials, settings.prompt) {
-      done = @try_point(stage, point, settings)
-      @results[index].trials.push(done)
+  var index = 0
+  while index < @results.size {
+    if not @results[index].is_too_short {
+      @try_stage(index, settings)
+      if @split_at_hidden_boundary(index, settings) { continue }  // Both parts need trials too.
     }
+
+    index += 1
   }
+}
+
+fn Findings.try_stage(edit self, index: Size, settings: Settings) {
+  stage = @results[index].stage
+  for point in stage.cancel_points(settings.trials, settings.prompt) {
+    done = @try_point(stage, point, settings)
+    @results[index].trials.push(done)
+  }
+}
+
+// Returns whether it found one. Each trial so far then goes to the part that it was made in.
+fn Findings.split_at_hidden_boundary(edit self, index: Size, settings: Settings) -> Bool {
+  stage = @results[index].stage
+  clue = boundaries.clue(stage, @results[index].trials) else return false
+  point = boundaries.second_point(stage, clue, settings.prompt) else return false
+  (first, second) = boundaries.split(stage, clue, @calibration, settings.prompt) else return false
+  follow_up = @try_point(stage, point, settings)
+  @results[index].trials.push(follow_up)
+  if not boundaries.is_confirmed(clue, follow_up) { return false }
+
+  whole = replace(edit @results[index], StageResult { stage: first, is_too_short: false })
+  @results.insert(index + 1, StageResult { stage: second, is_too_short: false })
+  for done in whole.trials {
+    is_in_second = done.timeline is some(times) and times.returned >= second.start()
+    edit part = @results[if is_in_second { index + 1 } else { index }]
+    part.trials.push(boundaries.judge_again(done, part.stage, @calibration, settings.prompt))
+  }
+
+  true
 }
 
 fn Findings.try_point(edit self, stage: Stage, point: Int, settings: Settings) -> Trial {

@@ -4,9 +4,9 @@ import ./phases { Activity }
 import ./target { Jobs }
 
 // Every experiment here also checks that no job was submitted to an unsettled service.
-fn findings_of(design: Design) -> Findings {
+fn findings_of(design: Design, trials: Size = 2) -> Findings {
   var service = FakeService.new(design)
-  findings = with Service, Jobs = edit service { run(usual_settings, true) }
+  findings = with Service, Jobs = edit service { run(Settings { ..usual_settings, trials }, true) }
   expect service.submits_while_unsettled == 0 and service.restarts == findings.restarts
   findings
 }
@@ -105,4 +105,22 @@ test "each visible stage's verdict is how it was built" (
 
     expect findings.results[index].verdict() == expected
   }
+}
+
+test "boundaries between stages that look alike are found by canceling" {
+  alike = [1200ms, 1600ms, 1400ms].map(length => FakeStage { length, reaction: :finish_stage })
+
+  // With two trials, the first lands so near its boundary that the follow-up has to be earlier. The
+  // margin for cleanup would hide that stop altogether, so that case needs a third trial.
+  (trials, cleanup) = each((2, 0s), (3, 0s), (3, 200ms))
+  findings = findings_of(Design { stages: alike, announces: false, cleanup }, trials)
+  expect findings.outline() == "computing: at_boundary, computing: at_boundary, computing: at_end"
+  expect (findings.results[1].stage.start() - 60).abs() <= 2
+  expect (findings.results[2].stage.start() - 140).abs() <= 2
+}
+
+test "a stop that always takes the same time isn't taken for a boundary" {
+  slow = FakeStage { length: 5s, reaction: :stop_after(each(300ms, 500ms, 900ms)) }
+  findings = findings_of(Design { stages: [slow], announces: false })
+  expect findings.outline() == "computing: within_stage"
 }

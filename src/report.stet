@@ -77,7 +77,9 @@ fn row(take first: List<Text>, work: Work) -> List<Text> {
 fn trial_table(results: [StageResult]) -> Text {
   var rows: List<List<Text>> = [heading(["Abandoned in", "Canceled at", "Went on"]) + ["Outcome"]]
   for index, result in results {
-    for trial in result.trials { rows.push(trial_row(label(index, result), result, trial)) }
+    for trial in result.trials.sorted_by(each => each.timeline?.sent else 0) {
+      rows.push(trial_row(label(index, result), result, trial))
+    }
   }
 
   unicode.format_table(rows, [:left, :right, :right, :right, :right, :right, :right])

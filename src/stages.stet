@@ -76,3 +76,17 @@ fn stages_of_one(job: CompleteJob, index: Size, idle: Idle, shortest: Size) -> L
 
   stages
 }
+
+// Divides a stage in two, at a time that's counted from its origin.
+pub fn Stage.split(self, at: Int) -> (Stage, Stage) {
+  require @start() < at < @start() + @length()
+
+  var first = copy self, second = copy self
+  for index, span in @spans {
+    cut = span.start + (span.end - span.start) * (at - @start()) / @length()
+    first.spans[index].end = cut
+    second.spans[index].start = cut
+  }
+
+  (first, second)
+}

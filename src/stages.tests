@@ -53,3 +53,10 @@ test "every cancellation falls inside its stage" (start: u8, length: u8, count: 
   points = stage_from(start, end).cancel_points(count, prompt)
   expect points.size == count and points.is_sorted() and points.all(point => start <= point < end)
 }
+
+test "a stage is split at the same fraction of every job" {
+  spans = [100, 200, 400].map(end => Span { job: 0, origin: 0, start: 0, end })
+  (first, second) = Stage { name: "computing", spans }.split(50)
+  expect first.spans.map(span => (span.start, span.end)) == [(0, 25), (0, 50), (0, 100)]
+  expect second.spans.map(span => (span.start, span.end)) == [(25, 100), (50, 200), (100, 400)]
+}
