@@ -21,7 +21,7 @@ import time
 from http.server import BaseHTTPRequestHandler, ThreadingHTTPServer
 
 STAGE_SECONDS = 1.0
-CLEANUP_SECONDS = 0.15
+CLEANUP_SECONDS = 0.3
 DEFAULT_STAGES = ["parse=stop", "images=boundary", "save=ignore", "layout=ignore"]
 
 reactions = dict(stage.split("=") for stage in sys.argv[2:] or DEFAULT_STAGES)
@@ -29,15 +29,24 @@ jobs = {}
 leaked = []
 
 
-def keep_going(seconds, should_stop):
-    end = time.monotonic() + seconds
+def keep_going(should_stop):
+    end = time.monotonic() + STAGE_SECONDS
     while time.monotonic() < end and not should_stop():
         yield
 
 
-def compute(should_stop, seconds=STAGE_SECONDS):
-    for _ in keep_going(seconds, should_stop):
-        hashlib.sha256(bytes(500_000))  # Hashing lets other threads, such as a cancel's, run.
+def use_processor():
+    hashlib.sha256(bytes(500_000))  # Hashing lets other threads, such as a cancel's, run.
+
+
+def compute(should_stop):
+    for _ in keep_going(should_stop):
+        use_processor()
+
+
+def clean_up():
+    while time.thread_time() < CLEANUP_SECONDS:
+        use_processor()
 
 
 def run_helper(should_stop):
@@ -50,7 +59,7 @@ def run_helper(should_stop):
 
 def write(should_stop):
     with tempfile.TemporaryFile(buffering=0) as page:
-        for _ in keep_going(STAGE_SECONDS, should_stop):
+        for _ in keep_going(should_stop):
             page.write(bytes(20_000))
             time.sleep(0.01)
 
@@ -106,7 +115,7 @@ class Handler(BaseHTTPRequestHandler):
         del jobs[name]
 
         # Cleanup follows every job, canceled or not, once the client has its answer.
-        threading.Thread(target=compute, args=(lambda: False, CLEANUP_SECONDS)).start()
+        threading.Thread(target=clean_up).start()
 
     def send_chunk(self, text):
         try:
