@@ -19,6 +19,7 @@ pub fn Gain.beyond(self, usual: Gain) -> Gain {
 
 pub type Recording {
   pub readonly steps: List<Work> = [],
+  pub readonly longest_gap: Size = 0,  // the most steps between two samples
   first: Sample,
   latest: Sample,
   // The step in which each resource was acquired, for those that are new and are still held.
@@ -34,6 +35,7 @@ pub fn Recording.add(edit self, now: Int, take sample: Sample) {
   require now > @steps.size
 
   count = now - @steps.size
+  @longest_gap = max(@longest_gap, count)
   for index in 0..count {
     @steps.push(Work {
       cpu: share(sample.cpu - @latest.cpu, index, count),

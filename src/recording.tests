@@ -13,7 +13,7 @@ fn recording_of(samples: [Sample]) -> Recording {
 test "a late sample's work is shared among its steps, and none is lost" (cpu: u32, late: u8) {
   var recording = Recording.new(Sample { cpu: 5, written: 9 })
   recording.add(Int(late) + 1, Sample { cpu: Int(cpu) + 5, written: 16 })
-  expect recording.now() == Int(late) + 1
+  expect recording.now() == Int(late) + 1 and recording.longest_gap == recording.now()
   expect work.total(recording.steps, :cpu) == cpu and work.total(recording.steps, :written) == 7
   expect recording.steps.all(each => (each.cpu - recording.steps[0].cpu).abs() <= 1)
 }

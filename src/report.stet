@@ -133,8 +133,16 @@ fn stage_verdict(result: StageResult) -> Text {
   text
 }
 
+// Reading a very large service, or sharing a busy machine, can hold the samples up.
+const gap_worth_a_warning = 5
+
 fn closing(findings: Findings) -> Text {
   var lines = List<Text>()
+  gaps = findings.results.flat_map(result => result.trials.map(each => each.longest_gap))
+  if gaps.max() is some(gap) and gap >= gap_worth_a_warning {
+    lines.push("Samples were up to {time(gap)} apart, so --prompt should be at least twice that.")
+  }
+
   if findings.restarts > 0 {
     lines.push("The service was restarted {findings.restarts.with_noun("time", "times")}.")
   }

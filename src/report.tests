@@ -52,3 +52,10 @@ test "a stage's name can't control the terminal" {
   expect not text(findings_of(Design { stages: [FakeStage { name: "a\u{1b}[2J" }] }))
     .contains("\u{1b}")
 }
+
+test "samples that came far apart are pointed out" {
+  var findings = findings_of(Design { stages: [FakeStage {}] })
+  expect not text(findings).contains("Samples")
+  findings.results[0].trials[1].longest_gap = 12
+  expect text(findings).contains("Samples were up to 0.24s apart")
+}

@@ -15,6 +15,7 @@ pub data Trial {
   left: Gain = Gain {},  // beyond what a complete job leaves
   left_names: List<Text> = [],
   complaint: Text? = none,   // why a command failed
+  longest_gap: Size = 0,     // between two samples
   is_settled: Bool = false,  // whether the service is fit for another trial
 }
 
@@ -138,6 +139,7 @@ fn assess(
     timeline,
     abandoned: baseline.abandoned(after_cancel),
     left,
+    longest_gap: watch.recording.longest_gap,
     left_names: names_of(watch.recording.still_held(), left),
     complaint: match watch.cancel?.how {
       some(:succeeded) => none
