@@ -11,11 +11,12 @@ pub type Idle {
 pub fn Idle.of(steps: [Work]) -> Idle {
   require steps.size > 0
 
-  // A periodic chore may fall just outside the measurement, so the rate has room for one more.
+  // A periodic chore may fall just outside the measurement, so the rate has room for one more. It
+  // also has room for a steady load to drift by a tenth.
   rate = Work.by(measure => {
     total = work.total(steps, measure)
     one_more = work.peak(steps, measure, total.ceil_div(steps.size))
-    (total + one_more).ceil_div(steps.size)
+    (total + total / 10 + one_more).ceil_div(steps.size)
   })
 
   Idle { rate, burst: Work.by(measure => work.peak(steps, measure, rate.get(measure))) }

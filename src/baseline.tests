@@ -50,3 +50,9 @@ test "the largest cleanup of each kind is allowed, whichever job it followed" {
   expect baseline.cleanup == Work { cpu: 180_000, written: 2700 }
   expect baseline.usual_gain == Gain { helpers: 1, files: 2 }
 }
+
+test "a steady load that drifts a little is still idling" {
+  idle = Idle.of(times(100, Work { cpu: 10_000 }))
+  expect idle.explains(times(500, Work { cpu: 10_800 }))
+  expect not idle.explains(times(500, Work { cpu: 12_000 }))
+}
