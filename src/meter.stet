@@ -54,11 +54,19 @@ pub fn Meter.sample(edit self) -> Sample? {
   @family.refresh()
   main = try @family.members.get(@main.pid)
   if main.started != @main.started or not main.is_running() { return none }
+  @read_members()
+}
 
+fn Meter.read_members(edit self) -> Sample {
   var readings = Map<(Int, Int), Reading>(), held = Set<Resource>()
   for _, status in @family.members {
     key = (Int(status.pid), status.started)
-    written = proc.written(status.pid) else (@readings.get(key)?.written else 0)
+    written = proc.written(status.pid) else {
+      // If it has been reaped since the refresh, the parent that was just read may include it.
+      if proc.status(status.pid) is none { continue }
+      @readings.get(key)?.written else 0
+    }
+
     readings[key] = Reading { status, written }
     if status.is_running() { held.extend(resources_of(status)) }
   }

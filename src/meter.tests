@@ -33,6 +33,15 @@ test "nor is it if the parent was read just before it reaped the helper" {
   expect meter.totals_of([service_after_reaping]) == (8, 800)
 }
 
+test "nor if it's reaped in the middle of a sample" {
+  var meter = meter()
+  expect meter.totals_of([service, helper]) == (7, 700)
+  meter.family.refresh()
+  set_processes([service_after_reaping])
+  expect meter.read_members().written == 800
+  expect meter.totals_of([service_after_reaping]) == (8, 800)
+}
+
 test "a helper that came and went between samples is counted" {
   var meter = meter()
   expect meter.totals_of([service]) == (0, 0)

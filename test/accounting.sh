@@ -1,0 +1,25 @@
+#!/bin/sh
+# A large service's writes are counted once, whichever helper makes them, and a neighbor's aren't.
+set -e
+. "$(dirname "$0")/common.sh"
+
+# Each job writes 3 MB in a grandchild, 1 MB in helpers too brief to see, and 2 MB in an orphan.
+cat > service.sh <<'END'
+for _ in $(seq 200); do sleep 120 3< /dev/null 4< /dev/null 5< /dev/null 6< /dev/null & done
+while read -r _ < requests; do
+  sh -c 'sh -c "head -c 3000000 /dev/zero; sleep 0.3"; sleep 0.1'
+  for _ in $(seq 100); do head -c 10000 /dev/zero; done
+  (setsid sh -c 'head -c 2000000 /dev/zero; sleep 0.3' &)
+  sleep 1
+  echo > replies
+done
+END
+
+mkfifo requests replies
+timeout 120 sh -c 'while sleep 0.1; do head -c 1000000 /dev/zero; done' > /dev/null &
+trap "kill $!" EXIT
+
+expect_exit 1 --start 'exec sh service.sh' --submit 'echo stage: all; echo > requests; read -r _ < replies' \
+  --cancel true --jobs 3 --trials 1 --idle 600ms
+expect_line out '^complete job .* 6\.0 MB'
+expect_line out '^1 all .* runs to the end regardless'
