@@ -11,6 +11,8 @@ pub type Idle {
 pub fn Idle.of(steps: [Work]) -> Idle {
   require steps.size > 0
 
+  claim result.allows(steps, result.burst)
+
   // A periodic chore may fall just outside the measurement, so the rate has room for one more. It
   // also has room for a steady load to drift by a tenth.
   rate = Work.by(measure => {
@@ -20,6 +22,13 @@ pub fn Idle.of(steps: [Work]) -> Idle {
   })
 
   Idle { rate, burst: Work.by(measure => work.peak(steps, measure, rate.get(measure))) }
+}
+
+// In no measure do the steps exceed the idle rate by more than `extra`.
+pub spec fn Idle.allows(self, steps: [Work], extra: Work) -> Bool {
+  every measure: Measure {
+    work.stays_within(steps, measure, @rate.get(measure), extra.get(measure))
+  }
 }
 
 pub fn Idle.peak(self, steps: [Work], measure: Measure) -> Size {
@@ -52,9 +61,16 @@ pub type Baseline {
 }
 
 pub fn Baseline.of(idle: Idle, aftermaths: [Aftermath]) -> Baseline {
+  claim result.idle == idle
+  claim every aftermath in aftermaths { result.allows(aftermath) }
+
   var baseline = Baseline { idle }
   for aftermath in aftermaths { baseline.include(aftermath) }
   baseline
+}
+
+spec fn Baseline.allows(self, aftermath: Aftermath) -> Bool {
+  aftermath.gain.is_within(@usual_gain) and @idle.allows(aftermath.steps, @cleanup)
 }
 
 fn Baseline.include(edit self, aftermath: Aftermath) {
@@ -63,17 +79,59 @@ fn Baseline.include(edit self, aftermath: Aftermath) {
   @usual_gain = @usual_gain.max(aftermath.gain)
 }
 
+spec fn Baseline.is_usual(self, steps: [Work]) -> Bool {
+  @idle.allows(steps, @cleanup) or @idle.allows(steps, @idle.burst)
+}
+
 // How many steps pass before all that's left could be cleanup and idling. A few complete jobs won't
 // have shown the largest cleanup that there can be, so it may be a quarter larger.
 pub fn Baseline.steps_to_stop(self, after_cancel: [Work]) -> Size {
+  claim if @is_usual(after_cancel) { result == 0 }
+
   generous = Work.by(measure => @cleanup.get(measure) + @cleanup.get(measure) / 4)
   @idle.busy_until(after_cancel, generous)
 }
 
 // The work that neither cleanup nor idling accounts for.
 pub fn Baseline.abandoned(self, after_cancel: [Work]) -> Work {
+  claim if @is_usual(after_cancel) { result == Work {} }
+
+  // A whole cleanup is always taken off, but nothing else is, apart from idling.
+  claim every measure: Measure {
+    result.get(measure) <= max(work.exact_total(after_cancel, measure) - @cleanup.get(measure), 0)
+  }
+
+  claim every measure: Measure {
+    idling = @idle.rate.get(measure) * after_cancel.size + @idle.burst.get(measure)
+    result.get(measure) >= work.exact_total(after_cancel, measure) - @cleanup.get(measure) - idling
+  }
+
   Work.by(measure => {
     usual = max(@cleanup.get(measure), @idle.burst.get(measure))
     max(@idle.peak(after_cancel, measure) - usual, 0)
   })
+}
+
+// If a cancel is followed by just what followed some complete job, nothing is held against it.
+// The calls here return unless a total passes 2^56, which is 72 petabytes or 2,000 years.
+pub proof fn cleanup_is_never_abandoned(idle: Idle, aftermaths: [Aftermath], one: Aftermath) {
+  require aftermaths.has(one)
+
+  claim if Baseline.of(idle, aftermaths) returns baseline {
+    finds_nothing(baseline, one.steps) and one.gain.beyond(baseline.usual_gain) == Gain {}
+  }
+}
+
+// Nor is anything if it's followed by just what the idle service did.
+pub proof fn idling_is_never_abandoned(idling: [Work], aftermaths: [Aftermath]) {
+  require idling.size > 0
+
+  claim if Idle.of(idling) returns idle {
+    if Baseline.of(idle, aftermaths) returns baseline { finds_nothing(baseline, idling) }
+  }
+}
+
+spec fn finds_nothing(baseline: Baseline, steps: [Work]) -> Bool {
+  (if baseline.abandoned(steps) returns abandoned { abandoned == Work {} })
+    and (if baseline.steps_to_stop(steps) returns time { time == 0 })
 }

@@ -15,6 +15,21 @@ pub table Conclusion | exit_code: u8 | text: Str {
 }
 
 pub fn conclusion(findings: Findings) -> Conclusion {
+  // The run is wasteful exactly if a trial that counts was late or left something behind.
+  claim (result is :wasteful) == any stage in findings.results {
+    any trial in stage.trials {
+      trial.outcome is :counted(verdict)
+        and (verdict.is_late or trial.left.helpers > 0 or trial.left.files > 0)
+    }
+  }
+
+  // It's never clean on the strength of excluded trials, or of none.
+  claim if result is :clean {
+    every stage in findings.results {
+      stage.is_too_short or any trial in stage.trials { trial.outcome is :counted(_) }
+    }
+  }
+
   results = findings.results
   if results.any(result => result.trials.any(each => shows_waste(each))) { return :wasteful }
 
