@@ -68,9 +68,6 @@ fn excesses(steps: [Work], measure: Measure, rate: Size) -> List<Size> {
   var excess_from = List<Size>.filled(steps.size, 0), excess: Size = 0
   for at, work in reverse steps {
     invariant excess == excess_at_start(steps[at..], measure, rate)
-    invariant every done in at..steps.size {
-      excess_from[done] == excess_at_start(steps[done..], measure, rate)
-    }
 
     excess = max(excess + work.get(measure) - rate, 0)
     excess_from[at] = excess
