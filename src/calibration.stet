@@ -17,6 +17,10 @@ pub fn Calibration.typical_length(self) -> Int {
 
 // `is_starting` says that the service has only just been started.
 pub fn measure(settings: Settings, is_starting: Bool) -> Calibration {
+  Log.line("measuring the idle service")
+  var untouched = Watch.new()
+  untouched.advance_to(settings.idle)
+
   Log.line("running a job to warm the service up")
   var warm = warm_up(if is_starting { settings.patience } else { 0 })
   if warm.now() < settings.prompt {
@@ -26,8 +30,8 @@ pub fn measure(settings: Settings, is_starting: Bool) -> Calibration {
     )
   }
 
-  Log.line("measuring the idle service")
-  idle = measure_idle(edit warm, settings)
+  Log.line("measuring the idle service again")
+  idle = measure_idle(edit warm, Idle.of(untouched.recording.steps), settings)
 
   var jobs = List<CompleteJob>(), aftermaths = List<Aftermath>()
   for number in 1..=settings.jobs {
@@ -53,15 +57,18 @@ pub fn warm_up(patience: Size) -> Watch {
 }
 
 // The first job's cleanup mustn't be taken for idling, so this waits for two periods that agree.
-fn measure_idle(edit watch: Watch, settings: Settings) -> Idle {
+// A long cleanup may be steady too, so while patience lasts they have to be as quiet as `cold`.
+fn measure_idle(edit watch: Watch, cold: Idle, settings: Settings) -> Idle {
   watch.advance_to(watch.now() + 2 * settings.idle)
   deadline = watch.now() + settings.patience
   loop {
     both = watch.recording.steps.last_items(2 * settings.idle)
     first = both[..settings.idle]
     second = both[settings.idle..]
-    if Idle.of(first).explains(second) and Idle.of(second).explains(first) { return Idle.of(both) }
-    if watch.now() >= deadline {
+    is_steady = Idle.of(first).explains(second) and Idle.of(second).explains(first)
+    is_last_chance = watch.now() >= deadline
+    if is_steady and (is_last_chance or cold.explains(both)) { return Idle.of(both) }
+    if is_last_chance {
       fail Trouble.other(
         "the service's load isn't steady when it has no job. "
           + "Keep other traffic away from it, or raise --idle or --settle"

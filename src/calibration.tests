@@ -21,6 +21,18 @@ test "cleanup is measured even after a lull, and isn't taken for idling" {
   expect baseline.idle.rate == Work {}
 }
 
+test "a long, steady cleanup isn't taken for idling either" {
+  baseline = calibrate(Design { ..plain, cleanup: 2.5s }).baseline
+  expect baseline.idle.rate == Work {} and baseline.cleanup.cpu == 2_500_000
+}
+
+test "a service that won't be idle within the time allowed is refused" {
+  expect calibrate(Design { ..plain, cleanup: 4.5s }) fails Trouble.other(
+    "the service's load isn't steady when it has no job. "
+      + "Keep other traffic away from it, or raise --idle or --settle"
+  )
+}
+
 test "a job ends where it announces its cleanup" {
   result = calibrate(Design { ..plain, cleanup: 300ms, replies_after_cleanup: true })
   expect result.typical_length() == 100 and result.baseline.cleanup.cpu == 300_000

@@ -32,9 +32,13 @@ pub type Watch {
   began: MonotonicTime,
 }
 
+pub fn Watch.new() -> Watch {
+  Watch { recording: Recording.new(take_sample()), began: Clock.monotonic() }
+}
+
 // Submits a job. Step 0 is the one in which it's submitted.
 pub fn Watch.of_new_job() -> Watch {
-  watch = Watch { recording: Recording.new(take_sample()), began: Clock.monotonic() }
+  watch = Watch.new()
   :started = Jobs.submit() else fail Trouble.interrupted
   watch
 }
