@@ -124,3 +124,16 @@ test "a stop that always takes the same time isn't taken for a boundary" {
   findings = findings_of(Design { stages: [slow], announces: false })
   expect findings.outline() == "computing: within_stage"
 }
+
+test "a client that's never answered is stopped, and the service settles after that too" {
+  findings = findings_of(Design { stages: [FakeStage {}], answers_canceled: false })
+  expect findings.outline() == "stage: prompt" and findings.restarts == 0
+}
+
+test "a job that fails by itself is excluded, or stops the calibration" {
+  findings = findings_of(Design { stages: [FakeStage {}], fails_from_job: 4 })
+  expect findings.results[0].trials.all(each => each.outcome == :excluded(:job_failed))
+  expect findings_of(Design { stages: [FakeStage {}], fails_from_job: 3 }) fails Trouble.other(
+    "the submit command exited with 7"
+  )
+}

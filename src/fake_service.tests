@@ -32,6 +32,8 @@ pub data Design {
   cleanup_delay: Duration = 0s,
   replies_after_cleanup: Bool = false,
   reply_delay: Duration = 0s,
+  answers_canceled: Bool = true,  // If not, it has work to do when the client gives up.
+  fails_from_job: Int = 1000,
   always_leaks_file: Bool = false,
   has_heartbeat: Bool = false,
   startup: Duration = 0s,
@@ -92,6 +94,7 @@ fn FakeService.cut_job(edit self, at: Duration) {
   for edit task in @tasks { task.to = min(task.to, at) }
   @events.retain(event => event.0 < at)
   @end_job(at, :submit_exited(:failed("exited with 22")))
+  if not @design.answers_canceled { _ = @events.pop() }
 }
 
 pub FakeService is Service {
@@ -138,7 +141,7 @@ pub FakeService is Service {
 pub FakeService is Jobs {
   fn submit(edit self) -> Jobs.submit {
     var at = @now()
-    if at < @booted + @design.startup {
+    if at < @booted + @design.startup or @submits + 1 >= @design.fails_from_job {
       @events.push((at, :submit_exited(:failed("exited with 7"))))
       return :started
     }
@@ -189,6 +192,7 @@ pub FakeService is Jobs {
   }
 
   fn stop_commands(edit self) -> Jobs.stop_commands {
+    if not @design.answers_canceled { @add(:computing, @now(), @now() + 800ms, none) }
     @events.clear()
     :stopped
   }
