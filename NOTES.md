@@ -5,6 +5,7 @@ SPEC.md is a brief, so these are decisions that its owner may want to change.
 
 - **How does the tool know that a job has finished?** The submit command has to wait for its job, and exit with 0 only if the job was completed.
 - **Where do stages come from?** The submit command may announce them. Otherwise they're inferred from what complete jobs do.
+- **Where does a job end and its cleanup begin?** At the submit command's exit, unless that announces `stage: cleanup` earlier. Cleanup that comes before both looks like the job's last stage, and is counted.
 - **What is "promptly"?** Within 200 ms of the cancel command's return, unless the user sets another time.
 - **What if a canceled job skips its cleanup, and does other work of the same kind instead?** /proc can't tell the two apart. The spec says that cleanup is never counted, so up to one cleanup's worth of such work goes unreported.
 
@@ -15,3 +16,17 @@ SPEC.md is a brief, so these are decisions that its owner may want to change.
 4. A stage is never said to stop promptly if a trial that counts saw it carry on.
 5. All of my service's work is counted once, including its helpers', and nobody else's is.
 6. When the tool ends, nothing that it started is still running, except a service that my own restart command brought back.
+
+## Other rules
+- After each start or restart, one job warms the service up and isn't measured. It's retried for up to `--settle`, since it's also the sign that the service is ready.
+- /proc is read every 20 ms. Up to 30 ms of processor, 1 KiB written and 60 ms of a helper or a file are noise, and don't make a stop late. Nor does cleanup that's a quarter larger than any seen, or an idle load that's a tenth higher.
+- The service has settled once it has only idled for half of `--idle`, and has gained no more helpers or files than a complete job leaves.
+- Helpers and files are compared by count, so replacing a worker isn't a leak. Standard input, output and error aren't counted, and nor are threads.
+- A trial is watched at least until its job would have ended. A complete job's cleanup is watched until the service has been quiet for as long again as the job took.
+- A stage that's shorter than `--prompt` isn't tested. If jobs differ in their stages, the commonest sequence is used.
+- A stage "does too little to tell" if a job that ran on to its boundary would look like a prompt stop. That doesn't make the exit code nonzero.
+- Besides the spec's three verdicts, a stage may stop late within itself or in a later stage, keep working long after the job's end, or bring the service down.
+- A trial is also excluded if its job fails first, its cancel is refused or lands in another announced stage, or the work stops at some point during a cancel command that takes longer than `--prompt`.
+- The service is restarted only when another trial needs it, so the last trial may leave a `--pid` service unsettled. The report says so.
+- A service from `--start` gets SIGTERM, and SIGKILL 3 s later. Its standard output is discarded.
+- At a signal during the trials, the tool reports what it has so far, and then ends by that signal.
