@@ -1,14 +1,5 @@
 # Notes
 
-## Open questions
-SPEC.md is a brief, so these are decisions that its owner may want to change.
-
-- **How does the tool know that a job has finished?** The submit command has to wait for its job, and exit with 0 only if the job was completed.
-- **Where do stages come from?** The submit command may announce them. Otherwise they're inferred from what complete jobs do.
-- **Where does a job end and its cleanup begin?** At the submit command's exit, unless that announces `stage: cleanup` earlier. Cleanup that comes before both looks like the job's last stage, and is counted.
-- **What is "promptly"?** Within 200 ms of the cancel command's return, unless the user sets another time.
-- **What if a canceled job skips its cleanup, and does other work of the same kind instead?** /proc can't tell the two apart. The spec says that cleanup is never counted, so up to one cleanup's worth of such work goes unreported.
-
 ## Rules that must always hold
 1. A job that finished before my cancellation never affects a verdict.
 2. Cleanup that also follows a normal job is never counted as abandoned work, and nor is what the idle service does anyway.
@@ -18,6 +9,11 @@ SPEC.md is a brief, so these are decisions that its owner may want to change.
 6. When the tool ends, nothing that it started is still running, except a service that my own restart command brought back.
 
 ## Other rules
+- The submit command has to wait for its job, and exit with 0 only if the job was completed.
+- The submit command may announce the stages. Otherwise they're inferred from what complete jobs do.
+- A job ends and its cleanup begins at the submit command's exit, unless that announces `stage: cleanup` earlier. Cleanup that comes before both looks like the job's last stage, and is counted.
+- "Promptly" is within 200 ms of the cancel command's return, unless the user sets another time.
+- If a canceled job skips its cleanup and does other work of the same kind instead, /proc can't tell the two apart, so up to one cleanup's worth of such work goes unreported.
 - After each start or restart, one job warms the service up and isn't measured. It's retried for up to `--settle`, since it's also the sign that the service is ready.
 - /proc is read every 20 ms. Up to 30 ms of processor, 1 KiB written and 60 ms of a helper or a file are noise, and don't make a stop late. Nor does cleanup that's a quarter larger than any seen, or an idle load that's a tenth higher.
 - The service has settled once it has only idled for half of `--idle`, and has gained no more helpers or files than a complete job leaves.
