@@ -22,6 +22,7 @@ pub data FakeStage {
   name: Text = "stage",
   activity: Activity = :computing,
   length: Duration = 1s,
+  trial_length: Duration? = none,  // its length once the calibration is over, if that differs
   reaction: Reaction = :stop,
 }
 
@@ -29,6 +30,7 @@ pub data Design {
   stages: List<FakeStage>,
   announces: Bool = true,
   cleanup: Duration = 0s,  // It computes and writes, and follows canceled jobs too.
+  trial_cleanup: Duration? = none,
   cleanup_delay: Duration = 0s,
   replies_after_cleanup: Bool = false,
   reply_delay: Duration = 0s,
@@ -66,6 +68,11 @@ pub fn FakeService.new(design: Design) -> FakeService {
 
 fn FakeService.now(self) -> Duration { Clock.monotonic() - @epoch }
 
+// One job warms the service up, and the next ones are measured.
+fn FakeService.in_this_job(self, usual: Duration, in_trials: Duration?) -> Duration {
+  if @submits > 1 + usual_settings.jobs { in_trials else usual } else { usual }
+}
+
 fn FakeService.add(
   edit self,
   activity: Activity,
@@ -78,7 +85,7 @@ fn FakeService.add(
 
 fn FakeService.end_job(edit self, at: Duration, reply: Event) {
   start = at + @design.cleanup_delay
-  end = start + @design.cleanup
+  end = start + @in_this_job(@design.cleanup, @design.trial_cleanup)
   if end > start {
     @add(:computing, start, end, none)
     @add(:writing, start, end, none)
@@ -149,7 +156,8 @@ pub FakeService is Jobs {
     if @is_dirty or @tasks.any(task => task.to > at) { @submits_while_unsettled += 1 }
     @submits += 1
     for stage in copy @design.stages {
-      end = at + stage.length / if @submits >= @design.cached_from_job { 10 } else { 1 }
+      length = @in_this_job(stage.length, stage.trial_length)
+      end = at + length / if @submits >= @design.cached_from_job { 10 } else { 1 }
       if @design.announces { @events.push((at, :stage(stage.name))) }
       @add(stage.activity, at, end, stage.reaction)
       at = end

@@ -1,13 +1,17 @@
 import ./fake_service { Design, FakeService, FakeStage, Reaction, usual_settings }
 import ./verdict { Verdict }
 
-// Cancels 200 ms into the first of three stages of a second each.
-fn trial_of(reaction: Reaction, extras: Design = Design { stages: [] }) -> Trial {
-  design = Design { ..extras, stages: [FakeStage { reaction }, FakeStage {}, FakeStage {}] }
+// Cancels 200 ms into the first stage.
+fn first_trial(design: Design) -> Trial {
   with Service, Jobs = FakeService.new(design) {
     measured = calibration.measure(usual_settings, false)
     run(stages.of(measured.jobs, measured.baseline.idle, 10)[0], 10, measured, usual_settings)
   }
+}
+
+// The job has three stages of a second each.
+fn trial_of(reaction: Reaction, extras: Design = Design { stages: [] }) -> Trial {
+  first_trial(Design { ..extras, stages: [FakeStage { reaction }, FakeStage {}, FakeStage {}] })
 }
 
 fn verdict_of(reaction: Reaction) -> Verdict? { verdict.overall([trial_of(reaction).outcome]) }
@@ -65,6 +69,17 @@ test "a job that finishes first is excluded, even if its reply is slow" {
     trial = run(stage, 10, measured, usual_settings)
     expect trial.outcome is :excluded(:finished_first | :completed_quietly) and trial.is_settled
   }
+}
+
+test "a job that begins its cleanup before the cancel returns is excluded, however long that takes" {
+  design = Design {
+    stages: [FakeStage { trial_length: 230ms, reaction: :finish_job }],
+    cleanup: 100ms,
+    trial_cleanup: each(2s, 600ms, 100ms),
+    replies_after_cleanup: true,
+  }
+
+  expect first_trial(design).outcome == :excluded(:finished_first)
 }
 
 test "a cancel that lands in another stage is excluded" {
