@@ -117,6 +117,7 @@ fn assess(
     } else {
       none
     },
+    cleanup_began: watch.cleanup_began.map(at => at - origin),
     is_accepted: watch.cancel?.how is some(:succeeded),
     is_in_stage: is_in_stage(watch, stage, returned),
     ending,

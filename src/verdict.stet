@@ -33,8 +33,9 @@ pub type Ending = quiet | busy | exited
 pub data Timeline {
   sent: Int,
   returned: Int,
-  stopped: Int,            // from here on, there was only cleanup and idling
-  completed: Int? = none,  // when the submit command reported success
+  stopped: Int,                // from here on, there was only cleanup and idling
+  completed: Int? = none,      // when the submit command reported success
+  cleanup_began: Int? = none,  // when it announced the cleanup
   is_accepted: Bool = true,
   is_in_stage: Bool = true,
   ending: Ending = :quiet,
@@ -72,9 +73,11 @@ fn range_of(times: [Int]) -> Range {
 
 // `prompt` is how many steps a prompt stop may take.
 pub fn judge(trial: Timeline, landmarks: Landmarks, prompt: Size) -> Outcome {
-  // A job that finished before the cancel command returned is excluded.
-  claim if trial.completed is some(at) and at <= trial.returned {
-    result == :excluded(:finished_first)
+  // A job that finished before the cancel command returned is excluded, even if its success was
+  // reported only after its cleanup.
+  claim if trial.completed is some(at) {
+    (result == :excluded(:finished_first))
+      == (at <= trial.returned or (trial.cleanup_began is some(began) and began <= trial.returned))
   }
 
   // The submit command may be slow to report, so a job that completed at any time counts only if
