@@ -51,7 +51,7 @@ Use a copy that has no other traffic, and run the tool as the same user or as ro
 ## What's proved
 These are about the recorded numbers. Taking the samples, timing the commands and printing the report are only tested.
 
-- A trial is excluded if its job completed by the time that the cancel command returned. If it completed later, it counts only if the service went on working or died, and it's never said to have stopped short of the end.
+- A trial is excluded if its job completed by the time that the cancel command returned, or had announced `stage: cleanup` by then and went on to report success. If it completed later, it counts only if the service went on working or died, and it's never said to have stopped short of the end.
 - If a cancel is followed by just what followed a complete job, or just what the idle service did, no work is counted as abandoned. The largest cleanup is always taken off the abandoned amounts, and nothing else is but idling.
 - A trial that counts is called late exactly when the work outlasted `--prompt`, or the service died or stayed busy. Which kind of late it was, such as a boundary or the end, is only tested.
 - A stage's verdict is the worst among its trials that count, and it has none if they were all excluded.

@@ -97,7 +97,10 @@ pub fn judge(trial: Timeline, landmarks: Landmarks, prompt: Size) -> Outcome {
     trial.returned - trial.sent > prompt or result is :counted(_)
   }
 
-  if trial.completed is some(at) and at <= trial.returned { return :excluded(:finished_first) }
+  if trial.completed is some(at) and min(at, trial.cleanup_began else at) <= trial.returned {
+    return :excluded(:finished_first)
+  }
+
   if not trial.is_in_stage { return :excluded(:missed_stage) }
 
   // A service that dies of a cancellation may well not answer it.
