@@ -73,6 +73,26 @@ test "an interruption ends the trials" {
   expect findings.trouble == :interrupted and findings.results[3].trials.is_empty()
 }
 
+// A stage that takes `trial_length` in the jobs that are canceled.
+fn varying(name: Str, length: Duration, trial_length: Duration, reaction: Reaction) -> FakeStage {
+  FakeStage { name, activity: :helper, length, trial_length, reaction }
+}
+
+fn outline_of(stages: List<FakeStage>, announces: Bool = true) -> Text {
+  findings_of(Design { stages, announces }, trials: 1).outline()
+}
+
+test "a faster job that ignores its cancel runs to the end" {
+  faster = [varying("parse", 2s, 1500ms, :finish_job), varying("save", 1s, 750ms, :finish_job)]
+  expect outline_of(faster) == "parse: at_end, save: at_end"
+  expect outline_of(faster, announces: false) == "running a helper: at_end"
+}
+
+test "faster and slower jobs that stop at once stop promptly" {
+  expect outline_of([varying("parse", 700ms, 500ms, :stop), varying("save", 600ms, 800ms, :stop)])
+    == "parse: prompt, save: prompt"
+}
+
 table Habit | reaction: Reaction {
   stops     | :stop
   boundary  | :finish_stage
