@@ -2,9 +2,9 @@
 import ./calibration { Calibration }
 import ./meter { Resource }
 import ./recording { Gain }
-import ./stages { Stage }
+import ./stages { Mark, Stage }
 import ./target { Jobs, Service, Trouble }
-import ./verdict { Ending, Exclusion, Landmarks, Outcome, Timeline }
+import ./verdict { Announcements, Ending, Exclusion, Landmarks, Outcome, Timeline }
 import ./watch { Rest, Settings, Watch }
 import ./work { Work }
 
@@ -118,6 +118,7 @@ fn assess(
       none
     },
     cleanup_began: watch.cleanup_began.map(at => at - origin),
+    announced: announcements(watch, stage, calibration),
     is_accepted: watch.cancel?.how is some(:succeeded),
     is_in_stage: is_in_stage(watch, stage, returned),
     ending,
@@ -149,6 +150,16 @@ fn assess(
     },
   }
 }
+
+fn announcements(watch: Watch, stage: Stage, calibration: Calibration) -> Announcements? {
+  usual = calibration.jobs[stage.spans[0].job].marks
+  last = try usual.last()
+
+  // A job may skip or add a stage, so this goes by the name, which earlier stages may have too.
+  Announcements { has_last_stage: times_named(watch.marks, last) >= times_named(usual, last) }
+}
+
+fn times_named(marks: [Mark], like: Mark) -> Int { marks.count(mark => mark.name == like.name) }
 
 fn is_in_stage(watch: Watch, stage: Stage, time: Size) -> Bool {
   seen = watch.marks.filter(mark => mark.at <= time)

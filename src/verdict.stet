@@ -28,17 +28,26 @@ pub type Outcome = counted(Verdict) | excluded(Exclusion)
 
 pub type Ending = quiet | busy | exited
 
+// What the submit command said of a canceled job's progress.
+pub data Announcements { has_last_stage: Bool }
+
 // What happened in a trial, in steps from its stage's origin. The service got the cancellation at
 // some moment between `sent` and `returned`.
 pub data Timeline {
   sent: Int,
   returned: Int,
-  stopped: Int,                // from here on, there was only cleanup and idling
-  completed: Int? = none,      // when the submit command reported success
-  cleanup_began: Int? = none,  // when it announced the cleanup
+  stopped: Int,                      // from here on, there was only cleanup and idling
+  completed: Int? = none,            // when the submit command reported success
+  cleanup_began: Int? = none,        // when it announced the cleanup
+  announced: Announcements? = none,  // none if the stages are inferred
   is_accepted: Bool = true,
   is_in_stage: Bool = true,
   ending: Ending = :quiet,
+}
+
+// The cancel was accepted in its stage, and the work outlasted a prompt stop and then ended.
+spec fn Timeline.is_late_stop(self, prompt: Size) -> Bool {
+  @is_accepted and @is_in_stage and @ending is :quiet and @stopped > @returned + prompt
 }
 
 pub data Range { earliest: Int, latest: Int }
@@ -90,6 +99,13 @@ pub fn judge(trial: Timeline, landmarks: Landmarks, prompt: Size) -> Outcome {
   // A trial that counts is late exactly when the work outlasted the time for a prompt stop.
   claim if result is :counted(verdict) {
     verdict.is_late == (trial.ending is not :quiet or trial.stopped > trial.returned + prompt)
+  }
+
+  // A job that worked on and reported success ran to its end, however fast or slow it was. Only one
+  // that never announced its last stage is in doubt.
+  claim if trial.is_late_stop(prompt) and trial.completed is not none {
+    result is :counted(:at_end) | :excluded(:finished_first)
+      or (trial.announced is some(announced) and not announced.has_last_stage)
   }
 
   // A quick, accepted cancel of a job that's in its stage, and never completes, always counts.
