@@ -25,6 +25,8 @@ pub fn second_point(stage: Stage, clue: Timeline, gap: Size) -> Int? {
 pub fn is_confirmed(clue: Timeline, second: Trial) -> Bool {
   if second.outcome is :excluded(_) { return false }
   times = second.timeline else panic("a trial that counts was canceled")
+  if times.completed is not none { return false }  // It stopped at its end, and not at a boundary.
+
   2 * (times.stopped - clue.stopped).abs() < (times.sent - clue.sent).abs()
 }
 

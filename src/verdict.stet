@@ -146,7 +146,8 @@ fn judge_late_stop(trial: Timeline, landmarks: Landmarks, prompt: Size) -> Outco
   Landmarks { boundary, end, is_last_stage } = landmarks
   near_end = end.earliest - leeway(end, prompt)
   if trial.completed is some(at) {
-    is_whole = max(trial.stopped, at) >= near_end
+    is_in_doubt = trial.announced is some(announced) and not announced.has_last_stage
+    is_whole = not is_in_doubt or max(trial.stopped, at) >= near_end
     return if is_whole { :counted(:at_end) } else { :excluded(:completed_early) }
   }
 

@@ -30,10 +30,21 @@ test "a job that finished first is excluded, even on a tie or if the cancel was 
   expect outcome_of(trial) == :excluded(:finished_first)
 }
 
-test "a job that completes later counts only if the service went on working to its end" {
+test "a job that completes later ran to its end, if the service went on working" {
   expect outcome_of(Timeline { ..stopping_at(12), completed: 40 }) == :excluded(:completed_quietly)
-  expect outcome_of(Timeline { ..stopping_at(50), completed: 51 }) == :excluded(:completed_early)
+  expect outcome_of(Timeline { ..stopping_at(50), completed: 51 }) == :counted(:at_end)
   expect outcome_of(Timeline { ..stopping_at(100), completed: 150 }) == :counted(:at_end)
+}
+
+test "a job that reports success without its last stage counts only if it took long enough" {
+  early = Timeline {
+    ..stopping_at(50),
+    completed: 51,
+    announced: Announcements { has_last_stage: false },
+  }
+
+  expect outcome_of(early) == :excluded(:completed_early)
+  expect outcome_of(Timeline { ..early, stopped: 150, completed: 150 }) == :counted(:at_end)
 }
 
 test "a cancel that's refused, or misses its stage, shows nothing" {
