@@ -88,6 +88,12 @@ test "a faster job that ignores its cancel runs to the end" {
   expect outline_of(faster, announces: false) == "running a helper: at_end"
 }
 
+test "a slower job that stops at its boundary is said to, whatever the next stage's length" {
+  parse = varying("parse", 2s, 2500ms, :finish_stage)
+  save = FakeStage { name: "save", length: each(600ms, 2s) }
+  expect outline_of([parse, save]) == "parse: at_boundary, save: prompt"
+}
+
 test "faster and slower jobs that stop at once stop promptly" {
   expect outline_of([varying("parse", 700ms, 500ms, :stop), varying("save", 600ms, 800ms, :stop)])
     == "parse: prompt, save: prompt"
