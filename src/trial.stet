@@ -4,7 +4,7 @@ import ./meter { Resource }
 import ./recording { Gain }
 import ./stages { Mark, Stage }
 import ./target { Jobs, Service, Trouble }
-import ./verdict { Announcements, Ending, Exclusion, Landmarks, Outcome, Timeline }
+import ./verdict { Announcements, Ending, Exclusion, Landmarks, Outcome, Range, Timeline }
 import ./watch { Rest, Settings, Watch }
 import ./work { Work }
 
@@ -118,7 +118,7 @@ fn assess(
       none
     },
     cleanup_began: watch.cleanup_began.map(at => at - origin),
-    announced: announcements(watch, stage, calibration),
+    announced: announcements(watch, stage, origin, calibration),
     is_accepted: watch.cancel?.how is some(:succeeded),
     is_in_stage: is_in_stage(watch, stage, returned),
     ending,
@@ -151,12 +151,22 @@ fn assess(
   }
 }
 
-fn announcements(watch: Watch, stage: Stage, calibration: Calibration) -> Announcements? {
+fn announcements(
+  watch: Watch,
+  stage: Stage,
+  origin: Size,
+  calibration: Calibration,
+) -> Announcements? {
   usual = calibration.jobs[stage.spans[0].job].marks
   last = try usual.last()
-
-  // A job may skip or add a stage, so this goes by the name, which earlier stages may have too.
-  Announcements { has_last_stage: times_named(watch.marks, last) >= times_named(usual, last) }
+  Announcements {
+    later_stages: watch.marks.get(stage.marks_seen).map(next => {
+      Range { earliest: next.at - origin, latest: watch.marks[watch.marks.size - 1].at - origin }
+    }),
+    // A job may skip or add a stage, so this goes by the name, which earlier stages may have too.
+    has_last_stage: times_named(watch.marks, last) >= times_named(usual, last),
+    ended: watch.submit.map(exited => exited.at - origin),
+  }
 }
 
 fn times_named(marks: [Mark], like: Mark) -> Int { marks.count(mark => mark.name == like.name) }

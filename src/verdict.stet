@@ -29,7 +29,11 @@ pub type Outcome = counted(Verdict) | excluded(Exclusion)
 pub type Ending = quiet | busy | exited
 
 // What the submit command said of a canceled job's progress.
-pub data Announcements { has_last_stage: Bool }
+pub data Announcements {
+  later_stages: Range? = none,  // when it announced those after the one that was canceled
+  has_last_stage: Bool = false,
+  ended: Int? = none,  // when it exited, and so could announce no more
+}
 
 // What happened in a trial, in steps from its stage's origin. The service got the cancellation at
 // some moment between `sent` and `returned`.
@@ -50,10 +54,24 @@ spec fn Timeline.is_late_stop(self, prompt: Size) -> Bool {
   @is_accepted and @is_in_stage and @ending is :quiet and @stopped > @returned + prompt
 }
 
+// The submit command saw the work out, and never reported success.
+spec fn Timeline.was_seen_to_stop(self, prompt: Size) -> Bool {
+  @completed is none
+    and @announced is some(announced)
+    and not (announced.ended is some(at) and at < @stopped - prompt)
+}
+
 pub data Range { earliest: Int, latest: Int }
 
 // When a canceled job would be seen to stop, if it went on to its stage's boundary or to its end.
-pub data Landmarks { boundary: Range, end: Range, is_last_stage: Bool = false }
+pub data Landmarks {
+  boundary: Range,
+  end: Range,
+  is_last_stage: Bool = false,
+  // The time before the first announcement may be divided into inferred stages, and another of
+  // those follows this one.
+  is_next_inferred: Bool = false,
+}
 
 // Work too light to measure makes a job seem to stop early. So this cuts the complete jobs short,
 // and measures them just as a trial is measured.
@@ -66,6 +84,9 @@ pub fn Landmarks.of(stage: Stage, jobs: [CompleteJob], baseline: Baseline) -> La
       seen_to_stop(jobs[span.job], span, jobs[span.job].finished, baseline)
     })),
     is_last_stage: stage.spans.all(span => span.origin + span.end == jobs[span.job].finished),
+    is_next_inferred: stage.spans.any(span => {
+      jobs[span.job].marks.get(stage.marks_seen) is some(next) and span.origin + span.end < next.at
+    }),
   }
 }
 
@@ -108,6 +129,24 @@ pub fn judge(trial: Timeline, landmarks: Landmarks, prompt: Size) -> Outcome {
       or (trial.announced is some(announced) and not announced.has_last_stage)
   }
 
+  // While the submit command runs, a job is never said to have gone further than it announced.
+  claim if trial.was_seen_to_stop(prompt) and trial.announced is some(announced) {
+    match result {
+      :counted(:at_end) => announced.has_last_stage
+      :counted(:past_boundary) => announced.later_stages is not none or landmarks.is_next_inferred
+      else => true
+    }
+  }
+
+  // If it only overran its own stage, it stopped at the boundary.
+  claim if trial.is_late_stop(prompt) and trial.was_seen_to_stop(prompt) {
+    if trial.announced is some(Announcements { later_stages: none, has_last_stage: false, .. })
+        and not landmarks.is_next_inferred
+        and 0 <= landmarks.boundary.earliest <= landmarks.boundary.latest <= trial.stopped {
+      result == :counted(:at_boundary)
+    }
+  }
+
   // A quick, accepted cancel of a job that's in its stage, and never completes, always counts.
   claim if trial.completed is none and trial.is_accepted and trial.is_in_stage {
     trial.returned - trial.sent > prompt or result is :counted(_)
@@ -143,7 +182,7 @@ fn judge_quick_stop(trial: Timeline, landmarks: Landmarks, prompt: Size) -> Outc
 }
 
 fn judge_late_stop(trial: Timeline, landmarks: Landmarks, prompt: Size) -> Outcome {
-  Landmarks { boundary, end, is_last_stage } = landmarks
+  Landmarks { boundary, end, is_last_stage, is_next_inferred: _ } = landmarks
   near_end = end.earliest - leeway(end, prompt)
   if trial.completed is some(at) {
     is_in_doubt = trial.announced is some(announced) and not announced.has_last_stage
