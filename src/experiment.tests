@@ -94,6 +94,13 @@ test "a slower job that stops at its boundary is said to, whatever the next stag
   expect outline_of([parse, save]) == "parse: at_boundary, save: prompt"
 }
 
+test "only the clock can tell where a job stopped after a hang-up, or with inferred stages" {
+  slower = [varying("parse", 2s, 2500ms, :finish_stage), FakeStage { length: 2s }]
+  (announces, hangs_up) = each((true, true), (false, false))
+  findings = findings_of(Design { stages: slower, announces, hangs_up }, trials: 1)
+  expect findings.results[0].verdict() == :past_boundary
+}
+
 test "faster and slower jobs that stop at once stop promptly" {
   expect outline_of([varying("parse", 700ms, 500ms, :stop), varying("save", 600ms, 800ms, :stop)])
     == "parse: prompt, save: prompt"

@@ -35,6 +35,7 @@ pub data Design {
   replies_after_cleanup: Bool = false,
   reply_delay: Duration = 0s,
   answers_canceled: Bool = true,  // If not, it has work to do when the client gives up.
+  hangs_up: Bool = false,         // The cancel command kills the submit command.
   fails_from_job: Int = 1000,
   always_leaks_file: Bool = false,
   has_heartbeat: Bool = false,
@@ -179,6 +180,10 @@ pub FakeService is Jobs {
       :stop_after(delay) => @cut_job(now + delay)
       :finish_job | :refuse => {}
       :crash => @has_crashed = true
+    }
+
+    if @design.hangs_up {
+      @events = [(now, :submit_exited(:failed("was killed by signal 15")))]
     }
 
     if reaction is :leak_file { @leaked_files += 1 }

@@ -182,27 +182,57 @@ fn judge_quick_stop(trial: Timeline, landmarks: Landmarks, prompt: Size) -> Outc
 }
 
 fn judge_late_stop(trial: Timeline, landmarks: Landmarks, prompt: Size) -> Outcome {
-  Landmarks { boundary, end, is_last_stage, is_next_inferred: _ } = landmarks
-  near_end = end.earliest - leeway(end, prompt)
   if trial.completed is some(at) {
     is_in_doubt = trial.announced is some(announced) and not announced.has_last_stage
-    is_whole = not is_in_doubt or max(trial.stopped, at) >= near_end
+    is_whole = not is_in_doubt or has_reached(max(trial.stopped, at), landmarks.end, prompt)
     return if is_whole { :counted(:at_end) } else { :excluded(:completed_early) }
   }
 
+  guess = by_clock(trial.stopped, landmarks, prompt)
+  announced = trial.announced else return :counted(guess)
+  :counted(announced.correct(guess, trial.stopped, landmarks.is_next_inferred, prompt))
+}
+
+// Where a job stopped, if it ran at the same pace as the complete ones.
+fn by_clock(stopped: Int, landmarks: Landmarks, prompt: Size) -> Verdict {
+  Landmarks { boundary, end, is_last_stage, is_next_inferred: _ } = landmarks
+
   // Where the two can't be told apart, the job is given the benefit of the doubt.
-  is_nearer_end = end.earliest > boundary.latest
-    and end.earliest - trial.stopped < trial.stopped - boundary.latest
-  is_past_boundary = trial.stopped > boundary.latest + leeway(boundary, prompt)
-  if trial.stopped >= near_end and (is_last_stage or is_nearer_end or is_past_boundary) {
-    :counted(:at_end)
+  is_nearer_end =
+    end.earliest > boundary.latest and end.earliest - stopped < stopped - boundary.latest
+  is_past_boundary = stopped > boundary.latest + leeway(boundary, prompt)
+  if has_reached(stopped, end, prompt) and (is_last_stage or is_nearer_end or is_past_boundary) {
+    :at_end
   } else if is_past_boundary {
-    :counted(:past_boundary)
-  } else if trial.stopped >= boundary.earliest - leeway(boundary, prompt) {
-    :counted(:at_boundary)
+    :past_boundary
+  } else if has_reached(stopped, boundary, prompt) {
+    :at_boundary
   } else {
-    :counted(:within_stage)
+    :within_stage
   }
+}
+
+// Jobs differ in length, so what one announced outranks the clock's guess.
+fn Announcements.correct(
+  self,
+  guess: Verdict,
+  stopped: Int,
+  is_next_inferred: Bool,
+  prompt: Size,
+) -> Verdict {
+  // After a hang-up, the job may have begun stages that nobody heard of.
+  was_cut_off = @ended is some(at) and at + prompt < stopped
+  may_have_ended = @has_last_stage or was_cut_off
+  may_have_left = @later_stages is not none or is_next_inferred or was_cut_off
+  match guess {
+    :at_end if may_have_ended => :at_end
+    :at_end | :past_boundary => if may_have_left { :past_boundary } else { :at_boundary }
+    else => guess
+  }
+}
+
+fn has_reached(time: Int, landmark: Range, prompt: Size) -> Bool {
+  time >= landmark.earliest - leeway(landmark, prompt)
 }
 
 // A trial may run a little faster or slower than any complete job did.

@@ -47,6 +47,20 @@ test "a job that reports success without its last stage counts only if it took l
   expect outcome_of(Timeline { ..early, stopped: 150, completed: 150 }) == :counted(:at_end)
 }
 
+fn verdict_of_silence(stopped: Int, ended: Int?) -> Verdict? {
+  overall([outcome_of(Timeline { ..stopping_at(stopped), announced: Announcements { ended } })])
+}
+
+// No later stage was announced, which says nothing once the submit command has exited.
+test verdict_of_silence {
+  30, 30   => :within_stage
+  80, none => :at_boundary
+  80, 70   => :at_boundary
+  80, 69   => :past_boundary
+  150, 140 => :at_boundary
+  150, 139 => :at_end
+}
+
 test "a cancel that's refused, or misses its stage, shows nothing" {
   expect outcome_of(Timeline { ..stopping_at(150), is_accepted: false })
     == :excluded(:cancel_failed)
