@@ -94,6 +94,22 @@ test "a slower job that stops at its boundary is said to, whatever the next stag
   expect outline_of([parse, save]) == "parse: at_boundary, save: prompt"
 }
 
+test "a faster job that goes on through the next stage stops in a later one" {
+  faster = [
+    varying("parse", 800ms, 450ms, :finish_next_stage),
+    varying("images", 450ms, 450ms, :finish_stage),
+    varying("save", 60ms, 60ms, :stop),
+  ]
+
+  expect outline_of(faster) == "parse: past_boundary, images: at_boundary, save: none"
+}
+
+test "a job that announces the next stage and then stops has stopped at the boundary" {
+  parse = varying("parse", 2s, each(2s, 1500ms, 2500ms), :begin_next_stage)
+  expect outline_of([parse, FakeStage { name: "save", length: 600ms }])
+    == "parse: at_boundary, save: prompt"
+}
+
 test "only the clock can tell where a job stopped after a hang-up, or with inferred stages" {
   slower = [varying("parse", 2s, 2500ms, :finish_stage), FakeStage { length: 2s }]
   (announces, hangs_up) = each((true, true), (false, false))

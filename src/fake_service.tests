@@ -11,6 +11,8 @@ pub const usual_settings = Settings { jobs: 2, trials: 2, prompt: 10, idle: 50, 
 pub type Reaction =
   | stop
   | finish_stage
+  | begin_next_stage  // It announces that one, and then stops.
+  | finish_next_stage
   | finish_job
   | stop_after(Duration)
   | leak_file
@@ -177,6 +179,8 @@ pub FakeService is Jobs {
     match reaction {
       :stop | :leak_file | :spin => @cut_job(now)
       :finish_stage => @cut_job(running[0].to)
+      :begin_next_stage => @cut_job(running[0].to + 1ms)
+      :finish_next_stage => @cut_job(running[1].to)
       :stop_after(delay) => @cut_job(now + delay)
       :finish_job | :refuse => {}
       :crash => @has_crashed = true
