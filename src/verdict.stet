@@ -147,6 +147,20 @@ pub fn judge(trial: Timeline, landmarks: Landmarks, prompt: Size) -> Outcome {
     }
   }
 
+  // Nor is it said to have stopped short of a stage that it announced. It stopped at the boundary
+  // exactly if it announced the very next stage, and then promptly fell idle and silent.
+  claim if trial.is_late_stop(prompt) and trial.completed is none {
+    if trial.announced is some(announced) and announced.later_stages is some(later) {
+      if landmarks.is_next_inferred
+          or trial.stopped - later.earliest > prompt
+          or later.latest - later.earliest > prompt {
+        result is :counted(:past_boundary | :at_end)
+      } else {
+        result == :counted(:at_boundary)
+      }
+    }
+  }
+
   // A quick, accepted cancel of a job that's in its stage, and never completes, always counts.
   claim if trial.completed is none and trial.is_accepted and trial.is_in_stage {
     trial.returned - trial.sent > prompt or result is :counted(_)
