@@ -2,6 +2,7 @@ import tasks
 import ./fake_service { Design, FakeService, FakeStage, Reaction, usual_settings }
 import ./phases { Activity }
 import ./target { Jobs }
+import ./verdict { Announcements, Landmarks, Range, Timeline }
 
 // Every experiment here also checks that no job was submitted to an unsettled service.
 fn findings_of(design: Design, trials: Size = 2) -> Findings {
@@ -166,6 +167,26 @@ test "boundaries between stages that look alike are found by canceling" {
   expect findings.outline() == "computing: at_boundary, computing: at_boundary, computing: at_end"
   expect (findings.results[1].stage.start() - 60).abs() <= 2
   expect (findings.results[2].stage.start() - 140).abs() <= 2
+}
+
+test "the stages before the first announcement are told apart by the clock" {
+  built = [
+    FakeStage { name: "", length: 1500ms, reaction: :finish_stage },
+    FakeStage { name: "", length: 1500ms, reaction: :finish_stage },
+    FakeStage { name: "save" },
+  ]
+
+  findings = findings_of(Design { stages: built }, trials: 4)
+  expect findings.outline() == "before save: at_boundary, before save: at_boundary, save: prompt"
+
+  // A job that's canceled in the first of them, and gets as far as the announcement, went past one.
+  measured = findings.calibration
+  landmarks =
+    findings.results.map(each => Landmarks.of(each.stage, measured.jobs, measured.baseline))
+  expect landmarks.map(each => each.is_next_inferred) == [true, false, false]
+  announced = Announcements { later_stages: each(none, Range { earliest: 150, latest: 150 }) }
+  overrun = Timeline { sent: 10, returned: 11, stopped: 150, announced }
+  expect verdict.judge(overrun, landmarks[0], 10) == :counted(:past_boundary)
 }
 
 test "a stop that always takes the same time isn't taken for a boundary" {

@@ -21,7 +21,7 @@ pub type Reaction =
   | refuse
 
 pub data FakeStage {
-  name: Text = "stage",
+  name: Text = "stage",  // One with no name isn't announced.
   activity: Activity = :computing,
   length: Duration = 1s,
   trial_length: Duration? = none,  // its length once the calibration is over, if that differs
@@ -161,7 +161,7 @@ pub FakeService is Jobs {
     for stage in copy @design.stages {
       length = @in_this_job(stage.length, stage.trial_length)
       end = at + length / if @submits >= @design.cached_from_job { 10 } else { 1 }
-      if @design.announces { @events.push((at, :stage(stage.name))) }
+      if @design.announces and not stage.name.is_empty() { @events.push((at, :stage(stage.name))) }
       @add(stage.activity, at, end, stage.reaction)
       at = end
     }

@@ -28,6 +28,16 @@ test verdict_of {
   :refuse             => none
 }
 
+test "a job that passes through a stage that only waits hasn't stopped at its boundary" {
+  built = [
+    FakeStage { reaction: :stop_after(1790ms) },
+    FakeStage { activity: :waiting },
+    FakeStage {},
+  ]
+
+  expect first_trial(Design { stages: built }).outcome == :counted(:past_boundary)
+}
+
 test "the abandoned work is the rest of the stage, without the cleanup" {
   trial = trial_of(:finish_stage, Design { stages: [], cleanup: each(0s, 300ms) })
   expect trial.abandoned == Work { cpu: 760_000 } and trial.is_settled

@@ -237,7 +237,14 @@ fn Announcements.correct(
   // After a hang-up, the job may have begun stages that nobody heard of.
   was_cut_off = @ended is some(at) and at + prompt < stopped
   may_have_ended = @has_last_stage or was_cut_off
-  may_have_left = @later_stages is not none or is_next_inferred or was_cut_off
+  if @later_stages is some(later) {
+    // A stage that only waits shows no work, so a further announcement counts as going on.
+    went_on = is_next_inferred or max(stopped, later.latest) > later.earliest + prompt
+    if not went_on { return :at_boundary }
+    return if guess is :at_end and may_have_ended { :at_end } else { :past_boundary }
+  }
+
+  may_have_left = is_next_inferred or was_cut_off
   match guess {
     :at_end if may_have_ended => :at_end
     :at_end | :past_boundary => if may_have_left { :past_boundary } else { :at_boundary }

@@ -61,6 +61,23 @@ test verdict_of_silence {
   150, 139 => :at_end
 }
 
+fn verdict_after_next(began: Int, stopped: Int, has_last_stage: Bool) -> Verdict? {
+  later_stages = Range { earliest: began, latest: began }
+  announced = Announcements { later_stages, has_last_stage }
+  overall([outcome_of(Timeline { ..stopping_at(stopped), announced })])
+}
+
+// The next stage was announced, and may be the last.
+test verdict_after_next {
+  15, 21, false  => :prompt
+  25, 35, false  => :at_boundary
+  25, 36, false  => :past_boundary
+  140, 150, true => :at_boundary
+  50, 100, true  => :past_boundary
+  50, 150, false => :past_boundary
+  50, 150, true  => :at_end
+}
+
 test "a cancel that's refused, or misses its stage, shows nothing" {
   expect outcome_of(Timeline { ..stopping_at(150), is_accepted: false })
     == :excluded(:cancel_failed)
