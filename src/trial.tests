@@ -38,6 +38,19 @@ test "a job that passes through a stage that only waits hasn't stopped at its bo
   expect first_trial(Design { stages: built }).outcome == :counted(:past_boundary)
 }
 
+test "a slower job that ends by waiting is watched until it reports success" {
+  waiting = FakeStage { activity: :waiting, length: 8s, trial_length: 10s }
+  design = Design {
+    stages: [FakeStage { reaction: :finish_job }, waiting],
+    announces: each(true, false),
+    cleanup: each(0s, 300ms),
+  }
+
+  trial = first_trial(design)
+  expect trial.outcome == :counted(:at_end) and trial.timeline?.completed is not none
+  expect trial.is_settled
+}
+
 test "the abandoned work is the rest of the stage, without the cleanup" {
   trial = trial_of(:finish_stage, Design { stages: [], cleanup: each(0s, 300ms) })
   expect trial.abandoned == Work { cpu: 760_000 } and trial.is_settled
