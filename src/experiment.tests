@@ -157,6 +157,46 @@ test "each visible stage's verdict is how it was built" (
   }
 }
 
+table Course    | reaction: Reaction | expected: Verdict {
+  stops         | :stop              | :prompt
+  boundary      | :finish_stage      | :at_boundary
+  begins_next   | :begin_next_stage  | :at_boundary
+  finishes_next | :finish_next_stage | :past_boundary
+  runs_on       | :finish_job        | :at_end
+}
+
+type Percent = Int where 75 <= it <= 125
+type VariedPart { course: Course, length: Milliseconds, pace: Percent }
+type VariedParts = List<VariedPart> where 1 <= it.size <= 3
+
+test "announced stages get the verdicts that they were built to, at any pace" (
+  parts: VariedParts,
+  closing_wait: u8,
+  closing_pace: Percent,
+) {
+  wait = Int(closing_wait) * 50ms
+  var built = parts.map(part => {
+    length = part.length * 1ms
+    varying("part", length, length * part.pace / 100, part.course.reaction)
+  })
+
+  built.push(FakeStage { name: "save" })
+  built.push(FakeStage {
+    activity: :waiting,
+    length: wait,
+    trial_length: wait * closing_pace / 100,
+  })
+
+  findings = findings_of(Design { stages: built }, trials: 1)
+  for index, part in parts {
+    found = findings.results[index].verdict()
+
+    // A boundary that came early, and unannounced, looks just like a late stop within the stage.
+    came_early = part.course is :boundary and part.pace < 100
+    expect found == part.course.expected or (came_early and found == :within_stage)
+  }
+}
+
 test "boundaries between stages that look alike are found by canceling" {
   alike = [1200ms, 1600ms, 1400ms].map(length => FakeStage { length, reaction: :finish_stage })
 
