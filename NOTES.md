@@ -18,7 +18,7 @@
 - /proc is read every 20 ms. Up to 30 ms of processor, 1 KiB written and 60 ms of a helper or a file are noise, and don't make a stop late. Nor does cleanup that's a quarter larger than any seen, or an idle load that's a tenth higher.
 - The service has settled once it has only idled for half of `--idle`, and has gained no more helpers or files than a complete job leaves.
 - Helpers and files are compared by count, so replacing a worker isn't a leak. Standard input, output and error aren't counted, and nor are threads.
-- A trial is watched at least until its job would have ended. A complete job's cleanup is watched until the service has been quiet for as long again as the job took.
+- A trial is watched at least until its job would have ended. If its work outlasted a prompt stop and the submit command is still running, it's watched for up to as long again. A complete job's cleanup is watched until the service has been quiet for as long again as the job took.
 - A stage that's shorter than `--prompt` isn't tested. If jobs differ in their stages, the commonest sequence is used.
 - A stage "does too little to tell" if a job that ran on to its boundary would look like a prompt stop. That doesn't make the exit code nonzero.
 - Besides the spec's three verdicts, a stage may stop late within itself or in a later stage, keep working long after the job's end, or bring the service down.

@@ -240,6 +240,12 @@ test "a client that's never answered is stopped, and the service settles after t
   expect findings.outline() == "stage: prompt" and findings.restarts == 0
 }
 
+test "a client that's never answered doesn't hide a stop at the boundary" {
+  slower = [varying("parse", 2s, 2500ms, :finish_stage), FakeStage { name: "save" }]
+  expect findings_of(Design { stages: slower, answers_canceled: false }).outline()
+    == "parse: at_boundary, save: prompt"
+}
+
 test "a job that fails by itself is excluded, or stops the calibration" {
   findings = findings_of(Design { stages: [FakeStage {}], fails_from_job: 4 })
   expect findings.results[0].trials.all(each => each.outcome == :excluded(:job_failed))

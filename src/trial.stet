@@ -1,4 +1,5 @@
 // Submits one job, cancels it, and follows what the service does next.
+import ./baseline { Baseline }
 import ./calibration { Calibration }
 import ./meter { Resource }
 import ./recording { Gain }
@@ -36,7 +37,7 @@ pub fn run(stage: Stage, point: Int, calibration: Calibration, settings: Setting
   // A quiet service may only be between stages, so it's watched until the job would have ended.
   sent = watch.now()
   remaining = longest_remainder(stage, calibration)
-  ending = cancel_and_follow(edit watch, rest, remaining + wind_down, settings.patience)
+  ending = cancel_and_follow(edit watch, rest, remaining, wind_down, baseline, settings)
   var trial = assess(watch, stage, origin, sent, ending, calibration, settings)
 
   // A service may never answer a canceled request, and then has work to do when its client goes.
@@ -84,12 +85,31 @@ fn longest_remainder(stage: Stage, calibration: Calibration) -> Int {
   remainders.max() else panic("a stage has a span")
 }
 
-fn cancel_and_follow(edit watch: Watch, rest: Rest, at_least: Int, patience: Size) -> Ending {
+// `remaining` is how long the job would have gone on, and `wind_down` how long it takes to settle.
+fn cancel_and_follow(
+  edit watch: Watch,
+  rest: Rest,
+  remaining: Int,
+  wind_down: Int,
+  baseline: Baseline,
+  settings: Settings,
+) -> Ending {
   :started = Jobs.cancel() else fail Trouble.interrupted
-  deadline = watch.now() + at_least + patience
+  at_least = remaining + wind_down
+  deadline = watch.now() + at_least + settings.patience
   {
     while watch.cancel is none and watch.now() < deadline { watch.advance() }
-    _ = watch.settle(rest, watch.now() + at_least, patience)
+    returned = watch.now()
+    is_settled = watch.settle(rest, returned + at_least, settings.patience)
+
+    // A slower job may only be waiting, or its reply may be on the way, and a late verdict depends
+    // on both. The service may also never answer, so the job only gets as long again.
+    is_late = baseline.steps_to_stop(watch.steps_from(returned)) > settings.prompt
+    if is_settled and is_late and watch.submit is none {
+      last_chance = watch.now() + at_least
+      while watch.submit is none and watch.now() < last_chance { watch.advance() }
+      _ = watch.settle(rest, watch.now() + wind_down, settings.patience)
+    }
   } catch Trouble.service_exited {
     return :exited
   }
