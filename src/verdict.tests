@@ -36,6 +36,21 @@ test "a job that completes later ran to its end, if the service went on working"
   expect outcome_of(Timeline { ..stopping_at(100), completed: 150 }) == :counted(:at_end)
 }
 
+test "the allowance for noise doesn't excuse a job that worked until its late success" {
+  // This is what was recorded of a helper that ran for 200 ms after the cancel.
+  trial = Timeline { sent: 8, returned: 9, stopped: 16, completed: 20 }
+  expect judge(trial, middle_stage, 7) == :counted(:at_end)
+
+  in_doubt = each(
+    Timeline { ..trial, stopped: 13 },
+    Timeline { ..trial, completed: 16 },
+    Timeline { ..trial, cleanup_began: 16 },
+    Timeline { ..trial, announced: Announcements { has_last_stage: false } },
+  )
+
+  expect judge(in_doubt, middle_stage, 7) == :excluded(:completed_quietly)
+}
+
 test "a job that reports success without its last stage counts only if it took long enough" {
   early = Timeline {
     ..stopping_at(50),
