@@ -49,9 +49,24 @@ pub data Timeline {
   ending: Ending = :quiet,
 }
 
+spec fn Timeline.outlasted(self, prompt: Size) -> Bool {
+  @stopped > @returned + prompt or @worked_to_late_success(prompt)
+}
+
+// The job went through its last stage and completed after the time for a prompt stop, and its work
+// was seen to go on until then, but for the three steps that the allowance for noise can hide.
+spec fn Timeline.worked_to_late_success(self, prompt: Size) -> Bool {
+  @completed is some(at)
+    and at > @returned + prompt
+    and not (@cleanup_began is some(began) and began <= @returned + prompt)
+    and not (@announced is some(announced) and not announced.has_last_stage)
+    and @stopped > @returned
+    and @stopped + 3 > @returned + prompt
+}
+
 // The cancel was accepted in its stage, and the work outlasted a prompt stop and then ended.
 spec fn Timeline.is_late_stop(self, prompt: Size) -> Bool {
-  @is_accepted and @is_in_stage and @ending is :quiet and @stopped > @returned + prompt
+  @is_accepted and @is_in_stage and @ending is :quiet and @outlasted(prompt)
 }
 
 // The submit command saw the work out, and never reported success.
@@ -113,13 +128,12 @@ pub fn judge(trial: Timeline, landmarks: Landmarks, prompt: Size) -> Outcome {
   // The submit command may be slow to report, so a job that completed at any time counts only if
   // the service went on working, and is never said to have stopped short.
   claim if trial.completed is not none and result is :counted(verdict) {
-    verdict is :kills_service | :never_stops
-      or (verdict is :at_end and trial.stopped > trial.returned + prompt)
+    verdict is :kills_service | :never_stops or (verdict is :at_end and trial.outlasted(prompt))
   }
 
   // A trial that counts is late exactly when the work outlasted the time for a prompt stop.
   claim if result is :counted(verdict) {
-    verdict.is_late == (trial.ending is not :quiet or trial.stopped > trial.returned + prompt)
+    verdict.is_late == (trial.ending is not :quiet or trial.outlasted(prompt))
   }
 
   // A job that worked on and reported success ran to its end, however fast or slow it was. Only one
