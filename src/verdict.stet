@@ -1,6 +1,7 @@
 // Decides what one trial shows, and what a stage's trials show together.
 import ./baseline { Baseline }
 import ./stages { CompleteJob, Span, Stage }
+import ./work { Measure, step }
 
 // These are in order, from the least evidence of waste to the most.
 pub table Verdict | label: Str                            | is_late: Bool {
@@ -47,6 +48,16 @@ pub data Timeline {
   is_accepted: Bool = true,
   is_in_stage: Bool = true,
   ending: Ending = :quiet,
+}
+
+// When the job itself was over, if it completed.
+fn Timeline.finished(self) -> Int? {
+  reported = try @completed
+  min(reported, @cleanup_began else reported)
+}
+
+fn Timeline.lacks_last_stage(self) -> Bool {
+  @announced is some(announced) and not announced.has_last_stage
 }
 
 spec fn Timeline.outlasted(self, prompt: Size) -> Bool {
@@ -180,10 +191,7 @@ pub fn judge(trial: Timeline, landmarks: Landmarks, prompt: Size) -> Outcome {
     trial.returned - trial.sent > prompt or result is :counted(_)
   }
 
-  if trial.completed is some(at) and min(at, trial.cleanup_began else at) <= trial.returned {
-    return :excluded(:finished_first)
-  }
-
+  if trial.finished() is some(at) and at <= trial.returned { return :excluded(:finished_first) }
   if not trial.is_in_stage { return :excluded(:missed_stage) }
 
   // A service that dies of a cancellation may well not answer it.
@@ -198,8 +206,17 @@ pub fn judge(trial: Timeline, landmarks: Landmarks, prompt: Size) -> Outcome {
   }
 }
 
+// The allowance for noise hides this many of a helper's last steps.
+const hidden_steps = Measure.helpers.noise / step.micros()
+
 fn judge_quick_stop(trial: Timeline, landmarks: Landmarks, prompt: Size) -> Outcome {
-  if trial.completed is not none { return :excluded(:completed_quietly) }
+  if trial.finished() is some(at) {
+    // If the job was still running in those steps, they weren't noise.
+    worked_on = trial.stopped > trial.returned
+      and min(at, trial.stopped + hidden_steps) > trial.returned + prompt
+    is_whole = worked_on and not trial.lacks_last_stage()
+    return if is_whole { :counted(:at_end) } else { :excluded(:completed_quietly) }
+  }
 
   // The command may have been slow to reach the service, or have waited for the job to stop.
   is_slow = trial.returned - trial.sent > prompt
@@ -211,8 +228,8 @@ fn judge_quick_stop(trial: Timeline, landmarks: Landmarks, prompt: Size) -> Outc
 
 fn judge_late_stop(trial: Timeline, landmarks: Landmarks, prompt: Size) -> Outcome {
   if trial.completed is some(at) {
-    is_in_doubt = trial.announced is some(announced) and not announced.has_last_stage
-    is_whole = not is_in_doubt or has_reached(max(trial.stopped, at), landmarks.end, prompt)
+    is_whole =
+      not trial.lacks_last_stage() or has_reached(max(trial.stopped, at), landmarks.end, prompt)
     return if is_whole { :counted(:at_end) } else { :excluded(:completed_early) }
   }
 
