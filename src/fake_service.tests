@@ -160,6 +160,8 @@ pub FakeService is Jobs {
     @submits += 1
     for stage in copy @design.stages {
       length = @in_this_job(stage.length, stage.trial_length)
+      if length == 0s { continue }
+
       end = at + length / if @submits >= @design.cached_from_job { 10 } else { 1 }
       if @design.announces and not stage.name.is_empty() { @events.push((at, :stage(stage.name))) }
       @add(stage.activity, at, end, stage.reaction)

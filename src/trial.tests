@@ -51,6 +51,19 @@ test "a slower job that ends by waiting is watched until it reports success" {
   expect trial.is_settled
 }
 
+fn outcome_of_skipping(names: List<Text>, skipped: Size) -> Outcome {
+  var built = names.map(name => FakeStage { name, reaction: :finish_job })
+  built[skipped].trial_length = 0s
+  first_trial(Design { stages: built }).outcome
+}
+
+// The job reports success, but one of its stages is left out.
+test outcome_of_skipping {
+  ["parse", "images", "save"], 1 => :counted(:at_end)
+  ["parse", "images", "save"], 2 => :excluded(:completed_early)
+  ["parse", "page", "page"], 2   => :excluded(:completed_early)
+}
+
 test "the abandoned work is the rest of the stage, without the cleanup" {
   trial = trial_of(:finish_stage, Design { stages: [], cleanup: each(0s, 300ms) })
   expect trial.abandoned == Work { cpu: 760_000 } and trial.is_settled
