@@ -1,5 +1,9 @@
 # Notes
 
+## Open questions
+- **What if a job reports success, but never announced its last stage?** As you asked, the clock judges it: it ran to the end if it took about as long as a complete job, and is otherwise excluded. That's the one exception to rule 7, on the grounds that a job which completed skipped that stage. If a submit command wrongly exits with 0 for a canceled job that was slow, the verdict is wrong. Should such a trial always be excluded?
+- **Should the allowance for noise excuse a job that completes?** I decided not. If its work was seen to within 60 ms of the end of `--prompt`, and it completed after that end, it ran to the end, where it would otherwise be excluded. Your faster job's `save` is such a case.
+
 ## Rules that must always hold
 1. A job that finished before my cancellation never affects a verdict.
 2. Cleanup that also follows a normal job is never counted as abandoned work, and nor is what the idle service does anyway.
@@ -7,6 +11,7 @@
 4. A stage is never said to stop promptly if a trial that counts saw it carry on.
 5. All of my service's work is counted once, including its helpers', and nobody else's is.
 6. When the tool ends, nothing that it started is still running, except a service that my own restart command brought back.
+7. A late verdict never contradicts the stages that my job announced.
 
 ## Other rules
 - The submit command has to wait for its job, and exit with 0 only if the job was completed.
@@ -15,13 +20,16 @@
 - "Promptly" is within 200 ms of the cancel command's return, unless the user sets another time.
 - If a canceled job skips its cleanup and does other work of the same kind instead, /proc can't tell the two apart, so up to one cleanup's worth of such work goes unreported.
 - After each start or restart, one job warms the service up and isn't measured. It's retried for up to `--settle`, since it's also the sign that the service is ready.
-- /proc is read every 20 ms. Up to 30 ms of processor, 1 KiB written and 60 ms of a helper or a file are noise, and don't make a stop late. Nor does cleanup that's a quarter larger than any seen, or an idle load that's a tenth higher.
+- /proc is read every 20 ms. Up to 30 ms of processor, 1 KiB written and 60 ms of a helper or a file are noise, and don't make a stop late, unless the job also completes late. Nor does cleanup that's a quarter larger than any seen, or an idle load that's a tenth higher.
 - The service has settled once it has only idled for half of `--idle`, and has gained no more helpers or files than a complete job leaves.
 - Helpers and files are compared by count, so replacing a worker isn't a leak. Standard input, output and error aren't counted, and nor are threads.
 - A trial is watched at least until its job would have ended. If its work outlasted a prompt stop and the submit command is still running, it's watched for up to as long again. A complete job's cleanup is watched until the service has been quiet for as long again as the job took.
 - A stage that's shorter than `--prompt` isn't tested. If jobs differ in their stages, the commonest sequence is used.
 - A stage "does too little to tell" if a job that ran on to its boundary would look like a prompt stop. That doesn't make the exit code nonzero.
 - Besides the spec's three verdicts, a stage may stop late within itself or in a later stage, keep working long after the job's end, or bring the service down.
+- Any stage that's announced after the canceled one is a later stage, whatever its name, apart from `cleanup`. A job that announces yet another, more than `--prompt` after the first, has gone on even if no work was seen.
+- A job has announced its last stage once it has announced that name as often as the measured jobs did.
+- A job that announces `stage: cleanup` before the cancel command returns finished first only if it then reports success. Otherwise it's taken to have stopped for the cancel.
 - A trial is also excluded if its job fails first, its cancel is refused or lands in another announced stage, or the work stops at some point during a cancel command that takes longer than `--prompt`.
 - The service is restarted only when another trial needs it, so the last trial may leave a `--pid` service unsettled. The report says so.
 - A service from `--start` gets SIGTERM, and SIGKILL 3 s later. Its standard output is discarded.

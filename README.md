@@ -44,6 +44,14 @@ Use a copy that has no other traffic, and run the tool as the same user or as ro
 
 **Stages.** If submit prints a line such as `stage: layout` as each stage begins, those are the stages. Otherwise they're inferred as computing, writing, running a helper or waiting, and one is divided where two cancellations stop at the same point in it. A verdict speaks only for the points that were tried, so raise `--trials` for a long job with inferred stages.
 
+**Jobs that differ in length.** When work outlasts a prompt stop and then ends, what submit says outranks the clock. These verdicts rely on the announcements continuing after a cancel.
+
+- A job that reports success ran to the end, however soon. But if stages are announced and it never announced the last, it counts only if it took about as long as a complete job.
+- One that announces the next stage and then stops promptly stopped at the boundary. If it works on, it stopped in a later stage or ran to the end. `stage: cleanup` isn't a later stage.
+- If submit runs to within `--prompt` of the work's stop, a job didn't reach a stage that it never announced, and an overrun is a stop at the boundary.
+
+Elsewhere only the clock can tell: after a hang-up, with inferred stages, between "within the stage" and a boundary that came early, and between a stop in the last stage and the end, if there's no success. There a job that's much faster or slower than the measured ones can get the wrong kind of late verdict.
+
 **Cleanup** is what follows the submit command's exit. If the service cleans up before it replies, or submit is slow to notice the end, print `stage: cleanup` where the job itself ends.
 
 **What it can't see.** Work that's handed to another service, such as a database. Writes by `send` or through a memory map. With `--pid`, a helper that leaves both its parent and its process group or session within 20 ms.
@@ -53,7 +61,9 @@ These are about the recorded numbers. Taking the samples, timing the commands an
 
 - A trial is excluded if its job completed by the time that the cancel command returned, or had announced `stage: cleanup` by then and went on to report success. If it completed later, it counts only if the service went on working or died, and it's never said to have stopped short of the end.
 - If a cancel is followed by just what followed a complete job, or just what the idle service did, no work is counted as abandoned. The largest cleanup is always taken off the abandoned amounts, and nothing else is but idling.
-- A trial that counts is called late exactly when the work outlasted `--prompt`, or the service died or stayed busy. Which kind of late it was, such as a boundary or the end, is only tested.
+- A trial that counts is called late exactly when the work outlasted `--prompt`, or the service died or stayed busy. For a job that completed after `--prompt`, that includes work that was seen to within 60 ms of it.
+- If such work ends and the job reports success, it's said to run to the end, unless it finished first, its cancel was refused or missed the stage, or it never announced its last stage.
+- A late job that announced a later stage, and no success, is said to stop at the boundary if it then stopped promptly, and otherwise in a later stage or at the end. If submit ran to within `--prompt` of the stop without success, a job is never said to run to the end without having announced the last stage, or to stop in a later one without having announced any, unless that one is inferred. Reading the announcements, and the verdicts that only the clock can give, are only tested.
 - A stage's verdict is the worst among its trials that count, and it has none if they were all excluded.
 - The conclusion behind exit code 1 is reached exactly when a trial that counts was late or left something behind. That behind 0 needs a trial that counts in every stage that's long enough to test.
 - After a trial that left the service unsettled, the next one starts only after a successful restart. Deciding that it has settled is only tested.
