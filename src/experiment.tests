@@ -105,6 +105,11 @@ test "a faster job that goes on through the next stage stops in a later one" {
   expect outline_of(faster) == "parse: past_boundary, images: at_boundary, save: none"
 }
 
+test "a faster job that goes on through a next stage that's the last runs to the end" {
+  faster = [varying("parse", 700ms, 525ms, :finish_next_stage), FakeStage { name: "save" }]
+  expect outline_of(faster) == "parse: at_end, save: prompt"
+}
+
 test "a job that announces the next stage and then stops has stopped at the boundary" {
   parse = varying("parse", 2s, each(2s, 1500ms, 2500ms), :begin_next_stage)
   expect outline_of([parse, FakeStage { name: "save", length: 600ms }])
@@ -193,7 +198,12 @@ test "announced stages get the verdicts that they were built to, at any pace" (
 
     // A boundary that came early, and unannounced, looks just like a late stop within the stage.
     came_early = part.course is :boundary and part.pace < 100
-    expect found == part.course.expected or (came_early and found == :within_stage)
+
+    // If the stage that it finishes is the last, it ran to the end, and only the clock can tell.
+    finished_last = part.course is :finishes_next and index == parts.size - 1 and wait == 0s
+    expect found == part.course.expected
+      or (came_early and found == :within_stage)
+      or (finished_last and found == :at_end)
   }
 }
 
