@@ -63,7 +63,8 @@ These are about the recorded numbers. Taking the samples, timing the commands an
 - If a cancel is followed by just what followed a complete job, or just what the idle service did, no work is counted as abandoned. The largest cleanup is always taken off the abandoned amounts, and nothing else is but idling.
 - A trial that counts is called late exactly when the work outlasted `--prompt`, or the service died or stayed busy. For a job that completed after `--prompt`, that includes work that was seen to within 60 ms of it.
 - If such work ends and the job reports success, it's said to run to the end, unless it finished first, its cancel was refused or missed the stage, or it never announced its last stage.
-- A late job that announced a later stage, and no success, is said to stop at the boundary if it then stopped promptly, and otherwise in a later stage or at the end. If submit ran to within `--prompt` of the stop without success, a job is never said to run to the end without having announced the last stage, or to stop in a later one without having announced any, unless that one is inferred. Reading the announcements, and the verdicts that only the clock can give, are only tested.
+- If such work ends without success, and a later stage was announced, the job is said to stop at the boundary if that was the very next stage and it then stopped promptly, and otherwise in a later stage or at the end.
+- If submit ran to within `--prompt` of the stop without success, a job is never said to run to the end without having announced the last stage, or to stop in a later one without having announced any, unless that one is inferred. Reading the announcements, and the verdicts that only the clock can give, are only tested.
 - A stage's verdict is the worst among its trials that count, and it has none if they were all excluded.
 - The conclusion behind exit code 1 is reached exactly when a trial that counts was late or left something behind. That behind 0 needs a trial that counts in every stage that's long enough to test.
 - After a trial that left the service unsettled, the next one starts only after a successful restart. Deciding that it has settled is only tested.
