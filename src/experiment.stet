@@ -13,6 +13,16 @@ pub data StageResult { stage: Stage, is_too_short: Bool, trials: List<Trial> = [
 
 pub fn StageResult.verdict(self) -> Verdict? { verdict.overall(@trials.map(each => each.outcome)) }
 
+spec fn StageResult.is_finished(self, settings: Settings) -> Bool {
+  @is_fairly_marked(settings) and (@is_too_short or @trials.size >= settings.trials)
+}
+
+spec fn StageResult.is_fairly_marked(self, settings: Settings) -> Bool {
+  if @is_too_short { @stage.length() < settings.prompt }
+}
+
+spec fn trial_count(results: [StageResult]) -> Int { results.sum(each => each.trials.size) }
+
 pub data Findings {
   calibration: Calibration,
   results: List<StageResult>,
@@ -23,6 +33,21 @@ pub data Findings {
 
 // Fails if the service can't be calibrated. After that, any trouble is one of the findings.
 pub fn run(settings: Settings, is_starting: Bool) -> Findings {
+  // The findings report trouble exactly if a trial or a restart was cut short.
+  claim if succeeds {
+    (result.trouble is none) == (trial.run never failed and restart never failed)
+  }
+
+  // If none was, each stage had all of its trials, unless it's shorter than a prompt stop.
+  claim if succeeds and result.trouble is none {
+    every each in result.results { each.is_finished(settings) }
+  }
+
+  // And no trial was dropped, even from a stage that was divided.
+  claim if succeeds and result.trouble is none {
+    trial_count(result.results) == trial.run.calls.size
+  }
+
   measured = calibration.measure(settings, is_starting)
   all_stages = stages.of(measured.jobs, measured.baseline.idle, settings.prompt)
   var findings = Findings {
@@ -37,8 +62,22 @@ pub fn run(settings: Settings, is_starting: Bool) -> Findings {
 }
 
 fn Findings.try_all_stages(edit self, settings: Settings) {
+  proved require every each in @results { each.is_fairly_marked(settings) }
+
+  claim if succeeds {
+    every each in @results { each.is_finished(settings) }
+  }
+
+  claim if succeeds {
+    trial_count(@results) == trial_count(old @results) + trial.run.calls.size
+  }
+
   var index = 0
   while index < @results.size {
+    invariant every each in @results { each.is_fairly_marked(settings) }
+    invariant every at in 0..index { @results[at].is_finished(settings) }
+    invariant trial_count(@results) == trial_count(old @results) + trial.run.calls.size
+
     if not @results[index].is_too_short {
       @try_stage(index, settings)
       if @split_at_hidden_boundary(index, settings) { continue }  // Both parts need trials too.
@@ -49,6 +88,15 @@ fn Findings.try_all_stages(edit self, settings: Settings) {
 }
 
 fn Findings.try_stage(edit self, index: Size, settings: Settings) {
+  claim if succeeds {
+    has_more_trials(@results, old @results, index, settings.trials)
+  }
+
+  claim if succeeds { trial.run.calls.size == settings.trials }
+  claim if succeeds {
+    trial_count(@results) == trial_count(old @results) + settings.trials
+  }
+
   stage = @results[index].stage
   for point in stage.cancel_points(settings.trials, settings.prompt) {
     done = @try_point(stage, point, settings)
@@ -56,8 +104,34 @@ fn Findings.try_stage(edit self, index: Size, settings: Settings) {
   }
 }
 
+// All that has changed is that the stage at `index` has `count` more trials.
+spec fn has_more_trials(now: [StageResult], was: [StageResult], index: Size, count: Int) -> Bool {
+  index < now.size == was.size
+    and now[..index] == was[..index]
+    and now[index + 1..] == was[index + 1..]
+    and now[index].is_too_short == was[index].is_too_short
+    and now[index].stage == was[index].stage
+    and now[index].trials.size == was[index].trials.size + count
+}
+
 // Returns whether it found one. Each trial so far then goes to the part that it was made in.
 fn Findings.split_at_hidden_boundary(edit self, index: Size, settings: Settings) -> Bool {
+  claim if succeeds and not result {
+    has_more_trials(@results, old @results, index, trial.run.calls.size)
+  }
+
+  claim if succeeds and result {
+    @results.size == old @results.size + 1
+      and @results[..index] == (old @results)[..index]
+      and @results[index + 2..] == (old @results)[index + 1..]
+      and not @results[index].is_too_short
+      and not @results[index + 1].is_too_short
+  }
+
+  claim if succeeds {
+    trial_count(@results) == trial_count(old @results) + trial.run.calls.size
+  }
+
   stage = @results[index].stage
   clue = boundaries.clue(stage, @results[index].trials) else return false
   point = boundaries.second_point(stage, clue, settings.prompt) else return false
@@ -66,18 +140,25 @@ fn Findings.split_at_hidden_boundary(edit self, index: Size, settings: Settings)
   @results[index].trials.push(follow_up)
   if not boundaries.is_confirmed(clue, follow_up) { return false }
 
-  whole = replace(edit @results[index], StageResult { stage: first, is_too_short: false })
-  @results.insert(index + 1, StageResult { stage: second, is_too_short: false })
-  for done in whole.trials {
+  var earlier = StageResult { stage: first, is_too_short: false }
+  var later = StageResult { stage: second, is_too_short: false }
+  for done in @results[index].trials {
     is_in_second = done.timeline is some(times) and times.returned >= second.start()
-    edit part = @results[if is_in_second { index + 1 } else { index }]
+    edit part = if is_in_second { later } else { earlier }
     part.trials.push(boundaries.judge_again(done, part.stage, @calibration, settings.prompt))
   }
 
+  prove earlier.trials.size + later.trials.size == @results[index].trials.size
+  prove trial_count(@results) == trial_count(old @results) + 1
+  @results[index] = earlier
+  @results.insert(index + 1, later)
   true
 }
 
 fn Findings.try_point(edit self, stage: Stage, point: Int, settings: Settings) -> Trial {
+  claim @results == old @results
+  claim if succeeds { trial.run.calls.size == 1 }
+
   // A trial that follows an unsettled one always has a successful restart before it.
   claim before trial.run(_, _, _, _) { old @is_settled or restart returned _ }
   claim if succeeds {

@@ -58,6 +58,15 @@ fn Options.settings(self) -> Settings {
 }
 
 fn run(options: Options) -> u8 {
+  // The exit code is that of the experiment's findings, and 0 needs a complete test.
+  claim if succeeds {
+    last experiment.run returned findings and match report.conclusion(findings) {
+      :clean => result == 0 and report.is_complete(findings)
+      :wasteful => result == 1
+      :incomplete => result == 3
+    }
+  }
+
   var real = RealService.new(options.source())
   findings = with Service = edit real, Jobs = Commands.new(options.submit, options.cancel) {
     experiment.run(options.settings(), options.start is not none)

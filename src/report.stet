@@ -23,20 +23,27 @@ pub fn conclusion(findings: Findings) -> Conclusion {
     }
   }
 
-  // It's never clean on the strength of excluded trials, or of none.
-  claim if result is :clean {
-    every stage in findings.results {
-      stage.is_too_short or any trial in stage.trials { trial.outcome is :counted(_) }
-    }
-  }
+  // Otherwise it's clean exactly if the test is complete, and so never on the strength of excluded
+  // trials, or of none.
+  claim if result is not :wasteful { (result is :clean) == is_complete(findings) }
 
   results = findings.results
   if results.any(result => result.trials.any(each => shows_waste(each))) { return :wasteful }
 
-  is_complete = findings.trouble is none
+  has_tested_all = findings.trouble is none
     and results.any(result => not result.is_too_short)
     and results.all(result => result.is_too_short or result.verdict() is not none)
-  if is_complete { :clean } else { :incomplete }
+  if has_tested_all { :clean } else { :incomplete }
+}
+
+// The trials weren't cut short, some stage is long enough to test, and each of those has a trial
+// that counts.
+pub spec fn is_complete(findings: Findings) -> Bool {
+  findings.trouble is none
+    and (any stage in findings.results { not stage.is_too_short })
+    and every stage in findings.results {
+      stage.is_too_short or any trial in stage.trials { trial.outcome is :counted(_) }
+    }
 }
 
 fn shows_waste(trial: Trial) -> Bool {

@@ -1,3 +1,4 @@
+import tasks
 import ./fake_service { Design, FakeService, FakeStage, usual_settings }
 import ./target { Jobs, Service }
 
@@ -39,6 +40,13 @@ test conclusion_of {
 test "a job whose stages are all too short isn't called clean" {
   blink = FakeStage { length: 100ms }
   expect conclusion(findings_of(Design { stages: [blink, blink, blink] })) == :incomplete
+}
+
+test "a run that's interrupted isn't called clean, even if every stage has stopped promptly" {
+  findings = tasks.limit_waits(11500ms, () => findings_of(Design { stages: [FakeStage {}] }))
+  expect findings.results.map(result => result.verdict()?.name else "none") == ["prompt"]
+  expect conclusion(findings) == :incomplete
+  expect text(findings).contains("The trials ended early: interrupted.")
 }
 
 test "trials that end early are reported as such" {
