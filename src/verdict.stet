@@ -87,7 +87,22 @@ spec fn Timeline.was_seen_to_stop(self, prompt: Size) -> Bool {
     and not (announced.ended is some(at) and at < @stopped - prompt)
 }
 
+spec fn Timeline.announced_later_stage(self) -> Bool {
+  @announced is some(announced) and announced.later_stages is not none
+}
+
 pub data Range { earliest: Int, latest: Int }
+
+spec fn Range.has(self, time: Int) -> Bool { 0 <= @earliest <= time <= @latest }
+
+// A job's pace may be off by a tenth, and by half of the time for a prompt stop.
+spec fn Range.is_well_after(self, time: Int, prompt: Size) -> Bool {
+  0 <= @earliest <= @latest and @earliest - time > @latest / 10 + prompt / 2
+}
+
+spec fn Range.is_well_before(self, time: Int, prompt: Size) -> Bool {
+  0 <= @earliest <= @latest and time - @latest > @latest / 10 + prompt / 2
+}
 
 // When a canceled job would be seen to stop, if it went on to its stage's boundary or to its end.
 pub data Landmarks {
@@ -97,6 +112,17 @@ pub data Landmarks {
   // The time before the first announcement may be divided into inferred stages, and another of
   // those follows this one.
   is_next_inferred: Bool = false,
+}
+
+spec fn Landmarks.is_between(self, time: Int, prompt: Size) -> Bool {
+  @boundary.is_well_before(time, prompt) and @end.is_well_after(time, prompt)
+}
+
+spec fn Landmarks.is_plainly_the_end(self, time: Int, prompt: Size) -> Bool {
+  @end.has(time)
+    and (@is_last_stage
+      or @boundary.latest < @end.earliest
+      or @boundary.is_well_before(time, prompt))
 }
 
 // Work too light to measure makes a job seem to stop early. So this cuts the complete jobs short,
@@ -184,6 +210,56 @@ pub fn judge(trial: Timeline, landmarks: Landmarks, prompt: Size) -> Outcome {
         result == :counted(:at_boundary)
       }
     }
+  }
+
+  // The rest is up to the clock. Unless a later stage was announced, a job stopped at the boundary
+  // if it did so when the complete jobs reached that, and within the stage if it did so well
+  // before.
+  claim if trial.is_late_stop(prompt)
+      and trial.completed is none
+      and not trial.announced_later_stage() {
+    Landmarks { boundary, end, is_last_stage, .. } = landmarks
+    if is_last_stage {
+      if boundary == end and end.is_well_after(trial.stopped, prompt) {
+        result == :counted(:within_stage)
+      }
+    } else if boundary.has(trial.stopped) {
+      result == :counted(:at_boundary)
+    } else {
+      if boundary.is_well_after(trial.stopped, prompt) { result == :counted(:within_stage) }
+    }
+  }
+
+  // One that's well clear of both the boundary and the end stopped in a later stage, unless the
+  // submit command saw it out, or it announced one. Those are covered above.
+  claim if trial.is_late_stop(prompt)
+      and trial.completed is none
+      and landmarks.is_between(trial.stopped, prompt) {
+    result == :counted(:past_boundary)
+      or trial.was_seen_to_stop(prompt)
+      or trial.announced_later_stage()
+  }
+
+  // One that stops when the complete jobs ended ran to the end, unless that could as well be the
+  // boundary, or its announcements say otherwise.
+  claim if trial.is_late_stop(prompt)
+      and trial.completed is none
+      and landmarks.is_plainly_the_end(trial.stopped, prompt) {
+    result == :counted(:at_end)
+      or (trial.was_seen_to_stop(prompt)
+        and trial.announced is some(announced)
+        and not announced.has_last_stage)
+      or (trial.announced_later_stage() and result == :counted(:at_boundary))
+  }
+
+  // Without its success, a job that stopped well before the end is never said to have run to it.
+  claim if trial.completed is none and landmarks.end.is_well_after(trial.stopped, prompt) {
+    result != :counted(:at_end)
+  }
+
+  // Nor is one that outlasted its stage in any complete job said to have stopped within it.
+  claim if result == :counted(:within_stage) and landmarks.boundary.latest >= 0 {
+    trial.stopped < landmarks.boundary.earliest
   }
 
   // A quick, accepted cancel of a job that's in its stage, and never completes, always counts.

@@ -119,6 +119,16 @@ test "where the boundary looks like the end, only the last stage is said to run 
   expect judge(stopping_at(51), Landmarks { ..same, is_last_stage: true }, 10) == :counted(:at_end)
 }
 
+test "where the measured jobs' boundaries and ends overlap, a job gets the benefit of the doubt" {
+  overlapping = Landmarks {
+    boundary: Range { earliest: 40, latest: 60 },
+    end: Range { earliest: 55, latest: 80 },
+  }
+
+  expect judge(stopping_at(each(55, 71)), overlapping, 10) == :counted(:at_boundary)
+  expect judge(stopping_at(72), overlapping, 10) == :counted(:at_end)
+}
+
 test "landmarks leave out a wait that can't be seen" {
   computing = List.filled(20, Work { cpu: 20_000 })
   waiting = List.filled(20, Work {})
