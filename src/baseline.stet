@@ -38,7 +38,18 @@ pub fn Idle.peak(self, steps: [Work], measure: Measure) -> Size {
 // The largest peak that isn't a sign of work.
 pub fn Idle.allowance(self, measure: Measure) -> Size { @burst.get(measure) + measure.noise }
 
-pub fn Idle.explains(self, steps: [Work]) -> Bool { @busy_until(steps, Work {}) == 0 }
+// No stretch of the steps exceeds the idle rate by more than the idle service's did, and noise.
+pub spec fn Idle.is_quiet(self, steps: [Work]) -> Bool {
+  every measure: Measure {
+    work.stays_within(steps, measure, @rate.get(measure), @burst.get(measure) + measure.noise)
+  }
+}
+
+pub fn Idle.explains(self, steps: [Work]) -> Bool {
+  claim result == @is_quiet(steps)
+
+  @busy_until(steps, Work {}) == 0
+}
 
 // The first step from which there's nothing left but idling, and at most `extra`.
 fn Idle.busy_until(self, steps: [Work], extra: Work) -> Size {
@@ -83,10 +94,28 @@ spec fn Baseline.is_usual(self, steps: [Work]) -> Bool {
   @idle.allows(steps, @cleanup) or @idle.allows(steps, @idle.burst)
 }
 
+// Some stretch that begins with the first step has more work than idling, noise and a cleanup with
+// a quarter to spare can account for.
+pub spec fn Baseline.is_still_working(self, steps: [Work]) -> Bool {
+  any measure: Measure {
+    cleanup = @cleanup.get(measure)
+    work.excess_at_start(steps, measure, @idle.rate.get(measure))
+      > @idle.burst.get(measure) + measure.noise + cleanup + cleanup / 4
+  }
+}
+
+// `time` is the first step, from `start` on, after which the service is never still working.
+pub spec fn Baseline.stops_at(self, steps: [Work], start: Size, time: Int) -> Bool {
+  start <= time <= steps.size
+    and (time == start or @is_still_working(steps[time - 1..]))
+    and every at in time..steps.size { not @is_still_working(steps[at..]) }
+}
+
 // How many steps pass before all that's left could be cleanup and idling. A few complete jobs won't
 // have shown the largest cleanup that there can be, so it may be a quarter larger.
 pub fn Baseline.steps_to_stop(self, after_cancel: [Work]) -> Size {
   claim if @is_usual(after_cancel) { result == 0 }
+  claim @stops_at(after_cancel, 0, result)
 
   generous = Work.by(measure => @cleanup.get(measure) + @cleanup.get(measure) / 4)
   @idle.busy_until(after_cancel, generous)

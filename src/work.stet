@@ -89,6 +89,8 @@ pub fn peak(steps: [Work], measure: Measure, rate: Size) -> Size {
 pub fn busy_until(steps: [Work], measure: Measure, rate: Size, allowance: Size) -> Size {
   claim (result == 0) == stays_within(steps, measure, rate, allowance)
   claim result <= steps.size
+  claim every at in result..steps.size { excess_at_start(steps[at..], measure, rate) <= allowance }
+  claim result == 0 or excess_at_start(steps[result - 1..], measure, rate) > allowance
 
   last = excesses(steps, measure, rate).find_last_where(excess => excess > allowance) else return 0
   last + 1
