@@ -207,6 +207,28 @@ test "announced stages get the verdicts that they were built to, at any pace" (
   }
 }
 
+type SteadyPart { course: Course, length: Milliseconds }
+type SteadyParts = List<SteadyPart> where 1 <= it.size <= 3
+
+test "after a hang-up, the clock gives a job at the measured pace the verdict that it was built to" (
+  parts: SteadyParts,
+  cleanup: u8,
+  has_heartbeat: Bool,
+) {
+  built = parts.map(part => FakeStage { length: part.length * 1ms, reaction: part.course.reaction })
+  design = Design {
+    stages: built + [FakeStage {}, FakeStage {}],
+    hangs_up: true,
+    cleanup: Int(cleanup) * 1ms,
+    has_heartbeat,
+  }
+
+  findings = findings_of(design, trials: 1)
+  for index, part in parts {
+    expect findings.results[index].verdict() == part.course.expected
+  }
+}
+
 test "boundaries between stages that look alike are found by canceling" {
   alike = [1200ms, 1600ms, 1400ms].map(length => FakeStage { length, reaction: :finish_stage })
 

@@ -1,7 +1,9 @@
 // Decides what one trial shows, and what a stage's trials show together.
+part measured_pace
+
 import ./baseline { Baseline }
 import ./stages { CompleteJob, Span, Stage }
-import ./work { Measure, step }
+import ./work { Measure, Work, step }
 
 // These are in order, from the least evidence of waste to the most.
 pub table Verdict | label: Str                            | is_late: Bool {
@@ -128,6 +130,15 @@ spec fn Landmarks.is_plainly_the_end(self, time: Int, prompt: Size) -> Bool {
 // Work too light to measure makes a job seem to stop early. So this cuts the complete jobs short,
 // and measures them just as a trial is measured.
 pub fn Landmarks.of(stage: Stage, jobs: [CompleteJob], baseline: Baseline) -> Landmarks {
+  claim every span in stage.spans {
+    job = jobs[span.job]
+    result.boundary.has_stop(cut_short(job, span, span.origin + span.end), baseline)
+      and result.end.has_stop(cut_short(job, span, job.finished), baseline)
+  }
+
+  claim result.is_last_stage
+    == every span in stage.spans { span.origin + span.end == jobs[span.job].finished }
+
   Landmarks {
     boundary: range_of(stage.spans.map(span => {
       seen_to_stop(jobs[span.job], span, span.origin + span.end, baseline)
@@ -142,11 +153,27 @@ pub fn Landmarks.of(stage: Stage, jobs: [CompleteJob], baseline: Baseline) -> La
   }
 }
 
-fn seen_to_stop(job: CompleteJob, span: Span, cut_at: Size, baseline: Baseline) -> Int {
+// What a complete job would have done from the span's origin on, had it stopped and cleaned up at
+// `cut_at`.
+spec fn cut_short(job: CompleteJob, span: Span, cut_at: Int) -> [Work] {
+  if not (span.origin <= cut_at <= job.steps.size and job.finished <= job.steps.size) { return [] }
+  job.steps[span.origin..cut_at] + job.steps[job.finished..]
+}
+
+spec fn Range.has_stop(self, steps: [Work], baseline: Baseline) -> Bool {
+  any time: Size { @has(time) and baseline.stops_at(steps, 0, time) }
+}
+
+fn seen_to_stop(job: CompleteJob, span: Span, cut_at: Size, baseline: Baseline) -> Size {
+  claim baseline.stops_at(cut_short(job, span, cut_at), 0, result)
+
   baseline.steps_to_stop(job.steps[span.origin..cut_at] + job.steps[job.finished..])
 }
 
-fn range_of(times: [Int]) -> Range {
+fn range_of(times: [Size]) -> Range {
+  claim times.has(result.earliest) and times.has(result.latest)
+  claim every time in times { result.has(time) }
+
   Range {
     earliest: times.min() else panic("a stage has a span"),
     latest: times.max() else panic("a stage has a span"),
