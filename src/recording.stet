@@ -34,6 +34,8 @@ pub fn Recording.now(self) -> Size { @steps.size }
 pub fn Recording.add(edit self, now: Int, take sample: Sample) {
   require now > @steps.size
 
+  claim @now() == now
+
   count = now - @steps.size
   @longest_gap = max(@longest_gap, count)
   for index in 0..count {

@@ -1,5 +1,6 @@
 // Follows the service and one job's commands, a step at a time.
 import ./baseline { Idle }
+import ./history { Heard }
 import ./meter { Sample }
 import ./recording { Gain, Recording }
 import ./stages { Mark }
@@ -29,8 +30,12 @@ pub type Watch {
   pub readonly cleanup_began: Size? = none,
   pub readonly submit: Exited? = none,
   pub readonly cancel: Exited? = none,
+  pub readonly heard: ProofOnly<List<Heard>> = proof_only([]),
   began: MonotonicTime,
 }
+  claim @submit == history.submit_exit(@heard)
+  claim @cancel == history.cancel_exit(@heard)
+  claim @marks == history.marks(@heard) and @cleanup_began == history.cleanup_began(@heard)
 
 pub fn Watch.new() -> Watch {
   Watch { recording: Recording.new(take_sample()), began: Clock.monotonic() }
@@ -54,12 +59,29 @@ fn take_sample() -> Sample {
 
 pub fn Watch.now(self) -> Size { @recording.now() }
 
+// What it has heard since then is all that the commands did in this function's waits, and no more.
+pub spec fn Watch.has_heard_all(self, since: Watch) -> Bool {
+  history.events(@heard) == history.events(since.heard) + history.reported()
+}
+
 // Waits for the next step, and records it.
 pub fn Watch.advance(edit self) {
+  // Each event is noted once, in order, at the step that this records.
+  claim if succeeds {
+    last Jobs.wait returned :ok(events)
+      and @heard == old @heard + history.stamped(events, @now())
+      and @now() > old @now()
+  }
+
+  claim @has_heard_all(since: old self)
+
   due = @began + step * (@now() + 1)
   :ok(events) = Jobs.wait(due - Clock.monotonic()) else fail Trouble.interrupted
   now = max((Clock.monotonic() - @began) / step, @now() + 1)
-  for event in events {
+  for index, event in events {
+    invariant @heard == old @heard + history.stamped(events[..index], now)
+
+    @heard = proof_only(@heard + [Heard { event, at: now }])
     match event {
       :stage(name) if name == cleanup_stage => @cleanup_began = @cleanup_began else now
       :stage(name) => if @cleanup_began is none { @marks.push(Mark { name, at: now }) }
@@ -72,7 +94,13 @@ pub fn Watch.advance(edit self) {
 }
 
 pub fn Watch.advance_to(edit self, time: Int) {
-  while @now() < time { @advance() }
+  claim @has_heard_all(since: old self)
+
+  while @now() < time {
+    invariant @has_heard_all(since: old self)
+
+    @advance()
+  }
 }
 
 pub fn Watch.wait_for_submit(edit self) -> Exited {
@@ -96,9 +124,13 @@ pub fn Watch.is_at(self, rest: Rest) -> Bool {
 
 // Watches until `earliest`, and then for up to `patience` more. Returns whether it has settled.
 pub fn Watch.settle(edit self, rest: Rest, earliest: Int, patience: Size) -> Bool {
+  claim @has_heard_all(since: old self)
+
   @advance_to(earliest)
   deadline = @now() + patience
   while not @is_at(rest) {
+    invariant @has_heard_all(since: old self)
+
     if @now() >= deadline { return false }
     @advance()
   }
