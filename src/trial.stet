@@ -5,6 +5,7 @@ import ./meter { Resource }
 import ./recording { Gain }
 import ./stages { Mark, Stage }
 import ./target { Jobs, Service, Trouble }
+import ./timeline
 import ./verdict { Announcements, Ending, Exclusion, Landmarks, Outcome, Range, Timeline }
 import ./watch { Rest, Settings, Watch }
 import ./work { Work }
@@ -127,25 +128,10 @@ fn assess(
   settings: Settings,
 ) -> Trial {
   baseline = calibration.baseline
-  returned = watch.cancel?.at else watch.now()
-  timeline = Timeline {
-    sent: sent - origin,
-    returned: returned - origin,
-    stopped: sent + baseline.steps_to_stop(watch.steps_from(sent)) - origin,
-    completed: if watch.submit is some(exited) and exited.how is :succeeded {
-      exited.at - origin
-    } else {
-      none
-    },
-    cleanup_began: watch.cleanup_began.map(at => at - origin),
-    announced: announcements(watch, stage, origin, calibration),
-    is_accepted: watch.cancel?.how is some(:succeeded),
-    is_in_stage: is_in_stage(watch, stage, returned),
-    ending,
-  }
+  times = timeline.of(watch, stage, origin, sent, ending, calibration)
 
   // If the service exited, the last step has events but was never recorded.
-  after_cancel = watch.steps_from(min(returned, watch.now()))
+  after_cancel = watch.steps_from(min(origin + times.returned, watch.now()))
   left = if ending is :exited {
     Gain {}
   } else {
@@ -153,12 +139,8 @@ fn assess(
   }
 
   Trial {
-    outcome: verdict.judge(
-      timeline,
-      Landmarks.of(stage, calibration.jobs, baseline),
-      settings.prompt,
-    ),
-    timeline,
+    outcome: verdict.judge(times, Landmarks.of(stage, calibration.jobs, baseline), settings.prompt),
+    timeline: times,
     abandoned: baseline.abandoned(after_cancel),
     left,
     longest_gap: watch.recording.longest_gap,
@@ -169,31 +151,6 @@ fn assess(
       none => "never returned"
     },
   }
-}
-
-fn announcements(
-  watch: Watch,
-  stage: Stage,
-  origin: Size,
-  calibration: Calibration,
-) -> Announcements? {
-  usual = calibration.jobs[stage.spans[0].job].marks
-  last = try usual.last()
-  Announcements {
-    later_stages: watch.marks.get(stage.marks_seen).map(next => {
-      Range { earliest: next.at - origin, latest: watch.marks[watch.marks.size - 1].at - origin }
-    }),
-    // A job may skip or add a stage, so this goes by the name, which earlier stages may have too.
-    has_last_stage: times_named(watch.marks, last) >= times_named(usual, last),
-    ended: watch.submit.map(exited => exited.at - origin),
-  }
-}
-
-fn times_named(marks: [Mark], like: Mark) -> Int { marks.count(mark => mark.name == like.name) }
-
-fn is_in_stage(watch: Watch, stage: Stage, time: Size) -> Bool {
-  seen = watch.marks.filter(mark => mark.at <= time)
-  seen.size == stage.marks_seen and (seen.last() is none or seen.last()?.name == stage.name)
 }
 
 // A few examples are enough to find a leak by.
