@@ -1,13 +1,14 @@
 // Submits one job, cancels it, and follows what the service does next.
 import ./baseline { Baseline }
 import ./calibration { Calibration }
+import ./history
 import ./meter { Resource }
 import ./recording { Gain }
 import ./stages { Mark, Stage }
 import ./target { Jobs, Service, Trouble }
 import ./timeline
 import ./verdict { Announcements, Ending, Exclusion, Landmarks, Outcome, Range, Timeline }
-import ./watch { Rest, Settings, Watch }
+import ./watch { Exited, Rest, Settings, Watch }
 import ./work { Work }
 
 pub data Trial {
@@ -23,6 +24,32 @@ pub data Trial {
 
 // Cancels a job `point` steps after the origin of the stage.
 pub fn run(stage: Stage, point: Int, calibration: Calibration, settings: Settings) -> Trial {
+  // One job is submitted, and it's canceled at most once, as soon as it reaches the point.
+  claim Jobs.submit.calls.size <= 1 and Jobs.cancel.calls.size <= 1
+  claim before Jobs.cancel() {
+    last wait_for_point returned some(_)
+      and after wait_for_point returned _ { Jobs.wait never called }
+  }
+
+  // It's assessed by all that its commands did, from that moment and from its own stage's origin.
+  claim before assess(watch, judged, origin, sent, ending, measured, chosen) {
+    history.events(watch.heard) == history.reported()
+      and judged == stage
+      and measured == calibration
+      and chosen == settings
+      and last cancel_and_follow returned seen
+      and seen == ending
+      and any wait_for_point(waited, _, _) returned some(found) {
+        found == origin and waited.now() == sent and is_at_point(waited, stage, origin, point)
+      }
+  }
+
+  // A job that was never canceled is excluded, and any other is reported as it was assessed.
+  claim if succeeds {
+    (Jobs.cancel never called and result.outcome is :excluded(_) and result.timeline is none)
+      or (last assess returned done and result == Trial { ..done, is_settled: result.is_settled })
+  }
+
   baseline = calibration.baseline
   rest = Rest { idle: baseline.idle, quiet: settings.quiet(), gain_limit: baseline.usual_gain }
   wind_down = baseline.cleanup_steps + settings.quiet()
@@ -58,7 +85,12 @@ pub fn run(stage: Stage, point: Int, calibration: Calibration, settings: Setting
 
 // Returns the stage's origin in this job, or none if the job ends too soon.
 fn wait_for_point(edit watch: Watch, stage: Stage, point: Int) -> Size? {
+  claim watch.has_heard_all(since: old watch)
+  claim if succeeds and result is some(origin) { is_at_point(watch, stage, origin, point) }
+
   while watch.submit is none and watch.cleanup_began is none {
+    invariant watch.has_heard_all(since: old watch)
+
     origin: Size? = if stage.marks_seen == 0 {
       0
     } else {
@@ -70,6 +102,19 @@ fn wait_for_point(edit watch: Watch, stage: Stage, point: Int) -> Size? {
   }
 
   none
+}
+
+// The job isn't over, and `point` steps have passed since its submission or its stage's
+// announcement.
+spec fn is_at_point(watch: Watch, stage: Stage, origin: Size, point: Int) -> Bool {
+  watch.submit is none
+    and watch.cleanup_began is none
+    and watch.now() >= origin + point
+    and if stage.marks_seen == 0 {
+      origin == 0
+    } else {
+      watch.marks.get(stage.marks_seen - 1)?.at == origin
+    }
 }
 
 fn without_cancel(watch: Watch) -> Trial {
@@ -95,11 +140,18 @@ fn cancel_and_follow(
   baseline: Baseline,
   settings: Settings,
 ) -> Ending {
+  claim watch.has_heard_all(since: old watch)
+
   :started = Jobs.cancel() else fail Trouble.interrupted
   at_least = remaining + wind_down
   deadline = watch.now() + at_least + settings.patience
   {
-    while watch.cancel is none and watch.now() < deadline { watch.advance() }
+    while watch.cancel is none and watch.now() < deadline {
+      invariant watch.has_heard_all(since: old watch)
+
+      watch.advance()
+    }
+
     returned = watch.now()
     is_settled = watch.settle(rest, returned + at_least, settings.patience)
 
@@ -108,7 +160,12 @@ fn cancel_and_follow(
     is_late = baseline.steps_to_stop(watch.steps_from(returned)) > settings.prompt
     if is_settled and is_late and watch.submit is none {
       last_chance = watch.now() + at_least
-      while watch.submit is none and watch.now() < last_chance { watch.advance() }
+      while watch.submit is none and watch.now() < last_chance {
+        invariant watch.has_heard_all(since: old watch)
+
+        watch.advance()
+      }
+
       _ = watch.settle(rest, watch.now() + wind_down, settings.patience)
     }
   } catch Trouble.service_exited {
@@ -127,6 +184,28 @@ fn assess(
   calibration: Calibration,
   settings: Settings,
 ) -> Trial {
+  claim if succeeds {
+    times = timeline.of(watch, stage, origin, sent, ending, calibration)
+    landmarks = Landmarks.of(stage, calibration.jobs, calibration.baseline)
+    result.timeline == times and result.outcome == verdict.judge(times, landmarks, settings.prompt)
+  }
+
+  // A job whose success was heard no later than the cancel command's return never counts.
+  claim if succeeds and history.submit_exit(watch.heard) is some(Exited { how: :succeeded, at }) {
+    if at <= (history.cancel_exit(watch.heard)?.at else watch.now()) {
+      result.outcome == :excluded(:finished_first)
+    }
+  }
+
+  // Nor is a stop called prompt if the service was still working once the time for that was up.
+  claim if succeeds and result.outcome is :counted(verdict) and not verdict.is_late {
+    history.cancel_exit(watch.heard) is some(exit)
+      and exit.how is :succeeded
+      and every at in max(exit.at + settings.prompt, sent)..watch.now() {
+        not calibration.baseline.is_still_working(watch.recording.steps[at..])
+      }
+  }
+
   baseline = calibration.baseline
   times = timeline.of(watch, stage, origin, sent, ending, calibration)
 
