@@ -2,7 +2,8 @@ import tasks
 import ./fake_service { Design, FakeService, FakeStage, Reaction, usual_settings }
 import ./phases { Activity }
 import ./target { Jobs }
-import ./verdict { Announcements, Landmarks, Range, Timeline }
+import ./verdict { Announcements, Landmarks, Outcome, Range, Timeline }
+import ./work { Work }
 
 // Every experiment here also checks that no job was submitted to an unsettled service.
 fn findings_of(design: Design, trials: Size = 2) -> Findings {
@@ -276,6 +277,84 @@ test "a client that's never answered doesn't hide a stop at the boundary" {
   slower = [varying("parse", 2s, 2500ms, :finish_stage), FakeStage { name: "save" }]
   expect findings_of(Design { stages: slower, answers_canceled: false }).outline()
     == "parse: at_boundary, save: prompt"
+}
+
+test "the service settles after the client of a job that finished first is stopped" {
+  // The job announces its cleanup before it can be canceled, and its reply is slow.
+  design = Design {
+    stages: [FakeStage { trial_length: 60ms }],
+    replies_after_cleanup: true,
+    reply_delay: 1s,
+    answers_canceled: false,
+  }
+
+  trials = findings_of(design).results[0].trials
+  expect trials.map(each => each.outcome) == List.filled(2, Outcome.excluded(:finished_first))
+}
+
+test "a slower job's delayed cleanup isn't left to be counted in the next trial" {
+  // The job only waits, and ends just before its trial would.
+  waiting = FakeStage { activity: :waiting, trial_length: 2500ms, reaction: :finish_job }
+  findings = findings_of(Design { stages: [waiting], cleanup: 300ms, cleanup_delay: 1s })
+  expect findings.results[0].trials.all(each => each.abandoned == Work {})
+  expect findings.outline() == "stage: none" and findings.restarts == 0
+}
+
+test "nor is it after a hang-up, when only the work shows that the job was slower" {
+  slower = varying("parse", 1s, 1700ms, :finish_job)
+  design = Design { stages: [slower], cleanup: 30ms, cleanup_delay: 480ms, hangs_up: true }
+  expect findings_of(design).outline() == "parse: at_end"
+}
+
+table Response | reaction: Reaction {
+  stops        | :stop
+  boundary     | :finish_stage
+  runs_on      | :finish_job
+  leaks        | :leak_file
+  spins        | :spin
+  crashes      | :crash
+  refuses      | :refuse
+}
+
+type Tenths = Int where 0 <= it <= 12
+type AnyPart { response: Response, activity: Activity, trial_length: Tenths, is_slow: Bool }
+type AnyParts = List<AnyPart> where 1 <= it.size <= 2
+
+type Manners {
+  cleanup: Tenths,
+  cleanup_delay: Tenths,
+  reply_delay: Tenths,
+  announces: Bool,
+  replies_after_cleanup: Bool,
+  answers_canceled: Bool,
+  hangs_up: Bool,
+}
+
+test "no job is submitted while an earlier one has work to do" (parts: AnyParts, manners: Manners) {
+  // A job that's still waiting long after the measured ones had ended looks just like one that's
+  // over, and whose client is never answered. So a job that's much slower has no waits.
+  may_wait = not parts.any(part => part.is_slow)
+  built = parts.map(part => FakeStage {
+    activity: if part.activity is :waiting and not may_wait { :computing } else { part.activity },
+    trial_length: part.trial_length * 100ms + if part.is_slow { 1200ms } else { 0s },
+    reaction: part.response.reaction,
+  })
+
+  // Unless the cleanup is announced, the time until the reply is such a wait too.
+  Manners { announces, replies_after_cleanup, answers_canceled, hangs_up, .. } = manners
+  may_reply_slowly = may_wait or replies_after_cleanup
+  design = Design {
+    stages: built,
+    cleanup: manners.cleanup * 30ms,
+    cleanup_delay: manners.cleanup_delay * 80ms,
+    reply_delay: if may_reply_slowly { manners.reply_delay * 100ms } else { 0s },
+    announces,
+    replies_after_cleanup,
+    answers_canceled,
+    hangs_up,
+  }
+
+  expect findings_of(design).trouble is none
 }
 
 test "a job that fails by itself is excluded, or stops the calibration" {

@@ -51,36 +51,54 @@ pub fn run(stage: Stage, point: Int, calibration: Calibration, settings: Setting
   }
 
   baseline = calibration.baseline
-  rest = Rest { idle: baseline.idle, quiet: settings.quiet(), gain_limit: baseline.usual_gain }
-  wind_down = baseline.cleanup_steps + settings.quiet()
-
   var watch = Watch.of_new_job()
   origin = wait_for_point(edit watch, stage, point) else {
     var trial = without_cancel(watch)
-    trial.is_settled = watch.settle(rest, watch.now() + wind_down, settings.patience)
-    watch.stop_commands()
+    _ = settle_after(edit watch, watch.now(), baseline, settings)
+    trial.is_settled = wind_up(edit watch, watch.submit?.at, baseline, settings)
     return trial
   }
 
   // A quiet service may only be between stages, so it's watched until the job would have ended.
   sent = watch.now()
-  remaining = longest_remainder(stage, calibration)
-  ending = cancel_and_follow(edit watch, rest, remaining, wind_down, baseline, settings)
+  ending = cancel_and_follow(edit watch, longest_remainder(stage, calibration), baseline, settings)
   var trial = assess(watch, stage, origin, sent, ending, calibration, settings)
-
-  // A service may never answer a canceled request, and then has work to do when its client goes.
-  was_waiting = watch.submit is none or watch.cancel is none
-  watch.stop_commands()
-  trial.is_settled = ending is not :exited
-    and if was_waiting {
-      watch.settle(rest, watch.now() + wind_down, settings.patience) catch Trouble.service_exited {
-        false
-      }
-    } else {
-      watch.is_at(rest)
-    }
+  if ending is :exited {
+    watch.stop_commands()
+  } else {
+    trial.is_settled = wind_up(edit watch, watch.commands_ended(), baseline, settings)
+  }
 
   trial
+}
+
+// Returns whether the service settles. `ended` is when the job's commands had all exited, if they
+// have.
+fn wind_up(edit watch: Watch, ended: Size?, baseline: Baseline, settings: Settings) -> Bool {
+  if ended is none {
+    // A service may never answer a canceled request, and then has work to do when its client goes.
+    watch.stop_commands()
+  } else if not watch.is_at(rest_of(baseline, settings)) {
+    return false  // It has already had its time to settle.
+  }
+
+  // A slower job may only just have ended, with its cleanup still to come.
+  last_sign = max(ended else watch.now(), baseline.steps_to_stop(watch.recording.steps))
+  settle_after(edit watch, last_sign, baseline, settings) catch Trouble.service_exited { false }
+}
+
+// Returns whether the service settles, once a job that's over at `end` has had time to clean up.
+fn settle_after(edit watch: Watch, end: Int, baseline: Baseline, settings: Settings) -> Bool {
+  watch.settle(rest_of(baseline, settings), end + wind_down(baseline, settings), settings.patience)
+}
+
+fn rest_of(baseline: Baseline, settings: Settings) -> Rest {
+  Rest { idle: baseline.idle, quiet: settings.quiet(), gain_limit: baseline.usual_gain }
+}
+
+// How long the service takes to settle after a complete job.
+fn wind_down(baseline: Baseline, settings: Settings) -> Int {
+  baseline.cleanup_steps + settings.quiet()
 }
 
 // Returns the stage's origin in this job, or none if the job ends too soon.
@@ -131,19 +149,17 @@ fn longest_remainder(stage: Stage, calibration: Calibration) -> Int {
   remainders.max() else panic("a stage has a span")
 }
 
-// `remaining` is how long the job would have gone on, and `wind_down` how long it takes to settle.
+// `remaining` is how long the job would have gone on.
 fn cancel_and_follow(
   edit watch: Watch,
-  rest: Rest,
   remaining: Int,
-  wind_down: Int,
   baseline: Baseline,
   settings: Settings,
 ) -> Ending {
   claim watch.has_heard_all(since: old watch)
 
   :started = Jobs.cancel() else fail Trouble.interrupted
-  at_least = remaining + wind_down
+  at_least = remaining + wind_down(baseline, settings)
   deadline = watch.now() + at_least + settings.patience
   {
     while watch.cancel is none and watch.now() < deadline {
@@ -153,7 +169,7 @@ fn cancel_and_follow(
     }
 
     returned = watch.now()
-    is_settled = watch.settle(rest, returned + at_least, settings.patience)
+    is_settled = settle_after(edit watch, returned + remaining, baseline, settings)
 
     // A slower job may only be waiting, or its reply may be on the way, and a late verdict depends
     // on both. The service may also never answer, so the job only gets as long again.
@@ -166,13 +182,13 @@ fn cancel_and_follow(
         watch.advance()
       }
 
-      _ = watch.settle(rest, watch.now() + wind_down, settings.patience)
+      _ = settle_after(edit watch, watch.now(), baseline, settings)
     }
   } catch Trouble.service_exited {
     return :exited
   }
 
-  if watch.is_at(Rest { ..rest, gain_limit: none }) { :quiet } else { :busy }
+  if watch.is_at(Rest { ..rest_of(baseline, settings), gain_limit: none }) { :quiet } else { :busy }
 }
 
 fn assess(

@@ -140,6 +140,9 @@ pub fn Watch.settle(edit self, rest: Rest, earliest: Int, patience: Size) -> Boo
 
 pub fn Watch.steps_from(self, start: Size) -> [Work] { @recording.steps[start..] }
 
+// When the later of the submit and cancel commands exited, if both have.
+pub fn Watch.commands_ended(self) -> Size? { max(try @submit?.at, try @cancel?.at) }
+
 // Stops whichever of this job's commands are still running.
 pub fn Watch.stop_commands(self) {
   if @submit is not none and @cancel is not none { return }
