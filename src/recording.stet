@@ -1,6 +1,6 @@
 // Turns a series of samples into the work that was done in each step of time.
 import ./meter { Resource, Sample }
-import ./work { Work, step }
+import ./work { Work, exact_total, step }
 
 // How many helpers and open files a service has gained.
 pub data Gain { helpers: Size = 0, files: Size = 0 }
@@ -20,11 +20,14 @@ pub fn Gain.beyond(self, usual: Gain) -> Gain {
 pub type Recording {
   pub readonly steps: List<Work> = [],
   pub readonly longest_gap: Size = 0,  // the most steps between two samples
-  first: Sample,
-  latest: Sample,
+  pub readonly first: Sample,
+  pub readonly latest: Sample,
   // The step in which each resource was acquired, for those that are new and are still held.
   acquired: Map<Resource, Size> = Map(),
 }
+  // All that the samples counted is in the steps, once.
+  claim exact_total(@steps, :cpu) == @latest.cpu - @first.cpu
+  claim exact_total(@steps, :written) == @latest.written - @first.written
 
 pub fn Recording.new(first: Sample) -> Recording { Recording { first, latest: first } }
 
@@ -33,12 +36,23 @@ pub fn Recording.now(self) -> Size { @steps.size }
 // Adds the steps up to `now`. There are several if the sample came late, and they share its work.
 pub fn Recording.add(edit self, now: Int, take sample: Sample) {
   require now > @steps.size
+  require sample.cpu >= @latest.cpu and sample.written >= @latest.written
 
-  claim @now() == now
+  claim @now() == now and identical(@latest, sample) and identical(@first, old @first)
+
+  // The new work goes in the new steps.
+  claim every at, was in old @steps {
+    @steps[at].cpu == was.cpu and @steps[at].written == was.written
+  }
 
   count = now - @steps.size
   @longest_gap = max(@longest_gap, count)
   for index in 0..count {
+    invariant exact_total(@steps, :cpu)
+      == exact_total(old @steps, :cpu) + shared(sample.cpu - @latest.cpu, index, count)
+    invariant exact_total(@steps, :written)
+      == exact_total(old @steps, :written) + shared(sample.written - @latest.written, index, count)
+
     @steps.push(Work {
       cpu: share(sample.cpu - @latest.cpu, index, count),
       written: share(sample.written - @latest.written, index, count),
@@ -63,10 +77,21 @@ pub fn Recording.add(edit self, now: Int, take sample: Sample) {
 fn share(amount: Size, index: Size, count: Size) -> Size {
   require index < count
 
+  claim result == shared(amount, index + 1, count) - shared(amount, index, count)
+
   amount / count + if index < amount % count { 1 } else { 0 }
 }
 
+// What the first `parts` of them add up to.
+spec fn shared(amount: Int, parts: Int, count: Int) -> Int {
+  if count <= 0 { 0 } else { amount / count * parts + min(parts, amount % count) }
+}
+
 fn mark_held(edit steps: [Work], resource: Resource) {
+  claim every at, was in old steps {
+    steps[at].cpu == was.cpu and steps[at].written == was.written
+  }
+
   for edit work in steps {
     match resource {
       :helper(_, _) => work.helpers = step.micros()
@@ -76,7 +101,24 @@ fn mark_held(edit steps: [Work], resource: Resource) {
 }
 
 // This compares counts, so replacing a worker with a new one is no gain.
-pub fn Recording.gain(self) -> Gain { count_kinds(@latest).beyond(count_kinds(@first)) }
+pub fn Recording.gain(self) -> Gain {
+  claim result.helpers == max(@helpers_gained(), 0) and result.files == max(@files_gained(), 0)
+
+  count_kinds(@latest).beyond(count_kinds(@first))
+}
+
+pub spec fn Recording.has_gained_at_most(self, limit: Gain) -> Bool {
+  @helpers_gained() <= limit.helpers and @files_gained() <= limit.files
+}
+
+spec fn Recording.helpers_gained(self) -> Int {
+  @latest.held.count(each => each is :helper(_, _))
+    - @first.held.count(each => each is :helper(_, _))
+}
+
+spec fn Recording.files_gained(self) -> Int {
+  @latest.held.count(each => each is :file(_, _)) - @first.held.count(each => each is :file(_, _))
+}
 
 fn count_kinds(sample: Sample) -> Gain {
   helpers = sample.held.count(resource => resource is :helper(_, _))

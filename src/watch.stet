@@ -75,6 +75,12 @@ pub fn Watch.advance(edit self) {
 
   claim @has_heard_all(since: old self)
 
+  // The step ends with a fresh sample.
+  claim before Service.sample() { Jobs.wait returned :ok(_) }
+  claim if succeeds {
+    last Service.sample returned :ok(sample) and identical(@recording.latest, sample)
+  }
+
   due = @began + step * (@now() + 1)
   :ok(events) = Jobs.wait(due - Clock.monotonic()) else fail Trouble.interrupted
   now = max((Clock.monotonic() - @began) / step, @now() + 1)
