@@ -4,7 +4,7 @@ import ./baseline { Aftermath, Baseline, Idle }
 import ./recording { Gain }
 import ./stages { CompleteJob }
 import ./target { Trouble }
-import ./watch { Rest, Settings, Watch }
+import ./watch { Rest, Settings, Watch, is_left_at }
 import ./work { step }
 
 const retry_pause = 200ms
@@ -17,6 +17,9 @@ pub fn Calibration.typical_length(self) -> Int {
 
 // `is_starting` says that the service has only just been started.
 pub fn measure(settings: Settings, is_starting: Bool) -> Calibration {
+  // It leaves the service quiet for the first trial.
+  claim if succeeds { is_left_at(settings.quiet_rest(result.baseline.idle)) }
+
   Log.line("measuring the idle service")
   var untouched = Watch.new()
   untouched.advance_to(settings.idle)
@@ -35,6 +38,8 @@ pub fn measure(settings: Settings, is_starting: Bool) -> Calibration {
 
   var jobs = List<CompleteJob>(), aftermaths = List<Aftermath>()
   for number in 1..=settings.jobs {
+    invariant number == 1 or is_left_at(settings.quiet_rest(idle))
+
     Log.line("measuring complete job {number} of {settings.jobs}")
     (job, gain) = measure_job(idle, settings)
     aftermaths.push(Aftermath { steps: job.steps[job.finished..], gain })
@@ -80,6 +85,8 @@ fn measure_idle(edit watch: Watch, cold: Idle, settings: Settings) -> Idle {
 }
 
 fn measure_job(idle: Idle, settings: Settings) -> (CompleteJob, Gain) {
+  claim if succeeds { is_left_at(settings.quiet_rest(idle)) }
+
   var watch = Watch.of_new_job()
   exited = watch.wait_for_submit()
   if exited.how is :failed(reason) { fail Trouble.other("the submit command {reason}") }

@@ -5,7 +5,7 @@ import ./stages { Stage }
 import ./target { Service, Trouble }
 import ./trial { Trial }
 import ./verdict { Verdict }
-import ./watch { Rest, Settings }
+import ./watch { Rest, Settings, is_left_alone, is_left_at }
 import ./work { step }
 
 // A stage that's shorter than a prompt stop isn't tried, since it would be over either way.
@@ -181,6 +181,8 @@ fn restart(measured: Calibration, settings: Settings) {
   claim if succeeds {
     Service.restart returned :restarted and last watch.Watch.settle returned true
   }
+
+  claim if succeeds { is_left_at(settings.quiet_rest(measured.baseline.idle)) }
 
   Log.line("the service hasn't settled, so it needs a restart")
   match Service.restart() {

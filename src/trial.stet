@@ -8,7 +8,7 @@ import ./stages { Mark, Stage }
 import ./target { Jobs, Service, Trouble }
 import ./timeline
 import ./verdict { Announcements, Ending, Exclusion, Landmarks, Outcome, Range, Timeline }
-import ./watch { Exited, Rest, Settings, Watch }
+import ./watch { Exited, Rest, Settings, Watch, is_left_at }
 import ./work { Work }
 
 pub data Trial {
@@ -50,6 +50,11 @@ pub fn run(stage: Stage, point: Int, calibration: Calibration, settings: Setting
       or (last assess returned done and result == Trial { ..done, is_settled: result.is_settled })
   }
 
+  // The service is only called settled if it was left quiet, with no more than a usual gain.
+  claim if succeeds and result.is_settled {
+    is_left_at(settled_rest(calibration.baseline, settings))
+  }
+
   baseline = calibration.baseline
   var watch = Watch.of_new_job()
   origin = wait_for_point(edit watch, stage, point) else {
@@ -75,6 +80,8 @@ pub fn run(stage: Stage, point: Int, calibration: Calibration, settings: Setting
 // Returns whether the service settles. `ended` is when the job's commands had all exited, if they
 // have.
 fn wind_up(edit watch: Watch, ended: Size?, baseline: Baseline, settings: Settings) -> Bool {
+  claim if succeeds and result { is_left_at(settled_rest(baseline, settings)) }
+
   if ended is none {
     // A service may never answer a canceled request, and then has work to do when its client goes.
     watch.stop_commands()
@@ -90,6 +97,12 @@ fn wind_up(edit watch: Watch, ended: Size?, baseline: Baseline, settings: Settin
 // Returns whether the service settles, once a job that's over at `end` has had time to clean up.
 fn settle_after(edit watch: Watch, end: Int, baseline: Baseline, settings: Settings) -> Bool {
   watch.settle(rest_of(baseline, settings), end + wind_down(baseline, settings), settings.patience)
+}
+
+// The service has only idled for half of `--idle`, and has gained no more than a complete job
+// leaves.
+pub spec fn settled_rest(baseline: Baseline, settings: Settings) -> Rest {
+  Rest { idle: baseline.idle, quiet: settings.idle / 2, gain_limit: baseline.usual_gain }
 }
 
 fn rest_of(baseline: Baseline, settings: Settings) -> Rest {

@@ -102,6 +102,8 @@ pub fn Watch.advance(edit self) {
 pub fn Watch.advance_to(edit self, time: Int) {
   claim @has_heard_all(since: old self)
 
+  claim if succeeds { @now() >= time and @now() >= old @now() }
+
   while @now() < time {
     invariant @has_heard_all(since: old self)
 
@@ -123,7 +125,37 @@ pub data Rest {
   gain_limit: Gain?,
 }
 
+// The service has only idled for half of `--idle`.
+pub spec fn Settings.quiet_rest(self, idle: Idle) -> Rest {
+  Rest { idle, quiet: @idle / 2, gain_limit: none }
+}
+
+// For all of the latest `rest.quiet` steps, the service did no more than when it's idle, and it has
+// gained no more than is allowed.
+pub spec fn Watch.shows(self, rest: Rest) -> Bool {
+  @now() >= rest.quiet
+    and rest.idle.is_quiet(@recording.steps[@now() - rest.quiet..])
+    and if rest.gain_limit is some(limit) { @recording.has_gained_at_most(limit) }
+}
+
+// The latest check showed a rest at least as strict as this, and since then nothing has been done
+// to the service, and no more has been seen of it.
+pub spec fn is_left_at(rest: Rest) -> Bool {
+  (last Watch.is_at(watch, _) returned true and watch.shows(rest))
+    and after Watch.is_at returned _ { Watch.is_at called or is_left_alone() }
+}
+
+pub spec fn is_left_alone() -> Bool {
+  Service.sample never called
+    and Service.restart never called
+    and Jobs.submit never called
+    and Jobs.cancel never called
+    and Jobs.stop_commands never called
+}
+
 pub fn Watch.is_at(self, rest: Rest) -> Bool {
+  claim if @now() >= rest.quiet { result == @shows(rest) }
+
   if rest.gain_limit is some(limit) and not @recording.gain().is_within(limit) { return false }
   rest.idle.explains(@recording.steps.last_items(rest.quiet))
 }
@@ -131,6 +163,13 @@ pub fn Watch.is_at(self, rest: Rest) -> Bool {
 // Watches until `earliest`, and then for up to `patience` more. Returns whether it has settled.
 pub fn Watch.settle(edit self, rest: Rest, earliest: Int, patience: Size) -> Bool {
   claim @has_heard_all(since: old self)
+
+  claim if succeeds { @now() >= earliest }
+  claim if succeeds and earliest >= rest.quiet { result == @shows(rest) }
+  claim if succeeds and earliest >= rest.quiet and result { is_left_at(rest) }
+
+  // It doesn't give up early.
+  claim if succeeds and not result { @now() >= earliest + patience }
 
   @advance_to(earliest)
   deadline = @now() + patience
