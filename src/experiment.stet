@@ -5,7 +5,7 @@ import ./stages { Stage }
 import ./target { Service, Trouble }
 import ./trial { Trial }
 import ./verdict { Verdict }
-import ./watch { Rest, Settings, is_left_alone, is_left_at }
+import ./watch { Rest, Settings, Watch, is_left_alone, is_left_at }
 import ./work { step }
 
 // A stage that's shorter than a prompt stop isn't tried, since it would be over either way.
@@ -31,8 +31,30 @@ pub data Findings {
   trouble: Trouble? = none,  // why the trials ended early
 }
 
+// The service has just been seen to be quiet. It has also gained no more than a complete job
+// leaves, unless it has had no trial since it was calibrated or restarted.
+spec fn is_fit_for_trial(measured: Calibration, settings: Settings) -> Bool {
+  is_left_at(trial.settled_rest(measured.baseline, settings))
+    or (is_left_at(settings.quiet_rest(measured.baseline.idle))
+      and after trial.run returned _ { restart returned _ })
+}
+
+// The same, for a method that began with the findings `was`. It may rely on their flag for as long
+// as it leaves the service alone.
+spec fn is_ready(was: Findings, measured: Calibration, settings: Settings) -> Bool {
+  is_untouched = is_left_alone() and Watch.is_at never called and trial.run never called
+  measured == was.calibration
+    and (is_fit_for_trial(measured, settings) or (was.is_settled and is_untouched))
+}
+
+spec fn Findings.has_true_flag(self, was: Findings, settings: Settings) -> Bool {
+  @calibration == was.calibration and if @is_settled { is_ready(was, @calibration, settings) }
+}
+
 // Fails if the service can't be calibrated. After that, any trouble is one of the findings.
 pub fn run(settings: Settings, is_starting: Bool) -> Findings {
+  claim before trial.run(_, _, measured, _) { is_fit_for_trial(measured, settings) }
+
   // The findings report trouble exactly if a trial or a restart was cut short.
   claim if succeeds {
     (result.trouble is none) == (trial.run never failed and restart never failed)
@@ -64,6 +86,7 @@ pub fn run(settings: Settings, is_starting: Bool) -> Findings {
 fn Findings.try_all_stages(edit self, settings: Settings) {
   proved require every each in @results { each.is_fairly_marked(settings) }
 
+  claim before trial.run(_, _, measured, _) { is_ready(old self, measured, settings) }
   claim if succeeds {
     every each in @results { each.is_finished(settings) }
   }
@@ -74,6 +97,7 @@ fn Findings.try_all_stages(edit self, settings: Settings) {
 
   var index = 0
   while index < @results.size {
+    invariant @has_true_flag(old self, settings)
     invariant every each in @results { each.is_fairly_marked(settings) }
     invariant every at in 0..index { @results[at].is_finished(settings) }
     invariant trial_count(@results) == trial_count(old @results) + trial.run.calls.size
@@ -88,6 +112,8 @@ fn Findings.try_all_stages(edit self, settings: Settings) {
 }
 
 fn Findings.try_stage(edit self, index: Size, settings: Settings) {
+  claim before trial.run(_, _, measured, _) { is_ready(old self, measured, settings) }
+  claim if succeeds { @has_true_flag(old self, settings) }
   claim if succeeds {
     has_more_trials(@results, old @results, index, settings.trials)
   }
@@ -99,6 +125,8 @@ fn Findings.try_stage(edit self, index: Size, settings: Settings) {
 
   stage = @results[index].stage
   for point in stage.cancel_points(settings.trials, settings.prompt) {
+    invariant @has_true_flag(old self, settings)
+
     done = @try_point(stage, point, settings)
     @results[index].trials.push(done)
   }
@@ -116,6 +144,8 @@ spec fn has_more_trials(now: [StageResult], was: [StageResult], index: Size, cou
 
 // Returns whether it found one. Each trial so far then goes to the part that it was made in.
 fn Findings.split_at_hidden_boundary(edit self, index: Size, settings: Settings) -> Bool {
+  claim before trial.run(_, _, measured, _) { is_ready(old self, measured, settings) }
+  claim if succeeds { @has_true_flag(old self, settings) }
   claim if succeeds and not result {
     has_more_trials(@results, old @results, index, trial.run.calls.size)
   }
@@ -156,6 +186,8 @@ fn Findings.split_at_hidden_boundary(edit self, index: Size, settings: Settings)
 }
 
 fn Findings.try_point(edit self, stage: Stage, point: Int, settings: Settings) -> Trial {
+  claim before trial.run(_, _, measured, _) { is_ready(old self, measured, settings) }
+  claim if succeeds { @has_true_flag(old self, settings) }
   claim @results == old @results
   claim if succeeds { trial.run.calls.size == 1 }
 
@@ -179,7 +211,7 @@ fn Findings.try_point(edit self, stage: Stage, point: Int, settings: Settings) -
 
 fn restart(measured: Calibration, settings: Settings) {
   claim if succeeds {
-    Service.restart returned :restarted and last watch.Watch.settle returned true
+    Service.restart returned :restarted and last Watch.settle returned true
   }
 
   claim if succeeds { is_left_at(settings.quiet_rest(measured.baseline.idle)) }
