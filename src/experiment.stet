@@ -95,9 +95,12 @@ fn Findings.try_all_stages(edit self, settings: Settings) {
     trial_count(@results) == trial_count(old @results) + trial.run.calls.size
   }
 
+  claim succeeds == (trial.run never failed and restart never failed)
+
   var index = 0
   while index < @results.size {
     invariant @has_true_flag(old self, settings)
+    invariant trial.run never failed and restart never failed
     invariant every each in @results { each.is_fairly_marked(settings) }
     invariant every at in 0..index { @results[at].is_finished(settings) }
     invariant trial_count(@results) == trial_count(old @results) + trial.run.calls.size

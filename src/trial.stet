@@ -4,10 +4,10 @@ import ./calibration { Calibration }
 import ./history
 import ./meter { Resource }
 import ./recording { Gain }
-import ./stages { Mark, Stage }
+import ./stages { Stage }
 import ./target { Jobs, Service, Trouble }
 import ./timeline
-import ./verdict { Announcements, Ending, Exclusion, Landmarks, Outcome, Range, Timeline }
+import ./verdict { Ending, Landmarks, Outcome, Timeline }
 import ./watch { Exited, Rest, Settings, Watch, is_left_at }
 import ./work { Work }
 
@@ -24,14 +24,15 @@ pub data Trial {
 
 // Cancels a job `point` steps after the origin of the stage.
 pub fn run(stage: Stage, point: Int, calibration: Calibration, settings: Settings) -> Trial {
-  // One job is submitted, and it's canceled at most once, as soon as it reaches the point.
+  // One job is submitted, and it's canceled at most once, straight after the wait for the point.
   claim Jobs.submit.calls.size <= 1 and Jobs.cancel.calls.size <= 1
   claim before Jobs.cancel() {
     last wait_for_point returned some(_)
       and after wait_for_point returned _ { Jobs.wait never called }
   }
 
-  // It's assessed by all that its commands did, from that moment and from its own stage's origin.
+  // It's assessed by all that its commands did, with that moment and its stage's origin in this
+  // job.
   claim before assess(watch, judged, origin, sent, ending, measured, chosen) {
     history.events(watch.heard) == history.reported()
       and judged == stage
@@ -44,10 +45,27 @@ pub fn run(stage: Stage, point: Int, calibration: Calibration, settings: Setting
       }
   }
 
+  // The service was watched until any measured job would have ended and been cleaned up after, and
+  // the ending is how it was then.
+  claim before assess(watch, _, _, sent, ending, _, _) {
+    is_ending_of(watch, ending, calibration.baseline, settings) and every span in stage.spans {
+      remainder = calibration.jobs[span.job].finished - span.origin - span.start
+      ending is :exited or watch.now() >= sent + remainder + calibration.baseline.cleanup_steps
+    }
+  }
+
   // A job that was never canceled is excluded, and any other is reported as it was assessed.
   claim if succeeds {
     (Jobs.cancel never called and result.outcome is :excluded(_) and result.timeline is none)
       or (last assess returned done and result == Trial { ..done, is_settled: result.is_settled })
+  }
+
+  // Its commands are only taken to have ended once they've been heard to exit.
+  claim before wind_up(watch, ended, _, _) {
+    if ended is some(at) {
+      (watch.submit is some(submit) and submit.at <= at)
+        and (Jobs.cancel never called or (watch.cancel is some(cancel) and cancel.at <= at))
+    }
   }
 
   // The service is only called settled if it was left quiet, with no more than a usual gain.
@@ -81,6 +99,13 @@ pub fn run(stage: Stage, point: Int, calibration: Calibration, settings: Setting
 // have.
 fn wind_up(edit watch: Watch, ended: Size?, baseline: Baseline, settings: Settings) -> Bool {
   claim if succeeds and result { is_left_at(settled_rest(baseline, settings)) }
+
+  // By then a whole cleanup has had time to pass, and the quiet time too, since the commands ended.
+  claim if succeeds and result {
+    watch.now() >= (ended else old watch.now()) + baseline.cleanup_steps + settings.idle / 2
+  }
+
+  claim if succeeds and ended is none { Watch.stop_commands returned _ }
 
   if ended is none {
     // A service may never answer a canceled request, and then has work to do when its client goes.
@@ -156,7 +181,11 @@ fn without_cancel(watch: Watch) -> Trial {
   }
 }
 
-fn longest_remainder(stage: Stage, calibration: Calibration) -> Int {
+fn longest_remainder(stage: Stage, calibration: Calibration) -> Size {
+  claim every span in stage.spans {
+    result >= calibration.jobs[span.job].finished - span.origin - span.start
+  }
+
   remainders =
     stage.spans.map(span => calibration.jobs[span.job].finished - span.origin - span.start)
   remainders.max() else panic("a stage has a span")
@@ -165,11 +194,20 @@ fn longest_remainder(stage: Stage, calibration: Calibration) -> Int {
 // `remaining` is how long the job would have gone on.
 fn cancel_and_follow(
   edit watch: Watch,
-  remaining: Int,
+  remaining: Size,
   baseline: Baseline,
   settings: Settings,
 ) -> Ending {
   claim watch.has_heard_all(since: old watch)
+
+  // The service is said to have exited only if a sample said so, and no failure is passed over.
+  claim if succeeds and result is :exited { Service.sample returned :exited }
+  claim if succeeds and result is not :exited { Watch.advance never failed }
+
+  claim if succeeds { is_ending_of(watch, result, baseline, settings) }
+  claim if succeeds and result is not :exited {
+    watch.now() >= old watch.now() + remaining + baseline.cleanup_steps
+  }
 
   :started = Jobs.cancel() else fail Trouble.interrupted
   at_least = remaining + wind_down(baseline, settings)
@@ -202,6 +240,10 @@ fn cancel_and_follow(
   }
 
   if watch.is_at(Rest { ..rest_of(baseline, settings), gain_limit: none }) { :quiet } else { :busy }
+}
+
+spec fn is_ending_of(watch: Watch, ending: Ending, baseline: Baseline, settings: Settings) -> Bool {
+  ending is :exited or (ending is :quiet) == watch.shows(settings.quiet_rest(baseline.idle))
 }
 
 fn assess(

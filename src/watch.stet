@@ -81,6 +81,8 @@ pub fn Watch.advance(edit self) {
     last Service.sample returned :ok(sample) and identical(@recording.latest, sample)
   }
 
+  claim (fails :service_exited) == (Service.sample returned :exited)
+
   due = @began + step * (@now() + 1)
   :ok(events) = Jobs.wait(due - Clock.monotonic()) else fail Trouble.interrupted
   now = max((Clock.monotonic() - @began) / step, @now() + 1)
@@ -102,6 +104,7 @@ pub fn Watch.advance(edit self) {
 pub fn Watch.advance_to(edit self, time: Int) {
   claim @has_heard_all(since: old self)
 
+  claim if succeeds { Watch.advance never failed }
   claim if succeeds { @now() >= time and @now() >= old @now() }
 
   while @now() < time {
@@ -164,7 +167,7 @@ pub fn Watch.is_at(self, rest: Rest) -> Bool {
 pub fn Watch.settle(edit self, rest: Rest, earliest: Int, patience: Size) -> Bool {
   claim @has_heard_all(since: old self)
 
-  claim if succeeds { @now() >= earliest }
+  claim if succeeds { Watch.advance never failed and @now() >= earliest }
   claim if succeeds and earliest >= rest.quiet { result == @shows(rest) }
   claim if succeeds and earliest >= rest.quiet and result { is_left_at(rest) }
 
@@ -190,6 +193,10 @@ pub fn Watch.commands_ended(self) -> Size? { max(try @submit?.at, try @cancel?.a
 
 // Stops whichever of this job's commands are still running.
 pub fn Watch.stop_commands(self) {
+  claim if succeeds and (@submit is none or @cancel is none) {
+    Jobs.stop_commands returned :stopped
+  }
+
   if @submit is not none and @cancel is not none { return }
   :stopped = Jobs.stop_commands() else fail Trouble.interrupted
 }
