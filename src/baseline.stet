@@ -90,7 +90,7 @@ fn Baseline.include(edit self, aftermath: Aftermath) {
   @usual_gain = @usual_gain.max(aftermath.gain)
 }
 
-spec fn Baseline.is_usual(self, steps: [Work]) -> Bool {
+pub spec fn Baseline.is_usual(self, steps: [Work]) -> Bool {
   @idle.allows(steps, @cleanup) or @idle.allows(steps, @idle.burst)
 }
 

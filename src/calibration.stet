@@ -17,6 +17,13 @@ pub fn Calibration.typical_length(self) -> Int {
 
 // `is_starting` says that the service has only just been started.
 pub fn measure(settings: Settings, is_starting: Bool) -> Calibration {
+  // Whatever followed the end of a measured job is allowed for.
+  claim if succeeds {
+    result.jobs.size == settings.jobs and every job in result.jobs {
+      job.finished <= job.steps.size and result.baseline.is_usual(job.steps[job.finished..])
+    }
+  }
+
   // It leaves the service quiet for the first trial.
   claim if succeeds { is_left_at(settings.quiet_rest(result.baseline.idle)) }
 
@@ -38,6 +45,11 @@ pub fn measure(settings: Settings, is_starting: Bool) -> Calibration {
 
   var jobs = List<CompleteJob>(), aftermaths = List<Aftermath>()
   for number in 1..=settings.jobs {
+    invariant jobs.size == aftermaths.size == number - 1
+    invariant every at, job in jobs {
+      job.finished <= job.steps.size and aftermaths[at].steps == job.steps[job.finished..]
+    }
+
     invariant number == 1 or is_left_at(settings.quiet_rest(idle))
 
     Log.line("measuring complete job {number} of {settings.jobs}")
@@ -85,6 +97,18 @@ fn measure_idle(edit watch: Watch, cold: Idle, settings: Settings) -> Idle {
 }
 
 fn measure_job(idle: Idle, settings: Settings) -> (CompleteJob, Gain) {
+  // Only a job that succeeded is measured. It ends at that, unless it announced its cleanup.
+  claim if succeeds {
+    (job, gain) = result
+    last Watch.is_at(seen, _) returned true
+      and job.steps == seen.recording.steps
+      and job.marks == seen.marks
+      and seen.recording.has_gained_at_most(gain)
+      and any Watch.wait_for_submit(_) returned exited {
+        exited.how is :succeeded and job.finished == (seen.cleanup_began else exited.at)
+      }
+  }
+
   claim if succeeds { is_left_at(settings.quiet_rest(idle)) }
 
   var watch = Watch.of_new_job()

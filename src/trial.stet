@@ -277,6 +277,25 @@ fn assess(
       }
   }
 
+  // The amounts are those of the time since the cancel command returned. If that had no more than
+  // a cleanup or idling in it, nothing is abandoned, and the work isn't why a stop is called late.
+  claim if succeeds
+      and history.cancel_exit(watch.heard) is some(exit)
+      and sent <= exit.at <= watch.now() {
+    after_cancel = watch.recording.steps[exit.at..]
+    result.abandoned == calibration.baseline.abandoned(after_cancel)
+      and if calibration.baseline.is_usual(after_cancel) and ending is :quiet {
+        result.abandoned == Work {}
+          and not (result.outcome is :counted(verdict) and verdict.is_late)
+      }
+  }
+
+  // It's blamed for helpers or files exactly if it gained more than any complete job left.
+  claim if succeeds {
+    (result.left == Gain {})
+      == (ending is :exited or watch.recording.has_gained_at_most(calibration.baseline.usual_gain))
+  }
+
   baseline = calibration.baseline
   times = timeline.of(watch, stage, origin, sent, ending, calibration)
 

@@ -115,6 +115,8 @@ pub fn Watch.advance_to(edit self, time: Int) {
 }
 
 pub fn Watch.wait_for_submit(edit self) -> Exited {
+  claim if succeeds { @submit == result }
+
   loop {
     if @submit is some(exited) { return exited }
     @advance()
