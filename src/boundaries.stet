@@ -9,6 +9,12 @@ import ./verdict { Landmarks, Timeline }
 
 // Returns the trial to follow up, which is the one that went on the longest inside the stage.
 pub fn clue(stage: Stage, trials: [Trial]) -> Timeline? {
+  // An excluded trial never leads to a division, and an announced stage is never divided.
+  claim if result is some(times) {
+    stage.marks_seen == 0
+      and any each in trials { each.outcome is :counted(_) and each.timeline == times }
+  }
+
   if stage.marks_seen > 0 { return none }  // The user has said where this stage ends.
 
   late = trials.filter(each => each.outcome is :counted(:within_stage))
@@ -23,6 +29,10 @@ pub fn second_point(stage: Stage, clue: Timeline, gap: Size) -> Int? {
 }
 
 pub fn is_confirmed(clue: Timeline, second: Trial) -> Bool {
+  claim if result {
+    second.outcome is :counted(_) and second.timeline?.completed is none
+  }
+
   if second.outcome is :excluded(_) { return false }
   times = second.timeline else panic("a trial that counts was canceled")
   if times.completed is not none { return false }  // It stopped at its end, and not at a boundary.
@@ -45,6 +55,14 @@ fn split_at(stage: Stage, at: Int, shortest: Size) -> (Stage, Stage)? {
 
 // Judges a trial again, now that it's known to have been made in this part of its stage.
 pub fn judge_again(trial: Trial, part: Stage, measured: Calibration, prompt: Size) -> Trial {
+  // Only the outcome changes, and it still comes from the trial's own timeline.
+  claim result == Trial { ..trial, outcome: result.outcome }
+  claim result.outcome == match trial.timeline {
+    some(times) =>
+      verdict.judge(times, Landmarks.of(part, measured.jobs, measured.baseline), prompt)
+    none => trial.outcome
+  }
+
   times = trial.timeline else return trial
   landmarks = Landmarks.of(part, measured.jobs, measured.baseline)
   Trial { ..trial, outcome: verdict.judge(times, landmarks, prompt) }

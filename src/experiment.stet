@@ -11,7 +11,20 @@ import ./work { step }
 // A stage that's shorter than a prompt stop isn't tried, since it would be over either way.
 pub data StageResult { stage: Stage, is_too_short: Bool, trials: List<Trial> = [] }
 
-pub fn StageResult.verdict(self) -> Verdict? { verdict.overall(@trials.map(each => each.outcome)) }
+pub fn StageResult.verdict(self) -> Verdict? {
+  // It's the verdict of a trial that counts, and is late if any of those was.
+  claim if result is some(worst) {
+    any each in @trials { each.outcome == :counted(worst) }
+  }
+
+  claim every each in @trials {
+    if each.outcome is :counted(found) {
+      result is some(worst) and Int(found) <= Int(worst) and (worst.is_late or not found.is_late)
+    }
+  }
+
+  verdict.overall(@trials.map(each => each.outcome))
+}
 
 spec fn StageResult.is_finished(self, settings: Settings) -> Bool {
   @is_fairly_marked(settings) and (@is_too_short or @trials.size >= settings.trials)
