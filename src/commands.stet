@@ -75,6 +75,22 @@ pub fn shell(line: Str) -> Command { exec.any_program("sh", ["-c", line]) }
 const longest_line = 4096
 
 fn Commands.events_from(edit self, news: children.Event<Role>) -> List<Event> {
+  // Each exit is reported once, as that command's, and as a success exactly if its code was 0.
+  claim if news is :exited(role, ended) {
+    match result {
+      [:submit_exited(how)] =>
+        role is :submit and (how is :succeeded) == (ended.status is :exited(0))
+      [:cancel_exited(how)] =>
+        role is :cancel and (how is :succeeded) == (ended.status is :exited(0))
+      else => false
+    }
+  }
+
+  // Nothing else is taken for an exit, and only the submit command's output announces a stage.
+  claim if news is not :exited(_, _) {
+    every event in result { event is :stage(_) and news is :output(:submit, _) }
+  }
+
   match news {
     :output(:submit, bytes) => @output.add(bytes).map(name => Event.stage(name))
     :output(:cancel, _) | :writable(_) => []
@@ -92,6 +108,8 @@ fn Commands.events_from(edit self, news: children.Event<Role>) -> List<Event> {
 
 // `errors` is the command's standard error, whose last line usually says what went wrong.
 pub fn exit_of(status: exec.ExitStatus, errors: [u8]) -> Exit {
+  claim (result is :succeeded) == (status is :exited(0))
+
   how = match status {
     :exited(0) => return :succeeded
     :exited(code) => "exited with {code}"

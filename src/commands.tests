@@ -12,6 +12,30 @@ test "announcements are found wherever the output is split" {
   expect output.first_line() == "id 7"
 }
 
+table Line | text: Str             | announces: Str? {
+  stage    | "stage: parse"        | "parse"
+  tight    | "stage:save"          | "save"
+  padded   | "  stage: lay out \r" | "lay out"
+  cleanup  | "stage: cleanup"      | "cleanup"
+  mention  | "next stage: save"    | none
+  plural   | "stages: 3"           | none
+  capital  | "Stage: save"         | none
+  accented | "stage: größe"        | "größe"
+  blank    | ""                    | none
+  page     | ""                    | none
+}
+
+type Lines = List<Line> where it.size <= 8
+
+test "each announcement is read once and in order, in pieces of any size" (lines: Lines, size: u8) {
+  // What lies beyond the part of a long line that's kept mustn't be taken for a line of its own.
+  page = "x".repeat(longest_line) + "stage: hidden"
+  printed = lines.map(line => if line is :page { "{page}\n" } else { "{line.text}\n" }).join("")
+  var output = Output {}, found = List<Text>()
+  for piece in printed.bytes.chunks(Int(size) + 1) { found.extend(output.add(piece)) }
+  expect found == lines.filter_map(line => line.announces.map(name => "{name}"))
+}
+
 test "an id needs no newline, and a long or binary line is made fit for a variable" {
   var output = Output {}
   _ = output.add("41")
