@@ -119,3 +119,54 @@ test "the totals are all that the service and its helpers did" (changes: Changes
     }
   }
 }
+
+type TreeChange = work(Slot, u8) | fork(Slot, Slot) | exit(Slot) | sample
+type TreeChanges = List<TreeChange> where it.size <= 24
+
+// A service from --start has a keeper, which adopts and reaps its orphans. Otherwise init does.
+test "helpers of helpers are counted once, whoever reaps them" (
+  changes: TreeChanges,
+  has_keeper: Bool,
+) {
+  reaper = if has_keeper { 49 } else { 1 }
+  others: List<Status> = if has_keeper { [Status { pid: 49 }] } else { [] }
+  var meter = Meter.new(Status { pid: 50 }, others, Status { pid: 2 })
+  var running =
+    Map.of_pairs([(49, FakeProcess { pid: 49 }), (50, FakeProcess { pid: 50, parent: reaper })])
+
+  // An empty slot stands for the main process. Each new pid is lower, as after a wrap around.
+  var slots = [50, 50, 50], next_pid = 48, done = 0, has_lost_orphan = false
+  for change in changes + [TreeChange.sample] {
+    match change {
+      :fork(slot, parent) => if slots[slot] == 50 {
+        running[next_pid] = FakeProcess { pid: next_pid, parent: slots[parent] }
+        slots[slot] = next_pid
+        next_pid -= 1
+      }
+      :work(slot, amount) => {
+        running[slots[slot]].own_ticks += amount
+        running[slots[slot]].written += amount
+        done += amount
+      }
+      :exit(slot) => if slots[slot] != 50 {
+        child = running.swap_remove(replace(edit slots[slot], 50)) else panic("it's running")
+        if edit running.get(child.parent) is some(parent) {
+          parent.reaped_ticks += child.own_ticks + child.reaped_ticks
+          parent.written += child.written
+        }
+
+        for _, edit orphan in running {
+          if orphan.parent != child.pid { continue }
+          orphan.parent = reaper
+          has_lost_orphan = not has_keeper
+        }
+      }
+      :sample => {
+        (cpu, written) = meter.totals_of(running.values())
+
+        // An orphan's last work goes to init with it, so then the totals can only be too low.
+        expect (cpu, written) == (done, done) or (has_lost_orphan and max(cpu, written) <= done)
+      }
+    }
+  }
+}

@@ -43,3 +43,26 @@ test "replacing a worker is neither work nor a gain" {
   recording = recording_of([holding([service, worker]), holding([service, :helper(52, 0)])])
   expect recording.steps == [Work {}] and recording.gain() == Gain {}
 }
+
+type Holding { has_worker: Bool, has_output: Bool }
+type Holdings = List<Holding> where 1 <= it.size <= 12
+
+// Whether it was held after the step `at`, having been acquired since the start, and was then
+// released.
+fn counts_in(at: Size, is_held: [Bool]) -> Bool {
+  is_held[at + 1] and is_held[..=at].has(false) and is_held[at + 1..].has(false)
+}
+
+test "what's acquired and released counts for just the steps between" (holdings: Holdings) {
+  recording = recording_of(holdings.map(each => {
+    var held: List<Resource> = [service]
+    if each.has_worker { held.push(worker) }
+    if each.has_output { held.push(output) }
+    holding(held)
+  }))
+
+  expect recording.steps == List.filled_by(holdings.size - 1, at => Work {
+    helpers: if counts_in(at, holdings.map(each => each.has_worker)) { 20_000 } else { 0 },
+    files: if counts_in(at, holdings.map(each => each.has_output)) { 20_000 } else { 0 },
+  })
+}
