@@ -56,3 +56,14 @@ test "a steady load that drifts a little is still idling" {
   expect idle.explains(times(500, Work { cpu: 10_800 }))
   expect not idle.explains(times(500, Work { cpu: 12_000 }))
 }
+
+fn is_noise(one: Work) -> Bool { quiet_idle().explains([one]) }
+
+// The claims take these limits from the code.
+test is_noise {
+  Work { cpu: 30_000, written: 1024, helpers: 60_000, files: 60_000 } => true
+  Work { cpu: 30_001 }     => false
+  Work { written: 1025 }   => false
+  Work { helpers: 60_001 } => false
+  Work { files: 60_001 }   => false
+}
