@@ -33,6 +33,8 @@ pub proof fn measured_pace_gets_its_verdict(
 
   if Landmarks.of(stage, jobs, baseline) returns landmarks {
     stops_in_range(landmarks.boundary, baseline, steps, trial.sent, trial.stopped)
+
+    // The same goes for a job that runs to its end.
     stops_in_range(landmarks.end, baseline, steps, trial.sent, trial.stopped)
   }
 }
@@ -42,8 +44,4 @@ proof fn stops_in_range(range: Range, baseline: Baseline, steps: [Work], sent: S
   require baseline.stops_at(steps, sent, stopped) and stopped > sent
 
   claim if range.has_stop(steps, baseline) { range.has(stopped) }
-
-  prove every time: Size {
-    if baseline.stops_at(steps, 0, time) { time == stopped }
-  }
 }
