@@ -13,15 +13,29 @@ pub fn Idle.of(steps: [Work]) -> Idle {
 
   claim result.allows(steps, result.burst)
 
-  // A periodic chore may fall just outside the measurement, so the rate has room for one more. It
-  // also has room for a steady load to drift by a tenth.
-  rate = Work.by(measure => {
-    total = work.total(steps, measure)
-    one_more = work.peak(steps, measure, total.ceil_div(steps.size))
-    (total + total / 10 + one_more).ceil_div(steps.size)
-  })
+  claim every measure: Measure {
+    rate = result.rate.get(measure)
+    rate == idle_rate(steps, measure)
+      and result.burst.get(measure) == work.peak(steps, measure, rate)
+  }
 
+  rate = Work.by(measure => idle_rate(steps, measure))
   Idle { rate, burst: Work.by(measure => work.peak(steps, measure, rate.get(measure))) }
+}
+
+// A periodic chore may fall just outside the measurement, so the rate has room for one more. It
+// also has room for a steady load to drift by a tenth.
+fn idle_rate(steps: [Work], measure: Measure) -> Size {
+  require steps.size > 0
+
+  // It has no more room than that.
+  spec sum = work.exact_total(steps, measure)
+  claim (result - 1) * steps.size
+    < sum + sum / 10 + work.peak(steps, measure, sum.ceil_div(steps.size))
+
+  total = work.total(steps, measure)
+  one_more = work.peak(steps, measure, total.ceil_div(steps.size))
+  (total + total / 10 + one_more).ceil_div(steps.size)
 }
 
 // In no measure do the steps exceed the idle rate by more than `extra`.
@@ -75,13 +89,32 @@ pub fn Baseline.of(idle: Idle, aftermaths: [Aftermath]) -> Baseline {
   claim result.idle == idle
   claim every aftermath in aftermaths { result.allows(aftermath) }
 
+  claim result.allows_only(aftermaths)
+
   var baseline = Baseline { idle }
-  for aftermath in aftermaths { baseline.include(aftermath) }
+  for at, aftermath in aftermaths {
+    invariant baseline.idle == idle and baseline.allows_only(aftermaths[..at])
+
+    baseline.include(aftermath)
+  }
+
   baseline
 }
 
 spec fn Baseline.allows(self, aftermath: Aftermath) -> Bool {
   aftermath.gain.is_within(@usual_gain) and @idle.allows(aftermath.steps, @cleanup)
+}
+
+// Each amount that it allows for did follow one of these jobs.
+spec fn Baseline.allows_only(self, aftermaths: [Aftermath]) -> Bool {
+  (@usual_gain.helpers == 0 or any one in aftermaths { one.gain.helpers == @usual_gain.helpers })
+    and (@usual_gain.files == 0 or any one in aftermaths { one.gain.files == @usual_gain.files })
+    and every measure: Measure {
+      cleanup = @cleanup.get(measure)
+      cleanup == 0 or any one in aftermaths {
+        not work.stays_within(one.steps, measure, @idle.rate.get(measure), cleanup - 1)
+      }
+    }
 }
 
 fn Baseline.include(edit self, aftermath: Aftermath) {

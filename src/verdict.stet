@@ -136,6 +136,20 @@ pub fn Landmarks.of(stage: Stage, jobs: [CompleteJob], baseline: Baseline) -> La
       and result.end.has_stop(cut_short(job, span, job.finished), baseline)
   }
 
+  // The ranges are no wider than that takes.
+  claim every time in [result.boundary.earliest, result.boundary.latest] {
+    any span in stage.spans {
+      baseline.stops_at(cut_short(jobs[span.job], span, span.origin + span.end), 0, time)
+    }
+  }
+
+  claim every time in [result.end.earliest, result.end.latest] {
+    any span in stage.spans {
+      baseline.stops_at(cut_short(jobs[span.job], span, jobs[span.job].finished), 0, time)
+    }
+  }
+
+  claim if result.is_last_stage { result.boundary == result.end }
   claim result.is_last_stage
     == every span in stage.spans { span.origin + span.end == jobs[span.job].finished }
 
