@@ -50,24 +50,44 @@ Use a copy that has no other traffic, and run the tool as the same user or as ro
 - One that announces the next stage and then stops promptly stopped at the boundary. If it works on, it stopped in a later stage or ran to the end. `stage: cleanup` isn't a later stage.
 - If submit runs to within `--prompt` of the work's stop, a job didn't reach a stage that it never announced, and an overrun is a stop at the boundary.
 
-Elsewhere only the clock can tell: after a hang-up, with inferred stages, between "within the stage" and a boundary that came early, and between a stop in the last stage and the end, if there's no success. There a job that's much faster or slower than the measured ones can get the wrong kind of late verdict.
+Elsewhere only the clock can tell: after a hang-up, with inferred stages, between "within the stage" and a boundary that came early, and between a stop in the last stage and the end, if there's no success. There a job that's much faster or slower than the measured ones can get the wrong kind of late verdict. So can one that runs to the end, if some measured job had ended by the time that another reached the boundary.
 
 **Cleanup** is what follows the submit command's exit. If the service cleans up before it replies, or submit is slow to notice the end, print `stage: cleanup` where the job itself ends.
 
-**What it can't see.** Work that's handed to another service, such as a database. Writes by `send` or through a memory map. With `--pid`, a helper that leaves both its parent and its process group or session within 20 ms.
+**What it can't see.** Work that's handed to another service, such as a database. Writes by `send` or through a memory map. With `--pid`, a helper that leaves both its parent and its process group or session within 20 ms. A job that waits, doing nothing visible, until well after the measured ones had ended: it looks as if it has stopped, and the next trial may start.
 
 ## What's proved
-These are about the recorded numbers. Taking the samples, timing the commands and printing the report are only tested.
+The proofs begin at the samples from /proc and at the commands' exits and announced stages, whatever those are. They end at the findings and the exit code. Times are counted in steps of 20 ms.
 
-- A trial is excluded if its job completed by the time that the cancel command returned, or had announced `stage: cleanup` by then and went on to report success. If it completed later, it counts only if the service went on working or died, and it's never said to have stopped short of the end.
+**What was watched**
+- A trial's timeline says what its commands were heard to do: when the cancel returned and whether it succeeded, whether and when submit succeeded, and which stages were announced, and when. No event is dropped or made up, and only an exit code of 0 is a success.
+- The work stopped at the first step after which no stretch exceeds idling, noise and a cleanup with a quarter to spare. The steps hold all of the processor time and writes that the samples counted, once.
+- Unless the service dies, a canceled job is watched until every measured job with the same stages would have ended, and for the measured cleanup's time after that.
+
+**Cleanup and idling**
 - If a cancel is followed by just what followed a complete job, or just what the idle service did, no work is counted as abandoned. The largest cleanup is always taken off the abandoned amounts, and nothing else is but idling.
+- That cleanup is no larger than one that was measured. The idle rate is no more than the measured one, with a tenth and one more chore to spare.
+- Unless the service died, a trial left something behind exactly if it gained more helpers or files than the baseline allows.
+
+**A trial's verdict**
+- A trial is excluded if its job was never canceled, completed by the time that the cancel command returned, or had announced `stage: cleanup` by then and went on to report success. If it completed later, it counts only if the service went on working or died, and it's never said to have stopped short of the end.
 - A trial that counts is called late exactly when the work outlasted `--prompt`, or the service died or stayed busy. For a job that completed after `--prompt`, that includes work that was seen to within 60 ms of it.
 - If such work ends and the job reports success, it's said to run to the end, unless it finished first, its cancel was refused or missed the stage, or it never announced its last stage.
 - If such work ends without success, and a later stage was announced, the job is said to stop at the boundary if that was the very next stage and it then stopped promptly, and otherwise in a later stage or at the end.
-- If submit ran to within `--prompt` of the stop without success, a job is never said to run to the end without having announced the last stage, or to stop in a later one without having announced any, unless that one is inferred. Reading the announcements, and the verdicts that only the clock can give, are only tested.
+- If submit ran to within `--prompt` of the stop without success, a job is never said to run to the end without having announced the last stage, or to stop in a later one without having announced any, unless that one is inferred.
+- Where only the clock can tell, a late stop is at the boundary if it came when the measured jobs reached that, within the stage if it came well before, and in a later stage if it's well clear of both the boundary and the end. NOTES.md gives the margin. Verdicts inside the margin are only tested.
+- One that came when the measured jobs ended is at the end, if its stage is the last, or they had all reached the boundary before any of them ended. So then a job that does exactly what a measured one did, as far as its boundary or its end, gets that verdict if it's late at all.
+
+**The whole run**
 - A stage's verdict is the worst among its trials that count, and it has none if they were all excluded.
-- The conclusion behind exit code 1 is reached exactly when a trial that counts was late or left something behind. That behind 0 needs a trial that counts in every stage that's long enough to test.
-- After a trial that left the service unsettled, the next one starts only after a successful restart. Deciding that it has settled is only tested.
+- No trial starts unless the service has just been seen to do no more than idle for half of `--idle`, with nothing done to it since. It has also gained no more helpers or files than the baseline allows, unless it has had no trial since it was measured or restarted. A helper or a file that's still held counts as a gain here, and not as work.
+- Once the service has been measured, the exit code is 1 exactly when a trial that counts was late or left something behind. Otherwise it's 0 exactly when no trial or restart was cut short, at least one stage is long enough to test, and each of those has a trial that counts. Each has then had at least `--trials` trials, and the findings hold as many as were run.
 
 ## What's only tested
-Finding the service's processes and counting their work once, inferring stages, and stopping whatever the tool started. The tests in src/ run whole experiments on a simulated service, and the scripts in test/ run the built program on real ones. They all ran as root, so another user's view of /proc is only simulated.
+- Reading /proc, finding the service's processes, counting their work once, and the time for which helpers and files were held.
+- Running the commands, finding the announcements in what submit prints, and keeping the steps in time with the clock.
+- Choosing a period that's really idle, inferring and dividing stages, and choosing where to cancel.
+- That a quiet service has no work still to come. It's tried on simulated jobs that are faster or slower, clean up late or lose their client.
+- Printing the report, exit code 2, ending by a signal, and stopping whatever the tool started.
+
+The tests in src/ run whole experiments on a simulated service, and the scripts in test/ run the built program on real ones. They all ran as root, so another user's view of /proc is only simulated.
