@@ -92,11 +92,7 @@ pub fn Baseline.of(idle: Idle, aftermaths: [Aftermath]) -> Baseline {
   claim result.allows_only(aftermaths)
 
   var baseline = Baseline { idle }
-  for at, aftermath in aftermaths {
-    invariant baseline.idle == idle and baseline.allows_only(aftermaths[..at])
-
-    baseline.include(aftermath)
-  }
+  for aftermath in aftermaths { baseline.include(aftermath) }
 
   baseline
 }
