@@ -75,8 +75,8 @@ The proofs begin at the samples from /proc and at the commands' exits and announ
 - If such work ends and the job reports success, it's said to run to the end, unless it finished first, its cancel was refused or missed the stage, or it never announced its last stage.
 - If such work ends without success, and a later stage was announced, the job is said to stop at the boundary if that was the very next stage and it then stopped promptly, and otherwise in a later stage or at the end.
 - If submit ran to within `--prompt` of the stop without success, a job is never said to run to the end without having announced the last stage, or to stop in a later one without having announced any, unless that one is inferred.
-- Where only the clock can tell, a late stop is at the boundary if it came when the measured jobs reached that, within the stage if it came well before, and in a later stage if it's well clear of both the boundary and the end. NOTES.md gives the margin. Verdicts inside the margin are only tested.
-- One that came when the measured jobs ended is at the end, if its stage is the last, or they had all reached the boundary before any of them ended. So then a job that does exactly what a measured one did, as far as its boundary or its end, gets that verdict if it's late at all.
+- Where only the clock can tell, a late stop is at the boundary if it came when the measured jobs reached that and the stage isn't the last, within the stage if it came well before, and in a later stage if it's well clear of both the boundary and the end. NOTES.md gives the margin. Verdicts inside the margin are only tested.
+- One that came when the measured jobs ended is at the end, if its stage is the last, or they had all reached the boundary before any of them ended. With that proviso, a late job that does exactly what a measured one did, as far as its boundary or its end, is said to stop there.
 
 **The whole run**
 - A stage's verdict is the worst among its trials that count, and it has none if they were all excluded.
@@ -88,6 +88,6 @@ The proofs begin at the samples from /proc and at the commands' exits and announ
 - Running the commands, finding the announcements in what submit prints, and keeping the steps in time with the clock.
 - Choosing a period that's really idle, inferring and dividing stages, and choosing where to cancel.
 - That a quiet service has no work still to come. It's tried on simulated jobs that are faster or slower, clean up late or lose their client.
-- Printing the report, exit code 2, ending by a signal, and stopping whatever the tool started.
+- Printing the report, exiting with the code that was chosen, or with 2, or by a signal, and stopping whatever the tool started.
 
 The tests in src/ run whole experiments on a simulated service, and the scripts in test/ run the built program on real ones. They all ran as root, so another user's view of /proc is only simulated.

@@ -34,7 +34,8 @@ pub fn run(stage: Stage, point: Int, calibration: Calibration, settings: Setting
   // It's assessed by all that its commands did, with that moment and its stage's origin in this
   // job.
   claim before assess(watch, judged, origin, sent, ending, measured, chosen) {
-    history.events(watch.heard) == history.reported()
+    Jobs.cancel returned :started
+      and history.events(watch.heard) == history.reported()
       and judged == stage
       and measured == calibration
       and chosen == settings
@@ -199,6 +200,7 @@ fn cancel_and_follow(
   settings: Settings,
 ) -> Ending {
   claim watch.has_heard_all(since: old watch)
+  claim if succeeds { Jobs.cancel returned :started }
 
   // The service is said to have exited only if a sample said so, and no failure is passed over.
   claim if succeeds and result is :exited { Service.sample returned :exited }
