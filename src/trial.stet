@@ -263,6 +263,8 @@ fn assess(
     result.timeline == times and result.outcome == verdict.judge(times, landmarks, settings.prompt)
   }
 
+  claim if succeeds { not result.is_settled }
+
   // A job whose success was heard no later than the cancel command's return never counts.
   claim if succeeds and history.submit_exit(watch.heard) is some(Exited { how: :succeeded, at }) {
     if at <= (history.cancel_exit(watch.heard)?.at else watch.now()) {
