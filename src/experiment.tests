@@ -65,6 +65,23 @@ test "with no way to restart it, the trials end and what was found is kept" {
     == :other("the service didn't settle. To carry on, use --start or --restart")
 }
 
+const jamming: List<FakeStage> = [
+  FakeStage { name: "parse", reaction: :jam },
+  FakeStage { name: "save" },
+]
+
+test "a service that's too jammed to begin a job is restarted" {
+  findings = tasks.limit_waits(2m, () => findings_of(Design { stages: jamming }))
+  expect findings.trouble is none and findings.restarts == 2
+  expect findings.outline() == "parse: prompt, save: prompt"
+}
+
+test "the trials end if a restart doesn't clear the jam" {
+  design = Design { stages: jamming, jam_survives_restart: true }
+  expect tasks.limit_waits(2m, () => findings_of(design)).trouble
+    == :other("the service couldn't finish a job, even after a restart")
+}
+
 test "jobs that all finish first give no verdict" {
   design = Design { stages: [FakeStage { length: 2s }], announces: false, cached_from_job: 4 }
   expect findings_of(design).outline() == "computing: none"

@@ -19,6 +19,7 @@ pub type Reaction =
   | spin
   | crash
   | refuse
+  | jam  // It stops, but keeps a lock that every later job waits for.
 
 pub data FakeStage {
   name: Text = "stage",  // One with no name isn't announced.
@@ -43,6 +44,7 @@ pub data Design {
   has_heartbeat: Bool = false,
   startup: Duration = 0s,
   can_restart: Bool = true,
+  jam_survives_restart: Bool = false,
   cached_from_job: Int = 1000,  // Jobs from this one on take a tenth of the time.
 }
 
@@ -62,6 +64,7 @@ pub type FakeService {
   leaked_files: Int = 0,
   is_dirty: Bool = false,
   has_crashed: Bool = false,
+  is_jammed: Bool = false,
 }
 
 pub fn FakeService.new(design: Design) -> FakeService {
@@ -144,6 +147,7 @@ pub FakeService is Service {
     @leaked_files = 0
     @is_dirty = false
     @has_crashed = false
+    @is_jammed = @is_jammed and @design.jam_survives_restart
     :restarted
   }
 }
@@ -158,6 +162,8 @@ pub FakeService is Jobs {
 
     if @is_dirty or @tasks.any(task => task.to > at) { @submits_while_unsettled += 1 }
     @submits += 1
+    if @is_jammed { return :started }
+
     for stage in copy @design.stages {
       length = @in_this_job(stage.length, stage.trial_length)
       if length == 0s { continue }
@@ -179,7 +185,7 @@ pub FakeService is Jobs {
     running = @tasks.filter(task => task.reaction is not none and task.to > now)
     reaction = running.first()?.reaction else :finish_job
     match reaction {
-      :stop | :leak_file | :spin => @cut_job(now)
+      :stop | :leak_file | :spin | :jam => @cut_job(now)
       :finish_stage => @cut_job(running[0].to)
       :begin_next_stage => @cut_job(running[0].to + 1ms)
       :finish_next_stage => @cut_job(running[1].to)
@@ -193,6 +199,7 @@ pub FakeService is Jobs {
     }
 
     if reaction is :leak_file { @leaked_files += 1 }
+    if reaction is :jam { @is_jammed = true }
     if reaction is :spin { @add(:computing, now, now + 24h, none) }
     @is_dirty = @is_dirty or reaction is :leak_file
     is_refused = reaction is :refuse | :crash
