@@ -331,6 +331,7 @@ table Response | reaction: Reaction {
   spins        | :spin
   crashes      | :crash
   refuses      | :refuse
+  jams         | :jam
 }
 
 type Tenths = Int where 0 <= it <= 12
@@ -371,7 +372,18 @@ test "no job is submitted while an earlier one has work to do" (parts: AnyParts,
     hangs_up,
   }
 
-  expect findings_of(design).trouble is none
+  expect tasks.limit_waits(5m, () => findings_of(design)).trouble is none
+}
+
+test "the experiment ends by itself, whatever a cancel does" {
+  design = Design {
+    stages: [FakeStage { reaction: each(Response.all).reaction }, FakeStage { activity: :writing }],
+    announces: each(true, false),
+    hangs_up: each(true, false),
+    jam_survives_restart: each(true, false),
+  }
+
+  expect tasks.limit_waits(3m, () => findings_of(design)).trouble != :interrupted
 }
 
 test "a job that fails by itself is excluded, or stops the calibration" {
