@@ -35,6 +35,7 @@
 - A job has announced its last stage once it has announced that name as often as the measured jobs did.
 - A job that announces `stage: cleanup` before the cancel command returns finished first only if it then reports success. Otherwise it's taken to have stopped for the cancel.
 - A trial is also excluded if its job fails first, its cancel is refused or lands in another announced stage, or the work stops at some point during a cancel command that takes longer than `--prompt`.
+- A job is stuck if it hasn't got to the point of its cancel in twice the time of the longest complete job, plus `--settle`. Its trial is excluded, and the service needs a restart. If the job after a restart takes that long too, the trials end. Before the first cancel, a job has no time limit.
 - The service is restarted only when another trial needs it, so the last trial may leave a `--pid` service unsettled. The report says so.
 - A service from `--start` gets SIGTERM, and SIGKILL 3 s later. Its standard output is discarded.
 - At a signal during the trials, the tool reports what it has so far, and then ends by that signal.

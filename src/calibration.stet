@@ -9,7 +9,11 @@ import ./work { step }
 
 const retry_pause = 200ms
 
-pub data Calibration { baseline: Baseline, jobs: List<CompleteJob> }
+pub data Calibration {
+  baseline: Baseline,
+  jobs: List<CompleteJob>,
+  stuck_after: Size,  // A job that takes more steps than this is taken to be stuck.
+}
 
 pub fn Calibration.typical_length(self) -> Int {
   stages.median(@jobs.map(job => Int(job.finished)))
@@ -33,9 +37,10 @@ pub fn measure(settings: Settings, is_starting: Bool) -> Calibration {
 
   Log.line("running a job to warm the service up")
   var warm = warm_up(if is_starting { settings.patience } else { 0 })
-  if warm.now() < settings.prompt {
+  var longest = warm.now()
+  if longest < settings.prompt {
     fail Trouble.other(
-      "a job took only {step * warm.now()}, which is too short to cancel. "
+      "a job took only {step * longest}, which is too short to cancel. "
         + "The submit command has to wait until its job is done"
     )
   }
@@ -55,18 +60,28 @@ pub fn measure(settings: Settings, is_starting: Bool) -> Calibration {
     Log.line("measuring complete job {number} of {settings.jobs}")
     (job, gain) = measure_job(idle, settings)
     aftermaths.push(Aftermath { steps: job.steps[job.finished..], gain })
+    longest = max(longest, job.finished)
     jobs.push(job)
   }
 
-  Calibration { baseline: Baseline.of(idle, aftermaths), jobs }
+  Calibration {
+    baseline: Baseline.of(idle, aftermaths),
+    jobs,
+    stuck_after: 2 * longest + settings.patience,
+  }
 }
 
 // A service's first job may load code and open connections that it then keeps, so that one isn't
 // measured. It also shows that the service is ready, and is retried for up to `patience` steps.
-pub fn warm_up(patience: Size) -> Watch {
+// Only after a restart is it known how long a job should take.
+pub fn warm_up(patience: Size, stuck_after: Size? = none) -> Watch {
   deadline = Clock.monotonic() + step * patience
   loop {
     var watch = Watch.of_new_job()
+    if stuck_after is some(limit) and not watch.wait_for_submit_until(limit) {
+      fail Trouble.other("the service couldn't finish a job, even after a restart")
+    }
+
     :failed(reason) = watch.wait_for_submit().how else return watch
     if Clock.monotonic() >= deadline { fail Trouble.other("the submit command {reason}") }
     :woke = tasks.sleep(retry_pause) else fail Trouble.interrupted

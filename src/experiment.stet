@@ -213,10 +213,7 @@ fn Findings.try_point(edit self, stage: Stage, point: Int, settings: Settings) -
     last trial.run returned done and @is_settled == done.is_settled
   }
 
-  if not @is_settled {
-    restart(@calibration, settings)
-    @restarts += 1
-  }
+  if not @is_settled { restart(@calibration, settings, edit @restarts) }
 
   Log.line("canceling a job at {step * (stage.origin() + point)}, in stage {stage.name}")
   @is_settled = false
@@ -225,7 +222,8 @@ fn Findings.try_point(edit self, stage: Stage, point: Int, settings: Settings) -
   done
 }
 
-fn restart(measured: Calibration, settings: Settings) {
+// A restart is counted even if the service doesn't recover.
+fn restart(measured: Calibration, settings: Settings, edit restarts: Size) {
   claim if succeeds {
     Service.restart returned :restarted and last Watch.settle returned true
   }
@@ -234,14 +232,14 @@ fn restart(measured: Calibration, settings: Settings) {
 
   Log.line("the service hasn't settled, so it needs a restart")
   match Service.restart() {
-    :restarted => {}
+    :restarted => restarts += 1
     :no_way =>
       fail Trouble.other("the service didn't settle. To carry on, use --start or --restart")
     :failed(reason) => fail Trouble.other(reason)
     :timed_out | :canceled | :malformed => fail Trouble.interrupted
   }
 
-  var warm = calibration.warm_up(settings.patience)
+  var warm = calibration.warm_up(settings.patience, measured.stuck_after)
   rest = Rest { idle: measured.baseline.idle, quiet: settings.quiet(), gain_limit: none }
   earliest = warm.now() + measured.baseline.cleanup_steps + settings.quiet()
   if not warm.settle(rest, earliest, settings.patience) {

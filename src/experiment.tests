@@ -72,7 +72,8 @@ const jamming: List<FakeStage> = [
 
 test "a service that's too jammed to begin a job is restarted" {
   findings = tasks.limit_waits(2m, () => findings_of(Design { stages: jamming }))
-  expect findings.trouble is none and findings.restarts == 2
+  expect findings.trouble is none and findings.restarts == 1
+  expect findings.results[0].trials[1].outcome == :excluded(:stuck)
   expect findings.outline() == "parse: prompt, save: prompt"
 }
 

@@ -13,7 +13,7 @@ import ./work { Work }
 
 pub data Trial {
   outcome: Outcome,
-  timeline: Timeline? = none,  // none if the job ended before it could be canceled
+  timeline: Timeline? = none,  // none if the job was never canceled
   abandoned: Work = Work {},
   left: Gain = Gain {},  // beyond what a complete job leaves
   left_names: List<Text> = [],
@@ -41,7 +41,7 @@ pub fn run(stage: Stage, point: Int, calibration: Calibration, settings: Setting
       and chosen == settings
       and last cancel_and_follow returned seen
       and seen == ending
-      and any wait_for_point(waited, _, _) returned some(found) {
+      and any wait_for_point(waited, _, _, _) returned some(found) {
         found == origin and waited.now() == sent and is_at_point(waited, stage, origin, point)
       }
   }
@@ -76,7 +76,13 @@ pub fn run(stage: Stage, point: Int, calibration: Calibration, settings: Setting
 
   baseline = calibration.baseline
   var watch = Watch.of_new_job()
-  origin = wait_for_point(edit watch, stage, point) else {
+  origin = wait_for_point(edit watch, stage, point, calibration.stuck_after) else {
+    // An earlier cancel may have jammed the service, which then looks idle but needs a restart.
+    if not watch.is_job_over() {
+      watch.stop_commands()
+      return Trial { outcome: :excluded(:stuck) }
+    }
+
     var trial = without_cancel(watch)
     _ = settle_after(edit watch, watch.now(), baseline, settings)
     trial.is_settled = wind_up(edit watch, watch.submit?.at, baseline, settings)
@@ -140,12 +146,12 @@ fn wind_down(baseline: Baseline, settings: Settings) -> Int {
   baseline.cleanup_steps + settings.quiet()
 }
 
-// Returns the stage's origin in this job, or none if the job ends too soon.
-fn wait_for_point(edit watch: Watch, stage: Stage, point: Int) -> Size? {
+// Returns the stage's origin in this job, or none if the job ends or the deadline passes first.
+fn wait_for_point(edit watch: Watch, stage: Stage, point: Int, deadline: Size) -> Size? {
   claim watch.has_heard_all(since: old watch)
   claim if succeeds and result is some(origin) { is_at_point(watch, stage, origin, point) }
 
-  while watch.submit is none and watch.cleanup_began is none {
+  while not watch.is_job_over() and watch.now() < deadline {
     invariant watch.has_heard_all(since: old watch)
 
     origin: Size? = if stage.marks_seen == 0 {
@@ -228,13 +234,7 @@ fn cancel_and_follow(
     // on both. The service may also never answer, so the job only gets as long again.
     is_late = baseline.steps_to_stop(watch.steps_from(returned)) > settings.prompt
     if is_settled and is_late and watch.submit is none {
-      last_chance = watch.now() + at_least
-      while watch.submit is none and watch.now() < last_chance {
-        invariant watch.has_heard_all(since: old watch)
-
-        watch.advance()
-      }
-
+      _ = watch.wait_for_submit_until(watch.now() + at_least)
       _ = settle_after(edit watch, watch.now(), baseline, settings)
     }
   } catch Trouble.service_exited {

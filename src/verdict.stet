@@ -20,6 +20,7 @@ pub table Verdict | label: Str                            | is_late: Bool {
 pub table Exclusion | label: Str {
   finished_first    | "the job finished before the cancellation"
   job_failed        | "the job failed before the cancellation"
+  stuck             | "the job got stuck before it could be canceled"
   missed_stage      | "the job wasn't in this stage"
   cancel_failed     | "the cancel command didn't succeed"
   slow_cancel       | "the work stopped at some point during a slow cancel command"

@@ -123,6 +123,24 @@ pub fn Watch.wait_for_submit(edit self) -> Exited {
   }
 }
 
+// Returns whether the submit command has exited by then.
+pub fn Watch.wait_for_submit_until(edit self, deadline: Int) -> Bool {
+  claim @has_heard_all(since: old self)
+
+  claim if succeeds { Watch.advance never failed and @now() >= old @now() }
+  claim if succeeds {
+    result == (@submit is not none) and (result or @now() >= deadline)
+  }
+
+  while @submit is none and @now() < deadline {
+    invariant @has_heard_all(since: old self)
+
+    @advance()
+  }
+
+  @submit is not none
+}
+
 // What it takes for the service to have settled.
 pub data Rest {
   idle: Idle,
@@ -189,6 +207,8 @@ pub fn Watch.settle(edit self, rest: Rest, earliest: Int, patience: Size) -> Boo
 }
 
 pub fn Watch.steps_from(self, start: Size) -> [Work] { @recording.steps[start..] }
+
+pub fn Watch.is_job_over(self) -> Bool { @submit is not none or @cleanup_began is not none }
 
 // When the later of the submit and cancel commands exited, if both have.
 pub fn Watch.commands_ended(self) -> Size? { max(try @submit?.at, try @cancel?.at) }
