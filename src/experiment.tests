@@ -142,6 +142,23 @@ test "only the clock can tell where a job stopped after a hang-up, or with infer
   expect findings.results[0].verdict() == :past_boundary
 }
 
+test "a slower job isn't canceled in an inferred stage that it hasn't begun" {
+  (first, second) = each((Reaction.stop, Reaction.finish_job), (:finish_stage, :stop))
+  built = [
+    FakeStage { length: 2s, trial_length: 2500ms, reaction: first },
+    FakeStage { activity: :writing, reaction: second },
+  ]
+
+  findings = findings_of(Design { stages: built, announces: false }, trials: 1)
+  expect findings.results[1].verdict() == if second is :stop { :prompt } else { :at_end }
+}
+
+test "a job that a jammed service never began isn't said to stop promptly" {
+  built = [FakeStage { reaction: :jam }, FakeStage { activity: :writing, reaction: :finish_job }]
+  expect findings_of(Design { stages: built, announces: false }).outline()
+    == "computing: prompt, writing: at_end"
+}
+
 test "faster and slower jobs that stop at once stop promptly" {
   expect outline_of([varying("parse", 700ms, 500ms, :stop), varying("save", 600ms, 800ms, :stop)])
     == "parse: prompt, save: prompt"
