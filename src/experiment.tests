@@ -159,6 +159,33 @@ test "a job that a jammed service never began isn't said to stop promptly" {
     == "computing: prompt, writing: at_end"
 }
 
+test "an inferred stage is late exactly if it was built to be, however late it begins" {
+  (before, activity) = each(
+    (Activity.waiting, Activity.computing),
+    (:waiting, :writing),
+    (:waiting, :helper),
+    (:computing, :writing),
+    (:computing, :helper),
+    (:writing, :computing),
+    (:writing, :helper),
+    (:helper, :writing),
+    (:helper, :computing),
+  )
+
+  stops = each(true, false)
+  built = [
+    FakeStage {
+      activity: before,
+      trial_length: each(1250ms, 1600ms, 2500ms),
+      reaction: if stops { :finish_job } else { :stop },
+    },
+    FakeStage { activity, reaction: if stops { :stop } else { :finish_job } },
+  ]
+
+  findings = findings_of(Design { stages: built, announces: false })
+  expect findings.results[1].verdict() == if stops { :prompt } else { :at_end }
+}
+
 test "faster and slower jobs that stop at once stop promptly" {
   expect outline_of([varying("parse", 700ms, 500ms, :stop), varying("save", 600ms, 800ms, :stop)])
     == "parse: prompt, save: prompt"
