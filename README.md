@@ -42,7 +42,7 @@ Use a copy that has no other traffic, and run the tool as the same user or as ro
 - **`--start`** runs the service in the foreground, so that the tool can restart it and stop it.
 - Or **`--pid`** names one that's running. **`--restart`** then restarts it, and prints the new pid as its last line. It gets the old one as `$SERVICE_PID`, and should send the new service's output to a file. Without it, the trials end if the service doesn't settle.
 
-**Stages.** If submit prints a line such as `stage: layout` as each stage begins, those are the stages. Otherwise they're inferred as computing, writing, running a helper or waiting, and one is divided where two cancellations stop at the same point in it. A verdict speaks only for the points that were tried, so raise `--trials` for a long job with inferred stages.
+**Stages.** If submit prints a line such as `stage: layout` as each stage begins, those are the stages. Otherwise they're inferred as computing, writing, running a helper or waiting, and one is divided where two cancellations stop at the same point in it. A job isn't canceled in an inferred stage until it's seen doing that kind of work, but a much faster or slower one may then be in another stage of the same kind. A verdict speaks only for the points that were tried, so raise `--trials` for a long job with inferred stages.
 
 **Jobs that differ in length.** When work outlasts a prompt stop and then ends, what submit says outranks the clock. These verdicts rely on the announcements continuing after a cancel.
 

@@ -45,12 +45,16 @@ pub spec fn Idle.allows(self, steps: [Work], extra: Work) -> Bool {
   }
 }
 
-pub fn Idle.peak(self, steps: [Work], measure: Measure) -> Size {
+fn Idle.peak(self, steps: [Work], measure: Measure) -> Size {
   work.peak(steps, measure, @rate.get(measure))
 }
 
 // The largest peak that isn't a sign of work.
-pub fn Idle.allowance(self, measure: Measure) -> Size { @burst.get(measure) + measure.noise }
+fn Idle.allowance(self, measure: Measure) -> Size { @burst.get(measure) + measure.noise }
+
+pub fn Idle.is_exceeded(self, steps: [Work], measure: Measure) -> Bool {
+  @peak(steps, measure) > @allowance(measure)
+}
 
 // No stretch of the steps exceeds the idle rate by more than the idle service's did, and noise.
 pub spec fn Idle.is_quiet(self, steps: [Work]) -> Bool {

@@ -173,17 +173,16 @@ test "an inferred stage is late exactly if it was built to be, however late it b
   )
 
   stops = each(true, false)
+  trial_length = each(1250ms, 1600ms, 2500ms)
   built = [
-    FakeStage {
-      activity: before,
-      trial_length: each(1250ms, 1600ms, 2500ms),
-      reaction: if stops { :finish_job } else { :stop },
-    },
+    FakeStage { activity: before, trial_length, reaction: if stops { :finish_job } else { :stop } },
     FakeStage { activity, reaction: if stops { :stop } else { :finish_job } },
   ]
 
+  // By the clock, a job that's canceled after the measured ones had ended may be about to end too.
+  on_time: Verdict = if trial_length > 2s { :too_quiet } else { :prompt }
   findings = findings_of(Design { stages: built, announces: false })
-  expect findings.results[1].verdict() == if stops { :prompt } else { :at_end }
+  expect findings.results[1].verdict() == if stops { on_time } else { :at_end }
 }
 
 test "faster and slower jobs that stop at once stop promptly" {

@@ -35,13 +35,26 @@ pub fn of(steps: [Work], idle: Idle, shortest: Size) -> List<Phase> {
   phases
 }
 
+// Whether a job that has no helper is in this kind of phase at the end of its latest steps.
+pub fn is_in(activity: Activity, steps: [Work], idle: Idle, shortest: Size) -> Bool {
+  // The phase's own work may come in bursts, so that's looked for further back than another's.
+  recent = steps.last_items(shortest + 1)
+  latest = steps.last_items(shortest / 2)
+  match activity {
+    :waiting => not idle.is_exceeded(latest, :cpu) and not idle.is_exceeded(latest, :written)
+    :computing => idle.is_exceeded(recent, :cpu) and not idle.is_exceeded(latest, :written)
+    :writing => idle.is_exceeded(recent, :written)
+    :helper => false
+  }
+}
+
 // Work often comes in bursts, so a pause of less than `shortest` doesn't end a stretch.
 fn busy_stretches(steps: [Work], idle: Idle, measure: Measure, shortest: Size) -> List<Stretch> {
   var stretches = List<Stretch>()
   for at, work in steps {
     if work.get(measure) <= idle.rate.get(measure) { continue }
     nearby = steps[max(at - shortest / 2, 0)..min(at + shortest / 2 + 1, steps.size)]
-    if idle.peak(nearby, measure) <= idle.allowance(measure) { continue }
+    if not idle.is_exceeded(nearby, measure) { continue }
 
     if edit stretches.last() is some(last) and at - last.end < shortest {
       last.end = at + 1

@@ -1,6 +1,6 @@
 // A job's stages, where each one lies in the complete jobs, and when to cancel in it.
 import ./baseline { Idle }
-import ./phases
+import ./phases { Activity }
 import ./work { Work }
 
 // The submit command announced that a stage began in this step.
@@ -15,7 +15,8 @@ pub data Span { job: Size, origin: Size, start: Size, end: Size }
 
 pub data Stage {
   name: Text,
-  marks_seen: Size = 0,  // how many marks a job has announced while it's in this stage
+  marks_seen: Size = 0,        // how many marks a job has announced while it's in this stage
+  activity: Activity? = none,  // what a job is seen to do in it, if it's inferred
   spans: List<Span> where it.size > 0,
 }
 
@@ -59,6 +60,7 @@ fn stages_of_one(job: CompleteJob, index: Size, idle: Idle, shortest: Size) -> L
   first = job.marks.first()
     else return phases.of(job.steps[..job.finished], idle, shortest).map(phase => Stage {
       name: phase.activity.label,
+      activity: phase.activity,
       spans: [Span { job: index, origin: 0, start: phase.start, end: phase.end }],
     })
 

@@ -3,6 +3,7 @@ import ./baseline { Baseline }
 import ./calibration { Calibration }
 import ./history
 import ./meter { Resource }
+import ./phases
 import ./recording { Gain }
 import ./stages { Stage }
 import ./target { Jobs, Service, Trouble }
@@ -41,7 +42,7 @@ pub fn run(stage: Stage, point: Int, calibration: Calibration, settings: Setting
       and chosen == settings
       and last cancel_and_follow returned seen
       and seen == ending
-      and any wait_for_point(waited, _, _, _) returned some(found) {
+      and any wait_for_point(waited, _, _, _, _) returned some(found) {
         found == origin and waited.now() == sent and is_at_point(waited, stage, origin, point)
       }
   }
@@ -76,7 +77,7 @@ pub fn run(stage: Stage, point: Int, calibration: Calibration, settings: Setting
 
   baseline = calibration.baseline
   var watch = Watch.of_new_job()
-  origin = wait_for_point(edit watch, stage, point, calibration.stuck_after) else {
+  origin = wait_for_point(edit watch, stage, point, calibration, settings) else {
     // An earlier cancel may have jammed the service, which then looks idle but needs a restart.
     if not watch.is_job_over() {
       watch.stop_commands()
@@ -146,12 +147,18 @@ fn wind_down(baseline: Baseline, settings: Settings) -> Int {
   baseline.cleanup_steps + settings.quiet()
 }
 
-// Returns the stage's origin in this job, or none if the job ends or the deadline passes first.
-fn wait_for_point(edit watch: Watch, stage: Stage, point: Int, deadline: Size) -> Size? {
+// Returns the stage's origin in this job, or none if the job ends or gets stuck first.
+fn wait_for_point(
+  edit watch: Watch,
+  stage: Stage,
+  point: Int,
+  calibration: Calibration,
+  settings: Settings,
+) -> Size? {
   claim watch.has_heard_all(since: old watch)
   claim if succeeds and result is some(origin) { is_at_point(watch, stage, origin, point) }
 
-  while not watch.is_job_over() and watch.now() < deadline {
+  while not watch.is_job_over() and watch.now() < calibration.stuck_after {
     invariant watch.has_heard_all(since: old watch)
 
     origin: Size? = if stage.marks_seen == 0 {
@@ -160,11 +167,29 @@ fn wait_for_point(edit watch: Watch, stage: Stage, point: Int, deadline: Size) -
       watch.marks.get(stage.marks_seen - 1)?.at
     }
 
-    if origin is some(at) and watch.now() >= at + point { return at }
+    if origin is some(at)
+        and watch.now() >= at + point
+        and looks_like(stage, watch, calibration.baseline, settings) {
+      return at
+    }
+
     watch.advance()
   }
 
   none
+}
+
+// Nothing announces an inferred stage, so the job has to be seen doing that stage's kind of work.
+fn looks_like(stage: Stage, watch: Watch, baseline: Baseline, settings: Settings) -> Bool {
+  activity = stage.activity else return true
+
+  // A helper isn't in the steps until it has exited.
+  helpers = watch.recording.gain().helpers
+  if activity is :helper { return helpers > 0 }
+
+  since_start = watch.recording.steps.last_items(max(watch.now() - stage.start(), 0))
+  helpers <= baseline.usual_gain.helpers
+    and phases.is_in(activity, since_start, baseline.idle, settings.prompt)
 }
 
 // The job isn't over, and `point` steps have passed since its submission or its stage's
