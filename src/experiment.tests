@@ -353,6 +353,19 @@ test "the service settles after the client of a job that finished first is stopp
   expect trials.map(each => each.outcome) == List.filled(2, Outcome.excluded(:finished_first))
 }
 
+// The job waits for longer than usual, as for a database, and then works whether it's wanted or
+// not.
+fn kept_waiting(wait: Duration) -> List<FakeStage> {
+  [
+    FakeStage { activity: :waiting, length: 100ms, trial_length: wait, reaction: :finish_job },
+    FakeStage { name: "", activity: :writing, reaction: :finish_job },
+  ]
+}
+
+test "a job that's only waiting when it's canceled isn't taken to have stopped" {
+  expect findings_of(Design { stages: kept_waiting(3s) }).outline() == "stage: at_end"
+}
+
 test "a slower job's delayed cleanup isn't left to be counted in the next trial" {
   // The job only waits, and ends just before its trial would.
   waiting = FakeStage { activity: :waiting, trial_length: 2500ms, reaction: :finish_job }
