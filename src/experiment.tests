@@ -366,6 +366,16 @@ test "a job that's only waiting when it's canceled isn't taken to have stopped" 
   expect findings_of(Design { stages: kept_waiting(3s) }).outline() == "stage: at_end"
 }
 
+test "a job is followed through a wait of up to --settle more, while its submit command runs" {
+  design = Design {
+    stages: kept_waiting(each(2..=8) * 500ms),
+    cleanup: each(0s, 200ms),
+    reply_delay: each(0s, 100ms),
+  }
+
+  expect findings_of(design).results[0].trials.all(each => each.outcome == :counted(:at_end))
+}
+
 test "a slower job's delayed cleanup isn't left to be counted in the next trial" {
   // The job only waits, and ends just before its trial would.
   waiting = FakeStage { activity: :waiting, trial_length: 2500ms, reaction: :finish_job }
@@ -406,9 +416,9 @@ type Manners {
 }
 
 test "no job is submitted while an earlier one has work to do" (parts: AnyParts, manners: Manners) {
-  // A job that's still waiting long after the measured ones had ended looks just like one that's
-  // over, and whose client is never answered. So a job that's much slower has no waits.
-  may_wait = not parts.any(part => part.is_slow)
+  // After a hang-up, a job that's still waiting long after the measured ones had ended looks just
+  // like one that's over. So then a job that's much slower has no waits.
+  may_wait = not (manners.hangs_up and parts.any(part => part.is_slow))
   built = parts.map(part => FakeStage {
     activity: if part.activity is :waiting and not may_wait { :computing } else { part.activity },
     trial_length: part.trial_length * 100ms + if part.is_slow { 1200ms } else { 0s },
