@@ -252,14 +252,12 @@ fn cancel_and_follow(
       watch.advance()
     }
 
-    returned = watch.now()
-    is_settled = settle_after(edit watch, returned + remaining, baseline, settings)
+    is_settled = settle_after(edit watch, watch.now() + remaining, baseline, settings)
 
-    // A slower job may only be waiting, or its reply may be on the way, and a late verdict depends
-    // on both. The service may also never answer, so the job only gets as long again.
-    is_late = baseline.steps_to_stop(watch.steps_from(returned)) > settings.prompt
-    if is_settled and is_late and watch.submit is none {
-      _ = watch.wait_for_submit_until(watch.now() + at_least)
+    // A slower job may only be waiting, or its reply may be on the way, and the verdict depends on
+    // both. The service may also never answer, so there's a limit.
+    if is_settled and watch.submit is none {
+      _ = watch.wait_for_submit_until(watch.now() + max(at_least, settings.patience))
       _ = settle_after(edit watch, watch.now(), baseline, settings)
     }
   } catch Trouble.service_exited {
