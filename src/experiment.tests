@@ -56,6 +56,21 @@ test "a service that doesn't settle is restarted before the next trial" {
   expect findings.restarts == 2 and findings.results[1].verdict() == :prompt
 }
 
+// The first stage stops but leaves a poller running, and the second just stops.
+fn with_poller(period: Duration, bytes: Size) -> Design {
+  Design {
+    stages: [
+      FakeStage { name: "parse", reaction: :leave_poller(period, bytes) },
+      FakeStage { name: "save", length: 3s },
+    ],
+  }
+}
+
+test "light work that never ends isn't blamed on the next stage" {
+  findings = findings_of(with_poller(100ms, 100), trials: 1)
+  expect findings.outline() == "parse: never_stops, save: prompt" and findings.restarts == 1
+}
+
 test "with no way to restart it, the trials end and what was found is kept" {
   spinning = FakeStage { name: "bad", reaction: :spin }
   findings =

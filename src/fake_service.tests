@@ -17,6 +17,7 @@ pub type Reaction =
   | stop_after(Duration)
   | leak_file
   | spin
+  | leave_poller(period: Duration, bytes: Size)  // It stops, but something goes on writing.
   | crash
   | refuse
   | jam  // It stops, but keeps a lock that every later job waits for.
@@ -51,6 +52,8 @@ pub data Design {
 // Times count from when the fake was made.
 data Task { id: Int, activity: Activity, from: Duration, to: Duration, reaction: Reaction? = none }
 
+data Poller { from: Duration, period: Duration, bytes: Size }
+
 pub type FakeService {
   pub design: Design,
   pub restarts: Int = 0,
@@ -62,6 +65,7 @@ pub type FakeService {
   tasks: List<Task> = [],
   events: List<(Duration, Event)> = [],
   leaked_files: Int = 0,
+  pollers: List<Poller> = [],
   is_dirty: Bool = false,
   has_crashed: Bool = false,
   is_jammed: Bool = false,
@@ -123,6 +127,10 @@ pub FakeService is Service {
       sample.cpu += now.micros() / 20
     }
 
+    for poller in @pollers {
+      sample.written += poller.bytes * (max(now - poller.from, 0s) / poller.period)
+    }
+
     var cpu = 0
     for task in @tasks {
       spent = (now.clamp(task.from, task.to) - task.from).micros()
@@ -144,6 +152,7 @@ pub FakeService is Service {
     @restarts += 1
     @booted = @now()
     @tasks.clear()
+    @pollers.clear()
     @leaked_files = 0
     @is_dirty = false
     @has_crashed = false
@@ -185,7 +194,7 @@ pub FakeService is Jobs {
     running = @tasks.filter(task => task.reaction is not none and task.to > now)
     reaction = running.first()?.reaction else :finish_job
     match reaction {
-      :stop | :leak_file | :spin | :jam => @cut_job(now)
+      :stop | :leak_file | :spin | :leave_poller(_, _) | :jam => @cut_job(now)
       :finish_stage => @cut_job(running[0].to)
       :begin_next_stage => @cut_job(running[0].to + 1ms)
       :finish_next_stage => @cut_job(running[1].to)
@@ -199,6 +208,10 @@ pub FakeService is Jobs {
     }
 
     if reaction is :leak_file { @leaked_files += 1 }
+    if reaction is :leave_poller(period, bytes) {
+      @pollers.push(Poller { from: now, period, bytes })
+    }
+
     if reaction is :jam { @is_jammed = true }
     if reaction is :spin { @add(:computing, now, now + 24h, none) }
     @is_dirty = @is_dirty or reaction is :leak_file
