@@ -71,6 +71,14 @@ test "light work that never ends isn't blamed on the next stage" {
   expect findings.outline() == "parse: never_stops, save: prompt" and findings.restarts == 1
 }
 
+test "a stage isn't blamed for what an earlier one left running, however light or sparse" {
+  period = each(20ms, 300ms, 700ms, 1900ms, 3500ms)
+  bytes_per_second = each(100, 300, 1000, 5000, 100_000)
+  poller = with_poller(period, bytes_per_second * period.ms() / 1000)
+  findings = findings_of(Design { ..poller, cleanup: each(0s, 20ms) }, trials: 1)
+  expect findings.results[1].verdict() == :prompt
+}
+
 test "with no way to restart it, the trials end and what was found is kept" {
   spinning = FakeStage { name: "bad", reaction: :spin }
   findings =
