@@ -23,7 +23,8 @@
 - After each start or restart, one job warms the service up and isn't measured. It's retried for up to `--settle`, since it's also the sign that the service is ready.
 - /proc is read every 20 ms. Up to 30 ms of processor, 1 KiB written and 60 ms of a helper or a file are noise, and don't make a stop late, unless the job also completes late. Nor does cleanup that's a quarter larger than any seen, or an idle load that's a tenth higher.
 - The service has settled once it has only idled for half of `--idle`, and has gained no more helpers or files than a complete job leaves.
-- After a trial, it also gets a usual cleanup's time and half of `--idle`, counted from when the job's commands had all exited or been stopped, or from its last work if that's later.
+- After a trial, it must also have done nothing that a trial would call work, for as long as that stage's trials are watched. Light or sparse work that goes on for `--settle` after the job would have ended is "still working long after its end".
+- It also gets a usual cleanup's time and half of `--idle`, counted from when the job's commands had all exited or been stopped, or from its last work if that's later.
 - Helpers and files are compared by count, so replacing a worker isn't a leak. Standard input, output and error aren't counted, and nor are threads.
 - A trial is watched at least until its job would have ended. If the submit command is still running then, it's watched for up to as long again, or `--settle` if that's longer. So every trial of a service that never answers a canceled request takes that long. A complete job's cleanup is watched until the service has been quiet for as long again as the job took.
 - A stage that's shorter than `--prompt` isn't tested. If jobs differ in their stages, the commonest sequence is used.

@@ -9,7 +9,7 @@ import ./stages { Stage }
 import ./target { Jobs, Service, Trouble }
 import ./timeline
 import ./verdict { Ending, Landmarks, Outcome, Timeline }
-import ./watch { Exited, Rest, Settings, Watch, is_left_at }
+import ./watch { Exited, Lull, Rest, Settings, Watch, is_left_at }
 import ./work { Work }
 
 pub data Trial {
@@ -50,10 +50,17 @@ pub fn run(stage: Stage, point: Int, calibration: Calibration, settings: Setting
   // The service was watched until any measured job would have ended and been cleaned up after, and
   // the ending is how it was then.
   claim before assess(watch, _, _, sent, ending, _, _) {
-    is_ending_of(watch, ending, calibration.baseline, settings) and every span in stage.spans {
-      remainder = calibration.jobs[span.job].finished - span.origin - span.start
-      ending is :exited or watch.now() >= sent + remainder + calibration.baseline.cleanup_steps
-    }
+    is_ending_of(
+      watch,
+      ending,
+      longest_remainder(stage, calibration),
+      calibration.baseline,
+      settings,
+    )
+      and every span in stage.spans {
+        remainder = calibration.jobs[span.job].finished - span.origin - span.start
+        ending is :exited or watch.now() >= sent + remainder + calibration.baseline.cleanup_steps
+      }
   }
 
   // A job that was never canceled is excluded, and any other is reported as it was assessed.
@@ -63,7 +70,7 @@ pub fn run(stage: Stage, point: Int, calibration: Calibration, settings: Setting
   }
 
   // Its commands are only taken to have ended once they've been heard to exit.
-  claim before wind_up(watch, ended, _, _) {
+  claim before wind_up(watch, ended, _, _, _) {
     if ended is some(at) {
       (watch.submit is some(submit) and submit.at <= at)
         and (Jobs.cancel never called or (watch.cancel is some(cancel) and cancel.at <= at))
@@ -75,7 +82,13 @@ pub fn run(stage: Stage, point: Int, calibration: Calibration, settings: Setting
     is_left_at(settled_rest(calibration.baseline, settings))
   }
 
+  // It has also done nothing that a trial would call work, for as long as this stage's are watched.
+  claim if succeeds and result.is_settled {
+    is_left_clear(longest_remainder(stage, calibration), calibration.baseline, settings)
+  }
+
   baseline = calibration.baseline
+  remaining = longest_remainder(stage, calibration)
   var watch = Watch.of_new_job()
   origin = wait_for_point(edit watch, stage, point, calibration, settings) else {
     // An earlier cancel may have jammed the service, which then looks idle but needs a restart.
@@ -85,19 +98,19 @@ pub fn run(stage: Stage, point: Int, calibration: Calibration, settings: Setting
     }
 
     var trial = without_cancel(watch)
-    _ = settle_after(edit watch, watch.now(), baseline, settings)
-    trial.is_settled = wind_up(edit watch, watch.submit?.at, baseline, settings)
+    _ = settle_after(edit watch, watch.now(), remaining, baseline, settings)
+    trial.is_settled = wind_up(edit watch, watch.submit?.at, remaining, baseline, settings)
     return trial
   }
 
   // A quiet service may only be between stages, so it's watched until the job would have ended.
   sent = watch.now()
-  ending = cancel_and_follow(edit watch, longest_remainder(stage, calibration), baseline, settings)
+  ending = cancel_and_follow(edit watch, remaining, baseline, settings)
   var trial = assess(watch, stage, origin, sent, ending, calibration, settings)
   if ending is :exited {
     watch.stop_commands()
   } else {
-    trial.is_settled = wind_up(edit watch, watch.commands_ended(), baseline, settings)
+    trial.is_settled = wind_up(edit watch, watch.commands_ended(), remaining, baseline, settings)
   }
 
   trial
@@ -105,8 +118,15 @@ pub fn run(stage: Stage, point: Int, calibration: Calibration, settings: Setting
 
 // Returns whether the service settles. `ended` is when the job's commands had all exited, if they
 // have.
-fn wind_up(edit watch: Watch, ended: Size?, baseline: Baseline, settings: Settings) -> Bool {
+fn wind_up(
+  edit watch: Watch,
+  ended: Size?,
+  remaining: Size,
+  baseline: Baseline,
+  settings: Settings,
+) -> Bool {
   claim if succeeds and result { is_left_at(settled_rest(baseline, settings)) }
+  claim if succeeds and result { is_left_clear(remaining, baseline, settings) }
 
   // By then a whole cleanup has had time to pass, and the quiet time too, since the commands ended.
   claim if succeeds and result {
@@ -118,18 +138,32 @@ fn wind_up(edit watch: Watch, ended: Size?, baseline: Baseline, settings: Settin
   if ended is none {
     // A service may never answer a canceled request, and then has work to do when its client goes.
     watch.stop_commands()
-  } else if not watch.is_at(rest_of(baseline, settings)) {
+  } else if not watch.is_at(rest_of(remaining, baseline, settings)) {
     return false  // It has already had its time to settle.
   }
 
   // A slower job may only just have ended, with its cleanup still to come.
   last_sign = max(ended else watch.now(), baseline.steps_to_stop(watch.recording.steps))
-  settle_after(edit watch, last_sign, baseline, settings) catch Trouble.service_exited { false }
+  settle_after(edit watch, last_sign, remaining, baseline, settings) catch Trouble.service_exited {
+    false
+  }
 }
 
 // Returns whether the service settles, once a job that's over at `end` has had time to clean up.
-fn settle_after(edit watch: Watch, end: Int, baseline: Baseline, settings: Settings) -> Bool {
-  watch.settle(rest_of(baseline, settings), end + wind_down(baseline, settings), settings.patience)
+fn settle_after(
+  edit watch: Watch,
+  end: Int,
+  remaining: Size,
+  baseline: Baseline,
+  settings: Settings,
+) -> Bool {
+  // The lull doesn't come out of the time that the service has to stop in.
+  patience = settings.patience + remaining
+  watch.settle(
+    rest_of(remaining, baseline, settings),
+    end + wind_down(baseline, settings),
+    patience,
+  )
 }
 
 // The service has only idled for half of `--idle`, and has gained no more than a complete job
@@ -138,8 +172,23 @@ pub spec fn settled_rest(baseline: Baseline, settings: Settings) -> Rest {
   Rest { idle: baseline.idle, quiet: settings.idle / 2, gain_limit: baseline.usual_gain }
 }
 
-fn rest_of(baseline: Baseline, settings: Settings) -> Rest {
-  Rest { idle: baseline.idle, quiet: settings.quiet(), gain_limit: baseline.usual_gain }
+// It has done no work for the rest of a job's time, a cleanup's, and half of `--idle`.
+spec fn is_clear(watch: Watch, remaining: Int, baseline: Baseline, settings: Settings) -> Bool {
+  watch.has_stopped_for(remaining + baseline.cleanup_steps + settings.idle / 2, baseline)
+}
+
+spec fn is_left_clear(remaining: Int, baseline: Baseline, settings: Settings) -> Bool {
+  last Watch.is_at(seen, _) returned true and is_clear(seen, remaining, baseline, settings)
+}
+
+// The stages are tried in order, so the next trial's job has no more than `remaining` to go.
+fn rest_of(remaining: Size, baseline: Baseline, settings: Settings) -> Rest {
+  Rest {
+    idle: baseline.idle,
+    quiet: settings.quiet(),
+    gain_limit: baseline.usual_gain,
+    lull: Lull { baseline, steps: remaining + wind_down(baseline, settings) },
+  }
 }
 
 // How long the service takes to settle after a complete job.
@@ -237,7 +286,7 @@ fn cancel_and_follow(
   claim if succeeds and result is :exited { Service.sample returned :exited }
   claim if succeeds and result is not :exited { Watch.advance never failed }
 
-  claim if succeeds { is_ending_of(watch, result, baseline, settings) }
+  claim if succeeds { is_ending_of(watch, result, remaining, baseline, settings) }
   claim if succeeds and result is not :exited {
     watch.now() >= old watch.now() + remaining + baseline.cleanup_steps
   }
@@ -252,23 +301,35 @@ fn cancel_and_follow(
       watch.advance()
     }
 
-    is_settled = settle_after(edit watch, watch.now() + remaining, baseline, settings)
+    is_settled = settle_after(edit watch, watch.now() + remaining, remaining, baseline, settings)
 
     // A slower job may only be waiting, or its reply may be on the way, and the verdict depends on
     // both. The service may also never answer, so there's a limit.
     if is_settled and watch.submit is none {
       _ = watch.wait_for_submit_until(watch.now() + max(at_least, settings.patience))
-      _ = settle_after(edit watch, watch.now(), baseline, settings)
+      _ = settle_after(edit watch, watch.now(), remaining, baseline, settings)
     }
   } catch Trouble.service_exited {
     return :exited
   }
 
-  if watch.is_at(Rest { ..rest_of(baseline, settings), gain_limit: none }) { :quiet } else { :busy }
+  if watch.is_at(Rest { ..rest_of(remaining, baseline, settings), gain_limit: none }) {
+    :quiet
+  } else {
+    :busy
+  }
 }
 
-spec fn is_ending_of(watch: Watch, ending: Ending, baseline: Baseline, settings: Settings) -> Bool {
-  ending is :exited or (ending is :quiet) == watch.shows(settings.quiet_rest(baseline.idle))
+spec fn is_ending_of(
+  watch: Watch,
+  ending: Ending,
+  remaining: Int,
+  baseline: Baseline,
+  settings: Settings,
+) -> Bool {
+  is_quiet = watch.shows(settings.quiet_rest(baseline.idle))
+  ending is :exited
+    or (ending is :quiet) == (is_quiet and is_clear(watch, remaining, baseline, settings))
 }
 
 fn assess(

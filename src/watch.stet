@@ -1,5 +1,5 @@
 // Follows the service and one job's commands, a step at a time.
-import ./baseline { Idle }
+import ./baseline { Baseline, Idle }
 import ./history { Heard }
 import ./meter { Sample }
 import ./recording { Gain, Recording }
@@ -146,19 +146,29 @@ pub data Rest {
   idle: Idle,
   quiet: Size,  // for how many steps it has done no more than when it's idle
   gain_limit: Gain?,
+  lull: Lull? = none,
 }
+
+// Work that's light or sparse can pass for idling in a short time, and yet add up in a trial. So
+// for this many steps there has been nothing that a trial would call work.
+pub data Lull { baseline: Baseline, steps: Size }
 
 // The service has only idled for half of `--idle`.
 pub spec fn Settings.quiet_rest(self, idle: Idle) -> Rest {
   Rest { idle, quiet: @idle / 2, gain_limit: none }
 }
 
-// For all of the latest `rest.quiet` steps, the service did no more than when it's idle, and it has
-// gained no more than is allowed.
+// For all of the latest `rest.quiet` steps, the service did no more than when it's idle. It has
+// gained no more than is allowed, and has had its lull.
 pub spec fn Watch.shows(self, rest: Rest) -> Bool {
   @now() >= rest.quiet
     and rest.idle.is_quiet(@recording.steps[@now() - rest.quiet..])
-    and if rest.gain_limit is some(limit) { @recording.has_gained_at_most(limit) }
+    and (if rest.gain_limit is some(limit) { @recording.has_gained_at_most(limit) })
+    and if rest.lull is some(lull) { @has_stopped_for(lull.steps, lull.baseline) }
+}
+
+pub spec fn Watch.has_stopped_for(self, steps: Int, baseline: Baseline) -> Bool {
+  baseline.stops_at(@recording.steps[(@now() - steps).clamp(0, @now())..], 0, 0)
 }
 
 // The latest check showed a rest at least as strict as this, and since then nothing has been done
@@ -180,7 +190,9 @@ pub fn Watch.is_at(self, rest: Rest) -> Bool {
   claim if @now() >= rest.quiet { result == @shows(rest) }
 
   if rest.gain_limit is some(limit) and not @recording.gain().is_within(limit) { return false }
-  rest.idle.explains(@recording.steps.last_items(rest.quiet))
+  if not rest.idle.explains(@recording.steps.last_items(rest.quiet)) { return false }
+  lull = rest.lull else return true
+  lull.baseline.steps_to_stop(@recording.steps.last_items(lull.steps)) == 0
 }
 
 // Watches until `earliest`, and then for up to `patience` more. Returns whether it has settled.
