@@ -1,6 +1,7 @@
 import tasks
 import ./fake_service { Design, FakeService, FakeStage, Reaction, usual_settings }
 import ./phases { Activity }
+import ./recording { Gain }
 import ./target { Jobs }
 import ./verdict { Announcements, Landmarks, Outcome, Range, Timeline }
 import ./work { Work }
@@ -77,6 +78,16 @@ test "a stage isn't blamed for what an earlier one left running, however light o
   poller = with_poller(period, bytes_per_second * period.ms() / 1000)
   findings = findings_of(Design { ..poller, cleanup: each(0s, 20ms) }, trials: 1)
   expect findings.results[1].verdict() == :prompt
+}
+
+test "a worker that one cancel kills, and the next job replaces, isn't left behind" {
+  design = Design {
+    stages: [FakeStage { reaction: :drop_pool }, FakeStage {}],
+    pool: Gain { helpers: 1 },
+  }
+
+  findings = findings_of(design)
+  expect findings.results[1].trials[0].left == Gain {} and findings.restarts == 0
 }
 
 test "with no way to restart it, the trials end and what was found is kept" {

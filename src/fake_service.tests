@@ -3,6 +3,7 @@ import sim
 import tasks
 import ./meter { Resource, Sample }
 import ./phases { Activity }
+import ./recording { Gain }
 import ./target { Event, Jobs, Service }
 import ./watch { Settings }
 
@@ -16,6 +17,7 @@ pub type Reaction =
   | finish_job
   | stop_after(Duration)
   | leak_file
+  | drop_pool  // It stops by killing the pool's workers and closing its connections.
   | spin
   | leave_poller(period: Duration, bytes: Size)  // It stops, but something goes on writing.
   | crash
@@ -42,6 +44,7 @@ pub data Design {
   hangs_up: Bool = false,         // The cancel command kills the submit command.
   fails_from_job: Int = 1000,
   always_leaks_file: Bool = false,
+  pool: Gain = Gain {},  // what a job opens if it isn't there, and leaves for the next
   has_heartbeat: Bool = false,
   startup: Duration = 0s,
   can_restart: Bool = true,
@@ -65,6 +68,7 @@ pub type FakeService {
   tasks: List<Task> = [],
   events: List<(Duration, Event)> = [],
   leaked_files: Int = 0,
+  pool: List<Resource> = [],
   pollers: List<Poller> = [],
   is_dirty: Bool = false,
   has_crashed: Bool = false,
@@ -122,6 +126,7 @@ pub FakeService is Service {
       held: Set.of(List.filled_by(@leaked_files, n => Resource.file(50, 9 + n))),
     }
 
+    sample.held.extend(@pool)
     if @design.has_heartbeat {
       sample.written += 3000 * (now / 330ms)
       sample.cpu += now.micros() / 20
@@ -153,6 +158,7 @@ pub FakeService is Service {
     @booted = @now()
     @tasks.clear()
     @pollers.clear()
+    @pool.clear()
     @leaked_files = 0
     @is_dirty = false
     @has_crashed = false
@@ -172,6 +178,11 @@ pub FakeService is Jobs {
     if @is_dirty or @tasks.any(task => task.to > at) { @submits_while_unsettled += 1 }
     @submits += 1
     if @is_jammed { return :started }
+
+    if @pool.is_empty() {
+      for n in 0..@design.pool.helpers { @pool.push(:helper(60 + n, @submits)) }
+      for n in 0..@design.pool.files { @pool.push(:file(50, 1000 + n)) }
+    }
 
     for stage in copy @design.stages {
       length = @in_this_job(stage.length, stage.trial_length)
@@ -194,7 +205,7 @@ pub FakeService is Jobs {
     running = @tasks.filter(task => task.reaction is not none and task.to > now)
     reaction = running.first()?.reaction else :finish_job
     match reaction {
-      :stop | :leak_file | :spin | :leave_poller(_, _) | :jam => @cut_job(now)
+      :stop | :leak_file | :drop_pool | :spin | :leave_poller(_, _) | :jam => @cut_job(now)
       :finish_stage => @cut_job(running[0].to)
       :begin_next_stage => @cut_job(running[0].to + 1ms)
       :finish_next_stage => @cut_job(running[1].to)
@@ -212,6 +223,7 @@ pub FakeService is Jobs {
       @pollers.push(Poller { from: now, period, bytes })
     }
 
+    if reaction is :drop_pool { @pool.clear() }
     if reaction is :jam { @is_jammed = true }
     if reaction is :spin { @add(:computing, now, now + 24h, none) }
     @is_dirty = @is_dirty or reaction is :leak_file
