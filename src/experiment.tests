@@ -90,6 +90,18 @@ test "a worker that one cancel kills, and the next job replaces, isn't left behi
   expect findings.results[1].trials[0].left == Gain {} and findings.restarts == 0
 }
 
+test "a trial leaves just what its cancel leaked, whatever the ones before it did" {
+  reactions = List.filled_by(3, _ => each(Reaction.stop, :drop_pool, :leak_file))
+  design = Design {
+    stages: reactions.map(reaction => FakeStage { reaction, length: 500ms }),
+    pool: each(Gain { helpers: 2 }, Gain { helpers: 1, files: 3 }),
+    always_leaks_file: each(false, true),
+  }
+
+  expect findings_of(design, trials: 1).results.map(result => result.trials[0].left)
+    == reactions.map(reaction => Gain { files: if reaction is :leak_file { 1 } else { 0 } })
+}
+
 test "with no way to restart it, the trials end and what was found is kept" {
   spinning = FakeStage { name: "bad", reaction: :spin }
   findings =
