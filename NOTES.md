@@ -2,6 +2,7 @@
 
 ## Open questions
 - **What if the measured jobs' boundary and end overlap?** That happens when what follows a stage is shorter than the jobs' differences in length. If only the clock can tell, a job that runs to the end is then said to stop at the boundary unless it's well past that, even at exactly a measured job's pace. I kept this, since a stricter rule would misjudge slower jobs that do stop there. Should the report say that it can't tell?
+- **Should a complete job be run after a cancel that closes a pool?** Counts can't tell a reopened pool from a leak, so a trial is let off for getting back to what the service had before the measured jobs. That can hide a leak for as long as the service has less than it had then. And if every job leaks files anyway, the service is soon above that mark, so the trial that reopens the pool is blamed for it. A complete job in between would settle both, but would slow every such trial.
 - **What if a job reports success, but never announced its last stage?** As you asked, the clock judges it: it ran to the end if it took about as long as a complete job, and is otherwise excluded. That's the one exception to rule 7, on the grounds that a job which completed skipped that stage. If a submit command wrongly exits with 0 for a canceled job that was slow, the verdict is wrong. Should such a trial always be excluded?
 - **Should the allowance for noise excuse a job that completes?** I decided not. If its work was seen to within 60 ms of the end of `--prompt`, and it completed after that end, it ran to the end, where it would otherwise be excluded. Your faster job's `save` is such a case.
 
@@ -25,7 +26,7 @@
 - The service has settled once it has only idled for half of `--idle`, and has gained no more helpers or files than a complete job leaves.
 - After a trial, it must also have done nothing that a trial would call work, for as long as that stage's trials are watched. Light or sparse work that goes on for `--settle` after the job would have ended is "still working long after its end".
 - It also gets a usual cleanup's time and half of `--idle`, counted from when the job's commands had all exited or been stopped, or from its last work if that's later.
-- Helpers and files are compared by count, so replacing a worker isn't a leak. Standard input, output and error aren't counted, and nor are threads.
+- Helpers and files are compared by count, so replacing a worker isn't a leak. A trial's gain counts from what the service had at its start, or from the least that it had before a measured job if that's more. Standard input, output and error aren't counted, and nor are threads or zombies.
 - A trial is watched at least until its job would have ended. If the submit command is still running then, it's watched for up to as long again, or `--settle` if that's longer. So every trial of a service that never answers a canceled request takes that long. A complete job's cleanup is watched until the service has been quiet for as long again as the job took.
 - A stage that's shorter than `--prompt` isn't tested. If jobs differ in their stages, the commonest sequence is used.
 - A stage "does too little to tell" if a job that ran on to its boundary would look like a prompt stop. That doesn't make the exit code nonzero.

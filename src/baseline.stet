@@ -83,19 +83,22 @@ pub data Aftermath { steps: List<Work>, gain: Gain = Gain {} }
 
 pub type Baseline {
   pub readonly idle: Idle,
+  // The helpers and files that the service has between jobs. A cancel may kill some of them, and
+  // it's no leak if a later job replaces those.
+  pub readonly stock: Gain,
   // Each of these is the most that followed any complete job.
   pub readonly cleanup: Work = Work {},
   pub readonly cleanup_steps: Size = 0,
   pub readonly usual_gain: Gain = Gain {},
 }
 
-pub fn Baseline.of(idle: Idle, aftermaths: [Aftermath]) -> Baseline {
-  claim result.idle == idle
+pub fn Baseline.of(idle: Idle, aftermaths: [Aftermath], stock: Gain = Gain {}) -> Baseline {
+  claim result.idle == idle and result.stock == stock
   claim every aftermath in aftermaths { result.allows(aftermath) }
 
   claim result.allows_only(aftermaths)
 
-  var baseline = Baseline { idle }
+  var baseline = Baseline { idle, stock }
   for aftermath in aftermaths { baseline.include(aftermath) }
 
   baseline

@@ -48,7 +48,7 @@ pub fn measure(settings: Settings, is_starting: Bool) -> Calibration {
   Log.line("measuring the idle service again")
   idle = measure_idle(edit warm, Idle.of(untouched.recording.steps), settings)
 
-  var jobs = List<CompleteJob>(), aftermaths = List<Aftermath>()
+  var jobs = List<CompleteJob>(), aftermaths = List<Aftermath>(), stock = Gain {}
   for number in 1..=settings.jobs {
     invariant jobs.size == aftermaths.size == number - 1
     invariant every at, job in jobs {
@@ -58,14 +58,15 @@ pub fn measure(settings: Settings, is_starting: Bool) -> Calibration {
     invariant number == 1 or is_left_at(settings.quiet_rest(idle))
 
     Log.line("measuring complete job {number} of {settings.jobs}")
-    (job, gain) = measure_job(idle, settings)
+    (job, gain, held_before) = measure_job(idle, settings)
+    stock = if number == 1 { held_before } else { stock.min(held_before) }
     aftermaths.push(Aftermath { steps: job.steps[job.finished..], gain })
     longest = max(longest, job.finished)
     jobs.push(job)
   }
 
   Calibration {
-    baseline: Baseline.of(idle, aftermaths),
+    baseline: Baseline.of(idle, aftermaths, stock),
     jobs,
     stuck_after: 2 * longest + settings.patience,
   }
@@ -111,14 +112,15 @@ fn measure_idle(edit watch: Watch, cold: Idle, settings: Settings) -> Idle {
   }
 }
 
-fn measure_job(idle: Idle, settings: Settings) -> (CompleteJob, Gain) {
+// Also returns what the service gained by the job, and what it held before it.
+fn measure_job(idle: Idle, settings: Settings) -> (CompleteJob, Gain, Gain) {
   // Only a job that succeeded is measured. It ends at that, unless it announced its cleanup.
   claim if succeeds {
-    (job, gain) = result
+    (job, gain, _) = result
     last Watch.is_at(seen, _) returned true
       and job.steps == seen.recording.steps
       and job.marks == seen.marks
-      and seen.recording.has_gained_at_most(gain)
+      and seen.recording.has_gained_at_most(gain, Gain {})
       and any Watch.wait_for_submit(_) returned exited {
         exited.how is :succeeded and job.finished == (seen.cleanup_began else exited.at)
       }
@@ -145,5 +147,6 @@ fn measure_job(idle: Idle, settings: Settings) -> (CompleteJob, Gain) {
   (
     CompleteJob { steps: watch.recording.steps, finished, marks: watch.marks },
     watch.recording.gain(),
+    watch.recording.held_at_first(),
   )
 }

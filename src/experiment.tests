@@ -92,14 +92,31 @@ test "a worker that one cancel kills, and the next job replaces, isn't left behi
 
 test "a trial leaves just what its cancel leaked, whatever the ones before it did" {
   reactions = List.filled_by(3, _ => each(Reaction.stop, :drop_pool, :leak_file))
+  (pool, always_leaks_file) = each(
+    (Gain { helpers: 2 }, false),
+    (Gain { helpers: 2 }, true),
+    (Gain { helpers: 1, files: 3 }, false),
+  )
+
   design = Design {
     stages: reactions.map(reaction => FakeStage { reaction, length: 500ms }),
-    pool: each(Gain { helpers: 2 }, Gain { helpers: 1, files: 3 }),
-    always_leaks_file: each(false, true),
+    pool,
+    always_leaks_file,
   }
 
   expect findings_of(design, trials: 1).results.map(result => result.trials[0].left)
     == reactions.map(reaction => Gain { files: if reaction is :leak_file { 1 } else { 0 } })
+}
+
+// This is an open question in NOTES.md.
+test "a reopened pool's files look leaked if every job leaks a file too" {
+  design = Design {
+    stages: [FakeStage { reaction: :drop_pool }, FakeStage {}],
+    pool: Gain { helpers: 1, files: 3 },
+    always_leaks_file: true,
+  }
+
+  expect findings_of(design, trials: 1).results[1].trials[0].left == Gain { files: 3 }
 }
 
 test "with no way to restart it, the trials end and what was found is kept" {

@@ -13,6 +13,10 @@ pub fn Gain.max(self, other: Gain) -> Gain {
   Gain { helpers: max(@helpers, other.helpers), files: max(@files, other.files) }
 }
 
+pub fn Gain.min(self, other: Gain) -> Gain {
+  Gain { helpers: min(@helpers, other.helpers), files: min(@files, other.files) }
+}
+
 pub fn Gain.beyond(self, usual: Gain) -> Gain {
   Gain { helpers: max(@helpers - usual.helpers, 0), files: max(@files - usual.files, 0) }
 }
@@ -100,25 +104,31 @@ fn mark_held(edit steps: [Work], resource: Resource) {
   }
 }
 
-// This compares counts, so replacing a worker with a new one is no gain.
-pub fn Recording.gain(self) -> Gain {
-  claim result.helpers == max(@helpers_gained(), 0) and result.files == max(@files_gained(), 0)
+// This compares counts, so replacing a worker with a new one is no gain. Nor is getting back up to
+// `stock`, if the service began with less than that.
+pub fn Recording.gain(self, stock: Gain = Gain {}) -> Gain {
+  claim result.helpers == max(@helpers_gained(stock), 0)
+  claim result.files == max(@files_gained(stock), 0)
 
-  count_kinds(@latest).beyond(count_kinds(@first))
+  count_kinds(@latest).beyond(count_kinds(@first).max(stock))
 }
 
-pub spec fn Recording.has_gained_at_most(self, limit: Gain) -> Bool {
-  @helpers_gained() <= limit.helpers and @files_gained() <= limit.files
+pub spec fn Recording.has_gained_at_most(self, limit: Gain, stock: Gain) -> Bool {
+  @helpers_gained(stock) <= limit.helpers and @files_gained(stock) <= limit.files
 }
 
-spec fn Recording.helpers_gained(self) -> Int {
+spec fn Recording.helpers_gained(self, stock: Gain) -> Int {
   @latest.held.count(each => each is :helper(_, _))
-    - @first.held.count(each => each is :helper(_, _))
+    - max(@first.held.count(each => each is :helper(_, _)), stock.helpers)
 }
 
-spec fn Recording.files_gained(self) -> Int {
-  @latest.held.count(each => each is :file(_, _)) - @first.held.count(each => each is :file(_, _))
+spec fn Recording.files_gained(self, stock: Gain) -> Int {
+  @latest.held.count(each => each is :file(_, _))
+    - max(@first.held.count(each => each is :file(_, _)), stock.files)
 }
+
+// All that the service held when the recording began.
+pub fn Recording.held_at_first(self) -> Gain { count_kinds(@first) }
 
 fn count_kinds(sample: Sample) -> Gain {
   helpers = sample.held.count(resource => resource is :helper(_, _))

@@ -169,7 +169,12 @@ fn settle_after(
 // The service has only idled for half of `--idle`, and has gained no more than a complete job
 // leaves.
 pub spec fn settled_rest(baseline: Baseline, settings: Settings) -> Rest {
-  Rest { idle: baseline.idle, quiet: settings.idle / 2, gain_limit: baseline.usual_gain }
+  Rest {
+    idle: baseline.idle,
+    quiet: settings.idle / 2,
+    gain_limit: baseline.usual_gain,
+    stock: baseline.stock,
+  }
 }
 
 // It has done no work for the rest of a job's time, a cleanup's, and half of `--idle`.
@@ -187,6 +192,7 @@ fn rest_of(remaining: Size, baseline: Baseline, settings: Settings) -> Rest {
     idle: baseline.idle,
     quiet: settings.quiet(),
     gain_limit: baseline.usual_gain,
+    stock: baseline.stock,
     lull: Lull { baseline, steps: remaining + wind_down(baseline, settings) },
   }
 }
@@ -233,11 +239,10 @@ fn looks_like(stage: Stage, watch: Watch, baseline: Baseline, settings: Settings
   activity = stage.activity else return true
 
   // A helper isn't in the steps until it has exited.
-  helpers = watch.recording.gain().helpers
-  if activity is :helper { return helpers > 0 }
+  if activity is :helper { return watch.recording.gain().helpers > 0 }
 
   since_start = watch.recording.steps.last_items(max(watch.now() - stage.start(), 0))
-  helpers <= baseline.usual_gain.helpers
+  watch.recording.gain(baseline.stock).helpers <= baseline.usual_gain.helpers
     and phases.is_in(activity, since_start, baseline.idle, settings.prompt)
 }
 
@@ -380,8 +385,9 @@ fn assess(
 
   // It's blamed for helpers or files exactly if it gained more than any complete job left.
   claim if succeeds {
+    Baseline { usual_gain, stock, .. } = calibration.baseline
     (result.left == Gain {})
-      == (ending is :exited or watch.recording.has_gained_at_most(calibration.baseline.usual_gain))
+      == (ending is :exited or watch.recording.has_gained_at_most(usual_gain, stock))
   }
 
   baseline = calibration.baseline
@@ -392,7 +398,7 @@ fn assess(
   left = if ending is :exited {
     Gain {}
   } else {
-    watch.recording.gain().beyond(baseline.usual_gain)
+    watch.recording.gain(baseline.stock).beyond(baseline.usual_gain)
   }
 
   Trial {

@@ -146,6 +146,7 @@ pub data Rest {
   idle: Idle,
   quiet: Size,  // for how many steps it has done no more than when it's idle
   gain_limit: Gain?,
+  stock: Gain = Gain {},  // Getting back up to this isn't a gain.
   lull: Lull? = none,
 }
 
@@ -163,7 +164,7 @@ pub spec fn Settings.quiet_rest(self, idle: Idle) -> Rest {
 pub spec fn Watch.shows(self, rest: Rest) -> Bool {
   @now() >= rest.quiet
     and rest.idle.is_quiet(@recording.steps[@now() - rest.quiet..])
-    and (if rest.gain_limit is some(limit) { @recording.has_gained_at_most(limit) })
+    and (if rest.gain_limit is some(limit) { @recording.has_gained_at_most(limit, rest.stock) })
     and if rest.lull is some(lull) { @has_stopped_for(lull.steps, lull.baseline) }
 }
 
@@ -189,7 +190,10 @@ pub spec fn is_left_alone() -> Bool {
 pub fn Watch.is_at(self, rest: Rest) -> Bool {
   claim if @now() >= rest.quiet { result == @shows(rest) }
 
-  if rest.gain_limit is some(limit) and not @recording.gain().is_within(limit) { return false }
+  if rest.gain_limit is some(limit) and not @recording.gain(rest.stock).is_within(limit) {
+    return false
+  }
+
   if not rest.idle.explains(@recording.steps.last_items(rest.quiet)) { return false }
   lull = rest.lull else return true
   lull.baseline.steps_to_stop(@recording.steps.last_items(lull.steps)) == 0
