@@ -35,6 +35,13 @@ test "cleanup isn't counted even if it comes late" {
   expect baseline.abandoned(after_cancel) == nothing and baseline.steps_to_stop(after_cancel) == 0
 }
 
+test "a chore that happens to fall in the cleanup isn't abandoned work" {
+  flush = [Work { written: 9000 }] + times(19, nothing)
+  baseline = Baseline.of(Idle.of(heartbeat(100, 0)), [Aftermath { steps: flush }])
+  after_cancel = [Work { written: 9000 + 4096 }] + heartbeat(100, 1)
+  expect baseline.abandoned(after_cancel) == nothing
+}
+
 test "cleanup of one kind doesn't excuse work of another" {
   baseline = with_cleanup(times(50, Work { written: 4096 }))
   expect baseline.abandoned(times(10, computing)) == Work { cpu: 200_000 }
