@@ -42,6 +42,30 @@ test "a chore that happens to fall in the cleanup isn't abandoned work" {
   expect baseline.abandoned(after_cancel) == nothing
 }
 
+test "a cleanup on top of idling is neither abandoned nor late, however the two line up" {
+  (chore_steps, chore) = each((1, 500_000), (8, 20_000))
+  (cleanup_steps, cleanup) = each((1, 20_000), (1, 900_000), (12, 20_000), (45, 3000))
+  measured_phase = each(0, 10, 25)
+  trial_phase = each(0..30)
+  traces = [(100, 0, 0), (90, measured_phase, cleanup), (200, trial_phase, cleanup)].map(
+    ((size, phase, extra)) => List.filled_by(size, at => {
+      idling = if (at + phase) % 30 < chore_steps { chore } else { 0 }
+      Work { written: idling + if 20 <= at < 20 + cleanup_steps { extra } else { 0 } }
+    })
+  )
+
+  baseline = Baseline.of(Idle.of(traces[0]), [Aftermath { steps: traces[1] }])
+  expect baseline.steps_to_stop(traces[2]) == 0
+  expect baseline.abandoned(traces[2]) == nothing
+}
+
+test "nor is a cleanup that's too small to show unless it falls on a chore" {
+  chore = [Work { written: 500_000 }] + times(29, nothing)
+  cleanup = each(1..=15) * 1000
+  baseline = Baseline.of(Idle.of(chore + chore), [Aftermath { steps: [Work { written: cleanup }] }])
+  expect baseline.steps_to_stop([Work { written: 500_000 + cleanup }]) == 0
+}
+
 test "cleanup of one kind doesn't excuse work of another" {
   baseline = with_cleanup(times(50, Work { written: 4096 }))
   expect baseline.abandoned(times(10, computing)) == Work { cpu: 200_000 }
