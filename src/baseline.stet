@@ -6,7 +6,9 @@ import ./work { Measure, Work }
 pub type Idle {
   pub readonly rate: Work,   // in each step
   pub readonly burst: Work,  // the most by which any stretch exceeded that rate
+  pub readonly chore: Work,  // all of the work in that stretch
 }
+  claim every measure: Measure { @chore.get(measure) >= @burst.get(measure) }
 
 pub fn Idle.of(steps: [Work]) -> Idle {
   require steps.size > 0
@@ -17,10 +19,16 @@ pub fn Idle.of(steps: [Work]) -> Idle {
     rate = result.rate.get(measure)
     rate == idle_rate(steps, measure)
       and result.burst.get(measure) == work.peak(steps, measure, rate)
+      and result.chore.get(measure) <= result.burst.get(measure) + rate * steps.size
   }
 
   rate = Work.by(measure => idle_rate(steps, measure))
-  Idle { rate, burst: Work.by(measure => work.peak(steps, measure, rate.get(measure))) }
+  burst = Work.by(measure => work.peak(steps, measure, rate.get(measure)))
+  chore = Work.by(measure => {
+    burst.get(measure) + rate.get(measure) * work.peak_length(steps, measure, rate.get(measure))
+  })
+
+  Idle { rate, burst, chore }
 }
 
 // A periodic chore may fall just outside the measurement, so the rate has room for one more. It
@@ -49,11 +57,9 @@ fn Idle.peak(self, steps: [Work], measure: Measure) -> Size {
   work.peak(steps, measure, @rate.get(measure))
 }
 
-// The largest peak that isn't a sign of work.
-fn Idle.allowance(self, measure: Measure) -> Size { @burst.get(measure) + measure.noise }
-
+// Whether the steps show a sign of work in this measure.
 pub fn Idle.is_exceeded(self, steps: [Work], measure: Measure) -> Bool {
-  @peak(steps, measure) > @allowance(measure)
+  @peak(steps, measure) > @burst.get(measure) + measure.noise
 }
 
 // No stretch of the steps exceeds the idle rate by more than the idle service's did, and noise.
@@ -66,13 +72,13 @@ pub spec fn Idle.is_quiet(self, steps: [Work]) -> Bool {
 pub fn Idle.explains(self, steps: [Work]) -> Bool {
   claim result == @is_quiet(steps)
 
-  @busy_until(steps, Work {}) == 0
+  @busy_until(steps, @burst) == 0
 }
 
-// The first step from which there's nothing left but idling, and at most `extra`.
+// The first step from which there's nothing left but the idle rate, noise and at most `extra`.
 fn Idle.busy_until(self, steps: [Work], extra: Work) -> Size {
   ends = Work.by(measure => {
-    work.busy_until(steps, measure, @rate.get(measure), @allowance(measure) + extra.get(measure))
+    work.busy_until(steps, measure, @rate.get(measure), measure.noise + extra.get(measure))
   })
 
   max(max(ends.cpu, ends.written), max(ends.helpers, ends.files))
@@ -122,12 +128,17 @@ spec fn Baseline.allows_only(self, aftermaths: [Aftermath]) -> Bool {
 
 fn Baseline.include(edit self, aftermath: Aftermath) {
   @cleanup = Work.by(measure => max(@cleanup.get(measure), @idle.peak(aftermath.steps, measure)))
-  @cleanup_steps = max(@cleanup_steps, @idle.busy_until(aftermath.steps, Work {}))
+  @cleanup_steps = max(@cleanup_steps, @idle.busy_until(aftermath.steps, @idle.burst))
   @usual_gain = @usual_gain.max(aftermath.gain)
 }
 
+// The steps have no more than idling and a cleanup in them. A chore may fall in the cleanup, which
+// has already had the idle rate taken off, so all of that chore is allowed for.
 pub spec fn Baseline.is_usual(self, steps: [Work]) -> Bool {
-  @idle.allows(steps, @cleanup) or @idle.allows(steps, @idle.burst)
+  every measure: Measure {
+    usual = @cleanup.get(measure) + @idle.chore.get(measure)
+    work.stays_within(steps, measure, @idle.rate.get(measure), usual)
+  }
 }
 
 // Some stretch that begins with the first step has more work than idling, noise and a cleanup with
@@ -136,7 +147,7 @@ pub spec fn Baseline.is_still_working(self, steps: [Work]) -> Bool {
   any measure: Measure {
     cleanup = @cleanup.get(measure)
     work.excess_at_start(steps, measure, @idle.rate.get(measure))
-      > @idle.burst.get(measure) + measure.noise + cleanup + cleanup / 4
+      > @idle.chore.get(measure) + measure.noise + cleanup + cleanup / 4
   }
 }
 
@@ -153,7 +164,10 @@ pub fn Baseline.steps_to_stop(self, after_cancel: [Work]) -> Size {
   claim if @is_usual(after_cancel) { result == 0 }
   claim @stops_at(after_cancel, 0, result)
 
-  generous = Work.by(measure => @cleanup.get(measure) + @cleanup.get(measure) / 4)
+  generous = Work.by(measure => {
+    @idle.chore.get(measure) + @cleanup.get(measure) + @cleanup.get(measure) / 4
+  })
+
   @idle.busy_until(after_cancel, generous)
 }
 
@@ -167,12 +181,12 @@ pub fn Baseline.abandoned(self, after_cancel: [Work]) -> Work {
   }
 
   claim every measure: Measure {
-    idling = @idle.rate.get(measure) * after_cancel.size + @idle.burst.get(measure)
+    idling = @idle.rate.get(measure) * after_cancel.size + @idle.chore.get(measure)
     result.get(measure) >= work.exact_total(after_cancel, measure) - @cleanup.get(measure) - idling
   }
 
   Work.by(measure => {
-    usual = max(@cleanup.get(measure), @idle.burst.get(measure))
+    usual = @cleanup.get(measure) + @idle.chore.get(measure)
     max(@idle.peak(after_cancel, measure) - usual, 0)
   })
 }

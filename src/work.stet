@@ -85,6 +85,15 @@ pub fn peak(steps: [Work], measure: Measure, rate: Size) -> Size {
   excesses(steps, measure, rate).max() else 0
 }
 
+// How many steps there are in the stretch that has the peak.
+pub fn peak_length(steps: [Work], measure: Measure, rate: Size) -> Size {
+  claim result <= steps.size
+
+  excess_from = excesses(steps, measure, rate)
+  start = excess_from.find_max_by(excess => excess) else return 0
+  excess_from[start..].find(0) else steps.size - start
+}
+
 // The first step from which the peak of what's left is within the allowance.
 pub fn busy_until(steps: [Work], measure: Measure, rate: Size, allowance: Size) -> Size {
   claim (result == 0) == stays_within(steps, measure, rate, allowance)

@@ -28,6 +28,15 @@ test "the peak is that of the busiest stretch" (amounts: Amounts, rate: u8) {
   expect peak(writes(amounts), :written, rate) == plain_peak(amounts, rate)
 }
 
+test "the peak's length is that of a stretch that has it" (amounts: Amounts, rate: u8) {
+  length = peak_length(writes(amounts), :written, rate)
+  sums = List.filled_by(amounts.size - length + 1, start => {
+    amounts[start..start + length].sum(amount => Int(amount) - rate)
+  })
+
+  expect sums.has(plain_peak(amounts, rate)) and (length == 0) == (plain_peak(amounts, rate) == 0)
+}
+
 test "work ends where the rest first fits the allowance" (amounts: Amounts, rate: u8, allowed: u8) {
   end = busy_until(writes(amounts), :written, rate, allowed)
   expect plain_peak(amounts[end..], rate) <= allowed
