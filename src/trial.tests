@@ -81,6 +81,11 @@ test "cleanup alone is never abandoned work, however long or late it is" {
   expect trial.outcome == :counted(:prompt) and trial.abandoned == Work {} and trial.is_settled
 }
 
+test "a cleanup that's over within a step of the job's end isn't abandoned work" {
+  built = [FakeStage { reaction: :finish_stage }, FakeStage { length: 1005ms }]
+  expect first_trial(Design { stages: built, cleanup: 10ms }).abandoned.written == 0
+}
+
 test "a leaked file is named, and leaves the service unsettled" {
   trial = trial_of(:leak_file, Design { stages: [], always_leaks_file: each(false, true) })
   expect trial.outcome == :counted(:prompt) and not trial.is_settled
