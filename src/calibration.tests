@@ -21,6 +21,18 @@ test "cleanup is measured even after a lull, and isn't taken for idling" {
   expect baseline.idle.rate == Work {}
 }
 
+test "all of a cleanup is measured, wherever in a step the job ends" {
+  cleanup = each(3ms, 30ms)
+  design = Design {
+    stages: [FakeStage { length: 1s + each(0..20) * 1ms }],
+    cleanup,
+    replies_after_cleanup: each(false, true),
+  }
+
+  // The fake writes a byte in each microsecond.
+  expect calibrate(design).baseline.cleanup.written == cleanup.micros()
+}
+
 test "a long, steady cleanup isn't taken for idling either" {
   baseline = calibrate(Design { ..plain, cleanup: 2.5s }).baseline
   expect baseline.idle.rate == Work {} and baseline.cleanup.cpu == 2_500_000
