@@ -52,7 +52,7 @@ Use a copy that has no other traffic, and run the tool as the same user or as ro
 
 Elsewhere only the clock can tell: after a hang-up, with inferred stages, between "within the stage" and a boundary that came early, and between a stop in the last stage and the end, if there's no success. There a job that's much faster or slower than the measured ones can get the wrong kind of late verdict. So can one that runs to the end, if some measured job had ended by the time that another reached the boundary.
 
-**Cleanup** is what follows the submit command's exit. If the service cleans up before it replies, or submit is slow to notice the end, print `stage: cleanup` where the job itself ends.
+**Cleanup** is what follows the submit command's exit. If the service cleans up before it replies, or submit is slow to notice the end, print `stage: cleanup` where the job itself ends. The tool takes a few milliseconds to hear of either, and cleanup that's done by then counts as part of the job.
 
 **What it can't see.** Work that's handed to another service, such as a database. Writes by `send` or through a memory map. With `--pid`, a helper that leaves both its parent and its process group or session within 20 ms. A job that waits, doing nothing visible, until well after the measured ones had ended, or for `--settle` more if submit is still running: it looks as if it has stopped, and the next trial may start.
 

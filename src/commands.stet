@@ -41,14 +41,16 @@ pub Commands is Jobs {
     :started
   }
 
-  fn wait(edit self, time: Duration) -> Jobs.wait {
+  fn wait(edit self, time: Duration, urgent: [Event]) -> Jobs.wait {
     deadline = Clock.monotonic() + time
     var events = List<Event>()
     loop {
       tasks.limit_waits(deadline - Clock.monotonic(), () => @running.wait())
       if tasks.is_canceled() { return :canceled }
       while @running.next() is some(news) { events.extend(@events_from(news)) }
-      if Clock.monotonic() >= deadline { return :ok(events) }
+      if Clock.monotonic() >= deadline or urgent.any(event => events.has(event)) {
+        return :ok(events)
+      }
     }
   }
 

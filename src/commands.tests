@@ -58,11 +58,23 @@ test "each wait takes its whole time, and returns what happened in it" {
   with Jobs = Commands.new("render", "abort") {
     began = Clock.monotonic()
     expect Jobs.submit() is :started
-    expect Jobs.wait(100ms) == :ok([:stage("parse")])
+    expect Jobs.wait(100ms, []) == :ok([:stage("parse")])
     expect Jobs.cancel() is :started
-    expect Jobs.wait(100ms)
+    expect Jobs.wait(100ms, [])
       == :ok([:cancel_exited(:succeeded), :submit_exited(:failed("exited with 22: gone"))])
     expect Clock.monotonic() - began >= 200ms
+  }
+}
+
+test "an urgent event ends a wait at once, and no other does" {
+  sim.set_max_delay(0ms)
+  Exec.register("sh", Script { steps: [:stdout("stage: parse\n"), :sleep(5ms)] })
+  with Jobs = Commands.new("render", "abort") {
+    began = Clock.monotonic()
+    expect Jobs.submit() is :started
+    expect Jobs.wait(1s, [:submit_exited(:succeeded)])
+      == :ok([:stage("parse"), :submit_exited(:succeeded)])
+    expect Clock.monotonic() - began < 20ms
   }
 }
 
@@ -72,6 +84,6 @@ test "a command that's stopped says nothing during the next job" {
     expect Jobs.submit() is :started
     expect Jobs.stop_commands() is :stopped
     expect Jobs.submit() is :started
-    expect Jobs.wait(1s) == :ok([])
+    expect Jobs.wait(1s, []) == :ok([])
   }
 }

@@ -234,8 +234,9 @@ pub FakeService is Jobs {
     :started
   }
 
-  fn wait(edit self, time: Duration) -> Jobs.wait {
-    :woke = tasks.sleep(time) else return :canceled
+  fn wait(edit self, time: Duration, urgent: [Event]) -> Jobs.wait {
+    soonest = @events.filter(event => urgent.has(event.1)).map(event => event.0 - @now()).min()
+    :woke = tasks.sleep(min(time, soonest else time)) else return :canceled
     now = @now()
     due = @events.filter(event => event.0 <= now)
     @events.retain(event => event.0 > now)

@@ -19,8 +19,9 @@ pub port Jobs {
   submit() within forever -> started
   cancel() within forever -> started
 
-  // Lets all of the time pass, and returns what the commands did meanwhile.
-  wait(time: Duration) within forever -> List<Event>
+  // Lets all of the time pass, unless one of the `urgent` events comes first, and returns what the
+  // commands did meanwhile.
+  wait(time: Duration, urgent: [Event]) within forever -> List<Event>
   stop_commands() within forever -> stopped
 }
 

@@ -4,7 +4,7 @@ import ./history { Heard }
 import ./meter { Sample }
 import ./recording { Gain, Recording }
 import ./stages { Mark }
-import ./target { Exit, Jobs, Service, Trouble }
+import ./target { Event, Exit, Jobs, Service, Trouble }
 import ./work { Work, step }
 
 // The user's settings. The times are in steps.
@@ -64,8 +64,8 @@ pub spec fn Watch.has_heard_all(self, since: Watch) -> Bool {
   history.events(@heard) == history.events(since.heard) + history.reported()
 }
 
-// Waits for the next step, and records it.
-pub fn Watch.advance(edit self) {
+// Waits for the next step, and records it. An `urgent` event ends the step early.
+pub fn Watch.advance(edit self, urgent: [Event] = []) {
   // Each event is noted once, in order, at the step that this records.
   claim if succeeds {
     last Jobs.wait returned :ok(events)
@@ -84,7 +84,7 @@ pub fn Watch.advance(edit self) {
   claim (fails :service_exited) == (Service.sample returned :exited)
 
   due = @began + step * (@now() + 1)
-  :ok(events) = Jobs.wait(due - Clock.monotonic()) else fail Trouble.interrupted
+  :ok(events) = Jobs.wait(due - Clock.monotonic(), urgent) else fail Trouble.interrupted
   now = max((Clock.monotonic() - @began) / step, @now() + 1)
   for index, event in events {
     invariant @heard == old @heard + history.stamped(events[..index], now)
@@ -114,12 +114,15 @@ pub fn Watch.advance_to(edit self, time: Int) {
   }
 }
 
+// The service is sampled as soon as the job ends, so that no step holds both the job and its
+// cleanup.
 pub fn Watch.wait_for_submit(edit self) -> Exited {
   claim if succeeds { @submit == result }
 
+  endings: List<Event> = [:stage(cleanup_stage), :submit_exited(:succeeded)]
   loop {
     if @submit is some(exited) { return exited }
-    @advance()
+    if @cleanup_began is none { @advance(urgent: endings) } else { @advance() }
   }
 }
 

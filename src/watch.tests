@@ -11,7 +11,7 @@ Script is Jobs {
   fn cancel(self) -> Jobs.cancel { :started }
   fn stop_commands(self) -> Jobs.stop_commands { :stopped }
 
-  fn wait(edit self, time: Duration) -> Jobs.wait {
+  fn wait(edit self, time: Duration, _urgent: [Event]) -> Jobs.wait {
     (overrun, events) = @waits.remove(0)
     :woke = tasks.sleep(time + overrun) else return :canceled
     :ok(events)
