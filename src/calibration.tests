@@ -38,6 +38,11 @@ test "a long, steady cleanup isn't taken for idling either" {
   expect baseline.idle.rate == Work {} and baseline.cleanup.cpu == 2_500_000
 }
 
+test "nor is it if the service was just as busy while it started" {
+  design = Design { ..plain, cleanup: 2.5s, startup: 1s, is_startup_busy: true }
+  expect calibrate(design, is_starting: true).baseline.idle.rate == Work {}
+}
+
 test "a service that won't be idle within the time allowed is refused" {
   expect calibrate(Design { ..plain, cleanup: 4.5s }) fails Trouble.other(
     "the service's load isn't steady when it has no job. "

@@ -47,6 +47,7 @@ pub data Design {
   pool: Gain = Gain {},  // what a job opens if it isn't there, and leaves for the next
   has_heartbeat: Bool = false,
   startup: Duration = 0s,
+  is_startup_busy: Bool = false,  // It computes and writes while it first starts.
   can_restart: Bool = true,
   jam_survives_restart: Bool = false,
   cached_from_job: Int = 1000,  // Jobs from this one on take a tenth of the time.
@@ -77,7 +78,13 @@ pub type FakeService {
 
 pub fn FakeService.new(design: Design) -> FakeService {
   sim.set_max_delay(0ms)
-  FakeService { design, epoch: Clock.monotonic() }
+  var service = FakeService { design, epoch: Clock.monotonic() }
+  if design.is_startup_busy {
+    service.add(:computing, 0s, design.startup, none)
+    service.add(:writing, 0s, design.startup, none)
+  }
+
+  service
 }
 
 fn FakeService.now(self) -> Duration { Clock.monotonic() - @epoch }
