@@ -43,6 +43,20 @@ test "nor is it if the service was just as busy while it started" {
   expect calibrate(design, is_starting: true).baseline.idle.rate == Work {}
 }
 
+test "the idle rate is the service's own, whatever it does to start and to clean up" {
+  bare = Design { ..plain, has_heartbeat: each(false, true) }
+  design = Design {
+    ..bare,
+    cleanup: each(0s, 700ms, 2s, 2.9s),
+    startup: each(300ms, 1s, 3s),
+    is_startup_busy: true,
+  }
+
+  // A heartbeat uses a twentieth of a processor, and the rate has some room to spare.
+  expect calibrate(design, is_starting: true).baseline.idle.rate.cpu
+    <= if bare.has_heartbeat { 1250 } else { 0 }
+}
+
 test "a service that won't be idle within the time allowed is refused" {
   expect calibrate(Design { ..plain, cleanup: 4.5s }) fails Trouble.other(
     "the service's load isn't steady when it has no job. "
