@@ -22,6 +22,7 @@
 - "Promptly" is within 200 ms of the cancel command's return, unless the user sets another time.
 - If a canceled job skips its cleanup and does other work of the same kind instead, /proc can't tell the two apart, so up to one cleanup's worth of such work goes unreported.
 - After each start or restart, one job warms the service up and isn't measured. It's retried for up to `--settle`, since it's also the sign that the service is ready.
+- Idling is measured after that job, over two periods of `--idle` that agree. If they're busier than the service was before it, the tool first waits out `--settle`, in case that's a long cleanup. With `--start` it does so for any load at all.
 - /proc is read every 20 ms. Up to 30 ms of processor, 1 KiB written and 60 ms of a helper or a file are noise, and don't make a stop late, unless the job also completes late. Nor does cleanup that's a quarter larger than any seen, or an idle load that's a tenth higher.
 - The service has settled once it has only idled for half of `--idle`, and has gained no more helpers or files than a complete job leaves.
 - After a trial, it must also have done nothing that a trial would call work, for as long as that stage's trials are watched. Light or sparse work that goes on for `--settle` after the job would have ended is "still working long after its end".

@@ -5,7 +5,7 @@ import ./recording { Gain }
 import ./stages { CompleteJob }
 import ./target { Trouble }
 import ./watch { Rest, Settings, Watch, is_left_at }
-import ./work { step }
+import ./work { Work, step }
 
 const retry_pause = 200ms
 
@@ -46,7 +46,7 @@ pub fn measure(settings: Settings, is_starting: Bool) -> Calibration {
   }
 
   Log.line("measuring the idle service again")
-  idle = measure_idle(edit warm, Idle.of(untouched.recording.steps), settings)
+  idle = measure_idle(edit warm, Idle.of(untouched.recording.steps), is_starting, settings)
 
   var jobs = List<CompleteJob>(), aftermaths = List<Aftermath>(), stock = Gain {}
   for number in 1..=settings.jobs {
@@ -91,18 +91,25 @@ pub fn warm_up(patience: Size, stuck_after: Size? = none) -> Watch {
 
 // The first job's cleanup mustn't be taken for idling, so this waits for two periods that agree.
 // A long cleanup may be steady too, so while patience lasts they have to be as quiet as `cold`.
-fn measure_idle(edit watch: Watch, cold: Idle, settings: Settings) -> Idle {
+// If that was the service starting up, it may be as busy as a cleanup, so any load is waited out.
+fn measure_idle(edit watch: Watch, cold: Idle, is_starting: Bool, settings: Settings) -> Idle {
   watch.advance_to(watch.now() + 2 * settings.idle)
   deadline = watch.now() + settings.patience
+  silence = Idle.of([Work {}])
+  var latest: Idle? = none
   loop {
     both = watch.recording.steps.last_items(2 * settings.idle)
     first = both[..settings.idle]
     second = both[settings.idle..]
     is_steady = Idle.of(first).explains(second) and Idle.of(second).explains(first)
     is_last_chance = watch.now() >= deadline
-    if is_steady and (is_last_chance or cold.explains(both)) { return Idle.of(both) }
+    if is_steady and (is_last_chance or cold.explains(both)) {
+      if not is_starting or silence.explains(both) { return Idle.of(both) }
+      latest = Idle.of(both)
+    }
+
     if is_last_chance {
-      fail Trouble.other(
+      return latest else fail Trouble.other(
         "the service's load isn't steady when it has no job. "
           + "Keep other traffic away from it, or raise --idle or --settle"
       )
