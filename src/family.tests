@@ -35,6 +35,14 @@ test "a helper that's already an orphan is known by its group" {
   expect family.members_among([service, FakeProcess { pid: 52, group: 50 }]) == [50, 52]
 }
 
+test "so is one whose service was left alone in a group by the shell that started it" {
+  var family =
+    Family.new([Status { pid: 50, group: 49, session: 1 }], Status { pid: 2, group: 1, session: 1 })
+  daemon = FakeProcess { pid: 50, group: 49 }
+  expect family.members_among([daemon]) == [50]
+  expect family.members_among([daemon, FakeProcess { pid: 52, group: 49 }]) == [50, 52]
+}
+
 test "a stranger's pid may be reused by a helper, and a helper's group by a stranger" {
   var family = family_of_service()
   helper = FakeProcess { pid: 70, parent: 50, group: 70 }
