@@ -43,6 +43,29 @@ test "so is one whose service was left alone in a group by the shell that starte
   expect family.members_among([daemon, FakeProcess { pid: 52, group: 49 }]) == [50, 52]
 }
 
+test "an orphan is a member exactly if its group or its session is the service's own" {
+  // 1 is the tool's, 50 is led by the service, and 40 and 49 have lost their leaders.
+  (group, session) = each((1, 1), (49, 1), (50, 1), (49, 40), (50, 40), (40, 40), (50, 50))
+  shared_id = each(0, 40, 49)
+  daemon = FakeProcess { pid: 50, group, session }
+  neighbor = match shared_id {
+    40 => FakeProcess { pid: 60, group: 60, session: 40 }
+    49 => FakeProcess { pid: 60, group: 49, session }
+    else => FakeProcess { pid: 60 }
+  }
+
+  var family =
+    Family.new([Status { pid: 50, group, session }], Status { pid: 2, group: 1, session: 1 })
+  is_own = [group, session].map(id => id == 50 or not [1, neighbor.group, neighbor.session].has(id))
+  has_left_group = each(false, true)
+  orphan = FakeProcess { pid: 70, group: if has_left_group { 70 } else { group }, session }
+  if session == 50 and neighbor.session == 50 { return }  // That's no neighbor, but an orphan.
+
+  expect family.members_among([daemon, neighbor]) == [50]
+  expect family.members_among([daemon, neighbor, orphan]).has(70)
+    == (is_own[1] or (is_own[0] and not has_left_group))
+}
+
 test "a stranger's pid may be reused by a helper, and a helper's group by a stranger" {
   var family = family_of_service()
   helper = FakeProcess { pid: 70, parent: 50, group: 70 }
