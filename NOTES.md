@@ -27,6 +27,7 @@
 - The service has settled once it has only idled for half of `--idle`, and has gained no more helpers or files than a complete job leaves.
 - After a trial, it must also have done nothing that a trial would call work, for as long as that stage's trials are watched. Light or sparse work that goes on for `--settle` after the job would have ended is "still working long after its end".
 - It also gets a usual cleanup's time and half of `--idle`, counted from when the job's commands had all exited or been stopped, or from its last work if that's later.
+- Any process in a group or a session that the service leads is one of its helpers, such as `tee` in `service | tee log` at a prompt.
 - Helpers and files are compared by count, so replacing a worker isn't a leak. A trial's gain counts from what the service had at its start, or from the least that it had before a measured job if that's more. Standard input, output and error aren't counted, and nor are threads or zombies.
 - A trial is watched at least until its job would have ended. If the submit command is still running then, it's watched for up to as long again, or `--settle` if that's longer. So every trial of a service that never answers a canceled request takes that long. A complete job's cleanup is watched until the service has been quiet for as long again as the job took.
 - A stage that's shorter than `--prompt` isn't tested. If jobs differ in their stages, the commonest sequence is used.

@@ -54,7 +54,7 @@ Elsewhere only the clock can tell: after a hang-up, with inferred stages, betwee
 
 **Cleanup** is what follows the submit command's exit. If the service cleans up before it replies, or submit is slow to notice the end, print `stage: cleanup` where the job itself ends. The tool takes a few milliseconds to hear of either, and cleanup that's done by then counts as part of the job.
 
-**What it can't see.** Work that's handed to another service, such as a database. Writes by `send` or through a memory map. With `--pid`, a helper that leaves both its parent and its process group or session within 20 ms. A job that waits, doing nothing visible, until well after the measured ones had ended, or for `--settle` more if submit is still running: it looks as if it has stopped, and the next trial may start.
+**What it can't see.** Work that's handed to another service, such as a database. Writes by `send` or through a memory map. With `--pid`, a helper that's orphaned within 20 ms, unless it stays in a process group or a session that the service leads or has to itself. So if a script starts both the service and this tool, start the service with `setsid`. A job that waits, doing nothing visible, until well after the measured ones had ended, or for `--settle` more if submit is still running: it looks as if it has stopped, and the next trial may start.
 
 ## What's proved
 The proofs begin at the samples from /proc and at the commands' exits and announced stages, whatever those are. They end at the findings and the exit code. Times are counted in steps of 20 ms.

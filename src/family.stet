@@ -8,10 +8,11 @@ pub type Family {
   pub readonly members: Map<Int, Status>,
   // Processes that are known to be someone else's, and so needn't be read again.
   strangers: Set<Int>,
-  // The process groups and sessions that members began. They identify a helper that was orphaned
-  // before it was first seen.
+  // The process groups and sessions that members began, or had to themselves at first. They
+  // identify a helper that was orphaned before it was first seen.
   circles: Set<Int> = Set(),
   observer: Status,
+  has_refreshed: Bool = false,
 }
 
 // `observer` is this tool, which with its commands is never part of the service.
@@ -41,7 +42,10 @@ pub fn Family.refresh(edit self) {
   present = Set.of(listed.map(pid => Int(pid)))
   @strangers.retain(pid => present.has(pid))
   unknown = listed.filter(pid => not @members.has(pid) and not @strangers.has(pid))
-  @sort_out(unknown.filter_map(pid => proc.visible_status(pid)))
+  newcomers = unknown.filter_map(pid => proc.visible_status(pid))
+  @sort_out(newcomers)
+  if not @has_refreshed { @note_unshared_circles(newcomers) }
+  @has_refreshed = true
 
   // The number of a group or a session that has emptied may be reused by anyone.
   var in_use = Set<Int>()
@@ -82,4 +86,18 @@ fn Family.note_circles(edit self, member: Status) {
   is_leader = member.pid == member.group or member.pid == member.session
   holds_observer = member.pid == @observer.group or member.pid == @observer.session
   if is_leader and not holds_observer { @circles.add(member.pid) }
+}
+
+// A daemon leads neither its group nor its session. But if nobody else is in one, then whatever
+// turns up in it later comes from the service.
+fn Family.note_unshared_circles(edit self, everyone: [Status]) {
+  // A group or a session that began outside this pid namespace shows as 0.
+  var taken = Set.of([0, @observer.group, @observer.session])
+  for process in everyone {
+    if not @members.has(process.pid) { taken.extend([process.group, process.session]) }
+  }
+
+  for _, member in @members {
+    @circles.extend([member.group, member.session].filter(circle => not taken.has(circle)))
+  }
 }
