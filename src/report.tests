@@ -56,6 +56,12 @@ test "trials that end early are reported as such" {
     and report.contains("The trials ended early: the service didn't")
 }
 
+test "a cancel command's error isn't put down to a job that finished first" {
+  var findings = findings_of(Design { stages: [FakeStage { reaction: :refuse }] })
+  findings.results[0].trials[0].outcome = :excluded(:finished_first)
+  expect text(findings).contains("excluded: the job finished before the cancellation\n")
+}
+
 test "a stage's name can't control the terminal" {
   expect not text(findings_of(Design { stages: [FakeStage { name: "a\u{1b}[2J" }] }))
     .contains("\u{1b}")
