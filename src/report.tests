@@ -1,6 +1,7 @@
 import tasks
 import ./fake_service { Design, FakeService, FakeStage, usual_settings }
 import ./target { Jobs, Service }
+import ./verdict { Exclusion }
 
 const whole_report: [u8] = embed "report.expected.txt"
 
@@ -60,6 +61,14 @@ test "a cancel command's error isn't put down to a job that finished first" {
   var findings = findings_of(Design { stages: [FakeStage { reaction: :refuse }] })
   findings.results[0].trials[0].outcome = :excluded(:finished_first)
   expect text(findings).contains("excluded: the job finished before the cancellation\n")
+}
+
+test "an exclusion gives a command's error only if it says that something failed" {
+  reason = each(Exclusion.all)
+  var findings = findings_of(Design { stages: [FakeStage {}] })
+  findings.results[0].trials[0] = Trial { outcome: :excluded(reason), complaint: "exited with 22" }
+  is_failure = reason.label.contains("failed") or reason.label.contains("didn't succeed")
+  expect text(findings).contains("(it exited with 22)") == is_failure
 }
 
 test "a stage's name can't control the terminal" {
