@@ -116,7 +116,8 @@ fn trial_row(take name: Text, result: StageResult, trial: Trial) -> List<Text> {
       row([name, canceled_at, went_on], trial.abandoned) + [verdict.label + leftovers(trial)]
     }
     :excluded(reason) => {
-      why = trial.complaint.map(complaint => " (it {complaint})") else ""
+      is_failure = reason is :job_failed | :cancel_failed
+      why = if is_failure and trial.complaint is some(complaint) { " (it {complaint})" } else { "" }
       [name, canceled_at, "-", "-", "-", "-", "-", "excluded: {reason.label}{why}"]
     }
   }
