@@ -1,5 +1,5 @@
 import tasks
-import ./fake_service { Design, FakeService, FakeStage, Reaction, usual_settings }
+import ./fake_service { Design, FakeService, FakeStage, Idling, Reaction, usual_settings }
 import ./phases { Activity }
 import ./recording { Gain }
 import ./target { Jobs }
@@ -214,6 +214,16 @@ test "a slower job isn't canceled in an inferred stage that it hasn't begun" {
 
   findings = findings_of(Design { stages: built, announces: false }, trials: 1)
   expect findings.results[1].verdict() == if second is :stop { :prompt } else { :at_end }
+}
+
+test "an inferred stage is recognized among the idle service's own helpers" {
+  design = Design {
+    stages: [FakeStage { activity: each(Activity.helper, :computing, :writing) }],
+    announces: false,
+    idling: each(Idling.all),
+  }
+
+  expect findings_of(design).results[0].trials.all(each => each.outcome == :counted(:prompt))
 }
 
 test "a job that a jammed service never began isn't said to stop promptly" {

@@ -32,6 +32,9 @@ pub data FakeStage {
   reaction: Reaction = :stop,
 }
 
+// A shell script may wait for each job in a helper, or have a loop that keeps starting them.
+pub type Idling = alone | in_helper | beside_loop
+
 pub data Design {
   stages: List<FakeStage>,
   announces: Bool = true,
@@ -46,6 +49,7 @@ pub data Design {
   always_leaks_file: Bool = false,
   pool: Gain = Gain {},  // what a job opens if it isn't there, and leaves for the next
   has_heartbeat: Bool = false,
+  idling: Idling = :alone,
   startup: Duration = 0s,
   is_startup_busy: Bool = false,  // It computes and writes while it first starts.
   can_restart: Bool = true,
@@ -134,6 +138,12 @@ pub FakeService is Service {
     }
 
     sample.held.extend(@pool)
+    match @design.idling {
+      :alone => {}
+      :in_helper => if @tasks.all(task => task.to <= now) { sample.held.add(:helper(52, @submits)) }
+      :beside_loop => sample.held.add(:helper(52, now / 100ms))
+    }
+
     if @design.has_heartbeat {
       sample.written += 3000 * (now / 330ms)
       sample.cpu += now.micros() / 20
