@@ -1,7 +1,7 @@
 // Divides a job into phases by what the service was visibly doing, for jobs that don't announce
 // their stages.
 import ./baseline { Idle }
-import ./work { Measure, Work }
+import ./work { Measure, Work, step }
 
 pub table Activity | label: Str {
   waiting          | "waiting"
@@ -46,6 +46,11 @@ pub fn is_in(activity: Activity, steps: [Work], idle: Idle, shortest: Size) -> B
     :writing => idle.is_exceeded(recent, :written)
     :helper => false
   }
+}
+
+// A job's helper doesn't make a phase if the idle service runs as much of its own.
+pub fn would_show_helper(idle: Idle, shortest: Size) -> Bool {
+  idle.is_exceeded(List.filled(shortest, Work { helpers: step.micros() }), :helpers)
 }
 
 // Work often comes in bursts, so a pause of less than `shortest` doesn't end a stretch.

@@ -239,11 +239,15 @@ fn looks_like(stage: Stage, watch: Watch, baseline: Baseline, settings: Settings
   activity = stage.activity else return true
 
   // A helper isn't in the steps until it has exited.
-  if activity is :helper { return watch.recording.gain().helpers > 0 }
+  if activity is :helper {
+    return watch.recording.still_held().any(each => each is :helper(_, _))
+  }
+
+  has_helper = watch.recording.gain(baseline.stock).helpers > baseline.usual_gain.helpers
+  if has_helper and phases.would_show_helper(baseline.idle, settings.prompt) { return false }
 
   since_start = watch.recording.steps.last_items(max(watch.now() - stage.start(), 0))
-  watch.recording.gain(baseline.stock).helpers <= baseline.usual_gain.helpers
-    and phases.is_in(activity, since_start, baseline.idle, settings.prompt)
+  phases.is_in(activity, since_start, baseline.idle, settings.prompt)
 }
 
 // The job isn't over, and `point` steps have passed since its submission or its stage's
