@@ -5,11 +5,12 @@ import ./history
 import ./meter { Resource }
 import ./phases
 import ./recording { Gain }
+import ./settling { Terms, settle_after, settled_rest, wind_up }
 import ./stages { Stage }
 import ./target { Jobs, Service, Trouble }
 import ./timeline
 import ./verdict { Ending, Landmarks, Outcome, Timeline }
-import ./watch { Exited, Lull, Rest, Settings, Watch, is_left_at }
+import ./watch { Exited, Rest, Settings, Watch, is_left_at }
 import ./work { Work }
 
 pub data Trial {
@@ -50,13 +51,7 @@ pub fn run(stage: Stage, point: Int, calibration: Calibration, settings: Setting
   // The service was watched until any measured job would have ended and been cleaned up after, and
   // the ending is how it was then.
   claim before assess(watch, _, _, sent, ending, _, _) {
-    is_ending_of(
-      watch,
-      ending,
-      longest_remainder(stage, calibration),
-      calibration.baseline,
-      settings,
-    )
+    is_ending_of(watch, ending, terms_of(stage, calibration, settings))
       and every span in stage.spans {
         remainder = calibration.jobs[span.job].finished - span.origin - span.start
         ending is :exited or watch.now() >= sent + remainder + calibration.baseline.cleanup_steps
@@ -70,7 +65,7 @@ pub fn run(stage: Stage, point: Int, calibration: Calibration, settings: Setting
   }
 
   // Its commands are only taken to have ended once they've been heard to exit.
-  claim before wind_up(watch, ended, _, _, _) {
+  claim before wind_up(watch, ended, _) {
     if ended is some(at) {
       (watch.submit is some(submit) and submit.at <= at)
         and (Jobs.cancel never called or (watch.cancel is some(cancel) and cancel.at <= at))
@@ -83,12 +78,9 @@ pub fn run(stage: Stage, point: Int, calibration: Calibration, settings: Setting
   }
 
   // It has also done nothing that a trial would call work, for as long as this stage's are watched.
-  claim if succeeds and result.is_settled {
-    is_left_clear(longest_remainder(stage, calibration), calibration.baseline, settings)
-  }
+  claim if succeeds and result.is_settled { terms_of(stage, calibration, settings).is_left_clear() }
 
-  baseline = calibration.baseline
-  remaining = longest_remainder(stage, calibration)
+  terms = terms_of(stage, calibration, settings)
   var watch = Watch.of_new_job()
   origin = wait_for_point(edit watch, stage, point, calibration, settings) else {
     // An earlier cancel may have jammed the service, which then looks idle but needs a restart.
@@ -98,108 +90,22 @@ pub fn run(stage: Stage, point: Int, calibration: Calibration, settings: Setting
     }
 
     var trial = without_cancel(watch)
-    _ = settle_after(edit watch, watch.now(), remaining, baseline, settings)
-    trial.is_settled = wind_up(edit watch, watch.submit?.at, remaining, baseline, settings)
+    _ = settle_after(edit watch, watch.now(), terms)
+    trial.is_settled = wind_up(edit watch, watch.submit?.at, terms)
     return trial
   }
 
   // A quiet service may only be between stages, so it's watched until the job would have ended.
   sent = watch.now()
-  ending = cancel_and_follow(edit watch, remaining, baseline, settings)
+  ending = cancel_and_follow(edit watch, terms)
   var trial = assess(watch, stage, origin, sent, ending, calibration, settings)
   if ending is :exited {
     watch.stop_commands()
   } else {
-    trial.is_settled = wind_up(edit watch, watch.commands_ended(), remaining, baseline, settings)
+    trial.is_settled = wind_up(edit watch, watch.commands_ended(), terms)
   }
 
   trial
-}
-
-// Returns whether the service settles. `ended` is when the job's commands had all exited, if they
-// have.
-fn wind_up(
-  edit watch: Watch,
-  ended: Size?,
-  remaining: Size,
-  baseline: Baseline,
-  settings: Settings,
-) -> Bool {
-  claim if succeeds and result { is_left_at(settled_rest(baseline, settings)) }
-  claim if succeeds and result { is_left_clear(remaining, baseline, settings) }
-
-  // By then a whole cleanup has had time to pass, and the quiet time too, since the commands ended.
-  claim if succeeds and result {
-    watch.now() >= (ended else old watch.now()) + baseline.cleanup_steps + settings.idle / 2
-  }
-
-  claim if succeeds and ended is none { Watch.stop_commands returned _ }
-
-  if ended is none {
-    // A service may never answer a canceled request, and then has work to do when its client goes.
-    watch.stop_commands()
-  } else if not watch.is_at(rest_of(remaining, baseline, settings)) {
-    return false  // It has already had its time to settle.
-  }
-
-  // A slower job may only just have ended, with its cleanup still to come.
-  last_sign = max(ended else watch.now(), baseline.steps_to_stop(watch.recording.steps))
-  settle_after(edit watch, last_sign, remaining, baseline, settings) catch Trouble.service_exited {
-    false
-  }
-}
-
-// Returns whether the service settles, once a job that's over at `end` has had time to clean up.
-fn settle_after(
-  edit watch: Watch,
-  end: Int,
-  remaining: Size,
-  baseline: Baseline,
-  settings: Settings,
-) -> Bool {
-  // The lull doesn't come out of the time that the service has to stop in.
-  patience = settings.patience + remaining
-  watch.settle(
-    rest_of(remaining, baseline, settings),
-    end + wind_down(baseline, settings),
-    patience,
-  )
-}
-
-// The service has only idled for half of `--idle`, and has gained no more than a complete job
-// leaves.
-pub spec fn settled_rest(baseline: Baseline, settings: Settings) -> Rest {
-  Rest {
-    idle: baseline.idle,
-    quiet: settings.idle / 2,
-    gain_limit: baseline.usual_gain,
-    stock: baseline.stock,
-  }
-}
-
-// It has done no work for the rest of a job's time, a cleanup's, and half of `--idle`.
-spec fn is_clear(watch: Watch, remaining: Int, baseline: Baseline, settings: Settings) -> Bool {
-  watch.has_stopped_for(remaining + baseline.cleanup_steps + settings.idle / 2, baseline)
-}
-
-spec fn is_left_clear(remaining: Int, baseline: Baseline, settings: Settings) -> Bool {
-  last Watch.is_at(seen, _) returned true and is_clear(seen, remaining, baseline, settings)
-}
-
-// The stages are tried in order, so the next trial's job has no more than `remaining` to go.
-fn rest_of(remaining: Size, baseline: Baseline, settings: Settings) -> Rest {
-  Rest {
-    idle: baseline.idle,
-    quiet: settings.quiet(),
-    gain_limit: baseline.usual_gain,
-    stock: baseline.stock,
-    lull: Lull { baseline, steps: remaining + wind_down(baseline, settings) },
-  }
-}
-
-// How long the service takes to settle after a complete job.
-fn wind_down(baseline: Baseline, settings: Settings) -> Int {
-  baseline.cleanup_steps + settings.quiet()
 }
 
 // Returns the stage's origin in this job, or none if the job ends or gets stuck first.
@@ -271,6 +177,14 @@ fn without_cancel(watch: Watch) -> Trial {
   }
 }
 
+fn terms_of(stage: Stage, calibration: Calibration, settings: Settings) -> Terms {
+  Terms {
+    remaining: longest_remainder(stage, calibration),
+    baseline: calibration.baseline,
+    settings,
+  }
+}
+
 fn longest_remainder(stage: Stage, calibration: Calibration) -> Size {
   claim every span in stage.spans {
     result >= calibration.jobs[span.job].finished - span.origin - span.start
@@ -281,13 +195,7 @@ fn longest_remainder(stage: Stage, calibration: Calibration) -> Size {
   remainders.max() else panic("a stage has a span")
 }
 
-// `remaining` is how long the job would have gone on.
-fn cancel_and_follow(
-  edit watch: Watch,
-  remaining: Size,
-  baseline: Baseline,
-  settings: Settings,
-) -> Ending {
+fn cancel_and_follow(edit watch: Watch, terms: Terms) -> Ending {
   claim watch.has_heard_all(since: old watch)
   claim if succeeds { Jobs.cancel returned :started }
 
@@ -295,14 +203,14 @@ fn cancel_and_follow(
   claim if succeeds and result is :exited { Service.sample returned :exited }
   claim if succeeds and result is not :exited { Watch.advance never failed }
 
-  claim if succeeds { is_ending_of(watch, result, remaining, baseline, settings) }
+  claim if succeeds { is_ending_of(watch, result, terms) }
   claim if succeeds and result is not :exited {
-    watch.now() >= old watch.now() + remaining + baseline.cleanup_steps
+    watch.now() >= old watch.now() + terms.remaining + terms.baseline.cleanup_steps
   }
 
   :started = Jobs.cancel() else fail Trouble.interrupted
-  at_least = remaining + wind_down(baseline, settings)
-  deadline = watch.now() + at_least + settings.patience
+  patience = terms.settings.patience
+  deadline = watch.now() + terms.trial_length() + patience
   {
     while watch.cancel is none and watch.now() < deadline {
       invariant watch.has_heard_all(since: old watch)
@@ -310,35 +218,24 @@ fn cancel_and_follow(
       watch.advance()
     }
 
-    is_settled = settle_after(edit watch, watch.now() + remaining, remaining, baseline, settings)
+    is_settled = settle_after(edit watch, watch.now() + terms.remaining, terms)
 
     // A slower job may only be waiting, or its reply may be on the way, and the verdict depends on
     // both. The service may also never answer, so there's a limit.
     if is_settled and watch.submit is none {
-      _ = watch.wait_for_submit_until(watch.now() + max(at_least, settings.patience))
-      _ = settle_after(edit watch, watch.now(), remaining, baseline, settings)
+      _ = watch.wait_for_submit_until(watch.now() + max(terms.trial_length(), patience))
+      _ = settle_after(edit watch, watch.now(), terms)
     }
   } catch Trouble.service_exited {
     return :exited
   }
 
-  if watch.is_at(Rest { ..rest_of(remaining, baseline, settings), gain_limit: none }) {
-    :quiet
-  } else {
-    :busy
-  }
+  if watch.is_at(Rest { ..terms.rest(), gain_limit: none }) { :quiet } else { :busy }
 }
 
-spec fn is_ending_of(
-  watch: Watch,
-  ending: Ending,
-  remaining: Int,
-  baseline: Baseline,
-  settings: Settings,
-) -> Bool {
-  is_quiet = watch.shows(settings.quiet_rest(baseline.idle))
-  ending is :exited
-    or (ending is :quiet) == (is_quiet and is_clear(watch, remaining, baseline, settings))
+spec fn is_ending_of(watch: Watch, ending: Ending, terms: Terms) -> Bool {
+  is_quiet = watch.shows(terms.settings.quiet_rest(terms.baseline.idle))
+  ending is :exited or (ending is :quiet) == (is_quiet and terms.is_clear(watch))
 }
 
 fn assess(
