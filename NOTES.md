@@ -1,6 +1,12 @@
 # Notes
 
 ## Open questions
+The first four can each give exit code 0 for a service whose cancel isn't sound.
+
+- **Should a stage that does too little to tell make the exit code 3?** It doesn't, since a stage that only waits would then always do so. But a large cleanup has a large margin: after one of 2.6 s, a job that ignored its cancel and used 0.6 s more of processor got this verdict. The amount is in the report.
+- **Should stages that are too short to test make it 3, or be tried anyway?** They're passed over if any other stage can be tested. A job with twelve stages of 120 ms that all ignored a cancel was called clean on the strength of its first stage.
+- **Is a job late if its work stops promptly, but it goes on announcing stages?** As you asked, announcements only bear on work that outlasted a prompt stop. So a job that goes on through stages that only wait, as for a database, and then reports that it was canceled, stops promptly.
+- **Should a cancel that jams the service make the exit code 1?** A jammed service does no work, so the next job's trial is only excluded as stuck, and the service is restarted.
 - **What if the measured jobs' boundary and end overlap?** That happens when what follows a stage is shorter than the jobs' differences in length. If only the clock can tell, a job that runs to the end is then said to stop at the boundary unless it's well past that, even at exactly a measured job's pace. I kept this, since a stricter rule would misjudge slower jobs that do stop there. Should the report say that it can't tell?
 - **Should a complete job be run after a cancel that closes a pool?** Counts can't tell a reopened pool from a leak, so a trial is let off for getting back to what the service had before the measured jobs. That can hide a leak for as long as the service has less than it had then. And if every job leaks files anyway, the service is soon above that mark, so the trial that reopens the pool is blamed for it. A complete job in between would settle both, but would slow every such trial.
 - **What if a job reports success, but never announced its last stage?** As you asked, the clock judges it: it ran to the end if it took about as long as a complete job, and is otherwise excluded. That's the one exception to rule 7, on the grounds that a job which completed skipped that stage. If a submit command wrongly exits with 0 for a canceled job that was slow, the verdict is wrong. Should such a trial always be excluded?
@@ -24,6 +30,7 @@
 - After each start or restart, one job warms the service up and isn't measured. It's retried for up to `--settle`, since it's also the sign that the service is ready.
 - Idling is measured after that job, over two periods of `--idle` that agree. If they're busier than the service was before it, the tool first waits out `--settle`, in case that's a long cleanup. With `--start` it does so for any load at all.
 - /proc is read every 20 ms. Up to 30 ms of processor, 1 KiB written and 60 ms of a helper or a file are noise, and don't make a stop late, unless the job also completes late. Nor does cleanup that's a quarter larger than any seen, or an idle load that's a tenth higher.
+- A cleanup and the largest idle chore are both taken off the abandoned amounts, whether or not they happened in that trial.
 - The service has settled once it has only idled for half of `--idle`, and has gained no more helpers or files than a complete job leaves.
 - After a trial, it must also have done nothing that a trial would call work, for as long as that stage's trials are watched. Light or sparse work that goes on for `--settle` after the job would have ended is "still working long after its end".
 - It also gets a usual cleanup's time and half of `--idle`, counted from when the job's commands had all exited or been stopped, or from its last work if that's later.
@@ -34,7 +41,7 @@
 - A stage "does too little to tell" if a job that ran on to its boundary would look like a prompt stop. That doesn't make the exit code nonzero.
 - Besides the spec's three verdicts, a stage may stop late within itself or in a later stage, keep working long after the job's end, or bring the service down.
 - By the clock, a stop is well before or past a boundary or the end if it misses the measured jobs' times by more than half of `--prompt`, plus a tenth of the latest of those times. They count from the stage's announcement, or else from the submission.
-- Any stage that's announced after the canceled one is a later stage, whatever its name, apart from `cleanup`. A job that announces yet another, more than `--prompt` after the first, has gone on even if no work was seen.
+- Any stage that's announced after the canceled one is a later stage, whatever its name, apart from `cleanup`. If its work outlasted a prompt stop, a job that announces yet another, more than `--prompt` after the first, has gone on even if no more work was seen.
 - A job has announced its last stage once it has announced that name as often as the measured jobs did.
 - A job that announces `stage: cleanup` before the cancel command returns finished first only if it then reports success. Otherwise it's taken to have stopped for the cancel.
 - A trial is also excluded if its job fails first, its cancel is refused or lands in another announced stage, or the work stops at some point during a cancel command that takes longer than `--prompt`.

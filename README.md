@@ -1,7 +1,7 @@
 # cancelcheck
 Did cancel really cancel? This Linux tool cancels test jobs at different stages, and measures through /proc the work that a service carries on doing: processor time, writes, helper processes and open files.
 
-Build it, and try it on the demo renderer, which needs Python 3 and curl. This takes about a minute.
+Build it, and try it on the demo renderer, which needs Python 3 and curl. This takes just over a minute.
 
     stet build
     tmp/main --trials 1 \
@@ -32,7 +32,7 @@ It measures the idle service and some complete jobs, cancels jobs at points in e
 
 Helpers and Files are the time for which any extra process was running, or any extra file or socket was open. Those that are never released are reported as left behind.
 
-It exits with 0 if no work outlasted a prompt stop, 1 if some did or something was left behind, 2 if it couldn't measure the service, and 3 if it found nothing but couldn't test every stage.
+It exits with 0 if no work was seen to outlast a prompt stop, 1 if some was or something was left behind, 2 if it couldn't measure the service, and 3 if it found nothing but the test is incomplete. A stage that's "too short to test" or "does too little to tell" doesn't make it incomplete, unless they're all too short, so look for those in the report.
 
 ## Testing your own service
 Use a copy that has no other traffic, and run the tool as the same user or as root. Each command is run by `sh`. `--help` lists the counts and times that you can change.
@@ -54,7 +54,7 @@ Elsewhere only the clock can tell: after a hang-up, with inferred stages, betwee
 
 **Cleanup** is what follows the submit command's exit. If the service cleans up before it replies, or submit is slow to notice the end, print `stage: cleanup` where the job itself ends. The tool takes a few milliseconds to hear of either, and cleanup that's done by then counts as part of the job.
 
-**What it can't see.** Work that's handed to another service, such as a database. Writes by `send` or through a memory map. With `--pid`, a helper that's orphaned within 20 ms, unless it stays in a process group or a session that the service leads or has to itself. So if a script starts both the service and this tool, start the service with `setsid`. A job that waits, doing nothing visible, until well after the measured ones had ended, or for `--settle` more if submit is still running: it looks as if it has stopped, and the next trial may start.
+**What it can't see.** Work that's handed to another service, such as a database. Writes by `send` or through a memory map. Helpers that last less than 20 ms, if their parent ignores SIGCHLD. With `--pid`, a helper that's orphaned within 20 ms, unless it stays in a process group or a session that the service leads or has to itself. So if a script starts both the service and this tool, start the service with `setsid`. A job that waits, doing nothing visible, until well after the measured ones had ended, or for `--settle` more if submit is still running: it looks as if it has stopped, and the next trial may start.
 
 ## What's proved
 The proofs begin at the samples from /proc and at the commands' exits and announced stages, whatever those are. They end at the findings and the exit code. Times are counted in steps of 20 ms.
@@ -65,9 +65,9 @@ The proofs begin at the samples from /proc and at the commands' exits and announ
 - Unless the service dies, a canceled job is watched until every measured job with the same stages would have ended, and for the measured cleanup's time after that.
 
 **Cleanup and idling**
-- If a cancel is followed by just what followed a complete job, or just what the idle service did, no work is counted as abandoned. The largest cleanup is always taken off the abandoned amounts, and nothing else is but idling.
+- If a cancel is followed by just what followed a complete job, or just what the idle service did, no work is counted as abandoned. The largest cleanup is always taken off the abandoned amounts, and nothing else is but idling and one chore. Nothing is counted either if there's no more than those together. That they cover a chore which falls in a cleanup is only tested, and so is the chore's size.
 - That cleanup is no larger than one that was measured. The idle rate is no more than the measured one, with a tenth and one more chore to spare.
-- Unless the service died, a trial left something behind exactly if it gained more helpers or files than the baseline allows.
+- Unless the service died, a trial left something behind exactly if it gained more helpers or files than the baseline allows. Getting back up to the service's usual stock isn't a gain. Measuring that stock is only tested.
 
 **A trial's verdict**
 - A trial is excluded if its job was never canceled, completed by the time that the cancel command returned, or had announced `stage: cleanup` by then and went on to report success. If it completed later, it counts only if the service went on working or died, and it's never said to have stopped short of the end.
@@ -81,13 +81,15 @@ The proofs begin at the samples from /proc and at the commands' exits and announ
 **The whole run**
 - A stage's verdict is the worst among its trials that count, and it has none if they were all excluded.
 - No trial starts unless the service has just been seen to do no more than idle for half of `--idle`, with nothing done to it since. It has also gained no more helpers or files than the baseline allows, unless it has had no trial since it was measured or restarted. A helper or a file that's still held counts as a gain here, and not as work.
+- A trial is followed by another without a restart only if the service has also done nothing that a trial would call work, for as long as a canceled job has to be watched in the earlier one's stage.
 - Once the service has been measured, the exit code is 1 exactly when a trial that counts was late or left something behind. Otherwise it's 0 exactly when no trial or restart was cut short, at least one stage is long enough to test, and each of those has a trial that counts. Each has then had at least `--trials` trials, and the findings hold as many as were run.
 
 ## What's only tested
 - Reading /proc, finding the service's processes, counting their work once, and the time for which helpers and files were held.
 - Running the commands, finding the announcements in what submit prints, and keeping the steps in time with the clock.
-- Choosing a period that's really idle, inferring and dividing stages, and choosing where to cancel.
-- That a quiet service has no work still to come. It's tried on simulated jobs that are faster or slower, clean up late or lose their client.
+- Choosing a period that's really idle, inferring and dividing stages, choosing where to cancel, and seeing that a job is in an inferred stage.
+- That the trials end by themselves, even if a cancel jams the service.
+- That a quiet service has no work still to come. It's tried on simulated jobs that are faster or slower, wait for a long time, clean up late, lose their client or leave a poller running. A leftover that does no more in a trial than a cleanup does can still pass, and add to the next trial's work.
 - Printing the report, exiting with the code that was chosen, or with 2, or by a signal, and stopping whatever the tool started.
 
 The tests in src/ run whole experiments on a simulated service, and the scripts in test/ run the built program on real ones. They all ran as root, so another user's view of /proc is only simulated.
