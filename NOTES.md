@@ -1,11 +1,12 @@
 # Notes
 
 ## Open questions
-The first four can each give exit code 0 for a service whose cancel isn't sound.
+The first five can each give exit code 0 for a service whose cancel isn't sound.
 
 - **Should a stage that does too little to tell make the exit code 3?** It doesn't, since a stage that only waits would then always do so. But a large cleanup has a large margin: after one of 2.6 s, a job that ignored its cancel and used 0.6 s more of processor got this verdict. The amount is in the report.
 - **Should stages that are too short to test make it 3, or be tried anyway?** They're passed over if any other stage can be tested. A job with twelve stages of 120 ms that all ignored a cancel was called clean on the strength of its first stage.
 - **Is a job late if its work stops promptly, but it goes on announcing stages?** As you asked, announcements only bear on work that outlasted a prompt stop. So a job that goes on through stages that only wait, as for a database, and then reports that it was canceled, stops promptly.
+- **Should a quiet job be watched for `--settle` after a hang-up too?** With no submit command left, a job that waits until well after the measured ones had ended looks just like one that stopped. It's called prompt, and its later work can fall in the next trial. Waiting would add `--settle` to every such trial of a sound service.
 - **Should a cancel that jams the service make the exit code 1?** A jammed service does no work, so the next job's trial is only excluded as stuck, and the service is restarted.
 - **What if the measured jobs' boundary and end overlap?** That happens when what follows a stage is shorter than the jobs' differences in length. If only the clock can tell, a job that runs to the end is then said to stop at the boundary unless it's well past that, even at exactly a measured job's pace. I kept this, since a stricter rule would misjudge slower jobs that do stop there. Should the report say that it can't tell?
 - **Should a complete job be run after a cancel that closes a pool?** Counts can't tell a reopened pool from a leak, so a trial is let off for getting back to what the service had before the measured jobs. That can hide a leak for as long as the service has less than it had then. And if every job leaks files anyway, the service is soon above that mark, so the trial that reopens the pool is blamed for it. A complete job in between would settle both, but would slow every such trial.
