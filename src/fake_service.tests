@@ -15,6 +15,7 @@ pub type Reaction =
   | begin_next_stage  // It announces that one, and then stops.
   | finish_next_stage
   | finish_job
+  | skip_stage  // It goes straight on through the other stages, and then says that it was canceled.
   | stop_after(Duration)
   | leak_file
   | drop_pool  // It stops by killing the pool's workers and closing its connections.
@@ -129,6 +130,18 @@ fn FakeService.cut_job(edit self, at: Duration) {
   if not @design.answers_canceled { _ = @events.pop() }
 }
 
+// Leaves out the time between the two, so that all that follows comes sooner.
+fn FakeService.skip(edit self, from: Duration, to: Duration) {
+  for edit task in @tasks {
+    if task.from >= to { task.from -= to - from }
+    if task.to >= to { task.to -= to - from }
+  }
+
+  for edit event in @events {
+    if event.0 >= to { event.0 -= to - from }
+  }
+}
+
 pub FakeService is Service {
   fn sample(self) -> Service.sample {
     if @has_crashed { return :exited }
@@ -226,6 +239,11 @@ pub FakeService is Jobs {
       :finish_stage => @cut_job(running[0].to)
       :begin_next_stage => @cut_job(running[0].to + 1ms)
       :finish_next_stage => @cut_job(running[1].to)
+      :skip_stage => {
+        noticed = now + 30ms
+        @skip(noticed, running[0].to)
+        @cut_job(noticed + (running[running.size - 1].to - running[0].to))
+      }
       :stop_after(delay) => @cut_job(now + delay)
       :finish_job | :refuse => {}
       :crash => @has_crashed = true

@@ -38,6 +38,22 @@ test conclusion_of {
   FakeStage { reaction: :refuse }     => :incomplete
 }
 
+test "a job whose work stops, but which goes on through stages that only wait, isn't passed" {
+  findings = findings_of(Design {
+    stages: [
+      FakeStage { name: "parse", reaction: :skip_stage },
+      FakeStage { name: "query", activity: :waiting, reaction: :skip_stage },
+      FakeStage { name: "store", activity: :waiting, length: 100ms },
+    ],
+  })
+
+  expect conclusion(findings) == :wasteful
+  expect text(findings).contains(
+    "1 parse             0.16s    1.02s      0.01s      0 B    0.00s  0.00s  "
+      + "stops late, in a later stage\n"
+  )
+}
+
 test "a job whose stages are all too short isn't called clean" {
   blink = FakeStage { length: 100ms }
   expect conclusion(findings_of(Design { stages: [blink, blink, blink] })) == :incomplete
