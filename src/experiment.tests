@@ -342,6 +342,29 @@ test "announced stages get the verdicts that they were built to, at any pace" (
   }
 }
 
+// The first stage is canceled at 1.3 s, and the next ones begin at 3 s and 4 s.
+test "a job that does nothing visible is judged by how far its announcements go" {
+  (reaction, expected) = each(
+    (Reaction.stop, Verdict.too_quiet),
+    (:finish_stage, :too_quiet),  // Only its submit command's exit is late.
+    (:begin_next_stage, :at_boundary),
+    (:finish_next_stage, :at_boundary),
+    (:stop_after(3s), :past_boundary),
+    (:skip_stage, :past_boundary),
+    (:finish_job, :at_end),
+  )
+
+  waiting = FakeStage { activity: :waiting }
+  design = Design {
+    stages: [FakeStage { ..waiting, length: 3s, reaction }, waiting, waiting],
+    cleanup: each(0s, 200ms),
+    replies_after_cleanup: each(false, true),
+    has_heartbeat: each(false, true),
+  }
+
+  expect findings_of(design, trials: 1).results[0].verdict() == expected
+}
+
 type SteadyPart { course: Course, length: Milliseconds }
 type SteadyParts = List<SteadyPart> where 1 <= it.size <= 3
 

@@ -271,6 +271,13 @@ fn assess(
       }
   }
 
+  // Or if the job announced a later stage after that.
+  claim if succeeds and result.outcome is :counted(verdict) and not verdict.is_late {
+    marks = history.marks(watch.heard)
+    history.cancel_exit(watch.heard) is some(exit)
+      and every at in stage.marks_seen..marks.size { marks[at].at <= exit.at + settings.prompt }
+  }
+
   // The amounts are those of the time since the cancel command returned. If that had no more than
   // a cleanup or idling in it, nothing is abandoned, and the work isn't why a stop is called late.
   claim if succeeds
