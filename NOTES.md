@@ -5,7 +5,7 @@ The first five can each give exit code 0 for a service whose cancel isn't sound.
 
 - **Should a stage that does too little to tell make the exit code 3?** It doesn't, since a stage that only waits would then always do so. But a large cleanup has a large margin: after one of 2.6 s, a job that ignored its cancel and used 0.6 s more of processor got this verdict. The amount is in the report.
 - **Should stages that are too short to test make it 3, or be tried anyway?** They're passed over if any other stage can be tested. A job with twelve stages of 120 ms that all ignored a cancel was called clean on the strength of its first stage.
-- **Is a job late if its work stops promptly, but it goes on announcing stages?** As you asked, announcements only bear on work that outlasted a prompt stop. So a job that goes on through stages that only wait, as for a database, and then reports that it was canceled, stops promptly.
+- **Should a late announcement make a trial count, if its work stopped during a slow cancel command?** It doesn't, since you spoke of trials that count, and lifted only the exclusion for being quiet. Such a job is never called prompt, but it did carry on, and the stage's other trials can still give exit code 0.
 - **Should a quiet job be watched for `--settle` after a hang-up too?** With no submit command left, a job that waits until well after the measured ones had ended looks just like one that stopped. It's called prompt, and its later work can fall in the next trial. Waiting would add `--settle` to every such trial of a sound service.
 - **Should a cancel that jams the service make the exit code 1?** A jammed service does no work, so the next job's trial is only excluded as stuck, and the service is restarted.
 - **What if the measured jobs' boundary and end overlap?** That happens when what follows a stage is shorter than the jobs' differences in length. If only the clock can tell, a job that runs to the end is then said to stop at the boundary unless it's well past that, even at exactly a measured job's pace. I kept this, since a stricter rule would misjudge slower jobs that do stop there. Should the report say that it can't tell?
@@ -21,6 +21,7 @@ The first five can each give exit code 0 for a service whose cancel isn't sound.
 5. All of my service's work is counted once, including its helpers', and nobody else's is.
 6. When the tool ends, nothing that it started is still running, except a service that my own restart command brought back.
 7. A late verdict never contradicts the stages that my job announced.
+8. A job that announces a later stage after the time for a prompt stop is never called prompt.
 
 ## Other rules
 - The submit command has to wait for its job, and exit with 0 only if the job was completed.
@@ -42,7 +43,7 @@ The first five can each give exit code 0 for a service whose cancel isn't sound.
 - A stage "does too little to tell" if a job that ran on to its boundary would look like a prompt stop. That doesn't make the exit code nonzero.
 - Besides the spec's three verdicts, a stage may stop late within itself or in a later stage, keep working long after the job's end, or bring the service down.
 - By the clock, a stop is well before or past a boundary or the end if it misses the measured jobs' times by more than half of `--prompt`, plus a tenth of the latest of those times. They count from the stage's announcement, or else from the submission.
-- Any stage that's announced after the canceled one is a later stage, whatever its name, apart from `cleanup`. If its work outlasted a prompt stop, a job that announces yet another, more than `--prompt` after the first, has gone on even if no more work was seen.
+- Any stage that's announced after the canceled one is a later stage, whatever its name, apart from `cleanup` and whatever follows that. The first is the very next stage, even if the job skipped one, unless the measured jobs' next stage is inferred. If its work outlasted a prompt stop, a job that announces yet another, more than `--prompt` after the first, has gone on even if no more work was seen.
 - A job has announced its last stage once it has announced that name as often as the measured jobs did.
 - A job that announces `stage: cleanup` before the cancel command returns finished first only if it then reports success. Otherwise it's taken to have stopped for the cancel.
 - A trial is also excluded if its job fails first, its cancel is refused or lands in another announced stage, or the work stops at some point during a cancel command that takes longer than `--prompt`.

@@ -32,7 +32,7 @@ It measures the idle service and some complete jobs, cancels jobs at points in e
 
 Helpers and Files are the time for which any extra process was running, or any extra file or socket was open. Those that are never released are reported as left behind.
 
-It exits with 0 if no work was seen to outlast a prompt stop, 1 if some was or something was left behind, 2 if it couldn't measure the service, and 3 if it found nothing but the test is incomplete. A stage that's "too short to test" or "does too little to tell" doesn't make it incomplete, unless they're all too short, so look for those in the report.
+It exits with 0 if no job was seen to outlast a prompt stop, 1 if one was or something was left behind, 2 if it couldn't measure the service, and 3 if it found nothing but the test is incomplete. A stage that's "too short to test" or "does too little to tell" doesn't make it incomplete, unless they're all too short, so look for those in the report.
 
 ## Testing your own service
 Use a copy that has no other traffic, and run the tool as the same user or as root. Each command is run by `sh`. `--help` lists the counts and times that you can change.
@@ -43,6 +43,8 @@ Use a copy that has no other traffic, and run the tool as the same user or as ro
 - Or **`--pid`** names one that's running. **`--restart`** then restarts it, and prints the new pid as its last line. It gets the old one as `$SERVICE_PID`, and should send the new service's output to a file. Without it, the trials end if the service doesn't settle.
 
 **Stages.** If submit prints a line such as `stage: layout` as each stage begins, those are the stages. Otherwise they're inferred as computing, writing, running a helper or waiting, and one is divided where two cancellations stop at the same point in it. A job isn't canceled in an inferred stage until it's seen doing that kind of work, but a much faster or slower one may then be in another stage of the same kind. A verdict speaks only for the points that were tried, so raise `--trials` for a long job with inferred stages.
+
+**Stages that only wait.** A job is late if it announces a later stage more than `--prompt` after the cancel command returns, even with no work to see. If only that makes it late, "Went on" runs to its last announcement. Without success, it then stopped at the boundary if it announced just the very next stage, and otherwise in a later stage. A success is judged as below. A submit command that only exits late is no evidence. An announcement is timed when the tool hears it, so submit mustn't hold them back.
 
 **Jobs that differ in length.** When work outlasts a prompt stop and then ends, what submit says outranks the clock. These verdicts rely on the announcements continuing after a cancel.
 
@@ -70,10 +72,11 @@ The proofs begin at the samples from /proc and at the commands' exits and announ
 - Unless the service died, a trial left something behind exactly if it gained more helpers or files than the baseline allows. Getting back up to the service's usual stock isn't a gain. Measuring that stock is only tested.
 
 **A trial's verdict**
-- A trial is excluded if its job was never canceled, completed by the time that the cancel command returned, or had announced `stage: cleanup` by then and went on to report success. If it completed later, it counts only if the service went on working or died, and it's never said to have stopped short of the end.
-- A trial that counts is called late exactly when the work outlasted `--prompt`, or the service died or stayed busy. For a job that completed after `--prompt`, that includes work that was seen to within 60 ms of it.
-- If such work ends and the job reports success, it's said to run to the end, unless it finished first, its cancel was refused or missed the stage, or it never announced its last stage.
-- If such work ends without success, and a later stage was announced, the job is said to stop at the boundary if that was the very next stage and it then stopped promptly, and otherwise in a later stage or at the end.
+- A trial is excluded if its job was never canceled, completed by the time that the cancel command returned, or had announced `stage: cleanup` by then and went on to report success. If it completed later, it counts only if the service went on working or died, or it announced a later stage after `--prompt`, and it's never said to have stopped short of the end.
+- A trial that counts is called late exactly when the work outlasted `--prompt`, a later stage was announced after that, or the service died or stayed busy. For a job that completed after `--prompt`, that includes work that was seen to within 60 ms of it.
+- If only an announcement makes it late, it's said to stop at the boundary if that was its only one and the next stage isn't inferred, and otherwise in a later stage. If it reports success, it's said to run to the end, unless it finished first, its cancel was refused or missed the stage, or it never announced its last stage and was quicker than the measured jobs. "Went on" runs to the last announcement.
+- If late work ends and the job reports success, it's said to run to the end, unless it finished first, its cancel was refused or missed the stage, or it never announced its last stage.
+- If late work ends without success, and a later stage was announced, the job is said to stop at the boundary if that was the very next stage and it then stopped promptly, and otherwise in a later stage or at the end.
 - If submit ran to within `--prompt` of the stop without success, a job is never said to run to the end without having announced the last stage, or to stop in a later one without having announced any, unless that one is inferred.
 - Where only the clock can tell, a late stop is at the boundary if it came when the measured jobs reached that and the stage isn't the last, within the stage if it came well before, and in a later stage if it's well clear of both the boundary and the end. NOTES.md gives the margin. Verdicts inside the margin are only tested.
 - One that came when the measured jobs ended is at the end, if its stage is the last, or they had all reached the boundary before any of them ended. With that proviso, a late job that does exactly what a measured one did, as far as its boundary or its end, is said to stop there.

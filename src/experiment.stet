@@ -39,6 +39,7 @@ spec fn trial_count(results: [StageResult]) -> Int { results.sum(each => each.tr
 
 pub data Findings {
   calibration: Calibration,
+  prompt: Size,  // how many steps a prompt stop may take
   results: List<StageResult>,
   restarts: Size = 0,
   is_settled: Bool = true,
@@ -88,6 +89,7 @@ pub fn run(settings: Settings, is_starting: Bool) -> Findings {
   all_stages = stages.of(measured.jobs, measured.baseline.idle, settings.prompt)
   var findings = Findings {
     calibration: measured,
+    prompt: settings.prompt,
     results: all_stages.map(stage => {
       StageResult { stage, is_too_short: stage.length() < settings.prompt }
     }),

@@ -3,7 +3,7 @@ import ./fake_service { Design, FakeService, FakeStage, Idling, Reaction, usual_
 import ./phases { Activity }
 import ./recording { Gain }
 import ./target { Jobs }
-import ./verdict { Announcements, Landmarks, Outcome, Range, Timeline }
+import ./verdict { Announcements, Landmarks, Outcome, Timeline }
 import ./work { Work }
 
 // Every experiment here also checks that no job was submitted to an unsettled service.
@@ -414,8 +414,15 @@ test "the stages before the first announcement are told apart by the clock" {
   landmarks =
     findings.results.map(each => Landmarks.of(each.stage, measured.jobs, measured.baseline))
   expect landmarks.map(each => each.is_next_inferred) == [true, false, false]
-  announced = Announcements { later_stages: each(none, Range { earliest: 150, latest: 150 }) }
-  overrun = Timeline { sent: 10, returned: 11, stopped: 150, announced }
+  later_stages: List<Int> = each([], [150])
+  overrun = Timeline {
+    sent: 10,
+    returned: 11,
+    stopped: 150,
+    later_stages,
+    announced: Announcements {},
+  }
+
   expect verdict.judge(overrun, landmarks[0], 10) == :counted(:past_boundary)
 }
 

@@ -53,7 +53,7 @@ fn shows_waste(trial: Trial) -> Bool {
 pub fn text(findings: Findings) -> Text {
   sections = [
     baseline_table(findings.calibration),
-    trial_table(findings.results),
+    trial_table(findings.results, findings.prompt),
     stage_table(findings.results),
     closing(findings),
   ]
@@ -96,23 +96,23 @@ fn row(take first: List<Text>, work: Work) -> List<Text> {
   ]
 }
 
-fn trial_table(results: [StageResult]) -> Text {
+fn trial_table(results: [StageResult], prompt: Size) -> Text {
   var rows: List<List<Text>> = [heading(["Abandoned in", "Canceled at", "Went on"]) + ["Outcome"]]
   for index, result in results {
     for trial in result.trials.sorted_by(each => each.timeline?.sent else 0) {
-      rows.push(trial_row(label(index, result), result, trial))
+      rows.push(trial_row(label(index, result), result, trial, prompt))
     }
   }
 
   unicode.format_table(rows, [:left, :right, :right, :right, :right, :right, :right])
 }
 
-fn trial_row(take name: Text, result: StageResult, trial: Trial) -> List<Text> {
+fn trial_row(take name: Text, result: StageResult, trial: Trial, prompt: Size) -> List<Text> {
   canceled_at = trial.timeline.map(times => time(result.stage.origin() + times.sent)) else "-"
   match trial.outcome {
     :counted(verdict) => {
       times = trial.timeline else panic("a trial that counts was canceled")
-      went_on = time(max(times.stopped - times.returned, 0))
+      went_on = time(times.went_on(prompt))
       row([name, canceled_at, went_on], trial.abandoned) + [verdict.label + leftovers(trial)]
     }
     :excluded(reason) => {

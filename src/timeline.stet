@@ -2,7 +2,7 @@
 import ./calibration { Calibration }
 import ./history { Heard }
 import ./stages { Mark, Stage }
-import ./verdict { Announcements, Ending, Range, Timeline }
+import ./verdict { Announcements, Ending, Timeline }
 import ./watch { Watch }
 
 // `origin` is the stage's origin in this job, and `sent` is when the cancel command was started.
@@ -20,13 +20,8 @@ pub fn of(
   claim tells_of_cancel(result, watch.heard, origin, watch.now())
   claim tells_of_success(result, watch.heard, origin)
   claim tells_of_stage(result, history.marks(watch.heard), stage, origin)
-  claim tells_of_progress(
-    result,
-    watch.heard,
-    stage,
-    origin,
-    calibration.jobs[stage.spans[0].job].marks,
-  )
+  claim tells_of_later_stages(result, history.marks(watch.heard), stage, origin)
+  claim tells_of_progress(result, watch.heard, origin, calibration.jobs[stage.spans[0].job].marks)
   claim calibration.baseline.stops_at(watch.recording.steps, sent, origin + result.stopped)
 
   baseline = calibration.baseline
@@ -41,6 +36,9 @@ pub fn of(
       none
     },
     cleanup_began: watch.cleanup_began.map(at => at - origin),
+    later_stages: watch.marks[min(stage.marks_seen, watch.marks.size)..].map(
+      mark => mark.at - origin
+    ),
     announced: announcements(watch, stage, origin, calibration),
     is_accepted: watch.cancel?.how is some(:succeeded),
     is_in_stage: is_in_stage(watch, stage, returned),
@@ -72,21 +70,20 @@ spec fn tells_of_stage(times: Timeline, marks: [Mark], stage: Stage, origin: Siz
       and (seen.size == 0 or seen[seen.size - 1].name == stage.name))
 }
 
+// Each stage that was announced after the canceled one is there, even if the stages are inferred.
+spec fn tells_of_later_stages(times: Timeline, marks: [Mark], stage: Stage, origin: Size) -> Bool {
+  times.later_stages.size == max(marks.size - stage.marks_seen, 0)
+    and every at in stage.marks_seen..marks.size {
+      origin + times.later_stages[at - stage.marks_seen] == marks[at].at
+    }
+}
+
 // `usual` is what a measured job announced.
-spec fn tells_of_progress(
-  times: Timeline,
-  heard: [Heard],
-  stage: Stage,
-  origin: Size,
-  usual: [Mark],
-) -> Bool {
+spec fn tells_of_progress(times: Timeline, heard: [Heard], origin: Size, usual: [Mark]) -> Bool {
   last = usual.last() else return times.announced is none
   announced = times.announced else return false
   marks = history.marks(heard)
-  later = marks[min(stage.marks_seen, marks.size)..]
-  is_at(announced.later_stages?.earliest, origin, later.first()?.at)
-    and is_at(announced.later_stages?.latest, origin, later.last()?.at)
-    and is_at(announced.ended, origin, history.submit_exit(heard)?.at)
+  is_at(announced.ended, origin, history.submit_exit(heard)?.at)
     and announced.has_last_stage
       == (marks.count(mark => mark.name == last.name)
         >= usual.count(mark => mark.name == last.name))
@@ -109,9 +106,6 @@ fn announcements(
   usual = calibration.jobs[stage.spans[0].job].marks
   last = try usual.last()
   Announcements {
-    later_stages: watch.marks.get(stage.marks_seen).map(next => {
-      Range { earliest: next.at - origin, latest: watch.marks[watch.marks.size - 1].at - origin }
-    }),
     // A job may skip or add a stage, so this goes by the name, which earlier stages may have too.
     has_last_stage: times_named(watch.marks, last) >= times_named(usual, last),
     ended: watch.submit.map(exited => exited.at - origin),

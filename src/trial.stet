@@ -284,10 +284,13 @@ fn assess(
       and history.cancel_exit(watch.heard) is some(exit)
       and sent <= exit.at <= watch.now() {
     after_cancel = watch.recording.steps[exit.at..]
+    marks = history.marks(watch.heard)
     result.abandoned == calibration.baseline.abandoned(after_cancel)
       and if calibration.baseline.is_usual(after_cancel) and ending is :quiet {
         result.abandoned == Work {}
-          and not (result.outcome is :counted(verdict) and verdict.is_late)
+          and if result.outcome is :counted(verdict) and verdict.is_late {
+            any at in stage.marks_seen..marks.size { marks[at].at > exit.at + settings.prompt }
+          }
       }
   }
 

@@ -34,7 +34,6 @@ pub type Ending = quiet | busy | exited
 
 // What the submit command said of a canceled job's progress.
 pub data Announcements {
-  later_stages: Range? = none,  // when it announced those after the one that was canceled
   has_last_stage: Bool = false,
   ended: Int? = none,  // when it exited, and so could announce no more
 }
@@ -47,6 +46,7 @@ pub data Timeline {
   stopped: Int,                      // from here on, there was only cleanup and idling
   completed: Int? = none,            // when the submit command reported success
   cleanup_began: Int? = none,        // when it announced the cleanup
+  later_stages: List<Int> = [],      // when it announced each one after the canceled one
   announced: Announcements? = none,  // none if the stages are inferred
   is_accepted: Bool = true,
   is_in_stage: Bool = true,
@@ -61,6 +61,46 @@ fn Timeline.finished(self) -> Int? {
 
 fn Timeline.lacks_last_stage(self) -> Bool {
   @announced is some(announced) and not announced.has_last_stage
+}
+
+// The allowance for noise hides this many of a helper's last steps.
+const hidden_steps = Measure.helpers.noise / step.micros()
+
+// If a job that completed was still running in those steps, they weren't noise.
+fn Timeline.worked_until_success(self, prompt: Size) -> Bool {
+  at = @finished() else return false
+  @stopped > @returned
+    and min(at, @stopped + hidden_steps) > @returned + prompt
+    and not @lacks_last_stage()
+}
+
+// When it last announced a stage, if that was after the time for a prompt stop.
+fn Timeline.late_announcement(self, prompt: Size) -> Int? {
+  latest = try @later_stages.max()
+  if latest > @returned + prompt { latest } else { none }
+}
+
+// For how long the job went on after the cancel command returned.
+pub fn Timeline.went_on(self, prompt: Size) -> Int {
+  // That's until its work stopped, unless only its announcements make it late.
+  claim if @is_late_only_by_announcement(prompt) {
+    @later_stages.has(@returned + result) and every at in @later_stages { at <= @returned + result }
+  } else {
+    result == max(@stopped - @returned, 0)
+  }
+
+  is_otherwise_late =
+    @ending is not :quiet or @stopped > @returned + prompt or @worked_until_success(prompt)
+  until = if is_otherwise_late { @stopped } else { @late_announcement(prompt) else @stopped }
+  max(until - @returned, 0)
+}
+
+spec fn Timeline.announced_late(self, prompt: Size) -> Bool {
+  any at in @later_stages { at > @returned + prompt }
+}
+
+spec fn Timeline.is_late_only_by_announcement(self, prompt: Size) -> Bool {
+  @announced_late(prompt) and @ending is :quiet and not @outlasted(prompt)
 }
 
 spec fn Timeline.outlasted(self, prompt: Size) -> Bool {
@@ -91,7 +131,7 @@ spec fn Timeline.was_seen_to_stop(self, prompt: Size) -> Bool {
 }
 
 spec fn Timeline.announced_later_stage(self) -> Bool {
-  @announced is some(announced) and announced.later_stages is not none
+  @announced is not none and @later_stages.size > 0
 }
 
 pub data Range { earliest: Int, latest: Int }
@@ -205,14 +245,39 @@ pub fn judge(trial: Timeline, landmarks: Landmarks, prompt: Size) -> Outcome {
   }
 
   // The submit command may be slow to report, so a job that completed at any time counts only if
-  // the service went on working, and is never said to have stopped short.
+  // the service went on working or announcing stages, and is never said to have stopped short.
   claim if trial.completed is not none and result is :counted(verdict) {
-    verdict is :kills_service | :never_stops or (verdict is :at_end and trial.outlasted(prompt))
+    verdict is :kills_service | :never_stops
+      or (verdict is :at_end and (trial.outlasted(prompt) or trial.announced_late(prompt)))
   }
 
-  // A trial that counts is late exactly when the work outlasted the time for a prompt stop.
+  // A trial that counts is late exactly when the work outlasted the time for a prompt stop, or a
+  // later stage was announced after it.
   claim if result is :counted(verdict) {
-    verdict.is_late == (trial.ending is not :quiet or trial.outlasted(prompt))
+    verdict.is_late
+      == (trial.ending is not :quiet or trial.outlasted(prompt) or trial.announced_late(prompt))
+  }
+
+  // Where only that makes it late, a job without success stopped at the boundary if it announced
+  // just the very next stage, and otherwise in a later one.
+  claim if trial.is_late_only_by_announcement(prompt) and trial.completed is none {
+    is_just_next = trial.later_stages.size == 1
+      and trial.announced is not none
+      and not landmarks.is_next_inferred
+    result is :excluded(_)
+      or result == :counted(if is_just_next { :at_boundary } else { :past_boundary })
+  }
+
+  // One that succeeded isn't excluded for being quiet. It ran to its end, unless it never announced
+  // its last stage and was also quicker than the complete jobs.
+  claim if trial.is_late_only_by_announcement(prompt)
+      and trial.is_accepted
+      and trial.is_in_stage
+      and trial.completed is some(at) {
+    result is :counted(:at_end) | :excluded(:finished_first)
+      or (result is :excluded(:completed_early)
+        and trial.announced is some(Announcements { has_last_stage: false, .. })
+        and (landmarks.end.latest < 0 or at < landmarks.end.earliest))
   }
 
   // A job that worked on and reported success ran to its end, however fast or slow it was. Only one
@@ -226,14 +291,15 @@ pub fn judge(trial: Timeline, landmarks: Landmarks, prompt: Size) -> Outcome {
   claim if trial.was_seen_to_stop(prompt) and trial.announced is some(announced) {
     match result {
       :counted(:at_end) => announced.has_last_stage
-      :counted(:past_boundary) => announced.later_stages is not none or landmarks.is_next_inferred
+      :counted(:past_boundary) => trial.later_stages.size > 0 or landmarks.is_next_inferred
       else => true
     }
   }
 
   // If it only overran its own stage, it stopped at the boundary.
   claim if trial.is_late_stop(prompt) and trial.was_seen_to_stop(prompt) {
-    if trial.announced is some(Announcements { later_stages: none, has_last_stage: false, .. })
+    if trial.announced is some(Announcements { has_last_stage: false, .. })
+        and trial.later_stages.is_empty()
         and not landmarks.is_next_inferred
         and 0 <= landmarks.boundary.earliest <= landmarks.boundary.latest <= trial.stopped {
       result == :counted(:at_boundary)
@@ -243,10 +309,11 @@ pub fn judge(trial: Timeline, landmarks: Landmarks, prompt: Size) -> Outcome {
   // Nor is it said to have stopped short of a stage that it announced. It stopped at the boundary
   // exactly if it announced the very next stage, and then promptly fell idle and silent.
   claim if trial.is_late_stop(prompt) and trial.completed is none {
-    if trial.announced is some(announced) and announced.later_stages is some(later) {
+    if trial.announced_later_stage() {
+      later = trial.later_stages
       if landmarks.is_next_inferred
-          or trial.stopped - later.earliest > prompt
-          or later.latest - later.earliest > prompt {
+          or trial.stopped - later[0] > prompt
+          or later[later.size - 1] - later[0] > prompt {
         result is :counted(:past_boundary | :at_end)
       } else {
         result == :counted(:at_boundary)
@@ -324,36 +391,41 @@ pub fn judge(trial: Timeline, landmarks: Landmarks, prompt: Size) -> Outcome {
   }
 }
 
-// The allowance for noise hides this many of a helper's last steps.
-const hidden_steps = Measure.helpers.noise / step.micros()
-
 fn judge_quick_stop(trial: Timeline, landmarks: Landmarks, prompt: Size) -> Outcome {
-  if trial.finished() is some(at) {
-    // If the job was still running in those steps, they weren't noise.
-    worked_on = trial.stopped > trial.returned
-      and min(at, trial.stopped + hidden_steps) > trial.returned + prompt
-    is_whole = worked_on and not trial.lacks_last_stage()
-    return if is_whole { :counted(:at_end) } else { :excluded(:completed_quietly) }
+  // A stage that only waits shows no work, but its announcement shows that the job went on.
+  announced_late = trial.late_announcement(prompt) is not none
+  if trial.completed is some(at) {
+    went_on = announced_late or trial.worked_until_success(prompt)
+    if not went_on { return :excluded(:completed_quietly) }
+    return judge_late_success(trial, at, landmarks, prompt)
   }
 
   // The command may have been slow to reach the service, or have waited for the job to stop.
   is_slow = trial.returned - trial.sent > prompt
   if is_slow and trial.stopped > trial.sent + prompt { return :excluded(:slow_cancel) }
 
+  if announced_late {
+    is_next_announced = trial.announced is not none and not landmarks.is_next_inferred
+    is_just_next = is_next_announced and trial.later_stages.size == 1
+    return :counted(if is_just_next { :at_boundary } else { :past_boundary })
+  }
+
   boundary_would_look_prompt = landmarks.boundary.earliest <= trial.returned + prompt
   :counted(if boundary_would_look_prompt { :too_quiet } else { :prompt })
 }
 
 fn judge_late_stop(trial: Timeline, landmarks: Landmarks, prompt: Size) -> Outcome {
-  if trial.completed is some(at) {
-    is_whole =
-      not trial.lacks_last_stage() or has_reached(max(trial.stopped, at), landmarks.end, prompt)
-    return if is_whole { :counted(:at_end) } else { :excluded(:completed_early) }
-  }
+  if trial.completed is some(at) { return judge_late_success(trial, at, landmarks, prompt) }
 
   guess = by_clock(trial.stopped, landmarks, prompt)
   announced = trial.announced else return :counted(guess)
-  :counted(announced.correct(guess, trial.stopped, landmarks.is_next_inferred, prompt))
+  :counted(announced.correct(guess, trial, landmarks.is_next_inferred, prompt))
+}
+
+fn judge_late_success(trial: Timeline, at: Int, landmarks: Landmarks, prompt: Size) -> Outcome {
+  is_whole =
+    not trial.lacks_last_stage() or has_reached(max(trial.stopped, at), landmarks.end, prompt)
+  if is_whole { :counted(:at_end) } else { :excluded(:completed_early) }
 }
 
 // Where a job stopped, if it ran at the same pace as the complete ones.
@@ -379,16 +451,16 @@ fn by_clock(stopped: Int, landmarks: Landmarks, prompt: Size) -> Verdict {
 fn Announcements.correct(
   self,
   guess: Verdict,
-  stopped: Int,
+  trial: Timeline,
   is_next_inferred: Bool,
   prompt: Size,
 ) -> Verdict {
   // After a hang-up, the job may have begun stages that nobody heard of.
-  was_cut_off = @ended is some(at) and at + prompt < stopped
+  was_cut_off = @ended is some(at) and at + prompt < trial.stopped
   may_have_ended = @has_last_stage or was_cut_off
-  if @later_stages is some(later) {
+  if trial.later_stages.first() is some(first) and trial.later_stages.last() is some(latest) {
     // A stage that only waits shows no work, so a further announcement counts as going on.
-    went_on = is_next_inferred or max(stopped, later.latest) > later.earliest + prompt
+    went_on = is_next_inferred or max(trial.stopped, latest) > first + prompt
     if not went_on { return :at_boundary }
     return if guess is :at_end and may_have_ended { :at_end } else { :past_boundary }
   }

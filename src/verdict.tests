@@ -77,9 +77,8 @@ test verdict_of_silence {
 }
 
 fn verdict_after_next(began: Int, stopped: Int, has_last_stage: Bool) -> Verdict? {
-  later_stages = Range { earliest: began, latest: began }
-  announced = Announcements { later_stages, has_last_stage }
-  overall([outcome_of(Timeline { ..stopping_at(stopped), announced })])
+  announced = Announcements { has_last_stage }
+  overall([outcome_of(Timeline { ..stopping_at(stopped), later_stages: [began], announced })])
 }
 
 // The next stage was announced, and may be the last.
@@ -91,6 +90,55 @@ test verdict_after_next {
   50, 100, true  => :past_boundary
   50, 150, false => :past_boundary
   50, 150, true  => :at_end
+}
+
+// The work stops at once, and the time for a prompt stop is up at 21.
+fn quietly_announcing(later_stages: List<Int>) -> Timeline {
+  Timeline { ..stopping_at(12), later_stages, announced: Announcements { ended: 200 } }
+}
+
+fn verdict_and_time(later_stages: List<Int>) -> (Verdict?, Int) {
+  trial = quietly_announcing(later_stages)
+  (overall([outcome_of(trial)]), trial.went_on(10))
+}
+
+test verdict_and_time {
+  []       => (:prompt, 1)
+  [15, 21] => (:prompt, 1)
+  [22]     => (:at_boundary, 11)
+  [22, 22] => (:past_boundary, 11)
+  [15, 90] => (:past_boundary, 79)
+}
+
+test "a late announcement isn't the next stage's if that one is inferred" {
+  trial = quietly_announcing([50])
+  expect outcome_of(Timeline { ..trial, announced: none }) == :counted(:past_boundary)
+  expect judge(trial, Landmarks { ..middle_stage, is_next_inferred: true }, 10)
+    == :counted(:past_boundary)
+}
+
+test "a quiet success after a late announcement is judged as it is after late work" {
+  trial = Timeline {
+    ..quietly_announcing([50]),
+    completed: each(51, 124, 125),
+    announced: Announcements { has_last_stage: each(false, true) },
+  }
+
+  expect outcome_of(trial) == outcome_of(Timeline { ..trial, stopped: 50 })
+}
+
+test "a late announcement changes nothing for a trial that's excluded, or is late anyway" {
+  trial = quietly_announcing([90])
+  other = each(
+    Timeline { ..trial, completed: 11 },
+    Timeline { ..trial, is_accepted: false },
+    Timeline { ..trial, is_in_stage: false },
+    Timeline { ..trial, returned: 51, stopped: 50 },
+    Timeline { ..trial, ending: :exited },
+  )
+
+  expect outcome_of(other) == outcome_of(Timeline { ..other, later_stages: [] })
+  expect Timeline { ..trial, stopped: 40 }.went_on(10) == 29
 }
 
 test "a cancel that's refused, or misses its stage, shows nothing" {
