@@ -47,6 +47,7 @@ pub data Design {
   answers_canceled: Bool = true,  // If not, it has work to do when the client gives up.
   hangs_up: Bool = false,         // The cancel command kills the submit command.
   fails_from_job: Int = 1000,
+  hangs_at_job: Int = 1000,  // It jams by itself just before this job.
   always_leaks_file: Bool = false,
   pool: Gain = Gain {},  // what a job opens if it isn't there, and leaves for the next
   has_heartbeat: Bool = false,
@@ -207,6 +208,7 @@ pub FakeService is Jobs {
 
     if @is_dirty or @tasks.any(task => task.to > at) { @submits_while_unsettled += 1 }
     @submits += 1
+    if @submits == @design.hangs_at_job { @is_jammed = true }
     if @is_jammed { return :started }
 
     if @pool.is_empty() {

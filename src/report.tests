@@ -54,6 +54,17 @@ test "a job whose work stops, but which goes on through stages that only wait, i
   )
 }
 
+test "a cancel that jams the service isn't passed" {
+  findings = findings_of(Design { stages: [FakeStage { reaction: :jam }] })
+  expect conclusion(findings) == :wasteful
+  expect text(findings).contains("jams the service (1 of 1 trial, 1 more excluded)")
+}
+
+test "a job that gets stuck with no cancel to blame leaves the test incomplete" {
+  findings = findings_of(Design { stages: [FakeStage {}], hangs_at_job: 4 })
+  expect findings.results[0].verdict() == :prompt and conclusion(findings) == :incomplete
+}
+
 test "a job whose stages are all too short isn't called clean" {
   blink = FakeStage { length: 100ms }
   expect conclusion(findings_of(Design { stages: [blink, blink, blink] })) == :incomplete

@@ -76,3 +76,14 @@ job() {
 END
 expect_verdict '1 parse' 'stops promptly'
 expect_verdict '2 query' 'does too little to tell'
+
+try_job jams 1 --settle 500ms <<'END'
+job() {
+  echo stage: parse; work_until_canceled 0.5
+  if is_canceled; then jammed=yes; return; fi
+  echo stage: save; work_until_canceled 0.5
+}
+after() { [ -z "$jammed" ] || read -u 3; }
+END
+expect_verdict '1 parse' 'jams the service'
+expect_line out '^2 save .*  no verdict, since every trial was excluded$'
