@@ -67,11 +67,12 @@ data Poller { from: Duration, period: Duration, bytes: Size }
 pub type FakeService {
   pub design: Design,
   pub restarts: Int = 0,
-  pub cancels: Int = 0,
+  pub cancels: List<Duration> = [],  // how far into its job each one came
   pub submits_while_unsettled: Int = 0,
   epoch: MonotonicTime,
   booted: Duration = 0s,
   submits: Int = 0,
+  submitted: Duration = 0s,
   tasks: List<Task> = [],
   events: List<(Duration, Event)> = [],
   leaked_files: Int = 0,
@@ -208,6 +209,7 @@ pub FakeService is Jobs {
 
     if @is_dirty or @tasks.any(task => task.to > at) { @submits_while_unsettled += 1 }
     @submits += 1
+    @submitted = at
     if @submits == @design.hangs_at_job { @is_jammed = true }
     if @is_jammed { return :started }
 
@@ -232,7 +234,7 @@ pub FakeService is Jobs {
   }
 
   fn cancel(edit self) -> Jobs.cancel {
-    @cancels += 1
+    @cancels.push(@now() - @submitted)
     now = @now() + 1ms
     running = @tasks.filter(task => task.reaction is not none and task.to > now)
     reaction = running.first()?.reaction else :finish_job

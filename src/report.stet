@@ -27,6 +27,13 @@ pub fn conclusion(findings: Findings) -> Conclusion {
   // trials, or of none.
   claim if result is not :wasteful { (result is :clean) == is_complete(findings) }
 
+  // It's never clean after a stuck job.
+  claim if result is :clean {
+    every stage in findings.results {
+      every trial in stage.trials { trial.outcome != :excluded(:stuck) }
+    }
+  }
+
   results = findings.results
   if results.any(result => result.trials.any(each => shows_waste(each))) { return :wasteful }
 
