@@ -7,7 +7,6 @@ The first five can each give exit code 0 for a service whose cancel isn't sound.
 - **Should stages that are too short to test make it 3, or be tried anyway?** They're passed over if any other stage can be tested. A job with twelve stages of 120 ms that all ignored a cancel was called clean on the strength of its first stage.
 - **Should a late announcement make a trial count, if its work stopped during a slow cancel command?** It doesn't, since you spoke of trials that count, and lifted only the exclusion for being quiet. Such a job is never called prompt, but it did carry on, and the stage's other trials can still give exit code 0.
 - **Should a quiet job be watched for `--settle` after a hang-up too?** With no submit command left, a job that waits until well after the measured ones had ended looks just like one that stopped. It's called prompt, and its later work can fall in the next trial. Waiting would add `--settle` to every such trial of a sound service.
-- **Should a cancel that jams the service make the exit code 1?** A jammed service does no work, so the next job's trial is only excluded as stuck, and the service is restarted.
 - **What if the measured jobs' boundary and end overlap?** That happens when what follows a stage is shorter than the jobs' differences in length. If only the clock can tell, a job that runs to the end is then said to stop at the boundary unless it's well past that, even at exactly a measured job's pace. I kept this, since a stricter rule would misjudge slower jobs that do stop there. Should the report say that it can't tell?
 - **Should a complete job be run after a cancel that closes a pool?** Counts can't tell a reopened pool from a leak, so a trial is let off for getting back to what the service had before the measured jobs. That can hide a leak for as long as the service has less than it had then. And if every job leaks files anyway, the service is soon above that mark, so the trial that reopens the pool is blamed for it. A complete job in between would settle both, but would slow every such trial.
 - **What if a job reports success, but never announced its last stage?** As you asked, the clock judges it: it ran to the end if it took about as long as a complete job, and is otherwise excluded. That's the one exception to rule 7, on the grounds that a job which completed skipped that stage. If a submit command wrongly exits with 0 for a canceled job that was slow, the verdict is wrong. Should such a trial always be excluded?
@@ -22,6 +21,7 @@ The first five can each give exit code 0 for a service whose cancel isn't sound.
 6. When the tool ends, nothing that it started is still running, except a service that my own restart command brought back.
 7. A late verdict never contradicts the stages that my job announced.
 8. A job that announces a later stage after the time for a prompt stop is never called prompt.
+9. Exit code 0 never follows a stuck job.
 
 ## Other rules
 - The submit command has to wait for its job, and exit with 0 only if the job was completed.
@@ -41,7 +41,7 @@ The first five can each give exit code 0 for a service whose cancel isn't sound.
 - A trial is watched at least until its job would have ended. If the submit command is still running then, it's watched for up to as long again, or `--settle` if that's longer. So every trial of a service that never answers a canceled request takes that long. A complete job's cleanup is watched until the service has been quiet for as long again as the job took.
 - A stage that's shorter than `--prompt` isn't tested. If jobs differ in their stages, the commonest sequence is used.
 - A stage "does too little to tell" if a job that ran on to its boundary would look like a prompt stop. That doesn't make the exit code nonzero.
-- Besides the spec's three verdicts, a stage may stop late within itself or in a later stage, keep working long after the job's end, or bring the service down.
+- Besides the spec's three verdicts, a stage may stop late within itself or in a later stage, keep working long after the job's end, jam the service or bring it down. Those are in order, with the worst last.
 - By the clock, a stop is well before or past a boundary or the end if it misses the measured jobs' times by more than half of `--prompt`, plus a tenth of the latest of those times. They count from the stage's announcement, or else from the submission.
 - Any stage that's announced after the canceled one is a later stage, whatever its name, apart from `cleanup` and whatever follows that. The first is the very next stage, even if the job skipped one, unless the measured jobs' next stage is inferred. If its work outlasted a prompt stop, a job that announces yet another, more than `--prompt` after the first, has gone on even if no more work was seen.
 - A job has announced its last stage once it has announced that name as often as the measured jobs did.

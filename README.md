@@ -46,6 +46,8 @@ Use a copy that has no other traffic, and run the tool as the same user or as ro
 
 **Stages that only wait.** A job is late if it announces a later stage more than `--prompt` after the cancel command returns, even with no work to see. If only that makes it late, "Went on" runs to its last announcement. Without success, it then stopped at the boundary if it announced just the very next stage, and otherwise in a later stage. A success is judged as below. A submit command that only exits late is no evidence. An announcement is timed when the tool hears it, so submit mustn't hold them back.
 
+**Jams.** If a job gets stuck before it can be canceled, its trial is excluded, and the trial just before it "jams the service". If that one was excluded, there was none, or there's been a restart since, nothing is blamed and the test is incomplete. A service that hangs by itself looks the same as one that a cancel jammed, and a jam by the last cancel goes unseen.
+
 **Jobs that differ in length.** When work outlasts a prompt stop and then ends, what submit says outranks the clock. These verdicts rely on the announcements continuing after a cancel.
 
 - A job that reports success ran to the end, however soon. But if stages are announced and it never announced the last, it counts only if it took about as long as a complete job.
@@ -73,7 +75,7 @@ The proofs begin at the samples from /proc and at the commands' exits and announ
 
 **A trial's verdict**
 - A trial is excluded if its job was never canceled, completed by the time that the cancel command returned, or had announced `stage: cleanup` by then and went on to report success. If it completed later, it counts only if the service went on working or died, or it announced a later stage after `--prompt`, and it's never said to have stopped short of the end.
-- A trial that counts is called late exactly when the work outlasted `--prompt`, a later stage was announced after that, or the service died or stayed busy. For a job that completed after `--prompt`, that includes work that was seen to within 60 ms of it.
+- Unless it's later blamed for a jam, a trial that counts is called late exactly when the work outlasted `--prompt`, a later stage was announced after that, or the service died or stayed busy. For a job that completed after `--prompt`, that includes work that was seen to within 60 ms of it.
 - If only an announcement makes it late, it's said to stop at the boundary if that was its only one and the next stage isn't inferred, and otherwise in a later stage. If it reports success, it's said to run to the end, unless it finished first, its cancel was refused or missed the stage, or it never announced its last stage and was quicker than the measured jobs. "Went on" runs to the last announcement.
 - If late work ends and the job reports success, it's said to run to the end, unless it finished first, its cancel was refused or missed the stage, or it never announced its last stage.
 - If late work ends without success, and a later stage was announced, the job is said to stop at the boundary if that was the very next stage and it then stopped promptly, and otherwise in a later stage or at the end.
@@ -82,16 +84,17 @@ The proofs begin at the samples from /proc and at the commands' exits and announ
 - One that came when the measured jobs ended is at the end, if its stage is the last, or they had all reached the boundary before any of them ended. With that proviso, a late job that does exactly what a measured one did, as far as its boundary or its end, is said to stop there.
 
 **The whole run**
+- Blaming a trial for a jam changes nothing but its outcome, and an excluded trial is never blamed.
 - A stage's verdict is the worst among its trials that count, and it has none if they were all excluded.
 - No trial starts unless the service has just been seen to do no more than idle for half of `--idle`, with nothing done to it since. It has also gained no more helpers or files than the baseline allows, unless it has had no trial since it was measured or restarted. A helper or a file that's still held counts as a gain here, and not as work.
 - A trial is followed by another without a restart only if the service has also done nothing that a trial would call work, for as long as a canceled job has to be watched in the earlier one's stage.
-- Once the service has been measured, the exit code is 1 exactly when a trial that counts was late or left something behind. Otherwise it's 0 exactly when no trial or restart was cut short, at least one stage is long enough to test, and each of those has a trial that counts. Each has then had at least `--trials` trials, and the findings hold as many as were run.
+- Once the service has been measured, the exit code is 1 exactly when a trial that counts was late or left something behind. Otherwise it's 0 exactly when no trial or restart was cut short, no job got stuck, at least one stage is long enough to test, and each of those has a trial that counts. Each has then had at least `--trials` trials, and the findings hold as many as were run.
 
 ## What's only tested
 - Reading /proc, finding the service's processes, counting their work once, and the time for which helpers and files were held.
 - Running the commands, finding the announcements in what submit prints, and keeping the steps in time with the clock.
 - Choosing a period that's really idle, inferring and dividing stages, choosing where to cancel, and seeing that a job is in an inferred stage.
-- That the trials end by themselves, even if a cancel jams the service.
+- That the trials end by themselves, even if a cancel jams the service, and that a jam is blamed on the right trial.
 - That a quiet service has no work still to come. It's tried on simulated jobs that are faster or slower, wait for a long time, clean up late, lose their client or leave a poller running. A leftover that does no more in a trial than a cleanup does can still pass, and add to the next trial's work.
 - Printing the report, exiting with the code that was chosen, or with 2, or by a signal, and stopping whatever the tool started.
 

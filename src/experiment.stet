@@ -41,6 +41,7 @@ pub data Findings {
   calibration: Calibration,
   prompt: Size,  // how many steps a prompt stop may take
   results: List<StageResult>,
+  trials_run: Size = 0,
   restarts: Size = 0,
   is_settled: Bool = true,
   trouble: Trouble? = none,  // why the trials ended early
@@ -96,7 +97,36 @@ pub fn run(settings: Settings, is_starting: Bool) -> Findings {
   }
 
   findings.try_all_stages(settings) catch trouble { findings.trouble = trouble }
+
+  // This comes last, since dividing a stage moves its trials and judges them again.
+  findings.results = with_jams_blamed(findings.results)
   findings
+}
+
+fn with_jams_blamed(results: [StageResult]) -> List<StageResult> {
+  claim trial_count(result) == trial_count(results)
+
+  results.map(result => StageResult {
+    ..result,
+    trials: result.trials.map(each => blamed_if_jammed(each, results)),
+  })
+}
+
+// A jammed service looks idle, so a jam only shows when the next job gets stuck.
+fn blamed_if_jammed(suspect: Trial, results: [StageResult]) -> Trial {
+  // Only the outcome changes. An excluded trial stays excluded, and a late one stays late.
+  claim result == suspect
+    or (suspect.outcome is :counted(_)
+      and result == Trial { ..suspect, outcome: :counted(:jams_service) })
+
+  // A trial that didn't settle is followed by a restart, so it isn't to blame for the next job.
+  if suspect.outcome is :excluded(_) or not suspect.is_settled { return suspect }
+
+  is_next_stuck = results.any(result => {
+    result.trials.any(next => next.number == suspect.number + 1 and next.is_stuck())
+  })
+
+  if is_next_stuck { Trial { ..suspect, outcome: :counted(:jams_service) } } else { suspect }
 }
 
 fn Findings.try_all_stages(edit self, settings: Settings) {
@@ -216,13 +246,22 @@ fn Findings.try_point(edit self, stage: Stage, point: Int, settings: Settings) -
     last trial.run returned done and @is_settled == done.is_settled
   }
 
+  // No other trial has a restart before it, and each is numbered one higher than the last.
+  claim if old @is_settled { restart never called }
+  claim if succeeds {
+    @trials_run == old @trials_run + 1
+      and last trial.run returned done
+      and result == Trial { ..done, number: @trials_run }
+  }
+
   if not @is_settled { restart(@calibration, settings, edit @restarts) }
 
   Log.line("canceling a job at {step * (stage.origin() + point)}, in stage {stage.name}")
   @is_settled = false
   done = trial.run(stage, point, @calibration, settings)
   @is_settled = done.is_settled
-  done
+  @trials_run += 1
+  Trial { ..done, number: @trials_run }
 }
 
 // A restart is counted even if the service doesn't recover.

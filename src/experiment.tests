@@ -137,13 +137,12 @@ test "a service that's too jammed to begin a job is restarted" {
   findings = tasks.limit_waits(2m, () => findings_of(Design { stages: jamming }))
   expect findings.trouble is none and findings.restarts == 1
   expect findings.results[0].trials[1].outcome == :excluded(:stuck)
-  expect findings.outline() == "parse: prompt, save: prompt"
+  expect findings.outline() == "parse: jams_service, save: prompt"
 }
 
 // The stages that a jam is blamed on, where each has one trial.
 fn blamed_stages(design: Design) -> List<Bool> {
-  findings_of(design, trials: 1).results
-    .map(result => { result.verdict()?.label == "jams the service" })
+  findings_of(design, trials: 1).results.map(result => result.verdict() == :jams_service)
 }
 
 test "just the cancels that jammed the service are blamed, if a job came after them" {
@@ -181,9 +180,9 @@ test "a jam is blamed on the trial just before it, even if the stage is divided 
     run(Settings { ..usual_settings, trials: 3 }, true)
   }
 
-  blamed = findings.results.flat_map(result => result.trials).filter(each => {
-    each.outcome is :counted(found) and found.label == "jams the service"
-  })
+  blamed = findings.results
+    .flat_map(result => result.trials)
+    .filter(each => each.outcome is :counted(:jams_service))
 
   expect blamed.filter_map(each => each.timeline?.sent)
     == [service.cancels[hangs_at_job - 5] / step]
@@ -278,7 +277,7 @@ test "an inferred stage is recognized among the idle service's own helpers" {
 test "a job that a jammed service never began isn't said to stop promptly" {
   built = [FakeStage { reaction: :jam }, FakeStage { activity: :writing, reaction: :finish_job }]
   expect findings_of(Design { stages: built, announces: false }).outline()
-    == "computing: prompt, writing: at_end"
+    == "computing: jams_service, writing: at_end"
 }
 
 test "an inferred stage is late exactly if it was built to be, however late it begins" {

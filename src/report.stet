@@ -40,13 +40,17 @@ pub fn conclusion(findings: Findings) -> Conclusion {
   has_tested_all = findings.trouble is none
     and results.any(result => not result.is_too_short)
     and results.all(result => result.is_too_short or result.verdict() is not none)
+    and not results.any(result => result.trials.any(each => each.is_stuck()))
   if has_tested_all { :clean } else { :incomplete }
 }
 
-// The trials weren't cut short, some stage is long enough to test, and each of those has a trial
-// that counts.
+// The trials weren't cut short, no job got stuck, some stage is long enough to test, and each of
+// those has a trial that counts.
 pub spec fn is_complete(findings: Findings) -> Bool {
   findings.trouble is none
+    and (every stage in findings.results {
+      every trial in stage.trials { trial.outcome != :excluded(:stuck) }
+    })
     and (any stage in findings.results { not stage.is_too_short })
     and every stage in findings.results {
       stage.is_too_short or any trial in stage.trials { trial.outcome is :counted(_) }

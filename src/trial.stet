@@ -22,7 +22,10 @@ pub data Trial {
   complaint: Text? = none,   // why a command failed
   longest_gap: Size = 0,     // between two samples
   is_settled: Bool = false,  // whether the service is fit for another trial
+  number: Size = 0,          // its place in the order in which the trials were run
 }
+
+pub fn Trial.is_stuck(self) -> Bool { @outcome is :excluded(:stuck) }
 
 // Cancels a job `point` steps after the origin of the stage.
 pub fn run(stage: Stage, point: Int, calibration: Calibration, settings: Settings) -> Trial {

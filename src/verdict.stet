@@ -14,6 +14,7 @@ pub table Verdict | label: Str                            | is_late: Bool {
   past_boundary   | "stops late, in a later stage"        | true
   at_end          | "runs to the end regardless"          | true
   never_stops     | "is still working long after its end" | true
+  jams_service    | "jams the service"                    | true
   kills_service   | "brings the service down"             | true
 }
 

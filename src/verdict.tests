@@ -193,3 +193,5 @@ expect overall([]) is none
 expect overall([:excluded(:finished_first)]) is none
 expect overall([:counted(:too_quiet), :counted(:prompt), :excluded(:finished_first)]) == :prompt
 expect overall([:counted(:prompt), :counted(:at_boundary), :counted(:prompt)]) == :at_boundary
+expect overall([:counted(:jams_service), :counted(:never_stops)]) == :jams_service
+expect overall([:counted(:jams_service), :counted(:kills_service)]) == :kills_service
