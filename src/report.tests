@@ -65,6 +65,20 @@ test "a job that gets stuck with no cancel to blame leaves the test incomplete" 
   expect findings.results[0].verdict() == :prompt and conclusion(findings) == :incomplete
 }
 
+test "eight short stages in a row that ignore a cancel aren't passed" {
+  page = FakeStage { length: 100ms, reaction: :finish_job }
+  findings = findings_of(Design { stages: [FakeStage {}] + List.filled(8, page) })
+  expect conclusion(findings) == :incomplete
+  expect text(findings).contains("\nNot tested: stages 2 to 9,")
+}
+
+test "nor is a stage that ignores it, hidden by a long cleanup" {
+  render = FakeStage { length: 600ms, reaction: :finish_stage }
+  findings = findings_of(Design { stages: [render], cleanup: 2600ms })
+  expect findings.results[0].verdict() == :too_quiet and conclusion(findings) == :incomplete
+  expect text(findings).contains("\nNot tested: stage 1,")
+}
+
 test "a job whose stages are all too short isn't called clean" {
   blink = FakeStage { length: 100ms }
   expect conclusion(findings_of(Design { stages: [blink, blink, blink] })) == :incomplete
