@@ -79,6 +79,49 @@ test "nor is a stage that ignores it, hidden by a long cleanup" {
   expect text(findings).contains("\nNot tested: stage 1,")
 }
 
+// The numbers are steps, and a prompt stop takes up to 10.
+type Part = tested | wait(Int) | work(Int)
+
+fn Part.built(self) -> FakeStage {
+  match self {
+    :tested => FakeStage {}
+    :wait(steps) => FakeStage { activity: :waiting, length: step * steps }
+    :work(steps) => FakeStage { activity: :writing, length: step * steps }
+  }
+}
+
+// How each "Not tested" line should begin.
+fn untested_by_design(parts: [Part]) -> List<Text> {
+  var lines = List<Text>(), first = 1
+  for run in parts.split_where(part => part is :tested) {
+    last = first + run.size - 1
+    if run.sum(part => if part is :work(steps) { steps } else { 0 }) > 20 {
+      lines.push("Not tested: stages {first} to {last}")
+    }
+
+    first = last + 2
+  }
+
+  lines
+}
+
+test "just the untested runs with more than twice --prompt of work are reported" {
+  // Each of these has exactly that much, so any more work takes it over.
+  at_limit: List<Part> = [:work(9), :work(9), :work(2)]
+  others = List.filled_by(3, _ => each(Part.tested, :wait(5), :wait(30), :work(1)))
+  parts = [Part.tested, others[0]] + at_limit + others[1..] + at_limit
+  (cleanup, has_heartbeat) = each((0s, false), (200ms, true))
+  findings = findings_of(Design { stages: parts.map(part => part.built()), cleanup, has_heartbeat })
+
+  expected = untested_by_design(parts)
+  lines = text(findings)
+    .lines()
+    .filter(line => line.starts_with("Not tested"))
+    .map(line => line.cut(',').0)
+  expect lines.join("; ") == expected.join("; ")
+  expect conclusion(findings) == if expected.is_empty() { :clean } else { :incomplete }
+}
+
 test "a job whose stages are all too short isn't called clean" {
   blink = FakeStage { length: 100ms }
   expect conclusion(findings_of(Design { stages: [blink, blink, blink] })) == :incomplete
