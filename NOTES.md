@@ -1,10 +1,6 @@
 # Notes
 
 ## Open questions
-The first five can each give exit code 0 for a service whose cancel isn't sound.
-
-- **Should a stage that does too little to tell make the exit code 3?** It doesn't, since a stage that only waits would then always do so. But a large cleanup has a large margin: after one of 2.6 s, a job that ignored its cancel and used 0.6 s more of processor got this verdict. The amount is in the report.
-- **Should stages that are too short to test make it 3, or be tried anyway?** They're passed over if any other stage can be tested. A job with twelve stages of 120 ms that all ignored a cancel was called clean on the strength of its first stage.
 - **Should a late announcement make a trial count, if its work stopped during a slow cancel command?** It doesn't, since you spoke of trials that count, and lifted only the exclusion for being quiet. Such a job is never called prompt, but it did carry on, and the stage's other trials can still give exit code 0.
 - **Should a quiet job be watched for `--settle` after a hang-up too?** With no submit command left, a job that waits until well after the measured ones had ended looks just like one that stopped. It's called prompt, and its later work can fall in the next trial. Waiting would add `--settle` to every such trial of a sound service.
 - **What if the measured jobs' boundary and end overlap?** That happens when what follows a stage is shorter than the jobs' differences in length. If only the clock can tell, a job that runs to the end is then said to stop at the boundary unless it's well past that, even at exactly a measured job's pace. I kept this, since a stricter rule would misjudge slower jobs that do stop there. Should the report say that it can't tell?
@@ -21,7 +17,7 @@ The first five can each give exit code 0 for a service whose cancel isn't sound.
 6. When the tool ends, nothing that it started is still running, except a service that my own restart command brought back.
 7. A late verdict never contradicts the stages that my job announced.
 8. A job that announces a later stage after the time for a prompt stop is never called prompt.
-9. Exit code 0 never follows a stuck job.
+9. Exit code 0 never follows a stuck job, or a run of untested stages with more than twice `--prompt` of work.
 
 ## Other rules
 - The submit command has to wait for its job, and exit with 0 only if the job was completed.
@@ -40,7 +36,9 @@ The first five can each give exit code 0 for a service whose cancel isn't sound.
 - Helpers and files are compared by count, so replacing a worker isn't a leak. A trial's gain counts from what the service had at its start, or from the least that it had before a measured job if that's more. Standard input, output and error aren't counted, and nor are threads or zombies.
 - A trial is watched at least until its job would have ended. If the submit command is still running then, it's watched for up to as long again, or `--settle` if that's longer. So every trial of a service that never answers a canceled request takes that long. A complete job's cleanup is watched until the service has been quiet for as long again as the job took.
 - A stage that's shorter than `--prompt` isn't tested. If jobs differ in their stages, the commonest sequence is used.
-- A stage "does too little to tell" if a job that ran on to its boundary would look like a prompt stop. That doesn't make the exit code nonzero.
+- A stage "does too little to tell" if a job that ran on to its boundary would look like a prompt stop.
+- The work in a run of untested stages is the 20 ms steps that have any, so the pauses between bursts don't count. Noise and one idle chore are allowed for once in each run, so 60 ms of a helper's time are left out.
+- A measured job with an unusual sequence of stages counts there too, in those that it announced under the same names. Its other stages are left out.
 - Besides the spec's three verdicts, a stage may stop late within itself or in a later stage, keep working long after the job's end, jam the service or bring it down. Those are in order, with the worst last.
 - By the clock, a stop is well before or past a boundary or the end if it misses the measured jobs' times by more than half of `--prompt`, plus a tenth of the latest of those times. They count from the stage's announcement, or else from the submission.
 - Any stage that's announced after the canceled one is a later stage, whatever its name, apart from `cleanup` and whatever follows that. The first is the very next stage, even if the job skipped one, unless the measured jobs' next stage is inferred. If its work outlasted a prompt stop, a job that announces yet another, more than `--prompt` after the first, has gone on even if no more work was seen.

@@ -32,7 +32,9 @@ It measures the idle service and some complete jobs, cancels jobs at points in e
 
 Helpers and Files are the time for which any extra process was running, or any extra file or socket was open. Those that are never released are reported as left behind.
 
-It exits with 0 if no job was seen to outlast a prompt stop, 1 if one was or something was left behind, 2 if it couldn't measure the service, and 3 if it found nothing but the test is incomplete. A stage that's "too short to test" or "does too little to tell" doesn't make it incomplete, unless they're all too short, so look for those in the report.
+It exits with 0 if no job was seen to outlast a prompt stop, 1 if one was or something was left behind, 2 if it couldn't measure the service, and 3 if it found nothing but the test is incomplete.
+
+Stages that are "too short to test" or do "too little to tell" make the test incomplete if they're all too short, or if a measured job worked for more than twice `--prompt` in one run of such neighbors. The report then has a line such as "Not tested: stages 2 to 9", with what you could try. Waiting isn't work, unless an extra helper or file is held meanwhile. Runs with less work are passed over, however many there are.
 
 ## Testing your own service
 Use a copy that has no other traffic, and run the tool as the same user or as root. Each command is run by `sh`. `--help` lists the counts and times that you can change.
@@ -88,12 +90,14 @@ The proofs begin at the samples from /proc and at the commands' exits and announ
 - A stage's verdict is the worst among its trials that count, and it has none if they were all excluded.
 - No trial starts unless the service has just been seen to do no more than idle for half of `--idle`, with nothing done to it since. It has also gained no more helpers or files than the baseline allows, unless it has had no trial since it was measured or restarted. A helper or a file that's still held counts as a gain here, and not as work.
 - A trial is followed by another without a restart only if the service has also done nothing that a trial would call work, for as long as a canceled job has to be watched in the earlier one's stage.
-- Once the service has been measured, the exit code is 1 exactly when a trial that counts was late or left something behind. Otherwise it's 0 exactly when no trial or restart was cut short, no job got stuck, at least one stage is long enough to test, and each of those has a trial that counts. Each has then had at least `--trials` trials, and the findings hold as many as were run.
+- Once the service has been measured, the exit code is 1 exactly when a trial that counts was late or left something behind. Otherwise it's 0 exactly when no trial or restart was cut short, no job got stuck, no run of untested stages has more than twice `--prompt` of work, at least one stage is long enough to test, and each of those has a trial that counts. Each has then had at least `--trials` trials, and the findings hold as many as were run.
+- The time worked in such a run is nothing exactly if idling and noise explain all of it. It includes each step that's beyond those by itself, and none that's within the idle rate.
 
 ## What's only tested
 - Reading /proc, finding the service's processes, counting their work once, and the time for which helpers and files were held.
 - Running the commands, finding the announcements in what submit prints, and keeping the steps in time with the clock.
 - Choosing a period that's really idle, inferring and dividing stages, choosing where to cancel, and seeing that a job is in an inferred stage.
+- Finding each measured job's steps in a run of untested stages, and how many steps of light work count, such as a helper's.
 - That the trials end by themselves, even if a cancel jams the service, and that a jam is blamed on the right trial.
 - That a quiet service has no work still to come. It's tried on simulated jobs that are faster or slower, wait for a long time, clean up late, lose their client or leave a poller running. A leftover that does no more in a trial than a cleanup does can still pass, and add to the next trial's work.
 - Printing the report, exiting with the code that was chosen, or with 2, or by a signal, and stopping whatever the tool started.

@@ -75,6 +75,46 @@ pub fn Idle.explains(self, steps: [Work]) -> Bool {
   @busy_until(steps, @burst) == 0
 }
 
+// How many of the steps have work in them. Idling and noise get their allowance once, and a step
+// is work if it doesn't fit in what's left of that. So a wait never counts, however long it is.
+pub fn Idle.working_steps(self, steps: [Work]) -> Size {
+  claim (result == 0) == @is_quiet(steps)
+
+  // A step that's beyond idling and noise by itself always counts, and one that's within the idle
+  // rate never does.
+  claim result >= steps.count(one => @is_plainly_work(one))
+  claim result <= steps.count(one => @is_above_rate(one))
+
+  var count: Size = 0, used = Work {}
+  for at, one in reverse steps {
+    invariant if count == 0 { @is_quiet(steps[at..]) } else { not @is_quiet(steps) }
+    invariant every measure: Measure {
+      used.get(measure) <= @burst.get(measure) + measure.noise
+        and (count > 0
+          or used.get(measure) == work.excess_at_start(steps[at..], measure, @rate.get(measure)))
+    }
+
+    invariant count >= steps[at..].count(each => @is_plainly_work(each))
+    invariant count <= steps[at..].count(each => @is_above_rate(each))
+
+    needed = Work.by(measure => max(used.get(measure) + one.get(measure) - @rate.get(measure), 0))
+    fits = Measure.all.all(measure => needed.get(measure) <= @burst.get(measure) + measure.noise)
+    if fits { used = needed } else { count += 1 }
+  }
+
+  count
+}
+
+spec fn Idle.is_above_rate(self, one: Work) -> Bool {
+  any measure: Measure { one.get(measure) > @rate.get(measure) }
+}
+
+spec fn Idle.is_plainly_work(self, one: Work) -> Bool {
+  any measure: Measure {
+    one.get(measure) > @rate.get(measure) + @burst.get(measure) + measure.noise
+  }
+}
+
 // The first step from which there's nothing left but the idle rate, noise and at most `extra`.
 fn Idle.busy_until(self, steps: [Work], extra: Work) -> Size {
   ends = Work.by(measure => {

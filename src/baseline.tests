@@ -98,3 +98,23 @@ test is_noise {
   Work { helpers: 60_001 } => false
   Work { files: 60_001 }   => false
 }
+
+test "the time worked leaves out waits, and the allowance for noise" {
+  burst = times(2, Work { helpers: 20_000 }) + times(30, nothing)
+  expect quiet_idle().working_steps(burst) == 0
+  expect quiet_idle().working_steps(List.filled(10, burst).join([])) == 17
+}
+
+test "work of several kinds at once is counted once" {
+  busy = Work { cpu: 80_000, written: 5000, helpers: 20_000 }
+  expect quiet_idle().working_steps(times(12, busy)) == 12
+}
+
+test "a burst of work doesn't make work of the chores or the log lines around it" {
+  burst = times(5, Work { written: 1_000_000 })
+  chores = heartbeat(3000, each(0, 7, 29))
+  expect Idle.of(heartbeat(100, 0)).working_steps(chores[..1500] + burst + chores[1500..]) == 5
+
+  log_lines = times(25, Work { written: 20 })
+  expect quiet_idle().working_steps(log_lines + burst + log_lines) == 5
+}

@@ -5,6 +5,7 @@ import ./calibration { Calibration }
 import ./experiment { Findings, StageResult }
 import ./recording { Gain }
 import ./trial { Trial }
+import ./untested { Run }
 import ./work { Work, step }
 import ./stages
 
@@ -41,16 +42,18 @@ pub fn conclusion(findings: Findings) -> Conclusion {
     and results.any(result => not result.is_too_short)
     and results.all(result => result.is_too_short or result.verdict() is not none)
     and not results.any(result => result.trials.any(each => each.is_stuck()))
+    and untested.runs(findings).is_empty()
   if has_tested_all { :clean } else { :incomplete }
 }
 
 // The trials weren't cut short, no job got stuck, some stage is long enough to test, and each of
-// those has a trial that counts.
+// those has a trial that counts. No run of untested stages has too much work in it.
 pub spec fn is_complete(findings: Findings) -> Bool {
   findings.trouble is none
     and (every stage in findings.results {
       every trial in stage.trials { trial.outcome != :excluded(:stuck) }
     })
+    and (every start: Size, end: Size { not untested.has_too_much_work(findings, start, end) })
     and (any stage in findings.results { not stage.is_too_short })
     and every stage in findings.results {
       stage.is_too_short or any trial in stage.trials { trial.outcome is :counted(_) }
@@ -187,8 +190,20 @@ fn closing(findings: Findings) -> Text {
     lines.push("The service didn't settle after the last trial.")
   }
 
+  for run in untested.runs(findings) { lines.push(untested_line(run)) }
   lines.push(conclusion(findings).text)
   lines.join("\n")
+}
+
+fn untested_line(run: Run) -> Text {
+  which = if run.end == run.start + 1 {
+    "stage {run.end}"
+  } else {
+    "stages {run.start + 1} to {run.end}"
+  }
+
+  "Not tested: {which}, where a job worked for {time(run.worked)}. "
+    + "Try a job that works for longer in each stage, a shorter --prompt or less cleanup."
 }
 
 fn label(index: Size, result: StageResult) -> Text { "{index + 1} {result.stage.name}" }

@@ -79,6 +79,27 @@ test "nor is a stage that ignores it, hidden by a long cleanup" {
   expect text(findings).contains("\nNot tested: stage 1,")
 }
 
+test "untested work is reported beside a late verdict, which outranks it" {
+  page = FakeStage { length: 160ms, activity: :writing }
+  findings =
+    findings_of(Design { stages: [FakeStage { reaction: :finish_stage }, page, page, page] })
+  expect conclusion(findings) == :wasteful
+  expect text(findings).ends_with(
+    "\nNot tested: stages 2 to 4, where a job worked for 0.48s. "
+      + "Try a job that works for longer in each stage, a shorter --prompt or less cleanup.\n"
+      + "Cancel didn't always cancel.\n"
+  )
+}
+
+test "it's enough that one measured job worked in an untested stage" {
+  var findings = findings_of(Design { stages: [FakeStage {}, FakeStage { activity: :waiting }] })
+  expect conclusion(findings) == :clean
+
+  edit job = findings.calibration.jobs[each(0, 1)]
+  for edit work in job.steps[60..81] { work.written = 5000 }
+  expect conclusion(findings) == :incomplete
+}
+
 // The numbers are steps, and a prompt stop takes up to 10.
 type Part = tested | wait(Int) | work(Int)
 

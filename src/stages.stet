@@ -9,6 +9,9 @@ pub data Mark { name: Text, at: Size }
 // A job that nobody canceled. Its steps from `finished` on are cleanup.
 pub data CompleteJob { steps: List<Work>, finished: Size, marks: List<Mark> = [] }
 
+// When the stage that began with this mark ended.
+fn CompleteJob.end_of_stage(self, mark: Size) -> Size { @marks.get(mark + 1)?.at else @finished }
+
 // Where a stage lies in one of the complete jobs. `start` and `end` count from `origin`, which is
 // the last moment before them that a trial can recognize: a mark, or else the job's submission.
 pub data Span { job: Size, origin: Size, start: Size, end: Size }
@@ -25,6 +28,24 @@ pub fn Stage.start(self) -> Int { median(@spans.map(span => Int(span.start))) }
 pub fn Stage.length(self) -> Int { median(@spans.map(span => span.end - span.start)) }
 
 pub fn Stage.origin(self) -> Int { median(@spans.map(span => Int(span.origin))) }
+
+// What the job at `index` did in this stage. One with unusual stages has no span, but may still
+// have announced this one, whose name other stages can have too.
+pub fn Stage.steps_in(self, index: Size, jobs: [CompleteJob]) -> List<Work> {
+  job = jobs[index]
+  if @spans.first_where(span => span.job == index) is some(span) {
+    return job.steps[span.origin + span.start..span.origin + span.end]
+  }
+
+  var namesakes = jobs[@spans[0].job].marks[..@marks_seen].count(mark => mark.name == @name)
+  for at, mark in job.marks {
+    if mark.name != @name { continue }
+    namesakes -= 1
+    if namesakes == 0 { return job.steps[mark.at..job.end_of_stage(at)] }
+  }
+
+  []
+}
 
 pub fn median(values: [Int]) -> Int {
   require values.size > 0
@@ -71,8 +92,7 @@ fn stages_of_one(job: CompleteJob, index: Size, idle: Idle, shortest: Size) -> L
   }
 
   for at, mark in job.marks {
-    end = job.marks.get(at + 1)?.at else job.finished
-    span = Span { job: index, origin: mark.at, start: 0, end: end - mark.at }
+    span = Span { job: index, origin: mark.at, start: 0, end: job.end_of_stage(at) - mark.at }
     stages.push(Stage { name: mark.name, marks_seen: at + 1, spans: [span] })
   }
 

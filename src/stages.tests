@@ -60,3 +60,9 @@ test "a stage is split at the same fraction of every job" {
   expect first.spans.map(span => (span.start, span.end)) == [(0, 25), (0, 50), (0, 100)]
   expect second.spans.map(span => (span.start, span.end)) == [(25, 100), (50, 200), (100, 400)]
 }
+
+test "a job with unusual stages did a stage's work where it announced it" {
+  usual = announcing([("page", 0), ("save", 20), ("page", 30)], 50)
+  jobs = [usual, usual, announcing([("fetch", 0), ("page", 9), ("page", 16)], 99)]
+  expect of(jobs, quiet_idle(), 10).map(stage => stage.steps_in(2, jobs).size) == [7, 0, 83]
+}
