@@ -2,11 +2,6 @@
 
 ## Open questions
 - **Should a late announcement make a trial count, if its work stopped during a slow cancel command?** It doesn't, since you spoke of trials that count, and lifted only the exclusion for being quiet. Such a job is never called prompt, but it did carry on, and the stage's other trials can still give exit code 0.
-- **Should a quiet job be watched for `--settle` after a hang-up too?** With no submit command left, a job that waits until well after the measured ones had ended looks just like one that stopped. It's called prompt, and its later work can fall in the next trial. Waiting would add `--settle` to every such trial of a sound service.
-- **What if the measured jobs' boundary and end overlap?** That happens when what follows a stage is shorter than the jobs' differences in length. If only the clock can tell, a job that runs to the end is then said to stop at the boundary unless it's well past that, even at exactly a measured job's pace. I kept this, since a stricter rule would misjudge slower jobs that do stop there. Should the report say that it can't tell?
-- **Should a complete job be run after a cancel that closes a pool?** Counts can't tell a reopened pool from a leak, so a trial is let off for getting back to what the service had before the measured jobs. That can hide a leak for as long as the service has less than it had then. And if every job leaks files anyway, the service is soon above that mark, so the trial that reopens the pool is blamed for it. A complete job in between would settle both, but would slow every such trial.
-- **What if a job reports success, but never announced its last stage?** As you asked, the clock judges it: it ran to the end if it took about as long as a complete job, and is otherwise excluded. That's the one exception to rule 7, on the grounds that a job which completed skipped that stage. If a submit command wrongly exits with 0 for a canceled job that was slow, the verdict is wrong. Should such a trial always be excluded?
-- **Should the allowance for noise excuse a job that completes?** I decided not. If its work was seen to within 60 ms of the end of `--prompt`, and it completed after that end, it ran to the end, where it would otherwise be excluded. Your faster job's `save` is such a case.
 
 ## Rules that must always hold
 1. A job that finished before my cancellation never affects a verdict.
@@ -15,7 +10,7 @@
 4. A stage is never said to stop promptly if a trial that counts saw it carry on.
 5. All of my service's work is counted once, including its helpers', and nobody else's is.
 6. When the tool ends, nothing that it started is still running, except a service that my own restart command brought back.
-7. A late verdict never contradicts the stages that my job announced.
+7. A late verdict never contradicts the stages that my job announced, except that one which reports success in about the usual time is taken to have skipped a last stage that it never announced.
 8. A job that announces a later stage after the time for a prompt stop is never called prompt.
 9. Exit code 0 never follows a stuck job, or a run of untested stages with more than twice `--prompt` of work.
 

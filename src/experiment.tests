@@ -108,7 +108,7 @@ test "a trial leaves just what its cancel leaked, whatever the ones before it di
     == reactions.map(reaction => Gain { files: if reaction is :leak_file { 1 } else { 0 } })
 }
 
-// This is an open question in NOTES.md.
+// README.md gives this limit.
 test "a reopened pool's files look leaked if every job leaks a file too" {
   design = Design {
     stages: [FakeStage { reaction: :drop_pool }, FakeStage {}],
