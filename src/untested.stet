@@ -18,6 +18,9 @@ pub fn runs(findings: Findings) -> List<Run> {
   results = findings.results
   var found = List<Run>(), start: Size = 0
   while start < results.size {
+    invariant start == 0 or start > results.size or not is_untested(results[start - 1])
+    invariant every run in found { has_too_much_work(findings, run.start, run.end) }
+
     rest = results[start..]
     end = start + (rest.find_where(each => not is_untested(each)) else rest.size)
     worked = most_work(results[start..end], findings.calibration)
@@ -53,6 +56,9 @@ fn is_untested(stage: StageResult) -> Bool {
 }
 
 fn most_work(run: [StageResult], measured: Calibration) -> Size {
+  claim every job in 0..measured.jobs.size { work_of(job, run, measured) <= result }
+  claim any job in 0..measured.jobs.size { work_of(job, run, measured) == result }
+
   List.filled_by(measured.jobs.size, job => work_of(job, run, measured)).max()
     else panic("a job was measured")
 }
