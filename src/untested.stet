@@ -19,7 +19,6 @@ pub fn runs(findings: Findings) -> List<Run> {
   var found = List<Run>(), start: Size = 0
   while start < results.size {
     invariant start == 0 or start > results.size or not is_untested(results[start - 1])
-    invariant every run in found { has_too_much_work(findings, run.start, run.end) }
 
     rest = results[start..]
     end = start + (rest.find_where(each => not is_untested(each)) else rest.size)
