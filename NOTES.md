@@ -37,6 +37,7 @@
 - Besides the spec's three verdicts, a stage may stop late within itself or in a later stage, keep working long after the job's end, jam the service or bring it down. Those are in order, with the worst last.
 - By the clock, a stop is well before or past a boundary or the end if it misses the measured jobs' times by more than half of `--prompt`, plus a tenth of the latest of those times. They count from the stage's announcement, or else from the submission.
 - Any stage that's announced after the canceled one is a later stage, whatever its name, apart from `cleanup` and whatever follows that. The first is the very next stage, even if the job skipped one, unless the measured jobs' next stage is inferred. If its work outlasted a prompt stop, a job that announces yet another, more than `--prompt` after the first, has gone on even if no more work was seen.
+- A success without the last stage took about the usual time if it lasted as long as the measured jobs' visible work, so waits at their end don't count.
 - A job has announced its last stage once it has announced that name as often as the measured jobs did.
 - A job that announces `stage: cleanup` before the cancel command returns finished first only if it then reports success. Otherwise it's taken to have stopped for the cancel.
 - A trial is also excluded if its job fails first, its cancel is refused or lands in another announced stage, or the work stops at some point during a cancel command that takes longer than `--prompt`.

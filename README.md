@@ -32,7 +32,7 @@ It measures the idle service and some complete jobs, cancels jobs at points in e
 
 Helpers and Files are the time for which any extra process was running, or any extra file or socket was open. Those that are never released are reported as left behind.
 
-It exits with 0 if no job was seen to outlast a prompt stop, 1 if one was or something was left behind, 2 if it couldn't measure the service, and 3 if it found nothing but the test is incomplete.
+It exits with 0 if no job was seen to outlast a prompt stop, 1 if one was, something was left behind or a cancel jammed the service, 2 if it couldn't measure the service, and 3 if it found nothing but the test is incomplete.
 
 Stages that are "too short to test" or do "too little to tell" make the test incomplete if they're all too short, or if a measured job worked for more than twice `--prompt` in one run of such neighbors. The report then has a line such as "Not tested: stages 2 to 9", with what you could try. Waiting isn't work, unless an extra helper or file is held meanwhile. Runs with less work are passed over, however many there are.
 
@@ -48,12 +48,12 @@ Use a copy that has no other traffic, and run the tool as the same user or as ro
 
 **Stages that only wait.** A job is late if it announces a later stage more than `--prompt` after the cancel command returns, even with no work to see. If only that makes it late, "Went on" runs to its last announcement. Without success, it then stopped at the boundary if it announced just the very next stage, and otherwise in a later stage. A success is judged as below. A submit command that only exits late is no evidence. An announcement is timed when the tool hears it, so submit mustn't hold them back.
 
-**Jams.** If a job gets stuck before it can be canceled, its trial is excluded, and the trial just before it "jams the service". If that one was excluded, there was none, or there's been a restart since, nothing is blamed and the test is incomplete. A service that hangs by itself looks the same as one that a cancel jammed, and a jam by the last cancel goes unseen.
+**Jams.** If a job gets stuck before it can be canceled, its trial is excluded, and the trial just before it "jams the service". If that one was excluded, there was none, or there's been a restart since, nothing is blamed and the test is incomplete. A service that hangs by itself looks the same as one that a cancel jammed, and a jam by the last cancel goes unseen. A job is only found to be stuck if its stage's announcement or work never comes, so a jam also goes unseen while the trials are in a stage that submit announces by itself, one that comes before the first announcement, or an inferred wait.
 
 **Jobs that differ in length.** When work outlasts a prompt stop and then ends, what submit says outranks the clock. These verdicts rely on the announcements continuing after a cancel.
 
 - A job that reports success ran to the end, however soon. But if stages are announced and it never announced the last, it counts only if it took about as long as a complete job. So if submit wrongly exits with 0 for a slow job that was canceled, that job is said to run to the end.
-- Noise doesn't excuse a job that completes after `--prompt`. If its work was seen to within 60 ms of that time, it ran to the end.
+- Noise doesn't excuse a job that goes through its last stage and completes after `--prompt`. If its work was seen to within 60 ms of that time, it ran to the end.
 - One that announces the next stage and then stops promptly stopped at the boundary. If it works on, it stopped in a later stage or ran to the end. `stage: cleanup` isn't a later stage.
 - If submit runs to within `--prompt` of the work's stop, a job didn't reach a stage that it never announced, and an overrun is a stop at the boundary.
 
