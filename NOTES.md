@@ -1,7 +1,7 @@
 # Notes
 
 ## Open questions
-- **Should a late announcement make a trial count, if its work stopped during a slow cancel command?** It doesn't, since you spoke of trials that count, and lifted only the exclusion for being quiet. Such a job is never called prompt, but it did carry on, and the stage's other trials can still give exit code 0.
+- **In a resubmit trial, did a first job that completes just after the cancel finish first?** Its success may only have been slow to arrive, and the second job's work hides whether it went on. To keep rule 1, the trial is excluded if that job ends within `--prompt` of the cancel command's return and reports success. A later success counts, so a submit command that's slower than that should announce `stage: cleanup`.
 
 ## Rules that must always hold
 1. A job that finished before my cancellation never affects a verdict.
@@ -13,6 +13,10 @@
 7. A late verdict never contradicts the stages that my job announced, except that one which reports success in about the usual time is taken to have skipped a last stage that it never announced.
 8. A job that announces a later stage after the time for a prompt stop is never called prompt.
 9. Exit code 0 never follows a stuck job, or a run of untested stages with more than twice `--prompt` of work.
+10. A cancel is never blamed for a delay that was also measured after a complete job.
+11. The second job's work is never counted as abandoned, and neither job's announcements or exit are ever taken for the other's.
+
+They all hold with two jobs running, too.
 
 ## Other rules
 - The submit command has to wait for its job, and exit with 0 only if the job was completed.
@@ -40,8 +44,17 @@
 - A success without the last stage took about the usual time if it lasted as long as the measured jobs' visible work, so waits at their end don't count.
 - A job has announced its last stage once it has announced that name as often as the measured jobs did.
 - A job that announces `stage: cleanup` before the cancel command returns finished first only if it then reports success. Otherwise it's taken to have stopped for the cancel.
-- A trial is also excluded if its job fails first, its cancel is refused or lands in another announced stage, or the work stops at some point during a cancel command that takes longer than `--prompt`.
-- A job is stuck if it hasn't got to the point of its cancel in twice the time of the longest complete job, plus `--settle`. Its trial is excluded, and the service needs a restart. If the job after a restart takes that long too, the trials end. Before the first cancel, a job has no time limit.
+- A trial is also excluded if its job fails first, or its cancel is refused or lands in another announced stage. So is an ordinary one whose work stops at some point during a cancel command that takes longer than `--prompt`, unless its job announces a later stage late.
+- A job is stuck if it hasn't got to the point of its cancel in twice the time of the longest complete job, plus `--settle`. Its trial is excluded, and the service needs a restart. If the job after a restart takes that long too, the trials end. The first job to warm up and the measured jobs have no time limit.
 - The service is restarted only when another trial needs it, so the last trial may leave a `--pid` service unsettled. The report says so.
 - A service from `--start` gets SIGTERM, and SIGKILL 3 s later. Its standard output is discarded.
 - At a signal during the trials, the tool reports what it has so far, and then ends by that signal.
+
+With `--resubmit`:
+- Pairs don't change the limit for a stuck job. Each submit in a pair, and a trial's second, has that long to exit from its own submission, even if it has announced its cleanup.
+- A pair is watched until the service has been quiet for as long again as the whole pair took. A signal during the pairs gives no report, as during the measured jobs.
+- A second job is submitted after every cancel that succeeds, even in a trial that's excluded. If it gets stuck there, nothing is blamed, the service needs a restart and the test is incomplete.
+- A resubmit trial "brings the service down" if the service exits at any time from the cancel until it has settled, even if the cancel command failed. As in an ordinary trial, an exit after the tool has stopped a command only calls for a restart.
+- Once the second submit has exited, the canceled job gets the rest of its time, and then each job gets a cleanup's. The service may have gained as much as any pair or measured job left.
+- How far the canceled job went in a resubmit trial isn't judged, whatever it announced. Rules 4, 7 and 8 are about the verdicts, which come from ordinary trials.
+- A second job that fails has a time too. One that never ends has none, and an excluded trial shows none.
