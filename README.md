@@ -46,7 +46,7 @@ Use a copy that has no other traffic, and run the tool as the same user or as ro
 
 **Stages.** If submit prints a line such as `stage: layout` as each stage begins, those are the stages. Otherwise they're inferred as computing, writing, running a helper or waiting, and one is divided where two cancellations stop at the same point in it. A job isn't canceled in an inferred stage until it's seen doing that kind of work, but a much faster or slower one may then be in another stage of the same kind. A verdict speaks only for the points that were tried, so raise `--trials` for a long job with inferred stages.
 
-**Stages that only wait.** A job is late if it announces a later stage more than `--prompt` after the cancel command returns, even with no work to see. If only that makes it late, "Went on" runs to its last announcement. Without success, it then stopped at the boundary if it announced just the very next stage, and otherwise in a later stage. A success is judged as below. A submit command that only exits late is no evidence. An announcement is timed when the tool hears it, so submit mustn't hold them back.
+**Stages that only wait.** A job is late if it announces a later stage more than `--prompt` after the cancel command returns, even with no work to see, and even if its work stopped during a slow cancel command. If only that makes it late, "Went on" runs to its last announcement. Without success, it then stopped at the boundary if it announced just the very next stage, and otherwise in a later stage. A success is judged as below. A submit command that only exits late is no evidence. An announcement is timed when the tool hears it, so submit mustn't hold them back.
 
 **Jams.** If a job gets stuck before it can be canceled, its trial is excluded, and the trial just before it "jams the service". If that one was excluded, there was none, or there's been a restart since, nothing is blamed and the test is incomplete. A service that hangs by itself looks the same as one that a cancel jammed, and a jam by the last cancel goes unseen. A job is only found to be stuck if its stage's announcement or work never comes, so a jam also goes unseen while the trials are in a stage that submit announces by itself, one that comes before the first announcement, or an inferred wait.
 
@@ -81,7 +81,7 @@ The proofs begin at the samples from /proc and at the commands' exits and announ
 **A trial's verdict**
 - A trial is excluded if its job was never canceled, completed by the time that the cancel command returned, or had announced `stage: cleanup` by then and went on to report success. If it completed later, it counts only if the service went on working or died, or it announced a later stage after `--prompt`, and it's never said to have stopped short of the end.
 - Unless it's later blamed for a jam, a trial that counts is called late exactly when the work outlasted `--prompt`, a later stage was announced after that, or the service died or stayed busy. For a job that completed after `--prompt`, that includes work that was seen to within 60 ms of it.
-- If only an announcement makes it late, it's said to stop at the boundary if that was its only one and the next stage isn't inferred, and otherwise in a later stage. If it reports success, it's said to run to the end, unless it finished first, its cancel was refused or missed the stage, or it never announced its last stage and was quicker than the measured jobs. "Went on" runs to the last announcement.
+- If only an announcement makes it late, a slow cancel command doesn't exclude it. It's said to stop at the boundary if that was its only one and the next stage isn't inferred, and otherwise in a later stage. If it reports success, it's said to run to the end, unless it finished first, its cancel was refused or missed the stage, or it never announced its last stage and was quicker than the measured jobs. "Went on" runs to the last announcement.
 - If late work ends and the job reports success, it's said to run to the end, unless it finished first, its cancel was refused or missed the stage, or it never announced its last stage.
 - If late work ends without success, and a later stage was announced, the job is said to stop at the boundary if that was the very next stage and it then stopped promptly, and otherwise in a later stage or at the end.
 - If submit ran to within `--prompt` of the stop without success, a job is never said to run to the end without having announced the last stage, or to stop in a later one without having announced any, unless that one is inferred.

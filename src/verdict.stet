@@ -260,12 +260,12 @@ pub fn judge(trial: Timeline, landmarks: Landmarks, prompt: Size) -> Outcome {
   }
 
   // Where only that makes it late, a job without success stopped at the boundary if it announced
-  // just the very next stage, and otherwise in a later one.
+  // just the very next stage, and otherwise in a later one. It counts however slow the cancel was.
   claim if trial.is_late_only_by_announcement(prompt) and trial.completed is none {
     is_just_next = trial.later_stages.size == 1
       and trial.announced is not none
       and not landmarks.is_next_inferred
-    result is :excluded(_)
+    (result is :excluded(_) and not (trial.is_accepted and trial.is_in_stage))
       or result == :counted(if is_just_next { :at_boundary } else { :past_boundary })
   }
 
@@ -401,15 +401,15 @@ fn judge_quick_stop(trial: Timeline, landmarks: Landmarks, prompt: Size) -> Outc
     return judge_late_success(trial, at, landmarks, prompt)
   }
 
-  // The command may have been slow to reach the service, or have waited for the job to stop.
-  is_slow = trial.returned - trial.sent > prompt
-  if is_slow and trial.stopped > trial.sent + prompt { return :excluded(:slow_cancel) }
-
   if announced_late {
     is_next_announced = trial.announced is not none and not landmarks.is_next_inferred
     is_just_next = is_next_announced and trial.later_stages.size == 1
     return :counted(if is_just_next { :at_boundary } else { :past_boundary })
   }
+
+  // The command may have been slow to reach the service, or have waited for the job to stop.
+  is_slow = trial.returned - trial.sent > prompt
+  if is_slow and trial.stopped > trial.sent + prompt { return :excluded(:slow_cancel) }
 
   boundary_would_look_prompt = landmarks.boundary.earliest <= trial.returned + prompt
   :counted(if boundary_would_look_prompt { :too_quiet } else { :prompt })

@@ -133,12 +133,23 @@ test "a late announcement changes nothing for a trial that's excluded, or is lat
     Timeline { ..trial, completed: 11 },
     Timeline { ..trial, is_accepted: false },
     Timeline { ..trial, is_in_stage: false },
-    Timeline { ..trial, returned: 51, stopped: 50 },
     Timeline { ..trial, ending: :exited },
   )
 
   expect outcome_of(other) == outcome_of(Timeline { ..other, later_stages: [] })
   expect Timeline { ..trial, stopped: 40 }.went_on(10) == 29
+}
+
+fn outcome_after_slow_cancel(later_stages: List<Int>) -> Outcome {
+  outcome_of(Timeline { ..quietly_announcing(later_stages), returned: 51, stopped: 50 })
+}
+
+// The work stops during the cancel command, and the time for a prompt stop is up at 61.
+test outcome_after_slow_cancel {
+  []       => :excluded(:slow_cancel)
+  [61]     => :excluded(:slow_cancel)
+  [62]     => :counted(:at_boundary)
+  [55, 90] => :counted(:past_boundary)
 }
 
 test "a cancel that's refused, or misses its stage, shows nothing" {
