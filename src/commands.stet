@@ -6,7 +6,7 @@ import tasks
 import unix
 import ./target { Event, Exit, Jobs }
 
-type Role = submit | cancel
+type Role = submit | cancel | second_submit
 
 pub type Commands {
   submit_line: Text,
@@ -15,6 +15,7 @@ pub type Commands {
   job_number: Size = 0,
   submit_group: Int = 0,
   output: Output = Output {},
+  second_output: Output = Output {},
   errors: Map<Role, List<u8>> = Map(),  // the end of each command's standard error
 }
 
@@ -38,6 +39,13 @@ pub Commands is Jobs {
       exec.Variable { name: "SUBMIT_OUTPUT", value: @output.first_line() },
     ])
 
+    :started
+  }
+
+  fn submit_second(edit self) -> Jobs.submit_second {
+    @job_number += 1
+    @second_output = Output {}
+    @start(:second_submit, @submit_line, [])
     :started
   }
 
@@ -84,17 +92,24 @@ fn Commands.events_from(edit self, news: children.Event<Role>) -> List<Event> {
         role is :submit and (how is :succeeded) == (ended.status is :exited(0))
       [:cancel_exited(how)] =>
         role is :cancel and (how is :succeeded) == (ended.status is :exited(0))
+      [:second_exited(how)] =>
+        role is :second_submit and (how is :succeeded) == (ended.status is :exited(0))
       else => false
     }
   }
 
-  // Nothing else is taken for an exit, and only the submit command's output announces a stage.
+  // Nothing else is taken for an exit, and only a job's own submit command announces its stages.
   claim if news is not :exited(_, _) {
-    every event in result { event is :stage(_) and news is :output(:submit, _) }
+    every event in result {
+      (event is :stage(_) and news is :output(:submit, _))
+        or (event is :second_stage(_) and news is :output(:second_submit, _))
+    }
   }
 
   match news {
     :output(:submit, bytes) => @output.add(bytes).map(name => Event.stage(name))
+    :output(:second_submit, bytes) =>
+      @second_output.add(bytes).map(name => Event.second_stage(name))
     :output(:cancel, _) | :writable(_) => []
     :error(role, bytes) => {
       edit kept = @errors.get_or_insert(role, [])
@@ -103,7 +118,11 @@ fn Commands.events_from(edit self, news: children.Event<Role>) -> List<Event> {
     }
     :exited(role, result) => {
       exit = exit_of(result.status, @errors.get(role) else [])
-      [if role is :submit { :submit_exited(exit) } else { :cancel_exited(exit) }]
+      match role {
+        :submit => [:submit_exited(exit)]
+        :cancel => [:cancel_exited(exit)]
+        :second_submit => [:second_exited(exit)]
+      }
     }
   }
 }

@@ -87,3 +87,20 @@ test "a command that's stopped says nothing during the next job" {
     expect Jobs.wait(1s, []) == :ok([])
   }
 }
+
+test "two jobs' lines and exits are kept apart, even if they come in pieces" {
+  sim.set_max_delay(0ms)
+  job = Script { steps: [:stdout("stage: pa"), :sleep(100ms), :stdout("rse\n"), :sleep(100ms)] }
+  Exec.register("sh", job)
+  with Jobs = Commands.new("render", "abort") {
+    expect Jobs.submit() is :started
+    expect Jobs.wait(50ms, []) == :ok([])
+    expect Jobs.submit_second() is :started
+    expect Jobs.wait(1s, []) == :ok([
+      :stage("parse"),
+      :second_stage("parse"),
+      :submit_exited(:succeeded),
+      :second_exited(:succeeded),
+    ])
+  }
+}

@@ -36,6 +36,9 @@ pub data FakeStage {
 // A shell script may wait for each job in a helper, or have a loop that keeps starting them.
 pub type Idling = alone | in_helper | beside_loop
 
+// What becomes of a second job, which is submitted straight after another.
+pub type Sequel = runs | waits(Duration) | is_refused | hangs | crashes | leaks_file
+
 pub data Design {
   stages: List<FakeStage>,
   announces: Bool = true,
@@ -57,6 +60,10 @@ pub data Design {
   can_restart: Bool = true,
   jam_survives_restart: Bool = false,
   cached_from_job: Int = 1000,  // Jobs from this one on take a tenth of the time.
+  trials_from_job: Int = 2 + usual_settings.jobs,  // Second jobs have no numbers of their own.
+  after_job: Sequel = :runs,
+  after_cancel: Sequel = :runs,
+  has_spare_worker: Bool = false,  // If not, a second job waits for all earlier work.
 }
 
 // Times count from when the fake was made.
@@ -78,6 +85,7 @@ pub type FakeService {
   leaked_files: Int = 0,
   pool: List<Resource> = [],
   pollers: List<Poller> = [],
+  was_canceled: Bool = false,
   is_dirty: Bool = false,
   has_crashed: Bool = false,
   is_jammed: Bool = false,
@@ -98,7 +106,7 @@ fn FakeService.now(self) -> Duration { Clock.monotonic() - @epoch }
 
 // One job warms the service up, and the next ones are measured.
 fn FakeService.in_this_job(self, usual: Duration, in_trials: Duration?) -> Duration {
-  if @submits > 1 + usual_settings.jobs { in_trials else usual } else { usual }
+  if @submits >= @design.trials_from_job { in_trials else usual } else { usual }
 }
 
 fn FakeService.add(
@@ -109,6 +117,37 @@ fn FakeService.add(
   reaction: Reaction?,
 ) {
   @tasks.push(Task { id: @tasks.size, activity, from, to, reaction })
+}
+
+fn FakeService.run_job(edit self, start: Duration) {
+  if @is_jammed { return }
+
+  if @pool.is_empty() {
+    for n in 0..@design.pool.helpers { @pool.push(:helper(60 + n, @submits)) }
+    for n in 0..@design.pool.files { @pool.push(:file(50, 1000 + n)) }
+  }
+
+  var at = start
+  for stage in copy @design.stages {
+    length = @in_this_job(stage.length, stage.trial_length)
+    if length == 0s { continue }
+
+    end = at + length / if @submits >= @design.cached_from_job { 10 } else { 1 }
+    if @design.announces and not stage.name.is_empty() { @events.push((at, :stage(stage.name))) }
+    @add(stage.activity, at, end, stage.reaction)
+    at = end
+  }
+
+  if @design.always_leaks_file { @leaked_files += 1 }
+  @end_job(at, :submit_exited(:succeeded))
+}
+
+fn of_second_job(event: Event) -> Event {
+  match event {
+    :stage(name) => :second_stage(name)
+    :submit_exited(how) => :second_exited(how)
+    else => panic("a job only announces its stages and exits")
+  }
 }
 
 fn FakeService.end_job(edit self, at: Duration, reply: Event) {
@@ -201,40 +240,46 @@ pub FakeService is Service {
 
 pub FakeService is Jobs {
   fn submit(edit self) -> Jobs.submit {
-    var at = @now()
+    at = @now()
     if at < @booted + @design.startup or @submits + 1 >= @design.fails_from_job {
       @events.push((at, :submit_exited(:failed("exited with 7"))))
       return :started
     }
 
-    if @is_dirty or @tasks.any(task => task.to > at) { @submits_while_unsettled += 1 }
+    is_busy = @tasks.any(task => task.to > at) or not @events.is_empty()
+    if @is_dirty or is_busy { @submits_while_unsettled += 1 }
     @submits += 1
+    @was_canceled = false
     @submitted = at
     if @submits == @design.hangs_at_job { @is_jammed = true }
-    if @is_jammed { return :started }
+    @run_job(at)
+    :started
+  }
 
-    if @pool.is_empty() {
-      for n in 0..@design.pool.helpers { @pool.push(:helper(60 + n, @submits)) }
-      for n in 0..@design.pool.files { @pool.push(:file(50, 1000 + n)) }
+  fn submit_second(edit self) -> Jobs.submit_second {
+    now = @now()
+    free = if @design.has_spare_worker { now } else { @tasks.map(task => task.to).max() else now }
+    start = max(free, now)
+    of_first = replace(edit @events, [])
+    match if @was_canceled { @design.after_cancel } else { @design.after_job } {
+      :runs => @run_job(start)
+      :waits(delay) => @run_job(start + delay)
+      :is_refused => @events.push((now, :submit_exited(:failed("exited with 9"))))
+      :hangs => @is_dirty = true
+      :crashes => @has_crashed = true
+      :leaks_file => {
+        @leaked_files += 1
+        @run_job(start)
+      }
     }
 
-    for stage in copy @design.stages {
-      length = @in_this_job(stage.length, stage.trial_length)
-      if length == 0s { continue }
-
-      end = at + length / if @submits >= @design.cached_from_job { 10 } else { 1 }
-      if @design.announces and not stage.name.is_empty() { @events.push((at, :stage(stage.name))) }
-      @add(stage.activity, at, end, stage.reaction)
-      at = end
-    }
-
-    if @design.always_leaks_file { @leaked_files += 1 }
-    @end_job(at, :submit_exited(:succeeded))
+    @events = of_first + @events.map(((at, event)) => (at, of_second_job(event)))
     :started
   }
 
   fn cancel(edit self) -> Jobs.cancel {
     @cancels.push(@now() - @submitted)
+    @was_canceled = true
     now = @now() + 1ms
     running = @tasks.filter(task => task.reaction is not none and task.to > now)
     reaction = running.first()?.reaction else :finish_job

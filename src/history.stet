@@ -52,3 +52,15 @@ pub spec fn marks(heard: [Heard]) -> [Mark] {
 pub spec fn cleanup_began(heard: [Heard]) -> Size? {
   announced(heard).first_where(mark => mark.name == "cleanup")?.at
 }
+
+pub spec fn second_exit(heard: [Heard]) -> Exited? {
+  exits = heard.filter_map(each => {
+    if each.event is :second_exited(how) { Exited { how, at: each.at } } else { none }
+  })
+
+  exits.last()
+}
+
+pub spec fn second_cleanup_began(heard: [Heard]) -> Size? {
+  heard.first_where(each => each.event == :second_stage("cleanup"))?.at
+}

@@ -12,12 +12,19 @@ pub port Service {
 // A failure holds the reason, for the user.
 pub type Exit = succeeded | failed(Text)
 
-pub type Event = stage(Text) | submit_exited(Exit) | cancel_exited(Exit)
+pub type Event =
+  | stage(Text)
+  | submit_exited(Exit)
+  | cancel_exited(Exit)
+  | second_stage(Text)
+  | second_exited(Exit)
 
-// Runs the user's commands, for one job at a time. `submit` and `cancel` only start theirs.
+// Runs the user's commands, for one job at a time, and perhaps a second that's submitted straight
+// after it. The submits and `cancel` only start theirs.
 pub port Jobs {
   submit() within forever -> started
   cancel() within forever -> started
+  submit_second() within forever -> started
 
   // Lets all of the time pass, unless one of the `urgent` events comes first, and returns what the
   // commands did meanwhile.

@@ -31,6 +31,7 @@ pub fn Trial.is_stuck(self) -> Bool { @outcome is :excluded(:stuck) }
 pub fn run(stage: Stage, point: Int, calibration: Calibration, settings: Settings) -> Trial {
   // One job is submitted, and it's canceled at most once, straight after the wait for the point.
   claim Jobs.submit.calls.size <= 1 and Jobs.cancel.calls.size <= 1
+  claim Jobs.submit_second never called
   claim before Jobs.cancel() {
     last wait_for_point returned some(_)
       and after wait_for_point returned _ { Jobs.wait never called }

@@ -1,4 +1,4 @@
-// Follows the service and one job's commands, a step at a time.
+// Follows the service and one job's commands, and any second job's, a step at a time.
 import ./baseline { Baseline, Idle }
 import ./history { Heard }
 import ./meter { Sample }
@@ -21,6 +21,18 @@ pub fn Settings.quiet(self) -> Size { @idle / 2 }
 
 pub data Exited { how: Exit, at: Size }
 
+// A job that was submitted straight after another, and is never canceled.
+pub data SecondJob { submitted: Size, cleanup_began: Size? = none, exit: Exited? = none }
+
+// From its submission to its own end, if it has ended.
+pub fn SecondJob.time(self) -> Int? {
+  claim if @cleanup_began is some(began) { result == began - @submitted }
+  claim if @cleanup_began is none { result == @exit.map(exited => exited.at - @submitted) }
+
+  ended = try (@cleanup_began else @exit?.at)
+  ended - @submitted
+}
+
 // A stage with this name begins when the job itself is over.
 const cleanup_stage = "cleanup"
 
@@ -31,11 +43,17 @@ pub type Watch {
   pub readonly submit: Exited? = none,
   pub readonly cancel: Exited? = none,
   pub readonly heard: ProofOnly<List<Heard>> = proof_only([]),
+  pub readonly second_submitted: Size? = none,
+  pub readonly second_cleanup_began: Size? = none,
+  pub readonly second_exit: Exited? = none,
   began: MonotonicTime,
 }
+  // Each job's fields come from its own events alone.
   claim @submit == history.submit_exit(@heard)
   claim @cancel == history.cancel_exit(@heard)
   claim @marks == history.marks(@heard) and @cleanup_began == history.cleanup_began(@heard)
+  claim @second_exit == history.second_exit(@heard)
+  claim @second_cleanup_began == history.second_cleanup_began(@heard)
 
 pub fn Watch.new() -> Watch {
   Watch { recording: Recording.new(take_sample()), began: Clock.monotonic() }
@@ -47,6 +65,22 @@ pub fn Watch.of_new_job() -> Watch {
   :started = Jobs.submit() else fail Trouble.interrupted
   watch
 }
+
+pub fn Watch.submit_second(edit self) {
+  // The latest sample may have been slow, and that's no part of the job's time.
+  @second_submitted = max((Clock.monotonic() - @began) / step, @now())
+  :started = Jobs.submit_second() else fail Trouble.interrupted
+}
+
+pub fn Watch.second(self) -> SecondJob? {
+  SecondJob {
+    submitted: try @second_submitted,
+    cleanup_began: @second_cleanup_began,
+    exit: @second_exit,
+  }
+}
+
+fn Watch.is_second_running(self) -> Bool { @second_submitted is not none and @second_exit is none }
 
 fn take_sample() -> Sample {
   match Service.sample() {
@@ -95,6 +129,10 @@ pub fn Watch.advance(edit self, urgent: [Event] = []) {
       :stage(name) => if @cleanup_began is none { @marks.push(Mark { name, at: now }) }
       :submit_exited(how) => @submit = Exited { how, at: now }
       :cancel_exited(how) => @cancel = Exited { how, at: now }
+      :second_stage(name) => if name == cleanup_stage {
+        @second_cleanup_began = @second_cleanup_began else now
+      }
+      :second_exited(how) => @second_exit = Exited { how, at: now }
     }
   }
 
@@ -144,6 +182,22 @@ pub fn Watch.wait_for_submit_until(edit self, deadline: Int) -> Bool {
   @submit is not none
 }
 
+// Waits until the second job's submit command exits, or has run for `limit` steps.
+pub fn Watch.wait_for_second(edit self, limit: Size) -> SecondJob {
+  claim @has_heard_all(since: old self)
+
+  claim if succeeds { @second() == result }
+  claim if succeeds and result.exit is none { @now() >= result.submitted + limit }
+
+  loop {
+    invariant @has_heard_all(since: old self)
+
+    second = @second() else panic("a second job was submitted")
+    if second.exit is not none or @now() >= second.submitted + limit { return second }
+    @advance()
+  }
+}
+
 // What it takes for the service to have settled.
 pub data Rest {
   idle: Idle,
@@ -186,6 +240,7 @@ pub spec fn is_left_alone() -> Bool {
   Service.sample never called
     and Service.restart never called
     and Jobs.submit never called
+    and Jobs.submit_second never called
     and Jobs.cancel never called
     and Jobs.stop_commands never called
 }
@@ -229,15 +284,18 @@ pub fn Watch.steps_from(self, start: Size) -> [Work] { @recording.steps[start..]
 
 pub fn Watch.is_job_over(self) -> Bool { @submit is not none or @cleanup_began is not none }
 
-// When the later of the submit and cancel commands exited, if both have.
-pub fn Watch.commands_ended(self) -> Size? { max(try @submit?.at, try @cancel?.at) }
+// When the last of the submit and cancel commands exited, if they all have.
+pub fn Watch.commands_ended(self) -> Size? {
+  if @is_second_running() { return none }
+  max(max(try @submit?.at, try @cancel?.at), @second_exit?.at else 0)
+}
 
-// Stops whichever of this job's commands are still running.
+// Stops whichever of the commands are still running.
 pub fn Watch.stop_commands(self) {
-  claim if succeeds and (@submit is none or @cancel is none) {
+  claim if succeeds and (@submit is none or @cancel is none or @is_second_running()) {
     Jobs.stop_commands returned :stopped
   }
 
-  if @submit is not none and @cancel is not none { return }
+  if @commands_ended() is not none { return }
   :stopped = Jobs.stop_commands() else fail Trouble.interrupted
 }

@@ -9,6 +9,7 @@ type Script { waits: List<(Duration, List<Event>)> }
 Script is Jobs {
   fn submit(self) -> Jobs.submit { :started }
   fn cancel(self) -> Jobs.cancel { :started }
+  fn submit_second(self) -> Jobs.submit_second { :started }
   fn stop_commands(self) -> Jobs.stop_commands { :stopped }
 
   fn wait(edit self, time: Duration, _urgent: [Event]) -> Jobs.wait {
@@ -24,11 +25,15 @@ Script is Service {
   fn restart(self) -> Service.restart { :no_way }
 }
 
-fn watch_of(waits: List<(Duration, List<Event>)>) -> Watch {
+fn watch_of(waits: List<(Duration, List<Event>)>, second_after: Int? = none) -> Watch {
   sim.set_max_delay(0ms)
   with Service, Jobs = Script { waits } {
     var watch = Watch.of_new_job()
-    for _ in waits { watch.advance() }
+    for index, _ in waits {
+      if index == second_after { watch.submit_second() }
+      watch.advance()
+    }
+
     watch
   }
 }
@@ -55,4 +60,36 @@ test "the cleanup begins when it's first announced, and nothing after that is a 
   ])
 
   expect watch.marks == [Mark { name: "parse", at: 1 }] and watch.cleanup_began == 2
+}
+
+test "neither job's announcements or exit are taken for the other's" {
+  refused = Exit.failed("exited with 22")
+  watch = watch_of(
+    [
+      (0ms, [:stage("parse")]),
+      (0ms, [:second_stage("parse"), :stage("save")]),
+      (0ms, [:stage("cleanup")]),
+      (0ms, [:submit_exited(refused)]),
+      (0ms, [:second_stage("cleanup")]),
+      (0ms, [:second_stage("cleanup"), :second_exited(:succeeded)]),
+    ],
+    second_after: 1,
+  )
+
+  expect watch.marks == [Mark { name: "parse", at: 1 }, Mark { name: "save", at: 2 }]
+  expect watch.cleanup_began == 3 and watch.submit == Exited { how: refused, at: 4 }
+  expect watch.second()
+    == SecondJob { submitted: 1, cleanup_began: 5, exit: Exited { how: :succeeded, at: 6 } }
+}
+
+fn time_of_second(cleanup_began: Size?, exited: Size?) -> Int? {
+  exit = exited.map(at => Exited { how: :succeeded, at })
+  SecondJob { submitted: 10, cleanup_began, exit }.time()
+}
+
+test time_of_second {
+  none, 40   => 30
+  25, 40     => 15
+  25, none   => 15
+  none, none => none
 }
