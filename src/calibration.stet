@@ -139,14 +139,7 @@ fn measure_job(idle: Idle, settings: Settings) -> (CompleteJob, Gain, Gain) {
   exited = watch.wait_for_submit()
   if exited.how is :failed(reason) { fail Trouble.other("the submit command {reason}") }
 
-  // A trial that stops at once is watched for as long as its job would have run. Cleanup may come
-  // after a delay, and whatever a trial could see of it has to be seen here first.
-  lull = exited.at + settings.quiet()
-  rest = Rest { idle, quiet: lull, gain_limit: Gain {} }
-  is_settled = watch.settle(rest, exited.at + lull, settings.patience)
-
-  // Failing that, whatever it still holds is what a complete job leaves behind.
-  if not is_settled and not watch.is_at(Rest { idle, quiet: settings.quiet(), gain_limit: none }) {
+  if not settle(edit watch, exited.at, idle, settings) {
     fail Trouble.other("the service is still busy long after a complete job. Try a longer --settle")
   }
 
@@ -156,4 +149,16 @@ fn measure_job(idle: Idle, settings: Settings) -> (CompleteJob, Gain, Gain) {
     watch.recording.gain(),
     watch.recording.held_at_first(),
   )
+}
+
+// Returns whether the service settles after complete jobs, whose commands had exited by `ended`.
+pub fn settle(edit watch: Watch, ended: Size, idle: Idle, settings: Settings) -> Bool {
+  // A trial that stops at once is watched for as long as its job would have run. Cleanup may come
+  // after a delay, and whatever a trial could see of it has to be seen here first.
+  lull = ended + settings.quiet()
+  rest = Rest { idle, quiet: lull, gain_limit: Gain {} }
+  if watch.settle(rest, ended + lull, settings.patience) { return true }
+
+  // Failing that, whatever it still holds is what a complete job leaves behind.
+  watch.is_at(Rest { idle, quiet: settings.quiet(), gain_limit: none })
 }

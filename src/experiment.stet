@@ -1,6 +1,7 @@
 // The whole experiment: calibrates, and then runs each stage's trials.
 import ./boundaries
 import ./calibration { Calibration }
+import ./pairs { Usual }
 import ./settling
 import ./stages { Stage }
 import ./target { Service, Trouble }
@@ -41,6 +42,7 @@ pub data Findings {
   calibration: Calibration,
   prompt: Size,  // how many steps a prompt stop may take
   results: List<StageResult>,
+  usual: Usual? = none,  // none unless jobs are to be resubmitted
   trials_run: Size = 0,
   restarts: Size = 0,
   is_settled: Bool = true,
@@ -67,7 +69,8 @@ spec fn Findings.has_true_flag(self, was: Findings, settings: Settings) -> Bool 
   @calibration == was.calibration and if @is_settled { is_ready(was, @calibration, settings) }
 }
 
-// Fails if the service can't be calibrated. After that, any trouble is one of the findings.
+// Fails if the service or its pairs can't be measured. After that, any trouble is one of the
+// findings.
 pub fn run(settings: Settings, is_starting: Bool) -> Findings {
   claim before trial.run(_, _, measured, _) { is_fit_for_trial(measured, settings) }
 
@@ -87,6 +90,7 @@ pub fn run(settings: Settings, is_starting: Bool) -> Findings {
   }
 
   measured = calibration.measure(settings, is_starting)
+  usual: Usual? = if settings.resubmit { pairs.measure(measured, settings) } else { none }
   all_stages = stages.of(measured.jobs, measured.baseline.idle, settings.prompt)
   var findings = Findings {
     calibration: measured,
@@ -94,6 +98,7 @@ pub fn run(settings: Settings, is_starting: Bool) -> Findings {
     results: all_stages.map(stage => {
       StageResult { stage, is_too_short: stage.length() < settings.prompt }
     }),
+    usual,
   }
 
   findings.try_all_stages(settings) catch trouble { findings.trouble = trouble }

@@ -24,6 +24,7 @@ data Options {
   prompt: Period = 200ms,  // how long a prompt stop may take
   idle: Period = 2s,       // how long it takes to see all of the idle service's chores
   settle: Period = 15s,    // how long the service may take to start, or to settle
+  resubmit: Bool,          // also submit a second job straight after a cancel, and time it
 }
   where (start is none) != (pid is none), "give either --start or --pid",
     restart is none or pid is not none, "--restart goes with --pid"
@@ -54,6 +55,7 @@ fn Options.settings(self) -> Settings {
     prompt: steps_in(@prompt),
     idle: steps_in(@idle),
     patience: steps_in(@settle),
+    resubmit: @resubmit,
   }
 }
 

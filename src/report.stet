@@ -65,13 +65,17 @@ fn shows_waste(trial: Trial) -> Bool {
 }
 
 pub fn text(findings: Findings) -> Text {
-  sections = [
+  var sections: List<Text> = [
     baseline_table(findings.calibration),
     trial_table(findings.results, findings.prompt),
     stage_table(findings.results),
-    closing(findings),
   ]
 
+  if findings.usual is some(usual) {
+    sections.push("The usual time is {time(usual.time)}, the longest that a complete job took.")
+  }
+
+  sections.push(closing(findings))
   sections.map(section => "{section.trim_end()}\n").join("\n")
 }
 

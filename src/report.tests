@@ -2,11 +2,17 @@ import tasks
 import ./fake_service { Design, FakeService, FakeStage, usual_settings }
 import ./target { Jobs, Service }
 import ./verdict { Exclusion }
+import ./watch { Settings }
 
 const whole_report: [u8] = embed "report.expected.txt"
 
 fn findings_of(design: Design) -> Findings {
   with Service, Jobs = FakeService.new(design) { experiment.run(usual_settings, true) }
+}
+
+fn resubmitting(design: Design) -> Findings {
+  settings = Settings { ..usual_settings, resubmit: true }
+  with Service, Jobs = FakeService.new(design) { experiment.run(settings, true) }
 }
 
 test "the whole report" {
@@ -186,4 +192,11 @@ test "samples that came far apart are pointed out" {
   expect not text(findings).contains("Samples")
   findings.results[0].trials[1].longest_gap = 12
   expect text(findings).contains("Samples were up to 0.24s apart")
+}
+
+test "pairs give the usual time, and change nothing before it" {
+  design = Design { stages: [FakeStage {}, FakeStage {}], cleanup: 300ms, after_job: :leaks_file }
+  (before, after) = text(resubmitting(design)).cut_text("The usual time is ")
+  expect after?.starts_with("2.30s,") == true
+  expect text(findings_of(design)) == "{before}No abandoned work outlasted a prompt stop.\n"
 }

@@ -14,6 +14,7 @@ pub data Settings {
   prompt: Size,
   idle: Size where it > 1,
   patience: Size,  // how long the service may take to start, or to settle
+  resubmit: Bool = false,
 }
 
 // How long the service has to be quiet to count as settled.
@@ -152,16 +153,22 @@ pub fn Watch.advance_to(edit self, time: Int) {
   }
 }
 
+const job_endings: List<Event> = [:stage(cleanup_stage), :submit_exited(:succeeded)]
+
 // The service is sampled as soon as the job ends, so that no step holds both the job and its
 // cleanup.
 pub fn Watch.wait_for_submit(edit self) -> Exited {
   claim if succeeds { @submit == result }
 
-  endings: List<Event> = [:stage(cleanup_stage), :submit_exited(:succeeded)]
   loop {
     if @submit is some(exited) { return exited }
-    if @cleanup_began is none { @advance(urgent: endings) } else { @advance() }
+    if @cleanup_began is none { @advance(urgent: job_endings) } else { @advance() }
   }
+}
+
+// Returns as soon as the job ends.
+pub fn Watch.wait_for_end_until(edit self, deadline: Int) {
+  while not @is_job_over() and @now() < deadline { @advance(urgent: job_endings) }
 }
 
 // Returns whether the submit command has exited by then.
