@@ -8,7 +8,7 @@ import ./watch { Exited, Settings, Watch, is_left_at }
 pub data Pair { time: Int, gain: Gain }
 
 // The usual time, and the most that any pair left.
-pub data Usual { time: Int, gain: Gain = Gain {} }
+pub data Usual { time: Size, gain: Gain = Gain {} }
 
 pub fn Usual.of(measured: Calibration, pairs: [Pair]) -> Usual {
   // The time is the longest among the measured jobs and the pairs' second jobs.

@@ -27,6 +27,7 @@ pub table Exclusion | label: Str {
   slow_cancel       | "the work stopped at some point during a slow cancel command"
   completed_quietly | "the job completed with no more work, so it may have finished first"
   completed_early   | "the submit command reported success for a job that was cut short"
+  completed_soon    | "the job completed just after the cancellation, so it may have finished first"
 }
 
 pub type Outcome = counted(Verdict) | excluded(Exclusion)
@@ -55,7 +56,7 @@ pub data Timeline {
 }
 
 // When the job itself was over, if it completed.
-fn Timeline.finished(self) -> Int? {
+pub fn Timeline.finished(self) -> Int? {
   reported = try @completed
   min(reported, @cleanup_began else reported)
 }
