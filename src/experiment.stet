@@ -2,6 +2,7 @@
 import ./boundaries
 import ./calibration { Calibration }
 import ./pairs { Usual }
+import ./recording { Gain }
 import ./settling
 import ./stages { Stage }
 import ./target { Service, Trouble }
@@ -52,7 +53,7 @@ pub data Findings {
 // The service has just been seen to be quiet. It has also gained no more than a complete job
 // leaves, unless it has had no trial since it was calibrated or restarted.
 spec fn is_fit_for_trial(measured: Calibration, settings: Settings) -> Bool {
-  is_left_at(settling.settled_rest(measured.baseline, settings))
+  is_left_at(settling.settled_rest(measured.baseline, settings, Gain {}))
     or (is_left_at(settings.quiet_rest(measured.baseline.idle))
       and after trial.run returned _ { restart returned _ })
 }

@@ -1,11 +1,17 @@
 // Waits for the service to settle after a trial's job.
 import ./baseline { Baseline }
+import ./recording { Gain }
 import ./target { Trouble }
 import ./watch { Lull, Rest, Settings, Watch, is_left_at }
 
 // What settling takes in one stage's trials. `remaining` is how long a job goes on from that
-// stage's start.
-pub data Terms { remaining: Size, baseline: Baseline, settings: Settings }
+// stage's start. After two jobs, the service may also have gained as much as a pair left.
+pub data Terms {
+  remaining: Size,
+  baseline: Baseline,
+  settings: Settings,
+  pair_gain: Gain = Gain {},
+}
 
 // How long the service takes to settle after a complete job.
 fn Terms.wind_down(self) -> Int { @baseline.cleanup_steps + @settings.quiet() }
@@ -18,19 +24,19 @@ pub fn Terms.rest(self) -> Rest {
   Rest {
     idle: @baseline.idle,
     quiet: @settings.quiet(),
-    gain_limit: @baseline.usual_gain,
+    gain_limit: @baseline.usual_gain.max(@pair_gain),
     stock: @baseline.stock,
     lull: Lull { baseline: @baseline, steps: @trial_length() },
   }
 }
 
 // The service has only idled for half of `--idle`, and has gained no more than a complete job
-// leaves.
-pub spec fn settled_rest(baseline: Baseline, settings: Settings) -> Rest {
+// leaves, or than `pair_gain`.
+pub spec fn settled_rest(baseline: Baseline, settings: Settings, pair_gain: Gain) -> Rest {
   Rest {
     idle: baseline.idle,
     quiet: settings.idle / 2,
-    gain_limit: baseline.usual_gain,
+    gain_limit: baseline.usual_gain.max(pair_gain),
     stock: baseline.stock,
   }
 }
@@ -53,7 +59,10 @@ pub fn settle_after(edit watch: Watch, end: Int, terms: Terms) -> Bool {
 // Returns whether the service settles. `ended` is when the job's commands had all exited, if they
 // have.
 pub fn wind_up(edit watch: Watch, ended: Size?, terms: Terms) -> Bool {
-  claim if succeeds and result { is_left_at(settled_rest(terms.baseline, terms.settings)) }
+  claim if succeeds and result {
+    is_left_at(settled_rest(terms.baseline, terms.settings, terms.pair_gain))
+  }
+
   claim if succeeds and result { terms.is_left_clear() }
 
   // By then a whole cleanup has had time to pass, and the quiet time too, since the commands ended.

@@ -78,7 +78,7 @@ pub fn run(stage: Stage, point: Int, calibration: Calibration, settings: Setting
 
   // The service is only called settled if it was left quiet, with no more than a usual gain.
   claim if succeeds and result.is_settled {
-    is_left_at(settled_rest(calibration.baseline, settings))
+    is_left_at(settled_rest(calibration.baseline, settings, Gain {}))
   }
 
   // It has also done nothing that a trial would call work, for as long as this stage's are watched.
@@ -86,18 +86,8 @@ pub fn run(stage: Stage, point: Int, calibration: Calibration, settings: Setting
 
   terms = terms_of(stage, calibration, settings)
   var watch = Watch.of_new_job()
-  origin = wait_for_point(edit watch, stage, point, calibration, settings) else {
-    // An earlier cancel may have jammed the service, which then looks idle but needs a restart.
-    if not watch.is_job_over() {
-      watch.stop_commands()
-      return Trial { outcome: :excluded(:stuck) }
-    }
-
-    var trial = without_cancel(watch)
-    _ = settle_after(edit watch, watch.now(), terms)
-    trial.is_settled = wind_up(edit watch, watch.submit?.at, terms)
-    return trial
-  }
+  origin = wait_for_point(edit watch, stage, point, calibration, settings)
+    else return end_without_cancel(edit watch, terms)
 
   // A quiet service may only be between stages, so it's watched until the job would have ended.
   sent = watch.now()
@@ -113,7 +103,7 @@ pub fn run(stage: Stage, point: Int, calibration: Calibration, settings: Setting
 }
 
 // Returns the stage's origin in this job, or none if the job ends or gets stuck first.
-fn wait_for_point(
+pub fn wait_for_point(
   edit watch: Watch,
   stage: Stage,
   point: Int,
@@ -173,6 +163,20 @@ spec fn is_at_point(watch: Watch, stage: Stage, origin: Size, point: Int) -> Boo
     }
 }
 
+// Ends a trial whose job never got to its point.
+pub fn end_without_cancel(edit watch: Watch, terms: Terms) -> Trial {
+  // An earlier cancel may have jammed the service, which then looks idle but needs a restart.
+  if not watch.is_job_over() {
+    watch.stop_commands()
+    return Trial { outcome: :excluded(:stuck) }
+  }
+
+  var trial = without_cancel(watch)
+  _ = settle_after(edit watch, watch.now(), terms)
+  trial.is_settled = wind_up(edit watch, watch.submit?.at, terms)
+  trial
+}
+
 fn without_cancel(watch: Watch) -> Trial {
   if watch.submit?.how is some(:failed(reason)) {
     Trial { outcome: :excluded(:job_failed), complaint: reason }
@@ -181,7 +185,7 @@ fn without_cancel(watch: Watch) -> Trial {
   }
 }
 
-fn terms_of(stage: Stage, calibration: Calibration, settings: Settings) -> Terms {
+pub fn terms_of(stage: Stage, calibration: Calibration, settings: Settings) -> Terms {
   Terms {
     remaining: longest_remainder(stage, calibration),
     baseline: calibration.baseline,
@@ -213,25 +217,25 @@ fn cancel_and_follow(edit watch: Watch, terms: Terms) -> Ending {
   }
 
   :started = Jobs.cancel() else fail Trouble.interrupted
-  patience = terms.settings.patience
-  deadline = watch.now() + terms.trial_length() + patience
   {
-    while watch.cancel is none and watch.now() < deadline {
-      invariant watch.has_heard_all(since: old watch)
-
-      watch.advance()
-    }
-
-    is_settled = settle_after(edit watch, watch.now() + terms.remaining, terms)
-
-    // A slower job may only be waiting, or its reply may be on the way, and the verdict depends on
-    // both. The service may also never answer, so there's a limit.
-    if is_settled and watch.submit is none {
-      _ = watch.wait_for_submit_until(watch.now() + max(terms.trial_length(), patience))
-      _ = settle_after(edit watch, watch.now(), terms)
-    }
+    watch.wait_for_cancel_until(watch.now() + terms.trial_length() + terms.settings.patience)
+    follow(edit watch, watch.now() + terms.remaining, terms)
   } catch Trouble.service_exited {
-    return :exited
+    :exited
+  }
+}
+
+// Watches a canceled job, which would have been over at `end`, until the service settles.
+pub fn follow(edit watch: Watch, end: Int, terms: Terms) -> Ending {
+  is_settled = settle_after(edit watch, end, terms)
+
+  // A slower job may only be waiting, or its reply may be on the way, and the verdict depends on
+  // both. The service may also never answer, so there's a limit.
+  if is_settled and watch.submit is none {
+    _ = watch.wait_for_submit_until(
+      watch.now() + max(terms.trial_length(), terms.settings.patience)
+    )
+    _ = settle_after(edit watch, watch.now(), terms)
   }
 
   if watch.is_at(Rest { ..terms.rest(), gain_limit: none }) { :quiet } else { :busy }

@@ -81,7 +81,9 @@ pub fn Watch.second(self) -> SecondJob? {
   }
 }
 
-fn Watch.is_second_running(self) -> Bool { @second_submitted is not none and @second_exit is none }
+pub fn Watch.is_second_running(self) -> Bool {
+  @second_submitted is not none and @second_exit is none
+}
 
 fn take_sample() -> Sample {
   match Service.sample() {
@@ -187,6 +189,18 @@ pub fn Watch.wait_for_submit_until(edit self, deadline: Int) -> Bool {
   }
 
   @submit is not none
+}
+
+pub fn Watch.wait_for_cancel_until(edit self, deadline: Int, urgent: [Event] = []) {
+  claim @has_heard_all(since: old self)
+
+  claim if succeeds { Watch.advance never failed and @now() >= old @now() }
+
+  while @cancel is none and @now() < deadline {
+    invariant @has_heard_all(since: old self)
+
+    @advance(urgent)
+  }
 }
 
 // Waits until the second job's submit command exits, or has run for `limit` steps.
