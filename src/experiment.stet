@@ -1,18 +1,25 @@
-// The whole experiment: calibrates, and then runs each stage's trials.
+// The whole experiment: calibrates, and then runs each stage's trials, and then any resubmit
+// trials.
 import ./boundaries
 import ./calibration { Calibration }
 import ./pairs { Usual }
 import ./recording { Gain }
+import ./resubmit { Resubmission }
 import ./settling
 import ./stages { Stage }
-import ./target { Service, Trouble }
+import ./target { Jobs, Service, Trouble }
 import ./trial { Trial }
 import ./verdict { Verdict }
 import ./watch { Rest, Settings, Watch, is_left_alone, is_left_at }
 import ./work { step }
 
 // A stage that's shorter than a prompt stop isn't tried, since it would be over either way.
-pub data StageResult { stage: Stage, is_too_short: Bool, trials: List<Trial> = [] }
+pub data StageResult {
+  stage: Stage,
+  is_too_short: Bool,
+  trials: List<Trial> = [],
+  resubmissions: List<Resubmission> = [],
+}
 
 pub fn StageResult.verdict(self) -> Verdict? {
   // It's the verdict of a trial that counts, and is late if any of those was.
@@ -31,6 +38,10 @@ pub fn StageResult.verdict(self) -> Verdict? {
 
 spec fn StageResult.is_finished(self, settings: Settings) -> Bool {
   @is_fairly_marked(settings) and (@is_too_short or @trials.size >= settings.trials)
+}
+
+spec fn StageResult.has_resubmissions(self, count: Size) -> Bool {
+  @is_too_short or @resubmissions.size >= count
 }
 
 spec fn StageResult.is_fairly_marked(self, settings: Settings) -> Bool {
@@ -70,19 +81,61 @@ spec fn Findings.has_true_flag(self, was: Findings, settings: Settings) -> Bool 
   @calibration == was.calibration and if @is_settled { is_ready(was, @calibration, settings) }
 }
 
+// Likewise for a resubmit trial, after which it may have gained as much as a pair left.
+spec fn is_fit_to_resubmit(measured: Calibration, usual: Usual, settings: Settings) -> Bool {
+  is_left_at(settling.settled_rest(measured.baseline, settings, usual.gain))
+    or (is_left_at(settings.quiet_rest(measured.baseline.idle))
+      and (after trial.run returned _ { restart returned _ })
+      and after resubmit.run returned _ { restart returned _ })
+}
+
+spec fn is_ready_to_resubmit(
+  was: Findings,
+  measured: Calibration,
+  usual: Usual,
+  settings: Settings,
+) -> Bool {
+  is_untouched = is_left_alone() and Watch.is_at never called and resubmit.run never called
+  measured == was.calibration
+    and (is_fit_to_resubmit(measured, usual, settings) or (was.is_settled and is_untouched))
+}
+
+spec fn Findings.has_true_resubmit_flag(
+  self,
+  was: Findings,
+  usual: Usual,
+  settings: Settings,
+) -> Bool {
+  @calibration == was.calibration
+    and if @is_settled { is_ready_to_resubmit(was, @calibration, usual, settings) }
+}
+
 // Fails if the service or its pairs can't be measured. After that, any trouble is one of the
 // findings.
 pub fn run(settings: Settings, is_starting: Bool) -> Findings {
   claim before trial.run(_, _, measured, _) { is_fit_for_trial(measured, settings) }
+  claim before resubmit.run(_, _, measured, usual, _) {
+    is_fit_to_resubmit(measured, usual, settings)
+  }
+
+  // No ordinary trial comes after a resubmit trial, so none can see its second job's work.
+  claim before trial.run(_, _, _, _) { resubmit.run never called }
+  claim if not settings.resubmit { Jobs.submit_second never called }
+  claim if succeeds { (result.usual is not none) == settings.resubmit }
 
   // The findings report trouble exactly if a trial or a restart was cut short.
   claim if succeeds {
-    (result.trouble is none) == (trial.run never failed and restart never failed)
+    (result.trouble is none)
+      == (trial.run never failed and resubmit.run never failed and restart never failed)
   }
 
   // If none was, each stage had all of its trials, unless it's shorter than a prompt stop.
   claim if succeeds and result.trouble is none {
     every each in result.results { each.is_finished(settings) }
+  }
+
+  claim if succeeds and result.trouble is none and settings.resubmit {
+    every each in result.results { each.has_resubmissions(settings.trials) }
   }
 
   // And no trial was dropped, even from a stage that was divided.
@@ -102,7 +155,12 @@ pub fn run(settings: Settings, is_starting: Bool) -> Findings {
     usual,
   }
 
-  findings.try_all_stages(settings) catch trouble { findings.trouble = trouble }
+  {
+    findings.try_all_stages(settings)
+    if usual is some(of_pairs) { findings.resubmit_in_all_stages(of_pairs, settings) }
+  } catch trouble {
+    findings.trouble = trouble
+  }
 
   // This comes last, since dividing a stage moves its trials and judges them again.
   findings.results = with_jams_blamed(findings.results)
@@ -130,6 +188,9 @@ fn blamed_if_jammed(suspect: Trial, results: [StageResult]) -> Trial {
 
   is_next_stuck = results.any(result => {
     result.trials.any(next => next.number == suspect.number + 1 and next.is_stuck())
+      or result.resubmissions.any(
+        next => next.number == suspect.number + 1 and next.is_first_stuck()
+      )
   })
 
   if is_next_stuck { Trial { ..suspect, outcome: :counted(:jams_service) } } else { suspect }
@@ -148,6 +209,8 @@ fn Findings.try_all_stages(edit self, settings: Settings) {
   }
 
   claim succeeds == (trial.run never failed and restart never failed)
+  claim if succeeds { @has_true_flag(old self, settings) }
+  claim @usual == old @usual
 
   var index = 0
   while index < @results.size {
@@ -268,6 +331,67 @@ fn Findings.try_point(edit self, stage: Stage, point: Int, settings: Settings) -
   @is_settled = done.is_settled
   @trials_run += 1
   Trial { ..done, number: @trials_run }
+}
+
+fn Findings.resubmit_in_all_stages(edit self, usual: Usual, settings: Settings) {
+  claim before resubmit.run(_, _, measured, given, _) {
+    given == usual and is_ready_to_resubmit(old self, measured, usual, settings)
+  }
+
+  // The stages and their ordinary trials stay as they were.
+  claim has_same_trials(@results, old @results)
+  claim if succeeds {
+    every each in @results { each.has_resubmissions(settings.trials) }
+  }
+
+  claim succeeds == (resubmit.run never failed and restart never failed)
+
+  for index in 0..@results.size {
+    invariant @has_true_resubmit_flag(old self, usual, settings)
+    invariant resubmit.run never failed and restart never failed
+    invariant has_same_trials(@results, old @results)
+    invariant every at in 0..index { @results[at].has_resubmissions(settings.trials) }
+
+    if @results[index].is_too_short { continue }
+
+    stage = @results[index].stage
+    for point in stage.cancel_points(settings.trials, settings.prompt) {
+      invariant @has_true_resubmit_flag(old self, usual, settings)
+
+      done = @resubmit_at(stage, point, usual, settings)
+      @results[index].resubmissions.push(done)
+    }
+  }
+}
+
+spec fn has_same_trials(now: [StageResult], was: [StageResult]) -> Bool {
+  now.size == was.size and every at, each in now {
+    each == StageResult { ..was[at], resubmissions: each.resubmissions }
+  }
+}
+
+fn Findings.resubmit_at(
+  edit self,
+  stage: Stage,
+  point: Int,
+  usual: Usual,
+  settings: Settings,
+) -> Resubmission {
+  claim before resubmit.run(_, _, measured, given, _) {
+    given == usual and is_ready_to_resubmit(old self, measured, usual, settings)
+  }
+
+  claim if succeeds { @has_true_resubmit_flag(old self, usual, settings) }
+  claim @results == old @results
+
+  if not @is_settled { restart(@calibration, settings, edit @restarts) }
+
+  Log.line("resubmitting a job at {step * (stage.origin() + point)}, in stage {stage.name}")
+  @is_settled = false
+  done = resubmit.run(stage, point, @calibration, usual, settings)
+  @is_settled = done.is_settled
+  @trials_run += 1
+  Resubmission { ..done, number: @trials_run }
 }
 
 // A restart is counted even if the service doesn't recover.

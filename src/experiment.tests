@@ -1,5 +1,5 @@
 import tasks
-import ./fake_service { Design, FakeService, FakeStage, Idling, Reaction, usual_settings }
+import ./fake_service { Design, FakeService, FakeStage, Idling, Reaction, Sequel, usual_settings }
 import ./phases { Activity }
 import ./recording { Gain }
 import ./target { Jobs }
@@ -7,9 +7,10 @@ import ./verdict { Announcements, Landmarks, Outcome, Timeline }
 import ./work { Work }
 
 // Every experiment here also checks that no job was submitted to an unsettled service.
-fn findings_of(design: Design, trials: Size = 2) -> Findings {
+fn findings_of(design: Design, trials: Size = 2, resubmits: Bool = false) -> Findings {
   var service = FakeService.new(design)
-  findings = with Service, Jobs = edit service { run(Settings { ..usual_settings, trials }, true) }
+  settings = Settings { ..usual_settings, trials, resubmit: resubmits }
+  findings = with Service, Jobs = edit service { run(settings, true) }
   expect service.submits_while_unsettled == 0 and service.restarts == findings.restarts
   findings
 }
@@ -567,6 +568,35 @@ type Manners {
 }
 
 test "no job is submitted while an earlier one has work to do" (parts: AnyParts, manners: Manners) {
+  expect tasks.limit_waits(5m, () => findings_of(design_of(parts, manners))).trouble is none
+}
+
+table Fate   | sequel: Sequel {
+  runs       | :runs
+  waits      | :waits(1500ms)
+  is_refused | :is_refused
+  hangs      | :hangs
+  crashes    | :crashes
+}
+
+test "nor while either of two jobs has" (
+  parts: AnyParts,
+  manners: Manners,
+  fate: Fate,
+  has_spare_worker: Bool,
+) {
+  // The pairs are as long as the measured jobs.
+  design = Design {
+    ..design_of(parts, manners),
+    after_cancel: fate.sequel,
+    has_spare_worker,
+    trials_from_job: 6,
+  }
+
+  expect tasks.limit_waits(10m, () => findings_of(design, resubmits: true)).trouble is none
+}
+
+fn design_of(parts: AnyParts, manners: Manners) -> Design {
   // After a hang-up, a job that's still waiting long after the measured ones had ended looks just
   // like one that's over. So then a job that's much slower has no waits.
   may_wait = not (manners.hangs_up and parts.any(part => part.is_slow))
@@ -579,7 +609,7 @@ test "no job is submitted while an earlier one has work to do" (parts: AnyParts,
   // Unless the cleanup is announced, the time until the reply is such a wait too.
   Manners { announces, replies_after_cleanup, answers_canceled, hangs_up, .. } = manners
   may_reply_slowly = may_wait or replies_after_cleanup
-  design = Design {
+  Design {
     stages: built,
     cleanup: manners.cleanup * 30ms,
     cleanup_delay: manners.cleanup_delay * 80ms,
@@ -589,8 +619,6 @@ test "no job is submitted while an earlier one has work to do" (parts: AnyParts,
     answers_canceled,
     hangs_up,
   }
-
-  expect tasks.limit_waits(5m, () => findings_of(design)).trouble is none
 }
 
 test "the experiment ends by itself, whatever a cancel does" {
@@ -610,4 +638,73 @@ test "a job that fails by itself is excluded, or stops the calibration" {
   expect findings_of(Design { stages: [FakeStage {}], fails_from_job: 3 }) fails Trouble.other(
     "the submit command exited with 7"
   )
+}
+
+fn StageResult.resubmitted(self) -> Text {
+  names = @resubmissions.map(each => match each.outcome {
+    :counted(impact) => impact.name
+    :excluded(reason) => "excluded as {reason.name}"
+  })
+
+  names.join(" and ")
+}
+
+fn Findings.resubmitted(self) -> List<Text> { @results.map(result => result.resubmitted()) }
+
+test "each stage that's long enough gets its resubmit trials, at the same points, after all others" {
+  built = [FakeStage {}, FakeStage { length: 60ms }, FakeStage { reaction: :finish_stage }]
+  findings = findings_of(Design { stages: built }, resubmits: true)
+  expect findings.resubmitted() == ["not_delayed and not_delayed", "", "delayed and delayed"]
+  expect findings.results.flat_map(result => result.resubmissions.map(each => each.number))
+    == [5, 6, 7, 8]
+  for result in findings.results {
+    expect result.resubmissions.map(each => each.sent)
+      == result.trials.map(each => each.timeline?.sent)
+  }
+}
+
+test "both parts of a stage that was divided get resubmit trials" {
+  alike = [1200ms, 1600ms].map(length => FakeStage { length, reaction: :finish_stage })
+  findings = findings_of(Design { stages: alike, announces: false }, 3, resubmits: true)
+  expect findings.results.map(result => result.resubmissions.size) == [3, 3]
+}
+
+test "whatever becomes of the second jobs, the ordinary trials find the same" {
+  design = Design {
+    stages: renderer,
+    cleanup: 200ms,
+    after_cancel: each(Fate.all).sequel,
+    has_spare_worker: each(false, true),
+  }
+
+  with_second = findings_of(design, trials: 1, resubmits: true)
+  without = findings_of(design, trials: 1)
+  expect with_second.calibration == without.calibration
+  expect with_second.results.map(result => StageResult { ..result, resubmissions: [] })
+    == without.results
+}
+
+fn restarts_for(reaction: Reaction, after_cancel: Sequel) -> Int {
+  findings_of(Design { stages: [FakeStage { reaction }], after_cancel }, resubmits: true).restarts
+}
+
+// There are two trials of each kind, and no restart follows the last.
+test restarts_for {
+  :stop, :is_refused => 0
+  :stop, :hangs      => 1
+  :stop, :crashes    => 1
+  :stop, :leaks_file => 1
+  :leak_file, :runs  => 3
+}
+
+fn after_hang(hangs_at_job: Int) -> (Text, List<Text>) {
+  design = Design { stages: [FakeStage { name: "a" }, FakeStage { name: "b" }], hangs_at_job }
+  findings = findings_of(design, trials: 1, resubmits: true)
+  (findings.outline(), findings.resubmitted())
+}
+
+// Jobs 6 and 7 are the ordinary trials', and 8 and 9 are the resubmit trials' first jobs.
+test after_hang {
+  8 => ("a: prompt, b: jams_service", ["excluded as stuck", "not_delayed"])
+  9 => ("a: prompt, b: prompt", ["not_delayed", "excluded as stuck"])
 }
