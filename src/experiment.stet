@@ -2,6 +2,7 @@
 // trials.
 import ./boundaries
 import ./calibration { Calibration }
+import ./impact { Impact }
 import ./pairs { Usual }
 import ./recording { Gain }
 import ./resubmit { Resubmission }
@@ -34,6 +35,19 @@ pub fn StageResult.verdict(self) -> Verdict? {
   }
 
   verdict.overall(@trials.map(each => each.outcome))
+}
+
+pub fn StageResult.impact(self) -> Impact? {
+  // It's the worst among the resubmit trials that count.
+  claim if result is some(worst) {
+    any each in @resubmissions { each.outcome == :counted(worst) }
+  }
+
+  claim every each in @resubmissions {
+    if each.outcome is :counted(found) { result is some(worst) and Int(found) <= Int(worst) }
+  }
+
+  impact.worst(@resubmissions.map(each => each.outcome))
 }
 
 spec fn StageResult.is_finished(self, settings: Settings) -> Bool {

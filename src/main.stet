@@ -64,7 +64,7 @@ fn run(options: Options) -> u8 {
   claim if succeeds {
     last experiment.run returned findings and match report.conclusion(findings) {
       :clean => result == 0 and report.is_complete(findings)
-      :wasteful => result == 1
+      :wasteful | :hurts_next_job => result == 1
       :incomplete => result == 3
     }
   }

@@ -4,14 +4,17 @@ import unicode
 import ./calibration { Calibration }
 import ./experiment { Findings, StageResult }
 import ./recording { Gain }
+import ./resubmit { Resubmission }
 import ./trial { Trial }
 import ./untested { Run }
+import ./verdict { Exclusion }
 import ./work { Work, step }
 import ./stages
 
 pub table Conclusion | exit_code: u8 | text: Str {
   clean              | 0             | "No abandoned work outlasted a prompt stop."
   wasteful           | 1             | "Cancel didn't always cancel."
+  hurts_next_job     | 1             | "A cancel hurt the next job."
   incomplete         | 3             | "No abandoned work was found, but the test is incomplete."
 }
 
@@ -24,9 +27,18 @@ pub fn conclusion(findings: Findings) -> Conclusion {
     }
   }
 
+  // Otherwise a cancel hurt the next job exactly if a resubmit trial that counts says so.
+  claim if result is not :wasteful {
+    (result is :hurts_next_job) == any stage in findings.results {
+      any trial in stage.resubmissions {
+        trial.outcome is :counted(:delayed | :failed | :stuck | :kills_service)
+      }
+    }
+  }
+
   // Otherwise it's clean exactly if the test is complete, and so never on the strength of excluded
   // trials, or of none.
-  claim if result is not :wasteful { (result is :clean) == is_complete(findings) }
+  claim if result is :clean | :incomplete { (result is :clean) == is_complete(findings) }
 
   // It's never clean after a stuck job.
   claim if result is :clean {
@@ -35,23 +47,48 @@ pub fn conclusion(findings: Findings) -> Conclusion {
     }
   }
 
+  claim if result is :clean {
+    every stage in findings.results {
+      every trial in stage.resubmissions {
+        trial.outcome is not (:excluded(:stuck) | :counted(:stuck)) and not trial.is_second_stuck
+      }
+    }
+  }
+
   results = findings.results
   if results.any(result => result.trials.any(each => shows_waste(each))) { return :wasteful }
+  if results.any(result => result.resubmissions.any(each => each.outcome.is_harm())) {
+    return :hurts_next_job
+  }
 
   has_tested_all = findings.trouble is none
     and results.any(result => not result.is_too_short)
     and results.all(result => result.is_too_short or result.verdict() is not none)
     and not results.any(result => result.trials.any(each => each.is_stuck()))
     and untested.runs(findings).is_empty()
+    and (findings.usual is none
+      or results.all(result => result.is_too_short or result.impact() is not none))
+    and not results.any(
+      result => result.resubmissions.any(each => each.is_first_stuck() or each.is_second_stuck)
+    )
   if has_tested_all { :clean } else { :incomplete }
 }
 
 // The trials weren't cut short, no job got stuck, some stage is long enough to test, and each of
-// those has a trial that counts. No run of untested stages has too much work in it.
+// those has a trial that counts, of each kind that's due. No run of untested stages has too much
+// work in it.
 pub spec fn is_complete(findings: Findings) -> Bool {
   findings.trouble is none
     and (every stage in findings.results {
       every trial in stage.trials { trial.outcome != :excluded(:stuck) }
+    })
+    and (every stage in findings.results {
+      every trial in stage.resubmissions {
+        trial.outcome != :excluded(:stuck) and not trial.is_second_stuck
+      }
+    })
+    and (findings.usual is none or every stage in findings.results {
+      stage.is_too_short or any trial in stage.resubmissions { trial.outcome is :counted(_) }
     })
     and (every start: Size, end: Size { not untested.has_too_much_work(findings, start, end) })
     and (any stage in findings.results { not stage.is_too_short })
@@ -73,6 +110,8 @@ pub fn text(findings: Findings) -> Text {
 
   if findings.usual is some(usual) {
     sections.push("The usual time is {time(usual.time)}, the longest that a complete job took.")
+    sections.push(resubmission_table(findings.results, usual.time))
+    sections.push(impact_table(findings.results))
   }
 
   sections.push(closing(findings))
@@ -133,12 +172,23 @@ fn trial_row(take name: Text, result: StageResult, trial: Trial, prompt: Size) -
       went_on = time(times.went_on(prompt))
       row([name, canceled_at, went_on], trial.abandoned) + [verdict.label + leftovers(trial)]
     }
-    :excluded(reason) => {
-      is_failure = reason is :job_failed | :cancel_failed
-      why = if is_failure and trial.complaint is some(complaint) { " (it {complaint})" } else { "" }
-      [name, canceled_at, "-", "-", "-", "-", "-", "excluded: {reason.label}{why}"]
-    }
+    :excluded(reason) => [
+      name,
+      canceled_at,
+      "-",
+      "-",
+      "-",
+      "-",
+      "-",
+      exclusion(reason, trial.complaint),
+    ]
   }
+}
+
+fn exclusion(reason: Exclusion, complaint: Text?) -> Text {
+  is_failure = reason is :job_failed | :cancel_failed
+  why = if is_failure and complaint is some(text) { " (it {text})" } else { "" }
+  "excluded: {reason.label}{why}"
 }
 
 fn leftovers(trial: Trial) -> Text {
@@ -164,9 +214,7 @@ fn stage_verdict(result: StageResult) -> Text {
 
   counted = result.trials.filter(each => each.outcome is :counted(_))
   agreeing = counted.count(each => each.outcome == :counted(verdict))
-  excluded = result.trials.size - counted.size
-  var text = "{verdict.label} ({agreeing} of {counted.size.with_noun("trial", "trials")}"
-  text += if excluded > 0 { ", {excluded} more excluded)" } else { ")" }
+  var text = "{verdict.label} {tally(agreeing, counted.size, result.trials.size)}"
 
   var left = Gain {}
   for each in counted { left = left.max(each.left) }
@@ -174,12 +222,62 @@ fn stage_verdict(result: StageResult) -> Text {
   text
 }
 
+fn tally(agreeing: Int, counted: Int, all: Int) -> Text {
+  excluded = if all > counted { ", {all - counted} more excluded" } else { "" }
+  "({agreeing} of {counted.with_noun("trial", "trials")}{excluded})"
+}
+
+fn resubmission_table(results: [StageResult], usual: Size) -> Text {
+  var rows: List<List<Text>> = [["Resubmitted in", "Canceled at", "Time", "Excess", "Outcome"]]
+  for index, result in results {
+    for trial in result.resubmissions {
+      canceled_at = trial.sent.map(sent => time(result.stage.origin() + sent)) else "-"
+      rows.push([label(index, result), canceled_at] + second_job_cells(trial, usual))
+    }
+  }
+
+  unicode.format_table(rows, [:left, :right, :right, :right])
+}
+
+fn second_job_cells(trial: Resubmission, usual: Size) -> List<Text> {
+  match trial.outcome {
+    :counted(impact) => {
+      took = trial.time else return ["-", "-", impact.label]
+      [time(took), time(max(took - usual, 0)), impact.label]
+    }
+    :excluded(reason) => {
+      also = if trial.is_second_stuck { ", and the second job got stuck" } else { "" }
+      ["-", "-", exclusion(reason, trial.complaint) + also]
+    }
+  }
+}
+
+fn impact_table(results: [StageResult]) -> Text {
+  var rows: List<List<Text>> = [["Stage", "The next job"]]
+  for index, result in results { rows.push([label(index, result), stage_impact(result)]) }
+
+  unicode.format_table(rows, [:left])
+}
+
+fn stage_impact(result: StageResult) -> Text {
+  trials = result.resubmissions
+  if result.is_too_short { return "too short to test" }
+  if trials.is_empty() { return "not tested" }
+  impact = result.impact() else return "no outcome, since every trial was excluded"
+
+  agreeing = trials.count(each => each.outcome == :counted(impact))
+  "{impact.label} {tally(agreeing, trials.count(each => each.outcome is :counted(_)), trials.size)}"
+}
+
 // Reading a very large service, or sharing a busy machine, can hold the samples up.
 const gap_worth_a_warning = 5
 
 fn closing(findings: Findings) -> Text {
   var lines = List<Text>()
-  gaps = findings.results.flat_map(result => result.trials.map(each => each.longest_gap))
+  gaps = findings.results.flat_map(result => {
+    result.trials.map(each => each.longest_gap) + result.resubmissions.map(each => each.longest_gap)
+  })
+
   if gaps.max() is some(gap) and gap >= gap_worth_a_warning {
     lines.push("Samples were up to {time(gap)} apart, so --prompt should be at least twice that.")
   }

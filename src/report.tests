@@ -1,10 +1,11 @@
 import tasks
-import ./fake_service { Design, FakeService, FakeStage, usual_settings }
+import ./fake_service { Design, FakeService, FakeStage, Sequel, usual_settings }
 import ./target { Jobs, Service }
 import ./verdict { Exclusion }
 import ./watch { Settings }
 
 const whole_report: [u8] = embed "report.expected.txt"
+const resubmit_report: [u8] = embed "report.resubmit.expected.txt"
 
 fn findings_of(design: Design) -> Findings {
   with Service, Jobs = FakeService.new(design) { experiment.run(usual_settings, true) }
@@ -199,4 +200,62 @@ test "pairs give the usual time, and change nothing before it" {
   (before, after) = text(resubmitting(design)).cut_text("The usual time is ")
   expect after?.starts_with("2.30s,") == true
   expect text(findings_of(design)) == "{before}No abandoned work outlasted a prompt stop.\n"
+}
+
+test "the report's part on resubmitted jobs" {
+  findings = resubmitting(Design {
+    stages: [
+      FakeStage { name: "parse" },
+      FakeStage { name: "check", length: 100ms },
+      FakeStage { name: "images", reaction: :finish_stage },
+      FakeStage { name: "fonts", reaction: :refuse },
+      FakeStage { name: "save", reaction: :crash },
+    ],
+    cleanup: 100ms,
+  })
+
+  expect text(findings).ends_with(resubmit_report.utf8_lossy())
+}
+
+fn conclusion_after(after_cancel: Sequel) -> Conclusion {
+  conclusion(resubmitting(Design { stages: [FakeStage {}], after_cancel }))
+}
+
+test conclusion_after {
+  :runs       => :clean
+  :leaks_file => :clean
+  :waits(2s)  => :hurts_next_job
+  :is_refused => :hurts_next_job
+  :hangs      => :hurts_next_job
+  :crashes    => :hurts_next_job
+}
+
+test "a second job that's quicker than usual has no excess" {
+  findings = resubmitting(Design { stages: [FakeStage {}], after_job: :waits(1s) })
+  expect text(findings).contains("  1.00s   0.00s  isn't delayed\n")
+}
+
+test "each stage needs a resubmit trial that counts, and no job may have got stuck" {
+  var findings = resubmitting(Design { stages: [FakeStage {}] })
+  findings.results[0].resubmissions[0].outcome = :excluded(:missed_stage)
+  expect conclusion(findings) == :clean
+  expect text(findings).contains("isn't delayed (1 of 1 trial, 1 more excluded)\n")
+
+  edit trials = findings.results[0].resubmissions
+  match each(0..3) {
+    0 => trials[1].outcome = :excluded(:cancel_failed)
+    1 => trials[0].outcome = :excluded(:stuck)
+    else => trials[0].is_second_stuck = true
+  }
+
+  expect conclusion(findings) == :incomplete
+}
+
+test "resubmit trials that end early are reported so far" {
+  design = Design { stages: [FakeStage {}, FakeStage {}], after_cancel: :hangs, can_restart: false }
+  expect text(resubmitting(design)).ends_with(
+    "1 stage  gets stuck (1 of 1 trial)\n2 stage  not tested\n\n"
+      + "The trials ended early: the service didn't settle. To carry on, use --start or --restart.\n"
+      + "A cancel hurt the next job.\n"
+  )
 }
