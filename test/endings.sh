@@ -56,6 +56,20 @@ for ending in INT:130 HUP:129 TERM:143; do
   expect_all_gone 14
 done
 
+# Job 8 is the first resubmit trial's second. Both it and the canceled job are still running.
+second_job_hangs="case \$JOB in *-8) $spawn; touch ready; sleep 60 ;; esac; $job"
+echo 'a signal while two jobs are running'
+expect_end_by TERM 143 --resubmit --start "$service" --submit "$second_job_hangs" --cancel true
+expect_line out '^Resubmitted in'
+expect_line out '^The trials ended early: interrupted\.$'
+expect_all_gone 18
+
+echo 'a pair whose first job gets stuck in its cleanup'
+pair_hangs="case \$JOB in *-3) $job; echo stage: cleanup; sleep 60 ;; esac; $job"
+expect_exit 2 $quick --resubmit --start "$service" --submit "$pair_hangs" --cancel true
+expect_line err 'the first job of a pair got stuck'
+expect_all_gone 8
+
 echo 'SIGKILL, which gives the tool no time to stop anything itself'
 expect_end_by KILL 137 --start "$service" --submit "$spawn; touch ready; sleep 60" --cancel true
 sleep 2
