@@ -1,5 +1,4 @@
-// The whole experiment: calibrates, and then runs each stage's trials, and then any resubmit
-// trials.
+// The whole experiment: calibrates, runs each stage's trials, and then any resubmit trials.
 import ./boundaries
 import ./calibration { Calibration }
 import ./impact { Impact }
@@ -103,6 +102,7 @@ spec fn is_fit_to_resubmit(measured: Calibration, usual: Usual, settings: Settin
       and after resubmit.run returned _ { restart returned _ })
 }
 
+// The same, for a method that began with the findings `was`, and runs no ordinary trial.
 spec fn is_ready_to_resubmit(
   was: Findings,
   measured: Calibration,
@@ -110,8 +110,13 @@ spec fn is_ready_to_resubmit(
   settings: Settings,
 ) -> Bool {
   is_untouched = is_left_alone() and Watch.is_at never called and resubmit.run never called
+  is_restarted = is_left_at(settings.quiet_rest(measured.baseline.idle))
+    and restart returned _
+    and after resubmit.run returned _ { restart returned _ }
   measured == was.calibration
-    and (is_fit_to_resubmit(measured, usual, settings) or (was.is_settled and is_untouched))
+    and (is_left_at(settling.settled_rest(measured.baseline, settings, usual.gain))
+      or is_restarted
+      or (was.is_settled and is_untouched))
 }
 
 spec fn Findings.has_true_resubmit_flag(
@@ -130,6 +135,11 @@ pub fn run(settings: Settings, is_starting: Bool) -> Findings {
   claim before trial.run(_, _, measured, _) { is_fit_for_trial(measured, settings) }
   claim before resubmit.run(_, _, measured, usual, _) {
     is_fit_to_resubmit(measured, usual, settings)
+  }
+
+  // A second job is judged by what the pairs showed.
+  claim before resubmit.run(_, _, _, usual, _) {
+    last pairs.measure returned measured and measured == usual
   }
 
   // No ordinary trial comes after a resubmit trial, so none can see its second job's work.
@@ -224,7 +234,6 @@ fn Findings.try_all_stages(edit self, settings: Settings) {
 
   claim succeeds == (trial.run never failed and restart never failed)
   claim if succeeds { @has_true_flag(old self, settings) }
-  claim @usual == old @usual
 
   var index = 0
   while index < @results.size {
@@ -366,15 +375,31 @@ fn Findings.resubmit_in_all_stages(edit self, usual: Usual, settings: Settings) 
     invariant has_same_trials(@results, old @results)
     invariant every at in 0..index { @results[at].has_resubmissions(settings.trials) }
 
-    if @results[index].is_too_short { continue }
+    if not @results[index].is_too_short { @resubmit_in_stage(index, usual, settings) }
+  }
+}
 
-    stage = @results[index].stage
-    for point in stage.cancel_points(settings.trials, settings.prompt) {
-      invariant @has_true_resubmit_flag(old self, usual, settings)
+fn Findings.resubmit_in_stage(edit self, index: Size, usual: Usual, settings: Settings) {
+  claim before resubmit.run(_, _, measured, given, _) {
+    given == usual and is_ready_to_resubmit(old self, measured, usual, settings)
+  }
 
-      done = @resubmit_at(stage, point, usual, settings)
-      @results[index].resubmissions.push(done)
-    }
+  claim if succeeds { @has_true_resubmit_flag(old self, usual, settings) }
+  claim has_same_trials(@results, old @results)
+  claim if succeeds {
+    @results[index].resubmissions.size >= settings.trials
+      and @results[..index] == (old @results)[..index]
+  }
+
+  claim succeeds == (resubmit.run never failed and restart never failed)
+
+  stage = @results[index].stage
+  for point in stage.cancel_points(settings.trials, settings.prompt) {
+    invariant @has_true_resubmit_flag(old self, usual, settings)
+    invariant resubmit.run never failed and restart never failed
+
+    done = @resubmit_at(stage, point, usual, settings)
+    @results[index].resubmissions.push(done)
   }
 }
 
@@ -397,6 +422,15 @@ fn Findings.resubmit_at(
 
   claim if succeeds { @has_true_resubmit_flag(old self, usual, settings) }
   claim @results == old @results
+  claim if succeeds {
+    @trials_run == old @trials_run + 1
+      and last resubmit.run returned done
+      and result == Resubmission { ..done, number: @trials_run }
+      and @is_settled == done.is_settled
+  }
+
+  // One that follows an unsettled trial of either kind always has a successful restart before it.
+  claim before resubmit.run(_, _, _, _, _) { old @is_settled or restart returned _ }
 
   if not @is_settled { restart(@calibration, settings, edit @restarts) }
 

@@ -62,11 +62,11 @@ pub fn measure(measured: Calibration, settings: Settings) -> Usual {
 fn measure_pair(measured: Calibration, settings: Settings) -> Pair {
   // The second job isn't submitted until the first has ended, and both have to succeed.
   claim before Watch.submit_second(watch) { watch.is_job_over() }
+  claim before Watch.wait_for_second(watch, _) { watch.submit?.how is some(:succeeded) }
   claim if succeeds {
-    last Watch.is_at(seen, _) returned true
-      and seen.submit?.how is some(:succeeded)
-      and seen.second_exit?.how is some(:succeeded)
-      and seen.second()?.time() == result.time
+    last Watch.wait_for_second returned second
+      and second.exit?.how is some(:succeeded)
+      and second.time() == result.time
   }
 
   claim if succeeds { is_left_at(settings.quiet_rest(measured.baseline.idle)) }
@@ -78,13 +78,14 @@ fn measure_pair(measured: Calibration, settings: Settings) -> Pair {
 
   _ = watch.wait_for_submit_until(measured.stuck_after)
   check_success("first", watch.submit)
-  check_success("second", watch.wait_for_second(measured.stuck_after).exit)
+  second = watch.wait_for_second(measured.stuck_after)
+  check_success("second", second.exit)
 
   if not calibration.settle(edit watch, watch.now(), measured.baseline.idle, settings) {
     fail Trouble.other("the service is still busy long after a pair of jobs. Try a longer --settle")
   }
 
-  time = watch.second()?.time() else panic("the second job has exited")
+  time = second.time() else panic("the second job has exited")
   Pair { time, gain: watch.recording.gain() }
 }
 

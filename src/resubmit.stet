@@ -1,10 +1,10 @@
 // Submits one job, cancels it, and times a second job that's submitted at once.
 import ./calibration { Calibration }
+import ./history
 import ./impact { Outcome }
 import ./pairs { Usual }
 import ./settling { Terms, settled_rest, wind_up }
 import ./stages { Stage }
-import ./history
 import ./target { Jobs, Trouble }
 import ./timeline
 import ./trial
@@ -59,6 +59,7 @@ pub fn run(
       and trial.terms_of(stage, calibration, settings).is_left_clear()
   }
 
+  // A stuck job always calls for a restart.
   claim if succeeds and result.is_settled {
     not result.is_second_stuck and not result.is_first_stuck()
   }
@@ -76,14 +77,8 @@ pub fn run(
   }
 
   sent = watch.now()
-  ending = cancel_and_resubmit(
-    edit watch,
-    terms,
-    calibration.stuck_after,
-  ) catch Trouble.service_exited {
-    :exited
-  }
-
+  limit = calibration.stuck_after
+  ending = cancel_and_resubmit(edit watch, terms, limit) catch Trouble.service_exited { :exited }
   var done = assess(watch, stage, origin, sent, ending, calibration, usual.time, settings.prompt)
   if ending is :exited or done.is_second_stuck {
     watch.stop_commands()
@@ -100,9 +95,9 @@ fn cancel_and_resubmit(edit watch: Watch, terms: Terms, stuck_after: Size) -> En
   // The second job is submitted only once the cancel command has been heard to succeed.
   claim before Watch.submit_second(seen) { seen.cancel?.how is some(:succeeded) }
 
-  // It's only given up on after the time for a stuck job.
-  claim if succeeds and old watch.second_submitted is none and watch.second() is some(second) {
-    second.exit is not none or watch.now() >= second.submitted + stuck_after
+  // It's given all of the time for a stuck job.
+  claim if succeeds {
+    after Jobs.submit_second() returned _ { Watch.wait_for_second(_, stuck_after) returned _ }
   }
 
   // The cancel command gets as long as an ordinary trial is sure to listen for it.
