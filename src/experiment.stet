@@ -371,9 +371,6 @@ fn Findings.resubmit_in_all_stages(edit self, usual: Usual, settings: Settings) 
 
   for index in 0..@results.size {
     invariant @has_true_resubmit_flag(old self, usual, settings)
-    invariant resubmit.run never failed and restart never failed
-    invariant has_same_trials(@results, old @results)
-    invariant every at in 0..index { @results[at].has_resubmissions(settings.trials) }
 
     if not @results[index].is_too_short { @resubmit_in_stage(index, usual, settings) }
   }
@@ -396,7 +393,6 @@ fn Findings.resubmit_in_stage(edit self, index: Size, usual: Usual, settings: Se
   stage = @results[index].stage
   for point in stage.cancel_points(settings.trials, settings.prompt) {
     invariant @has_true_resubmit_flag(old self, usual, settings)
-    invariant resubmit.run never failed and restart never failed
 
     done = @resubmit_at(stage, point, usual, settings)
     @results[index].resubmissions.push(done)

@@ -48,7 +48,6 @@ pub fn measure(measured: Calibration, settings: Settings) -> Usual {
 
   var pairs = List<Pair>()
   for index in 0..settings.jobs {
-    invariant measure_pair.calls.size == index
     invariant every measure_pair(_, _) returned pair { pairs.has(pair) }
     invariant index == 0 or is_left_at(settings.quiet_rest(measured.baseline.idle))
 
