@@ -57,4 +57,5 @@ With `--resubmit`:
 - A resubmit trial "brings the service down" if the service exits at any time from the cancel until it has settled, even if the cancel command failed. As in an ordinary trial, an exit after the tool has stopped a command only calls for a restart.
 - Once the second submit has exited, the canceled job gets the rest of its time, and then each job gets a cleanup's. The service may have gained as much as any pair or measured job left.
 - How far the canceled job went in a resubmit trial isn't judged, whatever it announced. Rules 4, 7 and 8 are about the verdicts, which come from ordinary trials.
+- A resubmit trial waits for its cancel command for twice as long as a trial is watched, plus `--settle`. After that it's excluded, with no second job.
 - A second job that fails has a time too. One that never ends has none, and an excluded trial shows none.

@@ -32,9 +32,31 @@ It measures the idle service and some complete jobs, cancels jobs at points in e
 
 Helpers and Files are the time for which any extra process was running, or any extra file or socket was open. Those that are never released are reported as left behind.
 
-It exits with 0 if no job was seen to outlast a prompt stop, 1 if one was, something was left behind or a cancel jammed the service, 2 if it couldn't measure the service, and 3 if it found nothing but the test is incomplete.
+It exits with 0 if no job was seen to outlast a prompt stop, 1 if one was, something was left behind, or a cancel jammed the service or hurt a resubmitted job, 2 if it couldn't measure the service, and 3 if it found nothing but the test is incomplete.
 
 Stages that are "too short to test" or do "too little to tell" make the test incomplete if they're all too short, or if a measured job worked for more than twice `--prompt` in one run of such neighbors. The report then has a line such as "Not tested: stages 2 to 9", with what you could try. Waiting isn't work, unless an extra helper or file is held meanwhile. Runs with less work are passed over, however many there are.
+
+## Resubmitting
+A cancel can hold up the next job with no work to show for it, as when it keeps a worker locked. Add `--resubmit` to test that too.
+
+Before any cancel, it measures `--jobs` pairs of complete jobs, where the second is submitted as soon as the first ends. The *usual time* is the longest among those second jobs and the measured jobs. If a job of a pair fails or gets stuck, or the service doesn't settle after it, the tool exits with 2. After all of the ordinary trials, each stage that isn't too short gets `--trials` more, in which a second job is submitted as soon as the cancel command succeeds. The report then goes on:
+
+    The usual time is 0.42s, the longest that a complete job took.
+
+    Resubmitted in  Canceled at   Time  Excess  Outcome
+    1 render              0.08s  0.94s   0.52s  is delayed
+
+    Stage     The next job
+    1 render  is delayed (1 of 1 trial)
+
+    A cancel hurt the next job.
+
+From best to worst, the second job "isn't delayed", "is delayed", "fails", "gets stuck" or "brings the service down". It's delayed if it exceeds the usual time by more than `--prompt` plus a tenth of the usual time. Any outcome but the first gives exit code 1. Otherwise the test is incomplete if a stage has no such trial that counts, or any job got stuck. These trials give no amounts, leftovers or stage verdicts.
+
+Its limits:
+- Only the clock decides a delay, so a job that's slow by chance can be blamed on the cancel.
+- A spare worker can hide abandoned work from the second job. The demo renderer has a thread for each job, so its second jobs needn't wait.
+- A first job that completes within `--prompt` of the cancel command's return may have finished first, so its trial is excluded. If submit can be slower than that to notice the end, print `stage: cleanup` there, or a job that had finished can count.
 
 ## Testing your own service
 Use a copy that has no other traffic, and run the tool as the same user or as root. Each command is run by `sh`. `--help` lists the counts and times that you can change.
@@ -48,7 +70,7 @@ Use a copy that has no other traffic, and run the tool as the same user or as ro
 
 **Stages that only wait.** A job is late if it announces a later stage more than `--prompt` after the cancel command returns, even with no work to see, and even if its work stopped during a slow cancel command. If only that makes it late, "Went on" runs to its last announcement. Without success, it then stopped at the boundary if it announced just the very next stage, and otherwise in a later stage. A success is judged as below. A submit command that only exits late is no evidence. An announcement is timed when the tool hears it, so submit mustn't hold them back.
 
-**Jams.** If a job gets stuck before it can be canceled, its trial is excluded, and the trial just before it "jams the service". If that one was excluded, there was none, or there's been a restart since, nothing is blamed and the test is incomplete. A service that hangs by itself looks the same as one that a cancel jammed, and a jam by the last cancel goes unseen. A job is only found to be stuck if its stage's announcement or work never comes, so a jam also goes unseen while the trials are in a stage that submit announces by itself, one that comes before the first announcement, or an inferred wait.
+**Jams.** If a job gets stuck before it can be canceled, its trial is excluded, and the trial just before it "jams the service". If that one was excluded or was a resubmit trial, there was none, or there's been a restart since, nothing is blamed and the test is incomplete. A service that hangs by itself looks the same as one that a cancel jammed, and a jam by the last cancel goes unseen. A job is only found to be stuck if its stage's announcement or work never comes, so a jam also goes unseen while the trials are in a stage that submit announces by itself, one that comes before the first announcement, or an inferred wait.
 
 **Jobs that differ in length.** When work outlasts a prompt stop and then ends, what submit says outranks the clock. These verdicts rely on the announcements continuing after a cancel.
 
@@ -66,7 +88,7 @@ Elsewhere only the clock can tell: after a hang-up, with inferred stages, betwee
 **What it can't see.** Work that's handed to another service, such as a database. Writes by `send` or through a memory map. Helpers that last less than 20 ms, if their parent ignores SIGCHLD. With `--pid`, a helper that's orphaned within 20 ms, unless it stays in a process group or a session that the service leads or has to itself. So if a script starts both the service and this tool, start the service with `setsid`. A job that waits, doing nothing visible, until well after the measured ones had ended, or for `--settle` more if submit is still running: it looks as if it has stopped, and the next trial may start. After a hang-up there's no submit left to wait for or to announce stages, so such a job can be called prompt, and its later work can fall in the next trial.
 
 ## What's proved
-The proofs begin at the samples from /proc and at the commands' exits and announced stages, whatever those are. They end at the findings and the exit code. Times are counted in steps of 20 ms.
+The proofs begin at the samples from /proc and at the commands' exits and announced stages, whatever those are. They end at the findings and the exit code. Times are counted in steps of 20 ms. Up to "Resubmitting" below, a trial is an ordinary one.
 
 **What was watched**
 - A trial's timeline says what its commands were heard to do: when the cancel returned and whether it succeeded, whether and when submit succeeded, and which stages were announced, and when. No event is dropped or made up, and only an exit code of 0 is a success.
@@ -88,12 +110,20 @@ The proofs begin at the samples from /proc and at the commands' exits and announ
 - Where only the clock can tell, a late stop is at the boundary if it came when the measured jobs reached that and the stage isn't the last, within the stage if it came well before, and in a later stage if it's well clear of both the boundary and the end. NOTES.md gives the margin. Verdicts inside the margin are only tested.
 - One that came when the measured jobs ended is at the end, if its stage is the last, or they had all reached the boundary before any of them ended. With that proviso, a late job that does exactly what a measured one did, as far as its boundary or its end, is said to stop there.
 
+**Resubmitting**
+- Each job's exit and announcements come from its own submit command alone. The second job's time ends at its own `stage: cleanup`, or else at its own exit.
+- A pair's second job isn't submitted until the first has ended, and a pair is measured only if both succeed. The usual time is the longest among the measured jobs and the pairs' second jobs, and every resubmit trial is judged by it.
+- A trial's second job is submitted only after the cancel command has succeeded, and no cancel follows it. Without `--resubmit` there's no second job.
+- A trial whose job was canceled is excluded exactly if that job had completed when the cancel returned, or wasn't in its stage. Unless the service died, so is one that had no second job, or whose first completed within `--prompt` more.
+- One that counts brings the service down exactly if the service was found to have exited. Otherwise the second job is stuck if its submit never exited, fails if that didn't succeed, and is delayed exactly if it's over the margin above. So one that succeeds within the usual time is never held against a cancel, unless the service died.
+- No ordinary trial comes after a resubmit trial, and the resubmit trials leave the ordinary ones' findings as they were, until a jam is blamed. A stage's outcome is the worst among its resubmit trials that count.
+
 **The whole run**
 - Blaming a trial for a jam changes nothing but its outcome, and an excluded trial is never blamed.
 - A stage's verdict is the worst among its trials that count, and it has none if they were all excluded.
-- No trial starts unless the service has just been seen to do no more than idle for half of `--idle`, with nothing done to it since. It has also gained no more helpers or files than the baseline allows, unless it has had no trial since it was measured or restarted. A helper or a file that's still held counts as a gain here, and not as work.
+- No trial starts unless the service has just been seen to do no more than idle for half of `--idle`, with nothing done to it since. It has also gained no more helpers or files than the baseline allows, or before a resubmit trial than a pair left, unless it has had no trial since it was measured or restarted. A helper or a file that's still held counts as a gain here, and not as work.
 - A trial is followed by another without a restart only if the service has also done nothing that a trial would call work, for as long as a canceled job has to be watched in the earlier one's stage.
-- Once the service has been measured, the exit code is 1 exactly when a trial that counts was late or left something behind. Otherwise it's 0 exactly when no trial or restart was cut short, no job got stuck, no run of untested stages has more than twice `--prompt` of work, at least one stage is long enough to test, and each of those has a trial that counts. Each has then had at least `--trials` trials, and the findings hold as many as were run.
+- Once the service has been measured, the exit code is 1 exactly when an ordinary trial that counts was late or left something behind, or a resubmit trial that counts is anything but "isn't delayed". Otherwise it's 0 exactly when no trial or restart was cut short, no job got stuck, no run of untested stages has more than twice `--prompt` of work, at least one stage is long enough to test, and each of those has a trial that counts, of each kind with `--resubmit`. Each has then had at least `--trials` trials of each kind, and the findings hold as many ordinary ones as were run.
 - The time worked in such a run is nothing exactly if idling and noise explain all of it. It includes each step that's beyond those by itself, and none that's within the idle rate.
 
 ## What's only tested
@@ -101,6 +131,7 @@ The proofs begin at the samples from /proc and at the commands' exits and announ
 - Running the commands, finding the announcements in what submit prints, and keeping the steps in time with the clock.
 - Choosing a period that's really idle, inferring and dividing stages, choosing where to cancel, and seeing that a job is in an inferred stage.
 - Finding each measured job's steps in a run of untested stages, and how many steps of light work count, such as a helper's.
+- That a second job is submitted at once with a fresh `$JOB`, when its time starts, and the limit for a stuck one. In a resubmit trial, also canceling at the right point, noticing that the service exited, and waiting long enough for both jobs' work.
 - That the trials end by themselves, even if a cancel jams the service, and that a jam is blamed on the right trial.
 - That a quiet service has no work still to come. It's tried on simulated jobs that are faster or slower, wait for a long time, clean up late, lose their client or leave a poller running. A leftover that does no more in a trial than a cleanup does can still pass, and add to the next trial's work.
 - Printing the report, exiting with the code that was chosen, or with 2, or by a signal, and stopping whatever the tool started.
