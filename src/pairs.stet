@@ -43,12 +43,22 @@ pub fn measure(measured: Calibration, settings: Settings) -> Usual {
     every job in measured.jobs { job.finished <= result.time }
   }
 
+  // The usual time is no longer than that takes.
+  claim if succeeds {
+    (any job in measured.jobs { job.finished == result.time })
+      or any measure_pair(_, _) returned pair { pair.time == result.time }
+  }
+
   // It leaves the service quiet for the first trial.
   claim if succeeds { is_left_at(settings.quiet_rest(measured.baseline.idle)) }
 
   var pairs = List<Pair>()
   for index in 0..settings.jobs {
     invariant every measure_pair(_, _) returned pair { pairs.has(pair) }
+    invariant every kept in pairs {
+      any measure_pair(_, _) returned pair { pair == kept }
+    }
+
     invariant index == 0 or is_left_at(settings.quiet_rest(measured.baseline.idle))
 
     Log.line("measuring pair {index + 1} of {settings.jobs}")
