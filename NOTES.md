@@ -1,7 +1,7 @@
 # Notes
 
 ## Open questions
-- **In a resubmit trial, did a first job that completes just after the cancel finish first?** Its success may only have been slow to arrive, and the second job's work hides whether it went on. To keep rule 1, the trial is excluded if that job ends within `--prompt` of the cancel command's return and reports success. A later success counts, so a submit command that's slower than that should announce `stage: cleanup`.
+- **May a run exit with 0 if the stages that weren't chosen have work in them?** They're passed over as short ones are, so they join the runs of untested stages, and rule 9 stands. If a job works for more than twice `--prompt` in such a run, the exit code is 3 even though every chosen stage stops promptly. That's the usual result of trying one mended stage alone. For 0 there, rule 9 would have to leave those stages out.
 
 ## Rules that must always hold
 1. A job that finished before my cancellation never affects a verdict.
@@ -15,6 +15,7 @@
 9. Exit code 0 never follows a stuck job, or a run of untested stages with more than twice `--prompt` of work.
 10. A cancel is never blamed for a delay that was also measured after a complete job.
 11. The second job's work is never counted as abandoned, and neither job's announcements or exit are ever taken for the other's.
+12. No cancel is aimed at a stage that I didn't choose.
 
 They all hold with two jobs running, too.
 
@@ -53,9 +54,17 @@ They all hold with two jobs running, too.
 With `--resubmit`:
 - Pairs don't change the limit for a stuck job. Each submit in a pair, and a trial's second, has that long to exit from its own submission, even if it has announced its cleanup.
 - A pair is watched until the service has been quiet for as long again as the whole pair took. A signal during the pairs gives no report, as during the measured jobs.
+- A resubmit trial is excluded if its first job reports success, and ended within `--prompt` of the cancel command's return. A later success counts.
 - A second job is submitted after every cancel that succeeds, even in a trial that's excluded. If it gets stuck there, nothing is blamed, the service needs a restart and the test is incomplete.
 - A resubmit trial "brings the service down" if the service exits at any time from the cancel until it has settled, even if the cancel command failed. As in an ordinary trial, an exit after the tool has stopped a command only calls for a restart.
 - Once the second submit has exited, the canceled job gets the rest of its time, and then each job gets a cleanup's. The service may have gained as much as any pair or measured job left.
 - How far the canceled job went in a resubmit trial isn't judged, whatever it announced. Rules 4, 7 and 8 are about the verdicts, which come from ordinary trials.
 - A resubmit trial waits for its cancel command for twice as long as a trial is watched, plus `--settle`. After that it's excluded, with no second job.
 - A second job that fails has a time too. One that never ends has none, and an excluded trial shows none.
+
+With `--stage`:
+- Only the named stages get trials of either kind, in the order in which their names first appear. Stages that share a name go in the job's order.
+- The names are checked after the complete jobs and before any pairs. The error gives every name that no stage has, and each name that there is once.
+- A stage that wasn't named is "not chosen" even if it's also too short.
+- A job isn't canceled while the latest stage that it announced is one that wasn't chosen, as when it's faster than the measured jobs or has an extra stage. If it then ends, it "finished before the cancellation".
+- An ordinary trial is watched for as long as those of any stage that's still to be tried, so that light work which it leaves running isn't blamed on that stage.
