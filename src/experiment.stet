@@ -13,13 +13,16 @@ import ./verdict { Verdict }
 import ./watch { Rest, Settings, Watch, is_left_alone, is_left_at }
 import ./work { step }
 
-// A stage that's shorter than a prompt stop isn't tried, since it would be over either way.
 pub data StageResult {
   stage: Stage,
   is_too_short: Bool,
+  is_chosen: Bool,
   trials: List<Trial> = [],
   resubmissions: List<Resubmission> = [],
 }
+
+// A stage that's shorter than a prompt stop isn't tried, since it would be over either way.
+pub fn StageResult.is_passed_over(self) -> Bool { @is_too_short or not @is_chosen }
 
 pub fn StageResult.verdict(self) -> Verdict? {
   // It's the verdict of a trial that counts, and is late if any of those was.
@@ -50,15 +53,16 @@ pub fn StageResult.impact(self) -> Impact? {
 }
 
 spec fn StageResult.is_finished(self, settings: Settings) -> Bool {
-  @is_fairly_marked(settings) and (@is_too_short or @trials.size >= settings.trials)
+  @is_fairly_marked(settings) and (@is_passed_over() or @trials.size >= settings.trials)
 }
 
 spec fn StageResult.has_resubmissions(self, count: Size) -> Bool {
-  @is_too_short or @resubmissions.size >= count
+  @is_passed_over() or @resubmissions.size >= count
 }
 
 spec fn StageResult.is_fairly_marked(self, settings: Settings) -> Bool {
-  if @is_too_short { @stage.length() < settings.prompt }
+  @is_chosen == settings.chooses(@stage.name)
+    and if @is_too_short { @stage.length() < settings.prompt }
 }
 
 spec fn trial_count(results: [StageResult]) -> Int { results.sum(each => each.trials.size) }
@@ -137,6 +141,10 @@ pub fn run(settings: Settings, is_starting: Bool) -> Findings {
     is_fit_to_resubmit(measured, usual, settings)
   }
 
+  // No trial is aimed at a stage that wasn't chosen.
+  claim before trial.run(stage, _, _, _) { settings.chooses(stage.name) }
+  claim before resubmit.run(stage, _, _, _, _) { settings.chooses(stage.name) }
+
   // A second job is judged by what the pairs showed.
   claim before resubmit.run(_, _, _, usual, _) {
     last pairs.measure returned measured and measured == usual
@@ -153,7 +161,8 @@ pub fn run(settings: Settings, is_starting: Bool) -> Findings {
       == (trial.run never failed and resubmit.run never failed and restart never failed)
   }
 
-  // If none was, each stage had all of its trials, unless it's shorter than a prompt stop.
+  // If none was, each stage had all of its trials, unless it wasn't chosen or is shorter than a
+  // prompt stop.
   claim if succeeds and result.trouble is none {
     every each in result.results { each.is_finished(settings) }
   }
@@ -173,8 +182,10 @@ pub fn run(settings: Settings, is_starting: Bool) -> Findings {
   var findings = Findings {
     calibration: measured,
     prompt: settings.prompt,
-    results: all_stages.map(stage => {
-      StageResult { stage, is_too_short: stage.length() < settings.prompt }
+    results: all_stages.map(stage => StageResult {
+      stage,
+      is_too_short: stage.length() < settings.prompt,
+      is_chosen: settings.chooses(stage.name),
     }),
     usual,
   }
@@ -243,7 +254,7 @@ fn Findings.try_all_stages(edit self, settings: Settings) {
     invariant every at in 0..index { @results[at].is_finished(settings) }
     invariant trial_count(@results) == trial_count(old @results) + trial.run.calls.size
 
-    if not @results[index].is_too_short {
+    if not @results[index].is_passed_over() {
       @try_stage(index, settings)
       if @split_at_hidden_boundary(index, settings) { continue }  // Both parts need trials too.
     }
@@ -311,8 +322,8 @@ fn Findings.split_at_hidden_boundary(edit self, index: Size, settings: Settings)
   @results[index].trials.push(follow_up)
   if not boundaries.is_confirmed(clue, follow_up) { return false }
 
-  var earlier = StageResult { stage: first, is_too_short: false }
-  var later = StageResult { stage: second, is_too_short: false }
+  var earlier = StageResult { stage: first, is_too_short: false, is_chosen: true }
+  var later = StageResult { stage: second, is_too_short: false, is_chosen: true }
   for done in @results[index].trials {
     is_in_second = done.timeline is some(times) and times.returned >= second.start()
     edit part = if is_in_second { later } else { earlier }
@@ -372,7 +383,7 @@ fn Findings.resubmit_in_all_stages(edit self, usual: Usual, settings: Settings) 
   for index in 0..@results.size {
     invariant @has_true_resubmit_flag(old self, usual, settings)
 
-    if not @results[index].is_too_short { @resubmit_in_stage(index, usual, settings) }
+    if not @results[index].is_passed_over() { @resubmit_in_stage(index, usual, settings) }
   }
 }
 

@@ -7,9 +7,14 @@ import ./verdict { Announcements, Landmarks, Outcome, Timeline }
 import ./work { Work }
 
 // Every experiment here also checks that no job was submitted to an unsettled service.
-fn findings_of(design: Design, trials: Size = 2, resubmits: Bool = false) -> Findings {
+fn findings_of(
+  design: Design,
+  trials: Size = 2,
+  resubmits: Bool = false,
+  chosen: List<Text> = [],
+) -> Findings {
   var service = FakeService.new(design)
-  settings = Settings { ..usual_settings, trials, resubmit: resubmits }
+  settings = Settings { ..usual_settings, trials, resubmit: resubmits, stages: chosen }
   findings = with Service, Jobs = edit service { run(settings, true) }
   expect service.submits_while_unsettled == 0 and service.restarts == findings.restarts
   findings
@@ -707,4 +712,33 @@ fn after_hang(hangs_at_job: Int) -> (Text, List<Text>) {
 test after_hang {
   8 => ("a: prompt, b: jams_service", ["excluded as stuck", "not_delayed"])
   9 => ("a: prompt, b: prompt", ["not_delayed", "excluded as stuck"])
+}
+
+test "only the chosen stages get trials, of either kind" {
+  findings = findings_of(Design { stages: renderer }, resubmits: true, chosen: ["parse", "save"])
+  expect findings.outline() == "parse: prompt, images: none, save: at_end, index: none"
+  expect findings.results.map(result => result.resubmissions.size) == [2, 0, 2, 0]
+  expect findings.trials_run == 8
+}
+
+test "an inferred stage is chosen by its name, which several may have" {
+  design = Design { stages: renderer, announces: false }
+  expect findings_of(design, chosen: ["computing"]).outline()
+    == "computing: prompt, running a helper: none, writing: none, computing: at_end"
+  expect findings_of(design, chosen: ["running a helper"]).outline()
+    == "computing: none, running a helper: at_boundary, writing: none, computing: none"
+}
+
+// Two stages that nothing tells apart, and then one that's announced.
+const late_announcer: List<FakeStage> = [
+  FakeStage { name: "", length: 1500ms, reaction: :finish_stage },
+  FakeStage { name: "", length: 1500ms, reaction: :finish_stage },
+  FakeStage { name: "save" },
+]
+
+test "both parts of a chosen stage that gets divided are chosen" {
+  design = Design { stages: late_announcer }
+  findings = findings_of(design, 4, resubmits: true, chosen: ["before save"])
+  expect findings.outline() == "before save: at_boundary, before save: at_boundary, save: none"
+  expect findings.results.map(result => result.resubmissions.size) == [4, 4, 0]
 }

@@ -19,6 +19,7 @@ data Options {
   start: Text?,            // runs the service in the foreground
   pid: Pid?,               // the main process of a service that's already running
   restart: Text?,          // with --pid: restarts the service, and prints its new pid
+  stages: List<Text>,      // tries only the stages with this name; repeat it for more
   jobs: Count = 3,         // how many complete jobs to measure
   trials: Count = 3,       // how many jobs to cancel in each stage
   prompt: Period = 200ms,  // how long a prompt stop may take
@@ -35,6 +36,7 @@ Options is cli.Cli {
   start as "--start COMMAND"
   pid as "--pid PID"
   restart as "--restart COMMAND"
+  stages as "--stage NAME"
   prompt as "--prompt TIME"
   idle as "--idle TIME"
   settle as "--settle TIME"
@@ -56,6 +58,7 @@ fn Options.settings(self) -> Settings {
     idle: steps_in(@idle),
     patience: steps_in(@settle),
     resubmit: @resubmit,
+    stages: @stages,
   }
 }
 

@@ -62,21 +62,21 @@ pub fn conclusion(findings: Findings) -> Conclusion {
   }
 
   has_tested_all = findings.trouble is none
-    and results.any(result => not result.is_too_short)
-    and results.all(result => result.is_too_short or result.verdict() is not none)
+    and results.any(result => not result.is_passed_over())
+    and results.all(result => result.is_passed_over() or result.verdict() is not none)
     and not results.any(result => result.trials.any(each => each.is_stuck()))
     and untested.runs(findings).is_empty()
     and (findings.usual is none
-      or results.all(result => result.is_too_short or result.impact() is not none))
+      or results.all(result => result.is_passed_over() or result.impact() is not none))
     and not results.any(
       result => result.resubmissions.any(each => each.is_first_stuck() or each.is_second_stuck)
     )
   if has_tested_all { :clean } else { :incomplete }
 }
 
-// The trials weren't cut short, no job got stuck, some stage is long enough to test, and each of
-// those has a trial that counts, of each kind that's due. No run of untested stages has too much
-// work in it.
+// The trials weren't cut short, no job got stuck, some chosen stage is long enough to test, and
+// each of those has a trial that counts, of each kind that's due. No run of untested stages has too
+// much work in it.
 pub spec fn is_complete(findings: Findings) -> Bool {
   findings.trouble is none
     and (every stage in findings.results {
@@ -88,12 +88,12 @@ pub spec fn is_complete(findings: Findings) -> Bool {
       }
     })
     and (findings.usual is none or every stage in findings.results {
-      stage.is_too_short or any trial in stage.resubmissions { trial.outcome is :counted(_) }
+      stage.is_passed_over() or any trial in stage.resubmissions { trial.outcome is :counted(_) }
     })
     and (every start: Size, end: Size { not untested.has_too_much_work(findings, start, end) })
-    and (any stage in findings.results { not stage.is_too_short })
+    and (any stage in findings.results { not stage.is_passed_over() })
     and every stage in findings.results {
-      stage.is_too_short or any trial in stage.trials { trial.outcome is :counted(_) }
+      stage.is_passed_over() or any trial in stage.trials { trial.outcome is :counted(_) }
     }
 }
 
@@ -208,6 +208,7 @@ fn stage_table(results: [StageResult]) -> Text {
 }
 
 fn stage_verdict(result: StageResult) -> Text {
+  if not result.is_chosen { return "not chosen" }
   if result.is_too_short { return "too short to test" }
   if result.trials.is_empty() { return "not tested" }
   verdict = result.verdict() else return "no verdict, since every trial was excluded"
@@ -261,6 +262,7 @@ fn impact_table(results: [StageResult]) -> Text {
 
 fn stage_impact(result: StageResult) -> Text {
   trials = result.resubmissions
+  if not result.is_chosen { return "not chosen" }
   if result.is_too_short { return "too short to test" }
   if trials.is_empty() { return "not tested" }
   impact = result.impact() else return "no outcome, since every trial was excluded"
@@ -292,20 +294,27 @@ fn closing(findings: Findings) -> Text {
     lines.push("The service didn't settle after the last trial.")
   }
 
-  for run in untested.runs(findings) { lines.push(untested_line(run)) }
+  for run in untested.runs(findings) { lines.push(untested_line(run, findings.results)) }
   lines.push(conclusion(findings).text)
   lines.join("\n")
 }
 
-fn untested_line(run: Run) -> Text {
+fn untested_line(run: Run, results: [StageResult]) -> Text {
   which = if run.end == run.start + 1 {
     "stage {run.end}"
   } else {
     "stages {run.start + 1} to {run.end}"
   }
 
-  "Not tested: {which}, where a job worked for {time(run.worked)}. "
-    + "Try a job that works for longer in each stage, a shorter --prompt or less cleanup."
+  advice = if results[run.start..run.end].any(
+    each => not each.is_chosen and not each.is_too_short
+  ) {
+    "Try choosing more stages with --stage."
+  } else {
+    "Try a job that works for longer in each stage, a shorter --prompt or less cleanup."
+  }
+
+  "Not tested: {which}, where a job worked for {time(run.worked)}. {advice}"
 }
 
 fn label(index: Size, result: StageResult) -> Text { "{index + 1} {result.stage.name}" }

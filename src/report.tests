@@ -259,3 +259,64 @@ test "resubmit trials that end early are reported so far" {
       + "A cancel hurt the next job.\n"
   )
 }
+
+fn choosing(chosen: List<Text>, built: List<FakeStage>, resubmits: Bool = false) -> Findings {
+  settings = Settings { ..usual_settings, stages: chosen, resubmit: resubmits }
+  with Service, Jobs = FakeService.new(Design { stages: built }) { experiment.run(settings, true) }
+}
+
+const fetch = FakeStage { name: "fetch", activity: :waiting, reaction: :finish_job }
+
+test "a stage that wasn't named is not chosen in both tables, even if it's too short" {
+  built = [
+    fetch,
+    FakeStage { name: "check", length: 100ms },
+    FakeStage { name: "render" },
+    FakeStage { name: "store", length: 100ms },
+  ]
+
+  report = text(choosing(["render", "store"], built, resubmits: true))
+  expect report.contains("""
+    1 fetch   0.02s  1.00s  not chosen
+    2 check   1.00s  1.10s  not chosen
+    3 render  1.10s  2.10s  stops promptly (2 of 2 trials)
+    4 store   2.10s  2.20s  too short to test
+    """)
+
+  expect report.ends_with("""
+    1 fetch   not chosen
+    2 check   not chosen
+    3 render  isn't delayed (2 of 2 trials)
+    4 store   too short to test
+
+    No abandoned work outlasted a prompt stop.
+
+    """)
+}
+
+test "the test is incomplete if no chosen stage is long enough" {
+  findings =
+    choosing(["store"], [fetch, FakeStage { name: "store", length: 100ms }], each(false, true))
+  expect findings.trials_run == 0 and conclusion(findings) == :incomplete
+}
+
+test "work in stages that weren't chosen isn't passed" {
+  findings = choosing(["store"], [FakeStage { activity: :writing }, FakeStage { name: "store" }])
+  expect conclusion(findings) == :incomplete
+  expect text(findings).contains(
+    "\nNot tested: stage 1, where a job worked for 0.98s. Try choosing more stages with --stage.\n"
+  )
+}
+
+test "a stage that wasn't chosen joins the short ones on each side of it in one run" {
+  page = FakeStage { name: "page", activity: :writing, length: 160ms }
+  findings = choosing(["stage", "page"], [FakeStage {}, page, page, fetch, page])
+  expect conclusion(findings) == :incomplete
+  expect text(findings).contains("\nNot tested: stages 2 to 5, where a job worked for 0.48s.")
+}
+
+test "choosing more stages isn't suggested if they're too short to test anyway" {
+  page = FakeStage { name: "page", activity: :writing, length: 160ms }
+  expect text(choosing(["stage"], [FakeStage {}, page, page, page]))
+    .contains("where a job worked for 0.48s. Try a job that works for longer")
+}

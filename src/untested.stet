@@ -1,5 +1,5 @@
-// Finds the work that no trial could test. A stage that's too short or too quiet may ignore its
-// cancel unseen, and several in a row can add up to a long time.
+// Finds the work that no trial could test. A stage that's too short, too quiet or not chosen may
+// ignore its cancel unseen, and several in a row can add up to a long time.
 import ./calibration { Calibration }
 import ./experiment { Findings, StageResult }
 
@@ -45,13 +45,13 @@ pub spec fn has_too_much_work(findings: Findings, start: Size, end: Size) -> Boo
 
 fn is_untested(stage: StageResult) -> Bool {
   // One that was tried is untested if the trials that count all did too little to tell.
-  claim if not stage.is_too_short {
+  claim if not stage.is_passed_over() {
     result
       == ((any each in stage.trials { each.outcome == :counted(:too_quiet) })
         and every each in stage.trials { each.outcome is :excluded(_) | :counted(:too_quiet) })
   }
 
-  stage.is_too_short or stage.verdict() == :too_quiet
+  stage.is_passed_over() or stage.verdict() == :too_quiet
 }
 
 fn most_work(run: [StageResult], measured: Calibration) -> Size {

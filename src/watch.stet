@@ -15,7 +15,10 @@ pub data Settings {
   idle: Size where it > 1,
   patience: Size,  // how long the service may take to start, or to settle
   resubmit: Bool = false,
+  stages: List<Text> = [],  // the names of those to try, or none for all of them
 }
+
+pub fn Settings.chooses(self, name: Str) -> Bool { @stages.is_empty() or @stages.has(name) }
 
 // How long the service has to be quiet to count as settled.
 pub fn Settings.quiet(self) -> Size { @idle / 2 }
