@@ -133,8 +133,8 @@ spec fn Findings.has_true_resubmit_flag(
     and if @is_settled { is_ready_to_resubmit(was, @calibration, usual, settings) }
 }
 
-// Fails if the service or its pairs can't be measured. After that, any trouble is one of the
-// findings.
+// Fails if the service or its pairs can't be measured, or no stage has one of the chosen names.
+// After that, any trouble is one of the findings.
 pub fn run(settings: Settings, is_starting: Bool) -> Findings {
   claim before trial.run(_, _, measured, _) { is_fit_for_trial(measured, settings) }
   claim before resubmit.run(_, _, measured, usual, _) {
@@ -144,6 +144,10 @@ pub fn run(settings: Settings, is_starting: Bool) -> Findings {
   // No trial is aimed at a stage that wasn't chosen.
   claim before trial.run(stage, _, _, _) { settings.chooses(stage.name) }
   claim before resubmit.run(stage, _, _, _, _) { settings.chooses(stage.name) }
+
+  // Nothing is canceled, and there are no findings, unless each of the names is some stage's.
+  claim before Jobs.cancel() { stages.check_names(settings.stages, _) returned _ }
+  claim if succeeds { stages.check_names(settings.stages, _) returned _ }
 
   // A second job is judged by what the pairs showed.
   claim before resubmit.run(_, _, _, usual, _) {
@@ -177,8 +181,9 @@ pub fn run(settings: Settings, is_starting: Bool) -> Findings {
   }
 
   measured = calibration.measure(settings, is_starting)
-  usual: Usual? = if settings.resubmit { pairs.measure(measured, settings) } else { none }
   all_stages = stages.of(measured.jobs, measured.baseline.idle, settings.prompt)
+  stages.check_names(settings.stages, all_stages)
+  usual: Usual? = if settings.resubmit { pairs.measure(measured, settings) } else { none }
   var findings = Findings {
     calibration: measured,
     prompt: settings.prompt,

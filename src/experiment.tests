@@ -742,3 +742,17 @@ test "both parts of a chosen stage that gets divided are chosen" {
   expect findings.outline() == "before save: at_boundary, before save: at_boundary, save: none"
   expect findings.results.map(result => result.resubmissions.size) == [4, 4, 0]
 }
+
+test "a name that no stage has ends the experiment before any cancel" {
+  var service = FakeService.new(Design { stages: renderer, announces: false })
+  names: List<Text> = ["writing", "parse", "Computing", "parse", "running"]
+  settings = Settings { ..usual_settings, stages: names, resubmit: each(false, true) }
+  with Service, Jobs = edit service {
+    expect run(settings, true) fails Trouble.other(
+      `no stage is named "parse" or "Computing" or "running". `
+        + `The stages are "computing", "running a helper", "writing"`
+    )
+  }
+
+  expect service.cancels.is_empty()
+}

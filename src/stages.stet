@@ -1,6 +1,7 @@
 // A job's stages, where each one lies in the complete jobs, and when to cancel in it.
 import ./baseline { Idle }
 import ./phases { Activity }
+import ./target { Trouble }
 import ./work { Work }
 
 // The submit command announced that a stage began in this step.
@@ -72,6 +73,24 @@ pub fn of(jobs: [CompleteJob], idle: Idle, shortest: Size) -> List<Stage> {
     Stage { ..typical[at], spans: alike.flat_map(stages => stages[at].spans) }
   })
 }
+
+// Fails if no stage has one of the names.
+pub fn check_names(names: [Text], stages: [Stage]) {
+  claim succeeds == every name in names {
+    any stage in stages { stage.name == name }
+  }
+
+  known = Set.of(stages.map(stage => stage.name))
+  unknown = names.filter(name => not known.has(name))
+  if unknown.is_empty() { return }
+
+  fail Trouble.other(
+    "no stage is named {quoted(Set.of(unknown)).join(" or ")}. "
+      + "The stages are {quoted(known).join(", ")}"
+  )
+}
+
+fn quoted(names: Set<Text>) -> List<Text> { names.map(name => "\"{name}\"") }
 
 fn is_same_sequence(a: [Stage], b: [Stage]) -> Bool {
   a.map(stage => stage.name) == b.map(stage => stage.name)
