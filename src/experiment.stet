@@ -16,13 +16,17 @@ import ./work { step }
 pub data StageResult {
   stage: Stage,
   is_too_short: Bool,
-  is_chosen: Bool,
+  turn: Size?,  // when it's tried, or none if it wasn't chosen
   trials: List<Trial> = [],
   resubmissions: List<Resubmission> = [],
 }
 
+pub fn StageResult.is_chosen(self) -> Bool { @turn is not none }
+
 // A stage that's shorter than a prompt stop isn't tried, since it would be over either way.
-pub fn StageResult.is_passed_over(self) -> Bool { @is_too_short or not @is_chosen }
+pub fn StageResult.is_passed_over(self) -> Bool { @is_too_short or not @is_chosen() }
+
+fn StageResult.is_due(self, turn: Size) -> Bool { @turn == turn and not @is_too_short }
 
 pub fn StageResult.verdict(self) -> Verdict? {
   // It's the verdict of a trial that counts, and is late if any of those was.
@@ -61,8 +65,7 @@ spec fn StageResult.has_resubmissions(self, count: Size) -> Bool {
 }
 
 spec fn StageResult.is_fairly_marked(self, settings: Settings) -> Bool {
-  @is_chosen == settings.chooses(@stage.name)
-    and if @is_too_short { @stage.length() < settings.prompt }
+  @turn == settings.turn_of(@stage.name) and if @is_too_short { @stage.length() < settings.prompt }
 }
 
 spec fn trial_count(results: [StageResult]) -> Int { results.sum(each => each.trials.size) }
@@ -190,7 +193,7 @@ pub fn run(settings: Settings, is_starting: Bool) -> Findings {
     results: all_stages.map(stage => StageResult {
       stage,
       is_too_short: stage.length() < settings.prompt,
-      is_chosen: settings.chooses(stage.name),
+      turn: settings.turn_of(stage.name),
     }),
     usual,
   }
@@ -251,6 +254,10 @@ fn Findings.try_all_stages(edit self, settings: Settings) {
   claim succeeds == (trial.run never failed and restart never failed)
   claim if succeeds { @has_true_flag(old self, settings) }
 
+  for turn in 0..settings.turns() { @try_stages_in_turn(turn, settings) }
+}
+
+fn Findings.try_stages_in_turn(edit self, turn: Size, settings: Settings) {
   var index = 0
   while index < @results.size {
     invariant @has_true_flag(old self, settings)
@@ -259,7 +266,7 @@ fn Findings.try_all_stages(edit self, settings: Settings) {
     invariant every at in 0..index { @results[at].is_finished(settings) }
     invariant trial_count(@results) == trial_count(old @results) + trial.run.calls.size
 
-    if not @results[index].is_passed_over() {
+    if @results[index].is_due(turn) {
       @try_stage(index, settings)
       if @split_at_hidden_boundary(index, settings) { continue }  // Both parts need trials too.
     }
@@ -327,8 +334,9 @@ fn Findings.split_at_hidden_boundary(edit self, index: Size, settings: Settings)
   @results[index].trials.push(follow_up)
   if not boundaries.is_confirmed(clue, follow_up) { return false }
 
-  var earlier = StageResult { stage: first, is_too_short: false, is_chosen: true }
-  var later = StageResult { stage: second, is_too_short: false, is_chosen: true }
+  turn = @results[index].turn
+  var earlier = StageResult { stage: first, is_too_short: false, turn }
+  var later = StageResult { stage: second, is_too_short: false, turn }
   for done in @results[index].trials {
     is_in_second = done.timeline is some(times) and times.returned >= second.start()
     edit part = if is_in_second { later } else { earlier }
@@ -385,10 +393,14 @@ fn Findings.resubmit_in_all_stages(edit self, usual: Usual, settings: Settings) 
 
   claim succeeds == (resubmit.run never failed and restart never failed)
 
+  for turn in 0..settings.turns() { @resubmit_in_turn(turn, usual, settings) }
+}
+
+fn Findings.resubmit_in_turn(edit self, turn: Size, usual: Usual, settings: Settings) {
   for index in 0..@results.size {
     invariant @has_true_resubmit_flag(old self, usual, settings)
 
-    if not @results[index].is_passed_over() { @resubmit_in_stage(index, usual, settings) }
+    if @results[index].is_due(turn) { @resubmit_in_stage(index, usual, settings) }
   }
 }
 

@@ -756,3 +756,54 @@ test "a name that no stage has ends the experiment before any cancel" {
 
   expect service.cancels.is_empty()
 }
+
+// The index of each trial's stage, in the order in which the trials were run.
+fn Findings.order(self) -> List<Int> {
+  var tried = List<(Int, Int)>()
+  for index, result in @results {
+    for each in result.trials { tried.push((each.number, index)) }
+    for each in result.resubmissions { tried.push((each.number, index)) }
+  }
+
+  tried.sorted().map(((_, index)) => index)
+}
+
+const paged: List<FakeStage> = [
+  FakeStage { name: "parse", length: 400ms },
+  FakeStage { name: "page", length: 400ms },
+  FakeStage { name: "check", length: 60ms },
+  FakeStage { name: "page", length: 400ms },
+  FakeStage { name: "store", length: 400ms },
+]
+
+test "stages are tried in the order of their names, and then resubmitted in the same order" {
+  names = List.filled_by(3, _ => each(["parse", "page", "check", "store"]))
+  var expected = List<Int>()
+  for name in names {
+    for index, stage in paged {
+      if stage.name == name and name != "check" { expected.push_unique(index) }
+    }
+  }
+
+  findings =
+    findings_of(Design { stages: paged }, 1, resubmits: true, chosen: names.map(name => "{name}"))
+  expect findings.order() == expected + expected
+  expect findings.results.map(result => result.stage.name) == paged.map(stage => stage.name)
+}
+
+test "a stage that's divided keeps its turn, and the one that it moves is still found" {
+  design = Design { stages: late_announcer }
+  findings = findings_of(design, 4, resubmits: true, chosen: ["save", "before save"])
+  expect findings.outline() == "before save: at_boundary, before save: at_boundary, save: prompt"
+  expect findings.order().first_items(4) == [2, 2, 2, 2] and findings.results[2].trials.size == 4
+  expect findings.order().last_items(12) == [2, 2, 2, 2, 0, 0, 0, 0, 1, 1, 1, 1]
+
+  expect findings_of(design, 4, chosen: ["before save", "save"]).order()
+    == findings_of(design, 4).order()
+}
+
+test "a jam is blamed on the trial that was run before it, though its stage comes later" {
+  built = [FakeStage { name: "parse" }, FakeStage { name: "save", reaction: :jam }]
+  expect findings_of(Design { stages: built }, 1, chosen: ["save", "parse"]).outline()
+    == "parse: none, save: jams_service"
+}

@@ -19,7 +19,7 @@ data Options {
   start: Text?,            // runs the service in the foreground
   pid: Pid?,               // the main process of a service that's already running
   restart: Text?,          // with --pid: restarts the service, and prints its new pid
-  stages: List<Text>,      // tries only the stages with this name; repeat it for more
+  stages: List<Text>,      // tries only the stages that are named, in that order
   jobs: Count = 3,         // how many complete jobs to measure
   trials: Count = 3,       // how many jobs to cancel in each stage
   prompt: Period = 200ms,  // how long a prompt stop may take

@@ -208,7 +208,7 @@ fn stage_table(results: [StageResult]) -> Text {
 }
 
 fn stage_verdict(result: StageResult) -> Text {
-  if not result.is_chosen { return "not chosen" }
+  if not result.is_chosen() { return "not chosen" }
   if result.is_too_short { return "too short to test" }
   if result.trials.is_empty() { return "not tested" }
   verdict = result.verdict() else return "no verdict, since every trial was excluded"
@@ -262,7 +262,7 @@ fn impact_table(results: [StageResult]) -> Text {
 
 fn stage_impact(result: StageResult) -> Text {
   trials = result.resubmissions
-  if not result.is_chosen { return "not chosen" }
+  if not result.is_chosen() { return "not chosen" }
   if result.is_too_short { return "too short to test" }
   if trials.is_empty() { return "not tested" }
   impact = result.impact() else return "no outcome, since every trial was excluded"
@@ -307,7 +307,7 @@ fn untested_line(run: Run, results: [StageResult]) -> Text {
   }
 
   advice = if results[run.start..run.end].any(
-    each => not each.is_chosen and not each.is_too_short
+    each => not each.is_chosen() and not each.is_too_short
   ) {
     "Try choosing more stages with --stage."
   } else {
