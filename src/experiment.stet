@@ -139,13 +139,13 @@ spec fn Findings.has_true_resubmit_flag(
 // Fails if the service or its pairs can't be measured, or no stage has one of the chosen names.
 // After that, any trouble is one of the findings.
 pub fn run(settings: Settings, is_starting: Bool) -> Findings {
-  claim before trial.run(_, _, measured, _) { is_fit_for_trial(measured, settings) }
+  claim before trial.run(_, _, measured, _, _) { is_fit_for_trial(measured, settings) }
   claim before resubmit.run(_, _, measured, usual, _) {
     is_fit_to_resubmit(measured, usual, settings)
   }
 
   // No trial is aimed at a stage that wasn't chosen.
-  claim before trial.run(stage, _, _, _) { settings.chooses(stage.name) }
+  claim before trial.run(stage, _, _, _, _) { settings.chooses(stage.name) }
   claim before resubmit.run(stage, _, _, _, _) { settings.chooses(stage.name) }
 
   // Nothing is canceled, and there are no findings, unless each of the names is some stage's.
@@ -158,7 +158,7 @@ pub fn run(settings: Settings, is_starting: Bool) -> Findings {
   }
 
   // No ordinary trial comes after a resubmit trial, so none can see its second job's work.
-  claim before trial.run(_, _, _, _) { resubmit.run never called }
+  claim before trial.run(_, _, _, _, _) { resubmit.run never called }
   claim if not settings.resubmit { Jobs.submit_second never called }
   claim if succeeds { (result.usual is not none) == settings.resubmit }
 
@@ -242,7 +242,7 @@ fn blamed_if_jammed(suspect: Trial, results: [StageResult]) -> Trial {
 fn Findings.try_all_stages(edit self, settings: Settings) {
   proved require every each in @results { each.is_fairly_marked(settings) }
 
-  claim before trial.run(_, _, measured, _) { is_ready(old self, measured, settings) }
+  claim before trial.run(_, _, measured, _, _) { is_ready(old self, measured, settings) }
   claim if succeeds {
     every each in @results { each.is_finished(settings) }
   }
@@ -276,7 +276,7 @@ fn Findings.try_stages_in_turn(edit self, turn: Size, settings: Settings) {
 }
 
 fn Findings.try_stage(edit self, index: Size, settings: Settings) {
-  claim before trial.run(_, _, measured, _) { is_ready(old self, measured, settings) }
+  claim before trial.run(_, _, measured, _, _) { is_ready(old self, measured, settings) }
   claim if succeeds { @has_true_flag(old self, settings) }
   claim if succeeds {
     has_more_trials(@results, old @results, index, settings.trials)
@@ -291,7 +291,7 @@ fn Findings.try_stage(edit self, index: Size, settings: Settings) {
   for point in stage.cancel_points(settings.trials, settings.prompt) {
     invariant @has_true_flag(old self, settings)
 
-    done = @try_point(stage, point, settings)
+    done = @try_point(index, point, settings)
     @results[index].trials.push(done)
   }
 }
@@ -308,7 +308,7 @@ spec fn has_more_trials(now: [StageResult], was: [StageResult], index: Size, cou
 
 // Returns whether it found one. Each trial so far then goes to the part that it was made in.
 fn Findings.split_at_hidden_boundary(edit self, index: Size, settings: Settings) -> Bool {
-  claim before trial.run(_, _, measured, _) { is_ready(old self, measured, settings) }
+  claim before trial.run(_, _, measured, _, _) { is_ready(old self, measured, settings) }
   claim if succeeds { @has_true_flag(old self, settings) }
   claim if succeeds and not result {
     has_more_trials(@results, old @results, index, trial.run.calls.size)
@@ -330,7 +330,7 @@ fn Findings.split_at_hidden_boundary(edit self, index: Size, settings: Settings)
   clue = boundaries.clue(stage, @results[index].trials) else return false
   point = boundaries.second_point(stage, clue, settings.prompt) else return false
   (first, second) = boundaries.split(stage, clue, @calibration, settings.prompt) else return false
-  follow_up = @try_point(stage, point, settings)
+  follow_up = @try_point(index, point, settings)
   @results[index].trials.push(follow_up)
   if not boundaries.is_confirmed(clue, follow_up) { return false }
 
@@ -350,14 +350,14 @@ fn Findings.split_at_hidden_boundary(edit self, index: Size, settings: Settings)
   true
 }
 
-fn Findings.try_point(edit self, stage: Stage, point: Int, settings: Settings) -> Trial {
-  claim before trial.run(_, _, measured, _) { is_ready(old self, measured, settings) }
+fn Findings.try_point(edit self, index: Size, point: Int, settings: Settings) -> Trial {
+  claim before trial.run(_, _, measured, _, _) { is_ready(old self, measured, settings) }
   claim if succeeds { @has_true_flag(old self, settings) }
   claim @results == old @results
   claim if succeeds { trial.run.calls.size == 1 }
 
   // A trial that follows an unsettled one always has a successful restart before it.
-  claim before trial.run(_, _, _, _) { old @is_settled or restart returned _ }
+  claim before trial.run(_, _, _, _, _) { old @is_settled or restart returned _ }
   claim if succeeds {
     last trial.run returned done and @is_settled == done.is_settled
   }
@@ -372,12 +372,27 @@ fn Findings.try_point(edit self, stage: Stage, point: Int, settings: Settings) -
 
   if not @is_settled { restart(@calibration, settings, edit @restarts) }
 
+  stage = @results[index].stage
   Log.line("canceling a job at {step * (stage.origin() + point)}, in stage {stage.name}")
   @is_settled = false
-  done = trial.run(stage, point, @calibration, settings)
+  done = trial.run(stage, point, @calibration, settings, @longest_remainder_after(index))
   @is_settled = done.is_settled
   @trials_run += 1
   Trial { ..done, number: @trials_run }
+}
+
+// A stage that's earlier in the job has longer trials. If it has a later turn, light work that's
+// left running could pass for idling now, and yet add up in those.
+fn Findings.longest_remainder_after(self, index: Size) -> Size {
+  now = @results[index].turn else panic("a stage that's tried was chosen")
+  var longest: Size = 0
+  for later in @results {
+    if later.turn is some(turn) and turn > now and not later.is_too_short {
+      longest = max(longest, trial.longest_remainder(later.stage, @calibration))
+    }
+  }
+
+  longest
 }
 
 fn Findings.resubmit_in_all_stages(edit self, usual: Usual, settings: Settings) {

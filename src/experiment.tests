@@ -807,3 +807,23 @@ test "a jam is blamed on the trial that was run before it, though its stage come
   expect findings_of(Design { stages: built }, 1, chosen: ["save", "parse"]).outline()
     == "parse: none, save: jams_service"
 }
+
+test "a stage isn't blamed for what a later one, which was tried first, left running" {
+  period = each(20ms, 300ms, 700ms, 1900ms, 3500ms)
+  bytes_per_second = each(100, 300, 1000, 5000, 100_000)
+  built = [
+    FakeStage { name: "parse", length: 2s },
+    FakeStage { name: "layout", length: 2s },
+    FakeStage {
+      name: "save",
+      activity: each(Activity.computing, :waiting),
+      length: 400ms,
+      reaction: :leave_poller(period, bytes_per_second * period.ms() / 1000),
+    },
+  ]
+
+  chosen: List<Text> = each(["save", "parse"], ["save", "layout", "parse"])
+  results = findings_of(Design { stages: built }, 1, chosen: chosen).results
+  expect results[0].verdict() == :prompt
+  expect results[1].verdict() == if chosen.has("layout") { :prompt } else { none }
+}

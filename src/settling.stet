@@ -5,7 +5,8 @@ import ./target { Trouble }
 import ./watch { Lull, Rest, Settings, Watch, is_left_at }
 
 // What settling takes in one stage's trials. `remaining` is how long a job goes on from that
-// stage's start. After two jobs, the service may also have gained as much as a pair left.
+// stage's start, or from that of an earlier one that's still to be tried. After two jobs, the
+// service may also have gained as much as a pair left.
 pub data Terms {
   remaining: Size,
   baseline: Baseline,
@@ -19,7 +20,8 @@ fn Terms.wind_down(self) -> Int { @baseline.cleanup_steps + @settings.quiet() }
 // A canceled job is watched for at least this long.
 pub fn Terms.trial_length(self) -> Int { @remaining + @wind_down() }
 
-// The stages are tried in order, so a lull that's as long as this trial will do for the next.
+// No ordinary trial has more `remaining` than the one before it, so a lull that's as long as this
+// trial will do for the next.
 pub fn Terms.rest(self) -> Rest {
   Rest {
     idle: @baseline.idle,

@@ -27,8 +27,15 @@ pub data Trial {
 
 pub fn Trial.is_stuck(self) -> Bool { @outcome is :excluded(:stuck) }
 
-// Cancels a job `point` steps after the origin of the stage.
-pub fn run(stage: Stage, point: Int, calibration: Calibration, settings: Settings) -> Trial {
+// Cancels a job `point` steps after the origin of the stage. It's watched as if it had at least
+// `least_remaining` steps to go.
+pub fn run(
+  stage: Stage,
+  point: Int,
+  calibration: Calibration,
+  settings: Settings,
+  least_remaining: Size = 0,
+) -> Trial {
   // One job is submitted, and it's canceled at most once, straight after the wait for the point.
   claim Jobs.submit.calls.size <= 1 and Jobs.cancel.calls.size <= 1
   claim Jobs.submit_second never called
@@ -55,7 +62,7 @@ pub fn run(stage: Stage, point: Int, calibration: Calibration, settings: Setting
   // The service was watched until any measured job would have ended and been cleaned up after, and
   // the ending is how it was then.
   claim before assess(watch, _, _, sent, ending, _, _) {
-    is_ending_of(watch, ending, terms_of(stage, calibration, settings))
+    is_ending_of(watch, ending, terms_of(stage, calibration, settings, least_remaining))
       and every span in stage.spans {
         remainder = calibration.jobs[span.job].finished - span.origin - span.start
         ending is :exited or watch.now() >= sent + remainder + calibration.baseline.cleanup_steps
@@ -82,9 +89,11 @@ pub fn run(stage: Stage, point: Int, calibration: Calibration, settings: Setting
   }
 
   // It has also done nothing that a trial would call work, for as long as this stage's are watched.
-  claim if succeeds and result.is_settled { terms_of(stage, calibration, settings).is_left_clear() }
+  claim if succeeds and result.is_settled {
+    terms_of(stage, calibration, settings, least_remaining).is_left_clear()
+  }
 
-  terms = terms_of(stage, calibration, settings)
+  terms = terms_of(stage, calibration, settings, least_remaining)
   var watch = Watch.of_new_job()
   origin = wait_for_point(edit watch, stage, point, calibration, settings)
     else return end_without_cancel(edit watch, terms)
@@ -185,15 +194,20 @@ fn without_cancel(watch: Watch) -> Trial {
   }
 }
 
-pub fn terms_of(stage: Stage, calibration: Calibration, settings: Settings) -> Terms {
+pub fn terms_of(
+  stage: Stage,
+  calibration: Calibration,
+  settings: Settings,
+  least_remaining: Size = 0,
+) -> Terms {
   Terms {
-    remaining: longest_remainder(stage, calibration),
+    remaining: max(longest_remainder(stage, calibration), least_remaining),
     baseline: calibration.baseline,
     settings,
   }
 }
 
-fn longest_remainder(stage: Stage, calibration: Calibration) -> Size {
+pub fn longest_remainder(stage: Stage, calibration: Calibration) -> Size {
   claim every span in stage.spans {
     result >= calibration.jobs[span.job].finished - span.origin - span.start
   }
