@@ -827,3 +827,25 @@ test "a stage isn't blamed for what a later one, which was tried first, left run
   expect results[0].verdict() == :prompt
   expect results[1].verdict() == if chosen.has("layout") { :prompt } else { none }
 }
+
+test "a job that has announced a stage that wasn't chosen isn't canceled there" {
+  store = FakeStage { name: "store", reaction: :crash }
+  (built, name): (List<FakeStage>, Text) = each(
+    // The jobs in the trials are faster, have an extra stage, or skip one.
+    ([FakeStage { name: "parse", trial_length: 60ms }, store], "parse"),
+    ([FakeStage { name: "", trial_length: 60ms }, store], "before store"),
+    (
+      [FakeStage { ..store, length: 0s, trial_length: 1s }, FakeStage { trial_length: 0s }],
+      "stage",
+    ),
+    ([FakeStage { name: "parse", trial_length: 0s }, store], "parse"),
+  )
+
+  var service = FakeService.new(Design { stages: built, trials_from_job: 6 })
+  settings = Settings { ..usual_settings, stages: [name], resubmit: true }
+  findings = with Service, Jobs = edit service { run(settings, true) }
+  expect service.cancels.is_empty() and service.submits_while_unsettled == 0
+  expect findings.results[0].trials.map(each => each.outcome)
+    == List.filled(2, Outcome.excluded(:finished_first))
+  expect findings.resubmitted()[0] == "excluded as finished_first and excluded as finished_first"
+}

@@ -122,6 +122,11 @@ pub fn wait_for_point(
   claim watch.has_heard_all(since: old watch)
   claim if succeeds and result is some(origin) { is_at_point(watch, stage, origin, point) }
 
+  // The job hasn't said that it's in a stage that wasn't chosen.
+  claim if succeeds and result is not none and history.marks(watch.heard).last() is some(latest) {
+    settings.chooses(latest.name)
+  }
+
   while not watch.is_job_over() and watch.now() < calibration.stuck_after {
     invariant watch.has_heard_all(since: old watch)
 
@@ -133,6 +138,7 @@ pub fn wait_for_point(
 
     if origin is some(at)
         and watch.now() >= at + point
+        and not is_in_unchosen_stage(watch, settings)
         and looks_like(stage, watch, calibration.baseline, settings) {
       return at
     }
@@ -141,6 +147,11 @@ pub fn wait_for_point(
   }
 
   none
+}
+
+// A job that's faster than the measured ones, or has other stages, may be there at its point.
+fn is_in_unchosen_stage(watch: Watch, settings: Settings) -> Bool {
+  watch.marks.last() is some(latest) and settings.turn_of(latest.name) is none
 }
 
 // Nothing announces an inferred stage, so the job has to be seen doing that stage's kind of work.
