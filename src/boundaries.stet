@@ -42,6 +42,10 @@ pub fn is_confirmed(clue: Timeline, second: Trial) -> Bool {
 
 // Divides the stage where the clue stopped, unless a part would be too short to test.
 pub fn split(stage: Stage, clue: Timeline, measured: Calibration, prompt: Size) -> (Stage, Stage)? {
+  claim if result is some((first, second)) {
+    first.name == stage.name and second.name == stage.name
+  }
+
   // A job is seen to stop a little before it does, by as much as the complete jobs would be.
   (rough, _) = try split_at(stage, clue.stopped, prompt)
   seen = Landmarks.of(rough, measured.jobs, measured.baseline).boundary.latest

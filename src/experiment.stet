@@ -24,7 +24,11 @@ pub data StageResult {
 pub fn StageResult.is_chosen(self) -> Bool { @turn is not none }
 
 // A stage that's shorter than a prompt stop isn't tried, since it would be over either way.
-pub fn StageResult.is_passed_over(self) -> Bool { @is_too_short or not @is_chosen() }
+pub fn StageResult.is_passed_over(self) -> Bool {
+  claim result == (@is_too_short or @turn is none)
+
+  @is_too_short or not @is_chosen()
+}
 
 fn StageResult.is_due(self, turn: Size) -> Bool { @turn == turn and not @is_too_short }
 
@@ -60,6 +64,10 @@ spec fn StageResult.is_finished(self, settings: Settings) -> Bool {
   @is_fairly_marked(settings) and (@is_passed_over() or @trials.size >= settings.trials)
 }
 
+spec fn StageResult.is_finished_before(self, turn: Int, settings: Settings) -> Bool {
+  @is_fairly_marked(settings) and if @turn is some(own) and own < turn { @is_finished(settings) }
+}
+
 spec fn StageResult.has_resubmissions(self, count: Size) -> Bool {
   @is_passed_over() or @resubmissions.size >= count
 }
@@ -93,8 +101,9 @@ spec fn is_fit_for_trial(measured: Calibration, settings: Settings) -> Bool {
 // as it leaves the service alone.
 spec fn is_ready(was: Findings, measured: Calibration, settings: Settings) -> Bool {
   is_untouched = is_left_alone() and Watch.is_at never called and trial.run never called
-  measured == was.calibration
-    and (is_fit_for_trial(measured, settings) or (was.is_settled and is_untouched))
+  is_checked = is_left_at(settling.settled_rest(measured.baseline, settings, Gain {}))
+    or (is_fit_for_trial(measured, settings) and restart returned _)
+  measured == was.calibration and (is_checked or (was.is_settled and is_untouched))
 }
 
 spec fn Findings.has_true_flag(self, was: Findings, settings: Settings) -> Bool {
@@ -150,6 +159,7 @@ pub fn run(settings: Settings, is_starting: Bool) -> Findings {
 
   // Nothing is canceled, and there are no findings, unless each of the names is some stage's.
   claim before Jobs.cancel() { stages.check_names(settings.stages, _) returned _ }
+  claim before stages.check_names(_, known) { last stages.of returned found and found == known }
   claim if succeeds { stages.check_names(settings.stages, _) returned _ }
 
   // A second job is judged by what the pairs showed.
@@ -243,6 +253,7 @@ fn Findings.try_all_stages(edit self, settings: Settings) {
   proved require every each in @results { each.is_fairly_marked(settings) }
 
   claim before trial.run(_, _, measured, _, _) { is_ready(old self, measured, settings) }
+  claim before trial.run(stage, _, _, _, _) { settings.chooses(stage.name) }
   claim if succeeds {
     every each in @results { each.is_finished(settings) }
   }
@@ -254,16 +265,38 @@ fn Findings.try_all_stages(edit self, settings: Settings) {
   claim succeeds == (trial.run never failed and restart never failed)
   claim if succeeds { @has_true_flag(old self, settings) }
 
-  for turn in 0..settings.turns() { @try_stages_in_turn(turn, settings) }
+  for turn in 0..settings.turns() {
+    invariant @has_true_flag(old self, settings)
+    invariant trial.run never failed and restart never failed
+    invariant every each in @results { each.is_finished_before(turn, settings) }
+    invariant trial_count(@results) == trial_count(old @results) + trial.run.calls.size
+
+    @try_stages_in_turn(turn, settings)
+  }
 }
 
 fn Findings.try_stages_in_turn(edit self, turn: Size, settings: Settings) {
+  proved require every each in @results { each.is_finished_before(turn, settings) }
+
+  claim before trial.run(_, _, measured, _, _) { is_ready(old self, measured, settings) }
+  claim before trial.run(stage, _, _, _, _) { settings.turn_of(stage.name) == turn }
+  claim if succeeds {
+    every each in @results { each.is_finished_before(turn + 1, settings) }
+  }
+
+  claim if succeeds {
+    trial_count(@results) == trial_count(old @results) + trial.run.calls.size
+  }
+
+  claim succeeds == (trial.run never failed and restart never failed)
+  claim if succeeds { @has_true_flag(old self, settings) }
+
   var index = 0
   while index < @results.size {
     invariant @has_true_flag(old self, settings)
     invariant trial.run never failed and restart never failed
-    invariant every each in @results { each.is_fairly_marked(settings) }
-    invariant every at in 0..index { @results[at].is_finished(settings) }
+    invariant every each in @results { each.is_finished_before(turn, settings) }
+    invariant every at in 0..index { @results[at].is_finished_before(turn + 1, settings) }
     invariant trial_count(@results) == trial_count(old @results) + trial.run.calls.size
 
     if @results[index].is_due(turn) {
@@ -276,6 +309,7 @@ fn Findings.try_stages_in_turn(edit self, turn: Size, settings: Settings) {
 }
 
 fn Findings.try_stage(edit self, index: Size, settings: Settings) {
+  claim before trial.run(tried, _, _, _, _) { tried == (old @results)[index].stage }
   claim before trial.run(_, _, measured, _, _) { is_ready(old self, measured, settings) }
   claim if succeeds { @has_true_flag(old self, settings) }
   claim if succeeds {
@@ -302,12 +336,14 @@ spec fn has_more_trials(now: [StageResult], was: [StageResult], index: Size, cou
     and now[..index] == was[..index]
     and now[index + 1..] == was[index + 1..]
     and now[index].is_too_short == was[index].is_too_short
+    and now[index].turn == was[index].turn
     and now[index].stage == was[index].stage
     and now[index].trials.size == was[index].trials.size + count
 }
 
 // Returns whether it found one. Each trial so far then goes to the part that it was made in.
 fn Findings.split_at_hidden_boundary(edit self, index: Size, settings: Settings) -> Bool {
+  claim before trial.run(tried, _, _, _, _) { tried == (old @results)[index].stage }
   claim before trial.run(_, _, measured, _, _) { is_ready(old self, measured, settings) }
   claim if succeeds { @has_true_flag(old self, settings) }
   claim if succeeds and not result {
@@ -318,8 +354,8 @@ fn Findings.split_at_hidden_boundary(edit self, index: Size, settings: Settings)
     @results.size == old @results.size + 1
       and @results[..index] == (old @results)[..index]
       and @results[index + 2..] == (old @results)[index + 1..]
-      and not @results[index].is_too_short
-      and not @results[index + 1].is_too_short
+      and @results[index].is_part_of((old @results)[index])
+      and @results[index + 1].is_part_of((old @results)[index])
   }
 
   claim if succeeds {
@@ -350,7 +386,12 @@ fn Findings.split_at_hidden_boundary(edit self, index: Size, settings: Settings)
   true
 }
 
+spec fn StageResult.is_part_of(self, whole: StageResult) -> Bool {
+  not @is_too_short and @turn == whole.turn and @stage.name == whole.stage.name
+}
+
 fn Findings.try_point(edit self, index: Size, point: Int, settings: Settings) -> Trial {
+  claim before trial.run(tried, _, _, _, _) { tried == (old @results)[index].stage }
   claim before trial.run(_, _, measured, _, _) { is_ready(old self, measured, settings) }
   claim if succeeds { @has_true_flag(old self, settings) }
   claim @results == old @results
@@ -396,6 +437,9 @@ fn Findings.longest_remainder_after(self, index: Size) -> Size {
 }
 
 fn Findings.resubmit_in_all_stages(edit self, usual: Usual, settings: Settings) {
+  proved require every each in @results { each.is_fairly_marked(settings) }
+
+  claim before resubmit.run(stage, _, _, _, _) { settings.chooses(stage.name) }
   claim before resubmit.run(_, _, measured, given, _) {
     given == usual and is_ready_to_resubmit(old self, measured, usual, settings)
   }
@@ -408,18 +452,46 @@ fn Findings.resubmit_in_all_stages(edit self, usual: Usual, settings: Settings) 
 
   claim succeeds == (resubmit.run never failed and restart never failed)
 
-  for turn in 0..settings.turns() { @resubmit_in_turn(turn, usual, settings) }
+  for turn in 0..settings.turns() {
+    invariant @has_true_resubmit_flag(old self, usual, settings)
+    invariant every each in @results { each.has_resubmissions_before(turn, settings) }
+
+    @resubmit_in_turn(turn, usual, settings)
+  }
+}
+
+spec fn StageResult.has_resubmissions_before(self, turn: Int, settings: Settings) -> Bool {
+  @is_fairly_marked(settings)
+    and if @turn is some(own) and own < turn { @has_resubmissions(settings.trials) }
 }
 
 fn Findings.resubmit_in_turn(edit self, turn: Size, usual: Usual, settings: Settings) {
+  proved require every each in @results { each.has_resubmissions_before(turn, settings) }
+
+  claim before resubmit.run(stage, _, _, _, _) { settings.turn_of(stage.name) == turn }
+  claim before resubmit.run(_, _, measured, given, _) {
+    given == usual and is_ready_to_resubmit(old self, measured, usual, settings)
+  }
+
+  claim if succeeds { @has_true_resubmit_flag(old self, usual, settings) }
+  claim has_same_trials(@results, old @results)
+  claim if succeeds {
+    every each in @results { each.has_resubmissions_before(turn + 1, settings) }
+  }
+
+  claim succeeds == (resubmit.run never failed and restart never failed)
+
   for index in 0..@results.size {
     invariant @has_true_resubmit_flag(old self, usual, settings)
+    invariant every each in @results { each.has_resubmissions_before(turn, settings) }
+    invariant every at in 0..index { @results[at].has_resubmissions_before(turn + 1, settings) }
 
     if @results[index].is_due(turn) { @resubmit_in_stage(index, usual, settings) }
   }
 }
 
 fn Findings.resubmit_in_stage(edit self, index: Size, usual: Usual, settings: Settings) {
+  claim before resubmit.run(tried, _, _, _, _) { tried == (old @results)[index].stage }
   claim before resubmit.run(_, _, measured, given, _) {
     given == usual and is_ready_to_resubmit(old self, measured, usual, settings)
   }
@@ -429,6 +501,7 @@ fn Findings.resubmit_in_stage(edit self, index: Size, usual: Usual, settings: Se
   claim if succeeds {
     @results[index].resubmissions.size >= settings.trials
       and @results[..index] == (old @results)[..index]
+      and @results[index + 1..] == (old @results)[index + 1..]
   }
 
   claim succeeds == (resubmit.run never failed and restart never failed)
@@ -455,6 +528,7 @@ fn Findings.resubmit_at(
   usual: Usual,
   settings: Settings,
 ) -> Resubmission {
+  claim before resubmit.run(tried, _, _, _, _) { tried == stage }
   claim before resubmit.run(_, _, measured, given, _) {
     given == usual and is_ready_to_resubmit(old self, measured, usual, settings)
   }

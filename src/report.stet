@@ -61,11 +61,13 @@ pub fn conclusion(findings: Findings) -> Conclusion {
     return :hurts_next_job
   }
 
+  runs = untested.runs(findings)
+  prove if runs.first() is some(run) { untested.has_too_much_work(findings, run.start, run.end) }
   has_tested_all = findings.trouble is none
     and results.any(result => not result.is_passed_over())
     and results.all(result => result.is_passed_over() or result.verdict() is not none)
     and not results.any(result => result.trials.any(each => each.is_stuck()))
-    and untested.runs(findings).is_empty()
+    and runs.is_empty()
     and (findings.usual is none
       or results.all(result => result.is_passed_over() or result.impact() is not none))
     and not results.any(

@@ -38,6 +38,16 @@ pub fn run(
   claim Jobs.submit_second.calls.size <= 1
   claim before Jobs.cancel() { Jobs.submit_second never called }
 
+  // That's straight after the wait for the point in this stage.
+  claim before trial.wait_for_point(_, aimed_at, _, _, given) {
+    aimed_at == stage and given == settings
+  }
+
+  claim before Jobs.cancel() {
+    last trial.wait_for_point returned some(_)
+      and after trial.wait_for_point returned _ { Jobs.wait never called }
+  }
+
   // It's assessed by all that its commands did, against the usual time.
   claim before assess(watch, _, _, _, _, _, time, prompt) {
     history.events(watch.heard) == history.reported()

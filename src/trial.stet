@@ -44,6 +44,8 @@ pub fn run(
       and after wait_for_point returned _ { Jobs.wait never called }
   }
 
+  claim before wait_for_point(_, aimed_at, _, _, given) { aimed_at == stage and given == settings }
+
   // It's assessed by all that its commands did, with that moment and its stage's origin in this
   // job.
   claim before assess(watch, judged, origin, sent, ending, measured, chosen) {
