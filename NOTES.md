@@ -63,8 +63,7 @@ With `--resubmit`:
 - A second job that fails has a time too. One that never ends has none, and an excluded trial shows none.
 
 With `--stage`:
-- Only the named stages get trials of either kind, in the order in which their names first appear. Stages that share a name go in the job's order.
 - The names are checked after the complete jobs and before any pairs. The error gives every name that no stage has, and each name that there is once.
 - A stage that wasn't named is "not chosen" even if it's also too short.
-- A job isn't canceled while the latest stage that it announced is one that wasn't chosen, as when it's faster than the measured jobs or has an extra stage. If it then ends, it "finished before the cancellation".
-- An ordinary trial is watched for as long as those of any stage that's still to be tried, so that light work which it leaves running isn't blamed on that stage.
+- If a job completes while its cancel is held back from a stage that wasn't chosen, it "finished before the cancellation".
+- An ordinary trial is watched for as long as those of any stage whose name comes later, so that light work which it leaves running isn't blamed on that stage.

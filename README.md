@@ -34,12 +34,23 @@ Helpers and Files are the time for which any extra process was running, or any e
 
 It exits with 0 if no job was seen to outlast a prompt stop, 1 if one was, something was left behind, or a cancel jammed the service or hurt a resubmitted job, 2 if it couldn't measure the service, and 3 if it found nothing but the test is incomplete.
 
-Stages that are "too short to test" or do "too little to tell" make the test incomplete if they're all too short, or if a measured job worked for more than twice `--prompt` in one run of such neighbors. The report then has a line such as "Not tested: stages 2 to 9", with what you could try. Waiting isn't work, unless an extra helper or file is held meanwhile. Runs with less work are passed over, however many there are.
+Stages that are "too short to test", are "not chosen" or do "too little to tell" make the test incomplete if no chosen stage is long enough, or if a measured job worked for more than twice `--prompt` in one run of such neighbors. The report then has a line such as "Not tested: stages 2 to 9", with what you could try. Waiting isn't work, unless an extra helper or file is held meanwhile. Runs with less work are passed over, however many there are.
+
+## Choosing stages
+Every stage is tried unless you name some with `--stage NAME`. Then only those get trials, of either kind, in the order in which you name them. This tries the demo's last stage and then its first:
+
+    tmp/main --stage layout --stage parse --start ... --submit ... --cancel ...
+
+A name is exactly what the report shows after the stage's number, such as `layout`, `'before parse'` or `'running a helper'`. It means every stage that has it, in the job's order, including both parts of one that gets divided. A name that's given again is ignored. If no stage has one of the names, the tool lists those that there are and exits with 2, before any cancel.
+
+The tables keep the job's order and numbers, and the other stages are "not chosen". Those are untested, so **if they have much work in them the exit code is 3 at best**, even if all that you chose stop promptly.
+
+A cancel is held back while the job's latest announcement is of a stage that you didn't choose. It can still land in one, if the job moves on during the cancel command or the stages are inferred.
 
 ## Resubmitting
 A cancel can hold up the next job with no work to show for it, as when it keeps a worker locked. Add `--resubmit` to test that too.
 
-Before any cancel, it measures `--jobs` pairs of complete jobs, where the second is submitted as soon as the first ends. The *usual time* is the longest among those second jobs and the measured jobs. If a job of a pair fails or gets stuck, or the service doesn't settle after it, the tool exits with 2. After all of the ordinary trials, each stage that isn't too short gets `--trials` more, in which a second job is submitted as soon as the cancel command succeeds. The report then goes on:
+Before any cancel, it measures `--jobs` pairs of complete jobs, where the second is submitted as soon as the first ends. The *usual time* is the longest among those second jobs and the measured jobs. If a job of a pair fails or gets stuck, or the service doesn't settle after it, the tool exits with 2. After all of the ordinary trials, each chosen stage that isn't too short gets `--trials` more, in which a second job is submitted as soon as the cancel command succeeds. The report then goes on:
 
     The usual time is 0.42s, the longest that a complete job took.
 
@@ -51,7 +62,7 @@ Before any cancel, it measures `--jobs` pairs of complete jobs, where the second
 
     A cancel hurt the next job.
 
-From best to worst, the second job "isn't delayed", "is delayed", "fails", "gets stuck" or "brings the service down". It's delayed if it exceeds the usual time by more than `--prompt` plus a tenth of the usual time. Any outcome but the first gives exit code 1. Otherwise the test is incomplete if a stage has no such trial that counts, or any job got stuck. These trials give no amounts, leftovers or stage verdicts.
+From best to worst, the second job "isn't delayed", "is delayed", "fails", "gets stuck" or "brings the service down". It's delayed if it exceeds the usual time by more than `--prompt` plus a tenth of the usual time. Any outcome but the first gives exit code 1. Otherwise the test is incomplete if one of those stages has no such trial that counts, or any job got stuck. These trials give no amounts, leftovers or stage verdicts.
 
 Its limits:
 - Only the clock decides a delay, so a job that's slow by chance can be blamed on the cancel.
@@ -118,12 +129,16 @@ The proofs begin at the samples from /proc and at the commands' exits and announ
 - One that counts brings the service down exactly if the service was found to have exited. Otherwise the second job is stuck if its submit never exited, fails if that didn't succeed, and is delayed exactly if it's over the margin above. So one that succeeds within the usual time is never held against a cancel, unless the service died.
 - No ordinary trial comes after a resubmit trial, and the resubmit trials leave the ordinary ones' findings as they were, until a jam is blamed. A stage's outcome is the worst among its resubmit trials that count.
 
+**Choosing stages**
+- Every trial of either kind is aimed at a stage with one of the names that you gave, if you gave any. Nor is its job canceled while the latest stage that it was heard to announce has another name.
+- If no stage has one of the names, nothing is canceled and there are no findings.
+
 **The whole run**
 - Blaming a trial for a jam changes nothing but its outcome, and an excluded trial is never blamed.
 - A stage's verdict is the worst among its trials that count, and it has none if they were all excluded.
 - No trial starts unless the service has just been seen to do no more than idle for half of `--idle`, with nothing done to it since. It has also gained no more helpers or files than the baseline allows, or before a resubmit trial than a pair left, unless it has had no trial since it was measured or restarted. A helper or a file that's still held counts as a gain here, and not as work.
 - A trial is followed by another without a restart only if the service has also done nothing that a trial would call work, for as long as a canceled job has to be watched in the earlier one's stage.
-- Once the service has been measured, the exit code is 1 exactly when an ordinary trial that counts was late or left something behind, or a resubmit trial that counts is anything but "isn't delayed". Otherwise it's 0 exactly when no trial or restart was cut short, no job got stuck, no run of untested stages has more than twice `--prompt` of work, at least one stage is long enough to test, and each of those has a trial that counts, of each kind with `--resubmit`. Each has then had at least `--trials` trials of each kind, and the findings hold as many ordinary ones as were run.
+- Once the service has been measured, the exit code is 1 exactly when an ordinary trial that counts was late or left something behind, or a resubmit trial that counts is anything but "isn't delayed". Otherwise it's 0 exactly when no trial or restart was cut short, no job got stuck, no run of untested stages has more than twice `--prompt` of work, at least one chosen stage is long enough to test, and each of those has a trial that counts, of each kind with `--resubmit`. Each has then had at least `--trials` trials of each kind, and the findings hold as many ordinary ones as were run.
 - The time worked in such a run is nothing exactly if idling and noise explain all of it. It includes each step that's beyond those by itself, and none that's within the idle rate.
 
 ## What's only tested
@@ -132,6 +147,7 @@ The proofs begin at the samples from /proc and at the commands' exits and announ
 - Choosing a period that's really idle, inferring and dividing stages, choosing where to cancel, and seeing that a job is in an inferred stage.
 - Finding each measured job's steps in a run of untested stages, and how many steps of light work count, such as a helper's.
 - That a second job is submitted at once with a fresh `$JOB`, when its time starts, and the limit for a stuck one. In a resubmit trial, also canceling at the right point, noticing that the service exited, and waiting long enough for both jobs' work.
+- That chosen stages are tried in the order of their names, and that a trial is watched for as long as the next one will be.
 - That the trials end by themselves, even if a cancel jams the service, and that a jam is blamed on the right trial.
 - That a quiet service has no work still to come. It's tried on simulated jobs that are faster or slower, wait for a long time, clean up late, lose their client or leave a poller running. A leftover that does no more in a trial than a cleanup does can still pass, and add to the next trial's work.
 - Printing the report, exiting with the code that was chosen, or with 2, or by a signal, and stopping whatever the tool started.
