@@ -147,7 +147,7 @@ The proofs begin at the samples from /proc and at the commands' exits and announ
 - Choosing a period that's really idle, inferring and dividing stages, choosing where to cancel, and seeing that a job is in an inferred stage.
 - Finding each measured job's steps in a run of untested stages, and how many steps of light work count, such as a helper's.
 - That a second job is submitted at once with a fresh `$JOB`, when its time starts, and the limit for a stuck one. In a resubmit trial, also canceling at the right point, noticing that the service exited, and waiting long enough for both jobs' work.
-- That chosen stages are tried in the order of their names, and that a trial is watched for as long as the next one will be.
+- That chosen stages are tried in the order of their names, and that no ordinary trial has to be watched for longer than the one before it.
 - That the trials end by themselves, even if a cancel jams the service, and that a jam is blamed on the right trial.
 - That a quiet service has no work still to come. It's tried on simulated jobs that are faster or slower, wait for a long time, clean up late, lose their client or leave a poller running. A leftover that does no more in a trial than a cleanup does can still pass, and add to the next trial's work.
 - Printing the report, exiting with the code that was chosen, or with 2, or by a signal, and stopping whatever the tool started.
