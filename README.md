@@ -99,57 +99,78 @@ Elsewhere only the clock can tell: after a hang-up, with inferred stages, betwee
 **What it can't see.** Work that's handed to another service, such as a database. Writes by `send` or through a memory map. Helpers that last less than 20 ms, if their parent ignores SIGCHLD. With `--pid`, a helper that's orphaned within 20 ms, unless it stays in a process group or a session that the service leads or has to itself. So if a script starts both the service and this tool, start the service with `setsid`. A job that waits, doing nothing visible, until well after the measured ones had ended, or for `--settle` more if submit is still running: it looks as if it has stopped, and the next trial may start. After a hang-up there's no submit left to wait for or to announce stages, so such a job can be called prompt, and its later work can fall in the next trial.
 
 ## What's proved
-The proofs begin at the samples from /proc and at the commands' exits and announced stages, whatever those are. They end at the findings and the exit code. Times are counted in steps of 20 ms. Up to "Resubmitting" below, a trial is an ordinary one.
+The proofs take the samples from /proc, and the commands' exits and announced stages, as they come. They cover how a trial is judged from those, and how the exit code follows from the trials in the report. That each trial reaches the report unchanged is only tested.
+
+Times are counted in steps of 20 ms. A trial *counts* if it isn't excluded, and is *late* if its verdict is anything but "stops promptly" or "does too little to tell". A *chore* is the largest burst of work that the idle service was seen to do. Up to "Resubmitting" below, a trial is an ordinary one, with no second job.
 
 **What was watched**
 - A trial's timeline says what its commands were heard to do: when the cancel returned and whether it succeeded, whether and when submit succeeded, and which stages were announced, and when. No event is dropped or made up, and only an exit code of 0 is a success.
-- The work stopped at the first step after which no stretch exceeds idling, noise and a cleanup with a quarter to spare. The steps hold all of the processor time and writes that the samples counted, once.
+- The work is taken to have stopped as soon as all that's left could be idling, noise and a cleanup that's up to a quarter larger than the measured one.
+- No processor time or write in the samples is lost or counted twice. Whether the samples have all of the service's work is only tested.
 - Unless the service dies, a canceled job is watched until every measured job with the same stages would have ended, and for the measured cleanup's time after that.
 
 **Cleanup and idling**
-- If a cancel is followed by just what followed a complete job, or just what the idle service did, no work is counted as abandoned. The largest cleanup is always taken off the abandoned amounts, and nothing else is but idling and one chore. Nothing is counted either if there's no more than those together. That they cover a chore which falls in a cleanup is only tested, and so is the chore's size.
+
+Cleanup is never meant to count as abandoned work, but that's proved only for the cleanup and idling that were measured. A complete job is watched until the service has been quiet for as long as the job took, plus half of `--idle`. **Cleanup that comes later than that, or a chore that's rarer than `--idle`, can fall in a trial and be blamed on its cancel.** Raise `--idle` for such a service.
+
+- If a cancel is followed by just what was seen after a complete job, or just what the idle service was seen to do, no work is counted as abandoned.
+- The largest cleanup is always taken off the abandoned amounts. Nothing else is, apart from idling and one chore, and if there's no more than those three together, nothing is counted. The chore's size is only tested, and so is the case of a chore that falls in a cleanup.
 - That cleanup is no larger than one that was measured. The idle rate is no more than the measured one, with a tenth and one more chore to spare.
 - Unless the service died, a trial left something behind exactly if it gained more helpers or files than the baseline allows. Getting back up to the service's usual stock isn't a gain. Measuring that stock is only tested.
 
 **A trial's verdict**
-- A trial is excluded if its job was never canceled, completed by the time that the cancel command returned, or had announced `stage: cleanup` by then and went on to report success. If it completed later, it counts only if the service went on working or died, or it announced a later stage after `--prompt`, and it's never said to have stopped short of the end.
+- A trial is excluded if its job was never canceled, or finished first. That means that it reported success, and had exited or announced `stage: cleanup` by the time that the cancel command returned.
+- A job that completed later is never said to have stopped short of the end. It counts only if the service went on working or died, or it announced a later stage after `--prompt`.
 - Unless it's later blamed for a jam, a trial that counts is called late exactly when the work outlasted `--prompt`, a later stage was announced after that, or the service died or stayed busy. For a job that completed after `--prompt`, that includes work that was seen to within 60 ms of it.
-- If only an announcement makes it late, a slow cancel command doesn't exclude it. It's said to stop at the boundary if that was its only one and the next stage isn't inferred, and otherwise in a later stage. If it reports success, it's said to run to the end, unless it finished first, its cancel was refused or missed the stage, or it never announced its last stage and was quicker than the measured jobs. "Went on" runs to the last announcement.
-- If late work ends and the job reports success, it's said to run to the end, unless it finished first, its cancel was refused or missed the stage, or it never announced its last stage.
+
+The next rules are about a late job that didn't finish first, and whose cancel was accepted in its stage.
+
+- If only an announcement makes it late, "Went on" runs to the last announcement, and a slow cancel command doesn't exclude it. Without success, it's said to stop at the boundary if it announced just one more stage and the next stage isn't inferred, and otherwise in a later stage. With success, it's said to run to the end, unless it never announced its last stage and was quicker than the measured jobs.
+- If late work ends and the job reports success, it's said to run to the end, unless it never announced its last stage.
 - If late work ends without success, and a later stage was announced, the job is said to stop at the boundary if that was the very next stage and it then stopped promptly, and otherwise in a later stage or at the end.
 - If submit ran to within `--prompt` of the stop without success, a job is never said to run to the end without having announced the last stage, or to stop in a later one without having announced any, unless that one is inferred.
 - Where only the clock can tell, a late stop is at the boundary if it came when the measured jobs reached that and the stage isn't the last, within the stage if it came well before, and in a later stage if it's well clear of both the boundary and the end. NOTES.md gives the margin. Verdicts inside the margin are only tested.
-- One that came when the measured jobs ended is at the end, if its stage is the last, or they had all reached the boundary before any of them ended. With that proviso, a late job that does exactly what a measured one did, as far as its boundary or its end, is said to stop there.
+- Likewise, a stop that came when the measured jobs ended is at the end, provided that its stage is the last, or they had all reached the boundary before any of them ended. With that proviso, a job that does exactly what a measured one did, as far as its boundary or its end, is said to stop there.
 
 **Resubmitting**
 - Each job's exit and announcements come from its own submit command alone. The second job's time ends at its own `stage: cleanup`, or else at its own exit.
 - A pair's second job isn't submitted until the first has ended, and a pair is measured only if both succeed. The usual time is the longest among the measured jobs and the pairs' second jobs, and every resubmit trial is judged by it.
 - A trial's second job is submitted only after the cancel command has succeeded, and no cancel follows it. Without `--resubmit` there's no second job.
-- A trial whose job was canceled is excluded exactly if that job had completed when the cancel returned, or wasn't in its stage. Unless the service died, so is one that had no second job, or whose first completed within `--prompt` more.
+- A trial is excluded if its first job was never canceled, finished first or wasn't in its stage. Unless the service died, it's also excluded if there was no second job, or the first completed within `--prompt` of the cancel command's return. Nothing else excludes it.
 - One that counts brings the service down exactly if the service was found to have exited. Otherwise the second job is stuck if its submit never exited, fails if that didn't succeed, and is delayed exactly if it's over the margin above. So one that succeeds within the usual time is never held against a cancel, unless the service died.
 - No ordinary trial comes after a resubmit trial, and the resubmit trials leave the ordinary ones' findings as they were, until a jam is blamed. A stage's outcome is the worst among its resubmit trials that count.
 
 **Choosing stages**
-- Every trial of either kind is aimed at a stage with one of the names that you gave, if you gave any. Nor is its job canceled while the latest stage that it was heard to announce has another name.
-- If no stage has one of the names, nothing is canceled and there are no findings.
+- If you name stages, every trial of either kind is aimed at one of them, and the cancel command isn't started while the job's latest announcement is of any other. The cancel can still land in another, if the job moves on meanwhile or the stages are inferred.
+- If any name that you give matches no stage, nothing is canceled and there's no report.
 
 **The whole run**
 - Blaming a trial for a jam changes nothing but its outcome, and an excluded trial is never blamed.
 - A stage's verdict is the worst among its trials that count, and it has none if they were all excluded.
 - No trial starts unless the service has just been seen to do no more than idle for half of `--idle`, with nothing done to it since. It has also gained no more helpers or files than the baseline allows, or before a resubmit trial than a pair left, unless it has had no trial since it was measured or restarted. A helper or a file that's still held counts as a gain here, and not as work.
 - A trial is followed by another without a restart only if the service has also done nothing that a trial would call work, for as long as a canceled job has to be watched in the earlier one's stage.
-- Once the service has been measured, the exit code is 1 exactly when an ordinary trial that counts was late or left something behind, or a resubmit trial that counts is anything but "isn't delayed". Otherwise it's 0 exactly when no trial or restart was cut short, no job got stuck, no run of untested stages has more than twice `--prompt` of work, at least one chosen stage is long enough to test, and each of those has a trial that counts, of each kind with `--resubmit`. Each has then had at least `--trials` trials of each kind, and the findings hold as many ordinary ones as were run.
-- The time worked in such a run is nothing exactly if idling and noise explain all of it. It includes each step that's beyond those by itself, and none that's within the idle rate.
+- Unless the trials end early, each chosen stage that's long enough gets at least `--trials` trials of each kind, and the report has as many ordinary trials as were run.
+
+**The exit code**, if there's a report and no signal
+- It's 1 exactly when an ordinary trial that counts was late or left something behind, or a resubmit trial that counts is anything but "isn't delayed".
+- Otherwise it's 0 if all of these hold, and 3 if not:
+  - No trial or restart was cut short, and no job was found to be stuck.
+  - At least one chosen stage is long enough to test, and each such stage has a trial that counts, of each kind with `--resubmit`.
+  - No run of untested stages has more than twice `--prompt` of work.
+- The work in such a run is zero exactly if idling and noise explain all of it. It includes each step that's beyond those by itself, and none that's within the idle rate.
+
+So **0 doesn't prove that every cancel was harmless.** One trial that counts is enough for a stage, even if it "does too little to tell", and even if the others were excluded because their jobs failed, or their cancels missed the stage and crashed the service.
 
 ## What's only tested
+- Reading the options, and passing them on.
 - Reading /proc, finding the service's processes, counting their work once, and the time for which helpers and files were held.
 - Running the commands, finding the announcements in what submit prints, and keeping the steps in time with the clock.
-- Choosing a period that's really idle, inferring and dividing stages, choosing where to cancel, and seeing that a job is in an inferred stage.
+- Choosing a period that's really idle, working out the stages and their times, dividing them, choosing where to cancel, and seeing that a job is in an inferred stage.
 - Finding each measured job's steps in a run of untested stages, and how many steps of light work count, such as a helper's.
 - That a second job is submitted at once with a fresh `$JOB`, when its time starts, and the limit for a stuck one. In a resubmit trial, also canceling at the right point, noticing that the service exited, and waiting long enough for both jobs' work.
 - That chosen stages are tried in the order of their names, and that no ordinary trial has to be watched for longer than the one before it.
 - That the trials end by themselves, even if a cancel jams the service, and that a jam is blamed on the right trial.
-- That a quiet service has no work still to come. It's tried on simulated jobs that are faster or slower, wait for a long time, clean up late, lose their client or leave a poller running. A leftover that does no more in a trial than a cleanup does can still pass, and add to the next trial's work.
+- That a quiet service has no work still to come. It's tried on simulated jobs that are faster or slower, wait for a long time, clean up after a short delay, lose their client or leave a poller running. A leftover that does no more in a trial than a cleanup does can still pass, and add to the next trial's work.
 - Printing the report, exiting with the code that was chosen, or with 2, or by a signal, and stopping whatever the tool started.
 
 The tests in src/ run whole experiments on a simulated service, and the scripts in test/ run the built program on real ones. They all ran as root, so another user's view of /proc is only simulated.
