@@ -33,3 +33,55 @@ I saw each of these. They follow the written rules or a stated limit, but could 
 6. **A canceled job that skips its 1 s cleanup and computes for 1 s instead** shows 0.00s of processor. Only its open socket made it late.
 7. **A cancel can reach a stage that wasn't chosen.** With `--stage parse` and a cancel command that takes 0.6 s, one in three landed in the next stage, `publish`. That matters if a stage is left out because canceling it is unsafe.
 8. **Trying one good stage alone gives 3** if the others have work. That's the open question in NOTES.md.
+
+## 2027-01-09, of c3c750b
+I read the code and ran the built program, as root, where the review above hadn't: `--restart`, idle services that aren't silent, and helpers and files that don't begin and end with a job. These went as documented: `--restart` after a leak and a crash, with `--resubmit`, and with a command that restarts nothing, prints a pid that isn't running or finds the port taken; SIGTERM after three restarts, which left the last service running; an ignored SIGHUP; a 40 s job; times of 2,000,000 hours; and a page with a line that begins `stage:`. I didn't try another user, or the two bugs above again.
+
+### Bugs
+Each uses a changed copy of demo/renderer.py, with README.md's `--submit` and `--cancel` and the default options. I saw the first four at least twice each. None gives a warning.
+
+**1. A heartbeat loop hides a helper that a cancel leaves running, and the run passes.**
+- Input: in `Job.cancel`, add `threading.Thread(target=subprocess.call, args=[["sleep", "3"]]).start()`. Use `--start 'while sleep 0.5; do :; done & python3 copy.py 8123 parse=stop'`.
+- Right answer: about 3 s of Helpers, a late verdict and exit code 1, by SPEC.md and rules 4 and 5, or else a refusal to judge. Without the loop it gives 2.98s and 1. The idle service never runs that second helper, and "What it can't see" has no such case.
+- What it did: Helpers 0.00s, "stops promptly (3 of 3 trials)" and exit code 0. So did `sleep 0.2`. With `sleep 1` it exited with 2 and advised raising `--idle`, and `--idle 5s` then gave the same false pass.
+
+**2. A helper that was started ahead of its job can outlive the cancel unseen, and the run passes.**
+- Input: the service keeps one spare helper. Each job takes it and starts the next. A complete job kills its helper, and a canceled one leaves it to finish. Start it with `parse=stop`.
+
+      def spawn(): return subprocess.Popen(["sh", "-c", "read x; exec sleep 3"], stdin=subprocess.PIPE)
+      spare = [spawn()]
+
+      # in Job.run, at the start:
+      spare.append(spawn()); helper = spare.pop(0); helper.stdin.close()
+      # before `return False`:
+      threading.Thread(target=helper.wait).start()
+      # before `return True`:
+      helper.kill(); helper.wait()
+
+- Right answer: over 2 s of Helpers, a late verdict and exit code 1. README.md says that Helpers is "the time for which any extra process was running", and that helpers are compared by count. `ps` showed two after the cancel, where the idle service has one. With `spare = []` it gives 2.66s and 1.
+- What it did: Helpers 0.00s, even for the complete job, "stops promptly (3 of 3 trials)" and exit code 0.
+- A like service that kills its helper at a cancel, and announces no stages, can't be tested. Each cancel came at 1.02s of a 1.04s job, so every trial was excluded and the exit code was 3. With no spare it stops promptly.
+
+**3. A keep-alive connection is counted as abandoned work, and a good service fails.**
+- Input: each job first opens a connection that's closed 5 s later, whether or not the job is canceled, as an HTTP client's pool does. At the start of `Job.run`, add `threading.Timer(5, open(__file__).close).start()`. A socket to another process does the same. Start it with `parse=stop layout=stop save=stop`.
+- Right answer: every stage "stops promptly", and exit code 0. Each job stops at once, and the connection lasts exactly as long as a normal job's. SPEC.md and rule 2 say that cleanup which also follows a normal job is never counted. Unlike the earlier review's first bug, this cleanup was measured: the baseline shows 1.98s of Files.
+- What it did: 7 of 9 trials were late, such as `1 parse  0.14s  2.32s … 2.86s  stops late, in a later stage`, with no processor time to speak of. Then "Cancel didn't always cancel" and exit code 1.
+
+**4. If the service's main thread has exited, none of its files are seen, and a leak passes.**
+- Input: run `serve_forever` in a thread, and then call `ctypes.CDLL(None).pthread_exit(0)`, as some C servers end `main`. Remove the line that leaks `sleep 600`, and start it with `parse=leak`.
+- Right answer: "leaves 1 open file" and exit code 1, as when the main thread serves.
+- What it did: Files 0.00s, even for the complete job, "stops promptly (3 of 3 trials)" and exit code 0. Its processor time was counted.
+
+**5. Writes by `splice` aren't counted.**
+- Input: open /dev/zero as `Z`, a pipe as `R` and `W`, and a file as `O`, once. At each cancel, a thread does `os.splice(R, O, os.splice(Z, W, 65536)); time.sleep(0.05)` 40 times. Start it with `parse=stop`.
+- Right answer: 2.6 MB written over 2 s and exit code 1, by rule 5. README.md excepts only `send` and memory maps.
+- What it did: 0 B, "stops promptly (3 of 3 trials)" and exit code 0, while the file grew to 7.9 MB.
+
+### For the owner to decide
+I saw each of these. They follow the written rules or a stated limit, but could hurt a user.
+
+1. **A cancel that crashes a supervised service passes.** With `--start 'while :; do python3 copy.py 8123 parse=crash; done'`, and the crash 50 ms after the cancel is accepted, every trial "stops promptly" and the exit code is 0.
+2. **A stage that only some jobs have is never mentioned.** One job in three, including a measured one, had a 1 s `layout` that ignores a cancel. The report lists only `parse`, has no "Not tested" line, and gives 0. NOTES.md leaves such stages out, though rule 9 reads as if it covered them.
+3. **A restart can hide a later stage's leak.** A `--pid` service had five more files open than a fresh one, as an old process may. With `parse=crash save=leak` and `--restart`, `save` leaked a file in each of three trials, and none was reported. That's the limit under "Pools", which doesn't mention restarts.
+4. **The restart command has no time limit.** One that sends SIGTERM and waits for the old service, which ignored it, was still waiting after two minutes with `--settle 3s`. SIGTERM to the tool then gave the report so far. An unattended run would hang.
+5. **A service that never answers a canceled request is blamed for the tool's own connection.** It stopped at once, and closed the socket as soon as curl went. The report has "leaves 1 open file (new: socket:[…])" and exit code 1.
