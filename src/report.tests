@@ -72,6 +72,13 @@ test "a job that gets stuck with no cancel to blame leaves the test incomplete" 
   expect findings.results[0].verdict() == :prompt and conclusion(findings) == :incomplete
 }
 
+test "so does a cancel after which every job fails" {
+  findings = findings_of(Design { stages: [FakeStage {}], fails_from_job: 5 })
+  expect conclusion(findings) == :incomplete
+  expect text(findings).contains("stops promptly (1 of 1 trial, 1 more excluded)\n")
+  expect text(findings).contains("\n1 job failed before it could be canceled.")
+}
+
 test "eight short stages in a row that ignore a cancel aren't passed" {
   page = FakeStage { length: 100ms, reaction: :finish_job }
   findings = findings_of(Design { stages: [FakeStage {}] + List.filled(8, page) })
