@@ -39,6 +39,9 @@ pub type Idling = alone | in_helper | beside_loop
 // What becomes of a second job, which is submitted straight after another.
 pub type Sequel = runs | waits(Duration) | is_refused | hangs | crashes | leaks_file
 
+// One job fails by itself, this long after its submission.
+pub data Mishap { job: Int, delay: Duration }
+
 pub data Design {
   stages: List<FakeStage>,
   announces: Bool = true,
@@ -50,6 +53,7 @@ pub data Design {
   answers_canceled: Bool = true,  // If not, it has work to do when the client gives up.
   hangs_up: Bool = false,         // The cancel command kills the submit command.
   fails_from_job: Int = 1000,
+  mishap: Mishap? = none,
   hangs_at_job: Int = 1000,  // It jams by itself just before this job.
   always_leaks_file: Bool = false,
   pool: Gain = Gain {},  // what a job opens if it isn't there, and leaves for the next
@@ -253,6 +257,7 @@ pub FakeService is Jobs {
     @submitted = at
     if @submits == @design.hangs_at_job { @is_jammed = true }
     @run_job(at)
+    if @design.mishap is some(mishap) and mishap.job == @submits { @cut_job(at + mishap.delay) }
     :started
   }
 

@@ -55,6 +55,14 @@ pub fn conclusion(findings: Findings) -> Conclusion {
     }
   }
 
+  // Nor after a job that failed before its cancel, in a trial of either kind.
+  claim if result is :clean {
+    every stage in findings.results {
+      (every trial in stage.trials { trial.outcome != :excluded(:job_failed) })
+        and every trial in stage.resubmissions { trial.outcome != :excluded(:job_failed) }
+    }
+  }
+
   results = findings.results
   if results.any(result => result.trials.any(each => shows_waste(each))) { return :wasteful }
   if results.any(result => result.resubmissions.any(each => each.outcome.is_harm())) {

@@ -1,5 +1,5 @@
 import tasks
-import ./fake_service { Design, FakeService, FakeStage, Sequel, usual_settings }
+import ./fake_service { Design, FakeService, FakeStage, Mishap, Sequel, usual_settings }
 import ./target { Jobs, Service }
 import ./verdict { Exclusion }
 import ./watch { Settings }
@@ -77,6 +77,25 @@ test "so does a cancel after which every job fails" {
   expect conclusion(findings) == :incomplete
   expect text(findings).contains("stops promptly (1 of 1 trial, 1 more excluded)\n")
   expect text(findings).contains("\n1 job failed before it could be canceled.")
+}
+
+test "a run is passed only if no job failed before its cancel, whichever trial it was in" {
+  // Jobs 6 and 7 are the ordinary trials', and 8 and 9 are the resubmit trials' first jobs.
+  mishap = Mishap { job: each(6..=9), delay: each(0ms, 100ms, 300ms) }
+  (replies_after_cleanup, reply_delay) = each((false, 0s), (true, 40ms), (true, 1s))
+  var service = FakeService.new(Design {
+    stages: [FakeStage {}],
+    mishap,
+    announces: each(true, false),
+    replies_after_cleanup,
+    reply_delay,
+  })
+
+  settings = Settings { ..usual_settings, resubmit: true }
+  findings = with Service, Jobs = edit service { experiment.run(settings, true) }
+  was_any_spared = service.cancels.size < findings.trials_run
+  expect text(findings).contains("\n1 job failed before it could be canceled.") == was_any_spared
+  if was_any_spared { expect conclusion(findings) == :incomplete }
 }
 
 test "eight short stages in a row that ignore a cancel aren't passed" {
