@@ -16,6 +16,7 @@
 10. A cancel is never blamed for a delay that was also measured after a complete job.
 11. The second job's work is never counted as abandoned, and neither job's announcements or exit are ever taken for the other's.
 12. No cancel is aimed at a stage that I didn't choose.
+13. Exit code 0 never follows a trial whose job failed before its cancel.
 
 They all hold with two jobs running, too.
 
@@ -46,6 +47,7 @@ They all hold with two jobs running, too.
 - A job has announced its last stage once it has announced that name as often as the measured jobs did.
 - A job that announces `stage: cleanup` before the cancel command returns finished first only if it then reports success. Otherwise it's taken to have stopped for the cancel.
 - A trial is also excluded if its job fails first, or its cancel is refused or lands in another announced stage. So is an ordinary one whose work stops at some point during a cancel command that takes longer than `--prompt`, unless its job announces a later stage late.
+- A job failed before its cancel if its submit command failed and no cancel command was started for it. If it announced `stage: cleanup` first, its exit is waited for as a canceled job's is. A failure once the cancel command has started can't be told from one that the cancel caused.
 - A job is stuck if it hasn't got to the point of its cancel in twice the time of the longest complete job, plus `--settle`. Its trial is excluded, and the service needs a restart. If the job after a restart takes that long too, the trials end. The first job to warm up and the measured jobs have no time limit.
 - The service is restarted only when another trial needs it, so the last trial may leave a `--pid` service unsettled. The report says so.
 - A service from `--start` gets SIGTERM, and SIGKILL 3 s later. Its standard output is discarded.

@@ -36,6 +36,8 @@ It exits with 0 if no job was seen to outlast a prompt stop, 1 if one was, somet
 
 Stages that are "too short to test", are "not chosen" or do "too little to tell" make the test incomplete if no chosen stage is long enough, or if a measured job worked for more than twice `--prompt` in one run of such neighbors. The report then has a line such as "Not tested: stages 2 to 9", with what you could try. Waiting isn't work, unless an extra helper or file is held meanwhile. Runs with less work are passed over, however many there are.
 
+If a job fails before its cancel, in a trial of either kind, that trial is excluded and nothing is blamed, since jobs can fail by chance. But an earlier cancel may have broken the service, so the test is incomplete, and the report says why.
+
 ## Choosing stages
 Every stage is tried unless you name some with `--stage NAME`. Then only those get trials, of either kind, in the order in which you name them. This tries the demo's last stage and then its first:
 
@@ -154,12 +156,12 @@ The next rules are about a late job that didn't finish first, and whose cancel w
 **The exit code**, if there's a report and no signal
 - It's 1 exactly when an ordinary trial that counts was late or left something behind, or a resubmit trial that counts is anything but "isn't delayed".
 - Otherwise it's 0 if all of these hold, and 3 if not:
-  - No trial or restart was cut short, and no job was found to be stuck.
+  - No trial or restart was cut short, and no job was found to be stuck or to have failed before its cancel.
   - At least one chosen stage is long enough to test, and each such stage has a trial that counts, of each kind with `--resubmit`.
   - No run of untested stages has more than twice `--prompt` of work.
 - The work in such a run is zero exactly if idling and noise explain all of it. It includes each step that's beyond those by itself, and none that's within the idle rate.
 
-So **0 doesn't prove that every cancel was harmless.** One trial that counts is enough for a stage, even if it "does too little to tell", and even if the others were excluded because their jobs failed, or their cancels missed the stage and crashed the service.
+So **0 doesn't prove that every cancel was harmless.** One trial that counts is enough for a stage, even if it "does too little to tell", and even if the others were excluded because their cancels missed the stage and crashed the service.
 
 ## What's only tested
 - Reading the options, and passing them on.

@@ -498,11 +498,12 @@ test "a client that's never answered doesn't hide a stop at the boundary" {
 }
 
 test "the service settles after the client of a job that finished first is stopped" {
-  // The job announces its cleanup before it can be canceled, and its reply is slow.
+  // The job announces its cleanup before it can be canceled, and its reply is slow. The tool
+  // gives up on that after 3 s.
   design = Design {
     stages: [FakeStage { trial_length: 60ms }],
     replies_after_cleanup: true,
-    reply_delay: 1s,
+    reply_delay: each(1s, 5s),
     answers_canceled: false,
   }
 

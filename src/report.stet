@@ -75,6 +75,7 @@ pub fn conclusion(findings: Findings) -> Conclusion {
     and results.any(result => not result.is_passed_over())
     and results.all(result => result.is_passed_over() or result.verdict() is not none)
     and not results.any(result => result.trials.any(each => each.is_stuck()))
+    and failed_jobs(results) == 0
     and runs.is_empty()
     and (findings.usual is none
       or results.all(result => result.is_passed_over() or result.impact() is not none))
@@ -84,17 +85,17 @@ pub fn conclusion(findings: Findings) -> Conclusion {
   if has_tested_all { :clean } else { :incomplete }
 }
 
-// The trials weren't cut short, no job got stuck, some chosen stage is long enough to test, and
-// each of those has a trial that counts, of each kind that's due. No run of untested stages has too
-// much work in it.
+// The trials weren't cut short, no job got stuck or failed before its cancel, some chosen stage is
+// long enough to test, and each of those has a trial that counts, of each kind that's due. No run
+// of untested stages has too much work in it.
 pub spec fn is_complete(findings: Findings) -> Bool {
   findings.trouble is none
     and (every stage in findings.results {
-      every trial in stage.trials { trial.outcome != :excluded(:stuck) }
+      every trial in stage.trials { trial.outcome is not :excluded(:stuck | :job_failed) }
     })
     and (every stage in findings.results {
       every trial in stage.resubmissions {
-        trial.outcome != :excluded(:stuck) and not trial.is_second_stuck
+        trial.outcome is not :excluded(:stuck | :job_failed) and not trial.is_second_stuck
       }
     })
     and (findings.usual is none or every stage in findings.results {
@@ -105,6 +106,15 @@ pub spec fn is_complete(findings: Findings) -> Bool {
     and every stage in findings.results {
       stage.is_passed_over() or any trial in stage.trials { trial.outcome is :counted(_) }
     }
+}
+
+// How many trials' jobs failed before their cancels. That may be chance, or an earlier cancel's
+// doing.
+fn failed_jobs(results: [StageResult]) -> Int {
+  results.sum(result => {
+    result.trials.count(each => each.outcome is :excluded(:job_failed))
+      + result.resubmissions.count(each => each.outcome is :excluded(:job_failed))
+  })
 }
 
 fn shows_waste(trial: Trial) -> Bool {
@@ -302,6 +312,14 @@ fn closing(findings: Findings) -> Text {
     lines.push("The trials ended early: {printf.replace_control_chars(trouble.message())}.")
   } else if not findings.is_settled {
     lines.push("The service didn't settle after the last trial.")
+  }
+
+  failed = failed_jobs(findings.results)
+  if failed > 0 {
+    lines.push(
+      "{failed.with_noun("job failed before it", "jobs failed before they")} could be canceled. "
+        + "That may be chance, or an earlier cancel may have broken the service."
+    )
   }
 
   for run in untested.runs(findings) { lines.push(untested_line(run, findings.results)) }

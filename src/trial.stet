@@ -193,8 +193,9 @@ pub fn end_without_cancel(edit watch: Watch, terms: Terms) -> Trial {
     return Trial { outcome: :excluded(:stuck) }
   }
 
+  // A job that has announced its cleanup has yet to say whether it succeeded.
+  _ = follow(edit watch, watch.now(), terms)
   var trial = without_cancel(watch)
-  _ = settle_after(edit watch, watch.now(), terms)
   trial.is_settled = wind_up(edit watch, watch.submit?.at, terms)
   trial
 }
