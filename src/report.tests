@@ -98,6 +98,21 @@ test "a run is passed only if no job failed before its cancel, whichever trial i
   if was_any_spared { expect conclusion(findings) == :incomplete }
 }
 
+test "a process in which no job shows any work isn't passed, and may be the wrong one" {
+  findings = findings_of(Design {
+    stages: [FakeStage { activity: :waiting, reaction: :finish_job }],
+    hangs_up: true,
+    has_heartbeat: each(false, true),
+  })
+
+  expect conclusion(findings) == :incomplete
+  expect text(findings).ends_with(
+    "\nThe measured jobs showed no work at all. Check that --pid or --start gives the right process."
+      + "\nNo stage was seen to stop promptly."
+      + "\nNo abandoned work was found, but the test is incomplete.\n"
+  )
+}
+
 test "eight short stages in a row that ignore a cancel aren't passed" {
   page = FakeStage { length: 100ms, reaction: :finish_job }
   findings = findings_of(Design { stages: [FakeStage {}] + List.filled(8, page) })

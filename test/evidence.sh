@@ -17,3 +17,10 @@ END
 expect_line out '^1 render .*  stops promptly \(1 of 1 trial, 1 more excluded\)$'
 expect_line out '^1 job failed before it could be canceled\.'
 expect_line out "$incomplete"
+
+echo wrong-process
+expect_exit 3 --jobs 1 --trials 1 --idle 100ms --prompt 140ms --start 'sleep 30' \
+  --submit 'echo stage: render; sleep 0.6' --cancel 'kill -TERM -$SUBMIT_GROUP'
+expect_line out '^1 render .*  does too little to tell \(1 of 1 trial\)$'
+expect_line out '^The measured jobs showed no work at all\. Check that .* the right process\.$'
+expect_line out "$incomplete"
