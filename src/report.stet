@@ -63,6 +63,11 @@ pub fn conclusion(findings: Findings) -> Conclusion {
     }
   }
 
+  // Nor unless some stage was seen to stop promptly.
+  claim if result is :clean {
+    any stage in findings.results { stage.verdict() == :prompt }
+  }
+
   results = findings.results
   if results.any(result => result.trials.any(each => shows_waste(each))) { return :wasteful }
   if results.any(result => result.resubmissions.any(each => each.outcome.is_harm())) {
