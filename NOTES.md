@@ -16,7 +16,7 @@
 10. A cancel is never blamed for a delay that was also measured after a complete job.
 11. The second job's work is never counted as abandoned, and neither job's announcements or exit are ever taken for the other's.
 12. No cancel is aimed at a stage that I didn't choose.
-13. Exit code 0 never follows a trial whose job failed before its cancel.
+13. Exit code 0 never follows a trial whose job failed before its cancel, or a run in which no stage stops promptly.
 
 They all hold with two jobs running, too.
 
@@ -38,6 +38,7 @@ They all hold with two jobs running, too.
 - A trial is watched at least until its job would have ended. If the submit command is still running then, it's watched for up to as long again, or `--settle` if that's longer. So every trial of a service that never answers a canceled request takes that long. A complete job's cleanup is watched until the service has been quiet for as long again as the job took.
 - A stage that's shorter than `--prompt` isn't tested. If jobs differ in their stages, the commonest sequence is used.
 - A stage "does too little to tell" if a job that ran on to its boundary would look like a prompt stop.
+- The measured jobs "showed no work at all" if idling and noise explain each of them and its cleanup. The report then says so, whatever the exit code.
 - The work in a run of untested stages is the 20 ms steps that have any, so the pauses between bursts don't count. Noise and one idle chore are allowed for once in each run, so 60 ms of a helper's time are left out.
 - A measured job with an unusual sequence of stages counts there too, in those that it announced under the same names. Its other stages are left out.
 - Besides the spec's three verdicts, a stage may stop late within itself or in a later stage, keep working long after the job's end, jam the service or bring it down. Those are in order, with the worst last.

@@ -32,9 +32,11 @@ It measures the idle service and some complete jobs, cancels jobs at points in e
 
 Helpers and Files are the time for which any extra process was running, or any extra file or socket was open. Those that are never released are reported as left behind.
 
-It exits with 0 if no job was seen to outlast a prompt stop, 1 if one was, something was left behind, or a cancel jammed the service or hurt a resubmitted job, 2 if it couldn't measure the service, and 3 if it found nothing but the test is incomplete.
+It exits with 0 if some stage stops promptly and no job was seen to outlast a prompt stop, 1 if one was, something was left behind, or a cancel jammed the service or hurt a resubmitted job, 2 if it couldn't measure the service, and 3 if it found nothing but the test is incomplete.
 
-Stages that are "too short to test", are "not chosen" or do "too little to tell" make the test incomplete if no chosen stage is long enough, or if a measured job worked for more than twice `--prompt` in one run of such neighbors. The report then has a line such as "Not tested: stages 2 to 9", with what you could try. Waiting isn't work, unless an extra helper or file is held meanwhile. Runs with less work are passed over, however many there are.
+The test is incomplete if no stage's verdict is "stops promptly". If the measured jobs showed no work at all, the report says so, since you may be watching the wrong process.
+
+Stages that are "too short to test", are "not chosen" or do "too little to tell" also make it incomplete if a measured job worked for more than twice `--prompt` in one run of such neighbors. The report then has a line such as "Not tested: stages 2 to 9", with what you could try. Waiting isn't work, unless an extra helper or file is held meanwhile. Runs with less work are passed over, however many there are.
 
 If a job fails before its cancel, in a trial of either kind, that trial is excluded and nothing is blamed, since jobs can fail by chance. But an earlier cancel may have broken the service, so the test is incomplete, and the report says why.
 
@@ -157,11 +159,12 @@ The next rules are about a late job that didn't finish first, and whose cancel w
 - It's 1 exactly when an ordinary trial that counts was late or left something behind, or a resubmit trial that counts is anything but "isn't delayed".
 - Otherwise it's 0 if all of these hold, and 3 if not:
   - No trial or restart was cut short, and no job was found to be stuck or to have failed before its cancel.
+  - At least one stage's verdict is "stops promptly".
   - At least one chosen stage is long enough to test, and each such stage has a trial that counts, of each kind with `--resubmit`.
   - No run of untested stages has more than twice `--prompt` of work.
 - The work in such a run is zero exactly if idling and noise explain all of it. It includes each step that's beyond those by itself, and none that's within the idle rate.
 
-So **0 doesn't prove that every cancel was harmless.** One trial that counts is enough for a stage, even if it "does too little to tell", and even if the others were excluded because their cancels missed the stage and crashed the service.
+So **0 doesn't prove that every cancel was harmless.** One trial that counts is enough for a stage, even if the others were excluded because their cancels missed the stage and crashed the service. All but one of the stages may do "too little to tell".
 
 ## What's only tested
 - Reading the options, and passing them on.

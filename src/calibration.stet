@@ -19,6 +19,11 @@ pub fn Calibration.typical_length(self) -> Int {
   stages.median(@jobs.map(job => Int(job.finished)))
 }
 
+// The service only idled, during every job and after it.
+pub fn Calibration.shows_no_work(self) -> Bool {
+  @jobs.all(job => @baseline.idle.explains(job.steps))
+}
+
 // `is_starting` says that the service has only just been started.
 pub fn measure(settings: Settings, is_starting: Bool) -> Calibration {
   // Whatever followed the end of a measured job is allowed for.

@@ -78,9 +78,10 @@ pub fn conclusion(findings: Findings) -> Conclusion {
   prove if runs.first() is some(run) { untested.has_too_much_work(findings, run.start, run.end) }
   has_tested_all = findings.trouble is none
     and results.any(result => not result.is_passed_over())
+    and has_prompt_stage(results)
     and results.all(result => result.is_passed_over() or result.verdict() is not none)
     and not results.any(result => result.trials.any(each => each.is_stuck()))
-    and failed_jobs(results) == 0
+    and results.all(result => failed_jobs(result) == 0)
     and runs.is_empty()
     and (findings.usual is none
       or results.all(result => result.is_passed_over() or result.impact() is not none))
@@ -91,8 +92,8 @@ pub fn conclusion(findings: Findings) -> Conclusion {
 }
 
 // The trials weren't cut short, no job got stuck or failed before its cancel, some chosen stage is
-// long enough to test, and each of those has a trial that counts, of each kind that's due. No run
-// of untested stages has too much work in it.
+// long enough to test, and each of those has a trial that counts, of each kind that's due. Some
+// stage stops promptly, and no run of untested stages has too much work in it.
 pub spec fn is_complete(findings: Findings) -> Bool {
   findings.trouble is none
     and (every stage in findings.results {
@@ -108,18 +109,20 @@ pub spec fn is_complete(findings: Findings) -> Bool {
     })
     and (every start: Size, end: Size { not untested.has_too_much_work(findings, start, end) })
     and (any stage in findings.results { not stage.is_passed_over() })
+    and (any stage in findings.results { stage.verdict() == :prompt })
     and every stage in findings.results {
       stage.is_passed_over() or any trial in stage.trials { trial.outcome is :counted(_) }
     }
 }
 
-// How many trials' jobs failed before their cancels. That may be chance, or an earlier cancel's
-// doing.
-fn failed_jobs(results: [StageResult]) -> Int {
-  results.sum(result => {
-    result.trials.count(each => each.outcome is :excluded(:job_failed))
-      + result.resubmissions.count(each => each.outcome is :excluded(:job_failed))
-  })
+fn has_prompt_stage(results: [StageResult]) -> Bool {
+  results.any(result => result.verdict() == :prompt)
+}
+
+// How many of the trials' jobs failed before their cancels.
+fn failed_jobs(result: StageResult) -> Int {
+  result.trials.count(each => each.outcome is :excluded(:job_failed))
+    + result.resubmissions.count(each => each.outcome is :excluded(:job_failed))
 }
 
 fn shows_waste(trial: Trial) -> Bool {
@@ -319,7 +322,7 @@ fn closing(findings: Findings) -> Text {
     lines.push("The service didn't settle after the last trial.")
   }
 
-  failed = failed_jobs(findings.results)
+  failed = findings.results.sum(result => failed_jobs(result))
   if failed > 0 {
     lines.push(
       "{failed.with_noun("job failed before it", "jobs failed before they")} could be canceled. "
@@ -328,7 +331,18 @@ fn closing(findings: Findings) -> Text {
   }
 
   for run in untested.runs(findings) { lines.push(untested_line(run, findings.results)) }
-  lines.push(conclusion(findings).text)
+  if findings.calibration.shows_no_work() {
+    lines.push(
+      "The measured jobs showed no work at all. Check that --pid or --start gives the right process."
+    )
+  }
+
+  concluded = conclusion(findings)
+  if concluded is :incomplete and not has_prompt_stage(findings.results) {
+    lines.push("No stage was seen to stop promptly.")
+  }
+
+  lines.push(concluded.text)
   lines.join("\n")
 }
 

@@ -38,7 +38,7 @@ fn conclusion_of(stage: FakeStage) -> Conclusion {
 
 test conclusion_of {
   FakeStage { reaction: :stop }       => :clean
-  FakeStage { activity: :waiting }    => :clean
+  FakeStage { activity: :waiting }    => :incomplete
   FakeStage { reaction: :finish_job } => :wasteful
   FakeStage { reaction: :leak_file }  => :wasteful
   FakeStage { reaction: :crash }      => :wasteful
@@ -111,6 +111,18 @@ test "a process in which no job shows any work isn't passed, and may be the wron
       + "\nNo stage was seen to stop promptly."
       + "\nNo abandoned work was found, but the test is incomplete.\n"
   )
+}
+
+test "the process isn't doubted if a job or its cleanup showed any work" {
+  waiting = FakeStage { activity: :waiting }
+  design = each(
+    Design { stages: [waiting, FakeStage { length: 100ms }] },
+    Design { stages: [waiting], cleanup: 100ms },
+  )
+
+  report = text(findings_of(design))
+  expect report.contains("\nNo stage was seen to stop promptly.\n")
+  expect not report.contains("no work at all")
 }
 
 test "eight short stages in a row that ignore a cancel aren't passed" {
