@@ -205,6 +205,17 @@ test "jobs that all finish first give no verdict" {
   expect findings_of(design).outline() == "computing: none"
 }
 
+// Jobs 2 to 4 are measured.
+fn with_three_jobs(design: Design) -> Findings {
+  settings = Settings { ..usual_settings, jobs: 3 }
+  with Service, Jobs = FakeService.new(design) { run(settings, true) }
+}
+
+test "one measured job that came from a cache doesn't make the stages too quiet" {
+  design = Design { stages: [FakeStage {}, FakeStage {}], cached_job: 3 }
+  expect with_three_jobs(design).outline() == "stage: prompt, stage: prompt"
+}
+
 test "an interruption ends the trials" {
   findings = tasks.limit_waits(35s, () => findings_of(Design { stages: renderer }))
   expect findings.trouble == :interrupted and findings.results[3].trials.is_empty()

@@ -64,6 +64,7 @@ pub data Design {
   can_restart: Bool = true,
   jam_survives_restart: Bool = false,
   cached_from_job: Int = 1000,  // Jobs from this one on take a tenth of the time.
+  cached_job: Int = 1000,  // This one takes a twentieth.
   trials_from_job: Int = 2 + usual_settings.jobs,  // Second jobs have no numbers of their own.
   after_job: Sequel = :runs,
   after_cancel: Sequel = :runs,
@@ -113,6 +114,16 @@ fn FakeService.in_this_job(self, usual: Duration, in_trials: Duration?) -> Durat
   if @submits >= @design.trials_from_job { in_trials else usual } else { usual }
 }
 
+fn FakeService.speed(self) -> Int {
+  if @submits == @design.cached_job {
+    20
+  } else if @submits >= @design.cached_from_job {
+    10
+  } else {
+    1
+  }
+}
+
 fn FakeService.add(
   edit self,
   activity: Activity,
@@ -136,7 +147,7 @@ fn FakeService.run_job(edit self, start: Duration) {
     length = @in_this_job(stage.length, stage.trial_length)
     if length == 0s { continue }
 
-    end = at + length / if @submits >= @design.cached_from_job { 10 } else { 1 }
+    end = at + length / @speed()
     if @design.announces and not stage.name.is_empty() { @events.push((at, :stage(stage.name))) }
     @add(stage.activity, at, end, stage.reaction)
     at = end

@@ -24,3 +24,9 @@ expect_exit 3 --jobs 1 --trials 1 --idle 100ms --prompt 140ms --start 'sleep 30'
 expect_line out '^1 render .*  does too little to tell \(1 of 1 trial\)$'
 expect_line out '^The measured jobs showed no work at all\. Check that .* the right process\.$'
 expect_line out "$incomplete"
+
+try_job one-cached-job 0 --jobs 3 <<'END'
+# The second of the three measured jobs is served from a cache.
+job() { echo stage: render; if [ $n = 3 ]; then compute_until 40; else compute_until 600; fi; }
+END
+expect_line out '^1 render .*  stops promptly \(1 of 1 trial\)$'
