@@ -362,6 +362,30 @@ test "each visible stage's verdict is how it was built" (
   }
 }
 
+type MeasuredJob = Int where 2 <= it <= 4
+
+test "a stage is prompt, quiet or late as it was built to be, whichever measured job was cached" (
+  parts: Parts,
+  cached_job: MeasuredJob,
+  has_heartbeat: Bool,
+) {
+  built = parts.map(part => FakeStage {
+    activity: part.activity,
+    length: part.length * 1ms,
+    reaction: if part.activity is :waiting { :stop } else { part.habit.reaction },
+  })
+
+  findings = with_three_jobs(Design { stages: built, cached_job, has_heartbeat })
+  for index, stage in built {
+    found = findings.results[index].verdict()
+    if stage.reaction is not :stop {
+      expect found?.is_late == true
+    } else {
+      expect found == if stage.activity is :waiting { :too_quiet } else { :prompt }
+    }
+  }
+}
+
 table Course    | reaction: Reaction | expected: Verdict {
   stops         | :stop              | :prompt
   boundary      | :finish_stage      | :at_boundary
