@@ -37,7 +37,7 @@ They all hold with two jobs running, too.
 - Helpers and files are compared by count, so replacing a worker isn't a leak. A trial's gain counts from what the service had at its start, or from the least that it had before a measured job if that's more. Standard input, output and error aren't counted, and nor are threads or zombies.
 - A trial is watched at least until its job would have ended. If the submit command is still running then, it's watched for up to as long again, or `--settle` if that's longer. So every trial of a service that never answers a canceled request takes that long. A complete job's cleanup is watched until the service has been quiet for as long again as the job took.
 - A stage that's shorter than `--prompt` isn't tested. If jobs differ in their stages, the commonest sequence is used.
-- A stage "does too little to tell" if a job that ran on to its boundary would look like a prompt stop.
+- A stage "does too little to tell" if a job that ran on to its boundary would look like a prompt stop. A measured job that spent less than `--prompt` in the stage has no say in that, but its times still count for the kind of a late verdict.
 - The measured jobs "showed no work at all" if idling and noise explain each of them and its cleanup. The report then says so, whatever the exit code.
 - The work in a run of untested stages is the 20 ms steps that have any, so the pauses between bursts don't count. Noise and one idle chore are allowed for once in each run, so 60 ms of a helper's time are left out.
 - A measured job with an unusual sequence of stages counts there too, in those that it announced under the same names. Its other stages are left out.

@@ -85,9 +85,13 @@ Use a copy that has no other traffic, and run the tool as the same user or as ro
 
 **Stages that only wait.** A job is late if it announces a later stage more than `--prompt` after the cancel command returns, even with no work to see, and even if its work stopped during a slow cancel command. If only that makes it late, "Went on" runs to its last announcement. Without success, it then stopped at the boundary if it announced just the very next stage, and otherwise in a later stage. A success is judged as below. A submit command that only exits late is no evidence. An announcement is timed when the tool hears it, so submit mustn't hold them back.
 
+A stage's last 20 ms can hold the start of the next one's work. So a wait that's followed by writes can be said to stop promptly, where it really does too little to tell.
+
 **Jams.** If a job gets stuck before it can be canceled, its trial is excluded, and the trial just before it "jams the service". If that one was excluded or was a resubmit trial, there was none, or there's been a restart since, nothing is blamed and the test is incomplete. A service that hangs by itself looks the same as one that a cancel jammed, and a jam by the last cancel goes unseen. A job is only found to be stuck if its stage's announcement or work never comes, so a jam also goes unseen while the trials are in a stage that submit announces by itself, one that comes before the first announcement, or an inferred wait.
 
-**Jobs that differ in length.** When work outlasts a prompt stop and then ends, what submit says outranks the clock. These verdicts rely on the announcements continuing after a cancel.
+**Jobs that differ in length.** A measured job that spent less than `--prompt` in a stage, as a cached one may, has no say in whether that stage "does too little to tell".
+
+When work outlasts a prompt stop and then ends, what submit says outranks the clock. These verdicts rely on the announcements continuing after a cancel.
 
 - A job that reports success ran to the end, however soon. But if stages are announced and it never announced the last, it counts only if it took about as long as a complete job. So if submit wrongly exits with 0 for a slow job that was canceled, that job is said to run to the end.
 - Noise doesn't excuse a job that goes through its last stage and completes after `--prompt`. If its work was seen to within 60 ms of that time, it ran to the end.

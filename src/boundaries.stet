@@ -48,7 +48,7 @@ pub fn split(stage: Stage, clue: Timeline, measured: Calibration, prompt: Size) 
 
   // A job is seen to stop a little before it does, by as much as the complete jobs would be.
   (rough, _) = try split_at(stage, clue.stopped, prompt)
-  seen = Landmarks.of(rough, measured.jobs, measured.baseline).boundary.latest
+  seen = Landmarks.of(rough, measured.jobs, measured.baseline, prompt).boundary.latest
   split_at(stage, clue.stopped + max(clue.stopped - seen, 0), prompt)
 }
 
@@ -63,11 +63,11 @@ pub fn judge_again(trial: Trial, part: Stage, measured: Calibration, prompt: Siz
   claim result == Trial { ..trial, outcome: result.outcome }
   claim result.outcome == match trial.timeline {
     some(times) =>
-      verdict.judge(times, Landmarks.of(part, measured.jobs, measured.baseline), prompt)
+      verdict.judge(times, Landmarks.of(part, measured.jobs, measured.baseline, prompt), prompt)
     none => trial.outcome
   }
 
   times = trial.timeline else return trial
-  landmarks = Landmarks.of(part, measured.jobs, measured.baseline)
+  landmarks = Landmarks.of(part, measured.jobs, measured.baseline, prompt)
   Trial { ..trial, outcome: verdict.judge(times, landmarks, prompt) }
 }

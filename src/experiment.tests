@@ -376,12 +376,17 @@ test "a stage is prompt, quiet or late as it was built to be, whichever measured
   })
 
   findings = with_three_jobs(Design { stages: built, cached_job, has_heartbeat })
+  uncached = with_three_jobs(Design { stages: built, has_heartbeat })
   for index, stage in built {
     found = findings.results[index].verdict()
     if stage.reaction is not :stop {
       expect found?.is_late == true
+    } else if stage.activity is not :waiting {
+      expect found == :prompt
     } else {
-      expect found == if stage.activity is :waiting { :too_quiet } else { :prompt }
+      // The next stage's first writes may share a wait's last step, and so be taken for its own.
+      is_before_writes = built.get(index + 1)?.activity == :writing
+      expect found == if is_before_writes { uncached.results[index].verdict() } else { :too_quiet }
     }
   }
 }
@@ -501,7 +506,7 @@ test "the stages before the first announcement are told apart by the clock" {
   // A job that's canceled in the first of them, and gets as far as the announcement, went past one.
   measured = findings.calibration
   landmarks =
-    findings.results.map(each => Landmarks.of(each.stage, measured.jobs, measured.baseline))
+    findings.results.map(each => Landmarks.of(each.stage, measured.jobs, measured.baseline, 10))
   expect landmarks.map(each => each.is_next_inferred) == [true, false, false]
   later_stages: List<Int> = each([], [150])
   overrun = Timeline {

@@ -17,21 +17,21 @@ pub proof fn measured_pace_gets_its_verdict(
   require trial.is_late_stop(prompt) and trial.completed is none
   require not trial.announced_later_stage() and not trial.was_seen_to_stop(prompt)
 
-  claim if Landmarks.of(stage, jobs, baseline) returns landmarks {
+  claim if Landmarks.of(stage, jobs, baseline, prompt) returns landmarks {
     if steps == cut_short(jobs[span.job], span, span.origin + span.end)
         and not landmarks.is_last_stage {
       judge(trial, landmarks, prompt) == :counted(:at_boundary)
     }
   }
 
-  claim if Landmarks.of(stage, jobs, baseline) returns landmarks {
+  claim if Landmarks.of(stage, jobs, baseline, prompt) returns landmarks {
     is_end_distinct = landmarks.is_last_stage or landmarks.boundary.latest < landmarks.end.earliest
     if steps == cut_short(jobs[span.job], span, jobs[span.job].finished) and is_end_distinct {
       judge(trial, landmarks, prompt) == :counted(:at_end)
     }
   }
 
-  if Landmarks.of(stage, jobs, baseline) returns landmarks {
+  if Landmarks.of(stage, jobs, baseline, prompt) returns landmarks {
     stops_in_range(landmarks.boundary, baseline, steps, trial.sent, trial.stopped)
 
     // The same goes for a job that runs to its end.

@@ -285,7 +285,7 @@ fn assess(
 ) -> Trial {
   claim if succeeds {
     times = timeline.of(watch, stage, origin, sent, ending, calibration)
-    landmarks = Landmarks.of(stage, calibration.jobs, calibration.baseline)
+    landmarks = Landmarks.of(stage, calibration.jobs, calibration.baseline, settings.prompt)
     result.timeline == times and result.outcome == verdict.judge(times, landmarks, settings.prompt)
   }
 
@@ -348,8 +348,9 @@ fn assess(
     watch.recording.gain(baseline.stock).beyond(baseline.usual_gain)
   }
 
+  landmarks = Landmarks.of(stage, calibration.jobs, baseline, settings.prompt)
   Trial {
-    outcome: verdict.judge(times, Landmarks.of(stage, calibration.jobs, baseline), settings.prompt),
+    outcome: verdict.judge(times, landmarks, settings.prompt),
     timeline: times,
     abandoned: baseline.abandoned(after_cancel),
     left,

@@ -153,6 +153,9 @@ spec fn Range.is_well_before(self, time: Int, prompt: Size) -> Bool {
 pub data Landmarks {
   boundary: Range,
   end: Range,
+  // The earliest boundary among the jobs that have a say in whether the stage does too little to
+  // tell. One that passed through it in less than a prompt stop's time, as from a cache, has none.
+  telling_boundary: Int?,
   is_last_stage: Bool = false,
   // The time before the first announcement may be divided into inferred stages, and another of
   // those follows this one.
@@ -172,7 +175,12 @@ spec fn Landmarks.is_plainly_the_end(self, time: Int, prompt: Size) -> Bool {
 
 // Work too light to measure makes a job seem to stop early. So this cuts the complete jobs short,
 // and measures them just as a trial is measured.
-pub fn Landmarks.of(stage: Stage, jobs: [CompleteJob], baseline: Baseline) -> Landmarks {
+pub fn Landmarks.of(
+  stage: Stage,
+  jobs: [CompleteJob],
+  baseline: Baseline,
+  prompt: Size,
+) -> Landmarks {
   claim every span in stage.spans {
     job = jobs[span.job]
     result.boundary.has_stop(cut_short(job, span, span.origin + span.end), baseline)
@@ -203,6 +211,10 @@ pub fn Landmarks.of(stage: Stage, jobs: [CompleteJob], baseline: Baseline) -> La
     end: range_of(stage.spans.map(span => {
       seen_to_stop(jobs[span.job], span, jobs[span.job].finished, baseline)
     })),
+    telling_boundary: stage.spans
+      .filter(span => span.end - span.start >= prompt)
+      .map(span => Int(seen_to_stop(jobs[span.job], span, span.origin + span.end, baseline)))
+      .min(),
     is_last_stage: stage.spans.all(span => span.origin + span.end == jobs[span.job].finished),
     is_next_inferred: stage.spans.any(span => {
       jobs[span.job].marks.get(stage.marks_seen) is some(next) and span.origin + span.end < next.at
@@ -412,8 +424,8 @@ fn judge_quick_stop(trial: Timeline, landmarks: Landmarks, prompt: Size) -> Outc
   is_slow = trial.returned - trial.sent > prompt
   if is_slow and trial.stopped > trial.sent + prompt { return :excluded(:slow_cancel) }
 
-  boundary_would_look_prompt = landmarks.boundary.earliest <= trial.returned + prompt
-  :counted(if boundary_would_look_prompt { :too_quiet } else { :prompt })
+  boundary_would_look_late = landmarks.telling_boundary is some(at) and at > trial.returned + prompt
+  :counted(if boundary_would_look_late { :prompt } else { :too_quiet })
 }
 
 fn judge_late_stop(trial: Timeline, landmarks: Landmarks, prompt: Size) -> Outcome {
@@ -432,7 +444,7 @@ fn judge_late_success(trial: Timeline, at: Int, landmarks: Landmarks, prompt: Si
 
 // Where a job stopped, if it ran at the same pace as the complete ones.
 fn by_clock(stopped: Int, landmarks: Landmarks, prompt: Size) -> Verdict {
-  Landmarks { boundary, end, is_last_stage, is_next_inferred: _ } = landmarks
+  Landmarks { boundary, end, is_last_stage, .. } = landmarks
 
   // Where the two can't be told apart, the job is given the benefit of the doubt.
   is_nearer_end =

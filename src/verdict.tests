@@ -4,6 +4,7 @@ import ./work { Work }
 const middle_stage = Landmarks {
   boundary: Range { earliest: 48, latest: 52 },
   end: Range { earliest: 145, latest: 155 },
+  telling_boundary: 48,
 }
 
 fn stopping_at(stopped: Int) -> Timeline { Timeline { sent: 10, returned: 11, stopped } }
@@ -182,6 +183,7 @@ test "where the measured jobs' boundaries and ends overlap, a job gets the benef
   overlapping = Landmarks {
     boundary: Range { earliest: 40, latest: 60 },
     end: Range { earliest: 55, latest: 80 },
+    telling_boundary: 40,
   }
 
   expect judge(stopping_at(each(55, 71)), overlapping, 10) == :counted(:at_boundary)
@@ -194,10 +196,29 @@ test "landmarks leave out a wait that can't be seen" {
   job = CompleteJob { steps: computing + waiting + computing + waiting, finished: 60 }
   baseline = Baseline.of(Idle.of(waiting), [Aftermath { steps: waiting }])
   stage = Stage { name: "a", spans: [Span { job: 0, origin: 0, start: 0, end: 40 }] }
-  expect Landmarks.of(stage, [job], baseline) == Landmarks {
+  expect Landmarks.of(stage, [job], baseline, 10) == Landmarks {
     boundary: Range { earliest: 19, latest: 19 },
     end: Range { earliest: 59, latest: 59 },
+    telling_boundary: 19,
   }
+}
+
+// One measured job computes for this many steps, and the other for 50.
+fn outcome_beside(length: Size) -> Outcome {
+  jobs = [length, 50].map(finished => {
+    CompleteJob { steps: List.filled(finished, Work { cpu: 20_000 }), finished }
+  })
+
+  spans = List.filled_by(2, job => Span { job, origin: 0, start: 0, end: jobs[job].finished })
+  baseline = Baseline.of(Idle.of([Work {}]), [])
+  judge(stopping_at(11), Landmarks.of(Stage { name: "a", spans }, jobs, baseline, 10), 10)
+}
+
+test outcome_beside {
+  0  => :counted(:prompt)
+  9  => :counted(:prompt)
+  10 => :counted(:too_quiet)
+  50 => :counted(:prompt)
 }
 
 expect overall([]) is none
