@@ -114,6 +114,13 @@ test "a trial leaves just what its cancel leaked, whatever the ones before it di
     == reactions.map(reaction => Gain { files: if reaction is :leak_file { 1 } else { 0 } })
 }
 
+test "a helper that was started ahead of its job is seen to outlive the cancel" {
+  design = Design { stages: [FakeStage { reaction: :leave_helper(2500ms) }], job_helper: :spare }
+  result = findings_of(design).results[0]
+  expect result.verdict() == :at_end
+  expect result.trials.all(each => each.abandoned.helpers == 2_480_000)
+}
+
 // README.md gives this limit.
 test "a reopened pool's files look leaked if every job leaks a file too" {
   design = Design {

@@ -17,6 +17,7 @@ pub type Reaction =
   | finish_job
   | skip_stage  // It goes straight on through the other stages, and then says that it was canceled.
   | stop_after(Duration)
+  | leave_helper(Duration)  // It stops, but its helper, or else a new one, waits on for this long.
   | leak_file
   | drop_pool  // It stops by killing the pool's workers and closing its connections.
   | spin
@@ -35,6 +36,10 @@ pub data FakeStage {
 
 // A shell script may wait for each job in a helper, or have a loop that keeps starting them.
 pub type Idling = alone | in_helper | beside_loop
+
+// A job may have a helper that only waits, until the job stops. A spare one was started by the job
+// before.
+pub type JobHelper = no_helper | fresh | spare
 
 // What becomes of a second job, which is submitted straight after another.
 pub type Sequel = runs | waits(Duration) | is_refused | hangs | crashes | leaks_file
@@ -59,6 +64,7 @@ pub data Design {
   pool: Gain = Gain {},  // what a job opens if it isn't there, and leaves for the next
   has_heartbeat: Bool = false,
   idling: Idling = :alone,
+  job_helper: JobHelper = :no_helper,
   startup: Duration = 0s,
   is_startup_busy: Bool = false,  // It computes and writes while it first starts.
   can_restart: Bool = true,
@@ -74,6 +80,8 @@ pub data Design {
 // Times count from when the fake was made.
 data Task { id: Int, activity: Activity, from: Duration, to: Duration, reaction: Reaction? = none }
 
+data Hold { resource: Resource, from: Duration, to: Duration }
+
 data Poller { from: Duration, period: Duration, bytes: Size }
 
 pub type FakeService {
@@ -85,7 +93,9 @@ pub type FakeService {
   booted: Duration = 0s,
   submits: Int = 0,
   submitted: Duration = 0s,
+  jobs_run: Int = 0,
   tasks: List<Task> = [],
+  holds: List<Hold> = [],
   events: List<(Duration, Event)> = [],
   leaked_files: Int = 0,
   pool: List<Resource> = [],
@@ -134,6 +144,10 @@ fn FakeService.add(
   @tasks.push(Task { id: @tasks.size, activity, from, to, reaction })
 }
 
+fn FakeService.hold(edit self, resource: Resource, from: Duration, to: Duration) {
+  @holds.push(Hold { resource, from, to })
+}
+
 fn FakeService.run_job(edit self, start: Duration) {
   if @is_jammed { return }
 
@@ -153,6 +167,8 @@ fn FakeService.run_job(edit self, start: Duration) {
     at = end
   }
 
+  @jobs_run += 1
+  if @design.job_helper is not :no_helper { @hold(:helper(53, @jobs_run), start, at) }
   if @design.always_leaks_file { @leaked_files += 1 }
   @end_job(at, :submit_exited(:succeeded))
 }
@@ -181,6 +197,7 @@ fn FakeService.end_job(edit self, at: Duration, reply: Event) {
 fn FakeService.cut_job(edit self, at: Duration) {
   @tasks.retain(task => task.from < at)
   for edit task in @tasks { task.to = min(task.to, at) }
+  for edit hold in @holds { hold.to = min(hold.to, at) }
   @events.retain(event => event.0 < at)
   @end_job(at, :submit_exited(:failed("exited with 22")))
   if not @design.answers_canceled { _ = @events.pop() }
@@ -207,6 +224,11 @@ pub FakeService is Service {
     }
 
     sample.held.extend(@pool)
+    if @design.job_helper is :spare { sample.held.add(:helper(53, @jobs_run + 1)) }
+    for hold in @holds {
+      if hold.from <= now < hold.to { sample.held.add(hold.resource) }
+    }
+
     match @design.idling {
       :alone => {}
       :in_helper => if @tasks.all(task => task.to <= now) { sample.held.add(:helper(52, @submits)) }
@@ -243,6 +265,7 @@ pub FakeService is Service {
     @restarts += 1
     @booted = @now()
     @tasks.clear()
+    @holds.clear()
     @pollers.clear()
     @pool.clear()
     @leaked_files = 0
@@ -261,7 +284,8 @@ pub FakeService is Jobs {
       return :started
     }
 
-    is_busy = @tasks.any(task => task.to > at) or not @events.is_empty()
+    is_busy =
+      @tasks.any(task => task.to > at) or @holds.any(hold => hold.to > at) or not @events.is_empty()
     if @is_dirty or is_busy { @submits_while_unsettled += 1 }
     @submits += 1
     @was_canceled = false
@@ -301,6 +325,10 @@ pub FakeService is Jobs {
     reaction = running.first()?.reaction else :finish_job
     match reaction {
       :stop | :leak_file | :drop_pool | :spin | :leave_poller(_, _) | :jam => @cut_job(now)
+      :leave_helper(time) => {
+        @cut_job(now)
+        @hold(:helper(53, @jobs_run), now, now + time)
+      }
       :finish_stage => @cut_job(running[0].to)
       :begin_next_stage => @cut_job(running[0].to + 1ms)
       :finish_next_stage => @cut_job(running[1].to)
