@@ -66,3 +66,20 @@ test "what's acquired and released counts for just the steps between" (holdings:
     files: if counts_in(at, holdings.map(each => each.has_output)) { 20_000 } else { 0 },
   })
 }
+
+type Workers = List<[Bool; 3]> where 1 <= it.size <= 12
+
+test "a step with more helpers than there were at first or at last is work, whichever they are" (
+  is_running: Workers,
+) {
+  recording = recording_of(is_running.map(each => {
+    holding([0, 1, 2].filter(n => each[n]).map(n => Resource.helper(51 + n, 0)))
+  }))
+
+  counts = is_running.map(each => each.count(one => one))
+  for at, work in recording.steps {
+    is_crowded = counts[at + 1] > max(counts[0], counts[counts.size - 1])
+    has_new_one = [0, 1, 2].any(n => counts_in(at, is_running.map(each => each[n])))
+    expect work.helpers == if is_crowded or has_new_one { 20_000 } else { 0 }
+  }
+}
