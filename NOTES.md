@@ -17,6 +17,7 @@
 11. The second job's work is never counted as abandoned, and neither job's announcements or exit are ever taken for the other's.
 12. No cancel is aimed at a stage that I didn't choose.
 13. Exit code 0 never follows a trial whose job failed before its cancel, or a run in which no stage stops promptly.
+14. A helper that outlives a cancel is seen, whenever it started, if there are more than when idle.
 
 They all hold with two jobs running, too.
 

@@ -9,6 +9,13 @@ pub fn Gain.is_within(self, limit: Gain) -> Bool {
   @helpers <= limit.helpers and @files <= limit.files
 }
 
+fn Gain.add(edit self, resource: Resource) {
+  match resource {
+    :helper(_, _) => @helpers += 1
+    :file(_, _) => @files += 1
+  }
+}
+
 pub fn Gain.max(self, other: Gain) -> Gain {
   Gain { helpers: max(@helpers, other.helpers), files: max(@files, other.files) }
 }
@@ -21,6 +28,18 @@ pub fn Gain.beyond(self, usual: Gain) -> Gain {
   Gain { helpers: max(@helpers - usual.helpers, 0), files: max(@files - usual.files, 0) }
 }
 
+// The helpers and files that the service had in one step. Those that are `passing` were acquired
+// during the recording, and have since been released.
+data Tally { held: Gain, passing: Gain = Gain {} }
+
+// How many of them were work. A resource counts as work only once it's released. One that never
+// is, such as a leaked file or a pool's new worker, is a gain instead, and doesn't make the service
+// look busy forever. A helper may have been started ahead of its job, so it also counts if there
+// were more than `resting`.
+fn Tally.extra(self, resting: Gain) -> Gain {
+  @passing.max(Gain { helpers: @held.beyond(resting).helpers })
+}
+
 pub type Recording {
   pub readonly steps: List<Work> = [],
   pub readonly longest_gap: Size = 0,  // the most steps between two samples
@@ -28,6 +47,7 @@ pub type Recording {
   pub readonly latest: Sample,
   // The step in which each resource was acquired, for those that are new and are still held.
   acquired: Map<Resource, Size> = Map(),
+  tallies: List<Tally> = [],  // one for each step
 }
   // All that the samples counted is in the steps, once.
   claim exact_total(@steps, :cpu) == @latest.cpu - @first.cpu
@@ -49,6 +69,7 @@ pub fn Recording.add(edit self, now: Int, take sample: Sample) {
     @steps[at].cpu == was.cpu and @steps[at].written == was.written
   }
 
+  was_resting = @resting()
   count = now - @steps.size
   @longest_gap = max(@longest_gap, count)
   for index in 0..count {
@@ -63,10 +84,15 @@ pub fn Recording.add(edit self, now: Int, take sample: Sample) {
     })
   }
 
-  // A resource counts as work only once it's released. One that never is, such as a leaked file or
-  // a pool's new worker, is a gain instead, and doesn't make the service look busy forever.
+  held = count_kinds(sample)
+  @tallies.grow_by(count - 1, Tally { held: held.min(count_kinds(@latest)) })
+  @tallies.push(Tally { held })
+
+  var changed_from: Size = now - count
   for resource, since in @acquired {
-    if not sample.held.has(resource) { mark_held(edit @steps[since..now - count], resource) }
+    if sample.held.has(resource) { continue }
+    for edit tally in @tallies[since..now - count] { tally.passing.add(resource) }
+    changed_from = min(changed_from, since)
   }
 
   @acquired.retain((resource, _) => sample.held.has(resource))
@@ -75,7 +101,13 @@ pub fn Recording.add(edit self, now: Int, take sample: Sample) {
   }
 
   @latest = sample
+  resting = @resting()
+  if resting != was_resting { changed_from = 0 }
+  mark_held(edit @steps[changed_from..], @tallies[changed_from..], resting)
 }
+
+// What the service has with no job: what it began with, and anything that it has gained.
+fn Recording.resting(self) -> Gain { count_kinds(@first).max(count_kinds(@latest)) }
 
 // One of `count` nearly equal parts that add up to `amount`.
 fn share(amount: Size, index: Size, count: Size) -> Size {
@@ -91,16 +123,15 @@ spec fn shared(amount: Int, parts: Int, count: Int) -> Int {
   if count <= 0 { 0 } else { amount / count * parts + min(parts, amount % count) }
 }
 
-fn mark_held(edit steps: [Work], resource: Resource) {
+fn mark_held(edit steps: [Work], tallies: [Tally], resting: Gain) {
   claim every at, was in old steps {
     steps[at].cpu == was.cpu and steps[at].written == was.written
   }
 
-  for edit work in steps {
-    match resource {
-      :helper(_, _) => work.helpers = step.micros()
-      :file(_, _) => work.files = step.micros()
-    }
+  for at, edit work in steps {
+    extra = tallies[at].extra(resting)
+    work.helpers = if extra.helpers > 0 { step.micros() } else { 0 }
+    work.files = if extra.files > 0 { step.micros() } else { 0 }
   }
 }
 
