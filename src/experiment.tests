@@ -121,6 +121,13 @@ test "a helper that was started ahead of its job is seen to outlive the cancel" 
   expect result.trials.all(each => each.abandoned.helpers == 2_480_000)
 }
 
+test "a loop that keeps starting helpers doesn't hide one that a cancel leaves running" {
+  design = Design { stages: [FakeStage { reaction: :leave_helper(3s) }], idling: :beside_loop }
+  result = findings_of(design).results[0]
+  expect result.verdict() == :at_end
+  expect result.trials.all(each => each.abandoned.helpers == 2_980_000)
+}
+
 // README.md gives this limit.
 test "a reopened pool's files look leaked if every job leaks a file too" {
   design = Design {

@@ -26,3 +26,24 @@ END
 expect_line out "^1 render .*  $late.* \(1 of 1 trial\)$"
 expect_helpers 'complete job' 0.45 0.75
 expect_helpers '1 render' 0.85 1.3
+
+try_job abandoned-beside-a-heartbeat 1 --idle 400ms --settle 2s <<'END'
+# There's a heartbeat, and a cancel leaves a helper running for 1 s.
+while sleep 0.1; do :; done &
+after_reply() { if is_canceled; then sleep 1; fi; }
+END
+expect_line out "^1 render .*  $late.* \(1 of 1 trial\)$"
+expect_helpers '1 render' 0.7 1.3
+
+try_job heartbeat-and-spare 0 --idle 400ms --settle 2s <<'END'
+# There's a heartbeat and a spare helper. Every job ends its helper when it stops.
+while sleep 0.1; do :; done &
+sleep 30 & spare=$!
+end_helper() { kill $helper; wait $helper 2> /dev/null; }
+job() {
+  helper=$spare; sleep 30 & spare=$!
+  echo stage: render; compute_until 600
+  end_helper
+}
+END
+expect_line out '^1 render .*  stops promptly \(1 of 1 trial\)$'
