@@ -18,6 +18,7 @@ pub type Reaction =
   | skip_stage  // It goes straight on through the other stages, and then says that it was canceled.
   | stop_after(Duration)
   | leave_helper(Duration)  // It stops, but its helper, or else a new one, waits on for this long.
+  | leave_file(Duration)    // It stops, but a new file stays open for this long.
   | leak_file
   | drop_pool  // It stops by killing the pool's workers and closing its connections.
   | spin
@@ -36,6 +37,9 @@ pub data FakeStage {
 
 // A shell script may wait for each job in a helper, or have a loop that keeps starting them.
 pub type Idling = alone | in_helper | beside_loop
+
+// In each period, a new helper runs for the first `busy` of it, with this many files open.
+pub data Beat { period: Duration, busy: Duration, files: Size = 0 }
 
 // A job may have a helper that only waits, until the job stops. A spare one was started by the job
 // before.
@@ -64,6 +68,7 @@ pub data Design {
   pool: Gain = Gain {},  // what a job opens if it isn't there, and leaves for the next
   has_heartbeat: Bool = false,
   idling: Idling = :alone,
+  beat: Beat? = none,
   job_helper: JobHelper = :no_helper,
   startup: Duration = 0s,
   is_startup_busy: Bool = false,  // It computes and writes while it first starts.
@@ -229,6 +234,12 @@ pub FakeService is Service {
       if hold.from <= now < hold.to { sample.held.add(hold.resource) }
     }
 
+    if @design.beat is some(beat) and now - beat.period * (now / beat.period) < beat.busy {
+      pid = 1000 + now / beat.period
+      sample.held.add(:helper(pid, 0))
+      for n in 0..beat.files { sample.held.add(:file(pid, 3 + n)) }
+    }
+
     match @design.idling {
       :alone => {}
       :in_helper => if @tasks.all(task => task.to <= now) { sample.held.add(:helper(52, @submits)) }
@@ -328,6 +339,10 @@ pub FakeService is Jobs {
       :leave_helper(time) => {
         @cut_job(now)
         @hold(:helper(53, @jobs_run), now, now + time)
+      }
+      :leave_file(time) => {
+        @cut_job(now)
+        @hold(:file(53, @jobs_run), now, now + time)
       }
       :finish_stage => @cut_job(running[0].to)
       :begin_next_stage => @cut_job(running[0].to + 1ms)

@@ -1,0 +1,53 @@
+// Whole experiments on services that have helpers and files of their own, with or without a job.
+import ./experiment { Findings }
+import ./fake_service { Beat, Design, FakeService, FakeStage, JobHelper, Reaction, usual_settings }
+import ./report
+import ./target { Jobs, Service }
+import ./watch { Settings }
+
+fn findings_of(design: Design, resubmits: Bool = false) -> Findings {
+  var service = FakeService.new(design)
+  settings = Settings { ..usual_settings, resubmit: resubmits }
+  findings = with Service, Jobs = edit service { experiment.run(settings, true) }
+  expect service.submits_while_unsettled == 0
+  findings
+}
+
+// The idle period is 1 s, which is long enough to see each of these.
+type Period = Int where 70 <= it <= 1000
+type Percent = Int where 1 <= it <= 100
+type Files = Int where 0 <= it <= 2
+type AnyBeat { milliseconds: Period, busy: Percent, files: Files }
+
+fn AnyBeat.built(self) -> Beat {
+  period = @milliseconds * 1ms
+  Beat { period, busy: period * @busy / 100, files: @files }
+}
+
+test "no heartbeat or spare helper makes a good cancel late" (
+  beat: AnyBeat,
+  job_helper: JobHelper,
+  announces: Bool,
+  resubmits: Bool,
+) {
+  design = Design { stages: [FakeStage {}], beat: beat.built(), job_helper, announces }
+  findings = findings_of(design, resubmits)
+  expect report.conclusion(findings) == :clean and findings.restarts == 0
+}
+
+test "nor does one hide a helper or a file that outlives every cancel" (
+  beat: AnyBeat,
+  job_helper: JobHelper,
+  is_file: Bool,
+) {
+  reaction: Reaction = if is_file { :leave_file(3s) } else { :leave_helper(3s) }
+  design = Design { stages: [FakeStage { reaction }], beat: beat.built(), job_helper }
+  for trial in findings_of(design).results[0].trials {
+    expect trial.outcome is :counted(verdict) and verdict.is_late
+
+    // All of it is seen, but for the gaps in a heartbeat that has a helper for most of the time.
+    seen = if is_file { trial.abandoned.files } else { trial.abandoned.helpers }
+    expect seen <= 3_000_000
+    if beat.busy >= 99 { expect seen >= 2_700_000 }
+  }
+}
