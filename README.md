@@ -102,7 +102,9 @@ Elsewhere only the clock can tell: after a hang-up, with inferred stages, betwee
 
 **Cleanup** is what follows the submit command's exit. If the service cleans up before it replies, or submit is slow to notice the end, print `stage: cleanup` where the job itself ends. The tool takes a few milliseconds to hear of either, and cleanup that's done by then counts as part of the job.
 
-**Pools.** Helpers and files are compared by count, so a trial may get back up to what the service had before the measured jobs, as when it reopens a pool that an earlier cancel closed. That can hide a leak for as long as the service has less than it had then. And if every job leaks files anyway, the service is soon above that mark, so the trial that reopens the pool is blamed for it.
+**Heartbeats and spare helpers.** A helper counts while there are more than the idle service has, whenever it was started. So a loop such as `while sleep 1` doesn't hide one, and nor does starting it ahead of its job. But if the loop pauses between its helpers, an abandoned one isn't timed during those pauses. If the idle service has its own helper for less than a third of the time, that's a chore, and one that's abandoned for up to about twice as long can pass for it. A file that was opened ahead of its job isn't timed.
+
+**Pools.** Helpers and files are compared by count, so a trial may get back up to what the service had before the measured jobs, as when it reopens a pool that an earlier cancel closed. That can hide a leak for as long as the service has less than it had then. And if every job leaks files anyway, the service is soon above that mark, so the trial that reopens the pool is blamed for it. If every job leaks helpers or files, a trial that begins between two of a heartbeat's helpers can be blamed too.
 
 **What it can't see.** Work that's handed to another service, such as a database. Writes by `send` or through a memory map. Helpers that last less than 20 ms, if their parent ignores SIGCHLD. With `--pid`, a helper that's orphaned within 20 ms, unless it stays in a process group or a session that the service leads or has to itself. So if a script starts both the service and this tool, start the service with `setsid`. A job that waits, doing nothing visible, until well after the measured ones had ended, or for `--settle` more if submit is still running: it looks as if it has stopped, and the next trial may start. After a hang-up there's no submit left to wait for or to announce stages, so such a job can be called prompt, and its later work can fall in the next trial.
 
@@ -124,7 +126,7 @@ Cleanup is never meant to count as abandoned work, but that's proved only for th
 - If a cancel is followed by just what was seen after a complete job, or just what the idle service was seen to do, no work is counted as abandoned.
 - The largest cleanup is always taken off the abandoned amounts. Nothing else is, apart from idling and one chore, and if there's no more than those three together, nothing is counted. The chore's size is only tested, and so is the case of a chore that falls in a cleanup.
 - That cleanup is no larger than one that was measured. The idle rate is no more than the measured one, with a tenth and one more chore to spare.
-- Unless the service died, a trial left something behind exactly if it gained more helpers or files than the baseline allows. Getting back up to the service's usual stock isn't a gain. Measuring that stock is only tested.
+- Unless the service died, a trial left something behind exactly if it gained more helpers or files than the baseline allows. Getting back up to the service's usual stock isn't a gain. Measuring that stock is only tested, and so is allowing for a heartbeat or a chore in what the service began with.
 
 **A trial's verdict**
 - A trial is excluded if its job was never canceled, or finished first. That means that it reported success, and had exited or announced `stage: cleanup` by the time that the cancel command returned.

@@ -4,6 +4,7 @@ import ./fake_service { Beat, Design, FakeService, FakeStage, JobHelper, Reactio
 import ./report
 import ./target { Jobs, Service }
 import ./watch { Settings }
+import ./work { step }
 
 fn findings_of(design: Design, resubmits: Bool = false) -> Findings {
   var service = FakeService.new(design)
@@ -13,14 +14,15 @@ fn findings_of(design: Design, resubmits: Bool = false) -> Findings {
   findings
 }
 
-// The idle period is 1 s, which is long enough to see each of these.
-type Period = Int where 70 <= it <= 1000
+// The idle period is 50 steps, which is long enough to see each of these. A period that isn't a
+// whole number of steps can drift slowly past the samples, and so be seen more rarely than that.
+type Period = Int where 3 <= it <= 50
 type Percent = Int where 1 <= it <= 100
 type Files = Int where 0 <= it <= 2
-type AnyBeat { milliseconds: Period, busy: Percent, files: Files }
+type AnyBeat { steps: Period, busy: Percent, files: Files }
 
 fn AnyBeat.built(self) -> Beat {
-  period = @milliseconds * 1ms
+  period = step * @steps
   Beat { period, busy: period * @busy / 100, files: @files }
 }
 
@@ -50,4 +52,27 @@ test "nor does one hide a helper or a file that outlives every cancel" (
     expect seen <= 3_000_000
     if beat.busy >= 99 { expect seen >= 2_700_000 }
   }
+}
+
+test "a service that waits for each job in a helper doesn't hide the one that takes its place" {
+  stage = FakeStage { activity: :waiting, reaction: :finish_job }
+  design = Design { stages: [stage], idling: :in_helper, job_helper: :fresh, hangs_up: true }
+  expect findings_of(design).results[0].verdict() == :at_end
+}
+
+test "a heartbeat that's about as slow as --idle can be measured" {
+  beat = Beat { period: each(793ms, 970ms, 1s), busy: each(230ms, 640ms, 790ms) }
+  design = Design { stages: [FakeStage {}], beat, job_helper: :fresh, announces: false }
+  expect report.conclusion(findings_of(design)) == :clean
+}
+
+test "a heartbeat whose gaps only some samples fall in doesn't hide a spare helper" {
+  period = each(70ms, 503ms)
+  design = Design {
+    stages: [FakeStage { reaction: :leave_helper(3s) }],
+    beat: Beat { period, busy: period - each(1ms, 10ms) },
+    job_helper: :spare,
+  }
+
+  expect findings_of(design).results[0].trials.all(each => each.outcome == :counted(:at_end))
 }

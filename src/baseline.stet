@@ -1,5 +1,6 @@
 // What the service does anyway, when it's idle and after a complete job. Only work beyond that can
 // have been abandoned.
+import ./headcount { Headcount }
 import ./recording { Gain }
 import ./work { Measure, Work }
 
@@ -7,10 +8,11 @@ pub type Idle {
   pub readonly rate: Work,   // in each step
   pub readonly burst: Work,  // the most by which any stretch exceeded that rate
   pub readonly chore: Work,  // all of the work in that stretch
+  pub readonly headcount: Headcount,
 }
   claim every measure: Measure { @chore.get(measure) >= @burst.get(measure) }
 
-pub fn Idle.of(steps: [Work]) -> Idle {
+pub fn Idle.of(steps: [Work], headcount: Headcount = Headcount {}) -> Idle {
   require steps.size > 0
 
   claim result.allows(steps, result.burst)
@@ -28,7 +30,7 @@ pub fn Idle.of(steps: [Work]) -> Idle {
     burst.get(measure) + rate.get(measure) * work.peak_length(steps, measure, rate.get(measure))
   })
 
-  Idle { rate, burst, chore }
+  Idle { rate, burst, chore, headcount }
 }
 
 // A periodic chore may fall just outside the measurement, so the rate has room for one more. It

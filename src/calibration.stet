@@ -1,6 +1,7 @@
 // Measures the idle service and some complete jobs, before anything is canceled.
 import tasks
 import ./baseline { Aftermath, Baseline, Idle }
+import ./headcount { Headcount }
 import ./recording { Gain }
 import ./stages { CompleteJob }
 import ./target { Trouble }
@@ -37,11 +38,11 @@ pub fn measure(settings: Settings, is_starting: Bool) -> Calibration {
   claim if succeeds { is_left_at(settings.quiet_rest(result.baseline.idle)) }
 
   Log.line("measuring the idle service")
-  var untouched = Watch.new()
+  var untouched = Watch.new(Headcount {})
   untouched.advance_to(settings.idle)
 
   Log.line("running a job to warm the service up")
-  var warm = warm_up(if is_starting { settings.patience } else { 0 })
+  var warm = warm_up(if is_starting { settings.patience } else { 0 }, Headcount {})
   var longest = warm.now()
   if longest < settings.prompt {
     fail Trouble.other(
@@ -79,11 +80,11 @@ pub fn measure(settings: Settings, is_starting: Bool) -> Calibration {
 
 // A service's first job may load code and open connections that it then keeps, so that one isn't
 // measured. It also shows that the service is ready, and is retried for up to `patience` steps.
-// Only after a restart is it known how long a job should take.
-pub fn warm_up(patience: Size, stuck_after: Size? = none) -> Watch {
+// Only after a restart is it known how the service idles, and how long a job should take.
+pub fn warm_up(patience: Size, idle: Headcount, stuck_after: Size? = none) -> Watch {
   deadline = Clock.monotonic() + step * patience
   loop {
-    var watch = Watch.of_new_job()
+    var watch = Watch.of_new_job(idle)
     if stuck_after is some(limit) and not watch.wait_for_submit_until(limit) {
       fail Trouble.other("the service couldn't finish a job, even after a restart")
     }
@@ -98,19 +99,29 @@ pub fn warm_up(patience: Size, stuck_after: Size? = none) -> Watch {
 // A long cleanup may be steady too, so while patience lasts they have to be as quiet as `cold`.
 // If that was the service starting up, it may be as busy as a cleanup, so any load is waited out.
 fn measure_idle(edit watch: Watch, cold: Idle, is_starting: Bool, settings: Settings) -> Idle {
-  watch.advance_to(watch.now() + 2 * settings.idle)
+  start = watch.now()
+  watch.advance_to(start + settings.idle)
+  var earlier = watch.recording.headcount(settings.idle)
+  watch.advance_to(start + 2 * settings.idle)
   deadline = watch.now() + settings.patience
   silence = Idle.of([Work {}])
   var latest: Idle? = none
   loop {
-    both = watch.recording.steps.last_items(2 * settings.idle)
+    // A helper or a file that only one of the periods has may be left from the job.
+    later = watch.recording.headcount(settings.idle)
+    headcount = earlier.min(later)
+    both = watch.recording.idle_steps(2 * settings.idle, headcount)
     first = both[..settings.idle]
     second = both[settings.idle..]
     is_steady = Idle.of(first).explains(second) and Idle.of(second).explains(first)
     is_last_chance = watch.now() >= deadline
-    if is_steady and (is_last_chance or cold.explains(both)) {
-      if not is_starting or silence.explains(both) { return Idle.of(both) }
-      latest = Idle.of(both)
+
+    // A cleanup may keep starting helpers too, so here those are a load.
+    load = watch.recording.steps.last_items(2 * settings.idle)
+    if is_steady and (is_last_chance or cold.explains(load)) {
+      idle = Idle.of(both, headcount)
+      if not is_starting or silence.explains(load) { return idle }
+      latest = idle
     }
 
     if is_last_chance {
@@ -120,6 +131,7 @@ fn measure_idle(edit watch: Watch, cold: Idle, is_starting: Bool, settings: Sett
       )
     }
 
+    earlier = later
     watch.advance_to(watch.now() + settings.idle)
   }
 }
@@ -140,7 +152,7 @@ fn measure_job(idle: Idle, settings: Settings) -> (CompleteJob, Gain, Gain) {
 
   claim if succeeds { is_left_at(settings.quiet_rest(idle)) }
 
-  var watch = Watch.of_new_job()
+  var watch = Watch.of_new_job(idle.headcount)
   exited = watch.wait_for_submit()
   if exited.how is :failed(reason) { fail Trouble.other("the submit command {reason}") }
 

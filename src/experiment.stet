@@ -572,7 +572,8 @@ fn restart(measured: Calibration, settings: Settings, edit restarts: Size) {
     :timed_out | :canceled | :malformed => fail Trouble.interrupted
   }
 
-  var warm = calibration.warm_up(settings.patience, measured.stuck_after)
+  var warm =
+    calibration.warm_up(settings.patience, measured.baseline.idle.headcount, measured.stuck_after)
   rest = Rest { idle: measured.baseline.idle, quiet: settings.quiet(), gain_limit: none }
   earliest = warm.now() + measured.baseline.cleanup_steps + settings.quiet()
   if not warm.settle(rest, earliest, settings.patience) {

@@ -80,7 +80,7 @@ fn measure_pair(measured: Calibration, settings: Settings) -> Pair {
 
   claim if succeeds { is_left_at(settings.quiet_rest(measured.baseline.idle)) }
 
-  var watch = Watch.of_new_job()
+  var watch = Watch.of_new_job(measured.baseline.idle.headcount)
   watch.wait_for_end_until(measured.stuck_after)
   if watch.cleanup_began is none { check_success("first", watch.submit) }
   watch.submit_second()

@@ -21,6 +21,7 @@ pub fn of(steps: [Work], idle: Idle, shortest: Size) -> List<Phase> {
   // Helpers and writes use the processor too, so later rows take precedence.
   signs: [(Measure, Activity); 3] = [(:cpu, :computing), (:written, :writing), (:helpers, :helper)]
   for (measure, activity) in signs {
+    if activity is :helper and not would_show_helper(idle, shortest) { continue }
     for stretch in busy_stretches(steps, idle, measure, shortest) {
       for at in stretch.start..stretch.end { activities[at] = activity }
     }
@@ -48,9 +49,11 @@ pub fn is_in(activity: Activity, steps: [Work], idle: Idle, shortest: Size) -> B
   }
 }
 
-// A job's helper doesn't make a phase if the idle service runs as much of its own.
+// A job's helper doesn't make a phase if the idle service runs as much of its own. Nor does it
+// beside a loop of helpers, since it would seem to come and go with the gaps between those.
 pub fn would_show_helper(idle: Idle, shortest: Size) -> Bool {
-  idle.is_exceeded(List.filled(shortest, Work { helpers: step.micros() }), :helpers)
+  idle.headcount.passing.helpers == 0
+    and idle.is_exceeded(List.filled(shortest, Work { helpers: step.micros() }), :helpers)
 }
 
 // Work often comes in bursts, so a pause of less than `shortest` doesn't end a stretch.

@@ -1,4 +1,5 @@
 // Turns a series of samples into the work that was done in each step of time.
+import ./headcount { Headcount }
 import ./meter { Resource, Sample }
 import ./work { Work, exact_total, step }
 
@@ -14,6 +15,10 @@ fn Gain.add(edit self, resource: Resource) {
     :helper(_, _) => @helpers += 1
     :file(_, _) => @files += 1
   }
+}
+
+pub fn Gain.plus(self, other: Gain) -> Gain {
+  Gain { helpers: @helpers + other.helpers, files: @files + other.files }
 }
 
 pub fn Gain.max(self, other: Gain) -> Gain {
@@ -36,8 +41,8 @@ data Tally { held: Gain, passing: Gain = Gain {} }
 // is, such as a leaked file or a pool's new worker, is a gain instead, and doesn't make the service
 // look busy forever. A helper may have been started ahead of its job, so it also counts if there
 // were more than `resting`.
-fn Tally.extra(self, resting: Gain) -> Gain {
-  @passing.max(Gain { helpers: @held.beyond(resting).helpers })
+fn Tally.extra(self, resting: Gain, idle: Headcount) -> Gain {
+  @passing.beyond(idle.passing).max(@held.beyond(resting))
 }
 
 pub type Recording {
@@ -48,12 +53,15 @@ pub type Recording {
   // The step in which each resource was acquired, for those that are new and are still held.
   acquired: Map<Resource, Size> = Map(),
   tallies: List<Tally> = [],  // one for each step
+  idle: Headcount,
 }
   // All that the samples counted is in the steps, once.
   claim exact_total(@steps, :cpu) == @latest.cpu - @first.cpu
   claim exact_total(@steps, :written) == @latest.written - @first.written
 
-pub fn Recording.new(first: Sample) -> Recording { Recording { first, latest: first } }
+pub fn Recording.new(first: Sample, idle: Headcount = Headcount {}) -> Recording {
+  Recording { first, latest: first, idle }
+}
 
 pub fn Recording.now(self) -> Size { @steps.size }
 
@@ -103,11 +111,42 @@ pub fn Recording.add(edit self, now: Int, take sample: Sample) {
   @latest = sample
   resting = @resting()
   if resting != was_resting { changed_from = 0 }
-  mark_held(edit @steps[changed_from..], @tallies[changed_from..], resting)
+  mark_held(edit @steps[changed_from..], @tallies[changed_from..], resting, @idle)
 }
 
 // What the service has with no job: what it began with, and anything that it has gained.
-fn Recording.resting(self) -> Gain { count_kinds(@first).max(count_kinds(@latest)) }
+fn Recording.resting(self) -> Gain {
+  // An earlier job's connection may close at any time, and is no part of this job's work.
+  closed = Gain { files: @departed().beyond(@idle.passing).files }
+  @held_at_first().max(count_kinds(@latest)).plus(closed)
+}
+
+// What it began with, and no longer has.
+fn Recording.departed(self) -> Gain { count_kinds(@first).beyond(@held_since(0)) }
+
+// What it has now, and already had before this step.
+fn Recording.held_since(self, start: Int) -> Gain {
+  var newer = Gain {}
+  for resource, since in @acquired {
+    if since >= start { newer.add(resource) }
+  }
+
+  count_kinds(@latest).beyond(newer)
+}
+
+// That of the latest `count` steps, if the service was idle in them.
+pub fn Recording.headcount(self, count: Size) -> Headcount {
+  Headcount.of(@tallies.last_items(count).map(tally => tally.held), @held_since(@now() - count))
+}
+
+// The latest `count` steps, as they'd be if the idle service had been known to have this headcount.
+pub fn Recording.idle_steps(self, count: Size, idle: Headcount) -> List<Work> {
+  // A chore that's still running is part of the idling too.
+  resting = idle.corrected(count_kinds(@latest), departed: idle.most)
+  var steps = copy @steps.last_items(count)
+  mark_held(edit steps, @tallies.last_items(count), resting, idle)
+  steps
+}
 
 // One of `count` nearly equal parts that add up to `amount`.
 fn share(amount: Size, index: Size, count: Size) -> Size {
@@ -123,13 +162,13 @@ spec fn shared(amount: Int, parts: Int, count: Int) -> Int {
   if count <= 0 { 0 } else { amount / count * parts + min(parts, amount % count) }
 }
 
-fn mark_held(edit steps: [Work], tallies: [Tally], resting: Gain) {
+fn mark_held(edit steps: [Work], tallies: [Tally], resting: Gain, idle: Headcount) {
   claim every at, was in old steps {
     steps[at].cpu == was.cpu and steps[at].written == was.written
   }
 
   for at, edit work in steps {
-    extra = tallies[at].extra(resting)
+    extra = tallies[at].extra(resting, idle)
     work.helpers = if extra.helpers > 0 { step.micros() } else { 0 }
     work.files = if extra.files > 0 { step.micros() } else { 0 }
   }
@@ -141,7 +180,7 @@ pub fn Recording.gain(self, stock: Gain = Gain {}) -> Gain {
   claim result.helpers == max(@helpers_gained(stock), 0)
   claim result.files == max(@files_gained(stock), 0)
 
-  count_kinds(@latest).beyond(count_kinds(@first).max(stock))
+  count_kinds(@latest).beyond(@held_at_first().max(stock))
 }
 
 pub spec fn Recording.has_gained_at_most(self, limit: Gain, stock: Gain) -> Bool {
@@ -149,17 +188,23 @@ pub spec fn Recording.has_gained_at_most(self, limit: Gain, stock: Gain) -> Bool
 }
 
 spec fn Recording.helpers_gained(self, stock: Gain) -> Int {
-  @latest.held.count(each => each is :helper(_, _))
-    - max(@first.held.count(each => each is :helper(_, _)), stock.helpers)
+  @latest.held.count(each => each is :helper(_, _)) - max(@held_at_first().helpers, stock.helpers)
 }
 
 spec fn Recording.files_gained(self, stock: Gain) -> Int {
-  @latest.held.count(each => each is :file(_, _))
-    - max(@first.held.count(each => each is :file(_, _)), stock.files)
+  @latest.held.count(each => each is :file(_, _)) - max(@held_at_first().files, stock.files)
 }
 
-// All that the service held when the recording began.
-pub fn Recording.held_at_first(self) -> Gain { count_kinds(@first) }
+// All that the service held when the recording began, but for the idle service's comings and
+// goings.
+pub fn Recording.held_at_first(self) -> Gain {
+  claim if @idle.most == @idle.usual and @idle.passing == Gain {} {
+    result.helpers == @first.held.count(each => each is :helper(_, _))
+      and result.files == @first.held.count(each => each is :file(_, _))
+  }
+
+  @idle.corrected(count_kinds(@first), @departed())
+}
 
 fn count_kinds(sample: Sample) -> Gain {
   helpers = sample.held.count(resource => resource is :helper(_, _))

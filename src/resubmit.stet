@@ -75,7 +75,7 @@ pub fn run(
   }
 
   terms = Terms { ..trial.terms_of(stage, calibration, settings), pair_gain: usual.gain }
-  var watch = Watch.of_new_job()
+  var watch = Watch.of_new_job(calibration.baseline.idle.headcount)
   origin = trial.wait_for_point(edit watch, stage, point, calibration, settings) else {
     missed = trial.end_without_cancel(edit watch, terms)
     :excluded(reason) = missed.outcome else panic("a job that wasn't canceled is excluded")

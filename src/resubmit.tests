@@ -12,7 +12,7 @@ fn first_trial(design: Design) -> Resubmission {
     usual = pairs.measure(measured, usual_settings)
     stage = stages.of(measured.jobs, measured.baseline.idle, 10)[0]
     result = run(stage, 10, measured, usual, usual_settings)
-    if result.is_settled { _ = Watch.of_new_job() }
+    if result.is_settled { _ = Watch.of_new_job(measured.baseline.idle.headcount) }
     result
   }
 

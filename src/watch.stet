@@ -1,5 +1,6 @@
 // Follows the service and one job's commands, and any second job's, a step at a time.
 import ./baseline { Baseline, Idle }
+import ./headcount { Headcount }
 import ./history { Heard }
 import ./meter { Sample }
 import ./recording { Gain, Recording }
@@ -78,13 +79,13 @@ pub type Watch {
   claim @second_exit == history.second_exit(@heard)
   claim @second_cleanup_began == history.second_cleanup_began(@heard)
 
-pub fn Watch.new() -> Watch {
-  Watch { recording: Recording.new(take_sample()), began: Clock.monotonic() }
+pub fn Watch.new(idle: Headcount) -> Watch {
+  Watch { recording: Recording.new(take_sample(), idle), began: Clock.monotonic() }
 }
 
 // Submits a job. Step 0 is the one in which it's submitted.
-pub fn Watch.of_new_job() -> Watch {
-  watch = Watch.new()
+pub fn Watch.of_new_job(idle: Headcount) -> Watch {
+  watch = Watch.new(idle)
   :started = Jobs.submit() else fail Trouble.interrupted
   watch
 }

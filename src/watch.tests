@@ -28,7 +28,7 @@ Script is Service {
 fn watch_of(waits: List<(Duration, List<Event>)>, second_after: Int? = none) -> Watch {
   sim.set_max_delay(0ms)
   with Service, Jobs = Script { waits } {
-    var watch = Watch.of_new_job()
+    var watch = Watch.of_new_job(Headcount {})
     for index, _ in waits {
       if index == second_after { watch.submit_second() }
       watch.advance()
