@@ -1,6 +1,8 @@
 // Whole experiments on services that have helpers and files of their own, with or without a job.
 import ./experiment { Findings }
-import ./fake_service { Beat, Design, FakeService, FakeStage, JobHelper, Reaction, usual_settings }
+import ./fake_service {
+  Beat, Design, FakeService, FakeStage, JobHelper, KeepAlive, Reaction, usual_settings,
+}
 import ./report
 import ./target { Jobs, Service }
 import ./watch { Settings }
@@ -75,4 +77,16 @@ test "a heartbeat whose gaps only some samples fall in doesn't hide a spare help
   }
 
   expect findings_of(design).results[0].trials.all(each => each.outcome == :counted(:at_end))
+}
+
+const three_stages: List<FakeStage> = [FakeStage {}, FakeStage {}, FakeStage {}]
+
+test "a connection that closes 5 s after each 3 s job began isn't blamed on the cancel" {
+  findings =
+    findings_of(Design { stages: three_stages, keep_alive: KeepAlive { files: 1, time: 5s } })
+  expect findings.results.all(result => result.verdict() == :prompt)
+  expect findings.results.all(result => result.trials.all(each => each.abandoned.files == 0))
+  expect report.conclusion(findings) == :clean
+  expect report.text(findings)
+    .contains("complete job          3.00s      3.00s      0 B    0.00s  3.00s")
 }

@@ -41,6 +41,9 @@ pub type Idling = alone | in_helper | beside_loop
 // In each period, a new helper runs for the first `busy` of it, with this many files open.
 pub data Beat { period: Duration, busy: Duration, files: Size = 0 }
 
+// Each job first opens this many files, which close after this time, even if it's canceled.
+pub data KeepAlive { files: Size = 0, time: Duration = 0s }
+
 // A job may have a helper that only waits, until the job stops. A spare one was started by the job
 // before.
 pub type JobHelper = no_helper | fresh | spare
@@ -70,6 +73,7 @@ pub data Design {
   idling: Idling = :alone,
   beat: Beat? = none,
   job_helper: JobHelper = :no_helper,
+  keep_alive: KeepAlive = KeepAlive {},
   startup: Duration = 0s,
   is_startup_busy: Bool = false,  // It computes and writes while it first starts.
   can_restart: Bool = true,
@@ -101,6 +105,7 @@ pub type FakeService {
   jobs_run: Int = 0,
   tasks: List<Task> = [],
   holds: List<Hold> = [],
+  connections: List<Hold> = [],
   events: List<(Duration, Event)> = [],
   leaked_files: Int = 0,
   pool: List<Resource> = [],
@@ -174,6 +179,11 @@ fn FakeService.run_job(edit self, start: Duration) {
 
   @jobs_run += 1
   if @design.job_helper is not :no_helper { @hold(:helper(53, @jobs_run), start, at) }
+  for n in 0..@design.keep_alive.files {
+    to = start + @design.keep_alive.time
+    @connections.push(Hold { resource: :file(100 + @jobs_run, 3 + n), from: start, to })
+  }
+
   if @design.always_leaks_file { @leaked_files += 1 }
   @end_job(at, :submit_exited(:succeeded))
 }
@@ -230,7 +240,7 @@ pub FakeService is Service {
 
     sample.held.extend(@pool)
     if @design.job_helper is :spare { sample.held.add(:helper(53, @jobs_run + 1)) }
-    for hold in @holds {
+    for hold in @holds + @connections {
       if hold.from <= now < hold.to { sample.held.add(hold.resource) }
     }
 
@@ -277,6 +287,7 @@ pub FakeService is Service {
     @booted = @now()
     @tasks.clear()
     @holds.clear()
+    @connections.clear()
     @pollers.clear()
     @pool.clear()
     @leaked_files = 0
