@@ -90,3 +90,48 @@ test "a connection that closes 5 s after each 3 s job began isn't blamed on the 
   expect report.text(findings)
     .contains("complete job          3.00s      3.00s      0 B    0.00s  3.00s")
 }
+
+// The connections close from 0.3 s to 3 s after a 3 s job's end.
+type Tenths = Int where 33 <= it <= 60
+type Connections = Int where 1 <= it <= 3
+type AnyKeepAlive { files: Connections, tenths: Tenths }
+
+fn AnyKeepAlive.built(self) -> KeepAlive { KeepAlive { files: @files, time: @tenths * 100ms } }
+
+test "no connections that outlast every job make a good cancel late" (
+  keep_alive: AnyKeepAlive,
+  beat: AnyBeat?,
+  has_cleanup: Bool,
+  resubmits: Bool,
+) {
+  design = Design {
+    stages: three_stages,
+    keep_alive: keep_alive.built(),
+    beat: beat?.built(),
+    cleanup: if has_cleanup { 160ms } else { 0s },
+    cleanup_has_file: true,
+  }
+
+  findings = findings_of(design, resubmits)
+  expect report.conclusion(findings) == :clean and findings.restarts == 0
+}
+
+test "nor do they hide one more file, a helper, or themselves if they're held for longer" (
+  keep_alive: AnyKeepAlive,
+) {
+  usual = keep_alive.built()
+  (reaction, longer) = each<(Reaction, Duration)>(
+    (:leave_file(1500ms), 0s),
+    (:leave_helper(1500ms), 0s),
+    (:stop, 1500ms),
+  )
+  design = Design {
+    stages: [FakeStage { reaction }] + three_stages[1..],
+    keep_alive: KeepAlive { ..usual, trial_time: usual.time + longer },
+  }
+
+  for trial in findings_of(design).results[0].trials {
+    expect trial.outcome is :counted(verdict) and verdict.is_late
+    expect 1_480_000 <= trial.abandoned.files + trial.abandoned.helpers <= 1_500_000
+  }
+}

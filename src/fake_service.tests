@@ -42,7 +42,7 @@ pub type Idling = alone | in_helper | beside_loop
 pub data Beat { period: Duration, busy: Duration, files: Size = 0 }
 
 // Each job first opens this many files, which close after this time, even if it's canceled.
-pub data KeepAlive { files: Size = 0, time: Duration = 0s }
+pub data KeepAlive { files: Size = 0, time: Duration = 0s, trial_time: Duration? = none }
 
 // A job may have a helper that only waits, until the job stops. A spare one was started by the job
 // before.
@@ -60,6 +60,7 @@ pub data Design {
   cleanup: Duration = 0s,  // It computes and writes, and follows canceled jobs too.
   trial_cleanup: Duration? = none,
   cleanup_delay: Duration = 0s,
+  cleanup_has_file: Bool = false,
   replies_after_cleanup: Bool = false,
   reply_delay: Duration = 0s,
   answers_canceled: Bool = true,  // If not, it has work to do when the client gives up.
@@ -180,7 +181,7 @@ fn FakeService.run_job(edit self, start: Duration) {
   @jobs_run += 1
   if @design.job_helper is not :no_helper { @hold(:helper(53, @jobs_run), start, at) }
   for n in 0..@design.keep_alive.files {
-    to = start + @design.keep_alive.time
+    to = start + @in_this_job(@design.keep_alive.time, @design.keep_alive.trial_time)
     @connections.push(Hold { resource: :file(100 + @jobs_run, 3 + n), from: start, to })
   }
 
@@ -202,6 +203,7 @@ fn FakeService.end_job(edit self, at: Duration, reply: Event) {
   if end > start {
     @add(:computing, start, end, none)
     @add(:writing, start, end, none)
+    if @design.cleanup_has_file { @hold(:file(54, @jobs_run), start, end) }
   }
 
   if @design.replies_after_cleanup { @events.push((at, :stage("cleanup"))) }
