@@ -36,7 +36,7 @@ It exits with 0 if some stage stops promptly and no job was seen to outlast a pr
 
 The test is incomplete if no stage's verdict is "stops promptly". If the measured jobs showed no work at all, the report says so, since you may be watching the wrong process.
 
-Stages that are "too short to test", are "not chosen" or do "too little to tell" also make it incomplete if a measured job worked for more than twice `--prompt` in one run of such neighbors. The report then has a line such as "Not tested: stages 2 to 9", with what you could try. Waiting isn't work, unless an extra helper or file is held meanwhile. Runs with less work are passed over, however many there are.
+Stages that are "too short to test", are "not chosen" or do "too little to tell" also make it incomplete if a measured job worked for more than twice `--prompt` in one run of such neighbors. The report then has a line such as "Not tested: stages 2 to 9", with what you could try. Waiting isn't work, unless an extra helper or file is held meanwhile, other than a kept connection. Runs with less work are passed over, however many there are.
 
 If a job fails before its cancel, in a trial of either kind, that trial is excluded and nothing is blamed, since jobs can fail by chance. But an earlier cancel may have broken the service, so the test is incomplete, and the report says why.
 
@@ -103,6 +103,10 @@ Elsewhere only the clock can tell: after a hang-up, with inferred stages, betwee
 **Cleanup** is what follows the submit command's exit. If the service cleans up before it replies, or submit is slow to notice the end, print `stage: cleanup` where the job itself ends. The tool takes a few milliseconds to hear of either, and cleanup that's done by then counts as part of the job.
 
 **Heartbeats and spare helpers.** A helper counts while there are more than the idle service has, whenever it was started. So a loop such as `while sleep 1` doesn't hide one, and nor does starting it ahead of its job. But if the loop pauses between its helpers, an abandoned one isn't timed during those pauses. If the idle service has its own helper for less than a third of the time, that's a chore, and one that's abandoned for up to about twice as long can pass for it. A file that was opened ahead of its job isn't timed.
+
+**Connections.** A keep-alive connection may close a fixed time after its job began, canceled or not. So the tool takes the number of extra files that every measured job still held `--prompt` after its end, and later released. In a trial, that many are *kept*: they aren't abandoned work until the latest time at which a measured job released them, counted from the submission. More files than that, or files that are held for longer, count as usual, and so does all other work.
+
+**A canceled job that only waits, holding such a file, looks the same** as one that has stopped. So a stage with no other sign of work "does too little to tell". After the time at which the measured jobs ended, the kept files pass as cleanup, and another file that's open beside them adds nothing to the Files time. A connection that closes sooner than `--prompt` after a job's end isn't kept, and can be blamed on the cancel.
 
 **Pools.** Helpers and files are compared by count, so a trial may get back up to what the service had before the measured jobs, as when it reopens a pool that an earlier cancel closed. That can hide a leak for as long as the service has less than it had then. And if every job leaks files anyway, the service is soon above that mark, so the trial that reopens the pool is blamed for it. If every job leaks helpers or files, a trial that begins between two of a heartbeat's helpers can be blamed too.
 
@@ -175,6 +179,8 @@ So **0 doesn't prove that every cancel was harmless.** One trial that counts is 
 ## What's only tested
 - Reading the options, and passing them on.
 - Reading /proc, finding the service's processes, counting their work once, and the time for which helpers and files were held.
+- Telling a job's helpers and files from a heartbeat's, a spare and kept connections. That's tried on simulated services with drawn heartbeats and connections, and on real ones. The proofs above take the Helpers and Files times as they come from this.
+- Which measured jobs have a say in whether a stage does too little to tell, and whether they showed no work at all.
 - Running the commands, finding the announcements in what submit prints, and keeping the steps in time with the clock.
 - Choosing a period that's really idle, working out the stages and their times, dividing them, choosing where to cancel, and seeing that a job is in an inferred stage.
 - Finding each measured job's steps in a run of untested stages, and how many steps of light work count, such as a helper's.

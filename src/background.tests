@@ -135,3 +135,32 @@ test "nor do they hide one more file, a helper, or themselves if they're held fo
     expect 1_480_000 <= trial.abandoned.files + trial.abandoned.helpers <= 1_500_000
   }
 }
+
+test "a connection that closes between two of a heartbeat's helpers is kept too" {
+  design = Design {
+    stages: three_stages[..2],
+    announces: false,
+    beat: Beat { period: 440ms, busy: 172ms, files: 2 },
+    keep_alive: KeepAlive { files: 2, time: 2400ms },
+  }
+
+  expect report.conclusion(findings_of(design)) == :clean
+}
+
+test "a stage that only waits, holding a connection, does too little to tell" {
+  waiting = FakeStage { activity: :waiting, reaction: each(Reaction.stop, :finish_stage) }
+  design = Design { stages: [FakeStage {}, waiting], keep_alive: KeepAlive { files: 1, time: 3s } }
+  findings = findings_of(design)
+  expect findings.results[1].verdict() == :too_quiet and report.conclusion(findings) == :clean
+}
+
+test "a cleanup's file isn't abandoned work, even after a job that's much slower" {
+  design = Design {
+    stages: [FakeStage { trial_length: 5s }, FakeStage { activity: :writing, length: 3s }],
+    cleanup: 600ms,
+    cleanup_has_file: true,
+  }
+
+  trials = findings_of(design).results[1].trials
+  expect trials.all(each => each.outcome == :counted(:prompt) and each.abandoned.files == 0)
+}

@@ -2,7 +2,8 @@
 import tasks
 import ./baseline { Aftermath, Baseline, Idle }
 import ./headcount { Headcount }
-import ./recording { Gain }
+import ./kept { Kept }
+import ./recording { Gain, Recording }
 import ./stages { CompleteJob }
 import ./target { Trouble }
 import ./watch { Rest, Settings, Watch, is_left_at }
@@ -12,8 +13,10 @@ const retry_pause = 200ms
 
 pub data Calibration {
   baseline: Baseline,
+  kept: Kept,
   jobs: List<CompleteJob>,
-  stuck_after: Size,  // A job that takes more steps than this is taken to be stuck.
+  typical_work: Work,  // all that a job does, including the files that it keeps
+  stuck_after: Size,   // A job that takes more steps than this is taken to be stuck.
 }
 
 pub fn Calibration.typical_length(self) -> Int {
@@ -55,6 +58,7 @@ pub fn measure(settings: Settings, is_starting: Bool) -> Calibration {
   idle = measure_idle(edit warm, Idle.of(untouched.recording.steps), is_starting, settings)
 
   var jobs = List<CompleteJob>(), aftermaths = List<Aftermath>(), stock = Gain {}
+  var recordings = List<Recording>()
   for number in 1..=settings.jobs {
     invariant jobs.size == aftermaths.size == number - 1
     invariant every at, job in jobs {
@@ -64,16 +68,23 @@ pub fn measure(settings: Settings, is_starting: Bool) -> Calibration {
     invariant number == 1 or is_left_at(settings.quiet_rest(idle))
 
     Log.line("measuring complete job {number} of {settings.jobs}")
-    (job, gain, held_before) = measure_job(idle, settings)
+    (job, gain, recording) = measure_job(idle, settings)
+    held_before = recording.held_at_first()
     stock = if number == 1 { held_before } else { stock.min(held_before) }
     aftermaths.push(Aftermath { steps: job.steps[job.finished..], gain })
     longest = max(longest, job.finished)
     jobs.push(job)
+    recordings.push(recording)
   }
 
+  kept = Kept.of(jobs, recordings, settings)
   Calibration {
     baseline: Baseline.of(idle, aftermaths, stock),
-    jobs,
+    kept,
+    jobs: List.filled_by(jobs.size, at => kept.taken_from(jobs[at], recordings[at])),
+    typical_work: Work.by(measure => {
+      stages.median(jobs.map(job => work.total(job.steps[..job.finished], measure)))
+    }),
     stuck_after: 2 * longest + settings.patience,
   }
 }
@@ -136,8 +147,8 @@ fn measure_idle(edit watch: Watch, cold: Idle, is_starting: Bool, settings: Sett
   }
 }
 
-// Also returns what the service gained by the job, and what it held before it.
-fn measure_job(idle: Idle, settings: Settings) -> (CompleteJob, Gain, Gain) {
+// Also returns what the service gained by the job, and its recording.
+fn measure_job(idle: Idle, settings: Settings) -> (CompleteJob, Gain, Recording) {
   // Only a job that succeeded is measured. It ends at that, unless it announced its cleanup.
   claim if succeeds {
     (job, gain, _) = result
@@ -164,7 +175,7 @@ fn measure_job(idle: Idle, settings: Settings) -> (CompleteJob, Gain, Gain) {
   (
     CompleteJob { steps: watch.recording.steps, finished, marks: watch.marks },
     watch.recording.gain(),
-    watch.recording.held_at_first(),
+    watch.recording,
   )
 }
 

@@ -24,7 +24,7 @@ pub fn Headcount.of(counts: [Gain], lasting: Gain) -> Headcount {
 
 // The most that there are for over a third of the time. Any more are a chore, which is allowed for
 // by its time. A longer chore would leave too little of the time for anything else to show in.
-pub fn usual_count(counts: [Size]) -> Size {
+fn usual_count(counts: [Size]) -> Size {
   require counts.size > 0
 
   counts.sorted()[counts.size - 1 - counts.size / 3]

@@ -1,5 +1,6 @@
 // Turns a series of samples into the work that was done in each step of time.
 import ./headcount { Headcount }
+import ./kept { Kept }
 import ./meter { Resource, Sample }
 import ./work { Work, exact_total, step }
 
@@ -35,32 +36,45 @@ pub fn Gain.beyond(self, usual: Gain) -> Gain {
 
 // The helpers and files that the service had in one step. Those that are `passing` were acquired
 // during the recording, and have since been released.
-data Tally { held: Gain, passing: Gain = Gain {} }
+data Tally {
+  held: Gain,
+  kept_files: Size,  // how many aren't work in this step
+  passing: Gain = Gain {},
+}
 
 // How many of them were work. A resource counts as work only once it's released. One that never
 // is, such as a leaked file or a pool's new worker, is a gain instead, and doesn't make the service
 // look busy forever. A helper may have been started ahead of its job, so it also counts if there
 // were more than `resting`.
 fn Tally.extra(self, resting: Gain, idle: Headcount) -> Gain {
-  @passing.beyond(idle.passing).max(@held.beyond(resting))
+  @passing.beyond(idle.passing).max(@held.beyond(resting)).beyond(Gain { files: @kept_files })
 }
+
+// The steps in which a file was held.
+pub data Tenure { start: Size, end: Size }
 
 pub type Recording {
   pub readonly steps: List<Work> = [],
   pub readonly longest_gap: Size = 0,  // the most steps between two samples
   pub readonly first: Sample,
   pub readonly latest: Sample,
+  pub readonly released_files: List<Tenure> = [],  // those that were new
   // The step in which each resource was acquired, for those that are new and are still held.
   acquired: Map<Resource, Size> = Map(),
   tallies: List<Tally> = [],  // one for each step
   idle: Headcount,
+  kept: Kept,
 }
   // All that the samples counted is in the steps, once.
   claim exact_total(@steps, :cpu) == @latest.cpu - @first.cpu
   claim exact_total(@steps, :written) == @latest.written - @first.written
 
-pub fn Recording.new(first: Sample, idle: Headcount = Headcount {}) -> Recording {
-  Recording { first, latest: first, idle }
+pub fn Recording.new(
+  first: Sample,
+  idle: Headcount = Headcount {},
+  kept: Kept = Kept {},
+) -> Recording {
+  Recording { first, latest: first, idle, kept }
 }
 
 pub fn Recording.now(self) -> Size { @steps.size }
@@ -93,13 +107,22 @@ pub fn Recording.add(edit self, now: Int, take sample: Sample) {
   }
 
   held = count_kinds(sample)
-  @tallies.grow_by(count - 1, Tally { held: held.min(count_kinds(@latest)) })
-  @tallies.push(Tally { held })
+  held_between = held.min(count_kinds(@latest))
+  for at in now - count..now {
+    @tallies.push(Tally {
+      held: if at == now - 1 { held } else { held_between },
+      kept_files: if at < @kept.until { @kept.files } else { 0 },
+    })
+  }
 
   var changed_from: Size = now - count
   for resource, since in @acquired {
     if sample.held.has(resource) { continue }
     for edit tally in @tallies[since..now - count] { tally.passing.add(resource) }
+    if resource is :file(_, _) {
+      @released_files.push(Tenure { start: since, end: now - count })
+    }
+
     changed_from = min(changed_from, since)
   }
 
@@ -146,6 +169,12 @@ pub fn Recording.idle_steps(self, count: Size, idle: Headcount) -> List<Work> {
   var steps = copy @steps.last_items(count)
   mark_held(edit steps, @tallies.last_items(count), resting, idle)
   steps
+}
+
+// How many files were work in each step.
+pub fn Recording.extra_files(self) -> List<Size> {
+  resting = @resting()
+  @tallies.map(tally => tally.extra(resting, @idle).files)
 }
 
 // One of `count` nearly equal parts that add up to `amount`.

@@ -9,7 +9,6 @@ import ./trial { Trial }
 import ./untested { Run }
 import ./verdict { Exclusion }
 import ./work { Work, step }
-import ./stages
 
 pub table Conclusion | exit_code: u8 | text: Str {
   clean              | 0             | "No abandoned work outlasted a prompt stop."
@@ -150,15 +149,11 @@ fn baseline_table(measured: Calibration) -> Text {
   baseline = measured.baseline
   per_second = 1s / step
   idle = Work.by(measure => baseline.idle.rate.get(measure) * per_second)
-  job = Work.by(measure => {
-    stages.median(measured.jobs.map(job => work.total(job.steps[..job.finished], measure)))
-  })
-
   table = unicode.format_table(
     [
       heading(["Baseline", "Time"]),
       row(["idle, at most", seconds(1s)], idle),
-      row(["complete job", time(measured.typical_length())], job),
+      row(["complete job", time(measured.typical_length())], measured.typical_work),
       row(["its cleanup, at most", time(baseline.cleanup_steps)], baseline.cleanup),
     ],
     [:left, :right, :right, :right, :right, :right],

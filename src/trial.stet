@@ -96,7 +96,7 @@ pub fn run(
   }
 
   terms = terms_of(stage, calibration, settings, least_remaining)
-  var watch = Watch.of_new_job(calibration.baseline.idle.headcount)
+  var watch = Watch.of_new_job(calibration.baseline.idle.headcount, calibration.kept)
   origin = wait_for_point(edit watch, stage, point, calibration, settings)
     else return end_without_cancel(edit watch, terms)
 

@@ -2,6 +2,7 @@
 import ./baseline { Baseline, Idle }
 import ./headcount { Headcount }
 import ./history { Heard }
+import ./kept { Kept }
 import ./meter { Sample }
 import ./recording { Gain, Recording }
 import ./stages { Mark }
@@ -79,13 +80,13 @@ pub type Watch {
   claim @second_exit == history.second_exit(@heard)
   claim @second_cleanup_began == history.second_cleanup_began(@heard)
 
-pub fn Watch.new(idle: Headcount) -> Watch {
-  Watch { recording: Recording.new(take_sample(), idle), began: Clock.monotonic() }
+pub fn Watch.new(idle: Headcount, kept: Kept = Kept {}) -> Watch {
+  Watch { recording: Recording.new(take_sample(), idle, kept), began: Clock.monotonic() }
 }
 
 // Submits a job. Step 0 is the one in which it's submitted.
-pub fn Watch.of_new_job(idle: Headcount) -> Watch {
-  watch = Watch.new(idle)
+pub fn Watch.of_new_job(idle: Headcount, kept: Kept = Kept {}) -> Watch {
+  watch = Watch.new(idle, kept)
   :started = Jobs.submit() else fail Trouble.interrupted
   watch
 }
