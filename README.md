@@ -136,6 +136,7 @@ Cleanup is never meant to count as abandoned work, but that's proved only for th
 - A trial is excluded if its job was never canceled, or finished first. That means that it reported success, and had exited or announced `stage: cleanup` by the time that the cancel command returned.
 - A job that completed later is never said to have stopped short of the end. It counts only if the service went on working or died, or it announced a later stage after `--prompt`.
 - Unless it's later blamed for a jam, a trial that counts is called late exactly when the work outlasted `--prompt`, a later stage was announced after that, or the service died or stayed busy. For a job that completed after `--prompt`, that includes work that was seen to within 60 ms of it.
+- One that counts and isn't late "stops promptly" exactly if a stop at the boundary would have been late. That goes by the earliest boundary among the measured jobs that spent `--prompt` or more in the stage.
 
 The next rules are about a late job that didn't finish first, and whose cancel was accepted in its stage.
 
@@ -180,7 +181,7 @@ So **0 doesn't prove that every cancel was harmless.** One trial that counts is 
 - Reading the options, and passing them on.
 - Reading /proc, finding the service's processes, counting their work once, and the time for which helpers and files were held.
 - Telling a job's helpers and files from a heartbeat's, a spare and kept connections. That's tried on simulated services with drawn heartbeats and connections, and on real ones. The proofs above take the Helpers and Files times as they come from this.
-- Which measured jobs have a say in whether a stage does too little to tell, and whether they showed no work at all.
+- Whether the measured jobs showed no work at all, and that a job which fails before its cancel is found to have.
 - Running the commands, finding the announcements in what submit prints, and keeping the steps in time with the clock.
 - Choosing a period that's really idle, working out the stages and their times, dividing them, choosing where to cancel, and seeing that a job is in an inferred stage.
 - Finding each measured job's steps in a run of untested stages, and how many steps of light work count, such as a helper's.

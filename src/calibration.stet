@@ -61,10 +61,7 @@ pub fn measure(settings: Settings, is_starting: Bool) -> Calibration {
   var recordings = List<Recording>()
   for number in 1..=settings.jobs {
     invariant jobs.size == aftermaths.size == number - 1
-    invariant every at, job in jobs {
-      job.finished <= job.steps.size and aftermaths[at].steps == job.steps[job.finished..]
-    }
-
+    invariant are_aftermaths_of(aftermaths, jobs)
     invariant number == 1 or is_left_at(settings.quiet_rest(idle))
 
     Log.line("measuring complete job {number} of {settings.jobs}")
@@ -78,14 +75,32 @@ pub fn measure(settings: Settings, is_starting: Bool) -> Calibration {
   }
 
   kept = Kept.of(jobs, recordings, settings)
+  typical_work = Work.by(measure => {
+    stages.median(jobs.map(job => work.total(job.steps[..job.finished], measure)))
+  })
+
+  compared = List.filled_by(jobs.size, at => kept.taken_from(jobs[at], recordings[at]))
+  proof cleanups_are_usual(idle, aftermaths, stock, compared)
   Calibration {
     baseline: Baseline.of(idle, aftermaths, stock),
     kept,
-    jobs: List.filled_by(jobs.size, at => kept.taken_from(jobs[at], recordings[at])),
-    typical_work: Work.by(measure => {
-      stages.median(jobs.map(job => work.total(job.steps[..job.finished], measure)))
-    }),
+    jobs: compared,
+    typical_work,
     stuck_after: 2 * longest + settings.patience,
+  }
+}
+
+spec fn are_aftermaths_of(aftermaths: [Aftermath], jobs: [CompleteJob]) -> Bool {
+  aftermaths.size == jobs.size and every at, job in jobs {
+    job.finished <= job.steps.size and aftermaths[at].steps == job.steps[job.finished..]
+  }
+}
+
+proof fn cleanups_are_usual(idle: Idle, aftermaths: [Aftermath], stock: Gain, jobs: [CompleteJob]) {
+  require are_aftermaths_of(aftermaths, jobs)
+
+  claim if Baseline.of(idle, aftermaths, stock) returns baseline {
+    every job in jobs { baseline.is_usual(job.steps[job.finished..]) }
   }
 }
 

@@ -200,6 +200,24 @@ pub fn Landmarks.of(
     }
   }
 
+  // The telling boundary is the earliest among the jobs that spent `prompt` or more in the stage.
+  claim every span in stage.spans {
+    if span.end - span.start >= prompt {
+      result.telling_boundary is some(earliest)
+        and Range { earliest, latest: result.boundary.latest }.has_stop(
+          cut_short(jobs[span.job], span, span.origin + span.end),
+          baseline,
+        )
+    }
+  }
+
+  claim if result.telling_boundary is some(time) {
+    any span in stage.spans {
+      span.end - span.start >= prompt
+        and baseline.stops_at(cut_short(jobs[span.job], span, span.origin + span.end), 0, time)
+    }
+  }
+
   claim if result.is_last_stage { result.boundary == result.end }
   claim result.is_last_stage
     == every span in stage.spans { span.origin + span.end == jobs[span.job].finished }
@@ -383,6 +401,13 @@ pub fn judge(trial: Timeline, landmarks: Landmarks, prompt: Size) -> Outcome {
   // Nor is one that outlasted its stage in any complete job said to have stopped within it.
   claim if result == :counted(:within_stage) and landmarks.boundary.latest >= 0 {
     trial.stopped < landmarks.boundary.earliest
+  }
+
+  // A trial that counts and isn't late is prompt exactly if a stop at the boundary would have been
+  // late.
+  claim if result is :counted(verdict) and not verdict.is_late {
+    (verdict is :prompt)
+      == (landmarks.telling_boundary is some(at) and at - trial.returned > prompt)
   }
 
   // A quick, accepted cancel of a job that's in its stage, and never completes, always counts.
