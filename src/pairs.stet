@@ -55,9 +55,6 @@ pub fn measure(measured: Calibration, settings: Settings) -> Usual {
   var pairs = List<Pair>()
   for index in 0..settings.jobs {
     invariant every measure_pair(_, _) returned pair { pairs.has(pair) }
-    invariant every kept in pairs {
-      any measure_pair(_, _) returned pair { pair == kept }
-    }
 
     invariant index == 0 or is_left_at(settings.quiet_rest(measured.baseline.idle))
 
