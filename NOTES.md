@@ -1,7 +1,7 @@
 # Notes
 
 ## Open questions
-- **May a run exit with 0 if the stages that weren't chosen have work in them?** They're passed over as short ones are, so they join the runs of untested stages, and rule 9 stands. If a job works for more than twice `--prompt` in such a run, the exit code is 3 even though every chosen stage stops promptly. That's the usual result of trying one mended stage alone. For 0 there, rule 9 would have to leave those stages out.
+- **May a stage that only waits, holding a kept connection, be said to stop promptly?** A canceled job that waits on looks the same as one that has stopped, so such a stage "does too little to tell", as any other wait does. It doesn't count as untested work. But if no other stage stops promptly, the exit code is 3, even for a good service.
 
 ## Rules that must always hold
 1. A job that finished before my cancellation never affects a verdict.
@@ -73,6 +73,7 @@ With `--resubmit`:
 
 With `--stage`:
 - The names are checked after the complete jobs and before any pairs. The error gives every name that no stage has, and each name that there is once.
+- Stages that weren't chosen join the runs of untested stages, so rule 9 covers them.
 - A stage that wasn't named is "not chosen" even if it's also too short.
 - If a job completes while its cancel is held back from a stage that wasn't chosen, it "finished before the cancellation".
 - An ordinary trial is watched for as long as those of any stage whose name comes later, so that light work which it leaves running isn't blamed on that stage.
