@@ -164,3 +164,19 @@ test "a cleanup's file isn't abandoned work, even after a job that's much slower
   trials = findings_of(design).results[1].trials
   expect trials.all(each => each.outcome == :counted(:prompt) and each.abandoned.files == 0)
 }
+
+test "a loop that's slower than --idle doesn't hide a helper" {
+  period = 100ms * each(11..=60)
+  design = Design {
+    stages: [FakeStage { reaction: :leave_helper(3s) }],
+    beat: Beat { period, busy: period, files: 1 },
+  }
+
+  expect report.conclusion(findings_of(design)) == :wasteful
+}
+
+test "a loop that's a little slower than --idle doesn't make a good cancel late" {
+  period = 20ms * each(51..=75)
+  design = Design { stages: three_stages, beat: Beat { period, busy: period, files: 1 } }
+  expect report.conclusion(findings_of(design)) == :clean
+}
