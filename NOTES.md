@@ -37,7 +37,7 @@ They all hold with two jobs running, too.
 - It also gets a usual cleanup's time and half of `--idle`, counted from when the job's commands had all exited or been stopped, or from its last work if that's later.
 - Any process in a group or a session that the service leads is one of its helpers, such as `tee` in `service | tee log` at a prompt.
 - Helpers and files are compared by count, so replacing a worker isn't a leak. A trial's gain counts from what the service had at its start, or from the least that it had before a measured job if that's more. Standard input, output and error aren't counted, and nor are threads or zombies.
-- The idle service's *usual* number of helpers, or of files, is the most that it has for over a third of each idle period. Any more are a chore. What it had at a job's start is corrected toward that number, by no more than its own chores and loops explain.
+- The idle service's *usual* number of helpers, or of files, is the most that it has for over a third of each idle period. Any more are a chore. It *keeps replacing* those of them that don't last through either period, or that were replaced more than half of `--idle` after the warm-up job. What it had at a job's start is corrected toward that number, by no more than its own chores and loops explain.
 - A helper is extra while there are more than at the job's start and at the end of the watch. A helper or a file is also extra if it's new and is later released, beyond as many as the idle service keeps replacing. A file that was already open is never extra.
 - Kept files, which README.md describes under "Connections", aren't work in the measured jobs either, when it comes to what a stage can show or how much work went untested. The baseline table still shows their time. Their time after a job's end stays part of its cleanup, and is allowed for only once.
 - If the idle service keeps replacing a helper, no stage is inferred as "running a helper".

@@ -135,7 +135,13 @@ fn measure_idle(edit watch: Watch, cold: Idle, is_starting: Bool, settings: Sett
   loop {
     // A helper or a file that only one of the periods has may be left from the job.
     later = watch.recording.headcount(settings.idle)
-    headcount = earlier.min(later)
+    var headcount = earlier.min(later)
+
+    // A slower loop doesn't show in each period. What's replaced just after the job may be no
+    // loop's.
+    replaced = watch.recording.replaced_since(start + settings.quiet(), headcount.usual)
+    headcount.passing = headcount.passing.max(replaced)
+
     both = watch.recording.idle_steps(2 * settings.idle, headcount)
     first = both[..settings.idle]
     second = both[settings.idle..]

@@ -162,6 +162,11 @@ pub fn Recording.headcount(self, count: Size) -> Headcount {
   Headcount.of(@tallies.last_items(count).map(tally => tally.held), @held_since(@now() - count))
 }
 
+// How many of the `usual` helpers and files have been replaced by new ones, from this step on.
+pub fn Recording.replaced_since(self, start: Int, usual: Gain) -> Gain {
+  usual.min(count_kinds(@latest)).beyond(@held_since(start))
+}
+
 // The latest `count` steps, as they'd be if the idle service had been known to have this headcount.
 pub fn Recording.idle_steps(self, count: Size, idle: Headcount) -> List<Work> {
   // A chore that's still running is part of the idling too.
