@@ -108,7 +108,7 @@ Elsewhere only the clock can tell: after a hang-up, with inferred stages, betwee
 
 **A canceled job that only waits, holding such a file, looks the same** as one that has stopped. So a stage with no other sign of work "does too little to tell". After the time at which the measured jobs ended, the kept files pass as cleanup, and another file that's open beside them adds nothing to the Files time. A connection that closes sooner than `--prompt` after a job's end isn't kept, and can be blamed on the cancel.
 
-**Pools.** Helpers and files are compared by count, so a trial may get back up to what the service had before the measured jobs, as when it reopens a pool that an earlier cancel closed. That can hide a leak for as long as the service has less than it had then. And if every job leaks files anyway, the service is soon above that mark, so the trial that reopens the pool is blamed for it. If every job leaks helpers or files, a trial that begins between two of a heartbeat's helpers can be blamed too.
+**Pools.** Helpers and files are compared by count, so a trial may get back up to what the service had before the measured jobs, as when it reopens a pool that an earlier cancel closed. That can hide a leak for as long as the service has less than it had then. And if every job leaks files anyway, the service is soon above that mark, so the trial that reopens the pool is blamed for it. If a complete job leaves a helper behind, one that a cancel leaves can pass for it, unless it exits while the trial is watched. If every job leaks helpers or files, a trial that begins between two of a heartbeat's helpers can be blamed too.
 
 **What it can't see.** Work that's handed to another service, such as a database. Writes by `send` or through a memory map. Helpers that last less than 20 ms, if their parent ignores SIGCHLD. With `--pid`, a helper that's orphaned within 20 ms, unless it stays in a process group or a session that the service leads or has to itself. So if a script starts both the service and this tool, start the service with `setsid`. A job that waits, doing nothing visible, until well after the measured ones had ended, or for `--settle` more if submit is still running: it looks as if it has stopped, and the next trial may start. After a hang-up there's no submit left to wait for or to announce stages, so such a job can be called prompt, and its later work can fall in the next trial.
 
