@@ -86,6 +86,9 @@ pub fn run(
     }
   }
 
+  // This step keeps the proof quick.
+  prove history.events(watch.heard) == history.reported()
+
   sent = watch.now()
   limit = calibration.stuck_after
   ending = cancel_and_resubmit(edit watch, terms, limit) catch Trouble.service_exited { :exited }
