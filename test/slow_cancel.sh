@@ -1,10 +1,19 @@
 #!/bin/sh
-# A late announcement counts, even if the work stopped during a slow cancel command.
+# What a trial can still show when its cancel command is slow.
 set -e
 . "$(dirname "$0")/common.sh"
 . "$(dirname "$0")/one_worker.sh"
 
-cancel="$cancel; sleep 0.4"
+cancel='touch canceled-$JOB; sleep 0.2'
+try_job returns-near-the-boundary 3 <<'END'
+# The job stops at once, but one that ran on to its boundary would have looked prompt too.
+job() { echo stage: render; work_until_canceled 0.3; }
+END
+expect_line out '^1 render .*  does too little to tell \(1 of 1 trial\)$'
+expect_line out '^No stage was seen to stop promptly\.$'
+
+# A late announcement counts, even if the work stopped during the cancel command.
+cancel='touch canceled-$JOB; sleep 0.4'
 try_job announces-late 1 <<'END'
 # A canceled job works on during the slow cancel command, waits, and goes on to its next stage.
 job() {
