@@ -1,4 +1,6 @@
 # A service with one worker, whose job each case defines. It needs common.sh.
+# Give a stage 0.5 s or more if it should stop promptly. In a shorter one, a cancel command that's
+# held up by a busy machine returns so near the boundary that the stage does too little to tell.
 
 cat > service.sh <<'END'
 # One worker takes the jobs in order. Its pipes stay open, so a wait shows no work at all.
@@ -9,7 +11,7 @@ work() { time_of $1; sleep $t; }
 work_until_canceled() { time_of $1; timeout $t sh -c "until [ -e canceled-$id ]; do sleep 0.02; done; sleep 0.03"; }
 pause() { [ $n = 1 ] || read -t $1 -u 3; }
 next_job_comes_within() { [ $n != 1 ] && read -t $1 -u 4 next; }
-job() { echo stage: render; work_until_canceled 0.4; }
+job() { echo stage: render; work_until_canceled 0.5; }
 after_reply() { :; }
 . ./job.sh
 n=0

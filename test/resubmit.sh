@@ -26,8 +26,8 @@ try_job locked-by-cancel 1 --resubmit <<'END'
 after_reply() { if is_canceled; then pause 0.5; fi; }
 END
 expect_outcome 'is delayed'
-expect_time '^The usual time' 5 0.4
-expect_time 'is delayed$' 4 0.9
+expect_time '^The usual time' 5 0.5
+expect_time 'is delayed$' 4 1.0
 expect_last_line 'A cancel hurt the next job.'
 
 try_job kept-by-every-job 0 --resubmit <<'END'
@@ -35,17 +35,17 @@ try_job kept-by-every-job 0 --resubmit <<'END'
 after_reply() { pause 0.4; }
 END
 expect_outcome "isn't delayed"
-expect_time '^The usual time' 5 0.8
+expect_time '^The usual time' 5 0.9
 
 try_job cleans-up-before-reply 0 --resubmit <<'END'
 # Every job cleans up before its reply, and says so.
 job() {
-  echo stage: render; work_until_canceled 0.4
+  echo stage: render; work_until_canceled 0.5
   echo stage: cleanup; pause 0.35
 }
 END
 expect_outcome "isn't delayed"
-expect_time '^The usual time' 5 0.75
+expect_time '^The usual time' 5 0.85
 
 try_job hits-the-next-job 1 --resubmit <<'END'
 # A cancel also hits a job that comes just after it.

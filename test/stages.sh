@@ -12,7 +12,7 @@ expect_line out '^  --stage NAME '
 cat > two_stages <<'END'
 # `parse` stops at a cancel, and `store` ignores one.
 job() {
-  echo stage: parse; work_until_canceled 0.4
+  echo stage: parse; work_until_canceled 0.5
   if is_canceled; then return; fi
   echo stage: store; work 0.6
 }
@@ -33,7 +33,7 @@ job() {
   echo stage: fetch; pause 0.5
   echo stage: render
   if is_canceled; then return; fi
-  work_until_canceled 0.4
+  work_until_canceled 0.5
 }
 END
 expect_line out '^1 fetch .*  not chosen$'
@@ -47,7 +47,7 @@ expect_line err 'no stage is named "layuot"\. The stages are "parse", "store"$'
 try_job shared-name 1 --stage page --stage page <<'END'
 # The first `page` stops at a cancel, and the second ignores one.
 job() {
-  echo stage: page; work_until_canceled 0.4
+  echo stage: page; work_until_canceled 0.5
   if is_canceled; then return; fi
   echo stage: page; work 0.6
 }
@@ -72,7 +72,7 @@ job() {
   echo stage: fetch; pause 0.32
   echo stage: render
   if is_canceled; then return; fi
-  work_until_canceled 0.3
+  work_until_canceled 0.5
 }
 END
 expect_line out '^1 fetch .*s  not chosen$'
