@@ -1,7 +1,7 @@
 # Notes
 
 ## Open questions
-- **May a stage that only waits, holding a kept connection, be said to stop promptly?** A canceled job that waits on looks the same as one that has stopped, so such a stage "does too little to tell", as any other wait does. It doesn't count as untested work. But if no other stage stops promptly, the exit code is 3, even for a good service.
+None.
 
 ## Rules that must always hold
 1. A job that finished before my cancellation never affects a verdict.
@@ -40,6 +40,7 @@ They all hold with two jobs running, too.
 - The idle service's *usual* number of helpers, or of files, is the most that it has for over a third of each idle period. Any more are a chore. It *keeps replacing* those of them that don't last through either period, or that were replaced more than half of `--idle` after the warm-up job. What it had at a job's start is corrected toward that number, by no more than its own chores and loops explain.
 - A helper is extra while there are more than at the job's start and at the end of the watch. A helper or a file is also extra if it's new and is later released, beyond as many as the idle service keeps replacing. A file that was already open is never extra.
 - Kept files, which README.md describes under "Connections", aren't work in the measured jobs either, when it comes to what a stage can show or how much work went untested. The baseline table still shows their time. Their time after a job's end stays part of its cleanup, and is allowed for only once.
+- A stage that only waits, holding nothing but a kept connection, "does too little to tell" and isn't untested work. If no other stage stops promptly, the exit code is 3, even for a good service.
 - If the idle service keeps replacing a helper, no stage is inferred as "running a helper".
 - A trial is watched at least until its job would have ended. If the submit command is still running then, it's watched for up to as long again, or `--settle` if that's longer. So every trial of a service that never answers a canceled request takes that long. A complete job's cleanup is watched until the service has been quiet for as long again as the job took.
 - A stage that's shorter than `--prompt` isn't tested. If jobs differ in their stages, the commonest sequence is used.

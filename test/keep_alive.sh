@@ -17,3 +17,12 @@ job() { exec 6< job.sh; echo stage: render; compute_until 800; }
 after_reply() { if is_canceled; then wait_until 2200; elif [ $n != 1 ]; then wait_until 1100; fi; exec 6<&-; }
 END
 expect_line out '^1 render .*  runs to the end regardless \(1 of 1 trial\)$'
+
+try_job waits-with-only-a-connection 3 <<'END'
+# A connection closes 1.1 s after each job began. `query` only waits, with no other file, and stops at a cancel.
+wait_unless_canceled_until() { while is_before $1 && ! is_canceled; do read -t 0.02 -u 3; done; }
+job() { exec 8< job.sh; echo stage: query; wait_unless_canceled_until 800; }
+after_reply() { [ $n = 1 ] || wait_until 1100; exec 8<&-; }
+END
+expect_line out '^1 query .*  does too little to tell \(1 of 1 trial\)$'
+expect_line out '^No stage was seen to stop promptly\.$'
