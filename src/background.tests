@@ -180,3 +180,21 @@ test "a loop that's a little slower than --idle doesn't make a good cancel late"
   design = Design { stages: three_stages, beat: Beat { period, busy: period, files: 1 } }
   expect report.conclusion(findings_of(design)) == :clean
 }
+
+test "a cleanup's file doesn't hide the socket of a stage that only waits" {
+  query = FakeStage { activity: :waiting, length: 2s, reaction: :finish_stage }
+  design = Design {
+    stages: [query, FakeStage {}],
+    has_socket: true,
+    cleanup: each(100ms, 300ms),
+    cleanup_has_file: true,
+  }
+
+  findings = findings_of(design)
+  expect findings.results.map(result => result.verdict()) == [:at_boundary, :prompt]
+  expect findings.results[0].trials[0].abandoned.files == 1_580_000
+  expect report.conclusion(findings) == :wasteful
+
+  good = findings_of(Design { ..design, stages: [FakeStage { ..query, reaction: :stop }] })
+  expect good.results[0].verdict() == :prompt and report.conclusion(good) == :clean
+}

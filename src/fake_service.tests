@@ -61,6 +61,7 @@ pub data Design {
   trial_cleanup: Duration? = none,
   cleanup_delay: Duration = 0s,
   cleanup_has_file: Bool = false,
+  has_socket: Bool = false,  // Each job holds its request's socket until it stops.
   replies_after_cleanup: Bool = false,
   reply_delay: Duration = 0s,
   answers_canceled: Bool = true,  // If not, it has work to do when the client gives up.
@@ -180,6 +181,7 @@ fn FakeService.run_job(edit self, start: Duration) {
 
   @jobs_run += 1
   if @design.job_helper is not :no_helper { @hold(:helper(53, @jobs_run), start, at) }
+  if @design.has_socket { @hold(:file(55, @jobs_run), start, at) }
   for n in 0..@design.keep_alive.files {
     to = start + @in_this_job(@design.keep_alive.time, @design.keep_alive.trial_time)
     @connections.push(Hold { resource: :file(100 + @jobs_run, 3 + n), from: start, to })
