@@ -198,3 +198,92 @@ test "a cleanup's file doesn't hide the socket of a stage that only waits" {
   good = findings_of(Design { ..design, stages: [FakeStage { ..query, reaction: :stop }] })
   expect good.results[0].verdict() == :prompt and report.conclusion(good) == :clean
 }
+
+type Steps = Int where 1 <= it <= 75
+type Delay = Int where 0 <= it <= 15
+type AnyCleanup { steps: Steps, delay: Delay, is_announced: Bool }
+
+// Each job holds a socket, and its cleanup then opens a file.
+fn AnyCleanup.after(self, take stages: List<FakeStage>) -> Design {
+  Design {
+    stages,
+    has_socket: true,
+    cleanup: step * @steps,
+    cleanup_delay: step * @delay,
+    cleanup_has_file: true,
+    replies_after_cleanup: @is_announced,
+  }
+}
+
+test "whatever a cleanup opens, all of the time for which a canceled job waits on is seen" (
+  cleanup: AnyCleanup,
+  keep_alive: AnyKeepAlive?,
+) {
+  query = FakeStage { activity: :waiting, length: 3s, reaction: :finish_stage }
+  design = Design { ..cleanup.after([query]), keep_alive: keep_alive?.built() else KeepAlive {} }
+  findings = findings_of(design)
+  expect findings.calibration.kept.files == design.keep_alive.files
+
+  // The very end of the warm-up job's connection can pass for idling. Otherwise this is 0.
+  idle = findings.calibration.baseline.idle
+  idling = idle.chore.files + idle.rate.files * (design.keep_alive.time / step)
+  for trial in findings.results[0].trials {
+    expect trial.outcome is :counted(verdict) and verdict.is_late
+
+    // The socket closes as the job ends, which may be just before a sample.
+    times = trial.timeline else panic("it was canceled")
+    ended = times.cleanup_began else times.announced?.ended else panic("the job ended")
+    waited = step * (ended - times.returned)
+    expect (waited - step).micros() - idling <= trial.abandoned.files <= waited.micros()
+  }
+}
+
+test "nor does it make a good cancel late, however many connections close during it" (
+  cleanup: AnyCleanup,
+  files: Connections?,
+  first: Tenths,
+  third: Tenths,
+) {
+  design = Design {
+    ..cleanup.after([FakeStage { activity: :waiting, length: 3s }]),
+    keep_alive: KeepAlive {
+      files: files else 0,
+      time: min(first, third) * 100ms,
+      stagger: (third - first).abs() * 50ms,
+    },
+  }
+
+  // Near its end, the wait may fit in the quarter that a long cleanup has to spare.
+  trials = findings_of(design).results[0].trials
+  expect trials[0].outcome == :counted(:prompt)
+  expect trials[1].outcome is :counted(:prompt | :too_quiet)
+  expect trials.all(each => each.abandoned.files == 0)
+}
+
+// The connection may be briefer than --idle, as a heartbeat's files are.
+type Brief = Int where 40 <= it <= 60
+
+test "beside a heartbeat's files and a cleanup's, just the connections are kept" (
+  cleanup: AnyCleanup,
+  period: Period,
+  connection_steps: Brief?,
+) {
+  design = Design {
+    ..cleanup.after([FakeStage { length: 500ms }]),
+    beat: Beat { period: step * period, busy: step * period, files: 1 },
+    keep_alive: connection_steps.map(steps => KeepAlive { files: 1, time: step * steps })
+      else KeepAlive {},
+  }
+
+  expect findings_of(design).calibration.kept.files == design.keep_alive.files
+}
+
+test "a loop's file isn't taken for a connection or a cleanup's file that lasts as long" {
+  design = Design {
+    ..AnyCleanup { steps: 40, delay: 1, is_announced: false }.after([FakeStage { length: 500ms }]),
+    beat: Beat { period: 800ms, busy: 800ms, files: 1 },
+    keep_alive: KeepAlive { files: each(0, 1), time: 820ms },
+  }
+
+  expect findings_of(design).calibration.kept.files == design.keep_alive.files
+}

@@ -41,8 +41,14 @@ pub type Idling = alone | in_helper | beside_loop
 // In each period, a new helper runs for the first `busy` of it, with this many files open.
 pub data Beat { period: Duration, busy: Duration, files: Size = 0 }
 
-// Each job first opens this many files, which close after this time, even if it's canceled.
-pub data KeepAlive { files: Size = 0, time: Duration = 0s, trial_time: Duration? = none }
+// Each job first opens this many files, which close after this time, even if it's canceled. Each
+// lasts `stagger` longer than the one before.
+pub data KeepAlive {
+  files: Size = 0,
+  time: Duration = 0s,
+  trial_time: Duration? = none,
+  stagger: Duration = 0s,
+}
 
 // A job may have a helper that only waits, until the job stops. A spare one was started by the job
 // before.
@@ -183,7 +189,9 @@ fn FakeService.run_job(edit self, start: Duration) {
   if @design.job_helper is not :no_helper { @hold(:helper(53, @jobs_run), start, at) }
   if @design.has_socket { @hold(:file(55, @jobs_run), start, at) }
   for n in 0..@design.keep_alive.files {
-    to = start + @in_this_job(@design.keep_alive.time, @design.keep_alive.trial_time)
+    to = start
+      + @in_this_job(@design.keep_alive.time, @design.keep_alive.trial_time)
+      + @design.keep_alive.stagger * n
     @connections.push(Hold { resource: :file(100 + @jobs_run, 3 + n), from: start, to })
   }
 
