@@ -18,7 +18,8 @@ None.
 12. No cancel is aimed at a stage that I didn't choose.
 13. Exit code 0 never follows a trial whose job failed before its cancel, or a run in which no stage stops promptly.
 14. A helper that outlives a cancel is seen, whenever it started, if there are more than when idle.
-15. A heartbeat, spare helper or connection that behaves as in the measured jobs doesn't make a cancel late.
+15. A heartbeat, spare helper, connection or cleanup's file that behaves as in the measured jobs doesn't make a cancel late.
+16. A file that's opened after a job's end is never kept, however long the cleanup holds it.
 
 They all hold with two jobs running, too.
 
@@ -40,6 +41,7 @@ They all hold with two jobs running, too.
 - The idle service's *usual* number of helpers, or of files, is the most that it has for over a third of each idle period. Any more are a chore. It *keeps replacing* those of them that don't last through either period, or that were replaced more than half of `--idle` after the warm-up job. What it had at a job's start is corrected toward that number, by no more than its own chores and loops explain.
 - A helper is extra while there are more than at the job's start and at the end of the watch. A helper or a file is also extra if it's new and is later released, beyond as many as the idle service keeps replacing. A file that was already open is never extra.
 - Kept files, which README.md describes under "Connections", aren't work in the measured jobs either, when it comes to what a stage can show or how much work went untested. The baseline table still shows their time. Their time after a job's end stays part of its cleanup, and is allowed for only once.
+- Among the files that a measured job holds `--prompt` after its end, a heartbeat's are taken to be those that are most like the idle service's: first in whether a new helper holds them, and then in how long they last. One that lasts for longer than `--idle` is never a heartbeat's.
 - A stage that only waits, holding nothing but a kept connection, "does too little to tell" and isn't untested work. If no other stage stops promptly, the exit code is 3, even for a good service.
 - If the idle service keeps replacing a helper, no stage is inferred as "running a helper".
 - A trial is watched at least until its job would have ended. If the submit command is still running then, it's watched for up to as long again, or `--settle` if that's longer. So every trial of a service that never answers a canceled request takes that long. A complete job's cleanup is watched until the service has been quiet for as long again as the job took.

@@ -74,7 +74,9 @@ pub fn measure(settings: Settings, is_starting: Bool) -> Calibration {
     recordings.push(recording)
   }
 
-  kept = Kept.of(jobs, recordings, settings)
+  idling =
+    warm.recording.released_files.filter(file => file.start >= warm.now() - 2 * settings.idle)
+  kept = Kept.of(jobs, recordings, idling, settings)
   typical_work = Work.by(measure => {
     stages.median(jobs.map(job => work.total(job.steps[..job.finished], measure)))
   })

@@ -51,7 +51,12 @@ fn Tally.extra(self, resting: Gain, idle: Headcount) -> Gain {
 }
 
 // The steps in which a file was held.
-pub data Tenure { start: Size, end: Size }
+pub data Tenure { start: Size, end: Size, is_in_new_helper: Bool }
+
+pub fn Tenure.length(self) -> Int { @end - @start }
+
+// Whether it was open at both of these times, and in between.
+pub fn Tenure.covers(self, from: Int, to: Int) -> Bool { @start < from and to <= @end }
 
 pub type Recording {
   pub readonly steps: List<Work> = [],
@@ -111,16 +116,24 @@ pub fn Recording.add(edit self, now: Int, take sample: Sample) {
   for at in now - count..now {
     @tallies.push(Tally {
       held: if at == now - 1 { held } else { held_between },
-      kept_files: if at < @kept.until { @kept.files } else { 0 },
+      kept_files: @kept.files_in(at),
     })
   }
+
+  new_helpers = Set.of(@acquired.filter_map((resource, _) => {
+    if resource is :helper(pid, _) { pid } else { none }
+  }))
 
   var changed_from: Size = now - count
   for resource, since in @acquired {
     if sample.held.has(resource) { continue }
     for edit tally in @tallies[since..now - count] { tally.passing.add(resource) }
-    if resource is :file(_, _) {
-      @released_files.push(Tenure { start: since, end: now - count })
+    if resource is :file(pid, _) {
+      @released_files.push(Tenure {
+        start: since,
+        end: now - count,
+        is_in_new_helper: new_helpers.has(pid),
+      })
     }
 
     changed_from = min(changed_from, since)
