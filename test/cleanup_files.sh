@@ -51,3 +51,10 @@ job() { exec 8< job.sh; echo stage: render; compute_until 900; }
 after_reply() { clean_up; [ $n = 1 ] || wait_until 1400; exec 8<&-; }
 END
 expect_line out '^1 render .*  stops promptly \(1 of 1 trial\)$'
+
+try_job reuses-the-descriptor 1 <<'END'
+# The cleanup's file gets the descriptor that the job has only just closed, as the lowest free one.
+job() { echo stage: query; exec 6< job.sh; wait_until 800; }
+after_reply() { exec 6<&- 6< submit.sh; [ $n = 1 ] || read -t 0.25 -u 3; exec 6<&-; }
+END
+expect_line out '^1 query .*  runs to the end regardless \(1 of 1 trial\)$'
