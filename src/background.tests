@@ -201,7 +201,7 @@ test "a cleanup's file doesn't hide the socket of a stage that only waits" {
 
 type Steps = Int where 1 <= it <= 75
 type Delay = Int where 0 <= it <= 15
-type AnyCleanup { steps: Steps, delay: Delay, is_announced: Bool }
+type AnyCleanup { steps: Steps, delay: Delay, is_announced: Bool, reuses_descriptor: Bool }
 
 // Each job holds a socket, and its cleanup then opens a file.
 fn AnyCleanup.after(self, take stages: List<FakeStage>) -> Design {
@@ -211,6 +211,7 @@ fn AnyCleanup.after(self, take stages: List<FakeStage>) -> Design {
     cleanup: step * @steps,
     cleanup_delay: step * @delay,
     cleanup_has_file: true,
+    reuses_descriptor: @reuses_descriptor,
     replies_after_cleanup: @is_announced,
   }
 }
@@ -279,8 +280,9 @@ test "beside a heartbeat's files and a cleanup's, just the connections are kept"
 }
 
 test "a loop's file isn't taken for a connection or a cleanup's file that lasts as long" {
+  cleanup = AnyCleanup { steps: 40, delay: 1, is_announced: false, reuses_descriptor: false }
   design = Design {
-    ..AnyCleanup { steps: 40, delay: 1, is_announced: false }.after([FakeStage { length: 500ms }]),
+    ..cleanup.after([FakeStage { length: 500ms }]),
     beat: Beat { period: 800ms, busy: 800ms, files: 1 },
     keep_alive: KeepAlive { files: each(0, 1), time: 820ms },
   }

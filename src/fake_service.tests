@@ -67,7 +67,8 @@ pub data Design {
   trial_cleanup: Duration? = none,
   cleanup_delay: Duration = 0s,
   cleanup_has_file: Bool = false,
-  has_socket: Bool = false,  // Each job holds its request's socket until it stops.
+  has_socket: Bool = false,         // Each job holds its request's socket until it stops.
+  reuses_descriptor: Bool = false,  // The cleanup's file gets that socket's.
   replies_after_cleanup: Bool = false,
   reply_delay: Duration = 0s,
   answers_canceled: Bool = true,  // If not, it has work to do when the client gives up.
@@ -213,7 +214,8 @@ fn FakeService.end_job(edit self, at: Duration, reply: Event) {
   if end > start {
     @add(:computing, start, end, none)
     @add(:writing, start, end, none)
-    if @design.cleanup_has_file { @hold(:file(54, @jobs_run), start, end) }
+    owner = if @design.reuses_descriptor { 55 } else { 54 }
+    if @design.cleanup_has_file { @hold(:file(owner, @jobs_run), start, end) }
   }
 
   if @design.replies_after_cleanup { @events.push((at, :stage("cleanup"))) }
