@@ -104,7 +104,7 @@ Elsewhere only the clock can tell: after a hang-up, with inferred stages, betwee
 
 **Heartbeats and spare helpers.** A helper counts while there are more than the idle service has, whenever it was started. So a loop such as `while sleep 1` doesn't hide one, and nor does starting it ahead of its job. But if the loop pauses between its helpers, an abandoned one isn't timed during those pauses. If the idle service has its own helper for less than a third of the time, that's a chore, and one that's abandoned for up to about twice as long can pass for it. A file that was opened ahead of its job isn't timed. **A loop whose helpers each last for much longer than `--idle` may not be seen to be one, and can be blamed on a cancel,** like any chore that's that rare. Raise `--idle` for it.
 
-**Connections.** A keep-alive connection may close a fixed time after its job began, canceled or not. So a measured job's extra file is *kept* if it was open all the way from `--prompt` before that job's end until `--prompt` after it, and was later released. The end is at `stage: cleanup`, or else at submit's exit. The tool takes the fewest that any measured job kept. In a trial, that many files aren't abandoned work until the latest time at which a measured job released its kept ones, counted from the submission. More files than that, or files that are held for longer, count as usual, and so does all other work. A file that a cleanup opens isn't kept, however long it's held, and is allowed for as cleanup.
+**Connections.** A keep-alive connection may close a fixed time after its job began, canceled or not. So a measured job's extra file is *kept* if it was open all the way from `--prompt` before that job's end until `--prompt` after it, and was later released. The end is at `stage: cleanup`, or else at submit's exit. The tool takes the fewest that any measured job kept. In a trial, that many files aren't abandoned work until the latest time at which a measured job released its kept ones, counted from the submission. More files than that, or files that are held for longer, count as usual, and so does all other work. A file that a cleanup opens isn't kept, however long it's held, and is allowed for as cleanup. That's so even if it gets the descriptor of one that the job has just closed, unless /proc shows no difference between the two: **a file that's closed and opened again within 20 ms, on the same descriptor and in the same mode, looks as if it had stayed open.** So does a new file that also gets a deleted one's inode, or before Linux 5.14, any other on the same file system.
 
 **A canceled job that only waits, holding such a file, looks the same** as one that has stopped. So a stage with no other sign of work "does too little to tell". After the time at which the measured jobs ended, the kept files pass as cleanup, and another file that's open beside them adds nothing to the Files time. A connection that closes sooner than `--prompt` after a job's end isn't kept, and can be blamed on the cancel.
 

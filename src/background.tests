@@ -186,8 +186,9 @@ test "a cleanup's file doesn't hide the socket of a stage that only waits" {
   design = Design {
     stages: [query, FakeStage {}],
     has_socket: true,
-    cleanup: each(100ms, 300ms),
+    cleanup: each(100ms, 220ms, 300ms),
     cleanup_has_file: true,
+    reuses_descriptor: each(false, true),
   }
 
   findings = findings_of(design)

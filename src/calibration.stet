@@ -187,6 +187,7 @@ fn measure_job(idle: Idle, settings: Settings) -> (CompleteJob, Gain, Recording)
   claim if succeeds { is_left_at(settings.quiet_rest(idle)) }
 
   var watch = Watch.of_new_job(idle.headcount)
+  watch.tell_files_apart()
   exited = watch.wait_for_submit()
   if exited.how is :failed(reason) { fail Trouble.other("the submit command {reason}") }
 

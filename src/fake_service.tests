@@ -3,6 +3,7 @@ import sim
 import tasks
 import ./meter { Resource, Sample }
 import ./phases { Activity }
+import ./proc { Identity, Pid }
 import ./recording { Gain }
 import ./target { Event, Jobs, Service }
 import ./watch { Settings }
@@ -291,6 +292,16 @@ pub FakeService is Service {
 
     sample.cpu = (sample.cpu + cpu) / 10_000 * 10_000
     :ok(sample)
+  }
+
+  // Files that share a descriptor differ in when they were opened.
+  fn identify(self, pid: Pid, descriptor: Int) -> Service.identify {
+    now = @now()
+    hold = @holds.first_where(each => {
+      each.resource == :file(pid, descriptor) and each.from <= now < each.to
+    })
+
+    :ok(Identity { inode: hold?.from.micros() })
   }
 
   fn describe(self, _resource: Resource) -> Service.describe { :ok("/tmp/draft") }

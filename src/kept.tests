@@ -1,8 +1,10 @@
 import ./fake_service { usual_settings }
 import ./meter { Resource, Sample }
+import ./proc { Identity }
 
-// A file was seen in the samples from one of these times to the other.
-type Seen { first: Time, last: Time }
+// A file was seen in the samples from one of these times to the other. From `reopened` on, its
+// descriptor held another.
+type Seen { first: Time, last: Time, reopened: Time = 1 }
 type Time = Int where 1 <= it <= 100
 
 // Each job ends at step 30, and its recording at 100. A prompt stop takes 10 steps.
@@ -16,6 +18,10 @@ fn kept_of(each_job: [List<Seen>]) -> Kept {
       }
 
       recording.add(now, Sample { held })
+      for n, file in files {
+        identity = Identity { inode: if now < file.reopened { 1 } else { 2 } }
+        if held.has(:file(50, 3 + n)) { recording.identify(:file(50, 3 + n), identity) }
+      }
     }
 
     recording
@@ -47,10 +53,18 @@ test "a file is kept only if it was open by a prompt stop's time before the end"
   expect kept_of([[Seen { first: each(21, 30, 31, 40), last: each(40, 99) }]]).files == 0
 }
 
+test "nor if its descriptor passed to another file in that time" {
+  expect kept_of([[Seen { first: 1, last: 60, reopened: each(20, 41) }]]).files == 1
+  expect kept_of([[Seen { first: 1, last: 60, reopened: each(21, 30, 31, 40) }]]).files == 0
+}
+
 type Measured = List<List<Seen>> where 1 <= it.size <= 3
 
 test "as many are kept as every job held on both sides of its end, and released" (jobs: Measured) {
-  counts = jobs.map(files => files.count(file => file.first <= 20 and 40 <= file.last < 100))
+  counts = jobs.map(files => files.count(file => {
+    file.first <= 20 and 40 <= file.last < 100 and not (20 < file.reopened <= 40)
+  }))
+
   expect kept_of(jobs).files == counts.min()
 }
 

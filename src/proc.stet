@@ -57,8 +57,13 @@ fn processor_time(fields: [[u8]], user_field: u8) -> Size? {
 }
 
 pub fn parse_written(contents: [u8]) -> Size? {
+  Size.of(try value_of(contents, "wchar:")?.to_int())
+}
+
+// The rest of the first line that begins with this label.
+fn value_of(contents: [u8], label: Literal) -> [u8]? {
   for line in contents.split('\n') {
-    if line.strip_prefix("wchar:") is some(bytes) { return Size.of(try bytes.trim().to_int()) }
+    if line.strip_prefix(label) is some(value) { return value.trim() }
   }
 
   none
@@ -104,6 +109,31 @@ pub fn descriptors(pid: Pid) -> List<Int> {
   }
 
   names.filter_map(name => name.to_int())
+}
+
+// What a descriptor refers to, and whether it's for reading or writing. Linux gives the inode only
+// from 5.14 on.
+pub data Identity { mount: Int? = none, inode: Int? = none, access: Int? = none }
+
+// O_ACCMODE. The other flags can change while a file is open.
+const access_flags = 3
+
+pub fn parse_identity(contents: [u8]) -> Identity {
+  Identity {
+    mount: value_of(contents, "mnt_id:")?.to_int(),
+    inode: value_of(contents, "ino:")?.to_int(),
+    access: value_of(contents, "flags:")?.parse_digits(8).map(flags => flags & access_flags),
+  }
+}
+
+// Returns none if the descriptor has been closed.
+pub fn identity(pid: Pid, descriptor: Int) -> Identity? {
+  contents = io.read("/proc/{pid}/fdinfo/{descriptor}") catch e {
+    if e.reason is :missing or is_exiting(pid) { return none }
+    fail e
+  }
+
+  parse_identity(contents)
 }
 
 // Once a process begins to exit, its files in /proc belong to root, so even its owner is denied.

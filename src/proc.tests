@@ -53,3 +53,26 @@ test "being denied is an error only while the process is running" {
   expect written(42) is none
   expect descriptors(42).is_empty()
 }
+
+const socket = "pos:\t0\nflags:\t02000002\nmnt_id:\t14\nino:\t9337\n"
+
+test "a file's identity outlasts a seek or a change of flags, but not another file or mode" {
+  known = parse_identity(socket)
+  expect known == Identity { mount: 14, inode: 9337, access: 2 }
+  expect parse_identity(socket.replace("pos:\t0", "pos:\t512")) == known
+  expect parse_identity(socket.replace("02000002", "04002")) == known
+  expect parse_identity(socket.replace("02000002", "02000001")) != known
+  expect parse_identity(socket.replace("ino:\t9337\n", "")) == Identity { mount: 14, access: 2 }
+}
+
+test "a descriptor that has been closed has no identity, and being denied is an error" {
+  Fs.files["/proc/42/stat"] = running.bytes
+  Fs.files["/proc/42/fdinfo/3"] = socket.bytes
+  expect identity(42, 3) == parse_identity(socket) and identity(42, 4) is none
+
+  Fs.denied = ["/proc/42/fdinfo/3"]
+  expect identity(42, 3) fails io.Error { reason: :denied, .. }
+
+  Fs.files["/proc/42/stat"] = zombie.bytes
+  expect identity(42, 3) is none
+}

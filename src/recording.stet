@@ -2,6 +2,7 @@
 import ./headcount { Headcount }
 import ./kept { Kept }
 import ./meter { Resource, Sample }
+import ./proc { Identity }
 import ./work { Work, exact_total, step }
 
 // How many helpers and open files a service has gained.
@@ -50,13 +51,23 @@ fn Tally.extra(self, resting: Gain, idle: Headcount) -> Gain {
   @passing.beyond(idle.passing).max(@held.beyond(resting)).beyond(Gain { files: @kept_files })
 }
 
-// The steps in which a file was held.
-pub data Tenure { start: Size, end: Size, is_in_new_helper: Bool }
+// The steps in which a descriptor was held.
+pub data Tenure {
+  start: Size,
+  end: Size,
+  is_in_new_helper: Bool,
+  reopened: List<Size>,  // the steps in which it passed to another file
+}
 
 pub fn Tenure.length(self) -> Int { @end - @start }
 
-// Whether it was open at both of these times, and in between.
-pub fn Tenure.covers(self, from: Int, to: Int) -> Bool { @start < from and to <= @end }
+// Whether one file was open at both of these times, and in between.
+pub fn Tenure.covers(self, from: Int, to: Int) -> Bool {
+  @start < from and to <= @end and not @reopened.any(at => from <= at < to)
+}
+
+// What a descriptor last referred to, and the steps in which that changed.
+data Uses { latest: Identity?, reopened: List<Size> = [] }
 
 pub type Recording {
   pub readonly steps: List<Work> = [],
@@ -66,7 +77,8 @@ pub type Recording {
   pub readonly released_files: List<Tenure> = [],  // those that were new
   // The step in which each resource was acquired, for those that are new and are still held.
   acquired: Map<Resource, Size> = Map(),
-  tallies: List<Tally> = [],  // one for each step
+  uses: Map<Resource, Uses> = Map(),  // for those that have been identified
+  tallies: List<Tally> = [],          // one for each step
   idle: Headcount,
   kept: Kept,
 }
@@ -133,6 +145,7 @@ pub fn Recording.add(edit self, now: Int, take sample: Sample) {
         start: since,
         end: now - count,
         is_in_new_helper: new_helpers.has(pid),
+        reopened: @uses.swap_remove(resource)?.reopened else [],
       })
     }
 
@@ -148,6 +161,15 @@ pub fn Recording.add(edit self, now: Int, take sample: Sample) {
   resting = @resting()
   if resting != was_resting { changed_from = 0 }
   mark_held(edit @steps[changed_from..], @tallies[changed_from..], resting, @idle)
+}
+
+// Notes what one of the latest sample's new descriptors refers to.
+pub fn Recording.identify(edit self, file: Resource, identity: Identity?) {
+  require @steps.size > 0
+
+  edit known = @uses.get_or_insert(file, Uses { latest: identity })
+  if known.latest != identity { known.reopened.push(@steps.size - 1) }
+  known.latest = identity
 }
 
 // What the service has with no job: what it began with, and anything that it has gained.

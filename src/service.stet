@@ -60,6 +60,14 @@ pub RealService is Service {
     :ok(sample else return :exited)
   }
 
+  fn identify(self, pid: Pid, descriptor: Int) -> Service.identify {
+    identity = proc.identity(pid, descriptor) catch e {
+      return if e.reason is :canceled { :canceled } else { :failed(cannot_read(e)) }
+    }
+
+    :ok(identity)
+  }
+
   fn describe(self, resource: Resource) -> Service.describe {
     :ok(match resource {
       :helper(pid, _) => "{(proc.status(pid)?.name catch _ { none }) else "process"} {pid}"

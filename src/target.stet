@@ -1,8 +1,12 @@
 // All that the experiment can do to the service under test.
 import ./meter { Resource, Sample }
+import ./proc { Identity, Pid }
 
 pub port Service {
   sample() within forever -> ok(Sample) | exited | failed(Text)
+
+  // What one of its descriptors refers to now, or none if that has been closed.
+  identify(pid: Pid, descriptor: Int) within forever -> ok(Identity?) | failed(Text)
 
   // A helper's name or a file's path, for the report.
   describe(resource: Resource) within forever -> Text

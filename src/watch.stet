@@ -72,6 +72,7 @@ pub type Watch {
   pub readonly second_cleanup_began: Size? = none,
   pub readonly second_exit: Exited? = none,
   began: MonotonicTime,
+  identifies_files: Bool = false,
 }
   // Each job's fields come from its own events alone.
   claim @submit == history.submit_exit(@heard)
@@ -90,6 +91,10 @@ pub fn Watch.of_new_job(idle: Headcount, kept: Kept = Kept {}) -> Watch {
   :started = Jobs.submit() else fail Trouble.interrupted
   watch
 }
+
+// A descriptor can pass to another file between two samples. This makes the later steps notice
+// that, at the cost of one more read for each new file.
+pub fn Watch.tell_files_apart(edit self) { @identifies_files = true }
 
 pub fn Watch.submit_second(edit self) {
   // The latest sample may have been slow, and that's no part of the job's time.
@@ -164,6 +169,18 @@ pub fn Watch.advance(edit self, urgent: [Event] = []) {
   }
 
   @recording.add(now, take_sample())
+  if @identifies_files { identify_files(edit @recording) }
+}
+
+fn identify_files(edit recording: Recording) {
+  for resource in recording.still_held() {
+    :file(pid, descriptor) = resource else continue
+    match Service.identify(pid, descriptor) {
+      :ok(identity) => recording.identify(resource, identity)
+      :failed(reason) => fail Trouble.other(reason)
+      :timed_out | :canceled | :malformed => fail Trouble.interrupted
+    }
+  }
 }
 
 pub fn Watch.advance_to(edit self, time: Int) {

@@ -1,6 +1,7 @@
 import sim
 import tasks
 import ./meter { Resource }
+import ./proc { Pid }
 import ./target { Event }
 
 // Each wait overruns by the next of these times, and reports its events.
@@ -21,6 +22,7 @@ Script is Jobs {
 
 Script is Service {
   fn sample(self) -> Service.sample { :ok(Sample {}) }
+  fn identify(self, _pid: Pid, _descriptor: Int) -> Service.identify { :ok(none) }
   fn describe(self, _resource: Resource) -> Service.describe { :ok("") }
   fn restart(self) -> Service.restart { :no_way }
 }
