@@ -290,3 +290,13 @@ test "a loop's file isn't taken for a connection or a cleanup's file that lasts 
 
   expect findings_of(design).calibration.kept.files == design.keep_alive.files
 }
+
+test "a cleanup's file that's only measured in a heartbeat's pauses isn't blamed on a cancel" {
+  (steps, delay, beat) = each(
+    (15, 8, AnyBeat { steps: 35, busy: 46, files: 1 }),
+    (14, 10, AnyBeat { steps: 35, busy: 50, files: 2 }),
+  )
+  cleanup = AnyCleanup { steps, delay, is_announced: false, reuses_descriptor: false }
+  design = Design { ..cleanup.after(three_stages), beat: beat.built() }
+  expect report.conclusion(findings_of(design)) == :clean
+}
