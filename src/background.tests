@@ -300,3 +300,29 @@ test "a cleanup's file that's only measured in a heartbeat's pauses isn't blamed
   design = Design { ..cleanup.after(three_stages), beat: beat.built() }
   expect report.conclusion(findings_of(design)) == :clean
 }
+
+test "no heartbeat lets a cleanup's file make a good cancel late" (
+  cleanup: AnyCleanup,
+  keep_alive: AnyKeepAlive?,
+  beat: AnyBeat,
+) {
+  design = Design {
+    ..cleanup.after(three_stages),
+    keep_alive: keep_alive?.built() else KeepAlive {},
+    beat: beat.built(),
+  }
+
+  expect report.conclusion(findings_of(design)) == :clean
+}
+
+test "all of a cleanup's file is allowed for, wherever it falls in a heartbeat" (
+  cleanup: AnyCleanup,
+  beat: AnyBeat,
+) {
+  design = Design { ..cleanup.after([FakeStage {}]), beat: beat.built() }
+  baseline = findings_of(design).calibration.baseline
+
+  // Its first step may be counted as the job's. A heartbeat that's a chore has a rate.
+  idling = baseline.idle.rate.files * cleanup.steps
+  expect baseline.cleanup.files >= (design.cleanup - step).micros() - idling
+}
