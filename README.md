@@ -102,7 +102,7 @@ Elsewhere only the clock can tell: after a hang-up, with inferred stages, betwee
 
 **Cleanup** is what follows the submit command's exit. If the service cleans up before it replies, or submit is slow to notice the end, print `stage: cleanup` where the job itself ends. The tool takes a few milliseconds to hear of either, and cleanup that's done by then counts as part of the job.
 
-**Heartbeats and spare helpers.** A helper counts while there are more than the idle service has, whenever it was started. So a loop such as `while sleep 1` doesn't hide one, and nor does starting it ahead of its job. But if the loop pauses between its helpers, an abandoned one isn't timed during those pauses. If the idle service has its own helper for less than a third of the time, that's a chore, and one that's abandoned for up to about twice as long can pass for it. A file that was opened ahead of its job isn't timed. **A loop whose helpers each last for much longer than `--idle` may not be seen to be one, and can be blamed on a cancel,** like any chore that's that rare. Raise `--idle` for it.
+**Heartbeats and spare helpers.** A helper counts while there are more than the idle service has, whenever it was started. So a loop such as `while sleep 1` doesn't hide one, and nor does starting it ahead of its job. But if the loop pauses between its helpers, an abandoned one isn't timed during those pauses. If the idle service has its own helper for less than a third of the time, that's a chore, and one that's abandoned for up to about twice as long can pass for it. A cleanup's file that falls in those pauses in every measured job can be missed, and then be blamed on a cancel, if both it and the loop's files are held by new helpers, or neither is. A file that was opened ahead of its job isn't timed. **A loop whose helpers each last for much longer than `--idle` may not be seen to be one, and can be blamed on a cancel,** like any chore that's that rare. Raise `--idle` for it.
 
 **Connections.** A keep-alive connection may close a fixed time after its job began, canceled or not. So a measured job's extra file is *kept* if it was open all the way from `--prompt` before that job's end until `--prompt` after it, and was later released. The end is at `stage: cleanup`, or else at submit's exit. The tool takes the fewest that any measured job kept. In a trial, that many files aren't abandoned work until the latest time at which a measured job released its kept ones, counted from the submission. More files than that, or files that are held for longer, count as usual, and so does all other work. A file that a cleanup opens isn't kept, however long it's held, and is allowed for as cleanup. That's so even if it gets the descriptor of one that the job has just closed, unless /proc shows no difference between the two: **a file that's closed and opened again within 20 ms, on the same descriptor and in the same mode, looks as if it had stayed open.** So does a new file that also gets a deleted one's inode, or before Linux 5.14, any other on the same file system.
 

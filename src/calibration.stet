@@ -3,7 +3,7 @@ import tasks
 import ./baseline { Aftermath, Baseline, Idle }
 import ./headcount { Headcount }
 import ./kept { Kept }
-import ./recording { Gain, Recording }
+import ./recording { Gain, Recording, Tenure }
 import ./stages { CompleteJob }
 import ./target { Trouble }
 import ./watch { Rest, Settings, Watch, is_left_at }
@@ -56,6 +56,8 @@ pub fn measure(settings: Settings, is_starting: Bool) -> Calibration {
 
   Log.line("measuring the idle service again")
   idle = measure_idle(edit warm, Idle.of(untouched.recording.steps), is_starting, settings)
+  idling =
+    warm.recording.released_files.filter(file => file.start >= warm.now() - 2 * settings.idle)
 
   var jobs = List<CompleteJob>(), aftermaths = List<Aftermath>(), stock = Gain {}
   var recordings = List<Recording>()
@@ -65,7 +67,8 @@ pub fn measure(settings: Settings, is_starting: Bool) -> Calibration {
     invariant number == 1 or is_left_at(settings.quiet_rest(idle))
 
     Log.line("measuring complete job {number} of {settings.jobs}")
-    (job, gain, recording) = measure_job(idle, settings)
+    (seen, gain, recording) = measure_job(idle, settings)
+    job = with_cleanup_files(seen, recording, idling, settings.prompt)
     held_before = recording.held_at_first()
     stock = if number == 1 { held_before } else { stock.min(held_before) }
     aftermaths.push(Aftermath { steps: job.steps[job.finished..], gain })
@@ -74,8 +77,6 @@ pub fn measure(settings: Settings, is_starting: Bool) -> Calibration {
     recordings.push(recording)
   }
 
-  idling =
-    warm.recording.released_files.filter(file => file.start >= warm.now() - 2 * settings.idle)
   kept = Kept.of(jobs, recordings, idling, settings)
   typical_work = Work.by(measure => {
     stages.median(jobs.map(job => work.total(job.steps[..job.finished], measure)))
@@ -90,6 +91,27 @@ pub fn measure(settings: Settings, is_starting: Bool) -> Calibration {
     typical_work,
     stuck_after: 2 * longest + settings.patience,
   }
+}
+
+// While a loop pauses, a cleanup's file passes for the loop's own, and yet in a trial it may come
+// beside that. So this times each one that has another kind of owner than the `idling` files.
+fn with_cleanup_files(
+  job: CompleteJob,
+  recording: Recording,
+  idling: [Tenure],
+  prompt: Size,
+) -> CompleteJob {
+  claim result.finished == job.finished and result.steps.size == job.steps.size
+
+  var timed = copy job
+  for file in recording.released_files {
+    may_be_kept = file.covers(job.finished - prompt, job.finished + prompt)
+    (has_other_owner, _) = file.distance_from(idling)
+    if may_be_kept or not has_other_owner { continue }
+    for at in max(file.start, job.finished)..file.end { timed.steps[at].files = step.micros() }
+  }
+
+  timed
 }
 
 spec fn are_aftermaths_of(aftermaths: [Aftermath], jobs: [CompleteJob]) -> Bool {

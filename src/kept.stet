@@ -58,7 +58,7 @@ fn kept_by(
 
   // Any that aren't extra are a loop's, so they're those that are most like the idle service's.
   extra = held
-    .sorted_by(file => (distance(file, idling), file.start))
+    .sorted_by(file => (file.distance_from(idling), file.start))
     .last_items(recording.extra_files()[to - 1])
     .filter(file => file.covers(from, to))
 
@@ -66,15 +66,6 @@ fn kept_by(
   // file of the loop's lasts for longer than the idle period.
   lasting = held.filter(file => file.covers(from, to) and file.length() > settings.idle)
   if lasting.size > extra.size { lasting } else { extra }
-}
-
-// How a file differs from the most similar of the others: in its kind of owner, and in its length.
-fn distance(file: Tenure, others: [Tenure]) -> (Bool, Int) {
-  differences = others.map(other => {
-    (file.is_in_new_helper != other.is_in_new_helper, (file.length() - other.length()).abs())
-  })
-
-  differences.min() else (false, 0)
 }
 
 // The steps from a job's end until it released its kept files: how many had no other file in them,

@@ -66,6 +66,15 @@ pub fn Tenure.covers(self, from: Int, to: Int) -> Bool {
   @start < from and to <= @end and not @reopened.any(at => from <= at < to)
 }
 
+// How it differs from the most similar of the others: in its kind of owner, and in its length.
+pub fn Tenure.distance_from(self, others: [Tenure]) -> (Bool, Int) {
+  differences = others.map(other => {
+    (@is_in_new_helper != other.is_in_new_helper, (@length() - other.length()).abs())
+  })
+
+  differences.min() else (false, 0)
+}
+
 // What a descriptor last referred to, and the steps in which that changed.
 data Uses { latest: Identity?, reopened: List<Size> = [] }
 
