@@ -217,10 +217,7 @@ fn AnyCleanup.after(self, take stages: List<FakeStage>) -> Design {
   }
 }
 
-test "whatever a cleanup opens, all of the time for which a canceled job waits on is seen" (
-  cleanup: AnyCleanup,
-  keep_alive: AnyKeepAlive?,
-) {
+fn expect_wait_is_seen(cleanup: AnyCleanup, keep_alive: AnyKeepAlive?) {
   query = FakeStage { activity: :waiting, length: 3s, reaction: :finish_stage }
   design = Design { ..cleanup.after([query]), keep_alive: keep_alive?.built() else KeepAlive {} }
   findings = findings_of(design)
@@ -229,15 +226,34 @@ test "whatever a cleanup opens, all of the time for which a canceled job waits o
   // The very end of the warm-up job's connection can pass for idling. Otherwise this is 0.
   idle = findings.calibration.baseline.idle
   idling = idle.chore.files + idle.rate.files * (design.keep_alive.time / step)
-  for trial in findings.results[0].trials {
-    expect trial.outcome is :counted(verdict) and verdict.is_late
 
+  // Near its end, the wait may fit in that and the quarter that a long cleanup has to spare.
+  trials = findings.results[0].trials
+  expect trials[0].outcome == :counted(:at_end)
+  expect trials[1].outcome == :counted(:at_end)
+    or (idling > 0 and trials[1].outcome == :counted(:too_quiet))
+
+  for trial in trials {
     // The socket closes as the job ends, which may be just before a sample.
     times = trial.timeline else panic("it was canceled")
     ended = times.cleanup_began else times.announced?.ended else panic("the job ended")
     waited = step * (ended - times.returned)
     expect (waited - step).micros() - idling <= trial.abandoned.files <= waited.micros()
   }
+}
+
+test "whatever a cleanup opens, all of the time for which a canceled job waits on is seen" (
+  cleanup: AnyCleanup,
+  keep_alive: AnyKeepAlive?,
+) {
+  expect_wait_is_seen(cleanup, keep_alive)
+}
+
+test "so it is if a connection outlasts a late cleanup, or passes for idling" {
+  (steps, delay, is_announced, tenths) =
+    each((1, 2, false, 33), (63, 8, true, 55), (73, 13, true, 58))
+  cleanup = AnyCleanup { steps, delay, is_announced, reuses_descriptor: false }
+  expect_wait_is_seen(cleanup, AnyKeepAlive { files: 1, tenths })
 }
 
 test "nor does it make a good cancel late, however many connections close during it" (
