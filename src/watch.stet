@@ -186,6 +186,7 @@ fn identify_files(edit recording: Recording) {
 pub fn Watch.advance_to(edit self, time: Int) {
   claim @has_heard_all(since: old self)
 
+  claim if fails :service_exited { Service.sample returned :exited }
   claim if succeeds { Watch.advance never failed }
   claim if succeeds { @now() >= time and @now() >= old @now() }
 
@@ -218,6 +219,7 @@ pub fn Watch.wait_for_end_until(edit self, deadline: Int) {
 pub fn Watch.wait_for_submit_until(edit self, deadline: Int) -> Bool {
   claim @has_heard_all(since: old self)
 
+  claim if fails :service_exited { Service.sample returned :exited }
   claim if succeeds { Watch.advance never failed and @now() >= old @now() }
   claim if succeeds {
     result == (@submit is not none) and (result or @now() >= deadline)
@@ -235,6 +237,7 @@ pub fn Watch.wait_for_submit_until(edit self, deadline: Int) -> Bool {
 pub fn Watch.wait_for_cancel_until(edit self, deadline: Int, urgent: [Event] = []) {
   claim @has_heard_all(since: old self)
 
+  claim if fails :service_exited { Service.sample returned :exited }
   claim if succeeds { Watch.advance never failed and @now() >= old @now() }
 
   while @cancel is none and @now() < deadline {
@@ -323,6 +326,7 @@ pub fn Watch.is_at(self, rest: Rest) -> Bool {
 pub fn Watch.settle(edit self, rest: Rest, earliest: Int, patience: Size) -> Bool {
   claim @has_heard_all(since: old self)
 
+  claim if fails :service_exited { Service.sample returned :exited }
   claim if succeeds { Watch.advance never failed and @now() >= earliest }
   claim if succeeds and earliest >= rest.quiet { result == @shows(rest) }
   claim if succeeds and earliest >= rest.quiet and result { is_left_at(rest) }
