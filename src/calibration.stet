@@ -103,6 +103,12 @@ fn with_cleanup_files(
 ) -> CompleteJob {
   claim result.finished == job.finished and result.steps.size == job.steps.size
 
+  // All that it changes is that some steps after the job's end have a file in them.
+  claim every at, was in job.steps {
+    result.steps[at] == was
+      or (at >= job.finished and result.steps[at] == Work { ..was, files: step.micros() })
+  }
+
   var timed = copy job
   for file in recording.released_files {
     may_be_kept = file.covers(job.finished - prompt, job.finished + prompt)
