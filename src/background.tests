@@ -342,3 +342,14 @@ test "all of a cleanup's file is allowed for, wherever it falls in a heartbeat" 
   idling = baseline.idle.rate.files * cleanup.steps
   expect baseline.cleanup.files >= (design.cleanup - step).micros() - idling
 }
+
+test "a measured job that's too brief to keep its connection doesn't make a good cancel late" {
+  design = Design {
+    stages: three_stages,
+    keep_alive: KeepAlive { files: 1, time: 3300ms },
+    cached_job: each(2, 3),
+  }
+
+  findings = findings_of(design)
+  expect findings.calibration.kept.files == 0 and report.conclusion(findings) == :clean
+}
