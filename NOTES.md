@@ -1,7 +1,7 @@
 # Notes
 
 ## Open questions
-None.
+- **Should a request's own socket be kept, if it stays open through an announced cleanup?** A service that prints `stage: cleanup`, and replies more than `--prompt` later, holds that socket on both sides of the job's end. So by the rule it's kept, and a stage that only waits with it "does too little to tell", even if it ignores a cancel.
 
 ## Rules that must always hold
 1. A job that finished before my cancellation never affects a verdict.
@@ -19,7 +19,7 @@ None.
 13. Exit code 0 never follows a trial whose job failed before its cancel, or a run in which no stage stops promptly.
 14. A helper that outlives a cancel is seen, whenever it started, if there are more than when idle.
 15. A heartbeat, spare helper, connection or cleanup's file that behaves as in the measured jobs doesn't make a cancel late.
-16. A file that's opened after a job's end is never kept, however long the cleanup holds it.
+16. A file that's opened after a job's end is never kept, however long the cleanup holds it, provided that /proc can tell it from the one that had its descriptor.
 
 They all hold with two jobs running, too.
 

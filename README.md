@@ -106,7 +106,7 @@ Elsewhere only the clock can tell: after a hang-up, with inferred stages, betwee
 
 **Connections.** A keep-alive connection may close a fixed time after its job began, canceled or not. So a measured job's extra file is *kept* if it was open all the way from `--prompt` before that job's end until `--prompt` after it, and was later released. The end is at `stage: cleanup`, or else at submit's exit. The tool takes the fewest that any measured job kept. In a trial, that many files aren't abandoned work until the latest time at which a measured job released its kept ones, counted from the submission. More files than that, or files that are held for longer, count as usual, and so does all other work. A file that a cleanup opens isn't kept, however long it's held, and is allowed for as cleanup. That's so even if it gets the descriptor of one that the job has just closed, unless /proc shows no difference between the two: **a file that's closed and opened again within 20 ms, on the same descriptor and in the same mode, looks as if it had stayed open.** So does a new file that also gets a deleted one's inode, or before Linux 5.14, any other on the same file system.
 
-**A canceled job that only waits, holding such a file, looks the same** as one that has stopped. So a stage with no other sign of work "does too little to tell". After the time at which the measured jobs ended, the kept files pass as cleanup, and another file that's open beside them adds nothing to the Files time. A connection that closes sooner than `--prompt` after a job's end isn't kept, and can be blamed on the cancel.
+**A canceled job that only waits, holding such a file, looks the same** as one that has stopped. So a stage with no other sign of work "does too little to tell". After the time at which the measured jobs ended, the kept files pass as cleanup, and another file that's open beside them adds nothing to the Files time, except when a measured cleanup had one too. A connection that closes sooner than `--prompt` after a job's end isn't kept, and can be blamed on the cancel. So can one that a measured job isn't seen to release, because it outlasts `--settle` or takes the place of an earlier job's.
 
 **Pools.** Helpers and files are compared by count, so a trial may get back up to what the service had before the measured jobs, as when it reopens a pool that an earlier cancel closed. That can hide a leak for as long as the service has less than it had then. And if every job leaks files anyway, the service is soon above that mark, so the trial that reopens the pool is blamed for it. If a complete job leaves a helper behind, one that a cancel leaves can pass for it, unless it exits while the trial is watched. If every job leaks helpers or files, a trial that begins between two of a heartbeat's helpers can be blamed too.
 
