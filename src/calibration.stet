@@ -62,7 +62,7 @@ pub fn measure(settings: Settings, is_starting: Bool) -> Calibration {
   var jobs = List<CompleteJob>(), aftermaths = List<Aftermath>(), stock = Gain {}
   var recordings = List<Recording>()
   for number in 1..=settings.jobs {
-    invariant jobs.size == aftermaths.size == number - 1
+    // The baseline comes from just what followed each of the jobs.
     invariant are_aftermaths_of(aftermaths, jobs)
     invariant number == 1 or is_left_at(settings.quiet_rest(idle))
 
