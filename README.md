@@ -100,7 +100,7 @@ When work outlasts a prompt stop and then ends, what submit says outranks the cl
 
 Elsewhere only the clock can tell: after a hang-up, with inferred stages, between "within the stage" and a boundary that came early, and between a stop in the last stage and the end, if there's no success. There a job that's much faster or slower than the measured ones can get the wrong kind of late verdict. So can one that runs to the end, if some measured job had ended by the time that another reached the boundary: it's said to stop at the boundary unless it's well past that, even at exactly a measured job's pace.
 
-**Cleanup** is what follows the submit command's exit. If the service cleans up before it replies, or submit is slow to notice the end, print `stage: cleanup` where the job itself ends. The tool takes a few milliseconds to hear of either, and cleanup that's done by then counts as part of the job.
+**Cleanup** is what follows the submit command's exit. If the service cleans up before it replies, or submit is slow to notice the end, print `stage: cleanup` where the job itself ends. But if the service replies more than `--prompt` after that, its request's own socket is kept, so a stage that only waits can ignore a cancel and still give 0. The tool takes a few milliseconds to hear of either, and cleanup that's done by then counts as part of the job.
 
 **Heartbeats and spare helpers.** A helper counts while there are more than the idle service has, whenever it was started. So a loop such as `while sleep 1` doesn't hide one, and nor does starting it ahead of its job. But if the loop pauses between its helpers, an abandoned one isn't timed during those pauses. If the idle service has its own helper for less than a third of the time, that's a chore, and one that's abandoned for up to about twice as long can pass for it. A cleanup's file that falls in those pauses in every measured job can be missed, and then be blamed on a cancel, if both it and the loop's files are held by new helpers, or neither is. A file that was opened ahead of its job isn't timed. **A loop whose helpers each last for much longer than `--idle` may not be seen to be one, and can be blamed on a cancel,** like any chore that's that rare. Raise `--idle` for it.
 
@@ -109,6 +109,8 @@ Elsewhere only the clock can tell: after a hang-up, with inferred stages, betwee
 **A canceled job that only waits, holding such a file, looks the same** as one that has stopped. So a stage with no other sign of work "does too little to tell". After the time at which the measured jobs ended, the kept files pass as cleanup, and another file that's open beside them adds nothing to the Files time, except when a measured cleanup had one too. A connection that closes sooner than `--prompt` after a job's end isn't kept, and can be blamed on the cancel. So can one that a measured job isn't seen to release, because it outlasts `--settle` or takes the place of an earlier job's.
 
 **Pools.** Helpers and files are compared by count, so a trial may get back up to what the service had before the measured jobs, as when it reopens a pool that an earlier cancel closed. That can hide a leak for as long as the service has less than it had then. And if every job leaks files anyway, the service is soon above that mark, so the trial that reopens the pool is blamed for it. If a complete job leaves a helper behind, one that a cancel leaves can pass for it, unless it exits while the trial is watched. If every job leaks helpers or files, a trial that begins between two of a heartbeat's helpers can be blamed too.
+
+**Time limits.** The restart command, the first job to warm up and the measured jobs have none.
 
 **What it can't see.** Work that's handed to another service, such as a database. Writes by `send` or through a memory map. Helpers that last less than 20 ms, if their parent ignores SIGCHLD. With `--pid`, a helper that's orphaned within 20 ms, unless it stays in a process group or a session that the service leads or has to itself. So if a script starts both the service and this tool, start the service with `setsid`. A job that waits, doing nothing visible, until well after the measured ones had ended, or for `--settle` more if submit is still running: it looks as if it has stopped, and the next trial may start. After a hang-up there's no submit left to wait for or to announce stages, so such a job can be called prompt, and its later work can fall in the next trial.
 
