@@ -9,11 +9,16 @@ expect_line out usage
 expect_exit 2 --submit true --cancel true
 expect_line err 'give either --start or --pid'
 
+expect_exit 2 --submit true --cancel true --start 'sleep 5' --pid 1
+expect_line err 'give either --start or --pid'
+
 expect_exit 2 --submit true --cancel true --start true --restart true
 expect_line err 'goes with --pid'
 
-expect_exit 2 --submit true --cancel true --pid 99999999
-expect_line err "process 99999999 isn't running"
+for pid in 4194304 99999999; do
+  expect_exit 2 --submit true --cancel true --pid $pid
+  expect_line err "process $pid isn't running"
+done
 
 expect_exit 2 --submit 'sleep 5' --cancel true --start 'sleep 0.5'
 expect_line err 'the service exited'
