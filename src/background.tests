@@ -1,20 +1,8 @@
 // Whole experiments on services that have helpers and files of their own, with or without a job.
-import ./experiment { Findings }
-import ./fake_service {
-  Beat, Design, FakeService, FakeStage, JobHelper, KeepAlive, Reaction, usual_settings,
-}
+import ./fake_experiment { findings_of }
+import ./fake_service { Beat, Design, FakeStage, JobHelper, KeepAlive, Reaction }
 import ./report
-import ./target { Jobs, Service }
-import ./watch { Settings }
 import ./work { step }
-
-fn findings_of(design: Design, resubmits: Bool = false) -> Findings {
-  var service = FakeService.new(design)
-  settings = Settings { ..usual_settings, resubmit: resubmits }
-  findings = with Service, Jobs = edit service { experiment.run(settings, true) }
-  expect service.submits_while_unsettled == 0
-  findings
-}
 
 // The idle period is 50 steps, which is long enough to see each of these. A period that isn't a
 // whole number of steps can drift slowly past the samples, and so be seen more rarely than that.
@@ -35,7 +23,7 @@ test "no heartbeat or spare helper makes a good cancel late" (
   resubmits: Bool,
 ) {
   design = Design { stages: [FakeStage {}], beat: beat.built(), job_helper, announces }
-  findings = findings_of(design, resubmits)
+  findings = findings_of(design, resubmits: resubmits)
   expect report.conclusion(findings) == :clean and findings.restarts == 0
 }
 
@@ -112,7 +100,7 @@ test "no connections that outlast every job make a good cancel late" (
     cleanup_has_file: true,
   }
 
-  findings = findings_of(design, resubmits)
+  findings = findings_of(design, resubmits: resubmits)
   expect report.conclusion(findings) == :clean and findings.restarts == 0
 }
 

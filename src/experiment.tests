@@ -1,28 +1,10 @@
 import tasks
+import ./fake_experiment { findings_of, outline, resubmitted, run_on }
 import ./fake_service { Design, FakeService, FakeStage, Idling, Reaction, Sequel, usual_settings }
 import ./phases { Activity }
 import ./recording { Gain }
-import ./target { Jobs }
 import ./verdict { Announcements, Landmarks, Outcome, Timeline }
 import ./work { Work }
-
-// Every experiment here also checks that no job was submitted to an unsettled service.
-fn findings_of(
-  design: Design,
-  trials: Size = 2,
-  resubmits: Bool = false,
-  chosen: List<Text> = [],
-) -> Findings {
-  var service = FakeService.new(design)
-  settings = Settings { ..usual_settings, trials, resubmit: resubmits, stages: chosen }
-  findings = with Service, Jobs = edit service { run(settings, true) }
-  expect service.submits_while_unsettled == 0 and service.restarts == findings.restarts
-  findings
-}
-
-fn Findings.outline(self) -> Text {
-  @results.map(result => "{result.stage.name}: {result.verdict()?.name else "none"}").join(", ")
-}
 
 const renderer: List<FakeStage> = [
   FakeStage { name: "parse", activity: :computing, reaction: :stop },
@@ -34,7 +16,7 @@ const renderer: List<FakeStage> = [
 test "announced stages get their verdicts, whatever the background and the cleanup" {
   design = Design { stages: renderer, has_heartbeat: each(false, true), cleanup: each(0s, 300ms) }
   findings = findings_of(design)
-  expect findings.outline() == "parse: prompt, images: at_boundary, save: at_end, index: at_end"
+  expect outline(findings) == "parse: prompt, images: at_boundary, save: at_end, index: at_end"
   expect findings.restarts == 0 and findings.is_settled and findings.trouble is none
 }
 
@@ -46,14 +28,14 @@ test "so do inferred ones" {
     cleanup: 200ms,
   }
 
-  expect findings_of(design).outline()
+  expect outline(findings_of(design))
     == "computing: prompt, running a helper: at_boundary, writing: at_end, computing: at_end"
 }
 
 test "a stage that does nothing visible, or is very short, isn't praised" {
   waiting = FakeStage { name: "wait", activity: :waiting, reaction: :finish_stage }
   findings = findings_of(Design { stages: [waiting, FakeStage { name: "blink", length: 60ms }] })
-  expect findings.outline() == "wait: too_quiet, blink: none"
+  expect outline(findings) == "wait: too_quiet, blink: none"
   expect findings.results[1].is_too_short and findings.results[1].trials.is_empty()
 }
 
@@ -75,7 +57,7 @@ fn with_poller(period: Duration, bytes: Size) -> Design {
 
 test "light work that never ends isn't blamed on the next stage" {
   findings = findings_of(with_poller(100ms, 100), trials: 1)
-  expect findings.outline() == "parse: never_stops, save: prompt" and findings.restarts == 1
+  expect outline(findings) == "parse: never_stops, save: prompt" and findings.restarts == 1
 }
 
 test "a stage isn't blamed for what an earlier one left running, however light or sparse" {
@@ -143,7 +125,7 @@ test "with no way to restart it, the trials end and what was found is kept" {
   spinning = FakeStage { name: "bad", reaction: :spin }
   findings =
     findings_of(Design { stages: [spinning, FakeStage { name: "next" }], can_restart: false })
-  expect findings.outline() == "bad: never_stops, next: none" and not findings.is_settled
+  expect outline(findings) == "bad: never_stops, next: none" and not findings.is_settled
   expect findings.trouble
     == :other("the service didn't settle. To carry on, use --start or --restart")
 }
@@ -157,7 +139,7 @@ test "a service that's too jammed to begin a job is restarted" {
   findings = tasks.limit_waits(2m, () => findings_of(Design { stages: jamming }))
   expect findings.trouble is none and findings.restarts == 1
   expect findings.results[0].trials[1].outcome == :excluded(:stuck)
-  expect findings.outline() == "parse: jams_service, save: prompt"
+  expect outline(findings) == "parse: jams_service, save: prompt"
 }
 
 // The stages that a jam is blamed on, where each has one trial.
@@ -196,10 +178,7 @@ test "a jam is blamed on the trial just before it, even if the stage is divided 
   alike = [1200ms, 1600ms, 1400ms].map(length => FakeStage { length, reaction: :finish_stage })
   hangs_at_job = each(5..=14)
   var service = FakeService.new(Design { stages: alike, announces: false, hangs_at_job })
-  findings = with Service, Jobs = edit service {
-    run(Settings { ..usual_settings, trials: 3 }, true)
-  }
-
+  findings = run_on(edit service, Settings { ..usual_settings, trials: 3 })
   blamed = findings.results
     .flat_map(result => result.trials)
     .filter(each => each.outcome is :counted(:jams_service))
@@ -216,18 +195,13 @@ test "the trials end if a restart doesn't clear the jam" {
 
 test "jobs that all finish first give no verdict" {
   design = Design { stages: [FakeStage { length: 2s }], announces: false, cached_from_job: 4 }
-  expect findings_of(design).outline() == "computing: none"
+  expect outline(findings_of(design)) == "computing: none"
 }
 
-// Jobs 2 to 4 are measured.
-fn with_three_jobs(design: Design) -> Findings {
-  settings = Settings { ..usual_settings, jobs: 3 }
-  with Service, Jobs = FakeService.new(design) { run(settings, true) }
-}
-
+// With three measured jobs, those are jobs 2 to 4.
 test "one measured job that came from a cache doesn't make the stages too quiet" {
   design = Design { stages: [FakeStage {}, FakeStage {}], cached_job: 3 }
-  expect with_three_jobs(design).outline() == "stage: prompt, stage: prompt"
+  expect outline(findings_of(design, jobs: 3)) == "stage: prompt, stage: prompt"
 }
 
 test "an interruption ends the trials" {
@@ -241,7 +215,7 @@ fn varying(name: Str, length: Duration, trial_length: Duration, reaction: Reacti
 }
 
 fn outline_of(stages: List<FakeStage>, announces: Bool = true) -> Text {
-  findings_of(Design { stages, announces }, trials: 1).outline()
+  outline(findings_of(Design { stages, announces }, trials: 1))
 }
 
 test "a faster job that ignores its cancel runs to the end" {
@@ -307,7 +281,7 @@ test "an inferred stage is recognized among the idle service's own helpers" {
 
 test "a job that a jammed service never began isn't said to stop promptly" {
   built = [FakeStage { reaction: :jam }, FakeStage { activity: :writing, reaction: :finish_job }]
-  expect findings_of(Design { stages: built, announces: false }).outline()
+  expect outline(findings_of(Design { stages: built, announces: false }))
     == "computing: jams_service, writing: at_end"
 }
 
@@ -389,8 +363,8 @@ test "a stage is prompt, quiet or late as it was built to be, whichever measured
     reaction: if part.activity is :waiting { :stop } else { part.habit.reaction },
   })
 
-  findings = with_three_jobs(Design { stages: built, cached_job, has_heartbeat })
-  uncached = with_three_jobs(Design { stages: built, has_heartbeat })
+  findings = findings_of(Design { stages: built, cached_job, has_heartbeat }, jobs: 3)
+  uncached = findings_of(Design { stages: built, has_heartbeat }, jobs: 3)
   for index, stage in built {
     found = findings.results[index].verdict()
     if stage.reaction is not :stop {
@@ -502,7 +476,7 @@ test "boundaries between stages that look alike are found by canceling" {
   // margin for cleanup would hide that stop altogether, so that case needs a third trial.
   (trials, cleanup) = each((2, 0s), (3, 0s), (3, 200ms))
   findings = findings_of(Design { stages: alike, announces: false, cleanup }, trials)
-  expect findings.outline() == "computing: at_boundary, computing: at_boundary, computing: at_end"
+  expect outline(findings) == "computing: at_boundary, computing: at_boundary, computing: at_end"
   expect (findings.results[1].stage.start() - 60).abs() <= 2
   expect (findings.results[2].stage.start() - 140).abs() <= 2
 }
@@ -515,7 +489,7 @@ test "the stages before the first announcement are told apart by the clock" {
   ]
 
   findings = findings_of(Design { stages: built }, trials: 4)
-  expect findings.outline() == "before save: at_boundary, before save: at_boundary, save: prompt"
+  expect outline(findings) == "before save: at_boundary, before save: at_boundary, save: prompt"
 
   // A job that's canceled in the first of them, and gets as far as the announcement, went past one.
   measured = findings.calibration
@@ -537,17 +511,17 @@ test "the stages before the first announcement are told apart by the clock" {
 test "a stop that always takes the same time isn't taken for a boundary" {
   slow = FakeStage { length: 5s, reaction: :stop_after(each(300ms, 500ms, 900ms)) }
   findings = findings_of(Design { stages: [slow], announces: false })
-  expect findings.outline() == "computing: within_stage"
+  expect outline(findings) == "computing: within_stage"
 }
 
 test "a client that's never answered is stopped, and the service settles after that too" {
   findings = findings_of(Design { stages: [FakeStage {}], answers_canceled: false })
-  expect findings.outline() == "stage: prompt" and findings.restarts == 0
+  expect outline(findings) == "stage: prompt" and findings.restarts == 0
 }
 
 test "a client that's never answered doesn't hide a stop at the boundary" {
   slower = [varying("parse", 2s, 2500ms, :finish_stage), FakeStage { name: "save" }]
-  expect findings_of(Design { stages: slower, answers_canceled: false }).outline()
+  expect outline(findings_of(Design { stages: slower, answers_canceled: false }))
     == "parse: at_boundary, save: prompt"
 }
 
@@ -575,7 +549,7 @@ fn kept_waiting(wait: Duration) -> List<FakeStage> {
 }
 
 test "a job that's only waiting when it's canceled isn't taken to have stopped" {
-  expect findings_of(Design { stages: kept_waiting(3s) }).outline() == "stage: at_end"
+  expect outline(findings_of(Design { stages: kept_waiting(3s) })) == "stage: at_end"
 }
 
 test "a job is followed through a wait of up to --settle more, while its submit command runs" {
@@ -593,13 +567,13 @@ test "a slower job's delayed cleanup isn't left to be counted in the next trial"
   waiting = FakeStage { activity: :waiting, trial_length: 2500ms, reaction: :finish_job }
   findings = findings_of(Design { stages: [waiting], cleanup: 300ms, cleanup_delay: 1s })
   expect findings.results[0].trials.all(each => each.abandoned == Work {})
-  expect findings.outline() == "stage: none" and findings.restarts == 0
+  expect outline(findings) == "stage: none" and findings.restarts == 0
 }
 
 test "nor is it after a hang-up, when only the work shows that the job was slower" {
   slower = varying("parse", 1s, 1700ms, :finish_job)
   design = Design { stages: [slower], cleanup: 30ms, cleanup_delay: 480ms, hangs_up: true }
-  expect findings_of(design).outline() == "parse: at_end"
+  expect outline(findings_of(design)) == "parse: at_end"
 }
 
 table Response | reaction: Reaction {
@@ -700,21 +674,10 @@ test "a job that fails by itself is excluded, or stops the calibration" {
   )
 }
 
-fn StageResult.resubmitted(self) -> Text {
-  names = @resubmissions.map(each => match each.outcome {
-    :counted(impact) => impact.name
-    :excluded(reason) => "excluded as {reason.name}"
-  })
-
-  names.join(" and ")
-}
-
-fn Findings.resubmitted(self) -> List<Text> { @results.map(result => result.resubmitted()) }
-
 test "each stage that's long enough gets its resubmit trials, at the same points, after all others" {
   built = [FakeStage {}, FakeStage { length: 60ms }, FakeStage { reaction: :finish_stage }]
   findings = findings_of(Design { stages: built }, resubmits: true)
-  expect findings.resubmitted() == ["not_delayed and not_delayed", "", "delayed and delayed"]
+  expect resubmitted(findings) == ["not_delayed and not_delayed", "", "delayed and delayed"]
   expect findings.results.flat_map(result => result.resubmissions.map(each => each.number))
     == [5, 6, 7, 8]
   for result in findings.results {
@@ -760,7 +723,7 @@ test restarts_for {
 fn after_hang(hangs_at_job: Int) -> (Text, List<Text>) {
   design = Design { stages: [FakeStage { name: "a" }, FakeStage { name: "b" }], hangs_at_job }
   findings = findings_of(design, trials: 1, resubmits: true)
-  (findings.outline(), findings.resubmitted())
+  (outline(findings), resubmitted(findings))
 }
 
 // Jobs 6 and 7 are the ordinary trials', and 8 and 9 are the resubmit trials' first jobs.
@@ -771,16 +734,16 @@ test after_hang {
 
 test "only the chosen stages get trials, of either kind" {
   findings = findings_of(Design { stages: renderer }, resubmits: true, chosen: ["parse", "save"])
-  expect findings.outline() == "parse: prompt, images: none, save: at_end, index: none"
+  expect outline(findings) == "parse: prompt, images: none, save: at_end, index: none"
   expect findings.results.map(result => result.resubmissions.size) == [2, 0, 2, 0]
   expect findings.trials_run == 8
 }
 
 test "an inferred stage is chosen by its name, which several may have" {
   design = Design { stages: renderer, announces: false }
-  expect findings_of(design, chosen: ["computing"]).outline()
+  expect outline(findings_of(design, chosen: ["computing"]))
     == "computing: prompt, running a helper: none, writing: none, computing: at_end"
-  expect findings_of(design, chosen: ["running a helper"]).outline()
+  expect outline(findings_of(design, chosen: ["running a helper"]))
     == "computing: none, running a helper: at_boundary, writing: none, computing: none"
 }
 
@@ -794,7 +757,7 @@ const late_announcer: List<FakeStage> = [
 test "both parts of a chosen stage that gets divided are chosen" {
   design = Design { stages: late_announcer }
   findings = findings_of(design, 4, resubmits: true, chosen: ["before save"])
-  expect findings.outline() == "before save: at_boundary, before save: at_boundary, save: none"
+  expect outline(findings) == "before save: at_boundary, before save: at_boundary, save: none"
   expect findings.results.map(result => result.resubmissions.size) == [4, 4, 0]
 }
 
@@ -802,20 +765,18 @@ test "a name that no stage has ends the experiment before any cancel" {
   var service = FakeService.new(Design { stages: renderer, announces: false })
   names: List<Text> = ["writing", "parse", "Computing", "parse", "running"]
   settings = Settings { ..usual_settings, stages: names, resubmit: each(false, true) }
-  with Service, Jobs = edit service {
-    expect run(settings, true) fails Trouble.other(
-      `no stage is named "parse" or "Computing" or "running". `
-        + `The stages are "computing", "running a helper", "writing"`
-    )
-  }
+  expect run_on(edit service, settings) fails Trouble.other(
+    `no stage is named "parse" or "Computing" or "running". `
+      + `The stages are "computing", "running a helper", "writing"`
+  )
 
   expect service.cancels.is_empty()
 }
 
 // The index of each trial's stage, in the order in which the trials were run.
-fn Findings.order(self) -> List<Int> {
+fn order(findings: Findings) -> List<Int> {
   var tried = List<(Int, Int)>()
-  for index, result in @results {
+  for index, result in findings.results {
     for each in result.trials { tried.push((each.number, index)) }
     for each in result.resubmissions { tried.push((each.number, index)) }
   }
@@ -842,24 +803,24 @@ test "stages are tried in the order of their names, and then resubmitted in the 
 
   findings =
     findings_of(Design { stages: paged }, 1, resubmits: true, chosen: names.map(name => "{name}"))
-  expect findings.order() == expected + expected
+  expect order(findings) == expected + expected
   expect findings.results.map(result => result.stage.name) == paged.map(stage => stage.name)
 }
 
 test "a stage that's divided keeps its turn, and the one that it moves is still found" {
   design = Design { stages: late_announcer }
   findings = findings_of(design, 4, resubmits: true, chosen: ["save", "before save"])
-  expect findings.outline() == "before save: at_boundary, before save: at_boundary, save: prompt"
-  expect findings.order().first_items(4) == [2, 2, 2, 2] and findings.results[2].trials.size == 4
-  expect findings.order().last_items(12) == [2, 2, 2, 2, 0, 0, 0, 0, 1, 1, 1, 1]
+  expect outline(findings) == "before save: at_boundary, before save: at_boundary, save: prompt"
+  expect order(findings).first_items(4) == [2, 2, 2, 2] and findings.results[2].trials.size == 4
+  expect order(findings).last_items(12) == [2, 2, 2, 2, 0, 0, 0, 0, 1, 1, 1, 1]
 
-  expect findings_of(design, 4, chosen: ["before save", "save"]).order()
-    == findings_of(design, 4).order()
+  expect order(findings_of(design, 4, chosen: ["before save", "save"]))
+    == order(findings_of(design, 4))
 }
 
 test "a jam is blamed on the trial that was run before it, though its stage comes later" {
   built = [FakeStage { name: "parse" }, FakeStage { name: "save", reaction: :jam }]
-  expect findings_of(Design { stages: built }, 1, chosen: ["save", "parse"]).outline()
+  expect outline(findings_of(Design { stages: built }, 1, chosen: ["save", "parse"]))
     == "parse: none, save: jams_service"
 }
 
@@ -898,9 +859,9 @@ test "a job that has announced a stage that wasn't chosen isn't canceled there" 
 
   var service = FakeService.new(Design { stages: built, trials_from_job: 6 })
   settings = Settings { ..usual_settings, stages: [name], resubmit: true }
-  findings = with Service, Jobs = edit service { run(settings, true) }
-  expect service.cancels.is_empty() and service.submits_while_unsettled == 0
+  findings = run_on(edit service, settings)
+  expect service.cancels.is_empty()
   expect findings.results[0].trials.map(each => each.outcome)
     == List.filled(2, Outcome.excluded(:finished_first))
-  expect findings.resubmitted()[0] == "excluded as finished_first and excluded as finished_first"
+  expect resubmitted(findings)[0] == "excluded as finished_first and excluded as finished_first"
 }

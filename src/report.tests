@@ -1,20 +1,11 @@
 import tasks
+import ./fake_experiment { findings_of, run_on }
 import ./fake_service { Design, FakeService, FakeStage, Mishap, Sequel, usual_settings }
-import ./target { Jobs, Service }
 import ./verdict { Exclusion }
 import ./watch { Settings }
 
 const whole_report: [u8] = embed "report.expected.txt"
 const resubmit_report: [u8] = embed "report.resubmit.expected.txt"
-
-fn findings_of(design: Design) -> Findings {
-  with Service, Jobs = FakeService.new(design) { experiment.run(usual_settings, true) }
-}
-
-fn resubmitting(design: Design) -> Findings {
-  settings = Settings { ..usual_settings, resubmit: true }
-  with Service, Jobs = FakeService.new(design) { experiment.run(settings, true) }
-}
 
 test "the whole report" {
   findings = findings_of(Design {
@@ -92,7 +83,7 @@ test "a run is passed only if no job failed before its cancel, whichever trial i
   })
 
   settings = Settings { ..usual_settings, resubmit: true }
-  findings = with Service, Jobs = edit service { experiment.run(settings, true) }
+  findings = run_on(edit service, settings)
   was_any_spared = service.cancels.size < findings.trials_run
   expect text(findings).contains("\n1 job failed before it could be canceled.") == was_any_spared
   if was_any_spared { expect conclusion(findings) == :incomplete }
@@ -250,13 +241,13 @@ test "samples that came far apart are pointed out" {
 
 test "pairs give the usual time, and change nothing before it" {
   design = Design { stages: [FakeStage {}, FakeStage {}], cleanup: 300ms, after_job: :leaks_file }
-  (before, after) = text(resubmitting(design)).cut_text("The usual time is ")
+  (before, after) = text(findings_of(design, resubmits: true)).cut_text("The usual time is ")
   expect after?.starts_with("2.30s,") == true
   expect text(findings_of(design)) == "{before}No abandoned work outlasted a prompt stop.\n"
 }
 
 test "the report's part on resubmitted jobs" {
-  findings = resubmitting(Design {
+  design = Design {
     stages: [
       FakeStage { name: "parse" },
       FakeStage { name: "check", length: 100ms },
@@ -265,13 +256,13 @@ test "the report's part on resubmitted jobs" {
       FakeStage { name: "save", reaction: :crash },
     ],
     cleanup: 100ms,
-  })
+  }
 
-  expect text(findings).ends_with(resubmit_report.utf8_lossy())
+  expect text(findings_of(design, resubmits: true)).ends_with(resubmit_report.utf8_lossy())
 }
 
 fn conclusion_after(after_cancel: Sequel) -> Conclusion {
-  conclusion(resubmitting(Design { stages: [FakeStage {}], after_cancel }))
+  conclusion(findings_of(Design { stages: [FakeStage {}], after_cancel }, resubmits: true))
 }
 
 test conclusion_after {
@@ -284,12 +275,12 @@ test conclusion_after {
 }
 
 test "a second job that's quicker than usual has no excess" {
-  findings = resubmitting(Design { stages: [FakeStage {}], after_job: :waits(1s) })
+  findings = findings_of(Design { stages: [FakeStage {}], after_job: :waits(1s) }, resubmits: true)
   expect text(findings).contains("  1.00s   0.00s  isn't delayed\n")
 }
 
 test "each stage needs a resubmit trial that counts, and no job may have got stuck" {
-  var findings = resubmitting(Design { stages: [FakeStage {}] })
+  var findings = findings_of(Design { stages: [FakeStage {}] }, resubmits: true)
   findings.results[0].resubmissions[0].outcome = :excluded(:missed_stage)
   expect conclusion(findings) == :clean
   expect text(findings).contains("isn't delayed (1 of 1 trial, 1 more excluded)\n")
@@ -306,16 +297,11 @@ test "each stage needs a resubmit trial that counts, and no job may have got stu
 
 test "resubmit trials that end early are reported so far" {
   design = Design { stages: [FakeStage {}, FakeStage {}], after_cancel: :hangs, can_restart: false }
-  expect text(resubmitting(design)).ends_with(
+  expect text(findings_of(design, resubmits: true)).ends_with(
     "1 stage  gets stuck (1 of 1 trial)\n2 stage  not tested\n\n"
       + "The trials ended early: the service didn't settle. To carry on, use --start or --restart.\n"
       + "A cancel hurt the next job.\n"
   )
-}
-
-fn choosing(chosen: List<Text>, built: List<FakeStage>, resubmits: Bool = false) -> Findings {
-  settings = Settings { ..usual_settings, stages: chosen, resubmit: resubmits }
-  with Service, Jobs = FakeService.new(Design { stages: built }) { experiment.run(settings, true) }
 }
 
 const fetch = FakeStage { name: "fetch", activity: :waiting, reaction: :finish_job }
@@ -328,7 +314,7 @@ test "a stage that wasn't named is not chosen in both tables, even if it's too s
     FakeStage { name: "store", length: 100ms },
   ]
 
-  report = text(choosing(["render", "store"], built, resubmits: true))
+  report = text(findings_of(Design { stages: built }, resubmits: true, chosen: ["render", "store"]))
   expect report.contains("""
     1 fetch   0.02s  1.00s  not chosen
     2 check   1.00s  1.10s  not chosen
@@ -348,13 +334,14 @@ test "a stage that wasn't named is not chosen in both tables, even if it's too s
 }
 
 test "the test is incomplete if no chosen stage is long enough" {
-  findings =
-    choosing(["store"], [fetch, FakeStage { name: "store", length: 100ms }], each(false, true))
+  design = Design { stages: [fetch, FakeStage { name: "store", length: 100ms }] }
+  findings = findings_of(design, resubmits: each(false, true), chosen: ["store"])
   expect findings.trials_run == 0 and conclusion(findings) == :incomplete
 }
 
 test "work in stages that weren't chosen isn't passed" {
-  findings = choosing(["store"], [FakeStage { activity: :writing }, FakeStage { name: "store" }])
+  design = Design { stages: [FakeStage { activity: :writing }, FakeStage { name: "store" }] }
+  findings = findings_of(design, chosen: ["store"])
   expect conclusion(findings) == :incomplete
   expect text(findings).contains(
     "\nNot tested: stage 1, where a job worked for 0.98s. Try choosing more stages with --stage.\n"
@@ -363,13 +350,15 @@ test "work in stages that weren't chosen isn't passed" {
 
 test "a stage that wasn't chosen joins the short ones on each side of it in one run" {
   page = FakeStage { name: "page", activity: :writing, length: 160ms }
-  findings = choosing(["stage", "page"], [FakeStage {}, page, page, fetch, page])
+  design = Design { stages: [FakeStage {}, page, page, fetch, page] }
+  findings = findings_of(design, chosen: ["stage", "page"])
   expect conclusion(findings) == :incomplete
   expect text(findings).contains("\nNot tested: stages 2 to 5, where a job worked for 0.48s.")
 }
 
 test "choosing more stages isn't suggested if they're too short to test anyway" {
   page = FakeStage { name: "page", activity: :writing, length: 160ms }
-  expect text(choosing(["stage"], [FakeStage {}, page, page, page]))
+  design = Design { stages: [FakeStage {}, page, page, page] }
+  expect text(findings_of(design, chosen: ["stage"]))
     .contains("where a job worked for 0.48s. Try a job that works for longer")
 }
