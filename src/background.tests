@@ -1,6 +1,6 @@
 // Whole experiments on services that have helpers and files of their own, with or without a job.
 import ./fake_experiment { findings_of }
-import ./fake_service { Beat, Design, FakeStage, JobHelper, KeepAlive, Reaction }
+import ./fake_service { Heartbeat, Design, FakeStage, JobHelper, KeepAlive, Reaction }
 import ./report
 import ./work { step }
 
@@ -9,50 +9,50 @@ import ./work { step }
 type Period = Int where 3 <= it <= 50
 type Percent = Int where 1 <= it <= 100
 type Files = Int where 0 <= it <= 2
-type AnyBeat { steps: Period, busy: Percent, files: Files }
+type AnyHeartbeat { steps: Period, busy: Percent, files: Files }
 
-fn AnyBeat.built(self) -> Beat {
+fn AnyHeartbeat.built(self) -> Heartbeat {
   period = step * @steps
-  Beat { period, busy: period * @busy / 100, files: @files }
+  Heartbeat { period, busy: period * @busy / 100, files: @files }
 }
 
 test "no heartbeat or spare helper makes a good cancel late" (
-  beat: AnyBeat,
+  heartbeat: AnyHeartbeat,
   job_helper: JobHelper,
   announces: Bool,
   resubmits: Bool,
 ) {
-  design = Design { stages: [FakeStage {}], beat: beat.built(), job_helper, announces }
+  design = Design { stages: [FakeStage {}], heartbeat: heartbeat.built(), job_helper, announces }
   findings = findings_of(design, resubmits: resubmits)
   expect report.conclusion(findings) == :clean and findings.restarts == 0
 }
 
 test "nor does one hide a helper or a file that outlives every cancel" (
-  beat: AnyBeat,
+  heartbeat: AnyHeartbeat,
   job_helper: JobHelper,
   is_file: Bool,
 ) {
   reaction: Reaction = if is_file { :leave_file(3s) } else { :leave_helper(3s) }
-  design = Design { stages: [FakeStage { reaction }], beat: beat.built(), job_helper }
+  design = Design { stages: [FakeStage { reaction }], heartbeat: heartbeat.built(), job_helper }
   for trial in findings_of(design).results[0].trials {
     expect trial.outcome is :counted(verdict) and verdict.is_late
 
     // All of it is seen, but for the gaps in a heartbeat that has a helper for most of the time.
     seen = if is_file { trial.abandoned.files } else { trial.abandoned.helpers }
     expect seen <= 3_000_000
-    if beat.busy >= 99 { expect seen >= 2_700_000 }
+    if heartbeat.busy >= 99 { expect seen >= 2_700_000 }
   }
 }
 
 test "a service that waits for each job in a helper doesn't hide the one that takes its place" {
   stage = FakeStage { activity: :waiting, reaction: :finish_job }
-  design = Design { stages: [stage], idling: :in_helper, job_helper: :fresh, hangs_up: true }
+  design = Design { stages: [stage], idles_in_helper: true, job_helper: :fresh, hangs_up: true }
   expect findings_of(design).results[0].verdict() == :at_end
 }
 
 test "a heartbeat that's about as slow as --idle can be measured" {
-  beat = Beat { period: each(793ms, 970ms, 1s), busy: each(230ms, 640ms, 790ms) }
-  design = Design { stages: [FakeStage {}], beat, job_helper: :fresh, announces: false }
+  heartbeat = Heartbeat { period: each(793ms, 970ms, 1s), busy: each(230ms, 640ms, 790ms) }
+  design = Design { stages: [FakeStage {}], heartbeat, job_helper: :fresh, announces: false }
   expect report.conclusion(findings_of(design)) == :clean
 }
 
@@ -60,7 +60,7 @@ test "a heartbeat whose gaps only some samples fall in doesn't hide a spare help
   period = each(70ms, 503ms)
   design = Design {
     stages: [FakeStage { reaction: :leave_helper(3s) }],
-    beat: Beat { period, busy: period - each(1ms, 10ms) },
+    heartbeat: Heartbeat { period, busy: period - each(1ms, 10ms) },
     job_helper: :spare,
   }
 
@@ -88,14 +88,14 @@ fn AnyKeepAlive.built(self) -> KeepAlive { KeepAlive { files: @files, time: @ten
 
 test "no connections that outlast every job make a good cancel late" (
   keep_alive: AnyKeepAlive,
-  beat: AnyBeat?,
+  heartbeat: AnyHeartbeat?,
   has_cleanup: Bool,
   resubmits: Bool,
 ) {
   design = Design {
     stages: three_stages,
     keep_alive: keep_alive.built(),
-    beat: beat?.built(),
+    heartbeat: heartbeat?.built(),
     cleanup: if has_cleanup { 160ms } else { 0s },
     cleanup_has_file: true,
   }
@@ -128,7 +128,7 @@ test "a connection that closes between two of a heartbeat's helpers is kept too"
   design = Design {
     stages: three_stages[..2],
     announces: false,
-    beat: Beat { period: 440ms, busy: 172ms, files: 2 },
+    heartbeat: Heartbeat { period: 440ms, busy: 172ms, files: 2 },
     keep_alive: KeepAlive { files: 2, time: 2400ms },
   }
 
@@ -157,7 +157,7 @@ test "a loop that's slower than --idle doesn't hide a helper" {
   period = 100ms * each(11..=60)
   design = Design {
     stages: [FakeStage { reaction: :leave_helper(3s) }],
-    beat: Beat { period, busy: period, files: 1 },
+    heartbeat: Heartbeat { period, busy: period, files: 1 },
   }
 
   expect report.conclusion(findings_of(design)) == :wasteful
@@ -165,7 +165,7 @@ test "a loop that's slower than --idle doesn't hide a helper" {
 
 test "a loop that's a little slower than --idle doesn't make a good cancel late" {
   period = 20ms * each(51..=75)
-  design = Design { stages: three_stages, beat: Beat { period, busy: period, files: 1 } }
+  design = Design { stages: three_stages, heartbeat: Heartbeat { period, busy: period, files: 1 } }
   expect report.conclusion(findings_of(design)) == :clean
 }
 
@@ -276,7 +276,7 @@ test "beside a heartbeat's files and a cleanup's, just the connections are kept"
 ) {
   design = Design {
     ..cleanup.after([FakeStage { length: 500ms }]),
-    beat: Beat { period: step * period, busy: step * period, files: 1 },
+    heartbeat: Heartbeat { period: step * period, busy: step * period, files: 1 },
     keep_alive: connection_steps.map(steps => KeepAlive { files: 1, time: step * steps })
       else KeepAlive {},
   }
@@ -288,7 +288,7 @@ test "a loop's file isn't taken for a connection or a cleanup's file that lasts 
   cleanup = AnyCleanup { steps: 40, delay: 1, is_announced: false, reuses_descriptor: false }
   design = Design {
     ..cleanup.after([FakeStage { length: 500ms }]),
-    beat: Beat { period: 800ms, busy: 800ms, files: 1 },
+    heartbeat: Heartbeat { period: 800ms, busy: 800ms, files: 1 },
     keep_alive: KeepAlive { files: each(0, 1), time: 820ms },
   }
 
@@ -296,24 +296,24 @@ test "a loop's file isn't taken for a connection or a cleanup's file that lasts 
 }
 
 test "a cleanup's file that's only measured in a heartbeat's pauses isn't blamed on a cancel" {
-  (steps, delay, beat) = each(
-    (15, 8, AnyBeat { steps: 35, busy: 46, files: 1 }),
-    (14, 10, AnyBeat { steps: 35, busy: 50, files: 2 }),
+  (steps, delay, heartbeat) = each(
+    (15, 8, AnyHeartbeat { steps: 35, busy: 46, files: 1 }),
+    (14, 10, AnyHeartbeat { steps: 35, busy: 50, files: 2 }),
   )
   cleanup = AnyCleanup { steps, delay, is_announced: false, reuses_descriptor: false }
-  design = Design { ..cleanup.after(three_stages), beat: beat.built() }
+  design = Design { ..cleanup.after(three_stages), heartbeat: heartbeat.built() }
   expect report.conclusion(findings_of(design)) == :clean
 }
 
 test "no heartbeat lets a cleanup's file make a good cancel late" (
   cleanup: AnyCleanup,
   keep_alive: AnyKeepAlive?,
-  beat: AnyBeat,
+  heartbeat: AnyHeartbeat,
 ) {
   design = Design {
     ..cleanup.after(three_stages),
     keep_alive: keep_alive?.built() else KeepAlive {},
-    beat: beat.built(),
+    heartbeat: heartbeat.built(),
   }
 
   expect report.conclusion(findings_of(design)) == :clean
@@ -321,9 +321,9 @@ test "no heartbeat lets a cleanup's file make a good cancel late" (
 
 test "all of a cleanup's file is allowed for, wherever it falls in a heartbeat" (
   cleanup: AnyCleanup,
-  beat: AnyBeat,
+  heartbeat: AnyHeartbeat,
 ) {
-  design = Design { ..cleanup.after([FakeStage {}]), beat: beat.built() }
+  design = Design { ..cleanup.after([FakeStage {}]), heartbeat: heartbeat.built() }
   baseline = findings_of(design).calibration.baseline
 
   // Its first step may be counted as the job's. A heartbeat that's a chore has a rate.

@@ -44,7 +44,7 @@ test "nor is it if the service was just as busy while it started" {
 }
 
 test "the idle rate is the service's own, whatever it does to start and to clean up" {
-  bare = Design { ..plain, has_heartbeat: each(false, true) }
+  bare = Design { ..plain, has_idle_load: each(false, true) }
   design = Design {
     ..bare,
     cleanup: each(0s, 700ms, 2s, 2.9s),
@@ -52,9 +52,9 @@ test "the idle rate is the service's own, whatever it does to start and to clean
     is_startup_busy: true,
   }
 
-  // A heartbeat uses a twentieth of a processor, and the rate has some room to spare.
+  // The idle load is a twentieth of a processor, and the rate has some room to spare.
   expect calibrate(design, is_starting: true).baseline.idle.rate.cpu
-    <= if bare.has_heartbeat { 1250 } else { 0 }
+    <= if bare.has_idle_load { 1250 } else { 0 }
 }
 
 test "a service that won't be idle within the time allowed is refused" {

@@ -1,6 +1,8 @@
 import tasks
 import ./fake_experiment { findings_of, outline, resubmitted, run_on }
-import ./fake_service { Design, FakeService, FakeStage, Idling, Reaction, Sequel, usual_settings }
+import ./fake_service {
+  Design, FakeService, FakeStage, Heartbeat, Reaction, Sequel, steady_heartbeat, usual_settings,
+}
 import ./phases { Activity }
 import ./recording { Gain }
 import ./verdict { Announcements, Landmarks, Outcome, Timeline }
@@ -14,7 +16,7 @@ const renderer: List<FakeStage> = [
 ]
 
 test "announced stages get their verdicts, whatever the background and the cleanup" {
-  design = Design { stages: renderer, has_heartbeat: each(false, true), cleanup: each(0s, 300ms) }
+  design = Design { stages: renderer, has_idle_load: each(false, true), cleanup: each(0s, 300ms) }
   findings = findings_of(design)
   expect outline(findings) == "parse: prompt, images: at_boundary, save: at_end, index: at_end"
   expect findings.restarts == 0 and findings.is_settled and findings.trouble is none
@@ -24,7 +26,7 @@ test "so do inferred ones" {
   design = Design {
     stages: renderer,
     announces: false,
-    has_heartbeat: each(false, true),
+    has_idle_load: each(false, true),
     cleanup: 200ms,
   }
 
@@ -104,7 +106,11 @@ test "a helper that was started ahead of its job is seen to outlive the cancel" 
 }
 
 test "a loop that keeps starting helpers doesn't hide one that a cancel leaves running" {
-  design = Design { stages: [FakeStage { reaction: :leave_helper(3s) }], idling: :beside_loop }
+  design = Design {
+    stages: [FakeStage { reaction: :leave_helper(3s) }],
+    heartbeat: steady_heartbeat,
+  }
+
   result = findings_of(design).results[0]
   expect result.verdict() == :at_end
   expect result.trials.all(each => each.abandoned.helpers == 2_980_000)
@@ -194,7 +200,7 @@ test "the trials end if a restart doesn't clear the jam" {
 }
 
 test "jobs that all finish first give no verdict" {
-  design = Design { stages: [FakeStage { length: 2s }], announces: false, cached_from_job: 4 }
+  design = Design { stages: [FakeStage { length: 2s, trial_length: 200ms }], announces: false }
   expect outline(findings_of(design)) == "computing: none"
 }
 
@@ -270,10 +276,13 @@ test "a slower job isn't canceled in an inferred stage that it hasn't begun" {
 }
 
 test "an inferred stage is recognized among the idle service's own helpers" {
+  (idles_in_helper, heartbeat) =
+    each<(Bool, Heartbeat?)>((false, none), (true, none), (false, steady_heartbeat))
   design = Design {
     stages: [FakeStage { activity: each(Activity.helper, :computing, :writing) }],
     announces: false,
-    idling: each(Idling.all),
+    idles_in_helper,
+    heartbeat,
   }
 
   expect findings_of(design).results[0].trials.all(each => each.outcome == :counted(:prompt))
@@ -329,7 +338,7 @@ type Parts = List<Part> where 1 <= it.size <= 3
 test "each visible stage's verdict is how it was built" (
   parts: Parts,
   cleanup: u8,
-  is_noisy: Bool,
+  has_idle_load: Bool,
 ) {
   built = parts.map(part => FakeStage {
     activity: if part.activity is :waiting { :computing } else { part.activity },
@@ -337,8 +346,7 @@ test "each visible stage's verdict is how it was built" (
     reaction: part.habit.reaction,
   })
 
-  findings =
-    findings_of(Design { stages: built, cleanup: Int(cleanup) * 1ms, has_heartbeat: is_noisy })
+  findings = findings_of(Design { stages: built, cleanup: Int(cleanup) * 1ms, has_idle_load })
   for index, part in parts {
     expected: Verdict = match part.habit {
       :stops => :prompt
@@ -355,7 +363,7 @@ type MeasuredJob = Int where 2 <= it <= 4
 test "a stage is prompt, quiet or late as it was built to be, whichever measured job was cached" (
   parts: Parts,
   cached_job: MeasuredJob,
-  has_heartbeat: Bool,
+  has_idle_load: Bool,
 ) {
   built = parts.map(part => FakeStage {
     activity: part.activity,
@@ -363,8 +371,8 @@ test "a stage is prompt, quiet or late as it was built to be, whichever measured
     reaction: if part.activity is :waiting { :stop } else { part.habit.reaction },
   })
 
-  findings = findings_of(Design { stages: built, cached_job, has_heartbeat }, jobs: 3)
-  uncached = findings_of(Design { stages: built, has_heartbeat }, jobs: 3)
+  findings = findings_of(Design { stages: built, cached_job, has_idle_load }, jobs: 3)
+  uncached = findings_of(Design { stages: built, has_idle_load }, jobs: 3)
   for index, stage in built {
     found = findings.results[index].verdict()
     if stage.reaction is not :stop {
@@ -441,7 +449,7 @@ test "a job that does nothing visible is judged by how far its announcements go"
     stages: [FakeStage { ..waiting, length: 3s, reaction }, waiting, waiting],
     cleanup: each(0s, 200ms),
     replies_after_cleanup: each(false, true),
-    has_heartbeat: each(false, true),
+    has_idle_load: each(false, true),
   }
 
   expect findings_of(design, trials: 1).results[0].verdict() == expected
@@ -453,14 +461,14 @@ type SteadyParts = List<SteadyPart> where 1 <= it.size <= 3
 test "after a hang-up, the clock gives a job at the measured pace the verdict that it was built to" (
   parts: SteadyParts,
   cleanup: u8,
-  has_heartbeat: Bool,
+  has_idle_load: Bool,
 ) {
   built = parts.map(part => FakeStage { length: part.length * 1ms, reaction: part.course.reaction })
   design = Design {
     stages: built + [FakeStage {}, FakeStage {}],
     hangs_up: true,
     cleanup: Int(cleanup) * 1ms,
-    has_heartbeat,
+    has_idle_load,
   }
 
   findings = findings_of(design, trials: 1)

@@ -36,11 +36,11 @@ pub data FakeStage {
   reaction: Reaction = :stop,
 }
 
-// A shell script may wait for each job in a helper, or have a loop that keeps starting them.
-pub type Idling = alone | in_helper | beside_loop
-
 // In each period, a new helper runs for the first `busy` of it, with this many files open.
-pub data Beat { period: Duration, busy: Duration, files: Size = 0 }
+pub data Heartbeat { period: Duration, busy: Duration, files: Size = 0 }
+
+// As in `while sleep 0.1`, there's always one helper.
+pub const steady_heartbeat = Heartbeat { period: 100ms, busy: 100ms }
 
 // Each job first opens this many files, which close after this time, even if it's canceled. Each
 // lasts `stagger` longer than the one before.
@@ -78,18 +78,17 @@ pub data Design {
   mishap: Mishap? = none,
   hangs_at_job: Int = 1000,  // It jams by itself just before this job.
   always_leaks_file: Bool = false,
-  pool: Gain = Gain {},  // what a job opens if it isn't there, and leaves for the next
-  has_heartbeat: Bool = false,
-  idling: Idling = :alone,
-  beat: Beat? = none,
+  pool: Gain = Gain {},           // what a job opens if it isn't there, and leaves for the next
+  has_idle_load: Bool = false,    // It always computes a little, and writes now and then.
+  idles_in_helper: Bool = false,  // It waits for each job in a helper, as a shell script may.
+  heartbeat: Heartbeat? = none,
   job_helper: JobHelper = :no_helper,
   keep_alive: KeepAlive = KeepAlive {},
   startup: Duration = 0s,
   is_startup_busy: Bool = false,  // It computes and writes while it first starts.
   can_restart: Bool = true,
   jam_survives_restart: Bool = false,
-  cached_from_job: Int = 1000,  // Jobs from this one on take a tenth of the time.
-  cached_job: Int = 1000,  // This one takes a twentieth.
+  cached_job: Int = 1000,                          // This one takes a twentieth of the time.
   trials_from_job: Int = 2 + usual_settings.jobs,  // Second jobs have no numbers of their own.
   after_job: Sequel = :runs,
   after_cancel: Sequel = :runs,
@@ -145,13 +144,7 @@ fn FakeService.in_this_job(self, usual: Duration, in_trials: Duration?) -> Durat
 }
 
 fn FakeService.speed(self) -> Int {
-  if @submits == @design.cached_job {
-    20
-  } else if @submits >= @design.cached_from_job {
-    10
-  } else {
-    1
-  }
+  if @submits == @design.cached_job { 20 } else { 1 }
 }
 
 fn FakeService.add(
@@ -259,19 +252,17 @@ pub FakeService is Service {
       if hold.from <= now < hold.to { sample.held.add(hold.resource) }
     }
 
-    if @design.beat is some(beat) and now - beat.period * (now / beat.period) < beat.busy {
+    if @design.heartbeat is some(beat) and now - beat.period * (now / beat.period) < beat.busy {
       pid = 1000 + now / beat.period
       sample.held.add(:helper(pid, 0))
       for n in 0..beat.files { sample.held.add(:file(pid, 3 + n)) }
     }
 
-    match @design.idling {
-      :alone => {}
-      :in_helper => if @tasks.all(task => task.to <= now) { sample.held.add(:helper(52, @submits)) }
-      :beside_loop => sample.held.add(:helper(52, now / 100ms))
+    if @design.idles_in_helper and @tasks.all(task => task.to <= now) {
+      sample.held.add(:helper(52, @submits))
     }
 
-    if @design.has_heartbeat {
+    if @design.has_idle_load {
       sample.written += 3000 * (now / 330ms)
       sample.cpu += now.micros() / 20
     }

@@ -93,7 +93,7 @@ test "a process in which no job shows any work isn't passed, and may be the wron
   findings = findings_of(Design {
     stages: [FakeStage { activity: :waiting, reaction: :finish_job }],
     hangs_up: true,
-    has_heartbeat: each(false, true),
+    has_idle_load: each(false, true),
   })
 
   expect conclusion(findings) == :incomplete
@@ -182,8 +182,8 @@ test "just the untested runs with more than twice --prompt of work are reported"
   at_limit: List<Part> = [:work(9), :work(9), :work(2)]
   others = List.filled_by(3, _ => each(Part.tested, :wait(5), :wait(30), :work(1)))
   parts = [Part.tested, others[0]] + at_limit + others[1..] + at_limit
-  (cleanup, has_heartbeat) = each((0s, false), (200ms, true))
-  findings = findings_of(Design { stages: parts.map(part => part.built()), cleanup, has_heartbeat })
+  (cleanup, has_idle_load) = each((0s, false), (200ms, true))
+  findings = findings_of(Design { stages: parts.map(part => part.built()), cleanup, has_idle_load })
 
   expected = untested_by_design(parts)
   lines = text(findings)

@@ -100,9 +100,13 @@ test "a first job that finishes first never counts, even if its reply is slow" {
 fn outcome_of(extras: Design) -> Outcome { trial_of(:stop, extras).outcome }
 
 test outcome_of {
-  Design { stages: [], fails_from_job: first_trial_job }  => :excluded(:job_failed)
-  Design { stages: [], hangs_at_job: first_trial_job }    => :excluded(:stuck)
-  Design { stages: [], cached_from_job: first_trial_job } => :excluded(:finished_first)
+  Design { stages: [], fails_from_job: first_trial_job } => :excluded(:job_failed)
+  Design { stages: [], hangs_at_job: first_trial_job }   => :excluded(:stuck)
+}
+
+test "a first job that's over before its point is excluded" {
+  fast = FakeStage { trial_length: 100ms }
+  expect first_trial(Design { stages: [fast, fast] }).outcome == :excluded(:finished_first)
 }
 
 test "a second job that's stuck calls for a restart, even if its trial is excluded" {

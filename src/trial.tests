@@ -102,14 +102,9 @@ test "a busy or dead service isn't settled" {
 }
 
 test "a job that finishes first is excluded, even if its reply is slow" {
-  fast = Design { stages: [], announces: false, cached_from_job: 4 }
-  with Service, Jobs =
-      FakeService.new(Design { ..fast, stages: [FakeStage {}], reply_delay: each(0s, 150ms) }) {
-    measured = calibration.measure(usual_settings, false)
-    stage = stages.of(measured.jobs, measured.baseline.idle, 10)[0]
-    trial = run(stage, 10, measured, usual_settings)
-    expect trial.outcome is :excluded(:finished_first | :completed_quietly) and trial.is_settled
-  }
+  fast = FakeStage { trial_length: 100ms }
+  trial = first_trial(Design { stages: [fast], announces: false, reply_delay: each(0s, 150ms) })
+  expect trial.outcome is :excluded(:finished_first | :completed_quietly) and trial.is_settled
 }
 
 test "a job that begins its cleanup before the cancel returns is excluded, however long that takes" {
@@ -124,6 +119,6 @@ test "a job that begins its cleanup before the cancel returns is excluded, howev
 }
 
 test "a cancel that lands in another stage is excluded" {
-  expect trial_of(:stop, Design { stages: [], cached_from_job: 4 }).outcome
-    == :excluded(:missed_stage)
+  fast = FakeStage { trial_length: 100ms }
+  expect first_trial(Design { stages: [fast, fast, fast] }).outcome == :excluded(:missed_stage)
 }
