@@ -1,6 +1,8 @@
 // Whole experiments on services that have helpers and files of their own, with or without a job.
 import ./fake_experiment { findings_of }
-import ./fake_service { Heartbeat, Design, FakeStage, JobHelper, KeepAlive, Reaction }
+import ./fake_service {
+  Heartbeat, Design, FakeStage, JobHelper, KeepAlive, Reaction, steady_heartbeat,
+}
 import ./report
 import ./work { step }
 
@@ -340,4 +342,22 @@ test "a measured job that's too brief to keep its connection doesn't make a good
 
   findings = findings_of(design)
   expect findings.calibration.kept.files == 0 and report.conclusion(findings) == :clean
+}
+
+test "a helper that was started ahead of its job is seen to outlive the cancel" {
+  design = Design { stages: [FakeStage { reaction: :leave_helper(2500ms) }], job_helper: :spare }
+  result = findings_of(design).results[0]
+  expect result.verdict() == :at_end
+  expect result.trials.all(each => each.abandoned.helpers == 2_480_000)
+}
+
+test "a loop that keeps starting helpers doesn't hide one that a cancel leaves running" {
+  design = Design {
+    stages: [FakeStage { reaction: :leave_helper(3s) }],
+    heartbeat: steady_heartbeat,
+  }
+
+  result = findings_of(design).results[0]
+  expect result.verdict() == :at_end
+  expect result.trials.all(each => each.abandoned.helpers == 2_980_000)
 }

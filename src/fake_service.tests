@@ -95,6 +95,31 @@ pub data Design {
   has_spare_worker: Bool = false,  // If not, a second job waits for all earlier work.
 }
 
+pub const renderer: List<FakeStage> = [
+  FakeStage { name: "parse", activity: :computing, reaction: :stop },
+  FakeStage { name: "images", activity: :helper, reaction: :finish_stage },
+  FakeStage { name: "save", activity: :writing, reaction: :finish_job },
+  FakeStage { name: "index", activity: :computing, reaction: :finish_job },
+]
+
+// A stage that takes `trial_length` in the jobs that are canceled.
+pub fn varying(
+  name: Str,
+  length: Duration,
+  trial_length: Duration,
+  reaction: Reaction,
+) -> FakeStage {
+  FakeStage { name, activity: :helper, length, trial_length, reaction }
+}
+
+pub table Fate | sequel: Sequel {
+  runs         | :runs
+  waits        | :waits(1500ms)
+  is_refused   | :is_refused
+  hangs        | :hangs
+  crashes      | :crashes
+}
+
 // Times count from when the fake was made.
 data Task { id: Int, activity: Activity, from: Duration, to: Duration, reaction: Reaction? = none }
 
