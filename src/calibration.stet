@@ -4,9 +4,10 @@ import ./baseline { Aftermath, Baseline, Idle }
 import ./headcount { Headcount }
 import ./kept { Kept }
 import ./recording { Gain, Recording, Tenure }
+import ./settings { Settings }
 import ./stages { CompleteJob }
 import ./target { Trouble }
-import ./watch { Rest, Settings, Watch, is_left_at }
+import ./watch { Rest, Watch, is_left_at, quiet_rest }
 import ./work { Work, step }
 
 const retry_pause = 200ms
@@ -38,7 +39,7 @@ pub fn measure(settings: Settings, is_starting: Bool) -> Calibration {
   }
 
   // It leaves the service quiet for the first trial.
-  claim if succeeds { is_left_at(settings.quiet_rest(result.baseline.idle)) }
+  claim if succeeds { is_left_at(quiet_rest(result.baseline.idle, settings)) }
 
   Log.line("measuring the idle service")
   var untouched = Watch.new(Headcount {})
@@ -64,7 +65,7 @@ pub fn measure(settings: Settings, is_starting: Bool) -> Calibration {
   for number in 1..=settings.jobs {
     // The baseline comes from just what followed each of the jobs.
     invariant are_aftermaths_of(aftermaths, jobs)
-    invariant number == 1 or is_left_at(settings.quiet_rest(idle))
+    invariant number == 1 or is_left_at(quiet_rest(idle, settings))
 
     Log.line("measuring complete job {number} of {settings.jobs}")
     (seen, gain, recording) = measure_job(idle, settings)
@@ -212,7 +213,7 @@ fn measure_job(idle: Idle, settings: Settings) -> (CompleteJob, Gain, Recording)
       }
   }
 
-  claim if succeeds { is_left_at(settings.quiet_rest(idle)) }
+  claim if succeeds { is_left_at(quiet_rest(idle, settings)) }
 
   var watch = Watch.of_new_job(idle.headcount)
   watch.tell_files_apart()

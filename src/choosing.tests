@@ -3,9 +3,9 @@ import ./experiment { Findings }
 import ./fake_experiment { findings_of, outline, resubmitted, run_on }
 import ./fake_service { Design, FakeService, FakeStage, renderer, usual_settings }
 import ./phases { Activity }
+import ./settings { Settings }
 import ./target { Trouble }
 import ./verdict { Outcome }
-import ./watch { Settings }
 
 test "only the chosen stages get trials, of either kind" {
   findings = findings_of(Design { stages: renderer }, resubmits: true, chosen: ["parse", "save"])

@@ -5,12 +5,13 @@ import ./impact { Impact }
 import ./pairs { Usual }
 import ./recording { Gain }
 import ./resubmit { Resubmission }
+import ./settings { Settings }
 import ./settling
 import ./stages { Stage }
 import ./target { Jobs, Service, Trouble }
 import ./trial { Trial }
 import ./verdict { Verdict }
-import ./watch { Rest, Settings, Watch, is_left_alone, is_left_at }
+import ./watch { Rest, Watch, is_left_alone, is_left_at, quiet_rest }
 import ./work { step }
 
 pub data StageResult {
@@ -93,7 +94,7 @@ pub data Findings {
 // leaves, unless it has had no trial since it was calibrated or restarted.
 spec fn is_fit_for_trial(measured: Calibration, settings: Settings) -> Bool {
   is_left_at(settling.settled_rest(measured.baseline, settings, Gain {}))
-    or (is_left_at(settings.quiet_rest(measured.baseline.idle))
+    or (is_left_at(quiet_rest(measured.baseline.idle, settings))
       and after trial.run returned _ { restart returned _ })
 }
 
@@ -113,7 +114,7 @@ spec fn Findings.has_true_flag(self, was: Findings, settings: Settings) -> Bool 
 // Likewise for a resubmit trial, after which it may have gained as much as a pair left.
 spec fn is_fit_to_resubmit(measured: Calibration, usual: Usual, settings: Settings) -> Bool {
   is_left_at(settling.settled_rest(measured.baseline, settings, usual.gain))
-    or (is_left_at(settings.quiet_rest(measured.baseline.idle))
+    or (is_left_at(quiet_rest(measured.baseline.idle, settings))
       and (after trial.run returned _ { restart returned _ })
       and after resubmit.run returned _ { restart returned _ })
 }
@@ -126,7 +127,7 @@ spec fn is_ready_to_resubmit(
   settings: Settings,
 ) -> Bool {
   is_untouched = is_left_alone() and Watch.is_at never called and resubmit.run never called
-  is_restarted = is_left_at(settings.quiet_rest(measured.baseline.idle))
+  is_restarted = is_left_at(quiet_rest(measured.baseline.idle, settings))
     and restart returned _
     and after resubmit.run returned _ { restart returned _ }
   measured == was.calibration
@@ -561,7 +562,7 @@ fn restart(measured: Calibration, settings: Settings, edit restarts: Size) {
     Service.restart returned :restarted and last Watch.settle returned true
   }
 
-  claim if succeeds { is_left_at(settings.quiet_rest(measured.baseline.idle)) }
+  claim if succeeds { is_left_at(quiet_rest(measured.baseline.idle, settings)) }
 
   Log.line("the service hasn't settled, so it needs a restart")
   match Service.restart() {

@@ -1,8 +1,8 @@
 // Runs whole experiments on a fake service, and sums up their findings for a test to compare.
 import ./experiment { Findings }
 import ./fake_service { Design, FakeService, usual_settings }
+import ./settings { Settings }
 import ./target { Jobs, Service }
-import ./watch { Settings }
 
 pub fn findings_of(
   design: Design,

@@ -5,8 +5,8 @@ import ./meter { Resource, Sample }
 import ./phases { Activity }
 import ./proc { Identity, Pid }
 import ./recording { Gain }
+import ./settings { Settings }
 import ./target { Event, Jobs, Service }
-import ./watch { Settings }
 
 pub const usual_settings = Settings { jobs: 2, trials: 2, prompt: 10, idle: 50, patience: 150 }
 

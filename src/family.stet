@@ -1,6 +1,6 @@
 // Works out which processes belong to the service: those that it starts, and those that they start
 // in turn, even after their parents have gone.
-import ./proc { Pid, Status }
+import ./proc { Status }
 
 pub type Family {
   // Parents come before their children. Reading them in this order means that a child's work is

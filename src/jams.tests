@@ -2,7 +2,7 @@
 import tasks
 import ./fake_experiment { findings_of, outline, resubmitted, run_on }
 import ./fake_service { Design, FakeService, FakeStage, Reaction, usual_settings }
-import ./watch { Settings }
+import ./settings { Settings }
 import ./work { step }
 
 const jamming: List<FakeStage> = [

@@ -1,8 +1,8 @@
 // Files that outlast every complete job, as a keep-alive connection does. They close a fixed time
 // after the submission, and so are open for longer after a cancel than after the job's end.
 import ./recording { Recording, Tenure }
+import ./settings { Settings }
 import ./stages { CompleteJob }
-import ./watch { Settings }
 
 // This many extra files aren't work in the steps before `until`, or in those that they shared with
 // a measured cleanup's own file.

@@ -8,8 +8,8 @@ import ./experiment
 import ./proc { Pid }
 import ./report
 import ./service { RealService, Source }
+import ./settings { Settings }
 import ./target { Jobs, Service }
-import ./watch { Settings }
 import ./work { steps_in }
 
 // Cancels test jobs at different stages, and measures the work that a service carries on doing.

@@ -1,8 +1,9 @@
 // Measures complete jobs that follow each other at once, as a resubmitted job follows its cancel.
 import ./calibration { Calibration }
 import ./recording { Gain }
+import ./settings { Settings }
 import ./target { Jobs, Trouble }
-import ./watch { Exited, Settings, Watch, is_left_at }
+import ./watch { Exited, Watch, is_left_at, quiet_rest }
 
 // `time` is the second job's, and `gain` is what the service gained by both.
 pub data Pair { time: Int, gain: Gain }
@@ -50,13 +51,13 @@ pub fn measure(measured: Calibration, settings: Settings) -> Usual {
   }
 
   // It leaves the service quiet for the first trial.
-  claim if succeeds { is_left_at(settings.quiet_rest(measured.baseline.idle)) }
+  claim if succeeds { is_left_at(quiet_rest(measured.baseline.idle, settings)) }
 
   var pairs = List<Pair>()
   for index in 0..settings.jobs {
     invariant every measure_pair(_, _) returned pair { pairs.has(pair) }
 
-    invariant index == 0 or is_left_at(settings.quiet_rest(measured.baseline.idle))
+    invariant index == 0 or is_left_at(quiet_rest(measured.baseline.idle, settings))
 
     Log.line("measuring pair {index + 1} of {settings.jobs}")
     pairs.push(measure_pair(measured, settings))
@@ -75,7 +76,7 @@ fn measure_pair(measured: Calibration, settings: Settings) -> Pair {
       and second.time() == result.time
   }
 
-  claim if succeeds { is_left_at(settings.quiet_rest(measured.baseline.idle)) }
+  claim if succeeds { is_left_at(quiet_rest(measured.baseline.idle, settings)) }
 
   var watch = Watch.of_new_job(measured.baseline.idle.headcount)
   watch.wait_for_end_until(measured.stuck_after)

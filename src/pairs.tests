@@ -1,4 +1,4 @@
-import ./fake_service { Design, FakeService, FakeStage, Sequel, usual_settings }
+import ./fake_service { Design, FakeService, FakeStage, usual_settings }
 import ./target { Service }
 
 // A job takes 50 steps, and is stuck after 250.

@@ -1,8 +1,8 @@
 import tasks
 import ./fake_experiment { findings_of, run_on }
 import ./fake_service { Design, FakeService, FakeStage, Mishap, Sequel, usual_settings }
+import ./settings { Settings }
 import ./verdict { Exclusion }
-import ./watch { Settings }
 
 const whole_report: [u8] = embed "report.expected.txt"
 const resubmit_report: [u8] = embed "report.resubmit.expected.txt"

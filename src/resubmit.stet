@@ -3,13 +3,14 @@ import ./calibration { Calibration }
 import ./history
 import ./impact { Outcome }
 import ./pairs { Usual }
+import ./settings { Settings }
 import ./settling { Terms, settled_rest, wind_up }
 import ./stages { Stage }
 import ./target { Jobs, Trouble }
 import ./timeline
 import ./trial
 import ./verdict { Ending }
-import ./watch { Settings, Watch, is_left_at }
+import ./watch { Watch, is_left_at }
 
 // A resubmit trial. It holds no work, since the two jobs' can't be told apart.
 pub data Resubmission {

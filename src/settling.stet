@@ -1,8 +1,9 @@
 // Waits for the service to settle after a trial's job.
 import ./baseline { Baseline }
 import ./recording { Gain }
+import ./settings { Settings }
 import ./target { Trouble }
-import ./watch { Lull, Rest, Settings, Watch, is_left_at }
+import ./watch { Lull, Rest, Watch, is_left_at }
 
 // What settling takes in one stage's trials. `remaining` is how long a job goes on from that
 // stage's start, or from that of an earlier one that's still to be tried. After two jobs, the

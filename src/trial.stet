@@ -5,12 +5,13 @@ import ./history
 import ./meter { Resource }
 import ./phases
 import ./recording { Gain }
+import ./settings { Settings }
 import ./settling { Terms, settle_after, settled_rest, wind_up }
 import ./stages { Stage }
 import ./target { Jobs, Service, Trouble }
 import ./timeline
 import ./verdict { Ending, Landmarks, Outcome, Timeline }
-import ./watch { Exited, Rest, Settings, Watch, is_left_at }
+import ./watch { Exited, Rest, Watch, is_left_at, quiet_rest }
 import ./work { Work }
 
 pub data Trial {
@@ -270,7 +271,7 @@ pub fn follow(edit watch: Watch, end: Int, terms: Terms) -> Ending {
 }
 
 spec fn is_ending_of(watch: Watch, ending: Ending, terms: Terms) -> Bool {
-  is_quiet = watch.shows(terms.settings.quiet_rest(terms.baseline.idle))
+  is_quiet = watch.shows(quiet_rest(terms.baseline.idle, terms.settings))
   ending is :exited or (ending is :quiet) == (is_quiet and terms.is_clear(watch))
 }
 

@@ -5,44 +5,10 @@ import ./history { Heard }
 import ./kept { Kept }
 import ./meter { Sample }
 import ./recording { Gain, Recording }
+import ./settings { Settings }
 import ./stages { Mark }
 import ./target { Event, Exit, Jobs, Service, Trouble }
 import ./work { Work, step }
-
-// The user's settings. The times are in steps.
-pub data Settings {
-  jobs: Int where it > 0,
-  trials: Size,
-  prompt: Size,
-  idle: Size where it > 1,
-  patience: Size,  // how long the service may take to start, or to settle
-  resubmit: Bool = false,
-  stages: List<Text> = [],  // the names of those to try, or none for all of them
-}
-
-pub spec fn Settings.chooses(self, name: Str) -> Bool { @stages.is_empty() or @stages.has(name) }
-
-// The stages are tried in turns, one for each name, or else all in one.
-pub fn Settings.turns(self) -> Size { max(@stages.size, 1) }
-
-// Returns none if the stages with this name weren't chosen.
-pub fn Settings.turn_of(self, name: Str) -> Size? {
-  claim (result is not none) == @chooses(name)
-
-  // A name that's given again keeps its first place.
-  claim if result is some(turn) {
-    if @stages.is_empty() {
-      turn == 0
-    } else {
-      @stages[turn] == name and not @stages[..turn].has(name)
-    }
-  }
-
-  if @stages.is_empty() { 0 } else { @stages.find(name) }
-}
-
-// How long the service has to be quiet to count as settled.
-pub fn Settings.quiet(self) -> Size { @idle / 2 }
 
 pub data Exited { how: Exit, at: Size }
 
@@ -277,8 +243,8 @@ pub data Rest {
 pub data Lull { baseline: Baseline, steps: Size }
 
 // The service has only idled for half of `--idle`.
-pub spec fn Settings.quiet_rest(self, idle: Idle) -> Rest {
-  Rest { idle, quiet: @idle / 2, gain_limit: none }
+pub spec fn quiet_rest(idle: Idle, settings: Settings) -> Rest {
+  Rest { idle, quiet: settings.idle / 2, gain_limit: none }
 }
 
 // For all of the latest `rest.quiet` steps, the service did no more than when it's idle. It has
