@@ -1,7 +1,7 @@
 // Whole experiments with `--stage`.
-import ./experiment { Findings }
 import ./fake_experiment { findings_of, outline, resubmitted, run_on }
 import ./fake_service { Design, FakeService, FakeStage, renderer, usual_settings }
+import ./findings { Findings }
 import ./phases { Activity }
 import ./settings { Settings }
 import ./target { Trouble }

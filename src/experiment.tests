@@ -2,6 +2,8 @@ import tasks
 import ./fake_experiment { findings_of, outline }
 import ./fake_service { Design, FakeStage, Reaction, renderer }
 import ./phases { Activity }
+import ./target { Trouble }
+import ./verdict { Verdict }
 
 test "announced stages get their verdicts, whatever the background and the cleanup" {
   design = Design { stages: renderer, has_idle_load: each(false, true), cleanup: each(0s, 300ms) }

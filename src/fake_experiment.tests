@@ -1,6 +1,7 @@
 // Runs whole experiments on a fake service, and sums up their findings for a test to compare.
-import ./experiment { Findings }
+import ./experiment
 import ./fake_service { Design, FakeService, usual_settings }
+import ./findings { Findings }
 import ./settings { Settings }
 import ./target { Jobs, Service }
 

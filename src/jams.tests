@@ -1,4 +1,3 @@
-// Whole experiments on services that a cancel jams, or that hang by themselves.
 import tasks
 import ./fake_experiment { findings_of, outline, resubmitted, run_on }
 import ./fake_service { Design, FakeService, FakeStage, Reaction, usual_settings }

@@ -2,7 +2,7 @@
 import printf
 import unicode
 import ./calibration { Calibration }
-import ./experiment { Findings, StageResult }
+import ./findings { Findings, StageResult }
 import ./recording { Gain }
 import ./resubmit { Resubmission }
 import ./trial { Trial }

@@ -1,7 +1,7 @@
 // Whole experiments with `--resubmit`.
-import ./experiment { StageResult }
 import ./fake_experiment { findings_of, resubmitted }
 import ./fake_service { Design, FakeStage, Fate, Reaction, Sequel, renderer }
+import ./findings { StageResult }
 
 test "each stage that's long enough gets its resubmit trials, at the same points, after all others" {
   built = [FakeStage {}, FakeStage { length: 60ms }, FakeStage { reaction: :finish_stage }]

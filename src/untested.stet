@@ -1,7 +1,7 @@
 // Finds the work that no trial could test. A stage that's too short, too quiet or not chosen may
 // ignore its cancel unseen, and several in a row can add up to a long time.
 import ./calibration { Calibration }
-import ./experiment { Findings, StageResult }
+import ./findings { Findings, StageResult }
 
 // The stages in `start..end`, and the most steps for which a measured job worked in them.
 pub data Run { start: Size, end: Size, worked: Size }
