@@ -5,7 +5,6 @@ import ./findings { Findings }
 import ./phases { Activity }
 import ./settings { Settings }
 import ./target { Trouble }
-import ./verdict { Outcome }
 
 test "only the chosen stages get trials, of either kind" {
   findings = findings_of(Design { stages: renderer }, resubmits: true, chosen: ["parse", "save"])
@@ -131,6 +130,6 @@ test "a job that has announced a stage that wasn't chosen isn't canceled there" 
   findings = run_on(edit service, settings)
   expect service.cancels.is_empty()
   expect findings.results[0].trials.map(each => each.outcome)
-    == List.filled(2, Outcome.excluded(:finished_first))
+    == [:excluded(:finished_first), :excluded(:finished_first)]
   expect resubmitted(findings)[0] == "excluded as finished_first and excluded as finished_first"
 }

@@ -1,6 +1,7 @@
 // What the experiment found, stage by stage.
 import ./calibration { Calibration }
 import ./impact { Impact }
+import ./outcome
 import ./pairs { Usual }
 import ./resubmit { Resubmission }
 import ./stages { Stage }
@@ -29,6 +30,7 @@ pub fn StageResult.is_due(self, turn: Size) -> Bool { @turn == turn and not @is_
 
 pub fn StageResult.verdict(self) -> Verdict? {
   // It's the verdict of a trial that counts, and is late if any of those was.
+  claim (result is none) == @trials.all(each => each.outcome is :excluded(_))
   claim if result is some(worst) {
     any each in @trials { each.outcome == :counted(worst) }
   }
@@ -39,7 +41,7 @@ pub fn StageResult.verdict(self) -> Verdict? {
     }
   }
 
-  verdict.overall(@trials.map(each => each.outcome))
+  outcome.worst(@trials.map(each => each.outcome))
 }
 
 pub fn StageResult.impact(self) -> Impact? {
@@ -52,7 +54,7 @@ pub fn StageResult.impact(self) -> Impact? {
     if each.outcome is :counted(found) { result is some(worst) and Int(found) <= Int(worst) }
   }
 
-  impact.worst(@resubmissions.map(each => each.outcome))
+  outcome.worst(@resubmissions.map(each => each.outcome))
 }
 
 pub spec fn trial_count(results: [StageResult]) -> Int { results.sum(each => each.trials.size) }

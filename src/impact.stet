@@ -1,5 +1,6 @@
 // Decides what a cancel cost the job that was submitted straight after it.
-import ./verdict { Exclusion, Timeline }
+import ./outcome { Outcome, Ranked }
+import ./verdict { Timeline }
 import ./watch { Exited, SecondJob }
 
 // These are in order, from best to worst.
@@ -11,13 +12,15 @@ pub table Impact | label: Str {
   kills_service  | "brings the service down"
 }
 
-pub type Outcome = counted(Impact) | excluded(Exclusion)
+pub Impact is Ranked {
+  fn rank(self) -> Int { Int(self) }
+}
 
-pub fn Outcome.is_harm(self) -> Bool { self is :counted(impact) and impact is not :not_delayed }
+pub fn Impact.is_harm(self) -> Bool { self is not :not_delayed }
 
 // `first` is the canceled job's timeline. Its work can't be told from the second job's, so this
 // goes only by what the commands did, and by whether the service exited.
-pub fn judge(first: Timeline, second: SecondJob?, usual: Size, prompt: Size) -> Outcome {
+pub fn judge(first: Timeline, second: SecondJob?, usual: Size, prompt: Size) -> Outcome<Impact> {
   // A job that finished before the cancel command returned never counts, and nor does one that may
   // have, unless the service died.
   claim (result == :excluded(:finished_first)) == has_completed_by(first, first.returned)
@@ -77,16 +80,4 @@ spec fn is_impact_on(job: SecondJob, impact: Impact, usual: Size, prompt: Size) 
       if 10 * (time - prompt) > 11 * usual { impact is :delayed } else { impact is :not_delayed }
     }
   }
-}
-
-// The worst among the outcomes that count.
-pub fn worst(outcomes: [Outcome]) -> Impact? {
-  claim if result is some(found) { outcomes.has(:counted(found)) }
-  claim every outcome in outcomes {
-    if outcome is :counted(impact) { result is some(found) and Int(impact) <= Int(found) }
-  }
-
-  outcomes
-    .filter_map(outcome => if outcome is :counted(impact) { impact } else { none })
-    .max_by(impact => Int(impact))
 }

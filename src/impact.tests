@@ -1,3 +1,5 @@
+import ./outcome { worst }
+
 const canceled = Timeline { sent: 10, returned: 11, stopped: 12 }
 
 // It's submitted at 11, and its submit command exits after `time`.
@@ -8,7 +10,7 @@ fn second_job(time: Size) -> SecondJob {
 const refused = Exited { how: :failed("exited with 9"), at: 30 }
 
 // The usual time is 59, so a job may take 74.9.
-fn outcome_of(second: SecondJob?) -> Outcome { judge(canceled, second, 59, 10) }
+fn outcome_of(second: SecondJob?) -> Outcome<Impact> { judge(canceled, second, 59, 10) }
 
 test outcome_of {
   second_job(1)                              => :counted(:not_delayed)
@@ -23,7 +25,7 @@ test outcome_of {
   none                                       => :excluded(:cancel_failed)
 }
 
-fn outcome_after(first: Timeline) -> Outcome { judge(first, second_job(100), 59, 10) }
+fn outcome_after(first: Timeline) -> Outcome<Impact> { judge(first, second_job(100), 59, 10) }
 
 test outcome_after {
   Timeline { ..canceled, completed: 11 }                      => :excluded(:finished_first)
@@ -43,8 +45,8 @@ test "a cancel that kills the service counts, even if it's never answered" {
   expect judge(fatal, none, 59, 10) == :counted(:kills_service)
 }
 
-expect worst([:excluded(:stuck)]) is none
-expect worst([:counted(:delayed), :excluded(:stuck), :counted(:not_delayed)]) == :delayed
-expect worst([:counted(:delayed), :counted(:failed)]) == :failed
-expect worst([:counted(:stuck), :counted(:failed)]) == :stuck
-expect worst([:counted(:stuck), :counted(:kills_service)]) == :kills_service
+expect worst<Impact>([:excluded(:stuck)]) is none
+expect worst<Impact>([:counted(:delayed), :excluded(:stuck), :counted(:not_delayed)]) == :delayed
+expect worst<Impact>([:counted(:delayed), :counted(:failed)]) == :failed
+expect worst<Impact>([:counted(:stuck), :counted(:failed)]) == :stuck
+expect worst<Impact>([:counted(:stuck), :counted(:kills_service)]) == :kills_service

@@ -3,11 +3,11 @@ import printf
 import unicode
 import ./calibration { Calibration }
 import ./findings { Findings, StageResult }
+import ./outcome { Exclusion, Outcome, Ranked }
 import ./recording { Gain }
 import ./resubmit { Resubmission }
 import ./trial { Trial }
 import ./untested { Run }
-import ./verdict { Exclusion }
 import ./work { Work, step }
 
 pub table Conclusion | exit_code: u8 | text: Str {
@@ -69,7 +69,11 @@ pub fn conclusion(findings: Findings) -> Conclusion {
 
   results = findings.results
   if results.any(result => result.trials.any(each => shows_waste(each))) { return :wasteful }
-  if results.any(result => result.resubmissions.any(each => each.outcome.is_harm())) {
+  if results.any(
+    result => result.resubmissions.any(
+      each => each.outcome is :counted(impact) and impact.is_harm()
+    )
+  ) {
     return :hurts_next_job
   }
 
@@ -231,24 +235,31 @@ fn stage_table(results: [StageResult]) -> Text {
 }
 
 fn stage_verdict(result: StageResult) -> Text {
-  if not result.is_chosen() { return "not chosen" }
-  if result.is_too_short { return "too short to test" }
-  if result.trials.is_empty() { return "not tested" }
-  verdict = result.verdict() else return "no verdict, since every trial was excluded"
-
-  counted = result.trials.filter(each => each.outcome is :counted(_))
-  agreeing = counted.count(each => each.outcome == :counted(verdict))
-  var text = "{verdict.label} {tally(agreeing, counted.size, result.trials.size)}"
-
   var left = Gain {}
-  for each in counted { left = left.max(each.left) }
-  if left != Gain {} { text += ", and leaves {gain_text(left)}" }
-  text
+  for each in result.trials {
+    if each.outcome is :counted(_) { left = left.max(each.left) }
+  }
+
+  text = summary(result, result.trials.map(each => each.outcome), "verdict", worst => worst.label)
+  if left == Gain {} { text } else { "{text}, and leaves {gain_text(left)}" }
 }
 
-fn tally(agreeing: Int, counted: Int, all: Int) -> Text {
-  excluded = if all > counted { ", {all - counted} more excluded" } else { "" }
-  "({agreeing} of {counted.with_noun("trial", "trials")}{excluded})"
+// Sums up a stage's trials of one kind. `noun` is the report's word for what they find.
+fn summary<T: Ranked + Equal + Copy>(
+  result: StageResult,
+  outcomes: [Outcome<T>],
+  noun: Str,
+  label_of: fn(T) -> Text,
+) -> Text {
+  if not result.is_chosen() { return "not chosen" }
+  if result.is_too_short { return "too short to test" }
+  if outcomes.is_empty() { return "not tested" }
+  worst = outcome.worst(outcomes) else return "no {noun}, since every trial was excluded"
+
+  agreeing = outcomes.count(each => each == :counted(worst))
+  counted = outcomes.count(each => each is :counted(_))
+  excluded = if outcomes.size > counted { ", {outcomes.size - counted} more excluded" } else { "" }
+  "{label_of(worst)} ({agreeing} of {counted.with_noun("trial", "trials")}{excluded})"
 }
 
 fn resubmission_table(results: [StageResult], usual: Size) -> Text {
@@ -284,14 +295,7 @@ fn impact_table(results: [StageResult]) -> Text {
 }
 
 fn stage_impact(result: StageResult) -> Text {
-  trials = result.resubmissions
-  if not result.is_chosen() { return "not chosen" }
-  if result.is_too_short { return "too short to test" }
-  if trials.is_empty() { return "not tested" }
-  impact = result.impact() else return "no outcome, since every trial was excluded"
-
-  agreeing = trials.count(each => each.outcome == :counted(impact))
-  "{impact.label} {tally(agreeing, trials.count(each => each.outcome is :counted(_)), trials.size)}"
+  summary(result, result.resubmissions.map(each => each.outcome), "outcome", worst => worst.label)
 }
 
 // Reading a very large service, or sharing a busy machine, can hold the samples up.

@@ -2,7 +2,6 @@ import tasks
 import ./fake_experiment { findings_of, run_on }
 import ./fake_service { Design, FakeService, FakeStage, Mishap, Sequel, usual_settings }
 import ./settings { Settings }
-import ./verdict { Exclusion }
 
 const whole_report: [u8] = embed "report.expected.txt"
 const resubmit_report: [u8] = embed "report.resubmit.expected.txt"

@@ -1,7 +1,8 @@
 // Submits one job, cancels it, and times a second job that's submitted at once.
 import ./calibration { Calibration }
 import ./history
-import ./impact { Outcome }
+import ./impact { Impact }
+import ./outcome { Outcome }
 import ./pairs { Usual }
 import ./settings { Settings }
 import ./settling { Terms, settled_rest, wind_up }
@@ -14,7 +15,7 @@ import ./watch { Watch, is_left_at }
 
 // A resubmit trial. It holds no work, since the two jobs' can't be told apart.
 pub data Resubmission {
-  outcome: Outcome,
+  outcome: Outcome<Impact>,
   sent: Int? = none,              // when the first job was canceled, from its stage's origin
   time: Int? = none,              // the second job's, if it ended
   is_second_stuck: Bool = false,  // even if the trial is excluded

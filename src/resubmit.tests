@@ -25,7 +25,7 @@ fn trial_of(reaction: Reaction, extras: Design = Design { stages: [] }) -> Resub
   first_trial(Design { ..extras, stages: [FakeStage { reaction }, FakeStage {}] })
 }
 
-fn summary(reaction: Reaction, after_cancel: Sequel) -> (Outcome, Int?, Bool) {
+fn summary(reaction: Reaction, after_cancel: Sequel) -> (Outcome<Impact>, Int?, Bool) {
   done = trial_of(reaction, Design { stages: [], after_cancel })
   (done.outcome, done.time, done.is_settled)
 }
@@ -97,7 +97,7 @@ test "a first job that finishes first never counts, even if its reply is slow" {
   expect first_trial(design).outcome is :excluded(:finished_first | :completed_soon)
 }
 
-fn outcome_of(extras: Design) -> Outcome { trial_of(:stop, extras).outcome }
+fn outcome_of(extras: Design) -> Outcome<Impact> { trial_of(:stop, extras).outcome }
 
 test outcome_of {
   Design { stages: [], fails_from_job: first_trial_job } => :excluded(:job_failed)

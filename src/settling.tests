@@ -2,7 +2,6 @@ import tasks
 import ./fake_experiment { findings_of, outline }
 import ./fake_service { Design, FakeStage, Fate, Reaction, varying }
 import ./phases { Activity }
-import ./verdict { Outcome }
 import ./work { Work }
 
 test "a service that doesn't settle is restarted before the next trial" {
@@ -59,7 +58,8 @@ test "the service settles after the client of a job that finished first is stopp
   }
 
   trials = findings_of(design).results[0].trials
-  expect trials.map(each => each.outcome) == List.filled(2, Outcome.excluded(:finished_first))
+  expect trials.map(each => each.outcome)
+    == [:excluded(:finished_first), :excluded(:finished_first)]
 }
 
 test "a slower job's delayed cleanup isn't left to be counted in the next trial" {

@@ -3,6 +3,7 @@ import ./baseline { Baseline }
 import ./calibration { Calibration }
 import ./history
 import ./meter { Resource }
+import ./outcome { Outcome }
 import ./phases
 import ./recording { Gain }
 import ./settings { Settings }
@@ -10,12 +11,12 @@ import ./settling { Terms, settle_after, settled_rest, wind_up }
 import ./stages { Stage }
 import ./target { Jobs, Service, Trouble }
 import ./timeline
-import ./verdict { Ending, Landmarks, Outcome, Timeline }
+import ./verdict { Ending, Landmarks, Timeline, Verdict }
 import ./watch { Exited, Rest, Watch, is_left_at, quiet_rest }
 import ./work { Work }
 
 pub data Trial {
-  outcome: Outcome,
+  outcome: Outcome<Verdict>,
   timeline: Timeline? = none,  // none if the job was never canceled
   abandoned: Work = Work {},
   left: Gain = Gain {},  // beyond what a complete job leaves

@@ -1,4 +1,5 @@
 import ./fake_service { Design, FakeService, FakeStage, Reaction, usual_settings }
+import ./outcome { worst }
 import ./verdict { Verdict }
 
 // Cancels 200 ms into the first stage.
@@ -14,7 +15,7 @@ fn trial_of(reaction: Reaction, extras: Design = Design { stages: [] }) -> Trial
   first_trial(Design { ..extras, stages: [FakeStage { reaction }, FakeStage {}, FakeStage {}] })
 }
 
-fn verdict_of(reaction: Reaction) -> Verdict? { verdict.overall([trial_of(reaction).outcome]) }
+fn verdict_of(reaction: Reaction) -> Verdict? { worst([trial_of(reaction).outcome]) }
 
 test verdict_of {
   :stop               => :prompt
@@ -51,7 +52,7 @@ test "a slower job that ends by waiting is watched until it reports success" {
   expect trial.is_settled
 }
 
-fn outcome_of_skipping(names: List<Text>, skipped: Size) -> Outcome {
+fn outcome_of_skipping(names: List<Text>, skipped: Size) -> Outcome<Verdict> {
   var built = names.map(name => FakeStage { name, reaction: :finish_job })
   built[skipped].trial_length = 0s
   first_trial(Design { stages: built }).outcome

@@ -1,7 +1,8 @@
-// Decides what one trial shows, and what a stage's trials show together.
+// Decides what one ordinary trial shows.
 part measured_pace
 
 import ./baseline { Baseline }
+import ./outcome { Outcome, Ranked }
 import ./stages { CompleteJob, Span, Stage }
 import ./work { Measure, Work, step }
 
@@ -18,19 +19,9 @@ pub table Verdict | label: Str                            | is_late: Bool {
   kills_service   | "brings the service down"             | true
 }
 
-pub table Exclusion | label: Str {
-  finished_first    | "the job finished before the cancellation"
-  job_failed        | "the job failed before the cancellation"
-  stuck             | "the job got stuck before it could be canceled"
-  missed_stage      | "the job wasn't in this stage"
-  cancel_failed     | "the cancel command didn't succeed"
-  slow_cancel       | "the work stopped at some point during a slow cancel command"
-  completed_quietly | "the job completed with no more work, so it may have finished first"
-  completed_early   | "the submit command reported success for a job that was cut short"
-  completed_soon    | "the job completed just after the cancellation, so it may have finished first"
+pub Verdict is Ranked {
+  fn rank(self) -> Int { Int(self) }
 }
-
-pub type Outcome = counted(Verdict) | excluded(Exclusion)
 
 pub type Ending = quiet | busy | exited
 
@@ -268,7 +259,7 @@ fn range_of(times: [Size]) -> Range {
 }
 
 // `prompt` is how many steps a prompt stop may take.
-pub fn judge(trial: Timeline, landmarks: Landmarks, prompt: Size) -> Outcome {
+pub fn judge(trial: Timeline, landmarks: Landmarks, prompt: Size) -> Outcome<Verdict> {
   // A job that finished before the cancel command returned is excluded, even if its success was
   // reported only after its cleanup.
   claim if trial.completed is some(at) {
@@ -430,7 +421,7 @@ pub fn judge(trial: Timeline, landmarks: Landmarks, prompt: Size) -> Outcome {
   }
 }
 
-fn judge_quick_stop(trial: Timeline, landmarks: Landmarks, prompt: Size) -> Outcome {
+fn judge_quick_stop(trial: Timeline, landmarks: Landmarks, prompt: Size) -> Outcome<Verdict> {
   // A stage that only waits shows no work, but its announcement shows that the job went on.
   announced_late = trial.late_announcement(prompt) is not none
   if trial.completed is some(at) {
@@ -453,7 +444,7 @@ fn judge_quick_stop(trial: Timeline, landmarks: Landmarks, prompt: Size) -> Outc
   :counted(if boundary_would_look_late { :prompt } else { :too_quiet })
 }
 
-fn judge_late_stop(trial: Timeline, landmarks: Landmarks, prompt: Size) -> Outcome {
+fn judge_late_stop(trial: Timeline, landmarks: Landmarks, prompt: Size) -> Outcome<Verdict> {
   if trial.completed is some(at) { return judge_late_success(trial, at, landmarks, prompt) }
 
   guess = by_clock(trial.stopped, landmarks, prompt)
@@ -461,7 +452,12 @@ fn judge_late_stop(trial: Timeline, landmarks: Landmarks, prompt: Size) -> Outco
   :counted(announced.correct(guess, trial, landmarks.is_next_inferred, prompt))
 }
 
-fn judge_late_success(trial: Timeline, at: Int, landmarks: Landmarks, prompt: Size) -> Outcome {
+fn judge_late_success(
+  trial: Timeline,
+  at: Int,
+  landmarks: Landmarks,
+  prompt: Size,
+) -> Outcome<Verdict> {
   is_whole =
     not trial.lacks_last_stage() or has_reached(max(trial.stopped, at), landmarks.end, prompt)
   if is_whole { :counted(:at_end) } else { :excluded(:completed_early) }
@@ -518,26 +514,3 @@ fn has_reached(time: Int, landmark: Range, prompt: Size) -> Bool {
 
 // A trial may run a little faster or slower than any complete job did.
 fn leeway(landmark: Range, prompt: Size) -> Int { prompt / 2 + landmark.latest / 10 }
-
-// A stage is as bad as the worst of its trials that count.
-pub fn overall(outcomes: [Outcome]) -> Verdict? {
-  claim (result is none) == outcomes.all(outcome => outcome is :excluded(_))
-  claim if result is some(worst) { outcomes.has(:counted(worst)) }
-  claim every outcome in outcomes {
-    if outcome is :counted(verdict) { result is some(worst) and Int(verdict) <= Int(worst) }
-  }
-
-  // A stage is never let off if a trial saw it carry on.
-  claim every outcome in outcomes {
-    if outcome is :counted(verdict) and verdict.is_late { result is some(worst) and worst.is_late }
-  }
-
-  var worst: Verdict? = none
-  for outcome in outcomes {
-    :counted(verdict) = outcome else continue
-    if worst is some(so_far) and Int(so_far) >= Int(verdict) { continue }
-    worst = verdict
-  }
-
-  worst
-}

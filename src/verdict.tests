@@ -1,4 +1,5 @@
 import ./baseline { Aftermath, Idle }
+import ./outcome { worst }
 import ./work { Work }
 
 const middle_stage = Landmarks {
@@ -9,9 +10,9 @@ const middle_stage = Landmarks {
 
 fn stopping_at(stopped: Int) -> Timeline { Timeline { sent: 10, returned: 11, stopped } }
 
-fn outcome_of(trial: Timeline) -> Outcome { judge(trial, middle_stage, 10) }
+fn outcome_of(trial: Timeline) -> Outcome<Verdict> { judge(trial, middle_stage, 10) }
 
-fn verdict_of_stop(stopped: Int) -> Verdict? { overall([outcome_of(stopping_at(stopped))]) }
+fn verdict_of_stop(stopped: Int) -> Verdict? { worst([outcome_of(stopping_at(stopped))]) }
 
 test verdict_of_stop {
   10  => :prompt
@@ -64,7 +65,7 @@ test "a job that reports success without its last stage counts only if it took l
 }
 
 fn verdict_of_silence(stopped: Int, ended: Int?) -> Verdict? {
-  overall([outcome_of(Timeline { ..stopping_at(stopped), announced: Announcements { ended } })])
+  worst([outcome_of(Timeline { ..stopping_at(stopped), announced: Announcements { ended } })])
 }
 
 // No later stage was announced, which says nothing once the submit command has exited.
@@ -79,7 +80,7 @@ test verdict_of_silence {
 
 fn verdict_after_next(began: Int, stopped: Int, has_last_stage: Bool) -> Verdict? {
   announced = Announcements { has_last_stage }
-  overall([outcome_of(Timeline { ..stopping_at(stopped), later_stages: [began], announced })])
+  worst([outcome_of(Timeline { ..stopping_at(stopped), later_stages: [began], announced })])
 }
 
 // The next stage was announced, and may be the last.
@@ -100,7 +101,7 @@ fn quietly_announcing(later_stages: List<Int>) -> Timeline {
 
 fn verdict_and_time(later_stages: List<Int>) -> (Verdict?, Int) {
   trial = quietly_announcing(later_stages)
-  (overall([outcome_of(trial)]), trial.went_on(10))
+  (worst([outcome_of(trial)]), trial.went_on(10))
 }
 
 test verdict_and_time {
@@ -141,7 +142,7 @@ test "a late announcement changes nothing for a trial that's excluded, or is lat
   expect Timeline { ..trial, stopped: 40 }.went_on(10) == 29
 }
 
-fn outcome_after_slow_cancel(later_stages: List<Int>) -> Outcome {
+fn outcome_after_slow_cancel(later_stages: List<Int>) -> Outcome<Verdict> {
   outcome_of(Timeline { ..quietly_announcing(later_stages), returned: 51, stopped: 50 })
 }
 
@@ -204,7 +205,7 @@ test "landmarks leave out a wait that can't be seen" {
 }
 
 // One measured job computes for this many steps, and the other for 50.
-fn outcome_beside(length: Size) -> Outcome {
+fn outcome_beside(length: Size) -> Outcome<Verdict> {
   jobs = [length, 50].map(finished => {
     CompleteJob { steps: List.filled(finished, Work { cpu: 20_000 }), finished }
   })
@@ -221,9 +222,14 @@ test outcome_beside {
   50 => :counted(:prompt)
 }
 
-expect overall([]) is none
-expect overall([:excluded(:finished_first)]) is none
-expect overall([:counted(:too_quiet), :counted(:prompt), :excluded(:finished_first)]) == :prompt
-expect overall([:counted(:prompt), :counted(:at_boundary), :counted(:prompt)]) == :at_boundary
-expect overall([:counted(:jams_service), :counted(:never_stops)]) == :jams_service
-expect overall([:counted(:jams_service), :counted(:kills_service)]) == :kills_service
+expect worst<Verdict>([]) is none
+expect worst<Verdict>([:excluded(:finished_first)]) is none
+
+expect worst<Verdict>([:counted(:too_quiet), :counted(:prompt), :excluded(:finished_first)])
+  == :prompt
+
+expect worst<Verdict>([:counted(:prompt), :counted(:at_boundary), :counted(:prompt)])
+  == :at_boundary
+
+expect worst<Verdict>([:counted(:jams_service), :counted(:never_stops)]) == :jams_service
+expect worst<Verdict>([:counted(:jams_service), :counted(:kills_service)]) == :kills_service
