@@ -9,7 +9,7 @@ import ./settling { Terms, settled_rest, wind_up }
 import ./stages { Stage }
 import ./target { Jobs, Trouble }
 import ./timeline
-import ./trial
+import ./trial { Missed }
 import ./verdict { Ending }
 import ./watch { Watch, is_left_at }
 
@@ -79,13 +79,8 @@ pub fn run(
   terms = Terms { ..trial.terms_of(stage, calibration, settings), pair_gain: usual.gain }
   var watch = Watch.of_new_job(calibration.baseline.idle.headcount)
   origin = trial.wait_for_point(edit watch, stage, point, calibration, settings) else {
-    missed = trial.end_without_cancel(edit watch, terms)
-    :excluded(reason) = missed.outcome else panic("a job that wasn't canceled is excluded")
-    return Resubmission {
-      outcome: :excluded(reason),
-      complaint: missed.complaint,
-      is_settled: missed.is_settled,
-    }
+    Missed { reason, complaint, is_settled } = trial.end_without_cancel(edit watch, terms)
+    return Resubmission { outcome: :excluded(reason), complaint, is_settled }
   }
 
   // This step keeps the proof quick.
@@ -140,11 +135,11 @@ fn assess(
 ) -> Resubmission {
   claim if succeeds {
     first = timeline.of(watch, stage, origin, sent, ending, calibration)
-    result.outcome == impact.judge(first, watch.second(), usual, prompt)
+    result.outcome == impact.judge(first, watch.second, usual, prompt)
   }
 
   // The second job's time is by its own events.
-  claim if succeeds and watch.second_submitted is some(submitted) {
+  claim if succeeds and watch.second?.submitted is some(submitted) {
     ended = history.second_cleanup_began(watch.heard) else history.second_exit(watch.heard)?.at
     result.time == ended.map(at => at - submitted)
       and result.is_second_stuck
@@ -152,7 +147,7 @@ fn assess(
   }
 
   first = timeline.of(watch, stage, origin, sent, ending, calibration)
-  second = watch.second()
+  second = watch.second
   Resubmission {
     outcome: impact.judge(first, second, usual, prompt),
     sent: first.sent,

@@ -3,7 +3,7 @@ import ./baseline { Baseline }
 import ./calibration { Calibration }
 import ./history
 import ./meter { Resource }
-import ./outcome { Outcome }
+import ./outcome { Exclusion, Outcome }
 import ./phases
 import ./recording { Gain }
 import ./settings { Settings }
@@ -28,6 +28,9 @@ pub data Trial {
 }
 
 pub fn Trial.is_stuck(self) -> Bool { @outcome is :excluded(:stuck) }
+
+// A trial of either kind whose job never got to its point, and so wasn't canceled.
+pub data Missed { reason: Exclusion, complaint: Text? = none, is_settled: Bool = false }
 
 // Cancels a job `point` steps after the origin of the stage. It's watched as if it had at least
 // `least_remaining` steps to go.
@@ -99,8 +102,10 @@ pub fn run(
 
   terms = terms_of(stage, calibration, settings, least_remaining)
   var watch = Watch.of_new_job(calibration.baseline.idle.headcount, calibration.kept)
-  origin = wait_for_point(edit watch, stage, point, calibration, settings)
-    else return end_without_cancel(edit watch, terms)
+  origin = wait_for_point(edit watch, stage, point, calibration, settings) else {
+    Missed { reason, complaint, is_settled } = end_without_cancel(edit watch, terms)
+    return Trial { outcome: :excluded(reason), complaint, is_settled }
+  }
 
   // A quiet service may only be between stages, so it's watched until the job would have ended.
   sent = watch.now()
@@ -188,26 +193,23 @@ spec fn is_at_point(watch: Watch, stage: Stage, origin: Size, point: Int) -> Boo
 }
 
 // Ends a trial whose job never got to its point.
-pub fn end_without_cancel(edit watch: Watch, terms: Terms) -> Trial {
+pub fn end_without_cancel(edit watch: Watch, terms: Terms) -> Missed {
   // An earlier cancel may have jammed the service, which then looks idle but needs a restart.
   if not watch.is_job_over() {
     watch.stop_commands()
-    return Trial { outcome: :excluded(:stuck) }
+    return Missed { reason: :stuck }
   }
 
   // A job that has announced its cleanup has yet to say whether it succeeded.
   _ = follow(edit watch, watch.now(), terms)
-  var trial = without_cancel(watch)
-  trial.is_settled = wind_up(edit watch, watch.submit?.at, terms)
-  trial
-}
-
-fn without_cancel(watch: Watch) -> Trial {
-  if watch.submit?.how is some(:failed(reason)) {
-    Trial { outcome: :excluded(:job_failed), complaint: reason }
+  var missed = if watch.submit?.how is some(:failed(complaint)) {
+    Missed { reason: :job_failed, complaint }
   } else {
-    Trial { outcome: :excluded(:finished_first) }
+    Missed { reason: :finished_first }
   }
+
+  missed.is_settled = wind_up(edit watch, watch.submit?.at, terms)
+  missed
 }
 
 pub fn terms_of(

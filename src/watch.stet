@@ -34,9 +34,7 @@ pub type Watch {
   pub readonly submit: Exited? = none,
   pub readonly cancel: Exited? = none,
   pub readonly heard: ProofOnly<List<Heard>> = proof_only([]),
-  pub readonly second_submitted: Size? = none,
-  pub readonly second_cleanup_began: Size? = none,
-  pub readonly second_exit: Exited? = none,
+  pub readonly second: SecondJob? = none,
   began: MonotonicTime,
   identifies_files: Bool = false,
 }
@@ -44,8 +42,8 @@ pub type Watch {
   claim @submit == history.submit_exit(@heard)
   claim @cancel == history.cancel_exit(@heard)
   claim @marks == history.marks(@heard) and @cleanup_began == history.cleanup_began(@heard)
-  claim @second_exit == history.second_exit(@heard)
-  claim @second_cleanup_began == history.second_cleanup_began(@heard)
+  claim @second?.exit == history.second_exit(@heard)
+  claim @second?.cleanup_began == history.second_cleanup_began(@heard)
 
 pub fn Watch.new(idle: Headcount, kept: Kept = Kept {}) -> Watch {
   Watch { recording: Recording.new(take_sample(), idle, kept), began: Clock.monotonic() }
@@ -63,22 +61,14 @@ pub fn Watch.of_new_job(idle: Headcount, kept: Kept = Kept {}) -> Watch {
 pub fn Watch.tell_files_apart(edit self) { @identifies_files = true }
 
 pub fn Watch.submit_second(edit self) {
+  require @second is none
+
   // The latest sample may have been slow, and that's no part of the job's time.
-  @second_submitted = max((Clock.monotonic() - @began) / step, @now())
+  @second = SecondJob { submitted: max((Clock.monotonic() - @began) / step, @now()) }
   :started = Jobs.submit_second() else fail Trouble.interrupted
 }
 
-pub fn Watch.second(self) -> SecondJob? {
-  SecondJob {
-    submitted: try @second_submitted,
-    cleanup_began: @second_cleanup_began,
-    exit: @second_exit,
-  }
-}
-
-pub fn Watch.is_second_running(self) -> Bool {
-  @second_submitted is not none and @second_exit is none
-}
+pub fn Watch.is_second_running(self) -> Bool { @second is some(job) and job.exit is none }
 
 fn take_sample() -> Sample {
   match Service.sample() {
@@ -128,9 +118,13 @@ pub fn Watch.advance(edit self, urgent: [Event] = []) {
       :submit_exited(how) => @submit = Exited { how, at: now }
       :cancel_exited(how) => @cancel = Exited { how, at: now }
       :second_stage(name) => if name == cleanup_stage {
-        @second_cleanup_began = @second_cleanup_began else now
+        edit second = @second else panic("a second job was submitted")
+        second.cleanup_began = second.cleanup_began else now
       }
-      :second_exited(how) => @second_exit = Exited { how, at: now }
+      :second_exited(how) => {
+        edit second = @second else panic("a second job was submitted")
+        second.exit = Exited { how, at: now }
+      }
     }
   }
 
@@ -217,13 +211,13 @@ pub fn Watch.wait_for_cancel_until(edit self, deadline: Int, urgent: [Event] = [
 pub fn Watch.wait_for_second(edit self, limit: Size) -> SecondJob {
   claim @has_heard_all(since: old self)
 
-  claim if succeeds { @second() == result }
+  claim if succeeds { @second == result }
   claim if succeeds and result.exit is none { @now() >= result.submitted + limit }
 
   loop {
     invariant @has_heard_all(since: old self)
 
-    second = @second() else panic("a second job was submitted")
+    second = @second else panic("a second job was submitted")
     if second.exit is not none or @now() >= second.submitted + limit { return second }
     @advance()
   }
@@ -319,7 +313,7 @@ pub fn Watch.is_job_over(self) -> Bool { @submit is not none or @cleanup_began i
 // When the last of the submit and cancel commands exited, if they all have.
 pub fn Watch.commands_ended(self) -> Size? {
   if @is_second_running() { return none }
-  max(max(try @submit?.at, try @cancel?.at), @second_exit?.at else 0)
+  max(max(try @submit?.at, try @cancel?.at), @second?.exit?.at else 0)
 }
 
 // Stops whichever of the commands are still running.

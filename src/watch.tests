@@ -80,7 +80,7 @@ test "neither job's announcements or exit are taken for the other's" {
 
   expect watch.marks == [Mark { name: "parse", at: 1 }, Mark { name: "save", at: 2 }]
   expect watch.cleanup_began == 3 and watch.submit == Exited { how: refused, at: 4 }
-  expect watch.second()
+  expect watch.second
     == SecondJob { submitted: 1, cleanup_began: 5, exit: Exited { how: :succeeded, at: 6 } }
 }
 
