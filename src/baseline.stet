@@ -1,7 +1,7 @@
 // What the service does anyway, when it's idle and after a complete job. Only work beyond that can
 // have been abandoned.
+import ./counts { Counts }
 import ./headcount { Headcount }
-import ./recording { Gain }
 import ./work { Measure, Work }
 
 pub type Idle {
@@ -127,20 +127,20 @@ fn Idle.busy_until(self, steps: [Work], extra: Work) -> Size {
 }
 
 // What followed a complete job, until the service had settled.
-pub data Aftermath { steps: List<Work>, gain: Gain = Gain {} }
+pub data Aftermath { steps: List<Work>, gain: Counts = Counts {} }
 
 pub type Baseline {
   pub readonly idle: Idle,
   // The helpers and files that the service has between jobs. A cancel may kill some of them, and
   // it's no leak if a later job replaces those.
-  pub readonly stock: Gain,
+  pub readonly stock: Counts,
   // Each of these is the most that followed any complete job.
   pub readonly cleanup: Work = Work {},
   pub readonly cleanup_steps: Size = 0,
-  pub readonly usual_gain: Gain = Gain {},
+  pub readonly usual_gain: Counts = Counts {},
 }
 
-pub fn Baseline.of(idle: Idle, aftermaths: [Aftermath], stock: Gain = Gain {}) -> Baseline {
+pub fn Baseline.of(idle: Idle, aftermaths: [Aftermath], stock: Counts = Counts {}) -> Baseline {
   claim result.idle == idle and result.stock == stock
   claim every aftermath in aftermaths { result.allows(aftermath) }
 
@@ -239,7 +239,7 @@ pub proof fn cleanup_is_never_abandoned(idle: Idle, aftermaths: [Aftermath], one
   require aftermaths.has(one)
 
   claim if Baseline.of(idle, aftermaths) returns baseline {
-    finds_nothing(baseline, one.steps) and one.gain.beyond(baseline.usual_gain) == Gain {}
+    finds_nothing(baseline, one.steps) and one.gain.beyond(baseline.usual_gain) == Counts {}
   }
 }
 

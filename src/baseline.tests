@@ -74,12 +74,12 @@ test "cleanup of one kind doesn't excuse work of another" {
 
 test "the largest cleanup of each kind is allowed, whichever job it followed" {
   baseline = Baseline.of(quiet_idle(), [
-    Aftermath { steps: times(9, computing), gain: Gain { files: 2 } },
-    Aftermath { steps: times(3, Work { cpu: 20_000, written: 900 }), gain: Gain { helpers: 1 } },
+    Aftermath { steps: times(9, computing), gain: Counts { files: 2 } },
+    Aftermath { steps: times(3, Work { cpu: 20_000, written: 900 }), gain: Counts { helpers: 1 } },
   ])
 
   expect baseline.cleanup == Work { cpu: 180_000, written: 2700 }
-  expect baseline.usual_gain == Gain { helpers: 1, files: 2 }
+  expect baseline.usual_gain == Counts { helpers: 1, files: 2 }
 }
 
 test "a steady load that drifts a little is still idling" {

@@ -1,9 +1,10 @@
 // Measures the idle service and some complete jobs, before anything is canceled.
 import tasks
 import ./baseline { Aftermath, Baseline, Idle }
+import ./counts { Counts }
 import ./headcount { Headcount }
 import ./kept { Kept }
-import ./recording { Gain, Recording, Tenure }
+import ./recording { Recording, Tenure }
 import ./settings { Settings }
 import ./stages { CompleteJob }
 import ./target { Trouble }
@@ -60,7 +61,7 @@ pub fn measure(settings: Settings, is_starting: Bool) -> Calibration {
   idling =
     warm.recording.released_files.filter(file => file.start >= warm.now() - 2 * settings.idle)
 
-  var jobs = List<CompleteJob>(), aftermaths = List<Aftermath>(), stock = Gain {}
+  var jobs = List<CompleteJob>(), aftermaths = List<Aftermath>(), stock = Counts {}
   var recordings = List<Recording>()
   for number in 1..=settings.jobs {
     // The baseline comes from just what followed each of the jobs.
@@ -127,7 +128,12 @@ spec fn are_aftermaths_of(aftermaths: [Aftermath], jobs: [CompleteJob]) -> Bool 
   }
 }
 
-proof fn cleanups_are_usual(idle: Idle, aftermaths: [Aftermath], stock: Gain, jobs: [CompleteJob]) {
+proof fn cleanups_are_usual(
+  idle: Idle,
+  aftermaths: [Aftermath],
+  stock: Counts,
+  jobs: [CompleteJob],
+) {
   require are_aftermaths_of(aftermaths, jobs)
 
   claim if Baseline.of(idle, aftermaths, stock) returns baseline {
@@ -171,7 +177,7 @@ fn measure_idle(edit watch: Watch, cold: Idle, is_starting: Bool, settings: Sett
     // A slower loop doesn't show in each period. What's replaced just after the job may be no
     // loop's.
     replaced = watch.recording.replaced_since(start + settings.quiet(), headcount.usual)
-    headcount.passing = headcount.passing.max(replaced)
+    headcount.replaced = headcount.replaced.max(replaced)
 
     both = watch.recording.idle_steps(2 * settings.idle, headcount)
     first = both[..settings.idle]
@@ -200,14 +206,14 @@ fn measure_idle(edit watch: Watch, cold: Idle, is_starting: Bool, settings: Sett
 }
 
 // Also returns what the service gained by the job, and its recording.
-fn measure_job(idle: Idle, settings: Settings) -> (CompleteJob, Gain, Recording) {
+fn measure_job(idle: Idle, settings: Settings) -> (CompleteJob, Counts, Recording) {
   // Only a job that succeeded is measured. It ends at that, unless it announced its cleanup.
   claim if succeeds {
     (job, gain, _) = result
     last Watch.is_at(seen, _) returned true
       and job.steps == seen.recording.steps
       and job.marks == seen.marks
-      and seen.recording.has_gained_at_most(gain, Gain {})
+      and seen.recording.has_gained_at_most(gain, Counts {})
       and any Watch.wait_for_submit(_) returned exited {
         exited.how is :succeeded and job.finished == (seen.cleanup_began else exited.at)
       }
@@ -237,7 +243,7 @@ pub fn settle(edit watch: Watch, ended: Size, idle: Idle, settings: Settings) ->
   // A trial that stops at once is watched for as long as its job would have run. Cleanup may come
   // after a delay, and whatever a trial could see of it has to be seen here first.
   lull = ended + settings.quiet()
-  rest = Rest { idle, quiet: lull, gain_limit: Gain {} }
+  rest = Rest { idle, quiet: lull, gain_limit: Counts {} }
   if watch.settle(rest, ended + lull, settings.patience) { return true }
 
   // Failing that, whatever it still holds is what a complete job leaves behind.

@@ -71,7 +71,7 @@ test "a job ends where it announces its cleanup" {
 
 test "a file that every job leaves open is usual" {
   expect calibrate(Design { ..plain, always_leaks_file: true }).baseline.usual_gain
-    == Gain { files: 1 }
+    == Counts { files: 1 }
 }
 
 test "only a service that has just been started is waited for, and not forever" {

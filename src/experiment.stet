@@ -3,10 +3,10 @@ part experiment_terms
 
 import ./boundaries
 import ./calibration { Calibration }
+import ./counts { Counts }
 import ./findings { Findings, StageResult, trial_count }
 import ./jams
 import ./pairs { Usual }
-import ./recording { Gain }
 import ./recovery { restart }
 import ./resubmit { Resubmission }
 import ./settings { Settings }
@@ -23,7 +23,7 @@ type Round = ordinary | resubmit(Usual)
 // Fails if the service or its pairs can't be measured, or no stage has one of the chosen names.
 // After that, any trouble is one of the findings.
 pub fn run(settings: Settings, is_starting: Bool) -> Findings {
-  claim before trial.run(_, _, measured, _, _) { is_fit_for_trial(measured, Gain {}, settings) }
+  claim before trial.run(_, _, measured, _, _) { is_fit_for_trial(measured, Counts {}, settings) }
   claim before resubmit.run(_, _, measured, usual, _) {
     is_fit_for_trial(measured, usual.gain, settings)
   }

@@ -3,7 +3,7 @@ part of experiment
 
 // The service has just been seen to be quiet. It has also gained no more than a complete job
 // leaves, or than `pair_gain`, unless it has had no trial since it was calibrated or restarted.
-spec fn is_fit_for_trial(measured: Calibration, pair_gain: Gain, settings: Settings) -> Bool {
+spec fn is_fit_for_trial(measured: Calibration, pair_gain: Counts, settings: Settings) -> Bool {
   is_left_at(settling.settled_rest(measured.baseline, settings, pair_gain))
     or (is_left_at(quiet_rest(measured.baseline.idle, settings))
       and (after trial.run returned _ { restart returned _ })
@@ -13,7 +13,7 @@ spec fn is_fit_for_trial(measured: Calibration, pair_gain: Gain, settings: Setti
 // The same, for a function that began with the findings `was`. It may rely on their flag for as
 // long as it leaves the service alone.
 spec fn is_ready(was: Findings, measured: Calibration, round: Round, settings: Settings) -> Bool {
-  pair_gain = if round is :resubmit(usual) { usual.gain } else { Gain {} }
+  pair_gain = if round is :resubmit(usual) { usual.gain } else { Counts {} }
   is_untouched = is_left_alone()
     and Watch.is_at never called
     and trial.run never called

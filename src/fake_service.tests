@@ -1,10 +1,10 @@
 // A service in simulated time, whose stages react to a cancellation as a test chooses.
 import sim
 import tasks
+import ./counts { Counts }
 import ./meter { Resource, Sample }
 import ./phases { Activity }
 import ./proc { Identity, Pid }
-import ./recording { Gain }
 import ./settings { Settings }
 import ./target { Event, Jobs, Service }
 
@@ -78,7 +78,7 @@ pub data Design {
   mishap: Mishap? = none,
   hangs_at_job: Int = 1000,  // It jams by itself just before this job.
   always_leaks_file: Bool = false,
-  pool: Gain = Gain {},           // what a job opens if it isn't there, and leaves for the next
+  pool: Counts = Counts {},       // what a job opens if it isn't there, and leaves for the next
   has_idle_load: Bool = false,    // It always computes a little, and writes now and then.
   idles_in_helper: Bool = false,  // It waits for each job in a helper, as a shell script may.
   heartbeat: Heartbeat? = none,

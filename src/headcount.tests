@@ -9,9 +9,9 @@ test usual_of {
 
 // The service has three helpers, of which it keeps replacing one, and a chore adds two more.
 fn corrected_helpers(seen: Size, departed: Size) -> Size {
-  counts = [3, 3, 2, 3, 5, 3].map(helpers => Gain { helpers })
-  idle = Headcount.of(counts, lasting: Gain { helpers: 2 })
-  idle.corrected(Gain { helpers: seen }, Gain { helpers: departed }).helpers
+  counts = [3, 3, 2, 3, 5, 3].map(helpers => Counts { helpers })
+  idle = Headcount.of(counts, lasting: Counts { helpers: 2 })
+  idle.corrected(Counts { helpers: seen }, Counts { helpers: departed }).helpers
 }
 
 test corrected_helpers {

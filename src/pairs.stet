@@ -1,15 +1,15 @@
 // Measures complete jobs that follow each other at once, as a resubmitted job follows its cancel.
 import ./calibration { Calibration }
-import ./recording { Gain }
+import ./counts { Counts }
 import ./settings { Settings }
 import ./target { Jobs, Trouble }
 import ./watch { Exited, Watch, is_left_at, quiet_rest }
 
 // `time` is the second job's, and `gain` is what the service gained by both.
-pub data Pair { time: Int, gain: Gain }
+pub data Pair { time: Int, gain: Counts }
 
 // The usual time, and the most that any pair left.
-pub data Usual { time: Size, gain: Gain = Gain {} }
+pub data Usual { time: Size, gain: Counts = Counts {} }
 
 pub fn Usual.of(measured: Calibration, pairs: [Pair]) -> Usual {
   // The time is the longest among the measured jobs and the pairs' second jobs.

@@ -28,8 +28,8 @@ test usual_time {
 }
 
 test "a pair may leave more than a job does" {
-  expect usual_of(Design { ..plain, always_leaks_file: true }).gain == Gain { files: 2 }
-  expect usual_of(Design { ..plain, after_job: :leaks_file }).gain == Gain { files: 1 }
+  expect usual_of(Design { ..plain, always_leaks_file: true }).gain == Counts { files: 2 }
+  expect usual_of(Design { ..plain, after_job: :leaks_file }).gain == Counts { files: 1 }
 }
 
 fn trouble_with(design: Design) -> Text {

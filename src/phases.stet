@@ -52,7 +52,7 @@ pub fn is_in(activity: Activity, steps: [Work], idle: Idle, shortest: Size) -> B
 // A job's helper doesn't make a phase if the idle service runs as much of its own. Nor does it
 // beside a loop of helpers, since it would seem to come and go with the gaps between those.
 pub fn would_show_helper(idle: Idle, shortest: Size) -> Bool {
-  idle.headcount.passing.helpers == 0
+  idle.headcount.replaced.helpers == 0
     and idle.is_exceeded(List.filled(shortest, Work { helpers: step.micros() }), :helpers)
 }
 

@@ -1,54 +1,25 @@
 // Turns a series of samples into the work that was done in each step of time.
+import ./counts { Counts }
 import ./headcount { Headcount }
 import ./kept { Kept }
 import ./meter { Resource, Sample }
 import ./proc { Identity }
 import ./work { Work, exact_total, step }
 
-// How many helpers and open files a service has gained.
-pub data Gain { helpers: Size = 0, files: Size = 0 }
-
-pub fn Gain.is_within(self, limit: Gain) -> Bool {
-  @helpers <= limit.helpers and @files <= limit.files
-}
-
-fn Gain.add(edit self, resource: Resource) {
-  match resource {
-    :helper(_, _) => @helpers += 1
-    :file(_, _) => @files += 1
-  }
-}
-
-pub fn Gain.plus(self, other: Gain) -> Gain {
-  Gain { helpers: @helpers + other.helpers, files: @files + other.files }
-}
-
-pub fn Gain.max(self, other: Gain) -> Gain {
-  Gain { helpers: max(@helpers, other.helpers), files: max(@files, other.files) }
-}
-
-pub fn Gain.min(self, other: Gain) -> Gain {
-  Gain { helpers: min(@helpers, other.helpers), files: min(@files, other.files) }
-}
-
-pub fn Gain.beyond(self, usual: Gain) -> Gain {
-  Gain { helpers: max(@helpers - usual.helpers, 0), files: max(@files - usual.files, 0) }
-}
-
-// The helpers and files that the service had in one step. Those that are `passing` were acquired
-// during the recording, and have since been released.
+// The helpers and files that the service had in one step. Those that are `released` were
+// acquired during the recording, and have since been let go.
 data Tally {
-  held: Gain,
+  held: Counts,
   kept_files: Size,  // how many aren't work in this step
-  passing: Gain = Gain {},
+  released: Counts = Counts {},
 }
 
 // How many of them were work. A resource counts as work only once it's released. One that never
 // is, such as a leaked file or a pool's new worker, is a gain instead, and doesn't make the service
 // look busy forever. A helper may have been started ahead of its job, so it also counts if there
 // were more than `resting`.
-fn Tally.extra(self, resting: Gain, idle: Headcount) -> Gain {
-  @passing.beyond(idle.passing).max(@held.beyond(resting)).beyond(Gain { files: @kept_files })
+fn Tally.extra(self, resting: Counts, idle: Headcount) -> Counts {
+  @released.beyond(idle.replaced).max(@held.beyond(resting)).beyond(Counts { files: @kept_files })
 }
 
 // The steps in which a descriptor was held.
@@ -132,8 +103,8 @@ pub fn Recording.add(edit self, now: Int, take sample: Sample) {
     })
   }
 
-  held = count_kinds(sample)
-  held_between = held.min(count_kinds(@latest))
+  held = Counts.of(sample)
+  held_between = held.min(Counts.of(@latest))
   for at in now - count..now {
     @tallies.push(Tally {
       held: if at == now - 1 { held } else { held_between },
@@ -148,7 +119,7 @@ pub fn Recording.add(edit self, now: Int, take sample: Sample) {
   var changed_from: Size = now - count
   for resource, since in @acquired {
     if sample.held.has(resource) { continue }
-    for edit tally in @tallies[since..now - count] { tally.passing.add(resource) }
+    for edit tally in @tallies[since..now - count] { tally.released.add(resource) }
     if resource is :file(pid, _) {
       @released_files.push(Tenure {
         start: since,
@@ -182,23 +153,23 @@ pub fn Recording.identify(edit self, file: Resource, identity: Identity?) {
 }
 
 // What the service has with no job: what it began with, and anything that it has gained.
-fn Recording.resting(self) -> Gain {
+fn Recording.resting(self) -> Counts {
   // An earlier job's connection may close at any time, and is no part of this job's work.
-  closed = Gain { files: @departed().beyond(@idle.passing).files }
-  @held_at_first().max(count_kinds(@latest)).plus(closed)
+  closed = Counts { files: @departed().beyond(@idle.replaced).files }
+  @held_at_first().max(Counts.of(@latest)).plus(closed)
 }
 
 // What it began with, and no longer has.
-fn Recording.departed(self) -> Gain { count_kinds(@first).beyond(@held_since(0)) }
+fn Recording.departed(self) -> Counts { Counts.of(@first).beyond(@held_since(0)) }
 
 // What it has now, and already had before this step.
-fn Recording.held_since(self, start: Int) -> Gain {
-  var newer = Gain {}
+fn Recording.held_since(self, start: Int) -> Counts {
+  var newer = Counts {}
   for resource, since in @acquired {
     if since >= start { newer.add(resource) }
   }
 
-  count_kinds(@latest).beyond(newer)
+  Counts.of(@latest).beyond(newer)
 }
 
 // That of the latest `count` steps, if the service was idle in them.
@@ -207,14 +178,14 @@ pub fn Recording.headcount(self, count: Size) -> Headcount {
 }
 
 // How many of the `usual` helpers and files have been replaced by new ones, from this step on.
-pub fn Recording.replaced_since(self, start: Int, usual: Gain) -> Gain {
-  usual.min(count_kinds(@latest)).beyond(@held_since(start))
+pub fn Recording.replaced_since(self, start: Int, usual: Counts) -> Counts {
+  usual.min(Counts.of(@latest)).beyond(@held_since(start))
 }
 
 // The latest `count` steps, as they'd be if the idle service had been known to have this headcount.
 pub fn Recording.idle_steps(self, count: Size, idle: Headcount) -> List<Work> {
   // A chore that's still running is part of the idling too.
-  resting = idle.corrected(count_kinds(@latest), departed: idle.most)
+  resting = idle.corrected(Counts.of(@latest), departed: idle.most)
   var steps = copy @steps.last_items(count)
   mark_held(edit steps, @tallies.last_items(count), resting, idle)
   steps
@@ -240,7 +211,7 @@ spec fn shared(amount: Int, parts: Int, count: Int) -> Int {
   if count <= 0 { 0 } else { amount / count * parts + min(parts, amount % count) }
 }
 
-fn mark_held(edit steps: [Work], tallies: [Tally], resting: Gain, idle: Headcount) {
+fn mark_held(edit steps: [Work], tallies: [Tally], resting: Counts, idle: Headcount) {
   claim every at, was in old steps {
     steps[at].cpu == was.cpu and steps[at].written == was.written
   }
@@ -254,39 +225,34 @@ fn mark_held(edit steps: [Work], tallies: [Tally], resting: Gain, idle: Headcoun
 
 // This compares counts, so replacing a worker with a new one is no gain. Nor is getting back up to
 // `stock`, if the service began with less than that.
-pub fn Recording.gain(self, stock: Gain = Gain {}) -> Gain {
+pub fn Recording.gain(self, stock: Counts = Counts {}) -> Counts {
   claim result.helpers == max(@helpers_gained(stock), 0)
   claim result.files == max(@files_gained(stock), 0)
 
-  count_kinds(@latest).beyond(@held_at_first().max(stock))
+  Counts.of(@latest).beyond(@held_at_first().max(stock))
 }
 
-pub spec fn Recording.has_gained_at_most(self, limit: Gain, stock: Gain) -> Bool {
+pub spec fn Recording.has_gained_at_most(self, limit: Counts, stock: Counts) -> Bool {
   @helpers_gained(stock) <= limit.helpers and @files_gained(stock) <= limit.files
 }
 
-spec fn Recording.helpers_gained(self, stock: Gain) -> Int {
+spec fn Recording.helpers_gained(self, stock: Counts) -> Int {
   @latest.held.count(each => each is :helper(_, _)) - max(@held_at_first().helpers, stock.helpers)
 }
 
-spec fn Recording.files_gained(self, stock: Gain) -> Int {
+spec fn Recording.files_gained(self, stock: Counts) -> Int {
   @latest.held.count(each => each is :file(_, _)) - max(@held_at_first().files, stock.files)
 }
 
 // All that the service held when the recording began, but for the idle service's comings and
 // goings.
-pub fn Recording.held_at_first(self) -> Gain {
-  claim if @idle.most == @idle.usual and @idle.passing == Gain {} {
+pub fn Recording.held_at_first(self) -> Counts {
+  claim if @idle.most == @idle.usual and @idle.replaced == Counts {} {
     result.helpers == @first.held.count(each => each is :helper(_, _))
       and result.files == @first.held.count(each => each is :file(_, _))
   }
 
-  @idle.corrected(count_kinds(@first), @departed())
-}
-
-fn count_kinds(sample: Sample) -> Gain {
-  helpers = sample.held.count(resource => resource is :helper(_, _))
-  Gain { helpers, files: sample.held.size - helpers }
+  @idle.corrected(Counts.of(@first), @departed())
 }
 
 // What the service holds now, and didn't when the recording began.

@@ -29,19 +29,19 @@ test "a helper or a file counts for the steps in which it was held" {
 
   expect recording.steps.map(each => each.files) == [20_000, 20_000, 0, 0]
   expect recording.steps.map(each => each.helpers) == [0, 20_000, 20_000, 0]
-  expect recording.gain() == Gain {}
+  expect recording.gain() == Counts {}
 }
 
 test "what's never released is a gain, and isn't work" {
   recording = recording_of([holding([service]), holding([service, output, worker])])
   expect recording.steps == [Work {}]
-  expect recording.gain() == Gain { helpers: 1, files: 1 }
+  expect recording.gain() == Counts { helpers: 1, files: 1 }
   expect Set.of(recording.still_held()) == Set.of([output, worker])
 }
 
 test "replacing a worker is neither work nor a gain" {
   recording = recording_of([holding([service, worker]), holding([service, :helper(52, 0)])])
-  expect recording.steps == [Work {}] and recording.gain() == Gain {}
+  expect recording.steps == [Work {}] and recording.gain() == Counts {}
 }
 
 type Holding { has_worker: Bool, has_output: Bool }

@@ -2,9 +2,9 @@
 import printf
 import unicode
 import ./calibration { Calibration }
+import ./counts { Counts }
 import ./findings { Findings, StageResult }
 import ./outcome { Exclusion, Outcome, Ranked }
-import ./recording { Gain }
 import ./resubmit { Resubmission }
 import ./trial { Trial }
 import ./untested { Run }
@@ -129,7 +129,7 @@ fn failed_jobs(result: StageResult) -> Int {
 }
 
 fn shows_waste(trial: Trial) -> Bool {
-  trial.outcome is :counted(verdict) and (verdict.is_late or trial.left != Gain {})
+  trial.outcome is :counted(verdict) and (verdict.is_late or trial.left != Counts {})
 }
 
 pub fn text(findings: Findings) -> Text {
@@ -163,8 +163,8 @@ fn baseline_table(measured: Calibration) -> Text {
     [:left, :right, :right, :right, :right, :right],
   )
 
-  if baseline.usual_gain == Gain {} { return table }
-  "{table.trim_end()}\nA complete job leaves up to {gain_text(baseline.usual_gain)} behind."
+  if baseline.usual_gain == Counts {} { return table }
+  "{table.trim_end()}\nA complete job leaves up to {counts_text(baseline.usual_gain)} behind."
 }
 
 fn heading(take first: List<Text>) -> List<Text> {
@@ -219,8 +219,8 @@ fn exclusion(reason: Exclusion, complaint: Text?) -> Text {
 }
 
 fn leftovers(trial: Trial) -> Text {
-  if trial.left == Gain {} { return "" }
-  ", and leaves {gain_text(trial.left)} (new: {trial.left_names.join(", ")})"
+  if trial.left == Counts {} { return "" }
+  ", and leaves {counts_text(trial.left)} (new: {trial.left_names.join(", ")})"
 }
 
 fn stage_table(results: [StageResult]) -> Text {
@@ -235,13 +235,13 @@ fn stage_table(results: [StageResult]) -> Text {
 }
 
 fn stage_verdict(result: StageResult) -> Text {
-  var left = Gain {}
+  var left = Counts {}
   for each in result.trials {
     if each.outcome is :counted(_) { left = left.max(each.left) }
   }
 
   text = summary(result, result.trials.map(each => each.outcome), "verdict", worst => worst.label)
-  if left == Gain {} { text } else { "{text}, and leaves {gain_text(left)}" }
+  if left == Counts {} { text } else { "{text}, and leaves {counts_text(left)}" }
 }
 
 // Sums up a stage's trials of one kind. `noun` is the report's word for what they find.
@@ -365,10 +365,13 @@ fn untested_line(run: Run, results: [StageResult]) -> Text {
 
 fn label(index: Size, result: StageResult) -> Text { "{index + 1} {result.stage.name}" }
 
-fn gain_text(gain: Gain) -> Text {
+fn counts_text(counts: Counts) -> Text {
   var parts = List<Text>()
-  if gain.helpers > 0 { parts.push(gain.helpers.with_noun("helper", "helpers")) }
-  if gain.files > 0 { parts.push(gain.files.with_noun("open file", "open files")) }
+  if counts.helpers > 0 { parts.push(counts.helpers.with_noun("helper", "helpers")) }
+  if counts.files > 0 {
+    parts.push(counts.files.with_noun("open file", "open files"))
+  }
+
   parts.join(" and ")
 }
 

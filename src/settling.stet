@@ -1,6 +1,6 @@
 // Waits for the service to settle after a trial's job.
 import ./baseline { Baseline }
-import ./recording { Gain }
+import ./counts { Counts }
 import ./settings { Settings }
 import ./target { Trouble }
 import ./watch { Lull, Rest, Watch, is_left_at }
@@ -12,7 +12,7 @@ pub data Terms {
   remaining: Size,
   baseline: Baseline,
   settings: Settings,
-  pair_gain: Gain = Gain {},
+  pair_gain: Counts = Counts {},
 }
 
 // How long the service takes to settle after a complete job.
@@ -35,7 +35,7 @@ pub fn Terms.rest(self) -> Rest {
 
 // The service has only idled for half of `--idle`, and has gained no more than a complete job
 // leaves, or than `pair_gain`.
-pub spec fn settled_rest(baseline: Baseline, settings: Settings, pair_gain: Gain) -> Rest {
+pub spec fn settled_rest(baseline: Baseline, settings: Settings, pair_gain: Counts) -> Rest {
   Rest {
     idle: baseline.idle,
     quiet: settings.idle / 2,

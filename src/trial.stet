@@ -1,11 +1,11 @@
 // Submits one job, cancels it, and follows what the service does next.
 import ./baseline { Baseline }
 import ./calibration { Calibration }
+import ./counts { Counts }
 import ./history
 import ./meter { Resource }
 import ./outcome { Exclusion, Outcome }
 import ./phases
-import ./recording { Gain }
 import ./settings { Settings }
 import ./settling { Terms, settle_after, settled_rest, wind_up }
 import ./stages { Stage }
@@ -19,7 +19,7 @@ pub data Trial {
   outcome: Outcome<Verdict>,
   timeline: Timeline? = none,  // none if the job was never canceled
   abandoned: Work = Work {},
-  left: Gain = Gain {},  // beyond what a complete job leaves
+  left: Counts = Counts {},  // beyond what a complete job leaves
   left_names: List<Text> = [],
   complaint: Text? = none,   // why a command failed
   longest_gap: Size = 0,     // between two samples
@@ -92,7 +92,7 @@ pub fn run(
 
   // The service is only called settled if it was left quiet, with no more than a usual gain.
   claim if succeeds and result.is_settled {
-    is_left_at(settled_rest(calibration.baseline, settings, Gain {}))
+    is_left_at(settled_rest(calibration.baseline, settings, Counts {}))
   }
 
   // It has also done nothing that a trial would call work, for as long as this stage's are watched.
@@ -337,7 +337,7 @@ fn assess(
   // It's blamed for helpers or files exactly if it gained more than any complete job left.
   claim if succeeds {
     Baseline { usual_gain, stock, .. } = calibration.baseline
-    (result.left == Gain {})
+    (result.left == Counts {})
       == (ending is :exited or watch.recording.has_gained_at_most(usual_gain, stock))
   }
 
@@ -347,7 +347,7 @@ fn assess(
   // If the service exited, the last step has events but was never recorded.
   after_cancel = watch.steps_from(min(origin + times.returned, watch.now()))
   left = if ending is :exited {
-    Gain {}
+    Counts {}
   } else {
     watch.recording.gain(baseline.stock).beyond(baseline.usual_gain)
   }
@@ -371,7 +371,7 @@ fn assess(
 // A few examples are enough to find a leak by.
 const most_names = 3
 
-fn names_of(held: [Resource], left: Gain) -> List<Text> {
+fn names_of(held: [Resource], left: Counts) -> List<Text> {
   helpers = held.filter(resource => resource is :helper(_, _) and left.helpers > 0)
   files = held.filter(resource => resource is :file(_, _) and left.files > 0)
   var names = List<Text>()

@@ -90,12 +90,12 @@ test "a cleanup that's over within a step of the job's end isn't abandoned work"
 test "a leaked file is named, and leaves the service unsettled" {
   trial = trial_of(:leak_file, Design { stages: [], always_leaks_file: each(false, true) })
   expect trial.outcome == :counted(:prompt) and not trial.is_settled
-  expect trial.left == Gain { files: 1 } and trial.left_names.has("/tmp/draft")
+  expect trial.left == Counts { files: 1 } and trial.left_names.has("/tmp/draft")
 }
 
 test "a file that a complete job leaves too isn't blamed on the cancel" {
   trial = trial_of(:stop, Design { stages: [], always_leaks_file: true })
-  expect trial.left == Gain {} and trial.left_names.is_empty() and trial.is_settled
+  expect trial.left == Counts {} and trial.left_names.is_empty() and trial.is_settled
 }
 
 test "a busy or dead service isn't settled" {

@@ -1,10 +1,11 @@
 // Follows the service and one job's commands, and any second job's, a step at a time.
 import ./baseline { Baseline, Idle }
+import ./counts { Counts }
 import ./headcount { Headcount }
 import ./history { Heard }
 import ./kept { Kept }
 import ./meter { Sample }
-import ./recording { Gain, Recording }
+import ./recording { Recording }
 import ./settings { Settings }
 import ./stages { Mark }
 import ./target { Event, Exit, Jobs, Service, Trouble }
@@ -227,8 +228,8 @@ pub fn Watch.wait_for_second(edit self, limit: Size) -> SecondJob {
 pub data Rest {
   idle: Idle,
   quiet: Size,  // for how many steps it has done no more than when it's idle
-  gain_limit: Gain?,
-  stock: Gain = Gain {},  // Getting back up to this isn't a gain.
+  gain_limit: Counts?,
+  stock: Counts = Counts {},  // Getting back up to this isn't a gain.
   lull: Lull? = none,
 }
 
