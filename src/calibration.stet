@@ -4,7 +4,8 @@ import ./baseline { Aftermath, Baseline, Idle }
 import ./counts { Counts }
 import ./headcount { Headcount }
 import ./kept { Kept }
-import ./recording { Recording, Tenure }
+import ./ledger { Tenure }
+import ./recording { Recording }
 import ./settings { Settings }
 import ./stages { CompleteJob }
 import ./target { Trouble }
@@ -58,8 +59,9 @@ pub fn measure(settings: Settings, is_starting: Bool) -> Calibration {
 
   Log.line("measuring the idle service again")
   idle = measure_idle(edit warm, Idle.of(untouched.recording.steps), is_starting, settings)
-  idling =
-    warm.recording.released_files.filter(file => file.start >= warm.now() - 2 * settings.idle)
+  idling = warm.recording.ledger.released_files.filter(
+    file => file.start >= warm.now() - 2 * settings.idle
+  )
 
   var jobs = List<CompleteJob>(), aftermaths = List<Aftermath>(), stock = Counts {}
   var recordings = List<Recording>()
@@ -112,7 +114,7 @@ fn with_cleanup_files(
   }
 
   var timed = copy job
-  for file in recording.released_files {
+  for file in recording.ledger.released_files {
     may_be_kept = file.covers(job.finished - prompt, job.finished + prompt)
     (has_other_owner, _) = file.distance_from(idling)
     if may_be_kept or not has_other_owner { continue }

@@ -1,6 +1,7 @@
 // Files that outlast every complete job, as a keep-alive connection does. They close a fixed time
 // after the submission, and so are open for longer after a cancel than after the job's end.
-import ./recording { Recording, Tenure }
+import ./ledger { Tenure }
+import ./recording { Recording }
 import ./settings { Settings }
 import ./stages { CompleteJob }
 
@@ -53,7 +54,7 @@ fn kept_by(
 
   from = job.finished - settings.prompt
   to = job.finished + settings.prompt
-  held = recording.released_files.filter(file => file.covers(to, to))
+  held = recording.ledger.released_files.filter(file => file.covers(to, to))
   if held.is_empty() { return [] }
 
   // Any that aren't extra are a loop's, so they're those that are most like the idle service's.

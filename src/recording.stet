@@ -2,63 +2,27 @@
 import ./counts { Counts }
 import ./headcount { Headcount }
 import ./kept { Kept }
+import ./ledger { Ledger, Tally }
 import ./meter { Resource, Sample }
 import ./proc { Identity }
 import ./work { Work, exact_total, step }
-
-// The helpers and files that the service had in one step. Those that are `released` were
-// acquired during the recording, and have since been let go.
-data Tally {
-  held: Counts,
-  kept_files: Size,  // how many aren't work in this step
-  released: Counts = Counts {},
-}
 
 // How many of them were work. A resource counts as work only once it's released. One that never
 // is, such as a leaked file or a pool's new worker, is a gain instead, and doesn't make the service
 // look busy forever. A helper may have been started ahead of its job, so it also counts if there
 // were more than `resting`.
-fn Tally.extra(self, resting: Counts, idle: Headcount) -> Counts {
-  @released.beyond(idle.replaced).max(@held.beyond(resting)).beyond(Counts { files: @kept_files })
+fn extra(tally: Tally, resting: Counts, idle: Headcount, kept_files: Size) -> Counts {
+  tally.released.beyond(idle.replaced)
+    .max(tally.held.beyond(resting))
+    .beyond(Counts { files: kept_files })
 }
-
-// The steps in which a descriptor was held.
-pub data Tenure {
-  start: Size,
-  end: Size,
-  is_in_new_helper: Bool,
-  reopened: List<Size>,  // the steps in which it passed to another file
-}
-
-pub fn Tenure.length(self) -> Int { @end - @start }
-
-// Whether one file was open at both of these times, and in between.
-pub fn Tenure.covers(self, from: Int, to: Int) -> Bool {
-  @start < from and to <= @end and not @reopened.any(at => from <= at < to)
-}
-
-// How it differs from the most similar of the others: in its kind of owner, and in its length.
-pub fn Tenure.distance_from(self, others: [Tenure]) -> (Bool, Int) {
-  differences = others.map(other => {
-    (@is_in_new_helper != other.is_in_new_helper, (@length() - other.length()).abs())
-  })
-
-  differences.min() else (false, 0)
-}
-
-// What a descriptor last referred to, and the steps in which that changed.
-data Uses { latest: Identity?, reopened: List<Size> = [] }
 
 pub type Recording {
   pub readonly steps: List<Work> = [],
   pub readonly longest_gap: Size = 0,  // the most steps between two samples
   pub readonly first: Sample,
   pub readonly latest: Sample,
-  pub readonly released_files: List<Tenure> = [],  // those that were new
-  // The step in which each resource was acquired, for those that are new and are still held.
-  acquired: Map<Resource, Size> = Map(),
-  uses: Map<Resource, Uses> = Map(),  // for those that have been identified
-  tallies: List<Tally> = [],          // one for each step
+  pub readonly ledger: Ledger,
   idle: Headcount,
   kept: Kept,
 }
@@ -71,7 +35,7 @@ pub fn Recording.new(
   idle: Headcount = Headcount {},
   kept: Kept = Kept {},
 ) -> Recording {
-  Recording { first, latest: first, idle, kept }
+  Recording { first, latest: first, ledger: Ledger.new(), idle, kept }
 }
 
 pub fn Recording.now(self) -> Size { @steps.size }
@@ -91,65 +55,18 @@ pub fn Recording.add(edit self, now: Int, take sample: Sample) {
   was_resting = @resting()
   count = now - @steps.size
   @longest_gap = max(@longest_gap, count)
-  for index in 0..count {
-    invariant exact_total(@steps, :cpu)
-      == exact_total(old @steps, :cpu) + shared(sample.cpu - @latest.cpu, index, count)
-    invariant exact_total(@steps, :written)
-      == exact_total(old @steps, :written) + shared(sample.written - @latest.written, index, count)
-
-    @steps.push(Work {
-      cpu: share(sample.cpu - @latest.cpu, index, count),
-      written: share(sample.written - @latest.written, index, count),
-    })
-  }
-
-  held = Counts.of(sample)
-  held_between = held.min(Counts.of(@latest))
-  for at in now - count..now {
-    @tallies.push(Tally {
-      held: if at == now - 1 { held } else { held_between },
-      kept_files: @kept.files_in(at),
-    })
-  }
-
-  new_helpers = Set.of(@acquired.filter_map((resource, _) => {
-    if resource is :helper(pid, _) { pid } else { none }
-  }))
-
-  var changed_from: Size = now - count
-  for resource, since in @acquired {
-    if sample.held.has(resource) { continue }
-    for edit tally in @tallies[since..now - count] { tally.released.add(resource) }
-    if resource is :file(pid, _) {
-      @released_files.push(Tenure {
-        start: since,
-        end: now - count,
-        is_in_new_helper: new_helpers.has(pid),
-        reopened: @uses.swap_remove(resource)?.reopened else [],
-      })
-    }
-
-    changed_from = min(changed_from, since)
-  }
-
-  @acquired.retain((resource, _) => sample.held.has(resource))
-  for resource in sample.held {
-    if not @latest.held.has(resource) { @acquired[resource] = now - 1 }
-  }
-
+  add_shares(edit @steps, count, sample.cpu - @latest.cpu, sample.written - @latest.written)
+  changed = @ledger.add(now, @latest, sample)
   @latest = sample
+
   resting = @resting()
-  if resting != was_resting { changed_from = 0 }
-  mark_held(edit @steps[changed_from..], @tallies[changed_from..], resting, @idle)
+  start = if resting == was_resting { changed } else { 0 }
+  mark_held(edit @steps[start..], start, @ledger.tallies, resting, @idle, @kept)
 }
 
 // Notes what one of the latest sample's new descriptors refers to.
 pub fn Recording.identify(edit self, file: Resource, identity: Identity?) {
-  require @steps.size > 0
-
-  edit known = @uses.get_or_insert(file, Uses { latest: identity })
-  if known.latest != identity { known.reopened.push(@steps.size - 1) }
-  known.latest = identity
+  @ledger.identify(file, identity)
 }
 
 // What the service has with no job: what it began with, and anything that it has gained.
@@ -164,17 +81,15 @@ fn Recording.departed(self) -> Counts { Counts.of(@first).beyond(@held_since(0))
 
 // What it has now, and already had before this step.
 fn Recording.held_since(self, start: Int) -> Counts {
-  var newer = Counts {}
-  for resource, since in @acquired {
-    if since >= start { newer.add(resource) }
-  }
-
-  Counts.of(@latest).beyond(newer)
+  Counts.of(@latest).beyond(@ledger.acquired_since(start))
 }
 
 // That of the latest `count` steps, if the service was idle in them.
 pub fn Recording.headcount(self, count: Size) -> Headcount {
-  Headcount.of(@tallies.last_items(count).map(tally => tally.held), @held_since(@now() - count))
+  Headcount.of(
+    @ledger.tallies.last_items(count).map(tally => tally.held),
+    @held_since(@now() - count),
+  )
 }
 
 // How many of the `usual` helpers and files have been replaced by new ones, from this step on.
@@ -187,14 +102,25 @@ pub fn Recording.idle_steps(self, count: Size, idle: Headcount) -> List<Work> {
   // A chore that's still running is part of the idling too.
   resting = idle.corrected(Counts.of(@latest), departed: idle.most)
   var steps = copy @steps.last_items(count)
-  mark_held(edit steps, @tallies.last_items(count), resting, idle)
+  mark_held(edit steps, @now() - steps.size, @ledger.tallies, resting, idle, @kept)
   steps
 }
 
 // How many files were work in each step.
 pub fn Recording.extra_files(self) -> List<Size> {
   resting = @resting()
-  @tallies.map(tally => tally.extra(resting, @idle).files)
+  List.filled_by(@now(), at => extra(@ledger.tallies[at], resting, @idle, @kept.files_in(at)).files)
+}
+
+// Adds `count` steps, which share these amounts.
+fn add_shares(edit steps: List<Work>, count: Size, cpu: Size, written: Size) {
+  for index in 0..count {
+    invariant exact_total(steps, :cpu) == exact_total(old steps, :cpu) + shared(cpu, index, count)
+    invariant exact_total(steps, :written)
+      == exact_total(old steps, :written) + shared(written, index, count)
+
+    steps.push(Work { cpu: share(cpu, index, count), written: share(written, index, count) })
+  }
 }
 
 // One of `count` nearly equal parts that add up to `amount`.
@@ -211,15 +137,22 @@ spec fn shared(amount: Int, parts: Int, count: Int) -> Int {
   if count <= 0 { 0 } else { amount / count * parts + min(parts, amount % count) }
 }
 
-fn mark_held(edit steps: [Work], tallies: [Tally], resting: Counts, idle: Headcount) {
+fn mark_held(
+  edit steps: [Work],
+  start: Size,
+  tallies: [Tally],
+  resting: Counts,
+  idle: Headcount,
+  kept: Kept,
+) {
   claim every at, was in old steps {
     steps[at].cpu == was.cpu and steps[at].written == was.written
   }
 
   for at, edit work in steps {
-    extra = tallies[at].extra(resting, idle)
-    work.helpers = if extra.helpers > 0 { step.micros() } else { 0 }
-    work.files = if extra.files > 0 { step.micros() } else { 0 }
+    held = extra(tallies[start + at], resting, idle, kept.files_in(start + at))
+    work.helpers = if held.helpers > 0 { step.micros() } else { 0 }
+    work.files = if held.files > 0 { step.micros() } else { 0 }
   }
 }
 
@@ -256,4 +189,4 @@ pub fn Recording.held_at_first(self) -> Counts {
 }
 
 // What the service holds now, and didn't when the recording began.
-pub fn Recording.still_held(self) -> List<Resource> { @acquired.keys() }
+pub fn Recording.still_held(self) -> List<Resource> { @ledger.still_held() }
