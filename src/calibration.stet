@@ -2,10 +2,9 @@
 import tasks
 import ./baseline { Aftermath, Baseline, Idle }
 import ./counts { Counts }
+import ./extras { JobFiles, Kept }
 import ./headcount { Headcount }
-import ./kept { Kept }
 import ./ledger { Tenure }
-import ./recording { Recording }
 import ./settings { Settings }
 import ./stages { CompleteJob }
 import ./target { Trouble }
@@ -49,10 +48,10 @@ pub fn measure(settings: Settings, is_starting: Bool) -> Calibration {
 
   Log.line("running a job to warm the service up")
   var warm = warm_up(if is_starting { settings.patience } else { 0 }, Headcount {})
-  var longest = warm.now()
-  if longest < settings.prompt {
+  warm_up_time = warm.now()
+  if warm_up_time < settings.prompt {
     fail Trouble.other(
-      "a job took only {step * longest}, which is too short to cancel. "
+      "a job took only {step * warm_up_time}, which is too short to cancel. "
         + "The submit command has to wait until its job is done"
     )
   }
@@ -63,65 +62,54 @@ pub fn measure(settings: Settings, is_starting: Bool) -> Calibration {
     file => file.start >= warm.now() - 2 * settings.idle
   )
 
-  var jobs = List<CompleteJob>(), aftermaths = List<Aftermath>(), stock = Counts {}
-  var recordings = List<Recording>()
+  var measured = List<MeasuredJob>()
   for number in 1..=settings.jobs {
-    // The baseline comes from just what followed each of the jobs.
-    invariant are_aftermaths_of(aftermaths, jobs)
     invariant number == 1 or is_left_at(quiet_rest(idle, settings))
 
     Log.line("measuring complete job {number} of {settings.jobs}")
-    (seen, gain, recording) = measure_job(idle, settings)
-    job = with_cleanup_files(seen, recording, idling, settings.prompt)
-    held_before = recording.held_at_first()
-    stock = if number == 1 { held_before } else { stock.min(held_before) }
-    aftermaths.push(Aftermath { steps: job.steps[job.finished..], gain })
-    longest = max(longest, job.finished)
-    jobs.push(job)
-    recordings.push(recording)
+    measured.push(measure_job(idle, idling, settings))
   }
 
-  kept = Kept.of(jobs, recordings, idling, settings)
-  typical_work = Work.by(measure => {
-    stages.median(jobs.map(job => work.total(job.steps[..job.finished], measure)))
+  longest = measured.map(job => job.recorded.finished).max() else panic("a job was measured")
+  Calibration.of(measured, idle, stuck_after: 2 * max(longest, warm_up_time) + settings.patience)
+}
+
+// A complete job as it was recorded, with what the service held before it and gained by it.
+data MeasuredJob { recorded: CompleteJob, files: JobFiles, held_before: Counts, gain: Counts }
+
+fn Calibration.of(measured: [MeasuredJob], idle: Idle, stuck_after: Size) -> Calibration {
+  require measured.size > 0
+
+  claim result.jobs.size == measured.size and result.baseline.idle == idle
+  claim every job in result.jobs {
+    job.finished <= job.steps.size and result.baseline.is_usual(job.steps[job.finished..])
+  }
+
+  kept = Kept.of(measured.map(job => job.files))
+  jobs = measured.map(job => {
+    CompleteJob { ..job.recorded, steps: job.files.timed(job.recorded.steps, kept) }
   })
 
-  compared = List.filled_by(jobs.size, at => kept.taken_from(jobs[at], recordings[at]))
-  proof cleanups_are_usual(idle, aftermaths, stock, compared)
+  // The baseline comes from just what followed each of the jobs.
+  aftermaths = List.filled_by(jobs.size, at => {
+    Aftermath { steps: jobs[at].steps[jobs[at].finished..], gain: measured[at].gain }
+  })
+
+  var stock = measured[0].held_before
+  for job in measured { stock = stock.min(job.held_before) }
+
+  typical_work = Work.by(measure => stages.median(measured.map(job => {
+    work.total(job.recorded.steps[..job.recorded.finished], measure)
+  })))
+
+  proof cleanups_are_usual(idle, aftermaths, stock, jobs)
   Calibration {
     baseline: Baseline.of(idle, aftermaths, stock),
     kept,
-    jobs: compared,
+    jobs,
     typical_work,
-    stuck_after: 2 * longest + settings.patience,
+    stuck_after,
   }
-}
-
-// While a loop pauses, a cleanup's file passes for the loop's own, and yet in a trial it may come
-// beside that. So this times each one that has another kind of owner than the `idling` files.
-fn with_cleanup_files(
-  job: CompleteJob,
-  recording: Recording,
-  idling: [Tenure],
-  prompt: Size,
-) -> CompleteJob {
-  claim result.finished == job.finished and result.steps.size == job.steps.size
-
-  // All that it changes is that some steps after the job's end have a file in them.
-  claim every at, was in job.steps {
-    result.steps[at] == was
-      or (at >= job.finished and result.steps[at] == Work { ..was, files: step.micros() })
-  }
-
-  var timed = copy job
-  for file in recording.ledger.released_files {
-    may_be_kept = file.covers(job.finished - prompt, job.finished + prompt)
-    (has_other_owner, _) = file.distance_from(idling)
-    if may_be_kept or not has_other_owner { continue }
-    for at in max(file.start, job.finished)..file.end { timed.steps[at].files = step.micros() }
-  }
-
-  timed
 }
 
 spec fn are_aftermaths_of(aftermaths: [Aftermath], jobs: [CompleteJob]) -> Bool {
@@ -207,14 +195,14 @@ fn measure_idle(edit watch: Watch, cold: Idle, is_starting: Bool, settings: Sett
   }
 }
 
-// Also returns what the service gained by the job, and its recording.
-fn measure_job(idle: Idle, settings: Settings) -> (CompleteJob, Counts, Recording) {
+fn measure_job(idle: Idle, idling: [Tenure], settings: Settings) -> MeasuredJob {
   // Only a job that succeeded is measured. It ends at that, unless it announced its cleanup.
   claim if succeeds {
-    (job, gain, _) = result
+    MeasuredJob { recorded: job, files, gain, .. } = result
     last Watch.is_at(seen, _) returned true
       and job.steps == seen.recording.steps
       and job.marks == seen.marks
+      and files.finished == job.finished
       and seen.recording.has_gained_at_most(gain, Counts {})
       and any Watch.wait_for_submit(_) returned exited {
         exited.how is :succeeded and job.finished == (seen.cleanup_began else exited.at)
@@ -233,11 +221,12 @@ fn measure_job(idle: Idle, settings: Settings) -> (CompleteJob, Counts, Recordin
   }
 
   finished = watch.cleanup_began else exited.at
-  (
-    CompleteJob { steps: watch.recording.steps, finished, marks: watch.marks },
-    watch.recording.gain(),
-    watch.recording,
-  )
+  MeasuredJob {
+    recorded: CompleteJob { steps: watch.recording.steps, finished, marks: watch.marks },
+    files: JobFiles.of(watch.recording, finished, idling, settings),
+    held_before: watch.recording.held_at_first(),
+    gain: watch.recording.gain(),
+  }
 }
 
 // Returns whether the service settles after complete jobs, whose commands had exited by `ended`.

@@ -17,12 +17,23 @@ pub data Tenure {
 
 pub fn Tenure.length(self) -> Int { @end - @start }
 
-// Whether one file was open at both of these times, and in between.
-pub fn Tenure.covers(self, from: Int, to: Int) -> Bool {
+pub fn Tenure.is_open_at(self, time: Int) -> Bool { @start < time <= @end }
+
+pub data Interval { from: Int, to: Int }
+
+// Whether one file was open at both ends of the interval, and in between.
+pub fn Tenure.covers(self, interval: Interval) -> Bool {
+  Interval { from, to } = interval
   @start < from and to <= @end and not @reopened.any(at => from <= at < to)
 }
 
-// How it differs from the most similar of the others: in its kind of owner, and in its length.
+// Whether it's in a new helper and none of the others is, or the reverse.
+pub fn Tenure.has_other_owner_than(self, others: [Tenure]) -> Bool {
+  not others.is_empty() and others.all(other => other.is_in_new_helper != @is_in_new_helper)
+}
+
+// A key to sort by. It's how the file differs from the most similar of the others: first in its
+// kind of owner, and then in its length.
 pub fn Tenure.distance_from(self, others: [Tenure]) -> (Bool, Int) {
   differences = others.map(other => {
     (@is_in_new_helper != other.is_in_new_helper, (@length() - other.length()).abs())

@@ -1,21 +1,11 @@
 // Turns a series of samples into the work that was done in each step of time.
 import ./counts { Counts }
+import ./extras { Allowance, Kept }
 import ./headcount { Headcount }
-import ./kept { Kept }
-import ./ledger { Ledger, Tally }
+import ./ledger { Ledger }
 import ./meter { Resource, Sample }
 import ./proc { Identity }
-import ./work { Work, exact_total, step }
-
-// How many of them were work. A resource counts as work only once it's released. One that never
-// is, such as a leaked file or a pool's new worker, is a gain instead, and doesn't make the service
-// look busy forever. A helper may have been started ahead of its job, so it also counts if there
-// were more than `resting`.
-fn extra(tally: Tally, resting: Counts, idle: Headcount, kept_files: Size) -> Counts {
-  tally.released.beyond(idle.replaced)
-    .max(tally.held.beyond(resting))
-    .beyond(Counts { files: kept_files })
-}
+import ./work { Work, exact_total }
 
 pub type Recording {
   pub readonly steps: List<Work> = [],
@@ -61,7 +51,7 @@ pub fn Recording.add(edit self, now: Int, take sample: Sample) {
 
   resting = @resting()
   start = if resting == was_resting { changed } else { 0 }
-  mark_held(edit @steps[start..], start, @ledger.tallies, resting, @idle, @kept)
+  Allowance { resting, idle: @idle, kept: @kept }.mark(edit @steps[start..], @ledger, start)
 }
 
 // Notes what one of the latest sample's new descriptors refers to.
@@ -69,11 +59,8 @@ pub fn Recording.identify(edit self, file: Resource, identity: Identity?) {
   @ledger.identify(file, identity)
 }
 
-// What the service has with no job: what it began with, and anything that it has gained.
 fn Recording.resting(self) -> Counts {
-  // An earlier job's connection may close at any time, and is no part of this job's work.
-  closed = Counts { files: @departed().beyond(@idle.replaced).files }
-  @held_at_first().max(Counts.of(@latest)).plus(closed)
+  extras.resting(Counts.of(@first), Counts.of(@latest), @departed(), @idle)
 }
 
 // What it began with, and no longer has.
@@ -102,14 +89,14 @@ pub fn Recording.idle_steps(self, count: Size, idle: Headcount) -> List<Work> {
   // A chore that's still running is part of the idling too.
   resting = idle.corrected(Counts.of(@latest), departed: idle.most)
   var steps = copy @steps.last_items(count)
-  mark_held(edit steps, @now() - steps.size, @ledger.tallies, resting, idle, @kept)
+  Allowance { resting, idle, kept: @kept }.mark(edit steps, @ledger, @now() - steps.size)
   steps
 }
 
 // How many files were work in each step.
 pub fn Recording.extra_files(self) -> List<Size> {
-  resting = @resting()
-  List.filled_by(@now(), at => extra(@ledger.tallies[at], resting, @idle, @kept.files_in(at)).files)
+  allowance = Allowance { resting: @resting(), idle: @idle, kept: @kept }
+  List.filled_by(@now(), at => allowance.extra(@ledger, at).files)
 }
 
 // Adds `count` steps, which share these amounts.
@@ -135,25 +122,6 @@ fn share(amount: Size, index: Size, count: Size) -> Size {
 // What the first `parts` of them add up to.
 spec fn shared(amount: Int, parts: Int, count: Int) -> Int {
   if count <= 0 { 0 } else { amount / count * parts + min(parts, amount % count) }
-}
-
-fn mark_held(
-  edit steps: [Work],
-  start: Size,
-  tallies: [Tally],
-  resting: Counts,
-  idle: Headcount,
-  kept: Kept,
-) {
-  claim every at, was in old steps {
-    steps[at].cpu == was.cpu and steps[at].written == was.written
-  }
-
-  for at, edit work in steps {
-    held = extra(tallies[start + at], resting, idle, kept.files_in(start + at))
-    work.helpers = if held.helpers > 0 { step.micros() } else { 0 }
-    work.files = if held.files > 0 { step.micros() } else { 0 }
-  }
 }
 
 // This compares counts, so replacing a worker with a new one is no gain. Nor is getting back up to

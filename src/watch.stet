@@ -1,9 +1,9 @@
 // Follows the service and one job's commands, and any second job's, a step at a time.
 import ./baseline { Baseline, Idle }
 import ./counts { Counts }
+import ./extras { Kept }
 import ./headcount { Headcount }
 import ./history { Heard }
-import ./kept { Kept }
 import ./meter { Sample }
 import ./recording { Recording }
 import ./settings { Settings }

@@ -9,7 +9,7 @@ type Time = Int where 1 <= it <= 100
 
 // Each job ends at step 30, and its recording at 100. A prompt stop takes 10 steps.
 fn kept_of(each_job: [List<Seen>]) -> Kept {
-  recordings = each_job.map(files => {
+  jobs = each_job.map(files => {
     var recording = Recording.new(Sample {})
     for now in 1..=100 {
       var held = Set<Resource>()
@@ -24,11 +24,10 @@ fn kept_of(each_job: [List<Seen>]) -> Kept {
       }
     }
 
-    recording
+    JobFiles.of(recording, finished: 30, idling: [], settings: usual_settings)
   })
 
-  jobs = recordings.map(recording => CompleteJob { steps: recording.steps, finished: 30 })
-  Kept.of(jobs, recordings, [], usual_settings)
+  Kept.of(jobs)
 }
 
 // Each job opened its files at once. They were last seen at these times, or else never closed.
