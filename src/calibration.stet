@@ -4,6 +4,7 @@ import ./baseline { Aftermath, Baseline, Idle }
 import ./counts { Counts }
 import ./extras { JobFiles, Kept }
 import ./headcount { Headcount }
+import ./idling
 import ./ledger { Tenure }
 import ./settings { Settings }
 import ./stages { CompleteJob }
@@ -57,17 +58,15 @@ pub fn measure(settings: Settings, is_starting: Bool) -> Calibration {
   }
 
   Log.line("measuring the idle service again")
-  idle = measure_idle(edit warm, Idle.of(untouched.recording.steps), is_starting, settings)
-  idling = warm.recording.ledger.released_files.filter(
-    file => file.start >= warm.now() - 2 * settings.idle
-  )
+  idle = idling.measure(edit warm, Idle.of(untouched.recording.steps), is_starting, settings)
+  idle_files = idling.files(warm.recording, settings.idle)
 
   var measured = List<MeasuredJob>()
   for number in 1..=settings.jobs {
     invariant number == 1 or is_left_at(quiet_rest(idle, settings))
 
     Log.line("measuring complete job {number} of {settings.jobs}")
-    measured.push(measure_job(idle, idling, settings))
+    measured.push(measure_job(idle, idle_files, settings))
   }
 
   longest = measured.map(job => job.recorded.finished).max() else panic("a job was measured")
@@ -148,54 +147,7 @@ pub fn warm_up(patience: Size, idle: Headcount, stuck_after: Size? = none) -> Wa
   }
 }
 
-// The first job's cleanup mustn't be taken for idling, so this waits for two periods that agree.
-// A long cleanup may be steady too, so while patience lasts they have to be as quiet as `cold`.
-// If that was the service starting up, it may be as busy as a cleanup, so any load is waited out.
-fn measure_idle(edit watch: Watch, cold: Idle, is_starting: Bool, settings: Settings) -> Idle {
-  start = watch.now()
-  watch.advance_to(start + settings.idle)
-  var earlier = watch.recording.headcount(settings.idle)
-  watch.advance_to(start + 2 * settings.idle)
-  deadline = watch.now() + settings.patience
-  silence = Idle.of([Work {}])
-  var latest: Idle? = none
-  loop {
-    // A helper or a file that only one of the periods has may be left from the job.
-    later = watch.recording.headcount(settings.idle)
-    var headcount = earlier.min(later)
-
-    // A slower loop doesn't show in each period. What's replaced just after the job may be no
-    // loop's.
-    replaced = watch.recording.replaced_since(start + settings.quiet(), headcount.usual)
-    headcount.replaced = headcount.replaced.max(replaced)
-
-    both = watch.recording.idle_steps(2 * settings.idle, headcount)
-    first = both[..settings.idle]
-    second = both[settings.idle..]
-    is_steady = Idle.of(first).explains(second) and Idle.of(second).explains(first)
-    is_last_chance = watch.now() >= deadline
-
-    // A cleanup may keep starting helpers too, so here those are a load.
-    load = watch.recording.steps.last_items(2 * settings.idle)
-    if is_steady and (is_last_chance or cold.explains(load)) {
-      idle = Idle.of(both, headcount)
-      if not is_starting or silence.explains(load) { return idle }
-      latest = idle
-    }
-
-    if is_last_chance {
-      return latest else fail Trouble.other(
-        "the service's load isn't steady when it has no job. "
-          + "Keep other traffic away from it, or raise --idle or --settle"
-      )
-    }
-
-    earlier = later
-    watch.advance_to(watch.now() + settings.idle)
-  }
-}
-
-fn measure_job(idle: Idle, idling: [Tenure], settings: Settings) -> MeasuredJob {
+fn measure_job(idle: Idle, idle_files: [Tenure], settings: Settings) -> MeasuredJob {
   // Only a job that succeeded is measured. It ends at that, unless it announced its cleanup.
   claim if succeeds {
     MeasuredJob { recorded: job, files, gain, .. } = result
@@ -223,7 +175,7 @@ fn measure_job(idle: Idle, idling: [Tenure], settings: Settings) -> MeasuredJob 
   finished = watch.cleanup_began else exited.at
   MeasuredJob {
     recorded: CompleteJob { steps: watch.recording.steps, finished, marks: watch.marks },
-    files: JobFiles.of(watch.recording, finished, idling, settings),
+    files: JobFiles.of(watch.recording, finished, idle_files, settings),
     held_before: watch.recording.held_at_first(),
     gain: watch.recording.gain(),
   }

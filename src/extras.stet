@@ -50,11 +50,11 @@ pub type JobFiles {
   of_cleanup: List<Tenure>,  // those that could pass for a heartbeat's
 }
 
-// `idling` are the files that the idle service was seen to open and release.
+// `idle_files` are the files that the idle service was seen to open and release.
 pub fn JobFiles.of(
   recording: Recording,
   finished: Size,
-  idling: [Tenure],
+  idle_files: [Tenure],
   settings: Settings,
 ) -> JobFiles {
   // No file that was opened after the job's end is kept.
@@ -66,11 +66,11 @@ pub fn JobFiles.of(
   around_end = Interval { from: finished - settings.prompt, to: finished + settings.prompt }
   JobFiles {
     finished,
-    kept: kept_among(released, around_end, extra, idling, settings.idle),
+    kept: kept_among(released, around_end, extra, idle_files, settings.idle),
     // While a loop pauses, a cleanup's file passes for the loop's own, and yet in a trial it may
     // come beside that. Its kind of owner tells the two apart.
     of_cleanup: released.filter(file => {
-      file.end > finished and not file.covers(around_end) and file.has_other_owner_than(idling)
+      file.end > finished and not file.covers(around_end) and file.has_other_owner_than(idle_files)
     }),
     extra,
   }
@@ -81,7 +81,7 @@ fn kept_among(
   released: [Tenure],
   around_end: Interval,
   extra: [Size],
-  idling: [Tenure],
+  idle_files: [Tenure],
   idle_period: Size,
 ) -> List<Tenure> {
   held = released.filter(file => file.is_open_at(around_end.to))
@@ -89,7 +89,7 @@ fn kept_among(
 
   // Any that aren't extra are a loop's, so they're those that are most like the idle service's.
   unusual = held
-    .sorted_by(file => (file.distance_from(idling), file.start))
+    .sorted_by(file => (file.distance_from(idle_files), file.start))
     .last_items(extra[around_end.to - 1])
     .filter(file => file.covers(around_end))
 

@@ -24,7 +24,7 @@ fn kept_of(each_job: [List<Seen>]) -> Kept {
       }
     }
 
-    JobFiles.of(recording, finished: 30, idling: [], settings: usual_settings)
+    JobFiles.of(recording, finished: 30, idle_files: [], settings: usual_settings)
   })
 
   Kept.of(jobs)
