@@ -1,4 +1,5 @@
 // Whole experiments on services that have helpers and files of their own, with or without a job.
+import ./conclusion
 import ./fake_experiment { findings_of }
 import ./fake_service {
   Heartbeat, Design, FakeStage, JobHelper, KeepAlive, Reaction, steady_heartbeat,
@@ -26,7 +27,7 @@ test "no heartbeat or spare helper makes a good cancel late" (
 ) {
   design = Design { stages: [FakeStage {}], heartbeat: heartbeat.built(), job_helper, announces }
   findings = findings_of(design, resubmits: resubmits)
-  expect report.conclusion(findings) == :clean and findings.restarts == 0
+  expect conclusion.of(findings) == :clean and findings.restarts == 0
 }
 
 test "nor does one hide a helper or a file that outlives every cancel" (
@@ -55,7 +56,7 @@ test "a service that waits for each job in a helper doesn't hide the one that ta
 test "a heartbeat that's about as slow as --idle can be measured" {
   heartbeat = Heartbeat { period: each(793ms, 970ms, 1s), busy: each(230ms, 640ms, 790ms) }
   design = Design { stages: [FakeStage {}], heartbeat, job_helper: :fresh, announces: false }
-  expect report.conclusion(findings_of(design)) == :clean
+  expect conclusion.of(findings_of(design)) == :clean
 }
 
 test "a heartbeat whose gaps only some samples fall in doesn't hide a spare helper" {
@@ -76,7 +77,7 @@ test "a connection that closes 5 s after each 3 s job began isn't blamed on the 
     findings_of(Design { stages: three_stages, keep_alive: KeepAlive { files: 1, time: 5s } })
   expect findings.results.all(result => result.verdict() == :prompt)
   expect findings.results.all(result => result.trials.all(each => each.abandoned.files == 0))
-  expect report.conclusion(findings) == :clean
+  expect conclusion.of(findings) == :clean
   expect report.text(findings)
     .contains("complete job          3.00s      3.00s      0 B    0.00s  3.00s")
 }
@@ -103,7 +104,7 @@ test "no connections that outlast every job make a good cancel late" (
   }
 
   findings = findings_of(design, resubmits: resubmits)
-  expect report.conclusion(findings) == :clean and findings.restarts == 0
+  expect conclusion.of(findings) == :clean and findings.restarts == 0
 }
 
 test "nor do they hide one more file, a helper, or themselves if they're held for longer" (
@@ -134,14 +135,14 @@ test "a connection that closes between two of a heartbeat's helpers is kept too"
     keep_alive: KeepAlive { files: 2, time: 2400ms },
   }
 
-  expect report.conclusion(findings_of(design)) == :clean
+  expect conclusion.of(findings_of(design)) == :clean
 }
 
 test "a stage that only waits, holding a connection, does too little to tell" {
   waiting = FakeStage { activity: :waiting, reaction: each(Reaction.stop, :finish_stage) }
   design = Design { stages: [FakeStage {}, waiting], keep_alive: KeepAlive { files: 1, time: 3s } }
   findings = findings_of(design)
-  expect findings.results[1].verdict() == :too_quiet and report.conclusion(findings) == :clean
+  expect findings.results[1].verdict() == :too_quiet and conclusion.of(findings) == :clean
 }
 
 test "a cleanup's file isn't abandoned work, even after a job that's much slower" {
@@ -162,13 +163,13 @@ test "a loop that's slower than --idle doesn't hide a helper" {
     heartbeat: Heartbeat { period, busy: period, files: 1 },
   }
 
-  expect report.conclusion(findings_of(design)) == :wasteful
+  expect conclusion.of(findings_of(design)) == :wasteful
 }
 
 test "a loop that's a little slower than --idle doesn't make a good cancel late" {
   period = 20ms * each(51..=75)
   design = Design { stages: three_stages, heartbeat: Heartbeat { period, busy: period, files: 1 } }
-  expect report.conclusion(findings_of(design)) == :clean
+  expect conclusion.of(findings_of(design)) == :clean
 }
 
 test "a cleanup's file doesn't hide the socket of a stage that only waits" {
@@ -184,10 +185,10 @@ test "a cleanup's file doesn't hide the socket of a stage that only waits" {
   findings = findings_of(design)
   expect findings.results.map(result => result.verdict()) == [:at_boundary, :prompt]
   expect findings.results[0].trials[0].abandoned.files == 1_580_000
-  expect report.conclusion(findings) == :wasteful
+  expect conclusion.of(findings) == :wasteful
 
   good = findings_of(Design { ..design, stages: [FakeStage { ..query, reaction: :stop }] })
-  expect good.results[0].verdict() == :prompt and report.conclusion(good) == :clean
+  expect good.results[0].verdict() == :prompt and conclusion.of(good) == :clean
 }
 
 type Steps = Int where 1 <= it <= 75
@@ -304,7 +305,7 @@ test "a cleanup's file that's only measured in a heartbeat's pauses isn't blamed
   )
   cleanup = AnyCleanup { steps, delay, is_announced: false, reuses_descriptor: false }
   design = Design { ..cleanup.after(three_stages), heartbeat: heartbeat.built() }
-  expect report.conclusion(findings_of(design)) == :clean
+  expect conclusion.of(findings_of(design)) == :clean
 }
 
 test "no heartbeat lets a cleanup's file make a good cancel late" (
@@ -318,7 +319,7 @@ test "no heartbeat lets a cleanup's file make a good cancel late" (
     heartbeat: heartbeat.built(),
   }
 
-  expect report.conclusion(findings_of(design)) == :clean
+  expect conclusion.of(findings_of(design)) == :clean
 }
 
 test "all of a cleanup's file is allowed for, wherever it falls in a heartbeat" (
@@ -341,7 +342,7 @@ test "a measured job that's too brief to keep its connection doesn't make a good
   }
 
   findings = findings_of(design)
-  expect findings.calibration.kept.files == 0 and report.conclusion(findings) == :clean
+  expect findings.calibration.kept.files == 0 and conclusion.of(findings) == :clean
 }
 
 test "a helper that was started ahead of its job is seen to outlive the cancel" {

@@ -57,6 +57,17 @@ pub fn StageResult.impact(self) -> Impact? {
   outcome.worst(@resubmissions.map(each => each.outcome))
 }
 
+pub fn StageResult.has_stuck_job(self) -> Bool {
+  @trials.any(each => each.is_stuck())
+    or @resubmissions.any(each => each.is_first_stuck() or each.is_second_stuck)
+}
+
+// How many of the trials' jobs failed before their cancels.
+pub fn StageResult.failed_jobs(self) -> Int {
+  @trials.count(each => each.outcome is :excluded(:job_failed))
+    + @resubmissions.count(each => each.outcome is :excluded(:job_failed))
+}
+
 pub spec fn trial_count(results: [StageResult]) -> Int { results.sum(each => each.trials.size) }
 
 pub data Findings {
@@ -69,3 +80,5 @@ pub data Findings {
   is_settled: Bool = true,
   trouble: Trouble? = none,  // why the trials ended early
 }
+
+pub fn Findings.has_prompt_stage(self) -> Bool { @results.any(each => each.verdict() == :prompt) }

@@ -4,6 +4,7 @@ import io
 import sockets
 import system
 import ./commands { Commands }
+import ./conclusion
 import ./experiment
 import ./proc { Pid }
 import ./report
@@ -65,8 +66,8 @@ fn Options.settings(self) -> Settings {
 fn run(options: Options) -> u8 {
   // The exit code is that of the experiment's findings, and 0 needs a complete test.
   claim if succeeds {
-    last experiment.run returned findings and match report.conclusion(findings) {
-      :clean => result == 0 and report.is_complete(findings)
+    last experiment.run returned findings and match conclusion.of(findings) {
+      :clean => result == 0 and conclusion.is_complete(findings)
       :wasteful | :hurts_next_job => result == 1
       :incomplete => result == 3
     }
@@ -82,7 +83,7 @@ fn run(options: Options) -> u8 {
 
   real.close()
   Console.print(report.text(findings).trim_end())
-  report.conclusion(findings).exit_code
+  conclusion.of(findings).exit_code
 }
 
 fn main() -> u8 {

@@ -1,7 +1,8 @@
-// Words the findings, and sums them up as an exit code.
+// Words the findings.
 import printf
 import unicode
 import ./calibration { Calibration }
+import ./conclusion
 import ./counts { Counts }
 import ./findings { Findings, StageResult }
 import ./outcome { Exclusion, Outcome, Ranked }
@@ -9,128 +10,6 @@ import ./resubmit { Resubmission }
 import ./trial { Trial }
 import ./untested { Run }
 import ./work { Work, step }
-
-pub table Conclusion | exit_code: u8 | text: Str {
-  clean              | 0             | "No abandoned work outlasted a prompt stop."
-  wasteful           | 1             | "Cancel didn't always cancel."
-  hurts_next_job     | 1             | "A cancel hurt the next job."
-  incomplete         | 3             | "No abandoned work was found, but the test is incomplete."
-}
-
-pub fn conclusion(findings: Findings) -> Conclusion {
-  // The run is wasteful exactly if a trial that counts was late or left something behind.
-  claim (result is :wasteful) == any stage in findings.results {
-    any trial in stage.trials {
-      trial.outcome is :counted(verdict)
-        and (verdict.is_late or trial.left.helpers > 0 or trial.left.files > 0)
-    }
-  }
-
-  // Otherwise a cancel hurt the next job exactly if a resubmit trial that counts says so.
-  claim if result is not :wasteful {
-    (result is :hurts_next_job) == any stage in findings.results {
-      any trial in stage.resubmissions {
-        trial.outcome is :counted(:delayed | :failed | :stuck | :kills_service)
-      }
-    }
-  }
-
-  // Otherwise it's clean exactly if the test is complete, and so never on the strength of excluded
-  // trials, or of none.
-  claim if result is :clean | :incomplete { (result is :clean) == is_complete(findings) }
-
-  // It's never clean after a stuck job.
-  claim if result is :clean {
-    every stage in findings.results {
-      every trial in stage.trials { trial.outcome != :excluded(:stuck) }
-    }
-  }
-
-  claim if result is :clean {
-    every stage in findings.results {
-      every trial in stage.resubmissions {
-        trial.outcome is not (:excluded(:stuck) | :counted(:stuck)) and not trial.is_second_stuck
-      }
-    }
-  }
-
-  // Nor after a job that failed before its cancel, in a trial of either kind.
-  claim if result is :clean {
-    every stage in findings.results {
-      (every trial in stage.trials { trial.outcome != :excluded(:job_failed) })
-        and every trial in stage.resubmissions { trial.outcome != :excluded(:job_failed) }
-    }
-  }
-
-  // Nor unless some stage was seen to stop promptly.
-  claim if result is :clean {
-    any stage in findings.results { stage.verdict() == :prompt }
-  }
-
-  results = findings.results
-  if results.any(result => result.trials.any(each => shows_waste(each))) { return :wasteful }
-  if results.any(
-    result => result.resubmissions.any(
-      each => each.outcome is :counted(impact) and impact.is_harm()
-    )
-  ) {
-    return :hurts_next_job
-  }
-
-  runs = untested.runs(findings)
-  prove if runs.first() is some(run) { untested.has_too_much_work(findings, run.start, run.end) }
-  has_tested_all = findings.trouble is none
-    and results.any(result => not result.is_passed_over())
-    and has_prompt_stage(results)
-    and results.all(result => result.is_passed_over() or result.verdict() is not none)
-    and not results.any(result => result.trials.any(each => each.is_stuck()))
-    and results.all(result => failed_jobs(result) == 0)
-    and runs.is_empty()
-    and (findings.usual is none
-      or results.all(result => result.is_passed_over() or result.impact() is not none))
-    and not results.any(
-      result => result.resubmissions.any(each => each.is_first_stuck() or each.is_second_stuck)
-    )
-  if has_tested_all { :clean } else { :incomplete }
-}
-
-// The trials weren't cut short, no job got stuck or failed before its cancel, some chosen stage is
-// long enough to test, and each of those has a trial that counts, of each kind that's due. Some
-// stage stops promptly, and no run of untested stages has too much work in it.
-pub spec fn is_complete(findings: Findings) -> Bool {
-  findings.trouble is none
-    and (every stage in findings.results {
-      every trial in stage.trials { trial.outcome is not :excluded(:stuck | :job_failed) }
-    })
-    and (every stage in findings.results {
-      every trial in stage.resubmissions {
-        trial.outcome is not :excluded(:stuck | :job_failed) and not trial.is_second_stuck
-      }
-    })
-    and (findings.usual is none or every stage in findings.results {
-      stage.is_passed_over() or any trial in stage.resubmissions { trial.outcome is :counted(_) }
-    })
-    and (every start: Size, end: Size { not untested.has_too_much_work(findings, start, end) })
-    and (any stage in findings.results { not stage.is_passed_over() })
-    and (any stage in findings.results { stage.verdict() == :prompt })
-    and every stage in findings.results {
-      stage.is_passed_over() or any trial in stage.trials { trial.outcome is :counted(_) }
-    }
-}
-
-fn has_prompt_stage(results: [StageResult]) -> Bool {
-  results.any(result => result.verdict() == :prompt)
-}
-
-// How many of the trials' jobs failed before their cancels.
-fn failed_jobs(result: StageResult) -> Int {
-  result.trials.count(each => each.outcome is :excluded(:job_failed))
-    + result.resubmissions.count(each => each.outcome is :excluded(:job_failed))
-}
-
-fn shows_waste(trial: Trial) -> Bool {
-  trial.outcome is :counted(verdict) and (verdict.is_late or trial.left != Counts {})
-}
 
 pub fn text(findings: Findings) -> Text {
   var sections: List<Text> = [
@@ -321,7 +200,7 @@ fn closing(findings: Findings) -> Text {
     lines.push("The service didn't settle after the last trial.")
   }
 
-  failed = findings.results.sum(result => failed_jobs(result))
+  failed = findings.results.sum(result => result.failed_jobs())
   if failed > 0 {
     lines.push(
       "{failed.with_noun("job failed before it", "jobs failed before they")} could be canceled. "
@@ -336,8 +215,8 @@ fn closing(findings: Findings) -> Text {
     )
   }
 
-  concluded = conclusion(findings)
-  if concluded is :incomplete and not has_prompt_stage(findings.results) {
+  concluded = conclusion.of(findings)
+  if concluded is :incomplete and not findings.has_prompt_stage() {
     lines.push("No stage was seen to stop promptly.")
   }
 

@@ -1,6 +1,6 @@
-import tasks
+import ./conclusion
 import ./fake_experiment { findings_of, run_on }
-import ./fake_service { Design, FakeService, FakeStage, Mishap, Sequel, usual_settings }
+import ./fake_service { Design, FakeService, FakeStage, Mishap, usual_settings }
 import ./settings { Settings }
 
 const whole_report: [u8] = embed "report.expected.txt"
@@ -22,19 +22,6 @@ test "the whole report" {
   expect text(findings) == whole_report.utf8_lossy()
 }
 
-fn conclusion_of(stage: FakeStage) -> Conclusion {
-  conclusion(findings_of(Design { stages: [stage] }))
-}
-
-test conclusion_of {
-  FakeStage { reaction: :stop }       => :clean
-  FakeStage { activity: :waiting }    => :incomplete
-  FakeStage { reaction: :finish_job } => :wasteful
-  FakeStage { reaction: :leak_file }  => :wasteful
-  FakeStage { reaction: :crash }      => :wasteful
-  FakeStage { reaction: :refuse }     => :incomplete
-}
-
 test "a job whose work stops, but which goes on through stages that only wait, isn't passed" {
   findings = findings_of(Design {
     stages: [
@@ -44,7 +31,7 @@ test "a job whose work stops, but which goes on through stages that only wait, i
     ],
   })
 
-  expect conclusion(findings) == :wasteful
+  expect conclusion.of(findings) == :wasteful
   expect text(findings).contains(
     "1 parse             0.16s    1.02s      0.01s      0 B    0.00s  0.00s  "
       + "stops late, in a later stage\n"
@@ -53,20 +40,8 @@ test "a job whose work stops, but which goes on through stages that only wait, i
 
 test "a cancel that jams the service isn't passed" {
   findings = findings_of(Design { stages: [FakeStage { reaction: :jam }] })
-  expect conclusion(findings) == :wasteful
+  expect conclusion.of(findings) == :wasteful
   expect text(findings).contains("jams the service (1 of 1 trial, 1 more excluded)")
-}
-
-test "a job that gets stuck with no cancel to blame leaves the test incomplete" {
-  findings = findings_of(Design { stages: [FakeStage {}], hangs_at_job: 4 })
-  expect findings.results[0].verdict() == :prompt and conclusion(findings) == :incomplete
-}
-
-test "so does a cancel after which every job fails" {
-  findings = findings_of(Design { stages: [FakeStage {}], fails_from_job: 5 })
-  expect conclusion(findings) == :incomplete
-  expect text(findings).contains("stops promptly (1 of 1 trial, 1 more excluded)\n")
-  expect text(findings).contains("\n1 job failed before it could be canceled.")
 }
 
 test "a run is passed only if no job failed before its cancel, whichever trial it was in" {
@@ -85,7 +60,7 @@ test "a run is passed only if no job failed before its cancel, whichever trial i
   findings = run_on(edit service, settings)
   was_any_spared = service.cancels.size < findings.trials_run
   expect text(findings).contains("\n1 job failed before it could be canceled.") == was_any_spared
-  if was_any_spared { expect conclusion(findings) == :incomplete }
+  if was_any_spared { expect conclusion.of(findings) == :incomplete }
 }
 
 test "a process in which no job shows any work isn't passed, and may be the wrong one" {
@@ -95,7 +70,7 @@ test "a process in which no job shows any work isn't passed, and may be the wron
     has_idle_load: each(false, true),
   })
 
-  expect conclusion(findings) == :incomplete
+  expect conclusion.of(findings) == :incomplete
   expect text(findings).ends_with(
     "\nThe measured jobs showed no work at all. Check that --pid or --start gives the right process."
       + "\nNo stage was seen to stop promptly."
@@ -118,14 +93,14 @@ test "the process isn't doubted if a job or its cleanup showed any work" {
 test "eight short stages in a row that ignore a cancel aren't passed" {
   page = FakeStage { length: 100ms, reaction: :finish_job }
   findings = findings_of(Design { stages: [FakeStage {}] + List.filled(8, page) })
-  expect conclusion(findings) == :incomplete
+  expect conclusion.of(findings) == :incomplete
   expect text(findings).contains("\nNot tested: stages 2 to 9,")
 }
 
 test "nor is a stage that ignores it, hidden by a long cleanup" {
   render = FakeStage { length: 600ms, reaction: :finish_stage }
   findings = findings_of(Design { stages: [render], cleanup: 2600ms })
-  expect findings.results[0].verdict() == :too_quiet and conclusion(findings) == :incomplete
+  expect findings.results[0].verdict() == :too_quiet and conclusion.of(findings) == :incomplete
   expect text(findings).contains("\nNot tested: stage 1,")
 }
 
@@ -133,21 +108,12 @@ test "untested work is reported beside a late verdict, which outranks it" {
   page = FakeStage { length: 160ms, activity: :writing }
   findings =
     findings_of(Design { stages: [FakeStage { reaction: :finish_stage }, page, page, page] })
-  expect conclusion(findings) == :wasteful
+  expect conclusion.of(findings) == :wasteful
   expect text(findings).ends_with(
     "\nNot tested: stages 2 to 4, where a job worked for 0.48s. "
       + "Try a job that works for longer in each stage, a shorter --prompt or less cleanup.\n"
       + "Cancel didn't always cancel.\n"
   )
-}
-
-test "it's enough that one measured job worked in an untested stage" {
-  var findings = findings_of(Design { stages: [FakeStage {}, FakeStage { activity: :waiting }] })
-  expect conclusion(findings) == :clean
-
-  edit job = findings.calibration.jobs[each(0, 1)]
-  for edit work in job.steps[60..81] { work.written = 5000 }
-  expect conclusion(findings) == :incomplete
 }
 
 // The numbers are steps, and a prompt stop takes up to 10.
@@ -190,19 +156,7 @@ test "just the untested runs with more than twice --prompt of work are reported"
     .filter(line => line.starts_with("Not tested"))
     .map(line => line.cut(',').0)
   expect lines.join("; ") == expected.join("; ")
-  expect conclusion(findings) == if expected.is_empty() { :clean } else { :incomplete }
-}
-
-test "a job whose stages are all too short isn't called clean" {
-  blink = FakeStage { length: 100ms }
-  expect conclusion(findings_of(Design { stages: [blink, blink, blink] })) == :incomplete
-}
-
-test "a run that's interrupted isn't called clean, even if every stage has stopped promptly" {
-  findings = tasks.limit_waits(11500ms, () => findings_of(Design { stages: [FakeStage {}] }))
-  expect findings.results.map(result => result.verdict()?.name else "none") == ["prompt"]
-  expect conclusion(findings) == :incomplete
-  expect text(findings).contains("The trials ended early: interrupted.")
+  expect conclusion.of(findings) == if expected.is_empty() { :clean } else { :incomplete }
 }
 
 test "trials that end early are reported as such" {
@@ -260,38 +214,9 @@ test "the report's part on resubmitted jobs" {
   expect text(findings_of(design, resubmits: true)).ends_with(resubmit_report.utf8_lossy())
 }
 
-fn conclusion_after(after_cancel: Sequel) -> Conclusion {
-  conclusion(findings_of(Design { stages: [FakeStage {}], after_cancel }, resubmits: true))
-}
-
-test conclusion_after {
-  :runs       => :clean
-  :leaks_file => :clean
-  :waits(2s)  => :hurts_next_job
-  :is_refused => :hurts_next_job
-  :hangs      => :hurts_next_job
-  :crashes    => :hurts_next_job
-}
-
 test "a second job that's quicker than usual has no excess" {
   findings = findings_of(Design { stages: [FakeStage {}], after_job: :waits(1s) }, resubmits: true)
   expect text(findings).contains("  1.00s   0.00s  isn't delayed\n")
-}
-
-test "each stage needs a resubmit trial that counts, and no job may have got stuck" {
-  var findings = findings_of(Design { stages: [FakeStage {}] }, resubmits: true)
-  findings.results[0].resubmissions[0].outcome = :excluded(:missed_stage)
-  expect conclusion(findings) == :clean
-  expect text(findings).contains("isn't delayed (1 of 1 trial, 1 more excluded)\n")
-
-  edit trials = findings.results[0].resubmissions
-  match each(0..3) {
-    0 => trials[1].outcome = :excluded(:cancel_failed)
-    1 => trials[0].outcome = :excluded(:stuck)
-    else => trials[0].is_second_stuck = true
-  }
-
-  expect conclusion(findings) == :incomplete
 }
 
 test "resubmit trials that end early are reported so far" {
@@ -335,13 +260,13 @@ test "a stage that wasn't named is not chosen in both tables, even if it's too s
 test "the test is incomplete if no chosen stage is long enough" {
   design = Design { stages: [fetch, FakeStage { name: "store", length: 100ms }] }
   findings = findings_of(design, resubmits: each(false, true), chosen: ["store"])
-  expect findings.trials_run == 0 and conclusion(findings) == :incomplete
+  expect findings.trials_run == 0 and conclusion.of(findings) == :incomplete
 }
 
 test "work in stages that weren't chosen isn't passed" {
   design = Design { stages: [FakeStage { activity: :writing }, FakeStage { name: "store" }] }
   findings = findings_of(design, chosen: ["store"])
-  expect conclusion(findings) == :incomplete
+  expect conclusion.of(findings) == :incomplete
   expect text(findings).contains(
     "\nNot tested: stage 1, where a job worked for 0.98s. Try choosing more stages with --stage.\n"
   )
@@ -351,7 +276,7 @@ test "a stage that wasn't chosen joins the short ones on each side of it in one 
   page = FakeStage { name: "page", activity: :writing, length: 160ms }
   design = Design { stages: [FakeStage {}, page, page, fetch, page] }
   findings = findings_of(design, chosen: ["stage", "page"])
-  expect conclusion(findings) == :incomplete
+  expect conclusion.of(findings) == :incomplete
   expect text(findings).contains("\nNot tested: stages 2 to 5, where a job worked for 0.48s.")
 }
 
