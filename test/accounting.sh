@@ -1,7 +1,7 @@
 #!/bin/sh
 # A large service's writes are counted once, whichever helper makes them, and a neighbor's aren't.
 set -e
-. "$(dirname "$0")/common.sh"
+. "$(dirname "$0")/support/common.sh"
 
 # Each job writes 3 MB in a grandchild, 1 MB in helpers too brief to see, and 2 MB in an orphan.
 cat > service.sh <<'END'

@@ -1,53 +1,7 @@
 #!/bin/sh
 # A cancel isn't passed just because no work was seen to follow it.
 set -e
-. "$(dirname "$0")/common.sh"
-
-cat > service.sh <<'END'
-# The pipes stay open throughout, so a job that waits shows no work at all.
-rm -f go out idle; mkfifo go out idle; exec 3<> idle 4<> go 1<> out
-time_of() { if [ $n = 1 ]; then t=0.1; else t=$1; fi; }  # job 1 only warms up
-work() { time_of $1; sleep $t; }
-work_until_canceled() { time_of $1; timeout $t sh -c 'until [ -e canceled ]; do sleep 0.02; done; sleep 0.03'; }
-wait_for_database() { time_of $1; read -t $t -u 3; }
-is_canceled() { [ -e canceled ]; }
-after() { :; }
-. ./job.sh
-n=0
-while read -u 4; do
-  n=$((n + 1))
-  rm -f canceled
-  job
-  if is_canceled; then echo canceled; else echo completed; fi
-  after
-done
-END
-
-cat > submit.sh <<'END'
-echo > go
-while read line; do
-  case $line in completed) exit 0 ;; canceled) exit 1 ;; *) echo "$line" ;; esac
-done < out
-END
-
-# Takes a name, an exit code and any more options, and reads the job from standard input.
-try_job() {
-  echo "$1"
-  folder=$1
-  exit_code=$2
-  shift 2
-  mkdir "$folder"
-  cp service.sh submit.sh "$folder"
-  cat > "$folder/job.sh"
-  expect_exit "$exit_code" --jobs 1 --trials 1 --idle 100ms --prompt 140ms "$@" \
-    --start "cd $folder; exec bash service.sh" --submit "cd $folder; sh submit.sh" \
-    --cancel "touch $folder/canceled"
-}
-
-# Takes a stage's number and name, and its verdict.
-expect_verdict() {
-  expect_line out "^$1 .*  $2 \(1 of 1 trial\)$"
-}
+. "$(dirname "$0")/support/worker.sh"
 
 expect_nothing_untested() {
   ! grep -q '^Not tested' out || fail "expected no 'Not tested' line"
@@ -56,8 +10,8 @@ expect_nothing_untested() {
 try_job waits-through-two-stages 1 <<'END'
 job() {
   echo stage: parse; work_until_canceled 0.6
-  echo stage: query; wait_for_database 0.4
-  echo stage: store; wait_for_database 0.1
+  echo stage: query; pause 0.4
+  echo stage: store; pause 0.1
 }
 END
 expect_verdict '1 parse' 'stops late, in a later stage'
@@ -65,7 +19,7 @@ expect_verdict '2 query' 'stops only at the next boundary'
 
 try_job waits-to-its-boundary 1 <<'END'
 job() {
-  echo stage: fetch; wait_for_database 0.6
+  echo stage: fetch; pause 0.6
   echo stage: layout; is_canceled || work_until_canceled 0.6
 }
 END
@@ -75,7 +29,7 @@ expect_verdict '2 layout' 'stops promptly'
 try_job announces-in-time 0 <<'END'
 job() {
   echo stage: parse; work_until_canceled 0.6
-  echo stage: query; is_canceled || wait_for_database 0.6
+  echo stage: query; is_canceled || pause 0.6
 }
 END
 expect_verdict '1 parse' 'stops promptly'
@@ -88,7 +42,7 @@ job() {
   if is_canceled; then jammed=yes; return; fi
   echo stage: save; work_until_canceled 0.5
 }
-after() { [ -z "$jammed" ] || read -u 3; }
+after_reply() { [ -z "$jammed" ] || read -u 3; }
 END
 expect_verdict '1 parse' 'jams the service'
 expect_line out '^2 save .*  no verdict, since every trial was excluded$'
@@ -119,7 +73,7 @@ try_job hidden-by-cleanup 3 <<'END'
 job() {
   echo stage: render; sleep 0.5
 }
-after() { work 1.6; }  # the cleanup
+after_reply() { if [ $n = 1 ]; then sleep 0.1; else sleep 1.6; fi; }  # the cleanup
 END
 expect_verdict '1 render' 'does too little to tell'
 expect_line out '^Not tested: stage 1,'

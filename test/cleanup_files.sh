@@ -1,8 +1,7 @@
 #!/bin/sh
 # A file that a cleanup opens is allowed for as cleanup, and excuses no other file.
 set -e
-. "$(dirname "$0")/common.sh"
-. "$(dirname "$0")/timed_worker.sh"
+. "$(dirname "$0")/support/worker.sh"
 
 try_job stops-at-the-boundary 1 <<'END'
 # `query` waits with a file open, and ignores a cancel until its end. Each job's cleanup opens another file.
@@ -14,17 +13,16 @@ job() {
 }
 after_reply() { clean_up; }
 END
-expect_line out '^1 query .*  stops only at the next boundary \(1 of 1 trial\)$'
-expect_line out '^2 layout .*  stops promptly \(1 of 1 trial\)$'
+expect_verdict '1 query' 'stops only at the next boundary'
+expect_verdict '2 layout' 'stops promptly'
 
 try_job stops-at-once 0 <<'END'
 # `query` waits with a file open, and stops at a cancel. Each job's cleanup opens another file.
 clean_up() { [ $n = 1 ] || { exec 7< job.sh; read -t 0.25 -u 3; exec 7<&-; }; }
-wait_unless_canceled_until() { while is_before $1 && ! is_canceled; do read -t 0.02 -u 3; done; }
 job() { echo stage: query; exec 6< job.sh; wait_unless_canceled_until 800; exec 6<&-; }
 after_reply() { clean_up; }
 END
-expect_line out '^1 query .*  stops promptly \(1 of 1 trial\)$'
+expect_verdict '1 query' 'stops promptly'
 
 try_job announces-its-cleanup 1 <<'END'
 # `query` waits with a file open, and ignores a cancel. Each job announces its cleanup, which opens another file.
@@ -34,7 +32,7 @@ job() {
   echo stage: cleanup; clean_up
 }
 END
-expect_line out '^1 query .*  runs to the end regardless \(1 of 1 trial\)$'
+expect_verdict '1 query' 'runs to the end regardless'
 
 try_job waits-beside-a-connection 1 <<'END'
 # A connection closes 1.4 s after each job began. `query` waits with a second file open, and ignores a cancel.
@@ -50,11 +48,11 @@ clean_up() { [ $n = 1 ] || { exec 7< job.sh; read -t 0.25 -u 3; exec 7<&-; }; }
 job() { exec 8< job.sh; echo stage: render; compute_until 900; }
 after_reply() { clean_up; [ $n = 1 ] || wait_until 1400; exec 8<&-; }
 END
-expect_line out '^1 render .*  stops promptly \(1 of 1 trial\)$'
+expect_verdict '1 render' 'stops promptly'
 
 try_job reuses-the-descriptor 1 <<'END'
 # The cleanup's file gets the descriptor that the job has only just closed, as the lowest free one.
 job() { echo stage: query; exec 6< job.sh; wait_until 800; }
 after_reply() { exec 6<&- 6< submit.sh; [ $n = 1 ] || read -t 0.25 -u 3; exec 6<&-; }
 END
-expect_line out '^1 query .*  runs to the end regardless \(1 of 1 trial\)$'
+expect_verdict '1 query' 'runs to the end regardless'

@@ -1,7 +1,7 @@
 #!/bin/sh
 # What the commands are told, and what becomes of them and the service at a signal.
 set -e
-. "$(dirname "$0")/common.sh"
+. "$(dirname "$0")/support/common.sh"
 
 quick='--jobs 1 --trials 1 --idle 600ms'
 

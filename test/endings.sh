@@ -1,7 +1,7 @@
 #!/bin/sh
 # However the tool ends, nothing that it started is still running, and nothing else is stopped.
 set -e
-. "$(dirname "$0")/common.sh"
+. "$(dirname "$0")/support/common.sh"
 
 quick='--jobs 1 --trials 2 --idle 200ms --settle 1s'
 

@@ -1,7 +1,7 @@
 #!/bin/sh
 # A run that can't measure anything says why, and exits with 2.
 set -e
-. "$(dirname "$0")/common.sh"
+. "$(dirname "$0")/support/common.sh"
 
 expect_exit 0 --help
 expect_line out usage

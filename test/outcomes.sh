@@ -1,8 +1,7 @@
 #!/bin/sh
 # What's reported of a cancel that leaks or crashes, and of a trial that can't count.
 set -e
-. "$(dirname "$0")/common.sh"
-. "$(dirname "$0")/timed_worker.sh"
+. "$(dirname "$0")/support/worker.sh"
 
 try_job leaks-a-file 1 --settle 500ms <<'END'
 # `render` stops at a cancel, but then leaves a file open for good.
@@ -18,8 +17,8 @@ job() {
   echo stage: render; compute_until 1000
 }
 END
-expect_line out '^1 parse .*  brings the service down \(1 of 1 trial\)$'
-expect_line out '^2 render .*  stops promptly \(1 of 1 trial\)$'
+expect_verdict '1 parse' 'brings the service down'
+expect_verdict '2 render' 'stops promptly'
 expect_line out '^The service was restarted 1 time\.$'
 
 try_job finishes-first 3 <<'END'
@@ -37,18 +36,18 @@ job() {
 }
 END
 expect_line out '^1 parse .*  not chosen$'
-expect_line out '^2 render .*  stops promptly \(1 of 1 trial\)$'
+expect_verdict '2 render' 'stops promptly'
 expect_line out '^Not tested: stage 1,'
 
-cancel='touch canceled-$SUBMIT_OUTPUT'
+cancel_job='touch canceled-$SUBMIT_OUTPUT'
 try_job picks-its-own-ids 0 <<'END'
 # The service picks each job's id, and prints it first. It's canceled by that id alone.
 is_canceled() { [ -e canceled-ticket$n ]; }
 job() { echo ticket$n; echo stage: render; compute_until 600; }
 END
-expect_line out '^1 render .*  stops promptly \(1 of 1 trial\)$'
+expect_verdict '1 render' 'stops promptly'
 
-cancel='touch canceled-$JOB; exit 1'
+cancel_job='touch canceled-$JOB; exit 1'
 try_job cancel-fails 3 <<'END'
 # `render` stops at a cancel, but the cancel command reports a failure.
 job() { echo stage: render; compute_until 600; }

@@ -1,7 +1,7 @@
 #!/bin/sh
 # A service that leaks or crashes is restarted, whether the tool started it or only attached to it.
 set -e
-. "$(dirname "$0")/common.sh"
+. "$(dirname "$0")/support/common.sh"
 
 quick='--jobs 1 --trials 1 --idle 600ms --settle 3s'
 

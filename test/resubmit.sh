@@ -1,12 +1,11 @@
 #!/bin/sh
 # What a cancel costs the job that's submitted straight after it.
 set -e
-. "$(dirname "$0")/common.sh"
-. "$(dirname "$0")/one_worker.sh"
+. "$(dirname "$0")/support/worker.sh"
 
 # Takes the second job's outcome. The ordinary trial always stops promptly.
 expect_outcome() {
-  expect_line out '^1 render .*  stops promptly \(1 of 1 trial\)$'
+  expect_verdict '1 render' 'stops promptly'
   expect_line out "^1 render  $1 \(1 of 1 trial\)$"
 }
 
@@ -78,10 +77,10 @@ END
 [ ! -s out ] || fail 'expected no report'
 expect_line err 'the second job of a pair failed'
 
-cancel="mkdir once && $cancel"
+cancel_job="mkdir once && $cancel_job"
 try_job refuses-the-cancel 3 --resubmit <<'END'
 # The service is sound, but only the first cancel is accepted.
 END
-expect_line out '^1 render .*  stops promptly \(1 of 1 trial\)$'
+expect_verdict '1 render' 'stops promptly'
 expect_line out "^1 render .*  excluded: the cancel command didn't succeed"
 expect_last_line 'No abandoned work was found, but the test is incomplete.'

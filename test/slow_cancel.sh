@@ -1,19 +1,18 @@
 #!/bin/sh
 # What a trial can still show when its cancel command is slow.
 set -e
-. "$(dirname "$0")/common.sh"
-. "$(dirname "$0")/one_worker.sh"
+. "$(dirname "$0")/support/worker.sh"
 
-cancel='touch canceled-$JOB; sleep 0.2'
+cancel_job='touch canceled-$JOB; sleep 0.2'
 try_job returns-near-the-boundary 3 <<'END'
 # The job stops at once, but one that ran on to its boundary would have looked prompt too.
 job() { echo stage: render; work_until_canceled 0.3; }
 END
-expect_line out '^1 render .*  does too little to tell \(1 of 1 trial\)$'
+expect_verdict '1 render' 'does too little to tell'
 expect_line out '^No stage was seen to stop promptly\.$'
 
 # A late announcement counts, even if the work stopped during the cancel command.
-cancel='touch canceled-$JOB; sleep 0.4'
+cancel_job='touch canceled-$JOB; sleep 0.4'
 try_job announces-late 1 <<'END'
 # A canceled job works on during the slow cancel command, waits, and goes on to its next stage.
 job() {
@@ -22,4 +21,4 @@ job() {
   echo stage: store; pause 0.1
 }
 END
-expect_line out '^1 parse .*  stops only at the next boundary \(1 of 1 trial\)$'
+expect_verdict '1 parse' 'stops only at the next boundary'

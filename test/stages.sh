@@ -1,8 +1,7 @@
 #!/bin/sh
 # Choosing which stages to try, and in what order.
 set -e
-. "$(dirname "$0")/common.sh"
-. "$(dirname "$0")/one_worker.sh"
+. "$(dirname "$0")/support/worker.sh"
 
 incomplete='^No abandoned work was found, but the test is incomplete\.$'
 
@@ -20,10 +19,10 @@ END
 
 try_job last-stage-alone 1 --stage store < two_stages
 expect_line out '^1 parse .*  not chosen$'
-expect_line out '^2 store .*  runs to the end regardless \(1 of 1 trial\)$'
+expect_verdict '2 store' 'runs to the end regardless'
 
 try_job leaves-work-untested 3 --stage parse < two_stages
-expect_line out '^1 parse .*  stops promptly \(1 of 1 trial\)$'
+expect_verdict '1 parse' 'stops promptly'
 expect_line out '^Not tested: stage 2, .* Try choosing more stages with --stage\.$'
 expect_line out "$incomplete"
 
@@ -37,7 +36,7 @@ job() {
 }
 END
 expect_line out '^1 fetch .*  not chosen$'
-expect_line out '^2 render .*  stops promptly \(1 of 1 trial\)$'
+expect_verdict '2 render' 'stops promptly'
 
 try_job misspelled 2 --stage store --stage layuot < two_stages
 [ ! -s out ] || fail 'expected no report'
@@ -52,8 +51,8 @@ job() {
   echo stage: page; work 0.6
 }
 END
-expect_line out '^1 page .*  stops promptly \(1 of 1 trial\)$'
-expect_line out '^2 page .*  runs to the end regardless \(1 of 1 trial\)$'
+expect_verdict '1 page' 'stops promptly'
+expect_verdict '2 page' 'runs to the end regardless'
 
 try_job too-short 3 --stage store <<'END'
 # `fetch` only waits, and `store` is over at once.
@@ -77,7 +76,7 @@ job() {
 END
 expect_line out '^1 fetch .*s  not chosen$'
 expect_line out '^1 fetch +not chosen$'
-expect_line out '^2 render .*  stops promptly \(1 of 1 trial\)$'
+expect_verdict '2 render' 'stops promptly'
 expect_line out "^2 render  isn't delayed \(1 of 1 trial\)$"
 
 try_job many-names 2 --stage layuot <<'END'
@@ -85,9 +84,9 @@ job() { seq -f 'stage: page %g' 10000; work 0.4; }
 END
 [ "$(grep -o '"page [0-9]*"' err | wc -l)" = 10000 ] || fail 'expected the error to give every name'
 
-cancel="mkdir once && $cancel"
+cancel_job="mkdir once && $cancel_job"
 try_job last-stage-first 1 --stage store --stage parse < two_stages
 expect_line out "^1 parse .*  excluded: the cancel command didn't succeed"
-expect_line out '^2 store .*  runs to the end regardless \(1 of 1 trial\)$'
+expect_verdict '2 store' 'runs to the end regardless'
 [ "$(grep -o '^[12] [a-z]*' out | tr '\n' ,)" = '1 parse,2 store,1 parse,2 store,' ] ||
   fail "expected the tables to keep the job's order"

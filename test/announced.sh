@@ -1,7 +1,7 @@
 #!/bin/sh
 # Each announced stage of a real service gets the verdict that it was built to get.
 set -e
-. "$(dirname "$0")/common.sh"
+. "$(dirname "$0")/support/common.sh"
 
 expect_exit 1 --submit "$submit" --cancel "$cancel" --jobs 2 --trials 1 --idle 1s \
   --start "echo \$\$ > service.pid; exec $renderer parse=stop images=boundary save=ignore layout=ignore"

@@ -1,8 +1,7 @@
 #!/bin/sh
 # A helper that outlives a cancel is seen among those that the service has anyway.
 set -e
-. "$(dirname "$0")/common.sh"
-. "$(dirname "$0")/timed_worker.sh"
+. "$(dirname "$0")/support/worker.sh"
 
 late='(stops late|stops only|runs to the end)'
 
@@ -30,6 +29,7 @@ expect_helpers '1 render' 0.85 1.3
 try_job abandoned-beside-a-heartbeat 1 --idle 400ms --settle 2s <<'END'
 # There's a heartbeat, and a cancel leaves a helper running for 1 s.
 while sleep 0.1; do :; done &
+job() { echo stage: render; compute_until 600; }
 after_reply() { if is_canceled; then sleep 1; fi; }
 END
 expect_line out "^1 render .*  $late.* \(1 of 1 trial\)$"
@@ -46,4 +46,4 @@ job() {
   end_helper
 }
 END
-expect_line out '^1 render .*  stops promptly \(1 of 1 trial\)$'
+expect_verdict '1 render' 'stops promptly'

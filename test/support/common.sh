@@ -1,4 +1,4 @@
-# Helpers for the scripts here, which run the built program, $PROGRAM, in an empty folder.
+# Helpers for the scripts in test/, which run the built program, $PROGRAM, in an empty folder.
 
 renderer="python3 $(dirname "$0")/../demo/renderer.py $PORT"
 submit='curl --noproxy "*" -fsSN "$URL/render/$JOB"'
