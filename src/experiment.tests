@@ -90,11 +90,7 @@ test "each visible stage's verdict is how it was built" (
 
 type MeasuredJob = Int where 2 <= it <= 4
 
-test "a stage is prompt, quiet or late as it was built to be, whichever measured job was cached" (
-  parts: Parts,
-  cached_job: MeasuredJob,
-  has_idle_load: Bool,
-) {
+fn expect_cache_changes_nothing(parts: Parts, cached_job: MeasuredJob, has_idle_load: Bool) {
   built = parts.map(part => FakeStage {
     activity: part.activity,
     length: part.length * 1ms,
@@ -109,10 +105,37 @@ test "a stage is prompt, quiet or late as it was built to be, whichever measured
       expect found?.is_late == true
     } else if stage.activity is not :waiting {
       expect found == :prompt
+    } else if built.get(index + 1)?.activity != :writing {
+      expect found == :too_quiet
     } else {
       // The next stage's first writes may share a wait's last step, and so be taken for its own.
-      is_before_writes = built.get(index + 1)?.activity == :writing
-      expect found == if is_before_writes { uncached.results[index].verdict() } else { :too_quiet }
+      // From 2 to 7 ms of them only show if one or two of the idle load's writes are near, and a
+      // cached job moves those. README.md gives this limit.
+      shared_ms = (-parts[..=index].sum(part => Int(part.length))).floor_mod(step.ms())
+      if has_idle_load and 2 <= shared_ms <= 7 {
+        expect found is some(:prompt | :too_quiet)
+      } else {
+        expect found == uncached.results[index].verdict()
+      }
     }
   }
+}
+
+test "a stage is prompt, quiet or late as it was built to be, whichever measured job was cached" (
+  parts: Parts,
+  cached_job: MeasuredJob,
+  has_idle_load: Bool,
+) {
+  expect_cache_changes_nothing(parts, cached_job, has_idle_load)
+}
+
+test "so it is wherever in a step a wait gives way to writes" {
+  (wait, write) = each((760, 700), (1200, 1065))
+  parts: List<Part> = [
+    Part { activity: :waiting, habit: :stops, length: wait + each(0..20) },
+    Part { activity: :writing, habit: :stops, length: write },
+    Part { activity: each(Activity.computing, :writing), habit: :stops, length: 700 },
+  ]
+
+  expect_cache_changes_nothing(parts, each(2..=4), has_idle_load: true)
 }
